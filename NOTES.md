@@ -1,0 +1,56 @@
+# Notes
+
+## Open questions
+
+- **What is "the faintest level they passed twice"?** The brief defines a pass as two right answers
+  in a row, so we take it at its word: a level counts once it has been passed on two occasions. Luck
+  alone passes a level one time in nine, which makes that a fair thing to ask. The catch is that a
+  chemist who hasn't missed yet has no place until they miss, or pass the faintest level twice. If
+  "twice" only meant the two right answers, the standings should go by `passed_once`.
+- **May chemists see each other's paths?** A path shows which sets someone got right, and so gives
+  away their choices to anyone who has had the same sets. We show it only to its chemist and to the
+  contest's stewards.
+- **When does a run end?** The brief doesn't say. Ours ends at a number of misses that the steward
+  chooses, or once the faintest level has been passed twice, so a right answer never costs anything.
+
+## Rules that always hold
+
+### Moving and ranking
+- Two right answers in a row at a level pass it, and nothing else does.
+- A pass moves you one level fainter, and a miss moves you one level back, as far as there are levels.
+- Nobody moves more than one level at a time, and only your own answer moves you.
+- Chemists are ranked by the faintest level that they've passed twice.
+
+### Answering
+- You answer only the set that you were given, at the level that you're on, while the contest is open.
+- You answer a set only once. An answer is never changed or removed.
+- You're marked right exactly when you chose the vial that the steward recorded as odd.
+- A set has three different codes. Once it has been handed out, its codes, level and answer are fixed.
+- Once a contest has opened, its levels and its number of misses are fixed. Closing it is final.
+
+### Who may see and do what
+- **Visitors** can only sign in or reset a password.
+- **Chemists** see open and closed contests, their standings, and their own path and choices. They
+  never see anyone else's path or choices. They're told at once whether they were right, but which
+  vial they should have chosen only when the contest has closed.
+- **Stewards** create contests, and invite and disable chemists. They can't compete.
+- **A contest's stewards** are the one who created it and any who have joined them. Only they prepare
+  its sets, see its answers and everyone's paths and choices, and open and close it.
+- Nobody both stewards a contest and competes in it, however their role changes.
+- **Admins** are stewards who also give out roles.
+
+## Other rules
+
+- Accounts are by invitation, since someone with a second account could answer a set twice.
+- Everyone starts on level 1, the strongest. A miss there, or a pass on the faintest level, leaves
+  them where they are. After a pass or a miss, the count of right answers starts again.
+- A tie goes to whoever has passed the fainter level once. Chemists who are still tied share a place.
+  Those who haven't passed any level twice are listed last, with no place.
+- Sets are shared. A chemist is given the one at their level that the fewest people are holding, and
+  then the least used. If they've answered them all, they wait, and the stewards are shown that.
+- A code is up to six letters or digits, in either case, and is used once in a contest. A contest has
+  at most 300 sets, which is as many as three-digit codes allow.
+- Sets that the app plans aren't handed out until a steward says that they've been poured.
+- A retired set isn't handed out, and anyone holding it takes another. Its earlier answers stand.
+- A contest can't open until every level has two sets ready, which is the least that a pass takes.
+- A chemist who is made a steward keeps their score, but can't go on while they have that role.
