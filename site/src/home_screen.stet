@@ -1,0 +1,61 @@
+// The first screen, which lists the contests.
+import icons { Icon }
+import ../../src/account
+import ../../src/contests { Overview, Stage }
+import ./layout { Shell }
+import ./vial { Vial, tint }
+
+view Home() at "/" in Shell {
+  live overviews = await Server.contests.list()
+  live is_steward = await Server.account.is_steward()
+
+  <header>
+    <hgroup>
+      <h1>"Contests"</h1>
+      <p>"Three vials, and one is different. How faint can you go?"</p>
+    </hgroup>
+    if @is_steward {
+      <a class="button primary" href="/new-contest"><Icon name={icons.plus}/>"New contest"</a>
+    }
+  </header>
+  if @overviews.is_empty() {
+    <p class="empty">
+      if @is_steward {
+        "Set up the first contest, and invite your chemists from People."
+      } else {
+        "No contest has opened yet."
+      }
+    </p>
+  }
+  <div class="contests">
+    for contest in @overviews { <ContestCard contest={contest}/> }
+  </div>
+}
+
+view ContestCard(contest: Overview) {
+  live ladder = contest.setup.ladder
+
+  <div class="contest card stack">
+    <div class="row">
+      <div class="rack">
+        for level in 1..=@ladder.levels { <Vial strength={tint(level, @ladder.levels)}/> }
+      </div>
+      <StageBadge stage={contest.stage}/>
+    </div>
+    <hgroup>
+      <h2>{contest.setup.title}</h2>
+      <p>{contest.setup.material}</p>
+    </hgroup>
+    <small class="muted">
+      "{@ladder.levels} levels, from {@ladder.dilution(1)} to {@ladder.dilution(@ladder.levels)}"
+    </small>
+  </div>
+}
+
+pub view StageBadge(stage: Stage) {
+  match stage {
+    :preparing => <span class="badge warning">"Preparing"</span>
+    :open => <span class="badge success">"Open"</span>
+    :closed => <span class="badge">"Closed"</span>
+  }
+}
