@@ -27,3 +27,5 @@ h2 { font-size: 1.4rem }
 .sign-in-again > .row { order: -1 }
 .sign-in-again::backdrop { background: var(--background) }
 fieldset[name=code] { display: contents }
+
+@media print { .screen-only { display: none } }

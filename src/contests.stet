@@ -1,20 +1,65 @@
 // Listing contests, and setting them up.
+import calls { Edit, Seen }
 import server/backend { Staff, Tx, User }
 import ./access
+import ./account
 import ./state { Contest, State }
 
 pub type Setup = state.Setup
 pub type Stage = state.Stage
+pub type Seat = access.Seat
 
-pub data Overview { key id: Text, setup: Setup, stage: Stage }
+// `stewards` has their names, and `seat` is what the user is to this contest.
+pub data Overview { key id: Text, setup: Setup, stage: Stage, stewards: List<Text>, seat: Seat }
+
+fn overview(db: State, user: User, id: Str, contest: Contest) -> Overview {
+  stewards = db.stewards.all().under(id).keys().map(key => account.name_of(db, key.1))
+  Overview {
+    id,
+    setup: contest.setup,
+    stage: contest.stage,
+    stewards: stewards.sorted(),
+    seat: access.seat(db, user, id),
+  }
+}
 
 export query list(user: User, db: State) -> List<Overview> {
-  access.contests(db, user)
-    .map(((id, contest)) => Overview { id, setup: contest.setup, stage: contest.stage })
+  access.contests(db, user).map(((id, contest)) => overview(db, user, id, contest))
+}
+
+export query one(user: User, db: State, id: Text) -> Overview {
+  overview(db, user, id, access.contest(db, user, id))
 }
 
 export mutation create(_: Staff, edit db: State, edit tx: Tx, setup: Setup) -> Text {
   id = tx.new_id()
   db.contests.insert(id, Contest { setup })
+  db.stewards.insert((id, tx.user_id), tx.now)
   id
+}
+
+export mutation join_stewards(user: User, edit db: State, edit tx: Tx, id: Text) {
+  access.check_may_join_stewards(db, user, id)
+  if not db.stewards.has((id, user.id)) { db.stewards.insert((id, user.id), tx.now) }
+}
+
+export mutation change(user: User, edit db: State, id: Text, edited: Edit<Setup>) -> Setup {
+  bench = access.bench(db, user, id)
+  setup = edited.over(bench.contest.setup)
+  if bench.contest.stage is not :preparing and setup.ladder != bench.contest.setup.ladder {
+    fail calls.invalid("The contest has opened, so its levels and misses can't be changed.")
+  }
+
+  db.contests.put(id, Contest { ..bench.contest, setup })
+  setup
+}
+
+export mutation discard(user: User, edit db: State, id: Text, seen: Seen<Setup>) {
+  bench = access.bench(db, user, id)
+  if bench.contest.stage is not :preparing {
+    fail calls.invalid("The contest has opened, so it can't be discarded.")
+  }
+
+  seen.check_unchanged(bench.contest.setup)
+  db.contests.remove(id)
 }

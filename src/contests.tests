@@ -1,7 +1,9 @@
 import test_tabs { css }
 import server/scenarios
 import ./account { joined, signed_in }
+import ./lab { new_contest, spring_cup }
 import ./main { play }
+import ./people { invited }
 
 test "a steward sets up a contest, which chemists don't see yet" with scenarios, test_tabs {
   play(() => {
@@ -31,5 +33,38 @@ test "the page can show the faintest ladder that a steward can choose" with scen
     tab.type("Level 1 is one part in", "1000000")
     tab.type("Dilution factor", "10")
     expect tab.is_visible("1:100 quadrillion")
+  })
+}
+
+test "another steward can edit a contest once they've joined it" with scenarios, test_tabs {
+  play(() => {
+    (id, (sam, _)) = (new_contest(signed_in("admin")), invited("Sam", :steward))
+    expect sam.send(Server.contests.change(id, Edit.of(spring_cup, spring_cup))) fails e
+      and e.message == "That's only for this contest's stewards."
+
+    tab = sam.open_tab("/")
+    for button in ["Spring Cup", "Help steward", "Join", "Edit"] { tab.click(button) }
+    tab.type("Material", "Vanillin")
+    tab.click("Save")
+    expect tab.is_visible("Vanillin · Stewarded by Admin, Sam")
+  })
+}
+
+test "a steward discards a contest that hasn't opened" with scenarios, test_tabs {
+  play(() => {
+    admin = signed_in("admin")
+    tab = admin.open_tab("/contests/{new_contest(admin)}/edit")
+    tab.click("Discard contest")
+    tab.click("Discard")
+    expect tab.address() == "/" and admin.send(Server.contests.list()).is_empty()
+  })
+}
+
+test "a chemist can't create a contest, or find one that's being prepared" with scenarios {
+  play(() => {
+    (id, ann) = (new_contest(signed_in("admin")), joined("ann"))
+    expect ann.send(Server.contests.create(spring_cup)) fails e and e.kind is :forbidden
+    expect ann.send(Server.contests.one(id)) fails e and e.kind is :not_found
+    expect ann.send(Server.contests.join_stewards(id)) fails e and e.kind is :not_found
   })
 }

@@ -1,7 +1,9 @@
 // What the server saves, and the rules that it follows. Rows are held in memory, and each change is
 // synced to a log on disk before the reply is sent.
+part rules
+
 import server/members
-import server/saved_state
+import server/saved_state { Tx }
 import server/store
 import ../share/ladder { Ladder }
 import ./roles { Role }
@@ -29,6 +31,9 @@ pub type State {
   // By user id. Show these to others, and not email addresses.
   pub names: store.Table<Text, UserName> = store.Table(),
   pub contests: store.Table<Text, Contest> = store.Table(),  // by id
+
+  // When each of a contest's stewards joined it, by contest and user.
+  pub stewards: store.Table<(Text, Text), Moment> = store.Table(),
 }
 
 pub State is store.Tables
@@ -53,16 +58,28 @@ pub State is saved_state.Stored {
 
   // This runs after every change, and nothing is saved if a rule is broken. `proved require` has
   // `stet prove` show that no mutation can break that rule.
-  fn rules(before: State, after: State, edit tx: saved_state.Tx) {
-    State { names, contests } = after  // A new table won't compile until it's listed here.
+  fn rules(before: State, after: State, edit tx: Tx) {
+    // A new table won't compile until it's listed here, as a reminder to give it rules.
+    State { names, contests: _, stewards: _ } = after
     is_steward = tx.role >= Role.steward.rank()
 
     only_own_name = names.all_changes(before.names, (member_id, _, _) => member_id == tx.user_id)
     tx.guard_rule("only a steward can set someone else's name", only_own_name or is_steward)
 
-    no_contest_changed = contests.all_changes(before.contests, (_, _, _) => false)
-    kept_contests =
-      tx.keeps_rule("only a steward sets up a contest", is_steward or no_contest_changed)
-    proved require kept_contests
+    kept_preparing = tx.keeps_rule(
+      "only a contest's stewards prepare it",
+      only_stewards_prepare(before, after, tx),
+    )
+    proved require kept_preparing
+
+    kept_stewards =
+      tx.keeps_rule("a steward joins a contest for good", stewards_only_join(before, after, tx))
+    proved require kept_stewards
+
+    kept_stages = tx.keeps_rule(
+      "an opened contest keeps its ladder, and can only close",
+      contests_only_advance(before, after),
+    )
+    proved require kept_stages
   }
 }

@@ -3,9 +3,25 @@
 
 const setup = Setup { title: "Spring Cup", material: "Linalool", ladder: Ladder {} }
 
+// Sam stewards the cup, which is open.
+fn sample_state() -> State {
+  var db = State {}
+  db.contests.put("cup", Contest { setup, stage: :open })
+  add_steward(edit db, "sam")
+  db
+}
+
+fn add_steward(edit db: State, user_id: Str) { db.stewards.put(("cup", user_id), Moment.epoch()) }
+
+fn set_stage(edit db: State, stage: Stage) { db.contests.put("cup", Contest { setup, stage }) }
+
 // Returns the name of the rule that this edit breaks, or "" if it's allowed.
-fn broken_rule(user_id: Str, role: Role, make_edit: fn(edit State)) -> Text {
-  before = State {}
+fn broken_rule(
+  user_id: Str,
+  role: Role,
+  before: State = sample_state(),
+  make_edit: fn(edit State),
+) -> Text {
   var after = copy before, tx = saved_state.fake_tx(user_id, Moment.epoch(), role.rank())
   make_edit(edit after)
   saved_state.run_rules(before, after, edit tx)
@@ -18,8 +34,27 @@ test "only a steward can set someone else's name" {
   expect broken_rule("bo", :chemist, db => db.names.put("ann", "Ann")).contains("else's name")
 }
 
-test "only a steward sets up a contest" {
-  expect broken_rule("sam", :steward, db => db.contests.put("cup", Contest { setup })) == ""
-  expect broken_rule("ann", :chemist, db => db.contests.put("cup", Contest { setup }))
-    .contains("only a steward sets up")
+test "only a contest's stewards prepare it, and only while they have that role" {
+  expect broken_rule("sam", :steward, db => set_stage(edit db, :closed)) == ""
+  expect broken_rule("tess", :admin, db => set_stage(edit db, :closed)).contains("prepare it")
+  expect broken_rule("sam", :chemist, db => set_stage(edit db, :closed)).contains("prepare it")
+}
+
+test "a steward joins a contest for good" {
+  expect broken_rule("tess", :steward, db => add_steward(edit db, "tess")) == ""
+  expect broken_rule("bo", :chemist, db => add_steward(edit db, "bo")).contains("for good")
+  expect broken_rule("sam", :steward, db => add_steward(edit db, "bo")).contains("for good")
+  expect broken_rule("sam", :steward, db => db.stewards.remove(("cup", "sam"))).contains("for good")
+}
+
+test "an opened contest keeps its ladder, and can only close" {
+  rule = "can only close"
+  longer = Contest { setup: Setup { ..setup, ladder: Ladder { levels: 9 } }, stage: :open }
+  expect broken_rule("sam", :steward, db => db.contests.put("cup", longer)).contains(rule)
+  expect broken_rule("sam", :steward, db => db.contests.remove("cup")).contains(rule)
+  expect broken_rule("sam", :steward, db => set_stage(edit db, :preparing)).contains(rule)
+
+  var closed = sample_state()
+  set_stage(edit closed, :closed)
+  expect broken_rule("sam", :steward, closed, db => set_stage(edit db, :open)).contains(rule)
 }

@@ -5,6 +5,7 @@ import site
 import ./layout { Lobby }
 import ./account_screen
 import ./contest_form
+import ./contest_layout
 import ./home_screen
 import ./people_screen
 import ./reset_screens

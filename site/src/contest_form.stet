@@ -1,6 +1,8 @@
 // Where a steward sets up a contest.
+import calls
 import editing { Draft }
 import router
+import widgets/dialog
 import ../../share/ladder { Ladder }
 import ../../src/contests { Setup }
 import ./layout { Field, Shell }
@@ -16,8 +18,8 @@ view NewContest() at "/new-contest" in Shell {
     edits={edit @draft}
     key={1}
     on.submit={
-      _ = await Server.contests.create(form)
-      router.push("/")
+      id = await Server.contests.create(form)
+      router.push("/contests/{id}")
     }
   >
     <SetupFields setup={edit @draft}/>
@@ -28,7 +30,44 @@ view NewContest() at "/new-contest" in Shell {
   </form>
 }
 
-view SetupFields(edit setup: Draft<Setup>) {
+view EditContest(id: Text) at "/contests/{id}/edit" in Shell {
+  live contest = await Server.contests.one(id)
+  live decision = calls.deciding_on(@contest.setup)
+  var draft = Draft.of(@contest.setup)
+
+  fn discard() {
+    question: Text = "Discard {@contest.setup.title} and all of its sets?"
+    if await dialog.confirm(question, accept: "Discard", is_destructive: true) {
+      await Server.contests.discard(id, @decision.seen)
+      router.push("/")
+    }
+  }
+
+  <title>"Edit contest"</title>
+  <h1>"Edit contest"</h1>
+  <form
+    class="card"
+    edits={edit @draft}
+    key={id}
+    on.submit={
+      await Server.contests.change(id, form)
+      router.push("/contests/{id}")
+    }
+  >
+    <SetupFields setup={edit @draft} has_opened={@contest.stage != :preparing}/>
+    <footer>
+      <button class="primary">"Save"</button>
+      <button type="button" on.click={router.push("/contests/{id}")}>"Cancel"</button>
+      if @contest.stage is :preparing {
+        <button type="button" class="ghost danger end" on.click={await discard()}>
+          "Discard contest"
+        </button>
+      }
+    </footer>
+  </form>
+}
+
+view SetupFields(edit setup: Draft<Setup>, has_opened: Bool = false) {
   <div class="fields">
     <Field label="Name" value={edit @setup.title} placeholder="Spring Cup" required/>
     <Field label="Material" value={edit @setup.material} placeholder="Linalool in DPG" required/>
@@ -40,17 +79,20 @@ view SetupFields(edit setup: Draft<Setup>) {
       placeholder="Where to find the vials, and any house rules"
     ></textarea>
   </label>
-  <LadderFields ladder={edit @setup.ladder}/>
+  if has_opened {
+    <p class="muted">"The contest has opened, so its levels and misses are fixed."</p>
+  }
+  <LadderFields ladder={edit @setup.ladder} is_fixed={has_opened}/>
   if @setup.ladder.value() is some(ladder) { <Dilutions ladder={ladder}/> }
 }
 
-view LadderFields(edit ladder: Draft<Ladder>) {
-  <div class="fields">
+view LadderFields(edit ladder: Draft<Ladder>, is_fixed: Bool) {
+  <fieldset class="fields" aria-label="Ladder" disabled={is_fixed}>
     <Field label="Levels" type="number" value={edit @ladder.levels} required/>
     <Field label="Level 1 is one part in" type="number" value={edit @ladder.strongest} required/>
     <Field label="Dilution factor" type="number" value={edit @ladder.factor} required/>
     <Field label="Misses that end a run" type="number" value={edit @ladder.miss_limit} required/>
-  </div>
+  </fieldset>
 }
 
 view Dilutions(ladder: Ladder) {

@@ -35,7 +35,7 @@ view Home() at "/" in Shell {
 view ContestCard(contest: Overview) {
   live ladder = contest.setup.ladder
 
-  <div class="contest card stack">
+  <a class="contest card stack" href="/contests/{contest.id}" aria-label={contest.setup.title}>
     <div class="row">
       <div class="rack">
         for level in 1..=@ladder.levels { <Vial strength={tint(level, @ladder.levels)}/> }
@@ -49,7 +49,7 @@ view ContestCard(contest: Overview) {
     <small class="muted">
       "{@ladder.levels} levels, from {@ladder.dilution(1)} to {@ladder.dilution(@ladder.levels)}"
     </small>
-  </div>
+  </a>
 }
 
 pub view StageBadge(stage: Stage) {

@@ -1,0 +1,47 @@
+// What goes around each of a contest's screens.
+import icons { Icon }
+import widgets/dialog
+import ../../src/contests { Overview }
+import ./home_screen { StageBadge }
+import ./layout { Shell }
+
+pub view ContestLayout(id: Text, children: view()) at "/contests/{id}" in Shell {
+  live contest = await Server.contests.one(id)
+
+  <title>{@contest.setup.title}</title>
+  <header class="screen-only">
+    <hgroup>
+      <div class="row"><h1>{@contest.setup.title}</h1><StageBadge stage={@contest.stage}/></div>
+      <p>"{@contest.setup.material} · Stewarded by {@contest.stewards.join(", ")}"</p>
+    </hgroup>
+    match @contest.seat {
+      :steward => <StewardButtons contest={@contest}/>
+      :other_steward => <JoinButton contest={@contest}/>
+      else => {}
+    }
+  </header>
+  children()
+}
+
+view ContestHome(id: Text) at "/contests/{id}" in ContestLayout {
+  live contest = await Server.contests.one(id)
+
+  <p>{@contest.setup.briefing}</p>
+}
+
+view StewardButtons(contest: Overview) {
+  <a class="button ghost" href="/contests/{contest.id}/edit"><Icon name={icons.pencil}/>"Edit"</a>
+}
+
+view JoinButton(contest: Overview) {
+  <button
+    on.click={
+      detail = "You'll see its answers, so you can never compete in it, even if your role changes."
+      if await dialog.confirm("Help steward this contest?", detail: detail, accept: "Join") {
+        await Server.contests.join_stewards(contest.id)
+      }
+    }
+  >
+    "Help steward"
+  </button>
+}
