@@ -2,8 +2,9 @@
 // test the user themselves.
 import calls
 import server/backend { User }
+import server/private_rows
 import ./roles { Role }
-import ./state { Contest, State }
+import ./state { Code, Contest, State }
 
 fn is_steward(user: User) -> Bool { user.role >= Role.steward.rank() }
 
@@ -50,6 +51,18 @@ pub fn bench(db: State, user: User, id: Str) -> Bench {
   }
 
   Bench { id, contest: found }
+}
+
+// The same, for a change to the sets.
+pub fn working_bench(db: State, user: User, id: Str) -> Bench {
+  found = bench(db, user, id)
+  if found.contest.stage is :closed { fail calls.invalid("This contest has closed.") }
+  found
+}
+
+pub fn odd_vial(db: State, bench: Bench, number: Int) -> Code {
+  stored = db.odd_vials.get((bench.id, number)) else panic("every set has an odd vial")
+  stored.read(private_rows.read_as(bench.id)) else panic("it belongs to its contest")
 }
 
 pub fn check_may_join_stewards(db: State, user: User, id: Str) {

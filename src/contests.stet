@@ -50,6 +50,13 @@ export mutation change(user: User, edit db: State, id: Text, edited: Edit<Setup>
     fail calls.invalid("The contest has opened, so its levels and misses can't be changed.")
   }
 
+  if db.sets.all()
+      .under(id)
+      .values()
+      .any(set => set.status != :retired and set.level > setup.ladder.levels) {
+    fail calls.invalid("Retire the sets beyond level {setup.ladder.levels} first.")
+  }
+
   db.contests.put(id, Contest { ..bench.contest, setup })
   setup
 }
@@ -62,4 +69,10 @@ export mutation discard(user: User, edit db: State, id: Text, seen: Seen<Setup>)
 
   seen.check_unchanged(bench.contest.setup)
   db.contests.remove(id)
+  for key in db.stewards.all().under(id).keys() { db.stewards.remove(key) }
+  for (key, set) in db.sets.all().under(id).to_list() {
+    if set.times_handed_out > 0 { panic("no set is handed out before its contest opens") }
+    db.sets.remove(key)
+    db.odd_vials.remove(key)
+  }
 }

@@ -2,18 +2,30 @@
 // change, and tests the rows that differ. A row is none before it's added and after it's removed.
 part of state
 
-fn is_by_steward_of(db: State, tx: Tx, contest_id: Str) -> Bool {
-  tx.role >= Role.steward.rank() and db.stewards.has((contest_id, tx.user_id))
+// Creating a contest adds its steward, and discarding it removes them, so either State will do.
+fn is_by_its_steward(before: State, after: State, tx: Tx, contest_id: Str) -> Bool {
+  key: (Text, Text) = (contest_id, tx.user_id)
+  tx.role >= Role.steward.rank() and (before.stewards.has(key) or after.stewards.has(key))
 }
 
 fn only_stewards_prepare(before: State, after: State, tx: Tx) -> Bool {
-  after.contests.all_changes(before.contests, (id, _, _) => is_by_steward_of(after, tx, id))
+  after.contests.all_changes(
+    before.contests,
+    (id, _, _) => is_by_its_steward(before, after, tx, id),
+  )
+    and after.odd_vials.all_changes(before.odd_vials, (key, _, _) => {
+      is_by_its_steward(before, after, tx, key.0)
+    })
+    and after.sets.all_changes(before.sets, (key, _, _) => {
+      is_by_its_steward(before, after, tx, key.0)
+    })
 }
 
-// A steward stays on record, since they can't forget the answers that they've seen.
+// A steward stays on record for as long as the contest, since they can't forget its answers.
 fn stewards_only_join(before: State, after: State, tx: Tx) -> Bool {
   after.stewards.all_changes(before.stewards, (key, _, joined) => {
-    joined is not none and key.1 == tx.user_id and tx.role >= Role.steward.rank()
+    if joined is none { return not after.contests.has(key.0) }
+    key.1 == tx.user_id and tx.role >= Role.steward.rank()
   })
 }
 
@@ -23,5 +35,18 @@ fn contests_only_advance(before: State, after: State) -> Bool {
     if was.stage is :preparing { return new_contest?.stage != :closed }
     now = new_contest else return false
     now.setup.ladder == was.setup.ladder and (now.stage == was.stage or now.stage is :closed)
+  })
+}
+
+fn used_sets_are_fixed(before: State, after: State) -> Bool {
+  keeps_vials = after.sets.all_changes(before.sets, (_, old_set, new_set) => {
+    was = old_set else return true
+    if was.times_handed_out == 0 { return true }
+    now = new_set else return false
+    now.level == was.level and now.codes == was.codes and now.times_handed_out > 0
+  })
+
+  keeps_vials and after.odd_vials.all_changes(before.odd_vials, (key, _, _) => {
+    (before.sets.get(key)?.times_handed_out else 0) == 0
   })
 }

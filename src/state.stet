@@ -3,9 +3,10 @@
 part rules
 
 import server/members
+import server/private_rows { Private }
 import server/saved_state { Tx }
 import server/store
-import ../share/ladder { Ladder }
+import ../share/ladder { Ladder, Level }
 import ./roles { Role }
 
 // A form shows the message that follows each `where`.
@@ -27,6 +28,18 @@ pub type Stage = preparing | open | closed
 
 pub data Contest { setup: Setup, stage: Stage = :preparing }
 
+const code_characters = ascii_set("0123456789ABCDEFGHIJKLMNOPQRSTUVWXYZ")
+
+// What's written on a vial.
+pub type Code = Text where 1 <= it.size <= 6 and it.bytes.all(byte => code_characters.has(byte))
+
+// A planned set has its codes, but hasn't been poured yet. Only a ready one is handed out.
+pub type SetStatus = planned | ready | retired
+
+// The codes are kept sorted, so that their order says nothing about which is the odd one.
+pub data VialSet { level: Level, codes: List<Code>, status: SetStatus, times_handed_out: Size = 0 }
+  where codes.size == 3 and codes[0] < codes[1] and codes[1] < codes[2]
+
 pub type State {
   // By user id. Show these to others, and not email addresses.
   pub names: store.Table<Text, UserName> = store.Table(),
@@ -34,6 +47,10 @@ pub type State {
 
   // When each of a contest's stewards joined it, by contest and user.
   pub stewards: store.Table<(Text, Text), Moment> = store.Table(),
+
+  // These are by contest and set number. An odd vial's owner is its contest.
+  pub sets: store.Table<(Text, Int), VialSet> = store.Table(),
+  pub odd_vials: store.Table<(Text, Int), Private<Code>> = store.Table(),
 }
 
 pub State is store.Tables
@@ -60,7 +77,7 @@ pub State is saved_state.Stored {
   // `stet prove` show that no mutation can break that rule.
   fn rules(before: State, after: State, edit tx: Tx) {
     // A new table won't compile until it's listed here, as a reminder to give it rules.
-    State { names, contests: _, stewards: _ } = after
+    State { names, contests: _, stewards: _, sets: _, odd_vials: _ } = after
     is_steward = tx.role >= Role.steward.rank()
 
     only_own_name = names.all_changes(before.names, (member_id, _, _) => member_id == tx.user_id)
@@ -81,5 +98,9 @@ pub State is saved_state.Stored {
       contests_only_advance(before, after),
     )
     proved require kept_stages
+
+    kept_sets =
+      tx.keeps_rule("a set is fixed once it's been handed out", used_sets_are_fixed(before, after))
+    proved require kept_sets
   }
 }

@@ -3,12 +3,25 @@
 
 const setup = Setup { title: "Spring Cup", material: "Linalool", ladder: Ladder {} }
 
-// Sam stewards the cup, which is open.
+// Sam stewards the cup, which is open. Its set 1 has been handed out, and its set 2 hasn't.
 fn sample_state() -> State {
   var db = State {}
   db.contests.put("cup", Contest { setup, stage: :open })
   add_steward(edit db, "sam")
+  db.sets.put(("cup", 1), VialSet { ..fresh_set, times_handed_out: 1 })
+  db.sets.put(("cup", 2), fresh_set)
+  for number in [1, 2] { set_odd(edit db, number, "B") }
   db
+}
+
+const fresh_set = VialSet { level: 1, codes: ["A", "B", "C"], status: :ready }
+
+fn set_odd(edit db: State, number: Int, code: Code) {
+  db.odd_vials.put(("cup", number), Private("cup", code))
+}
+
+fn edit_set(edit db: State, number: Int, change: fn(edit VialSet)) {
+  _ = db.sets.update(("cup", number), set => change(edit set))
 }
 
 fn add_steward(edit db: State, user_id: Str) { db.stewards.put(("cup", user_id), Moment.epoch()) }
@@ -57,4 +70,23 @@ test "an opened contest keeps its ladder, and can only close" {
   var closed = sample_state()
   set_stage(edit closed, :closed)
   expect broken_rule("sam", :steward, closed, db => set_stage(edit db, :open)).contains(rule)
+}
+
+test "only its stewards change a contest's sets" {
+  expect broken_rule("bo", :chemist, db => set_odd(edit db, 2, "C")).contains("prepare it")
+  expect broken_rule("bo", :chemist, db => edit_set(edit db, 2, set => set.level = 2))
+    .contains("prepare it")
+}
+
+test "a set is fixed once it's been handed out" {
+  expect broken_rule("sam", :steward, db => set_odd(edit db, 2, "C")) == ""
+  expect broken_rule("sam", :steward, db => edit_set(edit db, 1, set => set.status = :retired))
+    == ""
+
+  rule = "a set is fixed"
+  expect broken_rule("sam", :steward, db => set_odd(edit db, 1, "C")).contains(rule)
+  expect broken_rule("sam", :steward, db => edit_set(edit db, 1, set => set.level = 2))
+    .contains(rule)
+  expect broken_rule("sam", :steward, db => db.sets.put(("cup", 1), fresh_set)).contains(rule)
+  expect broken_rule("sam", :steward, db => db.sets.remove(("cup", 1))).contains(rule)
 }

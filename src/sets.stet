@@ -1,0 +1,114 @@
+// The sets of vials that a contest's stewards prepare.
+import calls { Edit, Seen }
+import server/backend { User }
+import server/private_rows { Private }
+import ../share/ladder { Level }
+import ./access { Bench }
+import ./state { Code, State, VialSet }
+
+pub type SetStatus = state.SetStatus
+
+// There are 900 three-digit codes, and each set takes three.
+pub const max_sets = 300
+
+// What a steward records about a set: its level, and the codes of the odd vial and the two others.
+pub data Recipe { level: Level = 1, odd: Text, first_match: Text, second_match: Text }
+
+pub data SetRecord { key number: Int, recipe: Recipe, status: SetStatus, times_handed_out: Int }
+
+export query list(user: User, db: State, id: Text) -> List<SetRecord> {
+  records(db, access.bench(db, user, id))
+}
+
+pub fn records(db: State, bench: Bench) -> List<SetRecord> {
+  db.sets.all().under(bench.id).keys().map(key => record_of(db, bench, key.1))
+}
+
+fn saved_set(db: State, bench: Bench, number: Int) -> VialSet {
+  db.sets.get((bench.id, number)) else fail calls.not_found("There's no such set.")
+}
+
+fn record_of(db: State, bench: Bench, number: Int) -> SetRecord {
+  (set, odd) = (saved_set(db, bench, number), access.odd_vial(db, bench, number))
+  others = set.codes.filter(code => code != odd)
+  recipe = Recipe { level: set.level, odd, first_match: others[0], second_match: others[1] }
+  SetRecord { number, recipe, status: set.status, times_handed_out: set.times_handed_out }
+}
+
+// Records a set that's already been poured, and returns its number.
+export mutation record(user: User, edit db: State, id: Text, recipe: Recipe) -> Int {
+  add(edit db, access.working_bench(db, user, id), recipe, :ready)
+}
+
+pub fn add(edit db: State, bench: Bench, recipe: Recipe, status: SetStatus) -> Int {
+  number = db.sets.count_under(bench.id) + 1
+  if number > max_sets {
+    fail calls.invalid("A contest can't have more than {max_sets} sets.")
+  }
+
+  save(edit db, bench, number, recipe, status)
+  number
+}
+
+export mutation correct(
+  user: User,
+  edit db: State,
+  id: Text,
+  number: Int,
+  edited: Edit<Recipe>,
+) -> Recipe {
+  bench = access.working_bench(db, user, id)
+  saved = record_of(db, bench, number)
+  save(edit db, bench, number, edited.over(saved.recipe), saved.status)
+  record_of(db, bench, number).recipe
+}
+
+export mutation retire(user: User, edit db: State, id: Text, number: Int, seen: Seen<Recipe>) {
+  bench = access.working_bench(db, user, id)
+  seen.check_unchanged(record_of(db, bench, number).recipe)
+  set_status(edit db, bench, number, :retired)
+}
+
+pub fn set_status(edit db: State, bench: Bench, number: Int, status: SetStatus) {
+  db.sets.put((bench.id, number), VialSet { ..saved_set(db, bench, number), status })
+}
+
+fn save(edit db: State, bench: Bench, number: Int, recipe: Recipe, status: SetStatus) {
+  if db.sets.get((bench.id, number)) is some(saved) and saved.times_handed_out > 0 {
+    fail calls.invalid("Set {number} has been handed out, so it can only be retired.")
+  }
+
+  levels = bench.contest.setup.ladder.levels
+  if recipe.level > levels {
+    fail calls.invalid("This contest has {levels} levels.", field: "level")
+  }
+
+  var taken = codes_in_use(db, bench, except_set: number)
+  odd = take_code(edit taken, recipe.odd, "odd")
+  first_match = take_code(edit taken, recipe.first_match, "first_match")
+  second_match = take_code(edit taken, recipe.second_match, "second_match")
+  codes = [copy odd, first_match, second_match].sorted()
+  db.sets.put((bench.id, number), VialSet { level: recipe.level, codes, status })
+  db.odd_vials.put((bench.id, number), Private(bench.id, odd))
+}
+
+pub fn codes_in_use(db: State, bench: Bench, except_set: Int? = none) -> Set<Text> {
+  var codes = Set<Text>()
+  for row in db.sets.all().under(bench.id) {
+    if row.key().1 == except_set { continue }
+    for code in row.value().codes { codes.add(code) }
+  }
+
+  codes
+}
+
+fn take_code(edit taken: Set<Text>, typed: Str, field: Str) -> Code {
+  code = Code.of(typed.trim().upper_ascii())
+    else fail calls.invalid("Use up to six letters or digits.", field: field)
+  if taken.has(code) {
+    fail calls.invalid("{code} is already on another vial.", field: field)
+  }
+
+  taken.add(code)
+  code
+}

@@ -1,0 +1,60 @@
+import server/scenarios
+import ./account { signed_in }
+import ./contests { Setup }
+import ./lab { new_contest, recipe, spring_cup }
+import ./main { play }
+import ./people { invited }
+import ../share/ladder { Ladder }
+
+test "a set needs one of the contest's levels, and three codes of its own" with scenarios {
+  play(() => {
+    admin = signed_in("admin")
+    id = new_contest(admin)
+    first = Recipe { odd: " k7 ", first_match: "z9", second_match: "204" }
+    expect admin.send(Server.sets.record(id, first)) == 1
+
+    mistakes = [
+      (Recipe { ..recipe(1, 1), odd: "Z9" }, "Z9 is already on another vial."),
+      (
+        Recipe { odd: "a1", first_match: "A1", second_match: "A2" },
+        "A1 is already on another vial.",
+      ),
+      (Recipe { ..recipe(1, 1), first_match: "" }, "Use up to six letters or digits."),
+      (Recipe { ..recipe(1, 1), second_match: "1 2" }, "Use up to six letters or digits."),
+      (recipe(4, 1), "This contest has 3 levels."),
+    ]
+
+    for (mistake, message) in mistakes {
+      expect admin.send(Server.sets.record(id, mistake)) fails e and e.message == message
+    }
+
+    expect admin.send(Server.sets.list(id)).map(set => set.recipe)
+      == [Recipe { odd: "K7", first_match: "204", second_match: "Z9" }]
+  })
+}
+
+test "a steward who hasn't joined a contest can't see or touch its sets" with scenarios {
+  play(() => {
+    ((sam, _), admin) = (invited("sam", :steward), signed_in("admin"))
+    (id, first) = (new_contest(sam), recipe(1, 1))
+    _ = sam.send(Server.sets.record(id, first))
+    expect admin.send(Server.sets.list(id)) fails e and e.kind is :forbidden
+    expect admin.send(Server.sets.record(id, recipe(1, 2))) fails e and e.kind is :forbidden
+    expect admin.send(Server.sets.correct(id, 1, Edit.of(first, first))) fails e
+      and e.kind is :forbidden
+    expect admin.send(Server.sets.retire(id, 1, Seen.of(first))) fails e and e.kind is :forbidden
+  })
+}
+
+test "a level can't be dropped while it has sets" with scenarios {
+  play(() => {
+    admin = signed_in("admin")
+    id = new_contest(admin)
+    _ = admin.send(Server.sets.record(id, recipe(3, 1)))
+    shortening = Edit.of(spring_cup, Setup { ..spring_cup, ladder: Ladder { levels: 2 } })
+    expect admin.send(Server.contests.change(id, shortening)) fails e
+      and e.message == "Retire the sets beyond level 2 first."
+    admin.send(Server.sets.retire(id, 1, Seen.of(recipe(3, 1))))
+    expect admin.send(Server.contests.change(id, shortening)).ladder.levels == 2
+  })
+}
