@@ -2,23 +2,23 @@
 // change, and tests the rows that differ. A row is none before it's added and after it's removed.
 part of state
 
-// Creating a contest adds its steward, and discarding it removes them, so either State will do.
-fn is_by_its_steward(before: State, after: State, tx: Tx, contest_id: Str) -> Bool {
-  key: (Text, Text) = (contest_id, tx.user_id)
-  tx.role >= Role.steward.rank() and (before.stewards.has(key) or after.stewards.has(key))
+fn is_by_steward_of(db: State, tx: Tx, contest_id: Str) -> Bool {
+  tx.role >= Role.steward.rank() and db.stewards.has((contest_id, tx.user_id))
 }
 
-fn only_stewards_prepare(before: State, after: State, tx: Tx) -> Bool {
-  after.contests.all_changes(
-    before.contests,
-    (id, _, _) => is_by_its_steward(before, after, tx, id),
-  )
-    and after.odd_vials.all_changes(before.odd_vials, (key, _, _) => {
-      is_by_its_steward(before, after, tx, key.0)
-    })
-    and after.sets.all_changes(before.sets, (key, _, _) => {
-      is_by_its_steward(before, after, tx, key.0)
-    })
+fn only_stewards_change_contests(before: State, after: State, tx: Tx) -> Bool {
+  after.contests.all_changes(before.contests, (id, old_contest, _) => {
+    if old_contest is none {
+      is_by_steward_of(after, tx, id)
+    } else {
+      is_by_steward_of(before, tx, id)
+    }
+  })
+}
+
+fn only_stewards_prepare_sets(before: State, after: State, tx: Tx) -> Bool {
+  after.odd_vials.all_changes(before.odd_vials, (key, _, _) => is_by_steward_of(before, tx, key.0))
+    and after.sets.all_changes(before.sets, (key, _, _) => is_by_steward_of(before, tx, key.0))
 }
 
 // A steward stays on record for as long as the contest, since they can't forget its answers.

@@ -83,9 +83,15 @@ pub State is saved_state.Stored {
     only_own_name = names.all_changes(before.names, (member_id, _, _) => member_id == tx.user_id)
     tx.guard_rule("only a steward can set someone else's name", only_own_name or is_steward)
 
+    kept_contests = tx.keeps_rule(
+      "only a contest's stewards change it",
+      only_stewards_change_contests(before, after, tx),
+    )
+    proved require kept_contests
+
     kept_preparing = tx.keeps_rule(
-      "only a contest's stewards prepare it",
-      only_stewards_prepare(before, after, tx),
+      "only a contest's stewards prepare its sets",
+      only_stewards_prepare_sets(before, after, tx),
     )
     proved require kept_preparing
 

@@ -47,10 +47,10 @@ test "only a steward can set someone else's name" {
   expect broken_rule("bo", :chemist, db => db.names.put("ann", "Ann")).contains("else's name")
 }
 
-test "only a contest's stewards prepare it, and only while they have that role" {
+test "only a contest's stewards change it, and only while they have that role" {
   expect broken_rule("sam", :steward, db => set_stage(edit db, :closed)) == ""
-  expect broken_rule("tess", :admin, db => set_stage(edit db, :closed)).contains("prepare it")
-  expect broken_rule("sam", :chemist, db => set_stage(edit db, :closed)).contains("prepare it")
+  expect broken_rule("tess", :admin, db => set_stage(edit db, :closed)).contains("change it")
+  expect broken_rule("sam", :chemist, db => set_stage(edit db, :closed)).contains("change it")
 }
 
 test "a steward joins a contest for good" {
@@ -73,9 +73,9 @@ test "an opened contest keeps its ladder, and can only close" {
 }
 
 test "only its stewards change a contest's sets" {
-  expect broken_rule("bo", :chemist, db => set_odd(edit db, 2, "C")).contains("prepare it")
+  expect broken_rule("bo", :chemist, db => set_odd(edit db, 2, "C")).contains("its sets")
   expect broken_rule("bo", :chemist, db => edit_set(edit db, 2, set => set.level = 2))
-    .contains("prepare it")
+    .contains("its sets")
 }
 
 test "a set is fixed once it's been handed out" {
