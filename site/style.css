@@ -15,6 +15,10 @@ h2 { font-size: 1.4rem }
 .brand { font-family: var(--font-heading); font-size: 1.25rem; color: var(--primary-text) }
 .short { max-width: 28rem }
 
+/* This is a vial's code, in a table or a sentence. */
+.code { padding: 0.15em 0.45em; border-radius: 0.3em; background: var(--muted); font-family: var(--font-code); font-weight: 600 }
+.code.odd { background: color-mix(in oklab, var(--amber) 35%, var(--card)) }
+
 /* These are fields side by side, which wrap on a phone. */
 .fields { display: grid; gap: 1rem; grid-template-columns: repeat(auto-fit, minmax(11rem, 1fr)) }
 

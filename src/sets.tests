@@ -1,3 +1,4 @@
+import test_tabs { BrowserTab, css }
 import server/scenarios
 import ./account { signed_in }
 import ./contests { Setup }
@@ -56,5 +57,36 @@ test "a level can't be dropped while it has sets" with scenarios {
       and e.message == "Retire the sets beyond level 2 first."
     admin.send(Server.sets.retire(id, 1, Seen.of(recipe(3, 1))))
     expect admin.send(Server.contests.change(id, shortening)).ladder.levels == 2
+  })
+}
+
+fn type_codes(tab: BrowserTab, odd: Str, first_match: Str, second_match: Str) {
+  tab.type("Odd vial's code", odd)
+  tab.type("First matching vial", first_match)
+  tab.type("Second matching vial", second_match)
+}
+
+test "a steward records two sets, corrects one and retires the other" with scenarios, test_tabs {
+  play(() => {
+    admin = signed_in("admin")
+    tab = admin.open_tab("/contests/{new_contest(admin)}/bench")
+    tab.click("Record a set")
+    tab.type("Dilution level", "Level 2 (1:1,000)")
+    type_codes(tab, "517", "902", "133")
+    tab.click("Record set")
+    type_codes(tab, "640", "517", "288")
+    tab.click("Record set")
+    expect tab.texts(css(".field-error")) == ["517 is already on another vial."]
+    type_codes(tab, "640", "518", "288")
+    for button in ["Record set", "Done", "Retire set 1", "Retire", "Correct set 2"] {
+      tab.click(button)
+    }
+
+    type_codes(tab, "288", "518", "640")
+    tab.click("Save")
+    expect tab.texts(css("tbody td")) == [
+      "Set 1", "2 (1:1,000)", "517", "133 902", "Retired", "0", "",
+      "Set 2", "2 (1:1,000)", "288", "518 640", "Ready", "0", "",
+    ]
   })
 }

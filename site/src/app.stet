@@ -4,6 +4,7 @@ import calls { CallError }
 import site
 import ./layout { Lobby }
 import ./account_screen
+import ./bench_screen
 import ./contest_form
 import ./contest_layout
 import ./home_screen

@@ -19,7 +19,7 @@ view NewContest() at "/new-contest" in Shell {
     key={1}
     on.submit={
       id = await Server.contests.create(form)
-      router.push("/contests/{id}")
+      router.push("/contests/{id}/bench")
     }
   >
     <SetupFields setup={edit @draft}/>
@@ -51,13 +51,13 @@ view EditContest(id: Text) at "/contests/{id}/edit" in Shell {
     key={id}
     on.submit={
       await Server.contests.change(id, form)
-      router.push("/contests/{id}")
+      router.push("/contests/{id}/bench")
     }
   >
     <SetupFields setup={edit @draft} has_opened={@contest.stage != :preparing}/>
     <footer>
       <button class="primary">"Save"</button>
-      <button type="button" on.click={router.push("/contests/{id}")}>"Cancel"</button>
+      <button type="button" on.click={router.push("/contests/{id}/bench")}>"Cancel"</button>
       if @contest.stage is :preparing {
         <button type="button" class="ghost danger end" on.click={await discard()}>
           "Discard contest"

@@ -1,5 +1,6 @@
 // What goes around each of a contest's screens.
 import icons { Icon }
+import router
 import widgets/dialog
 import ../../src/contests { Overview }
 import ./home_screen { StageBadge }
@@ -39,6 +40,7 @@ view JoinButton(contest: Overview) {
       detail = "You'll see its answers, so you can never compete in it, even if your role changes."
       if await dialog.confirm("Help steward this contest?", detail: detail, accept: "Join") {
         await Server.contests.join_stewards(contest.id)
+        router.push("/contests/{contest.id}/bench")
       }
     }
   >

@@ -32,10 +32,17 @@ view Home() at "/" in Shell {
   </div>
 }
 
+fn entrance(contest: Overview) -> Href {
+  match contest.seat {
+    :steward => "/contests/{contest.id}/bench"
+    else => "/contests/{contest.id}"
+  }
+}
+
 view ContestCard(contest: Overview) {
   live ladder = contest.setup.ladder
 
-  <a class="contest card stack" href="/contests/{contest.id}" aria-label={contest.setup.title}>
+  <a class="contest card stack" href={entrance(contest)} aria-label={contest.setup.title}>
     <div class="row">
       <div class="rack">
         for level in 1..=@ladder.levels { <Vial strength={tint(level, @ladder.levels)}/> }

@@ -1,0 +1,27 @@
+// Where a contest's stewards prepare its sets.
+import icons { Icon }
+import ./contest_layout { ContestLayout }
+import ./set_forms { RecordDialog }
+import ./sets_table { SetsTable }
+import ../../src/contests
+import ../../src/sets
+
+view BenchScreen(id: Text) at "/contests/{id}/bench" in ContestLayout {
+  live contest = await Server.contests.one(id)
+  live records = await Server.sets.list(id)
+  var is_recording = false
+
+  <header>
+    <hgroup>
+      <h2>"Sets"</h2>
+      <p>"This list has the answers, so keep it out of the chemists' sight."</p>
+    </hgroup>
+    if @contest.stage != :closed {
+      <button on.click={@is_recording = true}><Icon name={icons.plus}/>"Record a set"</button>
+    }
+  </header>
+  <SetsTable contest={@contest} records={@records}/>
+  if @is_recording {
+    <RecordDialog contest={@contest} on.close={@is_recording = false}/>
+  }
+}

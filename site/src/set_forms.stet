@@ -1,0 +1,92 @@
+// The dialogs in which a steward records a set, and corrects one.
+import editing { Draft }
+import widgets/dialog
+import widgets/toasts
+import ../../share/ladder { Ladder }
+import ../../src/contests { Overview }
+import ../../src/sets { Recipe, SetRecord }
+import ./layout { Field }
+
+// This stays open and keeps its level, since sets are usually recorded several at a time.
+pub view RecordDialog(contest: Overview, on.close) {
+  var level = 1
+  var draft = Draft.of(Recipe { level: @level, odd: "", first_match: "", second_match: "" })
+
+  <dialog.Dialog aria-label="Record a set" on.close={on.close()}>
+    <form
+      edits={edit @draft}
+      key={contest.id}
+      data-never-store=""
+      on.submit={
+        number = await Server.sets.record(contest.id, form)
+        toasts.show("Set {number} is ready.", kind: :success)
+        @level = @draft.level.value() else 1
+        form.reset()
+        Window.focus("odd-vial")
+      }
+    >
+      <h2>"Record a set"</h2>
+      <RecipeFields recipe={edit @draft} ladder={contest.setup.ladder}/>
+      <footer>
+        <button type="button" on.click={on.close()}>"Done"</button>
+        <button class="primary">"Record set"</button>
+      </footer>
+    </form>
+  </dialog.Dialog>
+}
+
+pub view CorrectDialog(contest: Overview, set: SetRecord, on.close) {
+  var draft = Draft.of(set.recipe)
+
+  <dialog.Dialog aria-label="Correct a set" on.close={on.close()}>
+    <form
+      edits={edit @draft}
+      key={set.number}
+      data-never-store=""
+      on.submit={
+        await Server.sets.correct(contest.id, set.number, form)
+        on.close()
+      }
+    >
+      <h2>"Correct set {set.number}"</h2>
+      <RecipeFields recipe={edit @draft} ladder={contest.setup.ladder}/>
+      <footer>
+        <button type="button" on.click={on.close()}>"Cancel"</button>
+        <button class="primary">"Save"</button>
+      </footer>
+    </form>
+  </dialog.Dialog>
+}
+
+// The codes are kept off the device and out of its suggestions, since chemists may share it.
+view RecipeFields(edit recipe: Draft<Recipe>, ladder: Ladder) {
+  <label>
+    "Dilution level"
+    <select value={edit @recipe.level}>
+      for level in 1..=ladder.levels {
+        <option value="{level}">"Level {level} ({ladder.dilution(level)})"</option>
+      }
+    </select>
+  </label>
+  <Field
+    label="Odd vial's code"
+    id="odd-vial"
+    value={edit @recipe.odd}
+    required
+    autocomplete="off"
+  />
+  <div class="fields">
+    <Field
+      label="First matching vial"
+      value={edit @recipe.first_match}
+      required
+      autocomplete="off"
+    />
+    <Field
+      label="Second matching vial"
+      value={edit @recipe.second_match}
+      required
+      autocomplete="off"
+    />
+  </div>
+}

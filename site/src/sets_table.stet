@@ -1,0 +1,99 @@
+// The stewards' table of a contest's sets.
+import calls
+import fields
+import icons { Icon }
+import extra/data_table { DataTable }
+import widgets/dialog
+import ../../src/contests { Overview }
+import ../../src/sets { SetRecord, SetStatus }
+import ./set_forms { CorrectDialog }
+
+data Row { set: SetRecord }
+
+Row is fields.Fields
+
+pub view SetsTable(contest: Overview, records: List<SetRecord>) {
+  live columns = [
+    data_table.column("set.number", "Set"),
+    data_table.column("set.recipe.level", "Level", filter: true),
+    data_table.column("set.recipe.odd", "Odd vial"),
+    data_table.column("set.recipe.first_match", "Matching vials", also_shows: [
+      "set.recipe.second_match",
+    ]),
+    data_table.column("set.status", "Status", filter: true),
+    data_table.column("set.times_handed_out", "Handed out"),
+    data_table.actions_column("Actions", width: 96),
+  ]
+  live rows = records.map(set => Row { set })
+  live table = data_table.table(@rows, row => "{row.set.number}", @columns)
+
+  <DataTable table={@table} label="Sets" empty="There are no sets yet.">
+    view cell(row, field) {
+      (set, recipe) = (row.set, row.set.recipe)
+      match field {
+        "set.number" => <b>"Set {set.number}"</b>
+        "set.recipe.level" => <span>
+          "{recipe.level} "
+          <small class="muted">"({contest.setup.ladder.dilution(recipe.level)})"</small>
+        </span>
+        "set.recipe.odd" => <span class="code odd">{recipe.odd}</span>
+        "set.recipe.first_match" => <span>
+          <span class="code">{recipe.first_match}</span> " "
+          <span class="code">{recipe.second_match}</span>
+        </span>
+        "set.status" => <Status status={set.status}/>
+        "actions" => if contest.stage != :closed and set.status != :retired {
+          <SetButtons contest={contest} set={set}/>
+        }
+        else => "{@table.cell_text(row, field)}"
+      }
+    }
+  </DataTable>
+}
+
+view Status(status: SetStatus) {
+  match status {
+    :planned => <span class="status warning">"Planned"</span>
+    :ready => <span class="status success">"Ready"</span>
+    :retired => <span class="status muted">"Retired"</span>
+  }
+}
+
+view SetButtons(contest: Overview, set: SetRecord) {
+  live decision = calls.deciding_on(set.recipe)
+  var is_correcting = false
+
+  fn retire() {
+    detail = "It won't be handed out again, and anyone who has it will take another. Its answers so far stand."
+    if await dialog.confirm(
+      "Retire set {set.number}?",
+      detail: detail,
+      accept: "Retire",
+      is_destructive: true,
+    ) {
+      await Server.sets.retire(contest.id, set.number, @decision.seen)
+    }
+  }
+
+  <button
+    class="ghost icon small"
+    aria-label="Retire set {set.number}"
+    data-tip="Retire"
+    on.click={await retire()}
+  >
+    <Icon name={icons.archive}/>
+  </button>
+  if set.times_handed_out == 0 {
+    <button
+      class="ghost icon small"
+      aria-label="Correct set {set.number}"
+      data-tip="Correct"
+      on.click={@is_correcting = true}
+    >
+      <Icon name={icons.pencil}/>
+    </button>
+  }
+  if @is_correcting {
+    <CorrectDialog key={set.number} contest={contest} set={set} on.close={@is_correcting = false}/>
+  }
+}
