@@ -5,6 +5,7 @@ import ./account
 import ./account_mail
 import ./contests
 import ./people
+import ./planning
 import ./reset
 import ./sets
 import ./state { database }
@@ -21,6 +22,7 @@ pub fn add(edit router: backend.Router) {
   account.add_routes(edit router)
   contests.add_routes(edit router)
   people.add_routes(edit router)
+  planning.add_routes(edit router)
   reset.add_routes(edit router)
   sets.add_routes(edit router)
   backend.add_sign_out(edit router, database)

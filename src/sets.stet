@@ -9,7 +9,11 @@ import ./state { Code, State, VialSet }
 pub type SetStatus = state.SetStatus
 
 // There are 900 three-digit codes, and each set takes three.
-pub const max_sets = 300
+const max_sets = 300
+
+pub fn too_many() -> calls.CallError {
+  calls.invalid("A contest can't have more than {max_sets} sets.")
+}
 
 // What a steward records about a set: its level, and the codes of the odd vial and the two others.
 pub data Recipe { level: Level = 1, odd: Text, first_match: Text, second_match: Text }
@@ -42,9 +46,7 @@ export mutation record(user: User, edit db: State, id: Text, recipe: Recipe) -> 
 
 pub fn add(edit db: State, bench: Bench, recipe: Recipe, status: SetStatus) -> Int {
   number = db.sets.count_under(bench.id) + 1
-  if number > max_sets {
-    fail calls.invalid("A contest can't have more than {max_sets} sets.")
-  }
+  if number > max_sets { fail too_many() }
 
   save(edit db, bench, number, recipe, status)
   number

@@ -9,6 +9,7 @@ import ./contest_form
 import ./contest_layout
 import ./home_screen
 import ./people_screen
+import ./pouring_screen
 import ./reset_screens
 import ./sign_in { SignInForm }
 

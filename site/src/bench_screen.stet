@@ -1,7 +1,7 @@
 // Where a contest's stewards prepare its sets.
 import icons { Icon }
 import ./contest_layout { ContestLayout }
-import ./set_forms { RecordDialog }
+import ./set_forms { PlanDialog, RecordDialog }
 import ./sets_table { SetsTable }
 import ../../src/contests
 import ../../src/sets
@@ -9,6 +9,8 @@ import ../../src/sets
 view BenchScreen(id: Text) at "/contests/{id}/bench" in ContestLayout {
   live contest = await Server.contests.one(id)
   live records = await Server.sets.list(id)
+  live unpoured = @records.count(set => set.status is :planned)
+  var is_planning = false
   var is_recording = false
 
   <header>
@@ -17,10 +19,22 @@ view BenchScreen(id: Text) at "/contests/{id}/bench" in ContestLayout {
       <p>"This list has the answers, so keep it out of the chemists' sight."</p>
     </hgroup>
     if @contest.stage != :closed {
+      <button on.click={@is_planning = true}><Icon name={icons.dices}/>"Plan sets"</button>
       <button on.click={@is_recording = true}><Icon name={icons.plus}/>"Record a set"</button>
     }
   </header>
+  if @unpoured > 0 and @contest.stage != :closed {
+    <p class="alert warning">
+      <span>
+        "{@unpoured.with_noun("set is", "sets are")} waiting to be poured. "
+        <a href="/contests/{id}/pouring">"Open the pouring sheet"</a>
+      </span>
+    </p>
+  }
   <SetsTable contest={@contest} records={@records}/>
+  if @is_planning {
+    <PlanDialog contest={@contest} on.close={@is_planning = false}/>
+  }
   if @is_recording {
     <RecordDialog contest={@contest} on.close={@is_recording = false}/>
   }

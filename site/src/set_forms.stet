@@ -1,11 +1,34 @@
-// The dialogs in which a steward records a set, and corrects one.
+// The dialogs in which a steward plans sets, records one and corrects one.
 import editing { Draft }
+import router
 import widgets/dialog
 import widgets/toasts
 import ../../share/ladder { Ladder }
 import ../../src/contests { Overview }
+import ../../src/planning
 import ../../src/sets { Recipe, SetRecord }
 import ./layout { Field }
+
+pub view PlanDialog(contest: Overview, on.close) {
+  <dialog.Dialog aria-label="Plan sets" on.close={on.close()}>
+    <form
+      on.submit={
+        _ = await Server.planning.fill(contest.id, form)
+        router.push("/contests/{contest.id}/pouring")
+      }
+    >
+      <h2>"Plan sets"</h2>
+      <p class="muted">
+        "The codes and the odd vials are drawn at random, and you get a sheet of labels to pour from. Chemists share the sets, and each uses up to two whenever they come to a level."
+      </p>
+      <Field label="Sets at each level" name="per_level" type="number" value="6" required/>
+      <footer>
+        <button type="button" on.click={on.close()}>"Cancel"</button>
+        <button class="primary">"Draw codes"</button>
+      </footer>
+    </form>
+  </dialog.Dialog>
+}
 
 // This stays open and keeps its level, since sets are usually recorded several at a time.
 pub view RecordDialog(contest: Overview, on.close) {

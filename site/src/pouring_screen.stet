@@ -1,0 +1,77 @@
+// The sheet that a steward prints, and works from while pouring the planned sets.
+import browser { window }
+import calls
+import icons { Icon }
+import ../../src/contests { Overview }
+import ../../src/planning
+import ../../src/sets { SetRecord }
+import ./contest_layout { ContestLayout }
+
+view PouringScreen(id: Text) at "/contests/{id}/pouring" in ContestLayout {
+  live contest = await Server.contests.one(id)
+  live records = await Server.sets.list(id)
+  live planned = @records.filter(set => set.status is :planned)
+
+  <header>
+    <hgroup>
+      <h2>"Pouring sheet for {@contest.setup.title}"</h2>
+      <p>"Cut each label out along its dashes, so that only the code goes on the vial."</p>
+    </hgroup>
+    if not @planned.is_empty() {
+      <button class="screen-only" on.click={window.print()}>
+        <Icon name={icons.printer}/>"Print"
+      </button>
+    }
+  </header>
+  if @planned.is_empty() {
+    <p class="empty">
+      "There's nothing left to pour."
+      <a href="/contests/{id}/bench">"Back to the bench"</a>
+    </p>
+  }
+  for level in 1..=@contest.setup.ladder.levels {
+    batch = @planned.filter(set => set.recipe.level == level)
+    if not batch.is_empty() {
+      <Batch contest={@contest} level={level} batch={batch}/>
+    }
+  }
+}
+
+view Batch(contest: Overview, level: Int, batch: List<SetRecord>) {
+  live decision = calls.deciding_on(batch)
+
+  <section>
+    <header>
+      <h3>"Level {level} · {contest.setup.ladder.dilution(level)}"</h3>
+      <button
+        class="screen-only"
+        on.click={await Server.planning.mark_poured(contest.id, level, @decision.seen)}
+      >
+        <Icon name={icons.check}/>
+        "Level {level} is poured"
+      </button>
+    </header>
+    <div class="trays">
+      for set in batch { <Tray set={set}/> }
+    </div>
+  </section>
+}
+
+// The labels are in the order of their codes, so the odd vial isn't always poured in one place.
+view Tray(set: SetRecord) {
+  live recipe = set.recipe
+
+  <div class="tray">
+    <b>"Set {set.number}"</b>
+    <ul>
+      for code in [@recipe.odd, @recipe.first_match, @recipe.second_match].sorted() {
+        <li class.odd={code == @recipe.odd}>
+          <span class="tag">{code}</span>
+          <small>
+            if code == @recipe.odd { "Odd one" } else { "Matching" }
+          </small>
+        </li>
+      }
+    </ul>
+  </div>
+}

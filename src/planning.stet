@@ -1,0 +1,74 @@
+// Sets whose codes the app draws at random, for a steward to pour.
+import calls { Seen }
+import server/backend { After, Tx, User }
+import ./access { Bench }
+import ./sets { Recipe, SetRecord }
+import ./state { State }
+
+pub type SetCount = Int where 1 <= it <= 25, "Choose from 1 to 25 sets."
+
+// Plans as many sets as it takes for each level to have `per_level`, and returns how many that was.
+export mutation fill(_user: User, id: Text, per_level: SetCount) -> After<Plan, Int> {
+  After(Plan { id, per_level, codes: shuffled_codes() })
+}
+
+fn shuffled_codes() -> List<Text> {
+  var codes = List<Text>()
+  for code in 100..=999 { codes.insert(Random.below(codes.size + 1), "{code}") }
+  codes
+}
+
+data Plan { id: Text, per_level: SetCount, codes: List<Text> }
+
+Plan is backend.Change {
+  fn save(self, user: User, edit db: State, edit _tx: Tx) -> Int {
+    bench = access.working_bench(db, user, @id)
+    levels = missing_levels(db, bench, @per_level)
+    if levels.is_empty() {
+      fail calls.invalid("Every level already has that many.", field: "per_level")
+    }
+
+    taken = sets.codes_in_use(db, bench)
+    free = @codes.filter(code => not taken.has(code))
+    if free.size < levels.size * 3 { fail sets.too_many() }
+    for i, level in levels {
+      recipe = Recipe {
+        level,
+        odd: free[3 * i],
+        first_match: free[3 * i + 1],
+        second_match: free[3 * i + 2],
+      }
+
+      _ = sets.add(edit db, bench, recipe, :planned)
+    }
+
+    levels.size
+  }
+}
+
+// A level comes once for each set that it lacks.
+fn missing_levels(db: State, bench: Bench, per_level: Int) -> List<Int> {
+  usable = db.sets.all().under(bench.id).values().filter(set => set.status != :retired)
+  var levels = List<Int>()
+  for level in 1..=bench.contest.setup.ladder.levels {
+    for _ in usable.count(set => set.level == level)..per_level { levels.push(level) }
+  }
+
+  levels
+}
+
+// `seen` has the level's planned sets as the steward saw them, so that a set that has been added or
+// corrected since isn't handed out unpoured.
+export mutation mark_poured(
+  user: User,
+  edit db: State,
+  id: Text,
+  level: Int,
+  seen: Seen<List<SetRecord>>,
+) {
+  bench = access.working_bench(db, user, id)
+  planned =
+    sets.records(db, bench).filter(set => set.status is :planned and set.recipe.level == level)
+  seen.check_unchanged(planned)
+  for set in planned { sets.set_status(edit db, bench, set.number, :ready) }
+}

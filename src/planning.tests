@@ -1,0 +1,57 @@
+import test_tabs { css }
+import server/scenarios
+import ../share/ladder { Ladder }
+import ./account { signed_in }
+import ./contests { Setup }
+import ./lab { new_contest, recipe, spring_cup }
+import ./main { play }
+
+test "a steward plans the missing sets, and pours one level" with scenarios, test_tabs {
+  play(() => {
+    admin = signed_in("admin")
+    id = new_contest(admin)
+    _ = admin.send(Server.sets.record(id, recipe(1, 1)))
+    tab = admin.open_tab("/contests/{id}/bench")
+    tab.click("Plan sets")
+    tab.type("Sets at each level", "2")
+    tab.click("Draw codes")
+
+    planned = admin.send(Server.sets.list(id)).filter(set => set.status is :planned)
+    expect planned.map(set => Int(set.recipe.level)) == [1, 2, 2, 3, 3]
+    expect tab.texts(css("li.odd .tag")) == planned.map(set => copy set.recipe.odd)
+    expect Set.of(tab.texts(css(".tag"))).size == 15
+
+    tab.click("Level 2 is poured")
+    expect admin.send(Server.sets.list(id)).map(set => set.status)
+      == [:ready, :planned, :ready, :ready, :planned, :planned]
+  })
+}
+
+test "a set that was planned after the sheet was read isn't marked as poured" with scenarios {
+  play(() => {
+    admin = signed_in("admin")
+    id = new_contest(admin)
+    expect admin.send(Server.planning.fill(id, 1)) == 3
+    sheet = admin.send(Server.sets.list(id)).filter(set => set.recipe.level == 1)
+    expect admin.send(Server.planning.fill(id, 1)) fails e and e.field == "per_level"
+    expect admin.send(Server.planning.fill(id, 2)) == 3
+    expect admin.send(Server.planning.mark_poured(id, 1, Seen.of(sheet))) fails e
+      and e.code == "changed_elsewhere"
+  })
+}
+
+test "the largest plan uses every code, and the odd vial comes in any position" with scenarios {
+  play(() => {
+    admin = signed_in("admin")
+    id = admin.send(Server.contests.create(Setup { ..spring_cup, ladder: Ladder { levels: 12 } }))
+    expect admin.send(Server.planning.fill(id, 25)) == 300
+
+    recipes = admin.send(Server.sets.list(id)).map(set => copy set.recipe)
+    expect 50 < recipes.count(it => it.odd < it.first_match) < 150
+    expect 50 < recipes.count(it => it.odd > it.second_match) < 150
+
+    one_more = Recipe { odd: "A", first_match: "B", second_match: "C" }
+    expect admin.send(Server.sets.record(id, one_more)) fails e
+      and e.message == "A contest can't have more than 300 sets."
+  })
+}
