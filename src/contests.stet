@@ -3,6 +3,7 @@ import calls { Edit, Seen }
 import server/backend { Staff, Tx, User }
 import ./access
 import ./account
+import ./sets
 import ./state { Contest, State }
 
 pub type Setup = state.Setup
@@ -70,22 +71,5 @@ export mutation discard(user: User, edit db: State, id: Text, seen: Seen<Setup>)
   seen.check_unchanged(bench.contest.setup)
   db.contests.remove(id)
   _ = db.stewards.remove_range(:under(id))
-  discard_sets(edit db, id)
-}
-
-fn discard_sets(edit db: State, id: Text) {
-  for number in 1..=db.sets.count_under(id) {
-    invariant every key: (Text, Int) {
-      (identical(db.sets.row(key), (old db).sets.row(key))
-          and identical(db.odd_vials.row(key), (old db).odd_vials.row(key)))
-        or (key.0 == id and (old db).sets.row(key)?.times_handed_out == 0)
-    }
-
-    if db.sets.get((id, number))?.times_handed_out != 0 {
-      panic("no set is handed out before its contest opens")
-    }
-
-    db.sets.remove((id, number))
-    db.odd_vials.remove((id, number))
-  }
+  sets.discard_all(edit db, id)
 }

@@ -1,8 +1,10 @@
 // Helpers that set the scene for the other tests.
+import calls { Seen }
 import server/scenarios { TestClient }
 import ../share/ladder { Ladder }
 import ./contests { Setup }
 import ./sets { Recipe }
+import ./stages
 
 pub const spring_cup = Setup {
   title: "Spring Cup",
@@ -20,4 +22,15 @@ pub fn recipe(level: Int, nth: Int) -> Recipe {
     first_match: "{level}{nth}1",
     second_match: "{level}{nth}3",
   }
+}
+
+// The sets are numbered from level 1's first to level 3's last.
+pub fn open_contest(steward: TestClient, sets_per_level: Int = 6) -> Text {
+  id = new_contest(steward)
+  for level in 1..=3 {
+    for nth in 1..=sets_per_level { _ = steward.send(Server.sets.record(id, recipe(level, nth))) }
+  }
+
+  steward.send(Server.stages.open(id, Seen.of(spring_cup)))
+  id
 }

@@ -3,7 +3,7 @@ import calls { Seen }
 import server/backend { After, Tx, User }
 import ./access { Bench }
 import ./sets { Recipe, SetRecord }
-import ./state { State }
+import ./state { State, VialSet }
 
 pub type SetCount = Int where 1 <= it <= 25, "Choose from 1 to 25 sets."
 
@@ -32,6 +32,8 @@ Plan is backend.Change {
     free = @codes.filter(code => not taken.has(code))
     if free.size < levels.size * 3 { fail sets.too_many() }
     for i, level in levels {
+      invariant sets.changes_only_unused(old db, db, @id)
+
       recipe = Recipe {
         level,
         odd: free[3 * i],
@@ -70,5 +72,14 @@ export mutation mark_poured(
   planned =
     sets.records(db, bench).filter(set => set.status is :planned and set.recipe.level == level)
   seen.check_unchanged(planned)
-  for set in planned { sets.set_status(edit db, bench, set.number, :ready) }
+  for set in planned {
+    invariant every key: (Text, Int) {
+      identical(db.sets.row(key), (old db).sets.row(key))
+        or (key.0 == id
+          and (old db).sets.row(key) is some(was)
+          and db.sets.row(key) == VialSet { ..was, status: :ready })
+    }
+
+    sets.set_status(edit db, bench, set.number, :ready)
+  }
 }

@@ -114,3 +114,25 @@ fn take_code(edit taken: Set<Text>, typed: Str, field: Str) -> Code {
   taken.add(code)
   code
 }
+
+pub fn discard_all(edit db: State, id: Text) {
+  for number in 1..=db.sets.count_under(id) {
+    invariant changes_only_unused(old db, db, id)
+
+    if db.sets.get((id, number))?.times_handed_out != 0 {
+      panic("no set is handed out before its contest opens")
+    }
+
+    db.sets.remove((id, number))
+    db.odd_vials.remove((id, number))
+  }
+}
+
+// The only sets that differ are this contest's, and hadn't been handed out.
+pub spec fn changes_only_unused(before: State, after: State, id: Str) -> Bool {
+  every key: (Text, Int) {
+    (identical(after.sets.row(key), before.sets.row(key))
+        and identical(after.odd_vials.row(key), before.odd_vials.row(key)))
+      or (key.0 == id and (before.sets.row(key)?.times_handed_out else 0) == 0)
+  }
+}

@@ -1,8 +1,10 @@
 // What goes around each of a contest's screens.
+import calls
 import icons { Icon }
 import router
 import widgets/dialog
 import ../../src/contests { Overview }
+import ../../src/stages
 import ./home_screen { StageBadge }
 import ./layout { Shell }
 
@@ -31,7 +33,33 @@ view ContestHome(id: Text) at "/contests/{id}" in ContestLayout {
 }
 
 view StewardButtons(contest: Overview) {
+  live decision = calls.deciding_on(contest.setup)
+
+  fn open() {
+    detail = "Chemists can then start. You can still add sets, but the levels and misses are fixed."
+    if await dialog.confirm("Open this contest?", detail: detail, accept: "Open it") {
+      await Server.stages.open(contest.id, @decision.seen)
+    }
+  }
+
+  fn close() {
+    detail = "Every run ends where it is, and chemists see the answers to their sets. It can't be reopened."
+    if await dialog.confirm(
+      "Close this contest?",
+      detail: detail,
+      accept: "Close it",
+      is_destructive: true,
+    ) {
+      await Server.stages.close(contest.id)
+    }
+  }
+
   <a class="button ghost" href="/contests/{contest.id}/edit"><Icon name={icons.pencil}/>"Edit"</a>
+  match contest.stage {
+    :preparing => <button class="primary" on.click={await open()}>"Open contest"</button>
+    :open => <button on.click={await close()}>"Close contest"</button>
+    :closed => {}
+  }
 }
 
 view JoinButton(contest: Overview) {

@@ -3,7 +3,7 @@ import editing { Draft }
 import router
 import widgets/dialog
 import widgets/toasts
-import ../../share/ladder { Ladder }
+import ../../share/ladder { Ladder, Level }
 import ../../src/contests { Overview }
 import ../../src/planning
 import ../../src/sets { Recipe, SetRecord }
@@ -32,8 +32,8 @@ pub view PlanDialog(contest: Overview, on.close) {
 
 // This stays open and keeps its level, since sets are usually recorded several at a time.
 pub view RecordDialog(contest: Overview, on.close) {
-  var level = 1
-  var draft = Draft.of(Recipe { level: @level, odd: "", first_match: "", second_match: "" })
+  var level: Level = 1
+  var draft = Draft<Recipe>.blank().preset((edit blank) => blank.level.set(@level))
 
   <dialog.Dialog aria-label="Record a set" on.close={on.close()}>
     <form

@@ -1,0 +1,63 @@
+import calls { Edit }
+import test_tabs
+import server/scenarios
+import ../share/ladder { Ladder }
+import ./account { joined, signed_in }
+import ./lab { new_contest, open_contest, recipe, spring_cup }
+import ./main { play }
+import ./sets { Recipe }
+import ./planning
+import ./contests
+
+test "a contest opens once each level has two sets ready, and then closes"
+    with scenarios, test_tabs {
+  play(() => {
+    admin = signed_in("admin")
+    id = new_contest(admin)
+    for (level, nth) in [(1, 1), (1, 2), (2, 1), (3, 1), (3, 2)] {
+      _ = admin.send(Server.sets.record(id, recipe(level, nth)))
+    }
+
+    _ = admin.send(Server.planning.fill(id, 2))  // A planned set doesn't count.
+    (tab, anns_tab) = (admin.open_tab("/contests/{id}/bench"), joined("ann").open_tab("/"))
+    tab.click("Open contest")
+    tab.click("Open it")
+    expect tab.screen().contains("Level 2 needs two sets ready before the contest can open.")
+
+    _ = admin.send(Server.sets.record(id, Recipe {
+      level: 2,
+      odd: "A",
+      first_match: "B",
+      second_match: "C",
+    }))
+
+    tab.click("Open contest")
+    tab.click("Open it")
+    expect scenarios.becomes_true(2s, () => anns_tab.is_visible("Open"))
+
+    tab.click("Close contest")
+    tab.click("Close it")
+    expect scenarios.becomes_true(2s, () => anns_tab.is_visible("Closed"))
+  })
+}
+
+test "an opened contest keeps its ladder, and a closed one stays as it is" with scenarios {
+  play(() => {
+    admin = signed_in("admin")
+    expect admin.send(Server.stages.close(new_contest(admin))) fails e and e.kind is :invalid
+
+    id = open_contest(admin)
+    kinder = Setup { ..spring_cup, ladder: Ladder { ..spring_cup.ladder, miss_limit: 9 } }
+    expect admin.send(Server.contests.change(id, Edit.of(spring_cup, kinder))) fails e
+      and e.kind is :invalid
+    expect admin.send(Server.contests.discard(id, Seen.of(spring_cup))) fails e
+      and e.kind is :invalid
+    expect joined("ann").send(Server.stages.close(id)) fails e and e.kind is :forbidden
+
+    admin.send(Server.stages.close(id))
+    expect admin.send(Server.stages.open(id, Seen.of(spring_cup))) fails e
+      and e.message == "This contest has closed."
+    expect admin.send(Server.sets.record(id, recipe(1, 9))) fails e
+      and e.message == "This contest has closed."
+  })
+}
