@@ -4,7 +4,7 @@ import calls
 import server/backend { User }
 import server/private_rows
 import ./roles { Role }
-import ./state { Code, Contest, State }
+import ./state { Answer, Code, Contest, Run, State }
 
 fn is_steward(user: User) -> Bool { user.role >= Role.steward.rank() }
 
@@ -25,7 +25,7 @@ pub fn contest(db: State, user: User, id: Str) -> Contest {
 pub type Seat = chemist | steward | other_steward | former_chemist | former_steward
 
 pub fn seat(db: State, user: User, id: Str) -> Seat {
-  seat_for(is_steward(user), db.stewards.has((id, user.id)), has_run: false)
+  seat_for(is_steward(user), db.stewards.has((id, user.id)), db.runs.has((id, user.id)))
 }
 
 table seat_for(has_steward_role: Bool, has_stewarded: Bool, has_run: Bool) -> Seat {
@@ -35,6 +35,8 @@ table seat_for(has_steward_role: Bool, has_stewarded: Bool, has_run: Bool) -> Se
   false | true  | _     => :former_steward
   false | false | _     => :chemist
 }
+
+// ## Stewarding
 
 // A contest, in the hands of one of its stewards. Only `bench` can make one, so code that's given
 // one can't have skipped the check.
@@ -60,11 +62,6 @@ pub fn working_bench(db: State, user: User, id: Str) -> Bench {
   found
 }
 
-pub fn odd_vial(db: State, bench: Bench, number: Int) -> Code {
-  stored = db.odd_vials.get((bench.id, number)) else panic("every set has an odd vial")
-  stored.read(private_rows.read_as(bench.id)) else panic("it belongs to its contest")
-}
-
 pub fn check_may_join_stewards(db: State, user: User, id: Str) {
   _ = contest(db, user, id)
   match seat(db, user, id) {
@@ -73,4 +70,74 @@ pub fn check_may_join_stewards(db: State, user: User, id: Str) {
       fail calls.forbidden("You've competed in this contest, so you can't steward it.")
     :chemist | :former_steward => fail calls.forbidden("Only a steward can do that.")
   }
+}
+
+// ## Competing
+
+// Returns the user's own run, if they may take or answer a set now.
+pub fn run_to_continue(db: State, user: User, id: Str) -> (Contest, Run) {
+  // The rules would all hold if everyone were refused, so this says exactly who isn't.
+  claim succeeds
+    == (user.role < Role.steward.rank()
+      and not db.stewards.has((id, user.id))
+      and db.contests.get(id) is some(it)
+      and it.stage is :open
+      and not (db.runs.get((id, user.id)) is some(saved)
+        and saved.progress.is_finished(it.setup.ladder)))
+
+  found = contest(db, user, id)
+  match seat(db, user, id) {
+    :chemist => {}
+    :former_steward =>
+      fail calls.forbidden("You stewarded this contest, so you can't compete in it.")
+    else => fail calls.forbidden("Stewards can't compete.")
+  }
+
+  if found.stage is not :open { fail calls.invalid("This contest has closed.") }
+  run = db.runs.get((id, user.id)) else Run {}
+  if run.progress.is_finished(found.setup.ladder) { fail calls.invalid("Your run has ended.") }
+  (found, run)
+}
+
+// Returns a chemist's run, and their answers by set number.
+pub fn run_and_answers(
+  db: State,
+  user: User,
+  id: Str,
+  chemist_id: Str,
+) -> (Run, List<(Int, Answer)>) {
+  claim if succeeds {
+    chemist_id == user.id or (user.role >= Role.steward.rank() and db.stewards.has((id, user.id)))
+  }
+
+  if chemist_id != user.id { _ = bench(db, user, id) }
+  reader = private_rows.read_as(chemist_id)
+  answers = db.answers.all().under((id, chemist_id)).to_list().map(((key, stored)) => {
+    (key.2, copy (stored.read(reader) else panic("an answer belongs to its chemist")))
+  })
+
+  (db.runs.get((id, chemist_id)) else Run {}, answers)
+}
+
+// ## Odd vials
+
+pub fn odd_vial(db: State, bench: Bench, number: Int) -> Code {
+  read_odd_vial(db, bench.id, number)
+}
+
+// Other chemists will be given the same set, so a chemist isn't told until the contest has closed.
+pub fn revealed_odd_vial(db: State, user: User, id: Str, number: Int) -> Text? {
+  claim result is none or db.contests.get(id)?.stage == :closed or db.stewards.has((id, user.id))
+
+  may_know = db.contests.get(id)?.stage == :closed or seat(db, user, id) is :steward
+  if may_know { read_odd_vial(db, id, number) } else { none }
+}
+
+pub fn is_odd_vial(db: State, id: Str, number: Int, choice: Str) -> Bool {
+  read_odd_vial(db, id, number) == choice
+}
+
+fn read_odd_vial(db: State, id: Str, number: Int) -> Code {
+  stored = db.odd_vials.get((id, number)) else panic("every set has an odd vial")
+  stored.read(private_rows.read_as(id)) else panic("it belongs to its contest")
 }

@@ -3,6 +3,7 @@ import calls { Seen }
 import server/scenarios { TestClient }
 import ../share/ladder { Ladder }
 import ./contests { Setup }
+import ./runs { HeldSet }
 import ./sets { Recipe }
 import ./stages
 
@@ -33,4 +34,21 @@ pub fn open_contest(steward: TestClient, sets_per_level: Int = 6) -> Text {
 
   steward.send(Server.stages.open(id, Seen.of(spring_cup)))
   id
+}
+
+pub fn next_set(chemist: TestClient, id: Str) -> HeldSet {
+  chemist.send(Server.runs.take_set(id))
+  :sniffing(set) = chemist.send(Server.runs.mine(id)).situation else panic("no set was left")
+  set
+}
+
+pub fn odd_code(set: HeldSet) -> Text { set.codes[1] }
+
+// Has a chemist answer some sets. In `answers`, + is a right one and - is a miss.
+pub fn sniff(chemist: TestClient, id: Str, answers: Str) {
+  for answer in answers.bytes {
+    set = next_set(chemist, id)
+    choice = if answer == '+' { odd_code(set) } else { copy set.codes[0] }
+    chemist.send(Server.runs.answer(id, set.number, choice))
+  }
 }

@@ -15,10 +15,19 @@ import server/saved_state
 import ./access
 import ./people
 import ./routes
+import ./runs
 import ./state { database }
 
 // Only these can look inside a private row.
-claim never uses private_rows.read_as except [access.odd_vial]
+claim never uses private_rows.read_as except [
+  access.odd_vial,
+  access.revealed_odd_vial,
+  access.is_odd_vial,
+  access.run_and_answers,
+]
+
+// A guess can only be tested by giving it as an answer.
+claim never uses access.is_odd_vial except [runs.answer]
 
 fn main() {
   system.private_file_modes()  // so that this machine's other users can't read what it saves

@@ -7,6 +7,7 @@ import ./contests
 import ./people
 import ./planning
 import ./reset
+import ./runs
 import ./sets
 import ./stages
 import ./state { database }
@@ -25,6 +26,7 @@ pub fn add(edit router: backend.Router) {
   people.add_routes(edit router)
   planning.add_routes(edit router)
   reset.add_routes(edit router)
+  runs.add_routes(edit router)
   sets.add_routes(edit router)
   stages.add_routes(edit router)
   backend.add_sign_out(edit router, database)

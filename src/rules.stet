@@ -18,7 +18,14 @@ fn only_stewards_change_contests(before: State, after: State, tx: Tx) -> Bool {
 
 fn only_stewards_prepare_sets(before: State, after: State, tx: Tx) -> Bool {
   after.odd_vials.all_changes(before.odd_vials, (key, _, _) => is_by_steward_of(before, tx, key.0))
-    and after.sets.all_changes(before.sets, (key, _, _) => is_by_steward_of(before, tx, key.0))
+    and after.sets.all_changes(before.sets, (key, old_set, new_set) => {
+      is_by_steward_of(before, tx, key.0) or is_only_handed_out(old_set, new_set)
+    })
+}
+
+fn is_only_handed_out(old_set: VialSet?, new_set: VialSet?) -> Bool {
+  (some(was), some(now)) = (old_set, new_set) else return false
+  now.level == was.level and now.codes == was.codes and now.status == was.status
 }
 
 // A steward stays on record for as long as the contest, since they can't forget its answers.

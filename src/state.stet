@@ -7,6 +7,7 @@ import server/private_rows { Private }
 import server/saved_state { Tx }
 import server/store
 import ../share/ladder { Ladder, Level }
+import ../share/staircase { Outcome, Progress }
 import ./roles { Role }
 
 // A form shows the message that follows each `where`.
@@ -40,6 +41,12 @@ pub type SetStatus = planned | ready | retired
 pub data VialSet { level: Level, codes: List<Code>, status: SetStatus, times_handed_out: Size = 0 }
   where codes.size == 3 and codes[0] < codes[1] and codes[1] < codes[2]
 
+// `set_number` is the set that the chemist has been given, and hasn't answered yet.
+pub data Run { progress: Progress = Progress {}, set_number: Int? = none }
+
+// A chemist's first answer in a contest is turn 1.
+pub data Answer { turn: Int, level: Level, choice: Text, outcome: Outcome }
+
 pub type State {
   // By user id. Show these to others, and not email addresses.
   pub names: store.Table<Text, UserName> = store.Table(),
@@ -51,6 +58,10 @@ pub type State {
   // These are by contest and set number. An odd vial's owner is its contest.
   pub sets: store.Table<(Text, Int), VialSet> = store.Table(),
   pub odd_vials: store.Table<(Text, Int), Private<Code>> = store.Table(),
+
+  // These are by contest and chemist, and then by set number. An answer's owner is its chemist.
+  pub runs: store.Table<(Text, Text), Run> = store.Table(),
+  pub answers: store.Table<(Text, Text, Int), Private<Answer>> = store.Table(),
 }
 
 pub State is store.Tables
@@ -77,7 +88,7 @@ pub State is saved_state.Stored {
   // `stet prove` show that no mutation can break that rule.
   fn rules(before: State, after: State, edit tx: Tx) {
     // A new table won't compile until it's listed here, as a reminder to give it rules.
-    State { names, contests: _, stewards: _, sets: _, odd_vials: _ } = after
+    State { names, contests: _, stewards: _, sets: _, odd_vials: _, runs: _, answers: _ } = after
     is_steward = tx.role >= Role.steward.rank()
 
     only_own_name = names.all_changes(before.names, (member_id, _, _) => member_id == tx.user_id)

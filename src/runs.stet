@@ -1,0 +1,106 @@
+// A chemist's run, in which they take a set, answer it, and take another.
+import calls
+import server/backend { User }
+import server/private_rows { Private }
+import ../share/staircase { Outcome, Progress }
+import ./access
+import ./dealing
+import ./state { Answer, Contest, Run, State, VialSet }
+
+// What a chemist is doing. They're `waiting` if they've answered every set at their level, and
+// `stopped` if the contest closed before they had finished.
+pub type Situation = ready | sniffing(HeldSet) | waiting | finished | stopped
+
+pub data HeldSet { number: Int, codes: List<Text> }
+
+// One answer in a run. `odd` is none until the user may know it.
+pub data Trial {
+  key turn: Int,
+  set_number: Int,
+  level: Int,
+  choice: Text,
+  outcome: Outcome,
+  odd: Text?,
+}
+
+pub data RunReport { progress: Progress, situation: Situation, trials: List<Trial> }
+
+export query mine(user: User, db: State, id: Text) -> RunReport { report(db, user, id, user.id) }
+
+pub fn report(db: State, user: User, id: Str, chemist_id: Str) -> RunReport {
+  (run, answers) = access.run_and_answers(db, user, id, chemist_id)
+  trials = answers.map(((set_number, answer)) => Trial {
+    turn: answer.turn,
+    set_number,
+    level: answer.level,
+    choice: answer.choice,
+    outcome: answer.outcome,
+    odd: access.revealed_odd_vial(db, user, id, set_number),
+  })
+
+  RunReport {
+    progress: run.progress,
+    situation: situation(db, id, access.contest(db, user, id), chemist_id, run),
+    trials: trials.sorted_by(trial => trial.turn),
+  }
+}
+
+fn situation(db: State, id: Str, contest: Contest, chemist_id: Str, run: Run) -> Situation {
+  if run.progress.is_finished(contest.setup.ladder) { return :finished }
+  if contest.stage is :closed { return :stopped }
+  if dealing.held_set(db, id, run) is some(number) and db.sets.get((id, number)) is some(set) {
+    return :sniffing(HeldSet { number, codes: set.codes.map(code => Text(code)) })
+  }
+
+  if dealing.sets_left(db, id, chemist_id, run.progress.level).is_empty() {
+    :waiting
+  } else {
+    :ready
+  }
+}
+
+// A chemist who already has a set keeps it, so they can't shop around for an easier one.
+export mutation take_set(user: User, edit db: State, id: Text) {
+  (_, run) = access.run_to_continue(db, user, id)
+  if dealing.held_set(db, id, run) is not none { return }
+
+  // If there's no set for them, the run is still saved, so that the stewards see them waiting.
+  set_number = dealing.next_set(db, id, user.id, run.progress.level)
+  db.runs.put((id, user.id), Run { ..run, set_number })
+  if set_number is some(number) {
+    _ = db.sets.update((id, number), set => { set.times_handed_out += 1 })
+  }
+}
+
+// The page says which set it was showing, so that an old screen can't answer a newer set.
+export mutation answer(user: User, edit db: State, id: Text, set_number: Int, choice: Text) {
+  if db.answers.has((id, user.id, set_number)) {
+    fail calls.invalid("You've already answered set {set_number}, and that answer stands.")
+  }
+
+  (contest, run) = access.run_to_continue(db, user, id)
+  set = set_to_answer(db, id, run, set_number)
+  if not set.codes.any(code => code == choice) {
+    fail calls.invalid("Choose one of this set's three vials.")
+  }
+
+  is_right = access.is_odd_vial(db, id, set_number, choice)
+  turn = db.answers.count_under((id, user.id)) + 1
+  saved = Answer { turn, level: set.level, choice, outcome: run.progress.outcome(is_right) }
+  db.answers.insert((id, user.id, set_number), Private(user.id, saved))
+  db.runs.put((id, user.id), Run { progress: run.progress.after(is_right, contest.setup.ladder) })
+}
+
+fn set_to_answer(db: State, id: Str, run: Run, number: Int) -> VialSet {
+  if run.set_number != number {
+    fail calls.invalid("That isn't the set that you were given.")
+  }
+
+  set = db.sets.get((id, number)) else panic("a set that has been handed out is never removed")
+  if set.level != run.progress.level { panic("a chemist is only given a set at their level") }
+  if set.status is not :ready {
+    fail calls.invalid("A steward has retired that set. Take another.")
+  }
+
+  set
+}
