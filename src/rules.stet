@@ -2,6 +2,8 @@
 // change, and tests the rows that differ. A row is none before it's added and after it's removed.
 part of state
 
+// ## Stewarding
+
 fn is_by_steward_of(db: State, tx: Tx, contest_id: Str) -> Bool {
   tx.role >= Role.steward.rank() and db.stewards.has((contest_id, tx.user_id))
 }
@@ -55,5 +57,73 @@ fn used_sets_are_fixed(before: State, after: State) -> Bool {
 
   keeps_vials and after.odd_vials.all_changes(before.odd_vials, (key, _, _) => {
     (before.sets.get(key)?.times_handed_out else 0) == 0
+  })
+}
+
+// ## Competing
+
+fn stewards_never_compete(before: State, after: State, tx: Tx) -> Bool {
+  only_own_run = after.runs.all_changes(before.runs, (key, _, _) => {
+    key.1 == tx.user_id and tx.role < Role.steward.rank() and not after.stewards.has(key)
+  })
+
+  only_own_run and after.stewards.all_changes(before.stewards, (key, _, joined) => {
+    joined is none or not after.runs.has(key)
+  })
+}
+
+// An answer's key is its chemist and its set, so a second one would have to replace the first.
+fn answers_are_final(before: State, after: State) -> Bool {
+  after.answers.all_old_rows(before.answers, _ => false)
+}
+
+fn answers_are_to_the_given_set(before: State, after: State, tx: Tx) -> Bool {
+  after.answers.all_changes(before.answers, ((id, chemist_id, number), _, stored) => {
+    contest = before.contests.get(id) else return false
+    run = before.runs.get((id, chemist_id)) else return false
+    set = before.sets.get((id, number)) else return false
+    chemist_id == tx.user_id
+      and stored?.owner == chemist_id
+      and contest.stage is :open
+      and not run.progress.is_finished(contest.setup.ladder)
+      and run.set_number == number
+      and set.status is :ready
+      and set.level == run.progress.level
+  })
+}
+
+fn answers_are_marked_fairly(before: State, after: State) -> Bool {
+  after.answers.all_changes(before.answers, ((id, chemist_id, number), _, stored) => {
+    (some(answer), some(odd)) =
+      (opened(stored), opened(before.odd_vials.get((id, number)))) else return false
+    contest = before.contests.get(id) else return false
+    run = before.runs.get((id, chemist_id)) else return false
+    is_right = answer.choice == odd
+    answer.level == run.progress.level
+      and answer.outcome == run.progress.outcome(is_right)
+      and after.runs.get((id, chemist_id))?.progress
+        == run.progress.after(is_right, contest.setup.ladder)
+  })
+}
+
+fn opened<T: Copy + Owned>(stored: Private<T>?) -> T? {
+  row = try stored
+  copy (try row.read(private_rows.read_as(row.owner)))
+}
+
+fn only_answers_move_anyone(before: State, after: State) -> Bool {
+  after.runs.all_changes(before.runs, ((id, chemist_id), old_run, new_run) => {
+    was = old_run else Run {}
+    now = new_run else return false
+    if now.progress == was.progress { return true }
+    number = was.set_number else return false
+    after.answers.has((id, chemist_id, number)) and not before.answers.has((id, chemist_id, number))
+  })
+}
+
+fn moves_are_one_level(before: State, after: State) -> Bool {
+  after.runs.all_changes(before.runs, (_, old_run, new_run) => {
+    (from, to) = (Int(old_run?.progress.level else 1), Int(new_run?.progress.level else 1))
+    from - 1 <= to <= from + 1
   })
 }

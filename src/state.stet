@@ -119,5 +119,36 @@ pub State is saved_state.Stored {
     kept_sets =
       tx.keeps_rule("a set is fixed once it's been handed out", used_sets_are_fixed(before, after))
     proved require kept_sets
+
+    kept_apart = tx.keeps_rule(
+      "only a chemist has a run, and never in a contest that they've stewarded",
+      stewards_never_compete(before, after, tx),
+    )
+    proved require kept_apart
+
+    kept_answers = tx.keeps_rule("a set is answered only once", answers_are_final(before, after))
+    proved require kept_answers
+
+    kept_turns = tx.keeps_rule(
+      "an answer is to the set that was given",
+      answers_are_to_the_given_set(before, after, tx),
+    )
+    proved require kept_turns
+
+    kept_marking = tx.keeps_rule(
+      "an answer is marked by the odd vial, and moves its chemist",
+      answers_are_marked_fairly(before, after),
+    )
+    proved require kept_marking
+
+    kept_progress =
+      tx.keeps_rule("only an answer moves anyone", only_answers_move_anyone(before, after))
+    proved require kept_progress
+
+    kept_steps = tx.keeps_rule(
+      "nobody moves more than one level at a time",
+      moves_are_one_level(before, after),
+    )
+    proved require kept_steps
   }
 }

@@ -3,7 +3,7 @@
 
 const setup = Setup { title: "Spring Cup", material: "Linalool", ladder: Ladder {} }
 
-// Sam stewards the cup, which is open. Its set 1 has been handed out, and its set 2 hasn't.
+// Sam stewards the cup, which is open. Ann has its set 1, and its set 2 hasn't been handed out.
 fn sample_state() -> State {
   var db = State {}
   db.contests.put("cup", Contest { setup, stage: :open })
@@ -11,6 +11,7 @@ fn sample_state() -> State {
   db.sets.put(("cup", 1), VialSet { ..fresh_set, times_handed_out: 1 })
   db.sets.put(("cup", 2), fresh_set)
   for number in [1, 2] { set_odd(edit db, number, "B") }
+  db.runs.put(("cup", "ann"), Run { set_number: 1 })
   db
 }
 
@@ -89,4 +90,88 @@ test "a set is fixed once it's been handed out" {
     .contains(rule)
   expect broken_rule("sam", :steward, db => db.sets.put(("cup", 1), fresh_set)).contains(rule)
   expect broken_rule("sam", :steward, db => db.sets.remove(("cup", 1))).contains(rule)
+}
+
+// Saves an answer for Ann, with none of the mutation's checks.
+fn force_answer(edit db: State, number: Int, choice: Str, outcome: Outcome) {
+  db.answers.put(("cup", "ann", number), Private("ann", Answer {
+    turn: 1,
+    level: 1,
+    choice,
+    outcome,
+  }))
+
+  move(edit db, "ann", Progress {}.after(outcome != :miss, setup.ladder))
+}
+
+fn move(edit db: State, chemist_id: Str, progress: Progress) {
+  db.runs.put(("cup", chemist_id), Run { progress })
+}
+
+test "only a chemist has a run, and never in a contest that they've stewarded" {
+  rule = "only a chemist has a run"
+  expect broken_rule("bo", :chemist, db => move(edit db, "bo", Progress {})) == ""
+  expect broken_rule("ann", :chemist, db => move(edit db, "bo", Progress {})).contains(rule)
+  expect broken_rule("tess", :steward, db => move(edit db, "tess", Progress {})).contains(rule)
+  expect broken_rule("sam", :chemist, db => move(edit db, "sam", Progress {})).contains(rule)
+  expect broken_rule("ann", :steward, db => add_steward(edit db, "ann")).contains(rule)
+}
+
+test "a set is answered only once" {
+  var missed = sample_state()
+  force_answer(edit missed, 1, "A", :miss)
+  expect broken_rule("ann", :chemist, missed, db => force_answer(edit db, 1, "B", :first_right))
+    .contains("only once")
+  expect broken_rule("ann", :chemist, missed, db => db.answers.remove(("cup", "ann", 1)))
+    .contains("only once")
+}
+
+test "an answer is to the set that was given, at the chemist's level, while their run is on" {
+  rule = "the set that was given"
+  expect broken_rule("ann", :chemist, db => force_answer(edit db, 1, "A", :miss)) == ""
+  expect broken_rule("ann", :chemist, db => force_answer(edit db, 2, "A", :miss)).contains(rule)
+
+  var before = sample_state()
+  match each(1..=4) {
+    1 => set_stage(edit before, :closed)
+    2 => edit_set(edit before, 1, set => set.status = :retired)
+    3 => edit_set(edit before, 1, set => set.level = 2)
+    else => before.runs.put(("cup", "ann"), Run { progress: Progress { misses: 4 }, set_number: 1 })
+  }
+
+  expect broken_rule("ann", :chemist, before, db => force_answer(edit db, 1, "A", :miss))
+    .contains(rule)
+}
+
+test "an answer is marked by the odd vial, and moves its chemist" {
+  rule = "marked by the odd vial"
+  expect broken_rule("ann", :chemist, db => force_answer(edit db, 1, "A", :first_right))
+    .contains(rule)
+  expect broken_rule("ann", :chemist, db => force_answer(edit db, 1, "B", each(:miss, :pass)))
+    .contains(rule)
+
+  uncounted_miss = broken_rule("ann", :chemist, db => {
+    force_answer(edit db, 1, "A", :miss)
+    move(edit db, "ann", Progress {})
+  })
+
+  expect uncounted_miss.contains(rule)
+}
+
+test "only an answer moves anyone" {
+  rule = "only an answer moves"
+  expect broken_rule("ann", :chemist, db => move(edit db, "ann", Progress { level: 2 }))
+    .contains(rule)
+  expect broken_rule("bo", :chemist, db => move(edit db, "bo", Progress { passed_twice: 1 }))
+    .contains(rule)
+  expect broken_rule("ann", :chemist, db => db.runs.remove(("cup", "ann"))).contains(rule)
+}
+
+// The rules above stop a jump first, so this one is asked directly.
+test "nobody moves more than one level at a time" {
+  var before = sample_state(), after = sample_state()
+  level = each(1..=5)
+  move(edit before, "ann", Progress { level: 3 })
+  move(edit after, "ann", Progress { level })
+  expect moves_are_one_level(before, after) == (level is 2..=4)
 }
