@@ -63,12 +63,10 @@ pub fn working_bench(db: State, user: User, id: Str) -> Bench {
 }
 
 pub fn check_may_join_stewards(db: State, user: User, id: Str) {
+  if not is_steward(user) { fail calls.forbidden("Only a steward can do that.") }
   _ = contest(db, user, id)
-  match seat(db, user, id) {
-    :steward | :other_steward => {}
-    :former_chemist =>
-      fail calls.forbidden("You've competed in this contest, so you can't steward it.")
-    :chemist | :former_steward => fail calls.forbidden("Only a steward can do that.")
+  if seat(db, user, id) is :former_chemist {
+    fail calls.forbidden("You've competed in this contest, so you can't steward it.")
   }
 }
 

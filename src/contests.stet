@@ -32,16 +32,20 @@ export query one(user: User, db: State, id: Text) -> Overview {
   overview(db, user, id, access.contest(db, user, id))
 }
 
-export mutation create(_: Staff, edit db: State, edit tx: Tx, setup: Setup) -> Text {
+export mutation create(user: User, edit db: State, edit tx: Tx, setup: Setup) -> Text {
   id = tx.new_id()
   db.contests.insert(id, Contest { setup })
-  db.stewards.insert((id, tx.user_id), tx.now)
+  add_steward(edit db, user, id, tx.now)
   id
 }
 
 export mutation join_stewards(user: User, edit db: State, edit tx: Tx, id: Text) {
+  add_steward(edit db, user, id, tx.now)
+}
+
+fn add_steward(edit db: State, user: User, id: Str, now: Moment) {
   access.check_may_join_stewards(db, user, id)
-  if not db.stewards.has((id, user.id)) { db.stewards.insert((id, user.id), tx.now) }
+  if not db.stewards.has((id, user.id)) { db.stewards.insert((id, user.id), now) }
 }
 
 export mutation change(user: User, edit db: State, id: Text, edited: Edit<Setup>) -> Setup {

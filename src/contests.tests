@@ -65,6 +65,6 @@ test "a chemist can't create a contest, or find one that's being prepared" with 
     (id, ann) = (new_contest(signed_in("admin")), joined("ann"))
     expect ann.send(Server.contests.create(spring_cup)) fails e and e.kind is :forbidden
     expect ann.send(Server.contests.one(id)) fails e and e.kind is :not_found
-    expect ann.send(Server.contests.join_stewards(id)) fails e and e.kind is :not_found
+    expect ann.send(Server.contests.join_stewards(id)) fails e and e.kind is :forbidden
   })
 }
