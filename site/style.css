@@ -7,6 +7,8 @@
   --font-heading: "Iowan Old Style", "Palatino Linotype", Palatino, Georgia, "Liberation Serif", serif;
   --font-code: ui-monospace, Menlo, Consolas, "Liberation Mono", monospace;
   --amber: #e09a2d;
+  --right: light-dark(#2f7d55, #62c793);
+  --miss: light-dark(#c0432e, #f28b78);
   --wash: color-mix(in oklab, var(--amber) 9%, var(--card));
 }
 

@@ -23,7 +23,8 @@ pub data Trial {
   odd: Text?,
 }
 
-pub data RunReport { progress: Progress, situation: Situation, trials: List<Trial> }
+// `lost_set` is a set that was retired while the chemist had it, until they take another.
+pub data RunReport { progress: Progress, situation: Situation, trials: List<Trial>, lost_set: Int? }
 
 export query mine(user: User, db: State, id: Text) -> RunReport { report(db, user, id, user.id) }
 
@@ -42,6 +43,7 @@ pub fn report(db: State, user: User, id: Str, chemist_id: Str) -> RunReport {
     progress: run.progress,
     situation: situation(db, id, access.contest(db, user, id), chemist_id, run),
     trials: trials.sorted_by(trial => trial.turn),
+    lost_set: if dealing.held_set(db, id, run) is none { run.set_number } else { none },
   }
 }
 

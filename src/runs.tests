@@ -1,7 +1,7 @@
-// These call the server directly, as anyone could.
 import calls { Edit, Seen }
 import tasks
-import server/scenarios { anonymous }
+import test_tabs { BrowserTab, css }
+import server/scenarios { anonymous, becomes_true, kill, start, wait }
 import ./account { joined, signed_in }
 import ./contests
 import ./lab { next_set, odd_code, open_contest, recipe, sniff }
@@ -9,6 +9,8 @@ import ./main { play }
 import ./people { invited }
 import ./sets
 import ./stages
+
+// ## Calling the server directly, as anyone could
 
 test "a chemist answers only the set that they were given, and only once" with scenarios {
   play(() => {
@@ -112,5 +114,102 @@ test "stewards can't compete, and a change of role doesn't get anyone round that
     expect sam.send(Server.runs.take_set(id)) fails e and e.message.contains("stewarded")
     expect sam.send(Server.sets.list(id)) fails e and e.kind is :forbidden
     expect next_set(sam, open_contest(admin, 2)).number == 1
+  })
+}
+
+// ## Through the page
+
+// Takes a set and answers it, and returns what the chemist is then told.
+fn choose(tab: BrowserTab, code: Str) -> List<Text> {
+  tab.click(css(".sniffing > button"))
+  tab.click("Vial {code}")
+  tab.click("Lock in my answer")
+  tab.texts(css(".sniffing h2")) + tab.texts(css(".sniffing p"))
+}
+
+test "a chemist passes, slips back, passes again and runs out of misses" with scenarios, test_tabs {
+  play(() => {
+    (_, tab) = (open_contest(signed_in("admin")), joined("ann").open_tab("/"))
+    tab.click("Spring Cup")
+    expect choose(tab, "111") == ["111 wasn't the odd one", "You stay on level 1."]
+    expect choose(tab, "122") == ["122 was the odd one", "Get the next one right to pass level 1."]
+    expect tab.texts(css("dt + dd")) == ["1 of 3", "1 of 2", "1 of 3", "None"]
+    expect choose(tab, "132")[1] == "You've passed level 1, and go on to level 2."
+    for code in ["212", "222"] { _ = choose(tab, code) }
+    expect choose(tab, "313")[1] == "You go back to level 2."
+    for code in ["232", "242", "322"] { _ = choose(tab, code) }
+    expect choose(tab, "332")[1].starts_with("You've passed the faintest level.")
+    expect tab.texts(css("dt + dd")) == ["3 of 3", "0 of 2", "2 of 3", "Level 2"]
+    expect tab.texts(css("dd + dd:not(.pips)")) == ["1:10,000", "1:1,000"]
+    expect tab.count(css(".misses .filled")) == 2
+    expect choose(tab, "341")[1] == "Your run has ended. You passed level 2 twice, at 1:1,000."
+  })
+}
+
+test "a missed set's odd vial is sealed until the contest closes" with scenarios, test_tabs {
+  play(() => {
+    (admin, ann) = (signed_in("admin"), joined("ann"))
+    id = open_contest(admin)
+    sniff(ann, id, "++-+")
+    tab = ann.open_tab("/contests/{id}/run")
+    rows = tab.texts(css("tbody td")).chunks(6).map(cells => cells.join(" | "))
+    expect rows == [
+      "4 | 3 | 1 (1:100) | 132 | 132 | Right",
+      "3 | 7 | 2 (1:1,000) | 211 | Sealed until the close | Miss",
+      "2 | 2 | 1 (1:100) | 122 | 122 | Right, and passed",
+      "1 | 1 | 1 (1:100) | 112 | 112 | Right",
+    ]
+
+    admin.send(Server.stages.close(id))
+    expect becomes_true(2s, () => tab.texts(css(".odd")) == ["132", "212", "122", "112"])
+    expect tab.is_visible("The contest has closed. You didn't pass a level twice this time.")
+  })
+}
+
+test "an answer counts once, whatever the network does, and lasts" with scenarios, test_tabs {
+  play(() => {
+    (id, ann) = (open_contest(signed_in("admin"), 2), joined("ann"))
+    tab = ann.open_tab("/contests/{id}/run")
+    for button in ["Take my first set", "Lock in my answer"] { tab.click(button) }
+    expect tab.count(css(".field-error")) == 1
+
+    tab.click("Vial 112")
+    tab.set_network(each(:lost_request(1), :lost_reply(1), :repeat(5s)))
+    tab.click("Lock in my answer")
+    wait(45s)
+    expect tab.is_visible("112 was the odd one")
+    kill()
+    start([])
+    expect ann.send(Server.runs.mine(id)).progress == Progress { has_one_right: true }
+  })
+}
+
+test "a late answer from a second device is refused, and says why" with scenarios, test_tabs {
+  play(() => {
+    (id, ann) = (open_contest(signed_in("admin"), 2), joined("ann"))
+    phone = ann.open_tab("/contests/{id}/run")
+    for button in ["Take my first set", "Vial 112"] { phone.click(button) }
+    phone.set_network(:late_request(2s))
+    phone.click("Lock in my answer")
+    sniff(ann, id, "-")
+    expect becomes_true(9s, () => phone.screen().contains("You've already answered set 1"))
+    expect ann.send(Server.runs.mine(id)).progress == Progress { misses: 1 }
+  })
+}
+
+test "a chemist whose last set is retired waits until there's another" with scenarios, test_tabs {
+  play(() => {
+    (admin, ann) = (signed_in("admin"), joined("ann"))
+    id = open_contest(admin, 2)
+    sniff(ann, id, "+")
+    tab = ann.open_tab("/contests/{id}/run")
+    tab.click("Take my next set")
+    admin.send(Server.sets.retire(id, 2, Seen.of(recipe(1, 2))))
+    expect becomes_true(2s, () => tab.is_visible("A steward has retired set 2"))
+    expect tab.screen().contains("There's no new set for you at level 1.")
+
+    _ = admin.send(Server.sets.record(id, recipe(1, 3)))
+    wait(2s)
+    expect choose(tab, "132")[1] == "You've passed level 1, and go on to level 2."
   })
 }

@@ -11,6 +11,7 @@ import ./home_screen
 import ./people_screen
 import ./pouring_screen
 import ./reset_screens
+import ./run_screen
 import ./sign_in { SignInForm }
 
 // The page's settings, which an ordinary app leaves as they are.

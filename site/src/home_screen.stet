@@ -35,6 +35,7 @@ view Home() at "/" in Shell {
 fn entrance(contest: Overview) -> Href {
   match contest.seat {
     :steward => "/contests/{contest.id}/bench"
+    :chemist if contest.stage is :open => "/contests/{contest.id}/run"
     else => "/contests/{contest.id}"
   }
 }

@@ -6,6 +6,7 @@ import extra/data_table { DataTable }
 import widgets/dialog
 import ../../src/contests { Overview }
 import ../../src/sets { SetRecord, SetStatus }
+import ./run_details { LevelText }
 import ./set_forms { CorrectDialog }
 
 data Row { set: SetRecord }
@@ -32,10 +33,7 @@ pub view SetsTable(contest: Overview, records: List<SetRecord>) {
       (set, recipe) = (row.set, row.set.recipe)
       match field {
         "set.number" => <b>"Set {set.number}"</b>
-        "set.recipe.level" => <span>
-          "{recipe.level} "
-          <small class="muted">"({contest.setup.ladder.dilution(recipe.level)})"</small>
-        </span>
+        "set.recipe.level" => <LevelText level={recipe.level} ladder={contest.setup.ladder}/>
         "set.recipe.odd" => <span class="code odd">{recipe.odd}</span>
         "set.recipe.first_match" => <span>
           <span class="code">{recipe.first_match}</span> " "

@@ -1,0 +1,94 @@
+// The figures and the answers of one run, which its chemist and the stewards see.
+import fields
+import extra/data_table
+import ../../share/ladder { Ladder }
+import ../../share/staircase { Outcome, Progress }
+import ../../src/runs { Trial }
+
+pub view RunStats(progress: Progress, ladder: Ladder) {
+  <dl class="figures">
+    <div>
+      <dt>"Level"</dt>
+      <dd>"{progress.level} of {ladder.levels}"</dd>
+      <dd>{ladder.dilution(progress.level)}</dd>
+    </div>
+    <Tally label="Right in a row" count={if progress.has_one_right { 1 } else { 0 }} limit={2}/>
+    <Tally label="Misses" count={progress.misses} limit={ladder.miss_limit} class="misses"/>
+    <div>
+      <dt>"Faintest passed twice"</dt>
+      if progress.passed_twice == 0 {
+        <dd>"None"</dd>
+      } else {
+        <dd>"Level {progress.passed_twice}"</dd>
+        <dd>{ladder.dilution(progress.passed_twice)}</dd>
+      }
+    </div>
+  </dl>
+}
+
+view Tally(label: Str, count: Int, limit: Int, ...div) {
+  <div ...>
+    <dt>{label}</dt>
+    <dd>"{count} of {limit}"</dd>
+    <dd class="pips" aria-hidden="true">
+      for pip in 1..=limit { <span class.filled={pip <= count}></span> }
+    </dd>
+  </div>
+}
+
+data Row { trial: Trial }
+
+Row is fields.Fields
+
+pub view TrialLog(trials: List<Trial>, ladder: Ladder) {
+  live columns = [
+    data_table.column("trial.turn", "Answer"),
+    data_table.column("trial.set_number", "Set"),
+    data_table.column("trial.level", "Level"),
+    data_table.column("trial.choice", "Chose"),
+    data_table.column("odd", "Odd vial", has_data: false),
+    data_table.column("trial.outcome", "Result"),
+  ]
+  live rows = trials.map(trial => Row { trial })
+  live table =
+    data_table.table(@rows, row => "{row.trial.turn}", @columns, default_sort: "-trial.turn")
+
+  <data_table.Table table={@table} label="Answers" cards={false}>
+    view cell(row, field) {
+      match field {
+        "trial.level" => <LevelText level={row.trial.level} ladder={ladder}/>
+        "trial.choice" => <span class="code">{row.trial.choice}</span>
+        "odd" => <OddVial trial={row.trial}/>
+        "trial.outcome" => <span
+          class="status"
+          class.danger={row.trial.outcome is :miss}
+          class.success={row.trial.outcome != :miss}
+        >
+          {outcome_name(row.trial.outcome)}
+        </span>
+        else => "{@table.cell_text(row, field)}"
+      }
+    }
+  </data_table.Table>
+  if @table.page_count > 1 { <data_table.Footer table={@table}/> }
+}
+
+view OddVial(trial: Trial) {
+  odd = if trial.outcome is :miss { trial.odd } else { some(trial.choice) }
+
+  if odd is some(code) {
+    <span class="code odd">{code}</span>
+  } else {
+    <small class="muted">"Sealed until the close"</small>
+  }
+}
+
+pub view LevelText(level: Int, ladder: Ladder) {
+  <span>"{level} " <small class="muted">"({ladder.dilution(level)})"</small></span>
+}
+
+pub table outcome_name(outcome: Outcome) -> Str {
+  :miss        => "Miss"
+  :first_right => "Right"
+  :pass        => "Right, and passed"
+}
