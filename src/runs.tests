@@ -213,3 +213,30 @@ test "a chemist whose last set is retired waits until there's another" with scen
     expect choose(tab, "132")[1] == "You've passed level 1, and go on to level 2."
   })
 }
+
+// Reads positions in the chart, in whole percents.
+fn percents(tab: BrowserTab, selector: Str, attributes: [Str]) -> List<Text> {
+  attributes.map(name => {
+    position = tab.attribute(css(".chart {selector}"), name) else ""
+    Text(position.cut('%').0.cut('.').0)
+  })
+}
+
+test "the chart has each answer at its turn and its level" with scenarios, test_tabs {
+  play(() => {
+    (id, ann) = (open_contest(signed_in("admin")), joined("ann"))
+    sniff(ann, id, "++-++++")
+    tab = ann.open_tab("/contests/{id}/run")
+    expect tab.texts(css(".axis b")) == ["Level 3", "Level 2", "Level 1"]
+    expect tab.attribute(css(".plot > svg"), "aria-label")
+      == "The levels in this run: 1, 1, 2, 1, 1, 2, 2, 3"
+    expect ["first_right", "pass", "miss"].map(mark => tab.count(css(".chart .{mark}")))
+      == [3, 3, 1]
+
+    // Of the 12 columns, the third is centered at 20.8%. Levels 1, 2 and 3 are at 83%, 50% and 16%.
+    expect percents(tab, `[data-tip="Answer 3, level 2: Miss"]`, ["x", "y"]) == ["20", "50"]
+    expect percents(tab, `.step[x1^="20."]`, ["y1", "x2", "y2"]) == ["50", "29", "83"]
+    expect percents(tab, ".next", ["cx", "cy"]) == ["62", "16"]
+    expect percents(tab, ".score", ["y1", "y2"]) == ["83", "83"]
+  })
+}

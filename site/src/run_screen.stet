@@ -1,6 +1,7 @@
 // Where a chemist takes a set, picks the odd vial, and follows their own run.
 import ../../src/contests { Overview }
 import ./contest_layout { ContestLayout }
+import ./path_chart { Legend, PathChart }
 import ./run_details { RunStats, TrialLog }
 import ./sniffing { Sniffing }
 import ../../src/runs
@@ -20,6 +21,11 @@ view RunScreen(id: Text) at "/contests/{id}/run" in ContestLayout {
     <RunStats progress={@run.progress} ladder={@contest.setup.ladder}/>
   </div>
   if not @run.trials.is_empty() {
+    <section>
+      <h2>"Your path"</h2>
+      <PathChart run={@run} ladder={@contest.setup.ladder}/>
+      <Legend/>
+    </section>
     <section>
       <h2>"Your answers"</h2>
       <TrialLog trials={@run.trials} ladder={@contest.setup.ladder}/>
