@@ -17,6 +17,13 @@ h2 { font-size: 1.4rem }
 .brand { font-family: var(--font-heading); font-size: 1.25rem; color: var(--primary-text) }
 .short { max-width: 28rem }
 
+/* This holds the screen that's under a contest's tabs. */
+.sections { gap: 1.75rem }
+.sections > section { display: grid; grid-template-columns: minmax(0, 1fr); gap: 0.9rem }
+.sections header { display: flex; flex-wrap: wrap; gap: 0.5rem; align-items: center }
+.sections header > :first-child { margin-inline-end: auto }
+tr:has(.you) { --row-background: var(--wash) }
+
 /* This is a vial's code, in a table or a sentence. */
 .code { padding: 0.15em 0.45em; border-radius: 0.3em; background: var(--muted); font-family: var(--font-code); font-weight: 600 }
 .code.odd { background: color-mix(in oklab, var(--amber) 35%, var(--card)) }

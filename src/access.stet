@@ -3,6 +3,7 @@
 import calls
 import server/backend { User }
 import server/private_rows
+import ./ranking { Score }
 import ./roles { Role }
 import ./state { Answer, Code, Contest, Run, State }
 
@@ -115,6 +116,18 @@ pub fn run_and_answers(
   })
 
   (db.runs.get((id, chemist_id)) else Run {}, answers)
+}
+
+// The part of a run that anyone who can see its contest may know.
+pub data Entrant { chemist_id: Text, score: Score, is_finished: Bool }
+
+pub fn entrants(db: State, user: User, id: Str) -> List<Entrant> {
+  ladder = contest(db, user, id).setup.ladder
+  db.runs.all().under(id).to_list().map(((key, run)) => Entrant {
+    chemist_id: key.1,
+    score: Score { passed_twice: run.progress.passed_twice, passed_once: run.progress.passed_once },
+    is_finished: run.progress.is_finished(ladder),
+  })
 }
 
 // ## Odd vials

@@ -10,6 +10,7 @@ import ./reset
 import ./runs
 import ./sets
 import ./stages
+import ./standings
 import ./state { database }
 
 // To keep one user from filling the server, add `calls_per_tenant` (`stet doc OVERLOAD`).
@@ -29,6 +30,7 @@ pub fn add(edit router: backend.Router) {
   runs.add_routes(edit router)
   sets.add_routes(edit router)
   stages.add_routes(edit router)
+  standings.add_routes(edit router)
   backend.add_sign_out(edit router, database)
   router.background(() => account_mail.send_codes(database))
   router.background(() => account_mail.send_links(database))

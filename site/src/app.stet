@@ -13,6 +13,7 @@ import ./pouring_screen
 import ./reset_screens
 import ./run_screen
 import ./sign_in { SignInForm }
+import ./standings_screen
 
 // The page's settings, which an ordinary app leaves as they are.
 const config = site.Config {}

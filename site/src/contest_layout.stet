@@ -3,7 +3,8 @@ import calls
 import icons { Icon }
 import router
 import widgets/dialog
-import ../../src/contests { Overview }
+import widgets/tabs
+import ../../src/contests { Overview, Seat }
 import ../../src/stages
 import ./home_screen { StageBadge }
 import ./layout { Shell }
@@ -23,13 +24,39 @@ pub view ContestLayout(id: Text, children: view()) at "/contests/{id}" in Shell 
       else => {}
     }
   </header>
-  children()
+  <tabs.Tabs
+    id="sections"
+    class="screen-only"
+    aria-label="Sections"
+    items={sections_for(@contest.seat)}
+    selected={section_at(router.segments().get(2) else "")}
+    on.select={router.push(value.address(id))}
+  >
+    view label(section) { {section.label} }
+  </tabs.Tabs>
+  <tabs.Panel id="sections" class="stack sections">children()</tabs.Panel>
 }
 
-view ContestHome(id: Text) at "/contests/{id}" in ContestLayout {
-  live contest = await Server.contests.one(id)
+table Section | label: Str {
+  run         | "My run"
+  bench       | "Bench"
+  standings   | "Standings"
+}
 
-  <p>{@contest.setup.briefing}</p>
+fn sections_for(seat: Seat) -> List<Section> {
+  match seat {
+    :chemist | :former_chemist => [:run, :standings]
+    :steward => [:bench, :standings]
+    :other_steward | :former_steward => [:standings]
+  }
+}
+
+fn Section.address(self, id: Str) -> Href {
+  if self is :standings { "/contests/{id}" } else { "/contests/{id}/{@name}" }
+}
+
+fn section_at(segment: Str) -> Section {
+  if segment == "pouring" { :bench } else { Section.from_name(segment) else :standings }
 }
 
 view StewardButtons(contest: Overview) {

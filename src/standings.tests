@@ -1,0 +1,49 @@
+import test_tabs { css }
+import server/scenarios { becomes_true }
+import ./account { joined, signed_in }
+import ./lab { open_contest, sniff }
+import ./main { play }
+import ./stages
+
+test "chemists are ranked by the faintest level that they've passed twice"
+    with scenarios, test_tabs {
+  play(() => {
+    (id, ed) = (open_contest(signed_in("admin")), joined("ed"))
+    sniff(joined("al"), id, "---")
+    sniff(joined("bo"), id, "++++++")  // Bo has gone furthest, but has passed nothing twice.
+    sniff(joined("cy"), id, "++-++")
+    sniff(joined("di"), id, "++-++++")  // Di has Cy's score, and has also passed level 2 once.
+    sniff(ed, id, "++++-++")
+    sniff(joined("flo"), id, "-++++-++-")  // Flo ties with Ed, since misses don't count.
+
+    tab = ed.open_tab("/contests/{id}/run")
+    tab.click("Standings")
+    expect tab.texts(css("tbody td")).chunks(6).map(cells => cells.join("|")) == [
+      "1|ed You|2 (1:1,000)|2 (1:1,000)||Still going",
+      "1|flo|2 (1:1,000)|2 (1:1,000)||Finished",
+      "3|di|1 (1:100)|2 (1:1,000)||Still going",
+      "4|cy|1 (1:100)|1 (1:100)||Still going",
+      "–|bo|–|3 (1:10,000)||Still going",
+      "–|al|–|–||Finished",
+    ]
+    expect tab.count(css("td .twice")) == 6 and tab.count(css("td .once")) == 4
+    expect tab.texts(css(".podium b")) == ["ed, flo", "di"]
+    expect tab.texts(css(".podium small")) == ["Level 2 · 1:1,000", "Level 1 · 1:100"]
+  })
+}
+
+test "the standings start empty, and follow the contest as it goes" with scenarios, test_tabs {
+  play(() => {
+    admin = signed_in("admin")
+    id = open_contest(admin)
+    tab = joined("ann").open_tab("/contests/{id}")
+    expect tab.screen().contains("Nobody has taken a set yet.") and tab.count(css(".podium")) == 0
+    sniff(joined("bo"), id, "++-++")
+    expect becomes_true(2s, () => tab.texts(css(".podium b")) == ["bo"])
+    admin.send(Server.stages.close(id))
+    expect becomes_true(
+      2s,
+      () => tab.is_visible("Final standings") and tab.is_visible("Unfinished"),
+    )
+  })
+}
