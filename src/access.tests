@@ -53,6 +53,7 @@ fn set_up_users(name: Str) -> Customer {
       "/_calls/planning/*",
       "/_calls/sets/*",
       "/_calls/stages/*",
+      "/_calls/watching/*",
       "/_calls/contests/* except /_calls/contests/list /_calls/contests/one",
     ],
     refused: [(signed_out, "/_calls/account/my_name"), (clerk, only_for_admins)],

@@ -8,6 +8,7 @@ import ./bench_screen
 import ./contest_form
 import ./contest_layout
 import ./home_screen
+import ./paths_screens
 import ./people_screen
 import ./pouring_screen
 import ./reset_screens

@@ -1,18 +1,32 @@
 // Where a contest's stewards prepare its sets.
 import icons { Icon }
+import ../../share/ladder { Ladder }
+import ../../src/watching { LevelStock }
 import ./contest_layout { ContestLayout }
 import ./set_forms { PlanDialog, RecordDialog }
 import ./sets_table { SetsTable }
+import ./vial { Vial, tint }
 import ../../src/contests
 import ../../src/sets
 
 view BenchScreen(id: Text) at "/contests/{id}/bench" in ContestLayout {
   live contest = await Server.contests.one(id)
   live records = await Server.sets.list(id)
+  live stock = await Server.watching.stock(id)
   live unpoured = @records.count(set => set.status is :planned)
   var is_planning = false
   var is_recording = false
 
+  for shelf in @stock if not shelf.waiting.is_empty() {
+    <p class="alert danger">
+      "Level {shelf.level} needs another set for {shelf.waiting.join(", ")}."
+    </p>
+  }
+  <ol class="stock" aria-label="Levels">
+    for shelf in @stock {
+      <Shelf shelf={shelf} ladder={@contest.setup.ladder} is_open={@contest.stage is :open}/>
+    }
+  </ol>
   <header>
     <hgroup>
       <h2>"Sets"</h2>
@@ -38,4 +52,24 @@ view BenchScreen(id: Text) at "/contests/{id}/bench" in ContestLayout {
   if @is_recording {
     <RecordDialog contest={@contest} on.close={@is_recording = false}/>
   }
+}
+
+view Shelf(shelf: LevelStock, ladder: Ladder, is_open: Bool) {
+  <li class.run-out={not shelf.waiting.is_empty()}>
+    <Vial strength={tint(shelf.level, ladder.levels)}/>
+    <div>
+      <b>"Level {shelf.level}"</b>
+      <small class="muted">{ladder.dilution(shelf.level)}</small>
+      <span class="ready">"{shelf.sets_ready} ready"</span>
+      if is_open {
+        <small class="here muted">
+          if shelf.chemists == 0 {
+            "Nobody here"
+          } else {
+            "{shelf.chemists.with_noun("chemist", "chemists")}"
+          }
+        </small>
+      }
+    </div>
+  </li>
 }

@@ -40,13 +40,14 @@ pub view ContestLayout(id: Text, children: view()) at "/contests/{id}" in Shell 
 table Section | label: Str {
   run         | "My run"
   bench       | "Bench"
+  paths       | "Paths"
   standings   | "Standings"
 }
 
 fn sections_for(seat: Seat) -> List<Section> {
   match seat {
     :chemist | :former_chemist => [:run, :standings]
-    :steward => [:bench, :standings]
+    :steward => [:bench, :paths, :standings]
     :other_steward | :former_steward => [:standings]
   }
 }

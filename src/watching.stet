@@ -1,0 +1,58 @@
+// What a contest's stewards see of the chemists' runs.
+import calls
+import server/backend { User }
+import ./access
+import ./account
+import ./runs { RunReport }
+import ./state { State }
+
+pub data ChemistRun { key chemist_id: Text, name: Text, run: RunReport }
+
+// `chemists` is how many are on the level now, and `waiting` names those who have no set to take.
+pub data LevelStock { key level: Int, sets_ready: Int, chemists: Int, waiting: List<Text> }
+
+fn chemist_run(db: State, user: User, id: Str, chemist_id: Str) -> ChemistRun {
+  ChemistRun {
+    chemist_id,
+    name: account.name_of(db, chemist_id),
+    run: runs.report(db, user, id, chemist_id),
+  }
+}
+
+fn all_runs(db: State, user: User, id: Str) -> List<ChemistRun> {
+  bench = access.bench(db, user, id)
+  found = db.runs.all().under(bench.id).keys().map(key => chemist_run(db, user, id, key.1))
+  found.sorted_by(chemist => chemist.name.lower_ascii())
+}
+
+export query everyone(user: User, db: State, id: Text) -> List<ChemistRun> {
+  all_runs(db, user, id)
+}
+
+export query one(user: User, db: State, id: Text, chemist_id: Text) -> ChemistRun {
+  bench = access.bench(db, user, id)
+  if not db.runs.has((bench.id, chemist_id)) {
+    fail calls.not_found("That chemist isn't in this contest.")
+  }
+
+  chemist_run(db, user, id, chemist_id)
+}
+
+export query stock(user: User, db: State, id: Text) -> List<LevelStock> {
+  ladder = access.bench(db, user, id).contest.setup.ladder
+  ready = db.sets.all().under(id).values().filter(set => set.status is :ready)
+  active =
+    all_runs(db, user, id).filter(chemist => not (chemist.run.situation is :finished | :stopped))
+  List.filled_by(ladder.levels, i => {
+    level = i + 1
+    here = active.filter(chemist => chemist.run.progress.level == level)
+    LevelStock {
+      level,
+      sets_ready: ready.count(set => set.level == level),
+      chemists: here.size,
+      waiting: here
+        .filter(chemist => chemist.run.situation is :waiting)
+        .map(chemist => copy chemist.name),
+    }
+  })
+}

@@ -1,0 +1,65 @@
+import test_tabs { css }
+import server/scenarios { becomes_true }
+import ./account { joined, signed_in }
+import ./lab { open_contest, recipe, sniff }
+import ./main { play }
+import ./people { invited }
+import ./planning
+import ./sets
+
+test "a steward sees every path, and each chemist's choices" with scenarios, test_tabs {
+  play(() => {
+    admin = signed_in("admin")
+    id = open_contest(admin)
+    tab = admin.open_tab("/contests/{id}/paths")
+    expect tab.screen().contains("once they've taken a set")
+
+    sniff(joined("bo"), id, "-+--")
+    sniff(joined("ann"), id, "+++")
+    scenarios.wait(2s)
+    expect tab.texts(css(".path b")) == ["ann", "bo"]
+    expect tab.texts(css(".path small"))
+      == ["Level 2 · 3 answers · 0 misses", "Level 1 · 4 answers · 3 misses"]
+    expect tab.texts(css(".path .badge")) == ["Between sets", "Finished"]
+    expect tab.attribute(css(".path:first-child .plot > svg"), "aria-label")
+      == "The levels in this run: 1, 1, 2, 2"
+
+    tab.click("bo's run")
+    expect tab.texts(css(".code:not(.odd)")) == ["141", "131", "122", "111"]
+    expect tab.texts(css(".code.odd")) == ["142", "132", "122", "112"]
+  })
+}
+
+test "the bench shows where the chemists are, and who is waiting" with scenarios, test_tabs {
+  play(() => {
+    admin = signed_in("admin")
+    id = open_contest(admin, 3)
+    _ = admin.send(Server.sets.record(id, recipe(3, 4)))
+    _ = admin.send(Server.planning.fill(id, 4))
+    for (name, answers) in [("ann", "-++-"), ("bo", "++"), ("cy", "---"), ("di", "+")] {
+      sniff(joined(name), id, answers)
+    }
+
+    tab = admin.open_tab("/contests/{id}/bench")
+    expect tab.texts(css(".stock .ready")) == ["3 ready", "3 ready", "4 ready"]
+    expect tab.texts(css(".stock .here")) == ["2 chemists", "1 chemist", "Nobody here"]
+    expect tab.texts(css(".alert")) == [
+      "Level 1 needs another set for ann.",
+      "2 sets are waiting to be poured. Open the pouring sheet",
+    ]
+  })
+}
+
+test "a chemist can't see another's run, or tell whether there is one" with scenarios, test_tabs {
+  play(() => {
+    (id, (ann, ann_id), bo) = (open_contest(signed_in("admin"), 2), invited("ann"), joined("bo"))
+    sniff(ann, id, "+")
+    for screen in ["bench", "pouring", "paths", "paths/nobody"] {
+      expect bo.open_tab("/contests/{id}/{screen}")
+        .is_visible("That's only for this contest's stewards.")
+    }
+
+    expect bo.send(Server.watching.one(id, ann_id)) fails e and e.kind is :forbidden
+    expect bo.send(Server.watching.stock(id)) fails e and e.kind is :forbidden
+  })
+}
