@@ -13,13 +13,14 @@
 }
 
 h1 { font-size: 2.1rem; overflow-wrap: anywhere }
-h2 { font-size: 1.4rem }
+h2 { font-family: var(--font-heading); font-size: 1.5rem }
+.alert { max-width: none }
 .brand { font-family: var(--font-heading); font-size: 1.25rem; color: var(--primary-text) }
 .short { max-width: 28rem }
 
 /* This holds the screen that's under a contest's tabs. */
-.sections { gap: 1.75rem }
-.sections > section { display: grid; grid-template-columns: minmax(0, 1fr); gap: 0.9rem }
+.sections { gap: 1.5rem }
+.sections > section { display: grid; grid-template-columns: minmax(0, 1fr); gap: 0.25rem; border-top: 1px solid var(--border) }
 .sections header { display: flex; flex-wrap: wrap; gap: 0.5rem; align-items: center }
 .sections header > :first-child { margin-inline-end: auto }
 tr:has(.you) { --row-background: var(--wash) }
@@ -34,6 +35,8 @@ tr:has(.you) { --row-background: var(--wash) }
 .lobby { max-width: 27rem; padding-top: 8vh }
 .lobby > .brand { display: flex; gap: 0.5rem; align-items: center; justify-content: center; font-size: 1.9rem; font-weight: 600; text-decoration: none }
 .sign-in { width: 100%; max-width: 24rem; margin-inline: auto }
+.welcome { display: grid; justify-items: center; gap: 0.35rem; padding-block: 0.75rem; text-align: center; --vial-width: 3.5rem }
+.welcome h1 { margin-top: 0.75rem; font-size: 1.6rem }
 .signed-out { visibility: hidden }
 .sign-in-again { width: 26rem; border: 0; background: none; box-shadow: none }
 .sign-in-again[open] { display: grid; gap: 1rem }

@@ -24,8 +24,8 @@ view NewContest() at "/new-contest" in Shell {
   >
     <SetupFields setup={edit @draft}/>
     <footer>
-      <button class="primary">"Create contest"</button>
       <button type="button" on.click={router.push("/")}>"Cancel"</button>
+      <button class="primary">"Create contest"</button>
     </footer>
   </form>
 }
@@ -56,13 +56,15 @@ view EditContest(id: Text) at "/contests/{id}/edit" in Shell {
   >
     <SetupFields setup={edit @draft} has_opened={@contest.stage != :preparing}/>
     <footer>
-      <button class="primary">"Save"</button>
-      <button type="button" on.click={router.push("/contests/{id}/bench")}>"Cancel"</button>
       if @contest.stage is :preparing {
-        <button type="button" class="ghost danger end" on.click={await discard()}>
+        <button type="button" class="ghost danger" on.click={await discard()}>
           "Discard contest"
         </button>
       }
+      <button type="button" class="end" on.click={router.push("/contests/{id}/bench")}>
+        "Cancel"
+      </button>
+      <button class="primary">"Save"</button>
     </footer>
   </form>
 }

@@ -4,4 +4,4 @@
 .tray li { display: grid; gap: 0.25rem; margin: 0; text-align: center }
 .tag { padding: 0.5rem 0; border: 1px dashed var(--muted-foreground); background: var(--card); font: 700 1.15rem var(--font-code) }
 small { color: var(--muted-foreground) }
-.odd small { color: var(--primary-text); font-weight: 700; text-decoration: underline }
+.odd small { color: var(--primary-text); font-weight: 700; text-transform: uppercase }

@@ -47,13 +47,13 @@ pub view TrialLog(trials: List<Trial>, ladder: Ladder) {
     data_table.column("trial.level", "Level"),
     data_table.column("trial.choice", "Chose"),
     data_table.column("odd", "Odd vial", has_data: false),
-    data_table.column("trial.outcome", "Result"),
+    data_table.column("trial.outcome", "Result", cell_class: "card-top"),
   ]
   live rows = trials.map(trial => Row { trial })
   live table =
     data_table.table(@rows, row => "{row.trial.turn}", @columns, default_sort: "-trial.turn")
 
-  <data_table.Table table={@table} label="Answers" cards={false}>
+  <data_table.Table table={@table} label="Answers">
     view cell(row, field) {
       match field {
         "trial.level" => <LevelText level={row.trial.level} ladder={ladder}/>
@@ -83,8 +83,15 @@ view OddVial(trial: Trial) {
   }
 }
 
+// Level 0 stands for none.
 pub view LevelText(level: Int, ladder: Ladder) {
-  <span>"{level} " <small class="muted">"({ladder.dilution(level)})"</small></span>
+  <span class="level">
+    if level == 0 {
+      "–"
+    } else {
+      "{level} " <span class="muted">"({ladder.dilution(level)})"</span>
+    }
+  </span>
 }
 
 pub table outcome_name(outcome: Outcome) -> Str {

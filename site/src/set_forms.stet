@@ -21,7 +21,13 @@ pub view PlanDialog(contest: Overview, on.close) {
       <p class="muted">
         "The codes and the odd vials are drawn at random, and you get a sheet of labels to pour from. Chemists share the sets, and each uses up to two whenever they come to a level."
       </p>
-      <Field label="Sets at each level" name="per_level" type="number" value="6" required/>
+      <Field
+        label="Sets at each level"
+        name="per_level"
+        type="number"
+        value="{2 * contest.setup.ladder.miss_limit}"
+        required
+      />
       <footer>
         <button type="button" on.click={on.close()}>"Cancel"</button>
         <button class="primary">"Draw codes"</button>

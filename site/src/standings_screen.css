@@ -1,4 +1,4 @@
-.podium { display: grid; grid-template: "second first third" / repeat(3, minmax(0, 14rem)); gap: 0.5rem; justify-content: center; align-items: end; padding: 2rem 1rem 0; border-radius: calc(var(--radius) * 2); background: var(--wash); text-align: center }
+.podium { display: grid; grid-template-areas: "second first third"; grid-template-columns: repeat(3, minmax(0, 14rem)); gap: 0.5rem; justify-content: center; align-items: end; padding: 2rem 1rem 0; border-radius: calc(var(--radius) * 2); background: var(--wash); text-align: center }
 .podium > div { display: grid; gap: 0.15rem; overflow-wrap: anywhere }
 .podium b { font: 600 clamp(1rem, 2.5vw, 1.35rem) var(--font-heading) }
 .place-1 { grid-area: first; --height: 7rem; --metal: #e3b04b }

@@ -73,11 +73,11 @@ view StandingsTable(contest: Overview, everyone: List<Standing>) {
             " " <span class="badge primary you">"You"</span>
           }
         </span>
-        "standing.score.passed_twice" => <Passed
+        "standing.score.passed_twice" => <LevelText
           level={standing.score.passed_twice}
           ladder={@ladder}
         />
-        "standing.score.passed_once" => <Passed
+        "standing.score.passed_once" => <LevelText
           level={standing.score.passed_once}
           ladder={@ladder}
         />
@@ -93,10 +93,6 @@ table run_in_words(is_finished: Bool, is_closed: Bool) -> Str {
   true  | _     => "Finished"
   false | false => "Still going"
   false | true  => "Unfinished"
-}
-
-view Passed(level: Int, ladder: Ladder) {
-  if level == 0 { "–" } else { <LevelText level={level} ladder={ladder}/> }
 }
 
 view Rungs(score: Score, levels: Int) {
