@@ -1,4 +1,10 @@
-// The staff's list of accounts. For anyone else the query is refused, and they get the error page.
+// The stewards' list of accounts. Anyone else is refused, and gets the error page.
+import avatar { Avatar }
+import fields
+import icons { Icon }
+import extra/data_table { DataTable }
+import widgets/menus
+import widgets/toasts
 import ../../src/account
 import ../../src/people { Person }
 import ../../src/roles { Role }
@@ -9,68 +15,88 @@ view PeopleScreen() at "/people" in Shell {
   live is_admin = await Server.account.is_admin()
 
   <title>"People"</title>
-  <h1>"People"</h1>
-  <ul class="list">
-    for person in @everyone { <PersonRow person={person} is_admin={@is_admin}/> }
-  </ul>
-  <h2>"Invite someone"</h2>
+  <hgroup>
+    <h1>"People"</h1>
+    <p>
+      "Chemists compete, and stewards prepare the vials. Admins are stewards who also give out roles, and can demote or disable each other."
+    </p>
+  </hgroup>
+  <InviteForm is_admin={@is_admin}/>
+  <PeopleTable everyone={@everyone} is_admin={@is_admin}/>
+}
+
+view InviteForm(is_admin: Bool) {
   <form
     class="card"
+    style.max-width="none"
     on.submit={
       await Server.people.invite(form)
       form.reset()
+      toasts.show("Their invitation is on its way.", kind: :success)
     }
   >
-    <Field label="Their name" name="name" required autocomplete="off"/>
-    <Field label="Their email" name="email" type="email" required autocomplete="off"/>
-    <label>
-      "Their role"
-      <select name="role">
-        for role in Role.all.filter(it => @is_admin or it is :chemist) key role {
-          <option value={role}>{role.name}</option>
-        }
-      </select>
-    </label>
-    if @is_admin {
-      <p class="muted">"An admin can demote or disable any other admin, including you."</p>
-    }
+    <div class="fields">
+      <Field label="Their name" name="name" required autocomplete="off"/>
+      <Field label="Their email" name="email" type="email" required autocomplete="off"/>
+      <label>
+        "Their role"
+        <select name="role">
+          for role in Role.all.filter(it => is_admin or it is :chemist) key role {
+            <option value={role}>{role.name}</option>
+          }
+        </select>
+      </label>
+    </div>
     <button class="primary">"Invite"</button>
   </form>
 }
 
-view PersonRow(person: Person, is_admin: Bool) {
-  <li tabindex="-1">
-    <div>
-      "{person.name} ({person.email})"
-      <small>
-        {person.role.name}
-        if person.is_invited { ", invited" }
-      </small>
-    </div>
-    if person.may_change {
-      for role in Role.all.filter(it => is_admin and it != person.role) key role {
-        <button
-          aria-label="Make {person.email} {role.name}"
-          on.click={await Server.people.set_role(person.id, role)}
-        >
-          "Make {role.name}"
-        </button>
-      }
-      verb = if person.is_disabled { "Enable" } else { "Disable" }
-      <button
-        aria-label="{verb} {person.email}"
-        on.click={await Server.people.set_disabled(person.id, not person.is_disabled)}
-      >
-        {verb}
-      </button>
-      if person.is_invited {
-        <button
-          aria-label="Delete {person.email}"
-          on.click={await Server.people.withdraw(person.id)}
-        >
-          "Delete"
-        </button>
+data Row { person: Person }
+
+Row is fields.Fields
+
+view PeopleTable(everyone: List<Person>, is_admin: Bool) {
+  live columns = [
+    data_table.column("person.name", "Name"),
+    data_table.column("person.email", "Email"),
+    data_table.column("person.role", "Role", filter: true),
+    data_table.column("status", "Status", has_data: false),
+    data_table.actions_column("Actions"),
+  ]
+  live rows = everyone.map(person => Row { person })
+  live table = data_table.table(@rows, row => row.person.id, @columns, default_sort: "person.name")
+
+  <DataTable table={@table} label="Accounts">
+    view cell(row, field) {
+      match field {
+        "person.name" => <span class="row"><Avatar name={row.person.name}/>{row.person.name}</span>
+        "status" if row.person.is_disabled => <span class="status danger">"Disabled"</span>
+        "status" if row.person.is_invited => <span class="status warning">"Invited"</span>
+        "status" => <span class="status success">"Active"</span>
+        "actions" => if row.person.may_change {
+          <PersonMenu person={row.person} is_admin={is_admin}/>
+        }
+        else => "{@table.cell_text(row, field)}"
       }
     }
-  </li>
+  </DataTable>
+}
+
+view PersonMenu(person: Person, is_admin: Bool) {
+  <menus.Menu class="ghost icon small" aria-label="Change {person.email}">
+    view label() { <Icon name={icons.ellipsis}/> }
+    for role in Role.all.filter(it => is_admin and it != person.role) key role {
+      <menus.MenuItem on.click={Server.people.set_role(person.id, role)}>
+        "Make {role.name}"
+      </menus.MenuItem>
+    }
+    <menus.MenuItem on.click={Server.people.set_disabled(person.id, not person.is_disabled)}>
+      if person.is_disabled { "Enable" } else { "Disable" }
+    </menus.MenuItem>
+    if person.is_invited {
+      <menus.MenuItem on.click={Server.people.withdraw(person.id)}>
+        "Withdraw invitation"
+      </menus.MenuItem>
+    }
+  </menus.Menu>
 }
