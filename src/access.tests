@@ -1,9 +1,17 @@
+import calls { Edit, Seen }
 import server/access_test { Customer }
 import server/scenarios { anonymous }
 import server/two_worlds
 import ./account { joined, signed_in }
+import ./contests
+import ./lab { next_set, open_contest, recipe, sniff }
 import ./main { play }
 import ./people { invited }
+import ./planning
+import ./runs
+import ./sets { Recipe }
+import ./stages
+import ./watching
 
 // This fails if a user can see or change what's another's, or use what's only for staff. It finds
 // each export by itself, and what the app is meant to share is listed here.
@@ -12,13 +20,14 @@ test "each route keeps users apart" with scenarios {
   access_test.run(play, set_up_users, [
     :shared("/_calls/account/join"),
     :shared("/_calls/reset/*"),
-    :shared("/_calls/contests/list"),
+    :shared("/_calls/contests/list /_calls/contests/one /_calls/standings/list"),
+    :shared_input("/_calls/runs/*", "id"),  // Chemists share contests and sets, but not runs.
+    :shared_table("sets"),
   ])
 }
 
-// The test above lets a `:shared` route send anything. This one plays a scene twice, changing only
-// a secret, and fails if any route then sends an outsider something different. Copy it for each
-// thing that your app hides, such as a private title or a bid.
+// The test above lets a `:shared` route send anything. The next ones play a scene twice, changing
+// only a secret, and fail if any route then sends an outsider something different.
 test "only staff can tell what a member's email address is" with scenarios {
   set_time_limit(5m)
   two_worlds.run(play, worlds => {
@@ -29,6 +38,49 @@ test "only staff can tell what a member's email address is" with scenarios {
       () => admin.post_call(Server.people.invite("Ann", "ann@example.com", :chemist)),
       () => admin.post_call(Server.people.invite("Ann", "amy@example.com", :chemist)),
     )
+  })
+}
+
+test "a chemist can't tell which vial another chose, even after the close" with scenarios {
+  set_time_limit(5m)
+  is_closed = each(false, true)
+  two_worlds.run(play, worlds => {
+    (admin, (ann, ann_id), bo) = (signed_in("admin"), invited("ann"), joined("bo"))
+    id = open_contest(admin, 2)
+    set = next_set(ann, id)
+    _ = worlds.secretly_either(
+      owner: ann,
+      outsiders: [bo, anonymous()],
+      () => ann.post_call(Server.runs.answer(id, set.number, "111")),
+      () => ann.post_call(Server.runs.answer(id, set.number, "112")),
+    )
+
+    sniff(bo, id, "++")
+    if is_closed { admin.send(Server.stages.close(id)) }
+    _ = bo.post_call(Server.watching.one(id, ann_id))
+  })
+}
+
+test "nobody but its stewards can tell a set's odd vial, even by missing it" with scenarios {
+  set_time_limit(5m)
+  two_worlds.run(play, worlds => {
+    (admin, (sam, _), ann, bo) =
+      (signed_in("admin"), invited("sam", :steward), joined("ann"), joined("bo"))
+    (id, first) = (open_contest(admin, 2), recipe(1, 1))
+    swapped = Recipe { odd: "113", first_match: "111", second_match: "112" }
+    _ = worlds.secretly_either(
+      owner: admin,
+      outsiders: [ann, bo, sam],
+      () => admin.post_call(Server.sets.correct(id, 1, Edit.of(first, first))),
+      () => admin.post_call(Server.sets.correct(id, 1, Edit.of(first, swapped))),
+    )
+
+    sniff(ann, id, "-")
+    for outsider in [copy ann, copy sam] {
+      _ = outsider.post_call(Server.sets.correct(id, 1, Edit.of(first, first)))
+      _ = outsider.post_call(Server.sets.retire(id, 1, Seen.of(first)))
+      _ = outsider.post_call(Server.sets.record(id, first))
+    }
   })
 }
 
@@ -45,6 +97,12 @@ fn set_up_users(name: Str) -> Customer {
   expect signed_out.post("/_calls/sign_out", "").status() == 204
   ((clerk, _), (leaver, leaver_id)) =
     (invited("clerk-{name}", :steward), invited("left-{name}", :steward))
+  id = open_contest(admin, 2)
+  leaver.send(Server.contests.join_stewards(id))
+  _ = admin.send(Server.sets.correct(id, 6, Edit.of(recipe(3, 2), recipe(3, 3))))
+  _ = admin.send(Server.planning.fill(id, 3))
+  sniff(user, id, "+")
+  _ = next_set(user, id)
   Customer {
     people: [user],
     staff: [copy admin, copy clerk],  // They may see every user's data.

@@ -4,23 +4,37 @@ import server/backend { Staff, Tx, User }
 import ./access
 import ./account
 import ./sets
+import ./standings
 import ./state { Contest, State }
 
 pub type Setup = state.Setup
 pub type Stage = state.Stage
 pub type Seat = access.Seat
 
-// `stewards` has their names, and `seat` is what the user is to this contest.
-pub data Overview { key id: Text, setup: Setup, stage: Stage, stewards: List<Text>, seat: Seat }
+// `stewards` and `leaders` are names, and `seat` is what the user is to this contest.
+pub data Overview {
+  key id: Text,
+  setup: Setup,
+  stage: Stage,
+  stewards: List<Text>,
+  seat: Seat,
+  chemists: Int,
+  unfinished_runs: Int,
+  leaders: List<Text>,
+}
 
 fn overview(db: State, user: User, id: Str, contest: Contest) -> Overview {
   stewards = db.stewards.all().under(id).keys().map(key => account.name_of(db, key.1))
+  everyone = standings.list(user, db, id)
   Overview {
     id,
     setup: contest.setup,
     stage: contest.stage,
     stewards: stewards.sorted(),
     seat: access.seat(db, user, id),
+    chemists: everyone.size,
+    unfinished_runs: everyone.count(standing => not standing.is_finished),
+    leaders: everyone.filter(standing => standing.place == 1).map(standing => copy standing.name),
   }
 }
 
@@ -30,6 +44,11 @@ export query list(user: User, db: State) -> List<Overview> {
 
 export query one(user: User, db: State, id: Text) -> Overview {
   overview(db, user, id, access.contest(db, user, id))
+}
+
+// The same, but anyone who couldn't save an edit is told so before they begin it.
+export query to_edit(user: User, db: State, id: Text) -> Overview {
+  overview(db, user, id, access.bench(db, user, id).contest)
 }
 
 export mutation create(user: User, edit db: State, edit tx: Tx, setup: Setup) -> Text {

@@ -47,3 +47,21 @@ test "the standings start empty, and follow the contest as it goes" with scenari
     )
   })
 }
+
+test "a contest's card has its turnout and its winners" with scenarios, test_tabs {
+  play(() => {
+    admin = signed_in("admin")
+    (id, _) = (open_contest(admin), open_contest(admin, 2))
+    for (name, answers) in [("al", "++-++--"), ("bo", "++"), ("cy", "++-++")] {
+      sniff(joined(name), id, answers)
+    }
+
+    tab = admin.open_tab("/")
+    expect tab.texts(css(".turnout span")) == ["0 chemists", "3 chemists", "Led by al, cy"]
+    tab.visit("/contests/{id}")
+    tab.click("Close contest")
+    expect tab.screen().contains("2 runs are unfinished.")
+    for button in ["Close it", "Contests"] { tab.click(button) }
+    expect tab.is_visible("Won by al, cy")
+  })
+}

@@ -54,7 +54,7 @@ test "a chemist can't see another's run, or tell whether there is one" with scen
   play(() => {
     (id, (ann, ann_id), bo) = (open_contest(signed_in("admin"), 2), invited("ann"), joined("bo"))
     sniff(ann, id, "+")
-    for screen in ["bench", "pouring", "paths", "paths/nobody"] {
+    for screen in ["bench", "edit", "pouring", "paths", "paths/nobody"] {
       expect bo.open_tab("/contests/{id}/{screen}")
         .is_visible("That's only for this contest's stewards.")
     }

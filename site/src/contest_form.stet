@@ -31,7 +31,7 @@ view NewContest() at "/new-contest" in Shell {
 }
 
 view EditContest(id: Text) at "/contests/{id}/edit" in Shell {
-  live contest = await Server.contests.one(id)
+  live contest = await Server.contests.to_edit(id)
   live decision = calls.deciding_on(@contest.setup)
   var draft = Draft.of(@contest.setup)
 

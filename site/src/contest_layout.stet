@@ -71,7 +71,8 @@ view StewardButtons(contest: Overview) {
   }
 
   fn close() {
-    detail = "Every run ends where it is, and chemists see the answers to their sets. It can't be reopened."
+    unfinished = contest.unfinished_runs.with_noun("run is", "runs are")
+    detail: Text = "{unfinished} unfinished. Closing ends every run where it is, and shows chemists the answers to their sets. It can't be undone."
     if await dialog.confirm(
       "Close this contest?",
       detail: detail,

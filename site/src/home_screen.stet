@@ -57,7 +57,18 @@ view ContestCard(contest: Overview) {
     <small class="muted">
       "{@ladder.levels} levels, from {@ladder.dilution(1)} to {@ladder.dilution(@ladder.levels)}"
     </small>
+    if contest.stage != :preparing { <Turnout contest={contest}/> }
   </a>
+}
+
+view Turnout(contest: Overview) {
+  <p class="turnout">
+    <span><Icon name={icons.users}/>{contest.chemists.with_noun("chemist", "chemists")}</span>
+    if not contest.leaders.is_empty() {
+      verb = if contest.stage is :closed { "Won" } else { "Led" }
+      <span><Icon name={icons.trophy}/>"{verb} by {contest.leaders.join(", ")}"</span>
+    }
+  </p>
 }
 
 pub view StageBadge(stage: Stage) {
