@@ -9,6 +9,7 @@ import ./main { play }
 import ./people { invited }
 import ./sets
 import ./stages
+import ./standings
 
 // ## Calling the server directly, as anyone could
 
@@ -114,6 +115,36 @@ test "stewards can't compete, and a change of role doesn't get anyone round that
     expect sam.send(Server.runs.take_set(id)) fails e and e.message.contains("stewarded")
     expect sam.send(Server.sets.list(id)) fails e and e.kind is :forbidden
     expect next_set(sam, open_contest(admin, 2)).number == 1
+  })
+}
+
+test "any run goes as the brief says" (answers: [Bool; 16], luck: [Bool; 16]) with scenarios {
+  set_time_limit(5m)
+  play(() => {
+    (id, ann) = (open_contest(signed_in("admin"), 8), joined("ann"))
+    var level = 1, in_a_row = 0, misses = 0, passed = List<Int>(), path = List<Int>()
+    for turn in 0..16 {
+      if misses == 3 or passed.count(it => it == 3) == 2 { break }
+
+      // Three answers in four are right, so that runs often reach the top.
+      is_right = answers[turn] or luck[turn]
+      sniff(ann, id, if is_right { "+" } else { "-" })
+      path.push(level)
+      in_a_row = if is_right { in_a_row + 1 } else { 0 }
+      if not is_right { (misses, level) = (misses + 1, max(level - 1, 1)) }
+      if in_a_row == 2 {
+        passed.push(level)
+        (in_a_row, level) = (0, min(level + 1, 3))
+      }
+    }
+
+    trials = ann.send(Server.runs.mine(id)).trials
+    expect trials.map(trial => trial.level) == path
+    expect Set.of(trials.map(trial => trial.set_number)).size == path.size
+
+    twice = passed.filter(one => passed.count(other => other == one) >= 2)
+    score = ann.send(Server.standings.list(id))[0].score
+    expect (score.passed_twice, score.passed_once) == (twice.max() else 0, passed.max() else 0)
   })
 }
 
