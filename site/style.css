@@ -32,6 +32,9 @@ tr:has(.you) { --row-background: var(--wash) }
 /* These are fields side by side, which wrap on a phone. */
 .fields { display: grid; gap: 1rem; grid-template-columns: repeat(auto-fit, minmax(11rem, 1fr)) }
 
+.problem { display: grid; justify-items: center; gap: 1rem; padding: 12vh 1rem; text-align: center }
+.problem h1 { font-size: 1.5rem }
+
 .lobby { max-width: 27rem; padding-top: 8vh }
 .lobby > .brand { display: flex; gap: 0.5rem; align-items: center; justify-content: center; font-size: 1.9rem; font-weight: 600; text-decoration: none }
 .sign-in { width: 100%; max-width: 24rem; margin-inline: auto }

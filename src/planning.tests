@@ -55,3 +55,14 @@ test "the largest plan uses every code, and the odd vial comes in any position" 
       and e.message == "A contest can't have more than 300 sets."
   })
 }
+
+test "sets sort by level as numbers do, with 12 after 9" with scenarios, test_tabs {
+  play(() => {
+    admin = signed_in("admin")
+    id = admin.send(Server.contests.create(Setup { ..spring_cup, ladder: Ladder { levels: 12 } }))
+    _ = admin.send(Server.planning.fill(id, 1))
+    tab = admin.open_tab("/contests/{id}/bench")
+    tab.click(css("th button", text: "Level"))
+    expect tab.texts(css("td b")) == List.filled_by(12, i => "Set {i + 1}")
+  })
+}

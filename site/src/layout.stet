@@ -8,7 +8,7 @@ import widgets/tooltips
 import ../../src/account
 import ./sign_in { SignInAgain }
 
-view Layout(children: view()) {
+pub view Layout(children: view()) {
   <title>"The Finest Nose"</title>
   if Server.session_ended { <SignInAgain/> }
 
@@ -23,7 +23,9 @@ view Layout(children: view()) {
 }
 
 // Goes around the screens that need no account.
-pub view Lobby(children: view()) in Layout {
+pub view Lobby(children: view()) in Layout { <LobbyFrame>children()</LobbyFrame> }
+
+pub view LobbyFrame(children: view()) {
   <main class="flow narrow lobby">
     <Brand/>
     children()

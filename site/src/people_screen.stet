@@ -57,8 +57,7 @@ Row is fields.Fields
 
 view PeopleTable(everyone: List<Person>, is_admin: Bool) {
   live columns = [
-    data_table.column("person.name", "Name"),
-    data_table.column("person.email", "Email"),
+    data_table.column("person.name", "Name", also_shows: ["person.email"]),
     data_table.column("person.role", "Role", filter: true),
     data_table.column("status", "Status", has_data: false),
     data_table.actions_column("Actions"),
@@ -69,7 +68,10 @@ view PeopleTable(everyone: List<Person>, is_admin: Bool) {
   <DataTable table={@table} label="Accounts">
     view cell(row, field) {
       match field {
-        "person.name" => <span class="row"><Avatar name={row.person.name}/>{row.person.name}</span>
+        "person.name" => <span class="row">
+          <Avatar name={row.person.name}/>
+          <span>{row.person.name}<small>{row.person.email}</small></span>
+        </span>
         "status" if row.person.is_disabled => <span class="status danger">"Disabled"</span>
         "status" if row.person.is_invited => <span class="status warning">"Invited"</span>
         "status" => <span class="status success">"Active"</span>

@@ -6,6 +6,3 @@
 .pips { display: flex; flex-wrap: wrap; gap: 0.3rem; padding-block: 0.25rem }
 .pips span { width: 0.8rem; height: 0.8rem; border: 1.5px solid var(--pip); border-radius: 50% }
 .pips .filled { background: var(--pip) }
-
-/* A column of numbers is aligned at its end, and this lines up the levels in it instead. */
-.level { display: inline-block; min-width: 6.5rem; text-align: start }

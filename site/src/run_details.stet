@@ -36,7 +36,8 @@ view Tally(label: Str, count: Int, limit: Int, ...div) {
   </div>
 }
 
-data Row { trial: Trial }
+// The level is text so that its column is aligned as words are.
+data Row { trial: Trial, level: Text }
 
 Row is fields.Fields
 
@@ -44,19 +45,19 @@ pub view TrialLog(trials: List<Trial>, ladder: Ladder) {
   live columns = [
     data_table.column("trial.turn", "Answer"),
     data_table.column("trial.set_number", "Set"),
-    data_table.column("trial.level", "Level"),
+    data_table.column("level", "Level"),
     data_table.column("trial.choice", "Chose"),
     data_table.column("odd", "Odd vial", has_data: false),
     data_table.column("trial.outcome", "Result", cell_class: "card-top"),
   ]
-  live rows = trials.map(trial => Row { trial })
+  live rows = trials.map(trial => Row { trial, level: "{trial.level}" })
   live table =
     data_table.table(@rows, row => "{row.trial.turn}", @columns, default_sort: "-trial.turn")
 
   <data_table.Table table={@table} label="Answers">
     view cell(row, field) {
       match field {
-        "trial.level" => <LevelText level={row.trial.level} ladder={ladder}/>
+        "level" => <LevelText level={row.trial.level} ladder={ladder}/>
         "trial.choice" => <span class="code">{row.trial.choice}</span>
         "odd" => <OddVial trial={row.trial}/>
         "trial.outcome" => <span
@@ -85,7 +86,7 @@ view OddVial(trial: Trial) {
 
 // Level 0 stands for none.
 pub view LevelText(level: Int, ladder: Ladder) {
-  <span class="level">
+  <span>
     if level == 0 {
       "–"
     } else {

@@ -11,6 +11,7 @@ import ./layout { Field }
 
 pub view PlanDialog(contest: Overview, on.close) {
   <dialog.Dialog aria-label="Plan sets" on.close={on.close()}>
+    // allow(unchecked-edit): The count is only a suggestion, and replaces nothing.
     <form
       on.submit={
         _ = await Server.planning.fill(contest.id, form)

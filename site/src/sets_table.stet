@@ -9,14 +9,15 @@ import ../../src/sets { SetRecord, SetStatus }
 import ./run_details { LevelText }
 import ./set_forms { CorrectDialog }
 
-data Row { set: SetRecord }
+// The level is text so that its column is aligned as words are.
+data Row { set: SetRecord, level: Text }
 
 Row is fields.Fields
 
 pub view SetsTable(contest: Overview, records: List<SetRecord>) {
   live columns = [
     data_table.column("set.number", "Set"),
-    data_table.column("set.recipe.level", "Level", filter: true),
+    data_table.column("level", "Level", filter: true),
     data_table.column("set.recipe.odd", "Odd vial"),
     data_table.column("set.recipe.first_match", "Matching vials", also_shows: [
       "set.recipe.second_match",
@@ -25,15 +26,19 @@ pub view SetsTable(contest: Overview, records: List<SetRecord>) {
     data_table.column("set.times_handed_out", "Handed out"),
     data_table.actions_column("Actions", width: 96),
   ]
-  live rows = records.map(set => Row { set })
+  live rows = records.map(set => Row { set, level: "{set.recipe.level}" })
   live table = data_table.table(@rows, row => "{row.set.number}", @columns)
 
-  <DataTable table={@table} label="Sets" empty="There are no sets yet.">
+  <DataTable
+    table={@table}
+    label="Sets"
+    empty="Plan some sets, or record ones that you've poured. Each level needs two before the contest can open."
+  >
     view cell(row, field) {
       (set, recipe) = (row.set, row.set.recipe)
       match field {
         "set.number" => <b>"Set {set.number}"</b>
-        "set.recipe.level" => <LevelText level={recipe.level} ladder={contest.setup.ladder}/>
+        "level" => <LevelText level={recipe.level} ladder={contest.setup.ladder}/>
         "set.recipe.odd" => <span class="code odd">{recipe.odd}</span>
         "set.recipe.first_match" => <span>
           <span class="code">{recipe.first_match}</span> " "

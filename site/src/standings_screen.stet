@@ -43,22 +43,31 @@ view Plinth(place: Int, holders: List<Standing>, ladder: Ladder) {
   </div>
 }
 
-data Row { position: Int, standing: Standing }
+// The levels are text so that their columns are aligned as words are.
+data Row { position: Int, standing: Standing, twice: Text, once: Text }
 
 Row is fields.Fields
+
+fn Row.new(position: Int, standing: Standing) -> Row {
+  Row {
+    position,
+    standing,
+    twice: "{standing.score.passed_twice}",
+    once: "{standing.score.passed_once}",
+  }
+}
 
 view StandingsTable(contest: Overview, everyone: List<Standing>) {
   live ladder = contest.setup.ladder
   live columns = [
     data_table.column("standing.place", "Place"),
     data_table.column("standing.name", "Chemist", cell_class: "card-top"),
-    data_table.column("standing.score.passed_twice", "Passed twice"),
-    data_table.column("standing.score.passed_once", "Passed once"),
+    data_table.column("twice", "Passed twice"),
+    data_table.column("once", "Passed once"),
     data_table.column("rungs", "Ladder", cell_class: "wide-only", has_data: false),
     data_table.column("standing.is_finished", "Run"),
   ]
-  live rows =
-    List.filled_by(everyone.size, position => Row { position, standing: everyone[position] })
+  live rows = List.filled_by(everyone.size, position => Row(position, everyone[position]))
   live table = data_table.table(@rows, row => "{row.position}", @columns)
 
   <data_table.Table table={@table} label="Chemists by place" empty="Nobody has taken a set yet.">
@@ -73,14 +82,8 @@ view StandingsTable(contest: Overview, everyone: List<Standing>) {
             " " <span class="badge primary you">"You"</span>
           }
         </span>
-        "standing.score.passed_twice" => <LevelText
-          level={standing.score.passed_twice}
-          ladder={@ladder}
-        />
-        "standing.score.passed_once" => <LevelText
-          level={standing.score.passed_once}
-          ladder={@ladder}
-        />
+        "twice" => <LevelText level={standing.score.passed_twice} ladder={@ladder}/>
+        "once" => <LevelText level={standing.score.passed_once} ladder={@ladder}/>
         "rungs" => <Rungs score={standing.score} levels={@ladder.levels}/>
         else => "{run_in_words(standing.is_finished, is_closed: contest.stage is :closed)}"
       }
