@@ -54,6 +54,16 @@ test "chemists who start at once are given different sets" with scenarios {
   })
 }
 
+test "a set that's free is handed out before a less used one that someone has" with scenarios {
+  play(() => {
+    admin = signed_in("admin")
+    id = open_contest(admin, 2)
+    expect next_set(joined("ann"), id).number == 1
+    for name in ["bo", "cy", "di"] { sniff(joined(name), id, "+") }
+    expect admin.send(Server.sets.list(id)).map(set => set.times_handed_out) == [1, 3, 0, 0, 0, 0]
+  })
+}
+
 test "an answer is saved once, even if the server crashes or its disk fails" with scenarios {
   play(() => {
     (id, ann) = (open_contest(signed_in("admin"), 2), joined("ann"))
@@ -174,6 +184,19 @@ test "a chemist passes, slips back, passes again and runs out of misses" with sc
     expect tab.texts(css("dd + dd:not(.pips)")) == ["1:10,000", "1:1,000"]
     expect tab.count(css(".misses .filled")) == 2
     expect choose(tab, "341")[1] == "Your run has ended. You passed level 2 twice, at 1:1,000."
+  })
+}
+
+test "a chemist is shown their set's number, dilution and codes, even after a reload"
+    with scenarios, test_tabs {
+  play(() => {
+    (id, ann) = (open_contest(signed_in("admin"), 2), joined("ann"))
+    sniff(ann, id, "++")
+    tab = ann.open_tab("/contests/{id}/run")
+    tab.click("Take my next set")
+    tab.reload()
+    expect tab.is_visible("Set 3 · Level 2 · 1:1,000")
+    expect tab.texts(css(".choices text")) == ["211", "212", "213"]
   })
 }
 
