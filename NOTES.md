@@ -42,6 +42,10 @@
 ## Other rules
 
 - Accounts are by invitation, since someone with a second account could answer a set twice.
+- A contest has 2 to 12 levels, each a whole number of times fainter than the last, and allows 2 to
+  10 misses. Until it opens it can be discarded, and a change to its dilutions applies to the sets
+  that it already has.
+- Anyone can change their own name. A chemist is in the standings once they've asked for a set.
 - Everyone starts on level 1, the strongest. A miss there, or a pass on the faintest level, leaves
   them where they are. After a pass or a miss, the count of right answers starts again.
 - A tie goes to whoever has passed the fainter level once. Chemists who are still tied share a place.

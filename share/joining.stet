@@ -1,2 +1,3 @@
-// Whether people can create their own accounts. If not, staff have to invite each of them.
+// Whether people can create their own accounts. They can't, since a chemist with a second account
+// could answer a set twice. A steward invites each of them.
 pub const anyone_may_join = false
