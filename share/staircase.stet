@@ -94,6 +94,8 @@ pub proof fn stays_on_the_ladder(answers: [Bool], ladder: Ladder) {
   if answers.size > 0 { stays_on_the_ladder(answers[..answers.size - 1], ladder) }
 }
 
+// An answer is shown to its chemist as a pass exactly when it completes one. The prover can do
+// without this step, but it is why the proof below works.
 proof fn passes_match_outcomes(answers: [Bool], ladder: Ladder, level: Level) {
   require answers.size > 0
 
