@@ -66,6 +66,11 @@ pub type State {
 
 pub State is store.Tables
 
+// This is for claims. Code has to ask src/access.stet.
+pub spec fn State.recorded_odd_vial(self, id: Str, number: Int) -> Code? {
+  opened(@odd_vials.row((id, number)))
+}
+
 pub const database = saved_state.Database<State>.new()
 
 // Users sign in with an email address that they've shown is theirs. Their session is in a cookie.

@@ -63,3 +63,19 @@ test "a chemist can't see another's run, or tell whether there is one" with scen
     expect bo.send(Server.watching.stock(id)) fails e and e.kind is :forbidden
   })
 }
+
+test "a steward who is made a chemist no longer sees any choice or odd vial" with scenarios {
+  play(() => {
+    (admin, (sam, sam_id), (ann, ann_id)) =
+      (signed_in("admin"), invited("sam", :steward), invited("ann"))
+    id = open_contest(sam, 2)
+    sniff(ann, id, "-")
+    expect sam.send(Server.watching.one(id, ann_id)).run.trials[0].odd == "112"
+
+    admin.send(Server.people.set_role(sam_id, :chemist))
+    expect sam.send(Server.watching.one(id, ann_id)) fails e and e.kind is :forbidden
+    expect sam.send(Server.watching.everyone(id)) fails e and e.kind is :forbidden
+    expect sam.send(Server.sets.list(id)) fails e and e.kind is :forbidden
+    expect sam.send(Server.runs.mine(id)).trials.is_empty()
+  })
+}
