@@ -50,6 +50,7 @@ pub fn Progress.after(self, is_right: Bool, ladder: Ladder) -> Progress {
   }
 }
 
+// The rules and claims about a run being over don't call this, so that a slip here can't change them.
 pub fn Progress.is_finished(self, ladder: Ladder) -> Bool {
   @misses >= ladder.miss_limit or @passed_twice >= ladder.levels
 }
@@ -89,6 +90,7 @@ spec fn passes(answers: [Bool], ladder: Ladder, level: Int) -> Int {
 pub proof fn stays_on_the_ladder(answers: [Bool], ladder: Ladder) {
   spec progress = replay(answers, ladder)
   claim progress.level <= ladder.levels and progress.level <= progress.passed_once + 1
+  claim 0 <= progress.passed_twice <= progress.passed_once <= ladder.levels
   claim progress.has_one_right == (streak(answers) % 2 == 1)
 
   if answers.size > 0 { stays_on_the_ladder(answers[..answers.size - 1], ladder) }
@@ -121,4 +123,29 @@ pub proof fn score_is_faintest_level_passed_twice(answers: [Bool], ladder: Ladde
     passes_match_outcomes(answers, ladder, level)
     score_is_faintest_level_passed_twice(earlier, ladder, level)
   }
+}
+
+// Every miss is counted until the run has had its last, and nothing else is.
+pub proof fn misses_are_counted(answers: [Bool], ladder: Ladder) {
+  claim replay(answers, ladder).misses == min(answers.count_of(false), ladder.miss_limit)
+
+  if answers.size > 0 { misses_are_counted(answers[..answers.size - 1], ladder) }
+}
+
+// A run is over exactly when it has had its last miss, or has passed the faintest level twice.
+pub proof fn run_ends_when_it_should(answers: [Bool], ladder: Ladder) {
+  claim replay(answers, ladder).is_finished(ladder)
+    == (answers.count_of(false) >= ladder.miss_limit or passes(answers, ladder, ladder.levels) >= 2)
+
+  misses_are_counted(answers, ladder)
+  stays_on_the_ladder(answers, ladder)
+  score_is_faintest_level_passed_twice(answers, ladder, ladder.levels)
+}
+
+// A right answer never costs anything: if it ends a run, it does so with the best score there is.
+pub proof fn right_answer_costs_nothing(progress: Progress, ladder: Ladder) {
+  require not progress.is_finished(ladder)
+
+  spec next = progress.after(true, ladder)
+  claim if next.is_finished(ladder) { next.passed_twice >= ladder.levels }
 }

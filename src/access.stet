@@ -81,8 +81,9 @@ pub fn run_to_continue(db: State, user: User, id: Str) -> (Contest, Run) {
       and not db.stewards.has((id, user.id))
       and db.contests.get(id) is some(it)
       and it.stage is :open
-      and not (db.runs.get((id, user.id)) is some(saved)
-        and saved.progress.is_finished(it.setup.ladder)))
+      and if db.runs.get((id, user.id)) is some(saved) {
+        state.is_going_on(saved.progress, it.setup.ladder)
+      })
 
   found = contest(db, user, id)
   match seat(db, user, id) {

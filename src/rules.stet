@@ -85,11 +85,16 @@ fn answers_are_to_the_given_set(before: State, after: State, tx: Tx) -> Bool {
     chemist_id == tx.user_id
       and stored?.owner == chemist_id
       and contest.stage is :open
-      and not run.progress.is_finished(contest.setup.ladder)
+      and is_going_on(run.progress, contest.setup.ladder)
       and run.set_number == number
       and set.status is :ready
       and set.level == run.progress.level
   })
+}
+
+// The mutations go by `Progress.is_finished`. This is kept apart from it, to catch a slip there.
+pub fn is_going_on(progress: Progress, ladder: Ladder) -> Bool {
+  progress.misses < ladder.miss_limit and progress.passed_twice < ladder.levels
 }
 
 fn answers_are_marked_fairly(before: State, after: State) -> Bool {
@@ -100,6 +105,7 @@ fn answers_are_marked_fairly(before: State, after: State) -> Bool {
     run = before.runs.get((id, chemist_id)) else return false
     is_right = answer.choice == odd
     answer.level == run.progress.level
+      and (answer.outcome != :miss) == is_right
       and answer.outcome == run.progress.outcome(is_right)
       and after.runs.get((id, chemist_id))?.progress
         == run.progress.after(is_right, contest.setup.ladder)

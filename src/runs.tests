@@ -78,10 +78,12 @@ test "an answer is saved once, even if the server crashes or its disk fails" wit
 }
 
 test "nobody goes on once their run has ended, or the contest has closed" with scenarios {
+  whole_run = each("---", "++++++++")
   play(() => {
     (admin, ann, bo) = (signed_in("admin"), joined("ann"), joined("bo"))
     id = open_contest(admin)
-    sniff(ann, id, "---")
+    sniff(ann, id, whole_run)
+    expect ann.send(Server.runs.mine(id)).situation == :finished
     expect ann.send(Server.runs.take_set(id)) fails e and e.message == "Your run has ended."
 
     set = next_set(bo, id)

@@ -132,11 +132,13 @@ test "an answer is to the set that was given, at the chemist's level, while thei
   expect broken_rule("ann", :chemist, db => force_answer(edit db, 2, "A", :miss)).contains(rule)
 
   var before = sample_state()
-  match each(1..=4) {
+  match each(1..=5) {
     1 => set_stage(edit before, :closed)
     2 => edit_set(edit before, 1, set => set.status = :retired)
     3 => edit_set(edit before, 1, set => set.level = 2)
-    else => before.runs.put(("cup", "ann"), Run { progress: Progress { misses: 4 }, set_number: 1 })
+    4 => before.runs.put(("cup", "ann"), Run { progress: Progress { misses: 4 }, set_number: 1 })
+    else =>
+      before.runs.put(("cup", "ann"), Run { progress: Progress { passed_twice: 6 }, set_number: 1 })
   }
 
   expect broken_rule("ann", :chemist, before, db => force_answer(edit db, 1, "A", :miss))
