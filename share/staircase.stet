@@ -50,7 +50,8 @@ pub fn Progress.after(self, is_right: Bool, ladder: Ladder) -> Progress {
   }
 }
 
-// The rules and claims about a run being over don't call this, so that a slip here can't change them.
+// The rules and claims about a run being over don't call this, so that a slip here can't change
+// them.
 pub fn Progress.is_finished(self, ladder: Ladder) -> Bool {
   @misses >= ladder.miss_limit or @passed_twice >= ladder.levels
 }

@@ -141,7 +141,9 @@ pub fn odd_vial(db: State, bench: Bench, number: Int) -> Code {
 pub fn revealed_odd_vial(db: State, user: User, id: Str, number: Int) -> Text? {
   spec is_its_steward = user.role >= Role.steward.rank() and db.stewards.has((id, user.id))
   claim (result is not none) == (db.contests.get(id)?.stage == :closed or is_its_steward)
-  claim if result is some(code) { db.recorded_odd_vial(id, number) is some(odd) and code == odd }
+  claim if result is some(code) {
+    db.recorded_odd_vial(id, number) is some(odd) and code == odd
+  }
 
   may_know = db.contests.get(id)?.stage == :closed or seat(db, user, id) is :steward
   if may_know { read_odd_vial(db, id, number) } else { none }

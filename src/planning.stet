@@ -33,6 +33,9 @@ Plan is backend.Change {
     if free.size < levels.size * 3 { fail sets.too_many() }
     for i, level in levels {
       invariant sets.changes_only_unused(old db, db, @id)
+      invariant every key: (Text, Int) {
+        (old db).sets.row(key) is none or identical(db.sets.row(key), (old db).sets.row(key))
+      }
 
       recipe = Recipe {
         level,
@@ -77,6 +80,7 @@ export mutation mark_poured(
       identical(db.sets.row(key), (old db).sets.row(key))
         or (key.0 == id
           and (old db).sets.row(key) is some(was)
+          and was.status is :planned
           and db.sets.row(key) == VialSet { ..was, status: :ready })
     }
 

@@ -60,6 +60,53 @@ fn used_sets_are_fixed(before: State, after: State) -> Bool {
   })
 }
 
+// A set goes from planned to ready to retired, and never back. It's only removed with its contest,
+// so its number can't come back on another set.
+fn sets_only_advance(before: State, after: State) -> Bool {
+  after.sets.all_changes(before.sets, (key, old_set, new_set) => {
+    was = old_set else return true
+    now = new_set else return not after.contests.has(key.0)
+    now.status == was.status or was.status is :planned or now.status is :retired
+  })
+}
+
+// ## Handing out sets
+
+// The set that this change gave to a chemist, if it gave them one.
+fn newly_held(old_run: Run?, new_run: Run?) -> Int? {
+  number = try new_run?.set_number
+  if old_run?.set_number == number { none } else { number }
+}
+
+fn sets_are_dealt_fairly(before: State, after: State) -> Bool {
+  after.runs.all_changes(before.runs, ((id, chemist_id), old_run, new_run) => {
+    (some(run), some(number)) = (new_run, newly_held(old_run, new_run)) else return true
+    contest = before.contests.get(id) else return false
+    set = before.sets.get((id, number)) else return false
+    contest.stage is :open
+      and is_going_on(run.progress, contest.setup.ladder)
+      and set.status is :ready
+      and set.level == run.progress.level
+      and not after.answers.has((id, chemist_id, number))
+  })
+}
+
+fn handing_out_is_counted(before: State, after: State, tx: Tx) -> Bool {
+  each_is_counted = after.runs.all_changes(before.runs, ((id, _), old_run, new_run) => {
+    number = newly_held(old_run, new_run) else return true
+    after.times_handed_out(id, number) == before.times_handed_out(id, number) + 1
+  })
+
+  each_is_counted and after.sets.all_changes(before.sets, ((id, number), _, _) => {
+    after.times_handed_out(id, number) == before.times_handed_out(id, number)
+      or newly_held(before.runs.get((id, tx.user_id)), after.runs.get((id, tx.user_id))) == number
+  })
+}
+
+fn State.times_handed_out(self, id: Str, number: Int) -> Int {
+  @sets.get((id, number))?.times_handed_out else 0
+}
+
 // ## Competing
 
 fn stewards_never_compete(before: State, after: State, tx: Tx) -> Bool {

@@ -25,6 +25,10 @@ export query list(user: User, db: State, id: Text) -> List<SetRecord> {
 }
 
 pub fn records(db: State, bench: Bench) -> List<SetRecord> {
+  claim if succeeds {
+    every set in result { db.sets.row((bench.id, set.number))?.status == set.status }
+  }
+
   db.sets.all().under(bench.id).keys().map(key => record_of(db, bench, key.1))
 }
 
@@ -47,6 +51,7 @@ export mutation record(user: User, edit db: State, id: Text, recipe: Recipe) -> 
 pub fn add(edit db: State, bench: Bench, recipe: Recipe, status: SetStatus) -> Int {
   number = db.sets.count_under(bench.id) + 1
   if number > max_sets { fail too_many() }
+  if db.sets.has((bench.id, number)) { panic("a contest's sets are numbered without gaps") }
 
   save(edit db, bench, number, recipe, status)
   number

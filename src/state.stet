@@ -125,6 +125,9 @@ pub State is saved_state.Stored {
       tx.keeps_rule("a set is fixed once it's been handed out", used_sets_are_fixed(before, after))
     proved require kept_sets
 
+    kept_statuses = tx.keeps_rule("a retired set stays retired", sets_only_advance(before, after))
+    proved require kept_statuses
+
     kept_apart = tx.keeps_rule(
       "only a chemist has a run, and never in a contest that they've stewarded",
       stewards_never_compete(before, after, tx),
@@ -155,5 +158,17 @@ pub State is saved_state.Stored {
       moves_are_one_level(before, after),
     )
     proved require kept_steps
+
+    kept_dealing = tx.keeps_rule(
+      "a chemist is only given a ready set at their level, which is new to them",
+      sets_are_dealt_fairly(before, after),
+    )
+    proved require kept_dealing
+
+    kept_counts = tx.keeps_rule(
+      "a set's count goes up just when a chemist is given it",
+      handing_out_is_counted(before, after, tx),
+    )
+    proved require kept_counts
   }
 }

@@ -177,3 +177,59 @@ test "nobody moves more than one level at a time" {
   move(edit after, "ann", Progress { level })
   expect moves_are_one_level(before, after) == (level is 2..=4)
 }
+
+fn set_status(edit db: State, number: Int, status: SetStatus) {
+  edit_set(edit db, number, set => set.status = status)
+}
+
+test "a retired set stays retired, and a poured one isn't planned again" {
+  var before = sample_state()
+  (from, to) = (SetStatus.all[each(0..3)], SetStatus.all[each(0..3)])
+  set_status(edit before, 2, from)
+  expect broken_rule("sam", :steward, before, db => set_status(edit db, 2, to))
+    == if Int(to) < Int(from) { "a retired set stays retired" } else { "" }
+  expect broken_rule("sam", :steward, before, db => db.sets.remove(("cup", 2)))
+    .contains("stays retired")
+}
+
+// Gives a chemist a set, with none of the mutation's checks.
+fn force_deal(edit db: State, chemist_id: Str, number: Int, counted: Size = 1) {
+  run = db.runs.get(("cup", chemist_id)) else Run {}
+  db.runs.put(("cup", chemist_id), Run { ..run, set_number: number })
+  edit_set(edit db, number, set => set.times_handed_out += counted)
+}
+
+test "a chemist is only given a ready set at their level, while their run is on" {
+  expect broken_rule("bo", :chemist, db => force_deal(edit db, "bo", 2)) == ""
+
+  var before = sample_state()
+  match each(1..=7) {
+    1 => set_stage(edit before, :closed)
+    2 => set_status(edit before, 2, :planned)
+    3 => set_status(edit before, 2, :retired)
+    4 => edit_set(edit before, 2, set => set.level = 2)
+    5 => before.sets.remove(("cup", 2))
+    6 => move(edit before, "bo", Progress { misses: 4 })
+    else => move(edit before, "bo", Progress { passed_twice: 6 })
+  }
+
+  expect broken_rule("bo", :chemist, before, db => force_deal(edit db, "bo", 2))
+    .contains("only given")
+}
+
+test "a chemist isn't given a set that they've answered" {
+  var before = sample_state()
+  force_answer(edit before, 1, "A", :miss)
+  expect broken_rule("ann", :chemist, before, db => force_deal(edit db, "ann", 2)) == ""
+  expect broken_rule("ann", :chemist, before, db => force_deal(edit db, "ann", 1))
+    .contains("new to them")
+}
+
+test "a set's count goes up just when a chemist is given it" {
+  rule = "a set's count"
+  expect broken_rule("bo", :chemist, db => force_deal(edit db, "bo", 2, counted: each(0, 2)))
+    .contains(rule)
+  expect broken_rule("bo", :chemist, db => edit_set(edit db, 2, set => set.times_handed_out = 1))
+    .contains(rule)
+  expect broken_rule("ann", :chemist, db => force_deal(edit db, "ann", 1)).contains(rule)
+}
