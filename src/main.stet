@@ -24,6 +24,7 @@ claim never uses private_rows.read_as except [
   access.revealed_odd_vial,
   access.is_odd_vial,
   access.run_and_answers,
+  state.State.invariants,
   state.State.rules,
 ]
 

@@ -33,6 +33,7 @@ Plan is backend.Change {
     if free.size < levels.size * 3 { fail sets.too_many() }
     for i, level in levels {
       invariant sets.changes_only_unused(old db, db, @id)
+      invariant if (old db).is_valid() { db.is_valid() }
       invariant every key: (Text, Int) {
         (old db).sets.row(key) is none or identical(db.sets.row(key), (old db).sets.row(key))
       }

@@ -103,6 +103,15 @@ fn handing_out_is_counted(before: State, after: State, tx: Tx) -> Bool {
   })
 }
 
+// Otherwise they could shop around for an easier one.
+fn chemists_keep_their_sets(before: State, after: State) -> Bool {
+  after.runs.all_changes(before.runs, ((id, chemist_id), old_run, new_run) => {
+    number = old_run?.set_number else return true
+    if after.answers.has((id, chemist_id, number)) { return true }
+    new_run?.set_number == number or before.sets.get((id, number))?.status == :retired
+  })
+}
+
 fn State.times_handed_out(self, id: Str, number: Int) -> Int {
   @sets.get((id, number))?.times_handed_out else 0
 }

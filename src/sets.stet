@@ -49,6 +49,8 @@ export mutation record(user: User, edit db: State, id: Text, recipe: Recipe) -> 
 }
 
 pub fn add(edit db: State, bench: Bench, recipe: Recipe, status: SetStatus) -> Int {
+  claim if succeeds and (old db).is_valid() { db.is_valid() }
+
   number = db.sets.count_under(bench.id) + 1
   if number > max_sets { fail too_many() }
   if db.sets.has((bench.id, number)) { panic("a contest's sets are numbered without gaps") }
@@ -123,6 +125,7 @@ fn take_code(edit taken: Set<Text>, typed: Str, field: Str) -> Code {
 pub fn discard_all(edit db: State, id: Text) {
   for number in 1..=db.sets.count_under(id) {
     invariant changes_only_unused(old db, db, id)
+    invariant if (old db).is_valid() { db.is_valid() }
 
     if db.sets.get((id, number))?.times_handed_out != 0 {
       panic("no set is handed out before its contest opens")

@@ -1,5 +1,6 @@
 // What the server saves, and the rules that it follows. Rows are held in memory, and each change is
 // synced to a log on disk before the reply is sent.
+part invariants
 part rules
 
 import server/members
@@ -170,5 +171,48 @@ pub State is saved_state.Stored {
       handing_out_is_counted(before, after, tx),
     )
     proved require kept_counts
+
+    keeps_sets = chemists_keep_their_sets(before, after)
+    tx.guard_rule("a chemist keeps their set until they answer it or it's retired", keeps_sets)
+
+    // These proofs start from what `invariants` says of the rows.
+    if not tx.skips_proof {
+      proved require if before.is_valid() { after.is_valid() }
+      proved require if before.is_valid() { keeps_sets }
+      proved require if before.is_valid() { no_set_changes_under_a_chemist(before, after) }
+    }
+  }
+
+  // This runs after every change too, and on all the rows when a new release starts.
+  fn invariants(before: State, after: State, edit checks: saved_state.Checks) {
+    checks.guard_rule(
+      "a set that's held or answered counts as handed out",
+      sets_in_use_are_handed_out(before, after),
+    )
+
+    checks.guard_rule(
+      "a set's odd vial is one of its three",
+      odd_vials_are_in_their_sets(before, after),
+    )
+
+    checks.guard_rule(
+      "a choice is one of its set's three vials",
+      choices_are_in_their_sets(before, after),
+    )
+
+    // For a start, the prover needs each part of `is_valid` spelled out before the whole.
+    proved require if before.is_valid() and checks.have_passed() {
+      every key: (Text, Int) { after.has_its_odd_vial(key.0, key.1) }
+    }
+
+    proved require if before.is_valid() and checks.have_passed() {
+      every key: (Text, Text) { after.run_is_valid(key) }
+    }
+
+    proved require if before.is_valid() and checks.have_passed() {
+      every key: (Text, Text, Int) { after.answer_is_valid(key) }
+    }
+
+    proved require if before.is_valid() and checks.have_passed() { after.is_valid() }
   }
 }

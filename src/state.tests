@@ -1,5 +1,5 @@
-// These tests break each rule in `State.rules` on purpose. The mutations never do, so nothing else
-// would notice if a rule were weakened or removed.
+// These tests break each rule in `State.rules` and `State.invariants` on purpose. The mutations
+// never do, so nothing else would notice if a rule were weakened or removed.
 
 const setup = Setup { title: "Spring Cup", material: "Linalool", ladder: Ladder {} }
 
@@ -232,4 +232,45 @@ test "a set's count goes up just when a chemist is given it" {
   expect broken_rule("bo", :chemist, db => edit_set(edit db, 2, set => set.times_handed_out = 1))
     .contains(rule)
   expect broken_rule("ann", :chemist, db => force_deal(edit db, "ann", 1)).contains(rule)
+}
+
+test "a chemist keeps their set until they answer it or it's retired" {
+  rule = "keeps their set"
+  expect broken_rule("ann", :chemist, db => force_deal(edit db, "ann", 2)).contains(rule)
+  expect broken_rule("ann", :chemist, db => move(edit db, "ann", Progress {})).contains(rule)
+
+  var retired = sample_state()
+  set_status(edit retired, 1, :retired)
+  expect broken_rule("ann", :chemist, retired, db => force_deal(edit db, "ann", 2)) == ""
+}
+
+test "a set's odd vial is one of its three" {
+  rule = "a set's odd vial"
+  expect broken_rule("sam", :steward, db => set_odd(edit db, 2, "D")).contains(rule)
+  expect broken_rule("sam", :steward, db => db.odd_vials.remove(("cup", 2))).contains(rule)
+  expect broken_rule("sam", :steward, db => db.sets.put(("cup", 3), fresh_set)).contains(rule)
+  expect broken_rule("sam", :steward, db => edit_set(edit db, 2, set => set.codes = [
+    "A", "C", "D",
+  ])).contains(rule)
+}
+
+test "a choice is one of its set's three vials" {
+  expect broken_rule("ann", :chemist, db => force_answer(edit db, 1, "C", :miss)) == ""
+  expect broken_rule("ann", :chemist, db => force_answer(edit db, 1, "D", :miss))
+    .contains("a choice is one")
+}
+
+// The rules stop a change from doing this, so it's asked as it is of the rows at a start.
+test "a set that's held or answered counts as handed out" {
+  var db = sample_state()
+  if each(false, true) { force_answer(edit db, 1, "A", :miss) }
+  expect sets_in_use_are_handed_out(State {}, db)
+
+  match each(1..=3) {
+    1 => db.sets.put(("cup", 1), fresh_set)
+    2 => set_status(edit db, 1, :planned)
+    else => db.sets.remove(("cup", 1))
+  }
+
+  expect not sets_in_use_are_handed_out(State {}, db)
 }
