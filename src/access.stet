@@ -122,12 +122,15 @@ pub fn run_and_answers(
 // The part of a run that anyone who can see its contest may know.
 pub data Entrant { chemist_id: Text, score: Score, is_finished: Bool }
 
-pub fn entrants(db: State, user: User, id: Str) -> List<Entrant> {
+pub fn entrants(db: State, user: User, id: Text) -> List<Entrant> {
   ladder = contest(db, user, id).setup.ladder
-  db.runs.all().under(id).to_list().map(((key, run)) => Entrant {
-    chemist_id: key.1,
-    score: Score { passed_twice: run.progress.passed_twice, passed_once: run.progress.passed_once },
-    is_finished: run.progress.is_finished(ladder),
+  db.runs.keys_in(:under(id)).map(key => {
+    progress = db.runs.get(key)?.progress else panic("a listed run is there")
+    Entrant {
+      chemist_id: key.1,
+      score: Score { passed_twice: progress.passed_twice, passed_once: progress.passed_once },
+      is_finished: progress.is_finished(ladder),
+    }
   })
 }
 
