@@ -60,7 +60,7 @@ pub fn Progress.is_finished(self, ladder: Ladder) -> Bool {
 // A Progress keeps no history. What follows says what a pass is in terms of all of a chemist's
 // answers, where true is a right one, and proves that a Progress agrees with that.
 
-spec fn replay(answers: [Bool], ladder: Ladder) -> Progress {
+pub spec fn replay(answers: [Bool], ladder: Ladder) -> Progress {
   last = answers.last() else return Progress {}
   replay(answers[..answers.size - 1], ladder).after(last, ladder)
 }

@@ -168,6 +168,12 @@ fn answers_are_marked_fairly(before: State, after: State) -> Bool {
   })
 }
 
+fn answers_take_the_next_turn(before: State, after: State) -> Bool {
+  after.answers.all_changes(before.answers, ((id, chemist_id, _), _, stored) => {
+    opened(stored)?.turn == before.answers.count_under((id, chemist_id)) + 1
+  })
+}
+
 fn opened<T: Copy + Owned>(stored: Private<T>?) -> T? {
   row = try stored
   copy (try row.read(private_rows.read_as(row.owner)))

@@ -63,8 +63,11 @@ fn situation(db: State, id: Str, contest: Contest, chemist_id: Str, run: Run) ->
 
 // A chemist who already has a set keeps it, so they can't shop around for an easier one.
 export mutation take_set(user: User, edit db: State, id: Text) {
-  (_, run) = access.run_to_continue(db, user, id)
+  claim if succeeds and (old db).runs_match_answers() { db.runs_match_answers() }
+
+  (contest, run) = access.run_to_continue(db, user, id)
   if dealing.held_set(db, id, run) is not none { return }
+  proof state.no_answers_lead_to_the_start(db.answers, (id, user.id), contest.setup.ladder)
 
   // If there's no set for them, the run is still saved, so that the stewards see them waiting.
   set_number = dealing.next_set(db, id, user.id, run.progress.level)
@@ -76,6 +79,8 @@ export mutation take_set(user: User, edit db: State, id: Text) {
 
 // The page says which set it was showing, so that an old screen can't answer a newer set.
 export mutation answer(user: User, edit db: State, id: Text, set_number: Int, choice: Text) {
+  claim if succeeds and (old db).runs_match_answers() { db.runs_match_answers() }
+
   if db.answers.has((id, user.id, set_number)) {
     fail calls.invalid("You've already answered set {set_number}, and that answer stands.")
   }
@@ -91,6 +96,22 @@ export mutation answer(user: User, edit db: State, id: Text, set_number: Int, ch
   saved = Answer { turn, level: set.level, choice, outcome: run.progress.outcome(is_right) }
   db.answers.insert((id, user.id, set_number), Private(user.id, saved))
   db.runs.put((id, user.id), Run { progress: run.progress.after(is_right, contest.setup.ladder) })
+
+  spec run_key = (id, user.id)
+  proof state.answer_extends_history(
+    (old db).answers,
+    db.answers,
+    run_key,
+    set_number,
+    run.progress,
+    is_right,
+    contest.setup.ladder,
+  )
+  prove every other: (Text, Text) {
+    if other != run_key and (old db).run_matches_answers(other) { db.run_matches_answers(other) }
+  } by {
+    state.answer_leaves_other_histories((old db).answers, db.answers, run_key, set_number, other)
+  }
 }
 
 fn set_to_answer(db: State, id: Str, run: Run, number: Int) -> VialSet {

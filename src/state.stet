@@ -1,5 +1,6 @@
 // What the server saves, and the rules that it follows. Rows are held in memory, and each change is
 // synced to a log on disk before the reply is sent.
+part histories
 part invariants
 part rules
 
@@ -8,7 +9,7 @@ import server/private_rows { Private }
 import server/saved_state { Tx }
 import server/store
 import ../share/ladder { Ladder, Level }
-import ../share/staircase { Outcome, Progress }
+import ../share/staircase { Outcome, Progress, replay }
 import ./roles { Role }
 
 // A form shows the message that follows each `where`.
@@ -150,6 +151,12 @@ pub State is saved_state.Stored {
     )
     proved require kept_marking
 
+    kept_order = tx.keeps_rule(
+      "an answer takes its chemist's next turn",
+      answers_take_the_next_turn(before, after),
+    )
+    proved require kept_order
+
     kept_progress =
       tx.keeps_rule("only an answer moves anyone", only_answers_move_anyone(before, after))
     proved require kept_progress
@@ -179,6 +186,7 @@ pub State is saved_state.Stored {
     if not tx.skips_proof {
       proved require if before.is_valid() { after.is_valid() }
       proved require if before.is_valid() { keeps_sets }
+      proved require if before.runs_match_answers() { after.runs_match_answers() }
       proved require if before.is_valid() { no_set_changes_under_a_chemist(before, after) }
     }
   }

@@ -93,13 +93,8 @@ test "a set is fixed once it's been handed out" {
 }
 
 // Saves an answer for Ann, with none of the mutation's checks.
-fn force_answer(edit db: State, number: Int, choice: Str, outcome: Outcome) {
-  db.answers.put(("cup", "ann", number), Private("ann", Answer {
-    turn: 1,
-    level: 1,
-    choice,
-    outcome,
-  }))
+fn force_answer(edit db: State, number: Int, choice: Str, outcome: Outcome, turn: Int = 1) {
+  db.answers.put(("cup", "ann", number), Private("ann", Answer { turn, level: 1, choice, outcome }))
 
   move(edit db, "ann", Progress {}.after(outcome != :miss, setup.ladder))
 }
@@ -158,6 +153,11 @@ test "an answer is marked by the odd vial, and moves its chemist" {
   })
 
   expect uncounted_miss.contains(rule)
+}
+
+test "an answer takes its chemist's next turn" {
+  expect broken_rule("ann", :chemist, db => force_answer(edit db, 1, "A", :miss, turn: each(0, 2)))
+    .contains("next turn")
 }
 
 test "only an answer moves anyone" {

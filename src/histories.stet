@@ -1,0 +1,170 @@
+// A run keeps only where its chemist stands now, and each answer is a row of its own. This says how
+// they agree: taken by turn, a chemist's answers are one walk on the staircase, which ends at their
+// run.
+part of state
+
+pub type Answers = store.Table<(Text, Text, Int), Private<Answer>>
+
+// Whether each of a chemist's answers was right, from their first turn on.
+pub spec data History { marks: [Bool] }
+
+pub spec fn saved_answer(answers: Answers, run_key: (Text, Text), number: Int) -> Answer? {
+  stored = try answers.row((run_key.0, run_key.1, number))
+  stored.read(private_rows.read_as(run_key.1))
+}
+
+// Whether this is what the staircase makes of one of the marks.
+pub spec fn is_step_of(
+  marks: [Bool],
+  ladder: Ladder,
+  turn: Int,
+  level: Int,
+  outcome: Outcome,
+) -> Bool {
+  if turn < 1 or turn > marks.size { return false }
+  so_far = replay(marks[..turn - 1], ladder)
+  level == so_far.level and outcome == so_far.outcome(marks[turn - 1])
+}
+
+// There's one answer for each mark.
+pub spec fn is_history_of(
+  history: History,
+  answers: Answers,
+  run_key: (Text, Text),
+  ladder: Ladder,
+) -> Bool {
+  each_is_a_step = every number: Int {
+    if saved_answer(answers, run_key, number) is some(it) {
+      is_step_of(history.marks, ladder, it.turn, it.level, it.outcome)
+    }
+  }
+
+  turns_differ = every first: Int {
+    every second: Int {
+      if saved_answer(answers, run_key, first) is some(one)
+          and saved_answer(answers, run_key, second) is some(other) {
+        first == second or one.turn != other.turn
+      }
+    }
+  }
+
+  history.marks.size == answers.count_in(:under(run_key)) and each_is_a_step and turns_differ
+}
+
+pub spec fn answers_lead_to(
+  progress: Progress,
+  answers: Answers,
+  run_key: (Text, Text),
+  ladder: Ladder,
+) -> Bool {
+  opaque
+
+  any history: History {
+    is_history_of(history, answers, run_key, ladder) and replay(history.marks, ladder) == progress
+  }
+}
+
+pub spec fn has_no_answers(answers: Answers, run_key: (Text, Text)) -> Bool {
+  answers.count_in(:under(run_key)) == 0
+    and every number: Int { saved_answer(answers, run_key, number) is none }
+}
+
+pub spec fn State.run_matches_answers(self, key: (Text, Text)) -> Bool {
+  run = @runs.row(key) else return has_no_answers(@answers, key)
+  contest = @contests.row(key.0) else return false
+  contest.stage != :preparing and answers_lead_to(run.progress, @answers, key, contest.setup.ladder)
+}
+
+pub spec fn State.runs_match_answers(self) -> Bool {
+  every key: (Text, Text) { @run_matches_answers(key) }
+}
+
+pub proof fn new_runs_match_answers() { claim State {}.runs_match_answers() }
+
+pub proof fn no_answers_lead_to_the_start(answers: Answers, run_key: (Text, Text), ladder: Ladder) {
+  claim if has_no_answers(answers, run_key) {
+    answers_lead_to(Progress {}, answers, run_key, ladder)
+  }
+
+  prove if has_no_answers(answers, run_key) {
+    is_history_of(History { marks: [] }, answers, run_key, ladder)
+  }
+}
+
+// `after` is `before` with one more answer.
+pub spec fn adds_answer(
+  before: Answers,
+  after: Answers,
+  run_key: (Text, Text),
+  number: Int,
+) -> Bool {
+  key = (run_key.0, run_key.1, number)
+  after.differs_only_at(before, key) and before.row(key) is none and after.row(key) is not none
+}
+
+pub proof fn answer_extends_history(
+  before: Answers,
+  after: Answers,
+  run_key: (Text, Text),
+  number: Int,
+  progress: Progress,
+  is_right: Bool,
+  ladder: Ladder,
+) {
+  require adds_answer(before, after, run_key, number)
+  require saved_answer(after, run_key, number) is some(it)
+    and it.turn == before.count_in(:under(run_key)) + 1
+    and it.level == progress.level
+    and it.outcome == progress.outcome(is_right)
+  claim if answers_lead_to(progress, before, run_key, ladder) {
+    answers_lead_to(progress.after(is_right, ladder), after, run_key, ladder)
+  }
+
+  prove after.count_in(:under(run_key)) == before.count_in(:under(run_key)) + 1
+  prove every other: Int {
+    other == number or saved_answer(after, run_key, other) == saved_answer(before, run_key, other)
+  }
+
+  prove every history: History {
+    if is_history_of(history, before, run_key, ladder)
+        and replay(history.marks, ladder) == progress {
+      answers_lead_to(progress.after(is_right, ladder), after, run_key, ladder)
+    }
+  } by {
+    longer = History { marks: history.marks + [is_right] }
+    prove every turn in 0..=history.marks.size { longer.marks[..turn] == history.marks[..turn] }
+    prove is_history_of(longer, after, run_key, ladder)
+    prove replay(longer.marks, ladder) == progress.after(is_right, ladder)
+  }
+}
+
+pub proof fn answer_leaves_other_histories(
+  before: Answers,
+  after: Answers,
+  run_key: (Text, Text),
+  number: Int,
+  other: (Text, Text),
+) {
+  require adds_answer(before, after, run_key, number) and other != run_key
+  claim has_no_answers(before, other) == has_no_answers(after, other)
+  claim every progress: Progress {
+    every ladder: Ladder {
+      if answers_lead_to(progress, before, other, ladder) {
+        answers_lead_to(progress, after, other, ladder)
+      }
+    }
+  }
+
+  prove after.count_in(:under(other)) == before.count_in(:under(other))
+  prove every n: Int {
+    saved_answer(after, other, n) == saved_answer(before, other, n)
+  }
+
+  prove every history: History {
+    every ladder: Ladder {
+      if is_history_of(history, before, other, ladder) {
+        is_history_of(history, after, other, ladder)
+      }
+    }
+  }
+}
