@@ -110,9 +110,27 @@ pub fn run_and_answers(
     chemist_id == user.id or (user.role >= Role.steward.rank() and db.stewards.has((id, user.id)))
   }
 
+  claim if succeeds { result.0 == (db.runs.row((id, chemist_id)) else Run {}) }
+  claim if succeeds {
+    result.1.size == db.answers.count_in(:under((id, chemist_id)))
+  }
+
+  claim if succeeds {
+    every j in 0..result.1.size {
+      every i in 0..j { result.1[i].0 < result.1[j].0 }
+    }
+  }
+
+  claim if succeeds {
+    every (number, answer) in result.1 {
+      state.saved_answer(db.answers, (id, chemist_id), number) == answer
+    }
+  }
+
   if chemist_id != user.id { _ = bench(db, user, id) }
   reader = private_rows.read_as(chemist_id)
-  answers = db.answers.all().under((id, chemist_id)).to_list().map(((key, stored)) => {
+  answers = db.answers.keys_in(:under((id, chemist_id))).map(key => {
+    stored = db.answers.get(key) else panic("a listed answer is there")
     (key.2, copy (stored.read(reader) else panic("an answer belongs to its chemist")))
   })
 

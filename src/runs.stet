@@ -1,8 +1,11 @@
 // A chemist's run, in which they take a set, answer it, and take another.
+part paths
+
 import calls
 import server/backend { User }
 import server/private_rows { Private }
-import ../share/staircase { Outcome, Progress }
+import ../share/ladder { Ladder }
+import ../share/staircase { Outcome, Progress, replay }
 import ./access
 import ./dealing
 import ./state { Answer, Contest, Run, State, VialSet }
@@ -26,9 +29,15 @@ pub data Trial {
 // `lost_set` is a set that was retired while the chemist had it, until they take another.
 pub data RunReport { progress: Progress, situation: Situation, trials: List<Trial>, lost_set: Int? }
 
-export query mine(user: User, db: State, id: Text) -> RunReport { report(db, user, id, user.id) }
+export query mine(user: User, db: State, id: Text) -> RunReport {
+  claim if succeeds { is_true_report(result, db, (id, user.id)) }
+
+  report(db, user, id, user.id)
+}
 
 pub fn report(db: State, user: User, id: Str, chemist_id: Str) -> RunReport {
+  claim if succeeds { is_true_report(result, db, (id, chemist_id)) }
+
   (run, answers) = access.run_and_answers(db, user, id, chemist_id)
   trials = answers.map(((set_number, answer)) => Trial {
     turn: answer.turn,
@@ -39,10 +48,23 @@ pub fn report(db: State, user: User, id: Str, chemist_id: Str) -> RunReport {
     odd: access.revealed_odd_vial(db, user, id, set_number),
   })
 
+  contest = access.contest(db, user, id)
+  prove are_the_saved_answers(trials, db.answers, (id, chemist_id))
+  by_turn = trials.sorted_by(trial => trial.turn)
+  prove are_the_saved_answers(by_turn, db.answers, (id, chemist_id))
+  proof state.no_answers_lead_to_the_start(db.answers, (id, chemist_id), contest.setup.ladder)
+  proof answers_by_turn_are_the_path(
+    by_turn,
+    db.answers,
+    (id, chemist_id),
+    run.progress,
+    contest.setup.ladder,
+  )
+  prove if db.runs_match_answers() { db.run_matches_answers((id, chemist_id)) }
   RunReport {
     progress: run.progress,
-    situation: situation(db, id, access.contest(db, user, id), chemist_id, run),
-    trials: trials.sorted_by(trial => trial.turn),
+    situation: situation(db, id, contest, chemist_id, run),
+    trials: by_turn,
     lost_set: if dealing.held_set(db, id, run) is none { run.set_number } else { none },
   }
 }

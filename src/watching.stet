@@ -26,10 +26,16 @@ fn all_runs(db: State, user: User, id: Str) -> List<ChemistRun> {
 }
 
 export query everyone(user: User, db: State, id: Text) -> List<ChemistRun> {
+  claim if succeeds {
+    every it in result { runs.is_true_report(it.run, db, (id, it.chemist_id)) }
+  }
+
   all_runs(db, user, id)
 }
 
 export query one(user: User, db: State, id: Text, chemist_id: Text) -> ChemistRun {
+  claim if succeeds { runs.is_true_report(result.run, db, (id, chemist_id)) }
+
   bench = access.bench(db, user, id)
   if not db.runs.has((bench.id, chemist_id)) {
     fail calls.not_found("That chemist isn't in this contest.")

@@ -1,0 +1,76 @@
+// What a report has to show of a run, and the proof that sorting its answers by turn gives that.
+part of runs
+
+pub spec fn is_true_report(shown: RunReport, db: State, run_key: (Text, Text)) -> Bool {
+  ladder = db.contests.row(run_key.0)?.setup.ladder else return false
+  run = db.runs.row(run_key) else Run {}
+  shown.progress == run.progress
+    and (shown.situation is :finished) != state.is_going_on(run.progress, ladder)
+    and are_the_saved_answers(shown.trials, db.answers, run_key)
+    and if db.runs_match_answers() { is_the_path_to(shown.progress, shown.trials, ladder) }
+}
+
+// Each of the chemist's answers is there once, as it was saved.
+spec fn are_the_saved_answers(
+  trials: [Trial],
+  answers: state.Answers,
+  run_key: (Text, Text),
+) -> Bool {
+  trials.size == answers.count_in(:under(run_key))
+    and trials.all_distinct(trial => trial.set_number)
+    and every trial in trials {
+      state.saved_answer(answers, run_key, trial.set_number) is some(saved)
+        and saved.turn == trial.turn
+        and saved.level == trial.level
+        and saved.choice == trial.choice
+        and saved.outcome == trial.outcome
+    }
+}
+
+// The turns count up from 1, and each level and outcome is what the staircase makes of the answers
+// before it. So what share/staircase.stet proves of a replay is true of the trials that are shown.
+spec fn is_the_path_to(progress: Progress, trials: [Trial], ladder: Ladder) -> Bool {
+  marks = trials.map(trial => trial.outcome != :miss)
+  replay(marks, ladder) == progress and every i, trial in trials {
+    trial.turn == i + 1 and state.is_step_of(marks, ladder, trial.turn, trial.level, trial.outcome)
+  }
+}
+
+proof fn answers_by_turn_are_the_path(
+  trials: [Trial],
+  answers: state.Answers,
+  run_key: (Text, Text),
+  progress: Progress,
+  ladder: Ladder,
+) {
+  require are_the_saved_answers(trials, answers, run_key)
+  require every i in 1..trials.size { trials[i - 1].turn <= trials[i].turn }
+  claim if state.answers_lead_to(progress, answers, run_key, ladder) {
+    is_the_path_to(progress, trials, ladder)
+  }
+
+  prove every history: state.History {
+    if state.is_history_of(history, answers, run_key, ladder)
+        and replay(history.marks, ladder) == progress {
+      is_the_path_to(progress, trials, ladder)
+    }
+  } by {
+    prove every trial in trials {
+      state.is_step_of(history.marks, ladder, trial.turn, trial.level, trial.outcome)
+    }
+
+    prove every i in 1..trials.size { trials[i - 1].set_number != trials[i].set_number }
+    prove every i in 1..trials.size { trials[i - 1].turn < trials[i].turn }
+    turns_count_up(trials)
+    prove trials.map(trial => trial.outcome != :miss) == history.marks
+  }
+}
+
+proof fn turns_count_up(trials: [Trial]) {
+  require every trial in trials { 1 <= trial.turn <= trials.size }
+  require every i in 1..trials.size { trials[i - 1].turn < trials[i].turn }
+  claim every i, trial in trials { trial.turn == i + 1 }
+
+  prove every i in 0..trials.size { trials[i].turn >= i + 1 }
+  prove every i in 0..trials.size { trials[trials.size - 1 - i].turn <= trials.size - i }
+}
