@@ -85,6 +85,16 @@ fn situation(db: State, id: Str, contest: Contest, chemist_id: Str, run: Run) ->
 
 // A chemist who already has a set keeps it, so they can't shop around for an easier one.
 export mutation take_set(user: User, edit db: State, id: Text) {
+  // Nobody who may go on is refused, or left waiting while there's a set that they could have.
+  claim succeeds == (access.run_to_continue(old db, user, id) succeeds)
+  claim if succeeds {
+    db.runs.row((id, user.id)) is some(saved)
+      and ((saved.set_number is some(held) and db.sets.row((id, held))?.status == :ready)
+        or every number: Int {
+          not dealing.could_have(old db, id, user.id, saved.progress.level, number)
+        })
+  }
+
   claim if succeeds and (old db).runs_match_answers() { db.runs_match_answers() }
 
   (contest, run) = access.run_to_continue(db, user, id)
@@ -101,6 +111,18 @@ export mutation take_set(user: User, edit db: State, id: Text) {
 
 // The page says which set it was showing, so that an old screen can't answer a newer set.
 export mutation answer(user: User, edit db: State, id: Text, set_number: Int, choice: Text) {
+  // Any of the held set's vials is accepted, and it's that choice which is saved.
+  claim succeeds
+    == (access.run_to_continue(old db, user, id) succeeds
+      and (old db).runs.row((id, user.id))?.set_number == set_number
+      and (old db).answers.row((id, user.id, set_number)) is none
+      and (old db).sets.row((id, set_number)) is some(held)
+      and held.status is :ready
+      and any code in held.codes { code == choice })
+  claim if succeeds {
+    state.saved_answer(db.answers, (id, user.id), set_number)?.choice == choice
+  }
+
   claim if succeeds and (old db).runs_match_answers() { db.runs_match_answers() }
 
   if db.answers.has((id, user.id, set_number)) {
