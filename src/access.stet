@@ -127,6 +127,10 @@ pub fn run_and_answers(
     }
   }
 
+  claim if succeeds {
+    result.1.map(it => it.0) == db.answers.keys_in(:under((id, chemist_id))).map(key => key.2)
+  }
+
   if chemist_id != user.id { _ = bench(db, user, id) }
   reader = private_rows.read_as(chemist_id)
   answers = db.answers.keys_in(:under((id, chemist_id))).map(key => {

@@ -23,7 +23,7 @@ pub data Overview {
   leaders: List<Text>,
 }
 
-fn overview(db: State, user: User, id: Str, contest: Contest) -> Overview {
+pub fn overview(db: State, user: User, id: Str, contest: Contest) -> Overview {
   stewards = db.stewards.all().under(id).keys().map(key => account.name_of(db, key.1))
   everyone = standings.list(user, db, id)
   Overview {
@@ -39,6 +39,16 @@ fn overview(db: State, user: User, id: Str, contest: Contest) -> Overview {
 }
 
 export query list(user: User, db: State) -> List<Overview> {
+  claim succeeds
+
+  // This is for src/privacy.stet, which compares two replies row by row.
+  claim if succeeds and access.contests(db, user) returns found {
+    result.size == found.size and every i, (id, contest) in found {
+      overview(db, user, id, contest) returns _
+        and identical(result[i], overview(db, user, id, contest))
+    }
+  }
+
   access.contests(db, user).map(((id, contest)) => overview(db, user, id, contest))
 }
 

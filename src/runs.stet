@@ -36,18 +36,13 @@ export query mine(user: User, db: State, id: Text) -> RunReport {
 }
 
 pub fn report(db: State, user: User, id: Str, chemist_id: Str) -> RunReport {
+  claim succeeds
+    == (access.bench(db, user, id) succeeds
+      or (chemist_id == user.id and access.contest(db, user, id) succeeds))
   claim if succeeds { is_true_report(result, db, (id, chemist_id)) }
 
   (run, answers) = access.run_and_answers(db, user, id, chemist_id)
-  trials = answers.map(((set_number, answer)) => Trial {
-    turn: answer.turn,
-    set_number,
-    level: answer.level,
-    choice: answer.choice,
-    outcome: answer.outcome,
-    odd: access.revealed_odd_vial(db, user, id, set_number),
-  })
-
+  trials = trials_of(db, user, id, answers)
   contest = access.contest(db, user, id)
   prove are_the_saved_answers(trials, db.answers, (id, chemist_id))
   by_turn = trials.sorted_by(trial => trial.turn)
@@ -69,7 +64,18 @@ pub fn report(db: State, user: User, id: Str, chemist_id: Str) -> RunReport {
   }
 }
 
-fn situation(db: State, id: Str, contest: Contest, chemist_id: Str, run: Run) -> Situation {
+pub fn trials_of(db: State, user: User, id: Str, answers: [(Int, Answer)]) -> List<Trial> {
+  answers.map(((set_number, answer)) => Trial {
+    turn: answer.turn,
+    set_number,
+    level: answer.level,
+    choice: answer.choice,
+    outcome: answer.outcome,
+    odd: access.revealed_odd_vial(db, user, id, set_number),
+  })
+}
+
+pub fn situation(db: State, id: Str, contest: Contest, chemist_id: Str, run: Run) -> Situation {
   if run.progress.is_finished(contest.setup.ladder) { return :finished }
   if contest.stage is :closed { return :stopped }
   if dealing.held_set(db, id, run) is some(number) and db.sets.get((id, number)) is some(set) {

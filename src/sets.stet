@@ -25,18 +25,27 @@ export query list(user: User, db: State, id: Text) -> List<SetRecord> {
 }
 
 pub fn records(db: State, bench: Bench) -> List<SetRecord> {
+  claim succeeds
   claim if succeeds {
     every set in result { db.sets.row((bench.id, set.number))?.status == set.status }
   }
 
-  db.sets.all().under(bench.id).keys().map(key => record_of(db, bench, key.1))
+  // This is for src/privacy.stet, which compares two replies row by row.
+  claim if succeeds { db.sets.keys_in(:under(bench.id)) returns _ }
+  claim if succeeds and db.sets.keys_in(:under(bench.id)) returns keys {
+    result.size == keys.size and every i, key in keys {
+      record_of(db, bench, key.1) returns _ and identical(result[i], record_of(db, bench, key.1))
+    }
+  }
+
+  db.sets.keys_in(:under(bench.id)).map(key => record_of(db, bench, key.1))
 }
 
 fn saved_set(db: State, bench: Bench, number: Int) -> VialSet {
   db.sets.get((bench.id, number)) else fail calls.not_found("There's no such set.")
 }
 
-fn record_of(db: State, bench: Bench, number: Int) -> SetRecord {
+pub fn record_of(db: State, bench: Bench, number: Int) -> SetRecord {
   (set, odd) = (saved_set(db, bench, number), access.odd_vial(db, bench, number))
   others = set.codes.filter(code => code != odd)
   recipe = Recipe { level: set.level, odd, first_match: others[0], second_match: others[1] }

@@ -11,7 +11,7 @@ pub data ChemistRun { key chemist_id: Text, name: Text, run: RunReport }
 // `chemists` is how many are on the level now, and `waiting` names those who have no set to take.
 pub data LevelStock { key level: Int, sets_ready: Int, chemists: Int, waiting: List<Text> }
 
-fn chemist_run(db: State, user: User, id: Str, chemist_id: Str) -> ChemistRun {
+pub fn chemist_run(db: State, user: User, id: Str, chemist_id: Str) -> ChemistRun {
   ChemistRun {
     chemist_id,
     name: account.name_of(db, chemist_id),
@@ -20,9 +20,23 @@ fn chemist_run(db: State, user: User, id: Str, chemist_id: Str) -> ChemistRun {
 }
 
 fn all_runs(db: State, user: User, id: Str) -> List<ChemistRun> {
+  unsorted_runs(db, user, id).sorted_by(chemist => chemist.name.lower_ascii())
+}
+
+pub fn unsorted_runs(db: State, user: User, id: Text) -> List<ChemistRun> {
+  claim succeeds == (access.bench(db, user, id) succeeds)
+
+  // This is for src/privacy.stet, which compares two replies row by row.
+  claim if succeeds { db.runs.keys_in(:under(id)) returns _ }
+  claim if succeeds and db.runs.keys_in(:under(id)) returns keys {
+    result.size == keys.size and every i, key in keys {
+      chemist_run(db, user, id, key.1) returns _
+        and identical(result[i], chemist_run(db, user, id, key.1))
+    }
+  }
+
   bench = access.bench(db, user, id)
-  found = db.runs.all().under(bench.id).keys().map(key => chemist_run(db, user, id, key.1))
-  found.sorted_by(chemist => chemist.name.lower_ascii())
+  db.runs.keys_in(:under(bench.id)).map(key => chemist_run(db, user, id, key.1))
 }
 
 export query everyone(user: User, db: State, id: Text) -> List<ChemistRun> {

@@ -1,0 +1,180 @@
+// The steps of the proofs in src/privacy.stet. Each says that one function gives the same result in
+// two States that differ only in secrets.
+part of privacy
+
+proof fn same_answer_keys(one: State, other: State, user: User, id: Text, chemist_id: Text) {
+  require differ_only_in_secrets(one, other, user) and may_know_run(one, user, id, chemist_id)
+
+  spec first = one.answers.keys_in(:under((id, chemist_id)))
+  spec second = other.answers.keys_in(:under((id, chemist_id)))
+  claim identical(first, second)
+
+  prove every key in first { second.has(key) }
+  prove every key in second { first.has(key) }
+  same_members_sorted(first, second, (a, b) => a < b)
+}
+
+proof fn same_run_keys(one: State, other: State, user: User, id: Text) {
+  require differ_only_in_secrets(one, other, user)
+
+  spec first = one.runs.keys_in(:under(id))
+  spec second = other.runs.keys_in(:under(id))
+  claim identical(first, second)
+
+  prove every key: (Text, Text) {
+    (one.runs.row(key) is none) == (other.runs.row(key) is none)
+  } by {
+    prove public_part(one, key) == public_part(other, key)
+  }
+
+  prove every key in first { second.has(key) }
+  prove every key in second { first.has(key) }
+  same_members_sorted(first, second, (a, b) => a < b)
+}
+
+proof fn same_answers(one: State, other: State, user: User, id: Text, chemist_id: Text) {
+  require differ_only_in_secrets(one, other, user) and may_know_run(one, user, id, chemist_id)
+  claim if access.run_and_answers(one, user, id, chemist_id) returns a
+      and access.run_and_answers(other, user, id, chemist_id) returns b {
+    identical(a, b)
+  }
+
+  same_answer_keys(one, other, user, id, chemist_id)
+}
+
+proof fn same_trials(one: State, other: State, user: User, id: Text, answers: [(Int, Answer)]) {
+  require differ_only_in_secrets(one, other, user)
+  claim if runs.trials_of(one, user, id, answers) returns a
+      and runs.trials_of(other, user, id, answers) returns b {
+    identical(a, b)
+  }
+}
+
+proof fn same_situation(
+  one: State,
+  other: State,
+  user: User,
+  id: Text,
+  chemist_id: Text,
+  contest: Contest,
+  run: Run,
+) {
+  require differ_only_in_secrets(one, other, user) and may_know_run(one, user, id, chemist_id)
+  claim if runs.situation(one, id, contest, chemist_id, run) returns a
+      and runs.situation(other, id, contest, chemist_id, run) returns b {
+    identical(a, b)
+  }
+}
+
+proof fn same_report(one: State, other: State, user: User, id: Text, chemist_id: Text) {
+  require differ_only_in_secrets(one, other, user) and may_know_run(one, user, id, chemist_id)
+  claim if runs.report(one, user, id, chemist_id) returns a
+      and runs.report(other, user, id, chemist_id) returns b {
+    identical(a, b)
+  }
+
+  same_answers(one, other, user, id, chemist_id)
+  if access.run_and_answers(one, user, id, chemist_id) returns (run, answers)
+      and one.contests.row(id) is some(contest) {
+    same_trials(one, other, user, id, answers)
+    same_situation(one, other, user, id, chemist_id, contest, run)
+  }
+}
+
+proof fn same_chemist_run(one: State, other: State, user: User, id: Text, chemist_id: Text) {
+  require differ_only_in_secrets(one, other, user)
+  claim if watching.chemist_run(one, user, id, chemist_id) returns a
+      and watching.chemist_run(other, user, id, chemist_id) returns b {
+    identical(a, b)
+  }
+
+  if may_know_run(one, user, id, chemist_id) { same_report(one, other, user, id, chemist_id) }
+}
+
+proof fn same_runs(one: State, other: State, user: User, id: Text) {
+  require differ_only_in_secrets(one, other, user)
+  claim if watching.unsorted_runs(one, user, id) returns a
+      and watching.unsorted_runs(other, user, id) returns b {
+    identical(a, b)
+  }
+
+  same_run_keys(one, other, user, id)
+  if watching.unsorted_runs(one, user, id) returns a
+      and watching.unsorted_runs(other, user, id) returns b
+      and one.runs.keys_in(:under(id)) returns keys
+      and other.runs.keys_in(:under(id)) returns _ {
+    prove a.size == keys.size and b.size == keys.size
+    prove every i, key in keys { identical(a[i], b[i]) } by {
+      same_chemist_run(one, other, user, id, key.1)
+    }
+  }
+}
+
+proof fn same_entrants(one: State, other: State, user: User, id: Text) {
+  require differ_only_in_secrets(one, other, user)
+  claim if access.entrants(one, user, id) returns a and access.entrants(other, user, id) returns b {
+    identical(a, b)
+  }
+
+  same_run_keys(one, other, user, id)
+}
+
+proof fn same_standings(one: State, other: State, user: User, id: Text) {
+  require differ_only_in_secrets(one, other, user)
+  claim if standings.list(user, one, id) returns a and standings.list(user, other, id) returns b {
+    identical(a, b)
+  }
+
+  same_entrants(one, other, user, id)
+}
+
+proof fn same_overview(one: State, other: State, user: User, id: Text, contest: Contest) {
+  require differ_only_in_secrets(one, other, user)
+  claim if contests.overview(one, user, id, contest) returns a
+      and contests.overview(other, user, id, contest) returns b {
+    identical(a, b)
+  }
+
+  same_standings(one, other, user, id)
+}
+
+proof fn same_contests(one: State, other: State, user: User) {
+  require differ_only_in_secrets(one, other, user)
+  claim if contests.list(user, one) returns a and contests.list(user, other) returns b {
+    identical(a, b)
+  }
+
+  if contests.list(user, one) returns a
+      and contests.list(user, other) returns b
+      and access.contests(one, user) returns found
+      and access.contests(other, user) returns found_too {
+    prove identical(found, found_too)
+    prove every i, (id, contest) in found { identical(a[i], b[i]) } by {
+      same_overview(one, other, user, id, contest)
+    }
+  }
+}
+
+proof fn same_record(one: State, other: State, user: User, bench: Bench, number: Int) {
+  require differ_only_in_secrets(one, other, user) and is_its_steward(one, user, bench.id)
+  claim if sets.record_of(one, bench, number) returns a
+      and sets.record_of(other, bench, number) returns b {
+    identical(a, b)
+  }
+}
+
+proof fn same_sets(one: State, other: State, user: User, id: Text) {
+  require differ_only_in_secrets(one, other, user)
+  claim if sets.list(user, one, id) returns a and sets.list(user, other, id) returns b {
+    identical(a, b)
+  }
+
+  if access.bench(one, user, id) returns bench
+      and sets.records(one, bench) returns a
+      and sets.records(other, bench) returns b
+      and one.sets.keys_in(:under(id)) returns keys {
+    prove every i, key in keys { identical(a[i], b[i]) } by {
+      same_record(one, other, user, bench, key.1)
+    }
+  }
+}
