@@ -1,10 +1,10 @@
 import calls { Edit, Seen }
 import server/access_test { Customer }
-import server/scenarios { anonymous }
+import server/scenarios { Reply, TestClient, anonymous }
 import server/two_worlds
 import ./account { joined, signed_in }
 import ./contests
-import ./lab { next_set, open_contest, recipe, sniff }
+import ./lab { new_contest, next_set, open_contest, recipe, sniff, spring_cup }
 import ./main { play }
 import ./people { invited }
 import ./planning
@@ -31,13 +31,16 @@ test "each route keeps users apart" with scenarios {
 test "only staff can tell what a member's email address is" with scenarios {
   set_time_limit(5m)
   two_worlds.run(play, worlds => {
-    (admin, (bo, _)) = (signed_in("admin"), invited("bo"))
+    (admin, (bo, bo_id)) = (signed_in("admin"), invited("bo"))
     _ = worlds.secretly_either(
       owner: admin,
       outsiders: [bo, anonymous()],
       () => admin.post_call(Server.people.invite("Ann", "ann@example.com", :chemist)),
       () => admin.post_call(Server.people.invite("Ann", "amy@example.com", :chemist)),
     )
+
+    id = new_contest(admin)
+    for outsider in [copy bo, anonymous()] { pry(outsider, id, bo_id) }
   })
 }
 
@@ -57,31 +60,91 @@ test "a chemist can't tell which vial another chose, even after the close" with 
 
     sniff(bo, id, "++")
     if is_closed { admin.send(Server.stages.close(id)) }
-    _ = bo.post_call(Server.watching.one(id, ann_id))
+    for outsider in [copy bo, anonymous()] { pry(outsider, id, ann_id) }
   })
 }
 
 test "nobody but its stewards can tell a set's odd vial, even by missing it" with scenarios {
   set_time_limit(5m)
   two_worlds.run(play, worlds => {
-    (admin, (sam, _), ann, bo) =
-      (signed_in("admin"), invited("sam", :steward), joined("ann"), joined("bo"))
+    (admin, (sam, _), (ann, ann_id), bo) =
+      (signed_in("admin"), invited("sam", :steward), invited("ann"), joined("bo"))
     (id, first) = (open_contest(admin, 2), recipe(1, 1))
     swapped = Recipe { odd: "113", first_match: "111", second_match: "112" }
+    outsiders = [copy ann, bo, sam, steward_made_chemist(admin, id)]
     _ = worlds.secretly_either(
       owner: admin,
-      outsiders: [ann, bo, sam],
+      outsiders: outsiders,
       () => admin.post_call(Server.sets.correct(id, 1, Edit.of(first, first))),
       () => admin.post_call(Server.sets.correct(id, 1, Edit.of(first, swapped))),
     )
 
     sniff(ann, id, "-")
-    for outsider in [copy ann, copy sam] {
-      _ = outsider.post_call(Server.sets.correct(id, 1, Edit.of(first, first)))
-      _ = outsider.post_call(Server.sets.retire(id, 1, Seen.of(first)))
-      _ = outsider.post_call(Server.sets.record(id, first))
-    }
+    for outsider in outsiders { pry(outsider, id, ann_id) }
   })
+}
+
+// From level 2, Ann's paths differ in her choices, her level and their length, but not in her
+// score. Bo has one set left at his level, since which of several he's given does depend on her
+// (NOTES.md).
+test "no outsider can tell later choices, whatever their role is or was" with scenarios {
+  set_time_limit(10m)
+  (one_path, other_path, is_closed) = each(("+", "--", false), ("-", "x+", true))
+  two_worlds.run(play, worlds => {
+    (admin, (ann, ann_id), bo) = (signed_in("admin"), invited("ann"), joined("bo"))
+    id = open_contest(admin, 3)
+    (promoted, demoted) = (chemist_made_steward(admin, id), steward_made_chemist(admin, id))
+    rival = steward_of_another_contest(ann)
+    sniff(bo, id, "++-")
+    sniff(ann, id, "++")
+
+    outsiders = [bo, rival, promoted, demoted]
+    _ = worlds.secretly_either(
+      owner: ann,
+      outsiders: outsiders,
+      () => sniffed(ann, id, one_path),
+      () => sniffed(ann, id, other_path),
+    )
+
+    if is_closed { admin.send(Server.stages.close(id)) }
+    for outsider in outsiders { pry(outsider, id, ann_id) }
+  })
+}
+
+fn sniffed(chemist: TestClient, id: Str, answers: Str) -> Reply {
+  sniff(chemist, id, answers)
+  chemist.post_call(Server.runs.mine(id))
+}
+
+fn chemist_made_steward(admin: TestClient, id: Str) -> TestClient {
+  (pat, pat_id) = invited("pat")
+  sniff(pat, id, "+")
+  admin.send(Server.people.set_role(pat_id, :steward))
+  pat
+}
+
+fn steward_made_chemist(admin: TestClient, id: Str) -> TestClient {
+  (dee, dee_id) = invited("dee", :steward)
+  dee.send(Server.contests.join_stewards(id))
+  admin.send(Server.people.set_role(dee_id, :chemist))
+  dee
+}
+
+// This steward may see the chemist's choices, but only in their own contest.
+fn steward_of_another_contest(chemist: TestClient) -> TestClient {
+  (rex, _) = invited("rex", :steward)
+  sniff(chemist, open_contest(rex, 2), "+")
+  rex
+}
+
+// These calls need several arguments to agree, so two_worlds can't make them up.
+fn pry(outsider: TestClient, id: Str, chemist_id: Str) {
+  first = recipe(1, 1)
+  _ = outsider.post_call(Server.watching.one(id, chemist_id))
+  _ = outsider.post_call(Server.contests.change(id, Edit.of(spring_cup, spring_cup)))
+  _ = outsider.post_call(Server.sets.correct(id, 1, Edit.of(first, first)))
+  _ = outsider.post_call(Server.sets.retire(id, 1, Seen.of(first)))
+  _ = outsider.post_call(Server.sets.record(id, first))
 }
 
 // List what a lower role may use after `except`, so that a route that's added later is refused too.
