@@ -40,6 +40,22 @@ test "a set that was planned after the sheet was read isn't marked as poured" wi
   })
 }
 
+test "a planned set that's been retired stays so, whether it's poured or corrected" with scenarios {
+  play(() => {
+    admin = signed_in("admin")
+    id = new_contest(admin)
+    _ = admin.send(Server.planning.fill(id, 2))
+    sheet = admin.send(Server.sets.list(id)).filter(set => set.recipe.level == 1)
+    admin.send(Server.sets.retire(id, 1, Seen.of(sheet[0].recipe)))
+
+    expect admin.send(Server.planning.mark_poured(id, 1, Seen.of(sheet))) fails e
+      and e.code == "changed_elsewhere"
+    admin.send(Server.planning.mark_poured(id, 1, Seen.of(sheet.filter(set => set.number == 2))))
+    _ = admin.send(Server.sets.correct(id, 1, calls.Edit.of(sheet[0].recipe, sheet[0].recipe)))
+    expect admin.send(Server.sets.list(id))[..2].map(set => set.status) == [:retired, :ready]
+  })
+}
+
 test "the largest plan uses every code, and the odd vial comes in any position" with scenarios {
   play(() => {
     admin = signed_in("admin")

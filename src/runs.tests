@@ -54,6 +54,42 @@ test "chemists who start at once are given different sets" with scenarios {
   })
 }
 
+test "a set that's corrected as it's taken is marked by the codes that were shown" with scenarios {
+  play(() => {
+    (admin, ann) = (signed_in("admin"), joined("ann"))
+    id = open_contest(admin, 2)
+    correcting = Server.sets.correct(id, 1, Edit.of(recipe(1, 1), recipe(1, 9)))
+    (set, reply) = simulate(
+      only: [],
+      () => tasks.all(() => next_set(ann, id), () => admin.post_call(correcting)),
+    )
+    expect odd_code(set) == if reply.status() == 200 { "192" } else { "112" }
+
+    ann.send(Server.runs.answer(id, 1, odd_code(set)))
+    expect ann.send(Server.runs.mine(id)).progress == Progress { has_one_right: true }
+  })
+}
+
+test "an answer to a set that's being retired counts just if it's accepted" with scenarios {
+  play(() => {
+    (admin, ann) = (signed_in("admin"), joined("ann"))
+    id = open_contest(admin, 2)
+    _ = next_set(ann, id)
+    (answered, retired) = simulate(
+      only: [],
+      () => tasks.all(
+        () => ann.post_call(Server.runs.answer(id, 1, "111")),
+        () => admin.post_call(Server.sets.retire(id, 1, Seen.of(recipe(1, 1)))),
+      ),
+    )
+    expect retired.status() == 200
+
+    (run, counted) = (ann.send(Server.runs.mine(id)), if answered.status() == 200 { 1 } else { 0 })
+    expect run.trials.size == counted and run.progress.misses == counted
+    expect next_set(ann, id).number == 2
+  })
+}
+
 test "a set that's free is handed out before a less used one that someone has" with scenarios {
   play(() => {
     admin = signed_in("admin")
