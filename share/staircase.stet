@@ -121,6 +121,8 @@ pub proof fn score_is_faintest_level_passed_twice(answers: [Bool], ladder: Ladde
   if answers.size > 0 {
     earlier = answers[..answers.size - 1]
     stays_on_the_ladder(earlier, ladder)
+
+    // The last answer adds a pass just when the Progress takes it for one.
     passes_match_outcomes(answers, ladder, level)
     score_is_faintest_level_passed_twice(earlier, ladder, level)
   }

@@ -110,6 +110,7 @@ pub fn run_and_answers(
     chemist_id == user.id or (user.role >= Role.steward.rank() and db.stewards.has((id, user.id)))
   }
 
+  // These are the saved run, and each of the saved answers once.
   claim if succeeds { result.0 == (db.runs.row((id, chemist_id)) else Run {}) }
   claim if succeeds {
     result.1.size == db.answers.count_in(:under((id, chemist_id)))

@@ -75,19 +75,18 @@ pub spec fn State.run_matches_answers(self, key: (Text, Text)) -> Bool {
   contest.stage != :preparing and answers_lead_to(run.progress, @answers, key, contest.setup.ladder)
 }
 
+// `State.rules` proves that every change keeps this true.
 pub spec fn State.runs_match_answers(self) -> Bool {
   every key: (Text, Text) { @run_matches_answers(key) }
 }
 
 pub proof fn new_runs_match_answers() { claim State {}.runs_match_answers() }
 
+// ## Lemmas for the two mutations that change a run
+
 pub proof fn no_answers_lead_to_the_start(answers: Answers, run_key: (Text, Text), ladder: Ladder) {
   claim if has_no_answers(answers, run_key) {
     answers_lead_to(Progress {}, answers, run_key, ladder)
-  }
-
-  prove if has_no_answers(answers, run_key) {
-    is_history_of(History { marks: [] }, answers, run_key, ladder)
   }
 }
 
@@ -120,11 +119,6 @@ pub proof fn answer_extends_history(
     answers_lead_to(progress.after(is_right, ladder), after, run_key, ladder)
   }
 
-  prove after.count_in(:under(run_key)) == before.count_in(:under(run_key)) + 1
-  prove every other: Int {
-    other == number or saved_answer(after, run_key, other) == saved_answer(before, run_key, other)
-  }
-
   prove every history: History {
     if is_history_of(history, before, run_key, ladder)
         and replay(history.marks, ladder) == progress {
@@ -132,9 +126,7 @@ pub proof fn answer_extends_history(
     }
   } by {
     longer = History { marks: history.marks + [is_right] }
-    prove every turn in 0..=history.marks.size { longer.marks[..turn] == history.marks[..turn] }
     prove is_history_of(longer, after, run_key, ladder)
-    prove replay(longer.marks, ladder) == progress.after(is_right, ladder)
   }
 }
 
@@ -156,15 +148,4 @@ pub proof fn answer_leaves_other_histories(
   }
 
   prove after.count_in(:under(other)) == before.count_in(:under(other))
-  prove every n: Int {
-    saved_answer(after, other, n) == saved_answer(before, other, n)
-  }
-
-  prove every history: History {
-    every ladder: Ladder {
-      if is_history_of(history, before, other, ladder) {
-        is_history_of(history, after, other, ladder)
-      }
-    }
-  }
 }

@@ -44,12 +44,17 @@ pub fn next_set(chemist: TestClient, id: Str) -> HeldSet {
 
 pub fn odd_code(set: HeldSet) -> Text { set.codes[1] }
 
-// Has a chemist answer some sets. In `answers`, + is a right one, - is a miss, and x is a miss by the
-// other wrong vial.
+// Has a chemist answer some sets. In `answers`, + is a right one, - is a miss, and x is a miss by
+// the other wrong vial.
 pub fn sniff(chemist: TestClient, id: Str, answers: Str) {
   for answer in answers.bytes {
     set = next_set(chemist, id)
-    choice = if answer == '+' { odd_code(set) } else { copy set.codes[if answer == 'x' { 2 } else { 0 }] }
+    choice = if answer == '+' {
+      odd_code(set)
+    } else {
+      copy set.codes[if answer == 'x' { 2 } else { 0 }]
+    }
+
     chemist.send(Server.runs.answer(id, set.number, choice))
   }
 }

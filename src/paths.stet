@@ -55,12 +55,6 @@ proof fn answers_by_turn_are_the_path(
       is_the_path_to(progress, trials, ladder)
     }
   } by {
-    prove every trial in trials {
-      state.is_step_of(history.marks, ladder, trial.turn, trial.level, trial.outcome)
-    }
-
-    prove every i in 1..trials.size { trials[i - 1].set_number != trials[i].set_number }
-    prove every i in 1..trials.size { trials[i - 1].turn < trials[i].turn }
     turns_count_up(trials)
     prove trials.map(trial => trial.outcome != :miss) == history.marks
   }
@@ -70,7 +64,4 @@ proof fn turns_count_up(trials: [Trial]) {
   require every trial in trials { 1 <= trial.turn <= trials.size }
   require every i in 1..trials.size { trials[i - 1].turn < trials[i].turn }
   claim every i, trial in trials { trial.turn == i + 1 }
-
-  prove every i in 0..trials.size { trials[i].turn >= i + 1 }
-  prove every i in 0..trials.size { trials[trials.size - 1 - i].turn <= trials.size - i }
 }

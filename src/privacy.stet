@@ -3,7 +3,7 @@
 part privacy_lemmas
 
 import server/backend { User }
-import ./access { Bench }
+import ./access
 import ./contests
 import ./roles { Role }
 import ./runs
@@ -80,8 +80,6 @@ pub fn own_run(one: State, other: State, user: User, id: Text) -> ProofOnly<Bool
   proof same_report(one, other, user, id, user.id)
   first = reply(() => runs.mine(user, one, id))
   second = reply(() => runs.mine(user, other, id))
-  prove (first is :refused(_)) == (second is :refused(_))
-  prove if first is :refused(_) { identical(first, second) }
   proof_only(identical(first, second))
 }
 

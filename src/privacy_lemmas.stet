@@ -21,11 +21,7 @@ proof fn same_run_keys(one: State, other: State, user: User, id: Text) {
   spec second = other.runs.keys_in(:under(id))
   claim identical(first, second)
 
-  prove every key: (Text, Text) {
-    (one.runs.row(key) is none) == (other.runs.row(key) is none)
-  } by {
-    prove public_part(one, key) == public_part(other, key)
-  }
+  prove every key: (Text, Text) { (one.runs.row(key) is none) == (other.runs.row(key) is none) }
 
   prove every key in first { second.has(key) }
   prove every key in second { first.has(key) }
@@ -103,7 +99,6 @@ proof fn same_runs(one: State, other: State, user: User, id: Text) {
       and watching.unsorted_runs(other, user, id) returns b
       and one.runs.keys_in(:under(id)) returns keys
       and other.runs.keys_in(:under(id)) returns _ {
-    prove a.size == keys.size and b.size == keys.size
     prove every i, key in keys { identical(a[i], b[i]) } by {
       same_chemist_run(one, other, user, id, key.1)
     }
@@ -155,26 +150,9 @@ proof fn same_contests(one: State, other: State, user: User) {
   }
 }
 
-proof fn same_record(one: State, other: State, user: User, bench: Bench, number: Int) {
-  require differ_only_in_secrets(one, other, user) and is_its_steward(one, user, bench.id)
-  claim if sets.record_of(one, bench, number) returns a
-      and sets.record_of(other, bench, number) returns b {
-    identical(a, b)
-  }
-}
-
 proof fn same_sets(one: State, other: State, user: User, id: Text) {
   require differ_only_in_secrets(one, other, user)
   claim if sets.list(user, one, id) returns a and sets.list(user, other, id) returns b {
     identical(a, b)
-  }
-
-  if access.bench(one, user, id) returns bench
-      and sets.records(one, bench) returns a
-      and sets.records(other, bench) returns b
-      and one.sets.keys_in(:under(id)) returns keys {
-    prove every i, key in keys { identical(a[i], b[i]) } by {
-      same_record(one, other, user, bench, key.1)
-    }
   }
 }

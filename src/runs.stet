@@ -44,10 +44,7 @@ pub fn report(db: State, user: User, id: Str, chemist_id: Str) -> RunReport {
   (run, answers) = access.run_and_answers(db, user, id, chemist_id)
   trials = trials_of(db, user, id, answers)
   contest = access.contest(db, user, id)
-  prove are_the_saved_answers(trials, db.answers, (id, chemist_id))
   by_turn = trials.sorted_by(trial => trial.turn)
-  prove are_the_saved_answers(by_turn, db.answers, (id, chemist_id))
-  proof state.no_answers_lead_to_the_start(db.answers, (id, chemist_id), contest.setup.ladder)
   proof answers_by_turn_are_the_path(
     by_turn,
     db.answers,
@@ -147,6 +144,7 @@ export mutation answer(user: User, edit db: State, id: Text, set_number: Int, ch
   db.answers.insert((id, user.id, set_number), Private(user.id, saved))
   db.runs.put((id, user.id), Run { progress: run.progress.after(is_right, contest.setup.ladder) })
 
+  // This chemist's history is one answer longer, and everyone else's is as it was.
   spec run_key = (id, user.id)
   proof state.answer_extends_history(
     (old db).answers,

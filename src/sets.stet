@@ -45,7 +45,7 @@ fn saved_set(db: State, bench: Bench, number: Int) -> VialSet {
   db.sets.get((bench.id, number)) else fail calls.not_found("There's no such set.")
 }
 
-pub fn record_of(db: State, bench: Bench, number: Int) -> SetRecord {
+fn record_of(db: State, bench: Bench, number: Int) -> SetRecord {
   (set, odd) = (saved_set(db, bench, number), access.odd_vial(db, bench, number))
   others = set.codes.filter(code => code != odd)
   recipe = Recipe { level: set.level, odd, first_match: others[0], second_match: others[1] }

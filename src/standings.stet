@@ -32,6 +32,8 @@ export query list(user: User, db: State, id: Text) -> List<Standing> {
   lines = standings.sorted_by(
     it => (-it.score.passed_twice, -it.score.passed_once, it.name.lower_ascii())
   )
+
+  // Sorting keeps the same lines, and so the number that are ahead of each.
   spec keys = db.runs.keys_in(:under(id))
   prove unsorted.size == keys.size
   prove every i in 0..keys.size {
