@@ -10,6 +10,10 @@
 - **May chemists see each other's paths?** A path shows which sets someone got right, and so gives
   away their choices to anyone who has had the same sets. We show it only to its chemist and to the
   contest's stewards.
+- **Does it matter that the set you're given hints at how others are doing?** Sets go to chemists by
+  how few hold them and have used them. So in a small contest, being given set 3 and not set 2 can
+  suggest that someone has slipped back to your level, though never which vial they chose. We kept
+  that, since it stops queues at the bench. Dealing at random would remove the hint.
 - **When does a run end?** The brief doesn't say. Ours ends at a number of misses that the steward
   chooses, or once the faintest level has been passed twice, so a right answer never costs anything.
 
@@ -20,12 +24,15 @@
 - A pass moves you one level fainter, and a miss moves you one level back, as far as there are levels.
 - Nobody moves more than one level at a time, and only your own answer moves you.
 - Chemists are ranked by the faintest level that they've passed twice.
+- The path and the score that are shown are what the saved answers lead to, taken in turn.
 
 ### Answering
+- You're only given a ready set that's new to you, and you keep it until you answer it or it's retired.
 - You answer only the set that you were given, at the level that you're on, while the contest is open.
 - You answer a set only once. An answer is never changed or removed.
 - You're marked right exactly when you chose the vial that the steward recorded as odd.
 - A set has three different codes. Once it has been handed out, its codes, level and answer are fixed.
+- The odd vial and your choice are each one of the set's codes. A retired set stays retired.
 - Once a contest has opened, its levels and its number of misses are fixed. Closing it is final.
 
 ### Who may see and do what
@@ -35,7 +42,8 @@
   vial they should have chosen only when the contest has closed.
 - **Stewards** create contests, and invite and disable chemists. They can't compete.
 - **A contest's stewards** are the one who created it and any who have joined them. Only they prepare
-  its sets, see its answers and everyone's paths and choices, and open and close it.
+  its sets, see its answers and everyone's paths and choices, and open and close it. One who is made
+  a chemist loses all of that.
 - Nobody both stewards a contest and competes in it, however their role changes.
 - **Admins** are stewards who also give out roles.
 

@@ -12,30 +12,47 @@ Open http://127.0.0.1:8081, sign in, and invite your chemists from People. Until
 To check a change, run `stet prove --thorough` and `stet test --thorough --scripts`.
 
 ## What's proved
-For every change that the server can make (src/rules.stet):
+For every change that the server can make (src/rules.stet, src/invariants.stet and src/histories.stet):
+- A chemist is only given a ready set at their level that they haven't answered. They keep it until they answer it or it's retired, and a retired set stays retired.
+- A set's count goes up just when a chemist is given it. From then on its codes, level and odd vial are fixed, so no set changes under someone who holds it or has answered it.
+- A set's odd vial, and every choice that's made in it, is one of its three codes.
 - A chemist answers a set only once, and that answer is never changed or removed.
 - They answer only the set that they were given, at their own level, while the contest is open and their run isn't over.
 - An answer is right exactly when it names the recorded odd vial. Only a chemist's own answer moves them, and never by more than one level.
+- A chemist's answers have the turns 1, 2, 3 and so on. Replayed in that order, they give each answer's level and outcome, and the chemist's saved level, misses and score.
 - A steward can't take or answer a set, and nobody both stewards a contest and competes in it, however their role changes.
-- Only a contest's stewards change it or prepare its sets. A set's codes, level and answer are fixed once it's been handed out, the ladder is fixed once the contest opens, and a closed contest stays closed.
+- Only a contest's stewards change it or prepare its sets. The ladder is fixed once the contest opens, and a closed contest stays closed.
 
-For the functions that decide (share/staircase.stet, src/ranking.stet and src/access.stet):
-- After any sequence of answers, the score is the faintest level that was passed twice, where a pass is two right answers in a row at that level. A score never falls.
-- A fainter score gets a better place. Ties, and gathering and listing the scores, are only tested.
-- A chemist who hasn't stewarded an open contest is allowed to go on in it until their run ends. That they're then given a set is only tested.
-- The function that reads answers refuses anyone but their chemist and the contest's stewards.
+For any sequence of answers (share/staircase.stet):
+- The score is the faintest level that was passed twice, where a pass is two right answers in a row at that level. A score never falls.
+- The run is over exactly when it has had its last miss, or has passed the faintest level twice.
 
-The proofs take the store's word that it keeps its rows.
+For what the server replies (src/runs.stet, src/paths.stet, src/standings.stet and src/privacy.stet):
+- A chemist who hasn't stewarded an open contest isn't refused a set until their run ends, and is given one if there's any that they could have. Any of its three vials is accepted as their answer.
+- The path that's sent to a chemist or a steward is each of the saved answers once, in turn, and it replays to the level and score that are sent with it.
+- The standings have one line for each run, with its saved score, best first. A place is one more than the number of better scores, going by the level passed twice and then the one passed once. So just those who tie share a place. Those who have passed no level twice have none.
+- No reply or refusal from the nine queries about contests depends on another chemist's choices or path, unless the caller stewards that contest and still has the role. Nor does one depend on an odd vial, for the same people, until the contest closes. The same goes for the reply to taking or answering a set. What everyone is told of a run is the faintest levels that it has passed once and twice, and whether it's over.
+
+### Where the proofs stop
+- They take the store's word that it keeps its rows, and sign-in's word for who is calling. They say nothing of a call that panics, which saves nothing, or of how long a reply takes.
+- The proof of secrecy covers the calls that are listed in src/privacy.stet, and not what a change goes on to save. Your own mark depends on the odd vial, and which set you're given depends on the sets that others have taken (NOTES.md).
+- That the answers replay to the run is proved from an empty server on. It isn't tested of the rows that another release saved.
+
+## What's checked as it runs
+- Each change is tested against the rules in `State.rules` and `State.invariants`, and isn't saved if it breaks one. A new release tests all of its rows against the invariants before it starts.
+- That only a steward can set someone else's name, and that a set's three codes differ, are checked there or by the set's type, and aren't proved.
 
 ## What's only tested
-- That no reply gives away another chemist's choice, or the odd vial of a set that you've missed or not yet answered before the contest closes. Both are in private rows, and the tests compare an outsider's replies in two worlds that differ only in the secret. The standings do show which levels someone has passed, and so that they got some sets right.
-- Everything on the page, including the charts and the standings.
-- Which set is handed out, the random codes, accounts, and what happens in races, lost replies and crashes.
+- That the other routes keep the secrets too, and that no change copies one to where it can be seen. The tests compare outsiders' replies in two worlds that differ in a first choice, in later choices or in an odd vial. The outsiders include a steward of another contest, and people whose role has changed either way.
+- Everything on the page, including how the charts and the standings are drawn.
+- A contest's turnout and leaders, and the bench's counts.
+- Which of the possible sets is handed out, that a code is used once in a contest, what a contest needs before it opens, and that its sets can't be changed after it closes.
+- The random codes, accounts, and what happens in races, lost replies and crashes.
 
-The rules are about accounts. The app can't stop chemists from talking at the bench, or a steward from inviting a second address of their own.
+The rules are about accounts. The app can't stop chemists from talking at the bench, or a steward from inviting a second address of their own. Any steward who hasn't competed in a contest may join its stewards, and then sees all of it.
 
 ## Reading the code
-Start with share/staircase.stet, and then src/state.stet, src/rules.stet and src/access.stet. The other files in src/ export what the screens in site/src/ call.
+Start with share/staircase.stet, and then src/state.stet, src/rules.stet and src/access.stet. Most other files in src/ export what the screens in site/src/ call. histories.stet, paths.stet and the two on privacy have only proofs.
 
 The page uses Stet's look, data_table, dialog, toasts, tabs, menus, tooltips, avatar and icons. The path chart and the vials are drawn here, since Stet has no part for charts. We left out combobox, since no list of choices is longer than twelve, and shortcuts, since the vials are radio buttons that already take the arrow keys and Enter.
 
