@@ -35,7 +35,7 @@ For what the server replies (src/runs.stet, src/paths.stet, src/standings.stet a
 
 ### Where the proofs stop
 - They take the store's word that it keeps its rows, and sign-in's word for who is calling. They say nothing of a call that panics, which saves nothing, or of how long a reply takes.
-- The proof of secrecy covers the calls that are listed in src/privacy.stet, and not what a change goes on to save. Your own mark depends on the odd vial, and which set you're given depends on the sets that others have taken (NOTES.md).
+- The proof of secrecy covers the calls that are listed in src/privacy.stet, and not what a change goes on to save. Your own mark depends on the odd vial, and which set you're given depends on the sets that others have taken (NOTES.md). It doesn't treat a set's count of times handed out as a secret, so keeping that from chemists is only tested.
 - That the answers replay to the run is proved from an empty server on. It isn't tested of the rows that another release saved.
 
 ## What's checked as it runs
