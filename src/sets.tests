@@ -5,6 +5,7 @@ import ./contests { Setup }
 import ./lab { new_contest, recipe, spring_cup }
 import ./main { play }
 import ./people { invited }
+import ./planning
 import ../share/ladder { Ladder }
 
 test "a set needs one of the contest's levels, and three codes of its own" with scenarios {
@@ -57,6 +58,22 @@ test "a level can't be dropped while it has sets" with scenarios {
       and e.message == "Retire the sets beyond level 2 first."
     admin.send(Server.sets.retire(id, 1, Seen.of(recipe(3, 1))))
     expect admin.send(Server.contests.change(id, shortening)).ladder.levels == 2
+  })
+}
+
+test "a set that was poured at 1:100 doesn't become 1:5,000" with scenarios {
+  play(() => {
+    admin = signed_in("admin")
+    id = new_contest(admin)
+    _ = admin.send(Server.sets.record(id, recipe(1, 1)))
+    _ = admin.send(Server.planning.fill(id, 1))
+    fainter = Setup { ..spring_cup, ladder: Ladder { ..spring_cup.ladder, strongest: 5_000 } }
+    expect admin.send(Server.contests.change(id, Edit.of(spring_cup, fainter))) fails e
+      and e.message == "Some sets have been poured at the old dilutions. Retire them first."
+
+    // The sets that are only planned don't stand in the way.
+    admin.send(Server.sets.retire(id, 1, Seen.of(recipe(1, 1))))
+    expect admin.send(Server.contests.change(id, Edit.of(spring_cup, fainter))) == fainter
   })
 }
 
