@@ -47,6 +47,15 @@ fn contests_only_advance(before: State, after: State) -> Bool {
   })
 }
 
+// A set records only its level, so its dilution is whatever the ladder makes of that.
+fn ready_sets_keep_their_dilutions(before: State, after: State) -> Bool {
+  after.contests.all_changes(before.contests, (id, old_contest, new_contest) => {
+    (some(was), some(now)) = (old_contest?.setup.ladder, new_contest?.setup.ladder) else return true
+    (now.strongest == was.strongest and now.factor == was.factor)
+      or after.sets.all().under(id).values().all(set => set.status != :ready)
+  })
+}
+
 fn used_sets_are_fixed(before: State, after: State) -> Bool {
   keeps_vials = after.sets.all_changes(before.sets, (_, old_set, new_set) => {
     was = old_set else return true

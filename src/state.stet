@@ -123,6 +123,12 @@ pub State is saved_state.Stored {
     )
     proved require kept_stages
 
+    kept_dilutions = tx.keeps_rule(
+      "a ready set keeps its dilution",
+      ready_sets_keep_their_dilutions(before, after),
+    )
+    proved require kept_dilutions
+
     kept_sets =
       tx.keeps_rule("a set is fixed once it's been handed out", used_sets_are_fixed(before, after))
     proved require kept_sets

@@ -73,6 +73,23 @@ test "an opened contest keeps its ladder, and can only close" {
   expect broken_rule("sam", :steward, closed, db => set_stage(edit db, :open)).contains(rule)
 }
 
+test "a ready set keeps its dilution" {
+  status = SetStatus.all[each(0..3)]
+  var before = State {}
+  set_stage(edit before, :preparing)
+  add_steward(edit before, "sam")
+  before.sets.put(("cup", 1), VialSet { ..fresh_set, level: 2, status })
+
+  (ladder, is_rediluted) = each(
+    (Ladder { strongest: 50 }, true),
+    (Ladder { factor: 5 }, true),
+    (Ladder { levels: 9, miss_limit: 9 }, false),
+  )
+  changed = Contest { setup: Setup { ..setup, ladder } }
+  expect broken_rule("sam", :steward, before, db => db.contests.put("cup", changed))
+    == if is_rediluted and status is :ready { "a ready set keeps its dilution" } else { "" }
+}
+
 test "only its stewards change a contest's sets" {
   expect broken_rule("bo", :chemist, db => set_odd(edit db, 2, "C")).contains("its sets")
   expect broken_rule("bo", :chemist, db => edit_set(edit db, 2, set => set.level = 2))
