@@ -33,6 +33,7 @@
 - You're marked right exactly when you chose the vial that the steward recorded as odd.
 - A set has three different codes. Once it has been handed out, its codes, level and answer are fixed.
 - The odd vial and your choice are each one of the set's codes. A retired set stays retired.
+- A poured set keeps its dilution, so the dilutions can only change while no set is ready.
 - Once a contest has opened, its levels and its number of misses are fixed. Closing it is final.
 
 ### Who may see and do what
@@ -52,7 +53,7 @@
 - Accounts are by invitation, since someone with a second account could answer a set twice.
 - A contest has 2 to 12 levels, each a whole number of times fainter than the last, and allows 2 to
   10 misses. Until it opens it can be discarded, and a change to its dilutions applies to the sets
-  that it already has.
+  that are planned.
 - Anyone can change their own name. A chemist is in the standings once they've asked for a set.
 - Everyone starts on level 1, the strongest. A miss there, or a pass on the faintest level, leaves
   them where they are. After a pass or a miss, the count of right answers starts again.

@@ -1,7 +1,8 @@
 // Listing contests, and setting them up.
 import calls { Edit, Seen }
 import server/backend { Staff, Tx, User }
-import ./access
+import ../share/ladder { Ladder }
+import ./access { Bench }
 import ./account
 import ./sets
 import ./standings
@@ -80,19 +81,26 @@ fn add_steward(edit db: State, user: User, id: Str, now: Moment) {
 export mutation change(user: User, edit db: State, id: Text, edited: Edit<Setup>) -> Setup {
   bench = access.bench(db, user, id)
   setup = edited.over(bench.contest.setup)
-  if bench.contest.stage is not :preparing and setup.ladder != bench.contest.setup.ladder {
+  check_new_ladder(db, bench, setup.ladder)
+  db.contests.put(id, Contest { ..bench.contest, setup })
+  setup
+}
+
+fn check_new_ladder(db: State, bench: Bench, ladder: Ladder) {
+  was = bench.contest.setup.ladder
+  if bench.contest.stage is not :preparing and ladder != was {
     fail calls.invalid("The contest has opened, so its levels and misses can't be changed.")
   }
 
-  if db.sets.all()
-      .under(id)
-      .values()
-      .any(set => set.status != :retired and set.level > setup.ladder.levels) {
-    fail calls.invalid("Retire the sets beyond level {setup.ladder.levels} first.")
+  its_sets = db.sets.all().under(bench.id).values()
+  if its_sets.any(set => set.status != :retired and set.level > ladder.levels) {
+    fail calls.invalid("Retire the sets beyond level {ladder.levels} first.")
   }
 
-  db.contests.put(id, Contest { ..bench.contest, setup })
-  setup
+  changes_dilutions = ladder.strongest != was.strongest or ladder.factor != was.factor
+  if changes_dilutions and its_sets.any(set => set.status is :ready) {
+    fail calls.invalid("Some sets have been poured at the old dilutions. Retire them first.")
+  }
 }
 
 export mutation discard(user: User, edit db: State, id: Text, seen: Seen<Setup>) {
