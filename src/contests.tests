@@ -1,7 +1,7 @@
 import test_tabs { css }
 import server/scenarios
 import ./account { joined, signed_in }
-import ./lab { new_contest, spring_cup }
+import ./lab { new_contest, recipe, spring_cup }
 import ./main { play }
 import ./people { invited }
 
@@ -57,6 +57,22 @@ test "a steward discards a contest that hasn't opened" with scenarios, test_tabs
     tab.click("Discard contest")
     tab.click("Discard")
     expect tab.address() == "/" and admin.send(Server.contests.list()).is_empty()
+  })
+}
+
+test "discarding a contest doesn't lose a set that has just been recorded"
+    with scenarios, test_tabs {
+  play(() => {
+    admin = signed_in("admin")
+    id = new_contest(admin)
+    tab = admin.open_tab("/contests/{id}/edit")
+    tab.click("Discard contest")
+    _ = admin.send(Server.sets.record(id, recipe(1, 1)))
+    tab.click("Discard")
+    expect admin.send(Server.contests.list()).size == 1
+
+    tab.click("Discard contest")
+    expect tab.is_visible("Discard Spring Cup and its 1 set?")
   })
 }
 

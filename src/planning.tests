@@ -40,6 +40,20 @@ test "a set that was planned after the sheet was read isn't marked as poured" wi
   })
 }
 
+test "a level that was poured at 1:100 isn't marked as poured at 1:5,000"
+    with scenarios, test_tabs {
+  play(() => {
+    admin = signed_in("admin")
+    id = new_contest(admin)
+    _ = admin.send(Server.planning.fill(id, 1))
+    tab = admin.open_tab("/contests/{id}/pouring")
+    fainter = Setup { ..spring_cup, ladder: Ladder { ..spring_cup.ladder, strongest: 5_000 } }
+    _ = admin.send(Server.contests.change(id, calls.Edit.of(spring_cup, fainter)))
+    tab.click("Level 1 is poured")
+    expect admin.send(Server.sets.list(id))[0].status == :planned
+  })
+}
+
 test "a planned set that's been retired stays so, whether it's poured or corrected" with scenarios {
   play(() => {
     admin = signed_in("admin")

@@ -3,7 +3,7 @@ import test_tabs
 import server/scenarios
 import ../share/ladder { Ladder }
 import ./account { joined, signed_in }
-import ./lab { new_contest, open_contest, recipe, spring_cup }
+import ./lab { new_contest, open_contest, recipe, sniff, spring_cup }
 import ./main { play }
 import ./sets { Recipe }
 import ./planning
@@ -59,5 +59,26 @@ test "an opened contest keeps its ladder, and a closed one stays as it is" with 
       and e.message == "This contest has closed."
     expect admin.send(Server.sets.record(id, recipe(1, 9))) fails e
       and e.message == "This contest has closed."
+  })
+}
+
+test "closing doesn't end more runs than the steward was told it would" with scenarios, test_tabs {
+  play(() => {
+    (admin, ann) = (signed_in("admin"), joined("ann"))
+    id = open_contest(admin)
+    tab = admin.open_tab("/contests/{id}")
+    tab.click("Close contest")
+    expect tab.screen().contains("0 runs are unfinished.")
+    sniff(ann, id, "+")
+    tab.click("Close it")
+    expect admin.send(Server.contests.one(id)).stage == :open
+    expect tab.screen().contains("Someone has just started a run, so the contest is still open.")
+
+    // A run that ends meanwhile is no reason to ask again.
+    tab.click("Close contest")
+    expect tab.screen().contains("1 run is unfinished.")
+    sniff(ann, id, "---")
+    tab.click("Close it")
+    expect admin.send(Server.contests.one(id)).stage == :closed
   })
 }
