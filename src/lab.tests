@@ -26,12 +26,17 @@ pub fn recipe(level: Int, nth: Int) -> Recipe {
 }
 
 // The sets are numbered from level 1's first to level 3's last.
-pub fn open_contest(steward: TestClient, sets_per_level: Int = 6) -> Text {
+pub fn stocked_contest(steward: TestClient, sets_per_level: Int) -> Text {
   id = new_contest(steward)
   for level in 1..=3 {
     for nth in 1..=sets_per_level { _ = steward.send(Server.sets.record(id, recipe(level, nth))) }
   }
 
+  id
+}
+
+pub fn open_contest(steward: TestClient, sets_per_level: Int = 6) -> Text {
+  id = stocked_contest(steward, sets_per_level)
   steward.send(Server.stages.open(id, Seen.of(spring_cup)))
   id
 }

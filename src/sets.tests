@@ -77,7 +77,7 @@ test "a set that was poured at 1:100 doesn't become 1:5,000" with scenarios {
   })
 }
 
-fn type_codes(tab: BrowserTab, odd: Str, first_match: Str, second_match: Str) {
+pub fn type_codes(tab: BrowserTab, odd: Str, first_match: Str, second_match: Str) {
   tab.type("Odd vial's code", odd)
   tab.type("First matching vial", first_match)
   tab.type("Second matching vial", second_match)

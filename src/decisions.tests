@@ -1,0 +1,106 @@
+// A steward's screen can be out of date by the time that they press a button. This tries each
+// decision against each change that someone else could have made meanwhile.
+import calls { Edit }
+import test_tabs { BrowserTab }
+import server/scenarios { TestClient, wait }
+import ../share/ladder { Ladder }
+import ./account { joined, signed_in }
+import ./contests { Setup }
+import ./lab { new_contest, open_contest, spring_cup, stocked_contest }
+import ./main { play }
+import ./planning
+import ./runs
+import ./sets { Recipe }
+
+type Decision = record | pour | retire | discard | open | close
+type Change = retitle | redilute | plan_more | correct_set | start_run
+
+test "a decision is saved just if what it depends on is as the steward saw it"
+    with scenarios, test_tabs {
+  set_time_limit(5m)
+  (decision, change) =
+    (Decision.all[each(0..Decision.all.size)], Change.all[each(0..Change.all.size)])
+  is_drawn_first = each(true, false)
+  play(() => {
+    admin = signed_in("admin")
+    id = contest_for(decision, admin)
+    (tab, button) = begin(decision, admin, id)
+    seen = grounds(decision, admin, id)
+    if not is_drawn_first {
+      tab.set_network(:late_request(10s))
+      tab.click(button)
+    }
+
+    try_change(change, admin, id)
+    still_holds = grounds(decision, admin, id) == seen
+    wait(20s)
+    if is_drawn_first { tab.click(button) }
+    expect is_saved(decision, admin, id) == still_holds
+  })
+}
+
+// What a steward would want to know about before they decided.
+fn grounds(decision: Decision, steward: TestClient, id: Str) -> Text {
+  contest = steward.send(Server.contests.one(id))
+  odd_vials = steward.send(Server.sets.list(id)).map(set => copy set.recipe.odd)
+  (title, dilution) = (contest.setup.title, contest.setup.ladder.dilution(1))
+  match decision {
+    :record => dilution
+    :pour => "{dilution} {odd_vials.join(" ")}"
+    :retire => copy odd_vials[0]
+    :discard => "{title} {dilution} {odd_vials.size}"
+    :open => "{title} {dilution}"
+    :close => "{contest.unfinished_runs}"
+  }
+}
+
+fn contest_for(decision: Decision, steward: TestClient) -> Text {
+  if decision is :close { return open_contest(steward, 2) }
+  if decision is :open { return stocked_contest(steward, 2) }
+  id = new_contest(steward)
+  _ = steward.send(Server.planning.fill(id, 1))
+  id
+}
+
+// Takes every step but the last, and returns the button that's left to press.
+fn begin(decision: Decision, steward: TestClient, id: Str) -> (BrowserTab, Text) {
+  (screen, first_button, last_button) = match decision {
+    :record => ("bench", some("Record a set"), "Record set")
+    :pour => ("pouring", none, "Level 1 is poured")
+    :retire => ("bench", some("Retire set 1"), "Retire")
+    :discard => ("edit", some("Discard contest"), "Discard")
+    :open => ("bench", some("Open contest"), "Open it")
+    :close => ("bench", some("Close contest"), "Close it")
+  }
+
+  tab = steward.open_tab("/contests/{id}/{screen}")
+  if first_button is some(button) { tab.click(button) }
+  if decision is :record { sets.type_codes(tab, "A", "B", "C") }
+  (tab, last_button)
+}
+
+// The server refuses some of these at some stages, which then leaves the grounds as they were.
+fn try_change(change: Change, steward: TestClient, id: Str) {
+  fainter = Setup { ..spring_cup, ladder: Ladder { ..spring_cup.ladder, strongest: 5_000 } }
+  retitled = Setup { ..spring_cup, title: "Summer Cup" }
+  first = copy steward.send(Server.sets.list(id))[0].recipe
+  _ = match change {
+    :retitle => steward.post_call(Server.contests.change(id, Edit.of(spring_cup, retitled)))
+    :redilute => steward.post_call(Server.contests.change(id, Edit.of(spring_cup, fainter)))
+    :plan_more => steward.post_call(Server.planning.fill(id, 3))
+    :correct_set =>
+      steward.post_call(Server.sets.correct(id, 1, Edit.of(first, Recipe { ..first, odd: "X" })))
+    :start_run => joined("ann").post_call(Server.runs.take_set(id))
+  }
+}
+
+fn is_saved(decision: Decision, steward: TestClient, id: Str) -> Bool {
+  stage = steward.send(Server.contests.list()).first()?.stage
+  match decision {
+    :record | :pour => steward.send(Server.sets.list(id)).any(set => set.status is :ready)
+    :retire => steward.send(Server.sets.list(id))[0].status is :retired
+    :discard => stage is none
+    :open => stage == :open
+    :close => stage == :closed
+  }
+}
