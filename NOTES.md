@@ -65,5 +65,7 @@
   at most 300 sets, which is as many as three-digit codes allow.
 - Sets that the app plans aren't handed out until a steward says that they've been poured.
 - A retired set isn't handed out, and anyone holding it takes another. Its earlier answers stand.
+- A steward has to press again if, as they decided, someone changed the ladder that they poured by,
+  added a set to a contest that they're discarding, or started a run that closing would cut short.
 - A contest can't open until every level has two sets ready, which is the least that a pass takes.
 - A chemist who is made a steward keeps their score, but can't go on while they have that role.

@@ -47,6 +47,7 @@ For what the server replies (src/runs.stet, src/paths.stet, src/standings.stet a
 - Everything on the page, including how the charts and the standings are drawn.
 - A contest's turnout and leaders, and the bench's counts.
 - Which of the possible sets is handed out, that a code is used once in a contest, what a contest needs before it opens, and that its sets can't be changed after it closes.
+- That a steward's decision is refused if what it depends on has changed since they saw it.
 - The random codes, accounts, and what happens in races, lost replies and crashes.
 
 The rules are about accounts. The app can't stop chemists from talking at the bench, or a steward from inviting a second address of their own. Any steward who hasn't competed in a contest may join its stewards, and then sees all of it.

@@ -59,7 +59,7 @@ test "a chemist can't tell which vial another chose, even after the close" with 
     )
 
     sniff(bo, id, "++")
-    if is_closed { admin.send(Server.stages.close(id)) }
+    if is_closed { admin.send(Server.stages.close(id, 2)) }
     for outsider in [copy bo, anonymous()] { pry(outsider, id, ann_id) }
   })
 }
@@ -106,7 +106,7 @@ test "no outsider can tell later choices, whatever their role is or was" with sc
       () => sniffed(ann, id, other_path),
     )
 
-    if is_closed { admin.send(Server.stages.close(id)) }
+    if is_closed { admin.send(Server.stages.close(id, 3)) }
     for outsider in outsiders { pry(outsider, id, ann_id) }
   })
 }
@@ -139,12 +139,13 @@ fn steward_of_another_contest(chemist: TestClient) -> TestClient {
 
 // These calls need several arguments to agree, so two_worlds can't make them up.
 fn pry(outsider: TestClient, id: Str, chemist_id: Str) {
-  first = recipe(1, 1)
+  (first, contents) = (recipe(1, 1), contests.Contents { setup: spring_cup, set_count: 6 })
   _ = outsider.post_call(Server.watching.one(id, chemist_id))
   _ = outsider.post_call(Server.contests.change(id, Edit.of(spring_cup, spring_cup)))
+  _ = outsider.post_call(Server.contests.discard(id, Seen.of(contents)))
   _ = outsider.post_call(Server.sets.correct(id, 1, Edit.of(first, first)))
   _ = outsider.post_call(Server.sets.retire(id, 1, Seen.of(first)))
-  _ = outsider.post_call(Server.sets.record(id, first))
+  _ = outsider.post_call(Server.sets.record(id, Seen.of(spring_cup.ladder), first))
 }
 
 // List what a lower role may use after `except`, so that a route that's added later is refused too.

@@ -103,13 +103,16 @@ fn check_new_ladder(db: State, bench: Bench, ladder: Ladder) {
   }
 }
 
-export mutation discard(user: User, edit db: State, id: Text, seen: Seen<Setup>) {
+// What's lost when a contest is discarded.
+pub data Contents { setup: Setup, set_count: Int }
+
+export mutation discard(user: User, edit db: State, id: Text, seen: Seen<Contents>) {
   bench = access.bench(db, user, id)
   if bench.contest.stage is not :preparing {
     fail calls.invalid("The contest has opened, so it can't be discarded.")
   }
 
-  seen.check_unchanged(bench.contest.setup)
+  seen.check_unchanged(Contents { setup: bench.contest.setup, set_count: db.sets.count_under(id) })
   db.contests.remove(id)
   _ = db.stewards.remove_range(:under(id))
   sets.discard_all(edit db, id)

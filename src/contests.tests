@@ -1,7 +1,7 @@
 import test_tabs { css }
 import server/scenarios
 import ./account { joined, signed_in }
-import ./lab { new_contest, recipe, spring_cup }
+import ./lab { new_contest, recipe, record_set, spring_cup }
 import ./main { play }
 import ./people { invited }
 
@@ -67,7 +67,7 @@ test "discarding a contest doesn't lose a set that has just been recorded"
     id = new_contest(admin)
     tab = admin.open_tab("/contests/{id}/edit")
     tab.click("Discard contest")
-    _ = admin.send(Server.sets.record(id, recipe(1, 1)))
+    _ = record_set(admin, id, recipe(1, 1))
     tab.click("Discard")
     expect admin.send(Server.contests.list()).size == 1
 

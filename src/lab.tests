@@ -25,11 +25,20 @@ pub fn recipe(level: Int, nth: Int) -> Recipe {
   }
 }
 
+pub fn record_set(
+  steward: TestClient,
+  id: Str,
+  poured: Recipe,
+  ladder: Ladder = spring_cup.ladder,
+) -> Int {
+  steward.send(Server.sets.record(id, Seen.of(ladder), poured))
+}
+
 // The sets are numbered from level 1's first to level 3's last.
 pub fn stocked_contest(steward: TestClient, sets_per_level: Int) -> Text {
   id = new_contest(steward)
   for level in 1..=3 {
-    for nth in 1..=sets_per_level { _ = steward.send(Server.sets.record(id, recipe(level, nth))) }
+    for nth in 1..=sets_per_level { _ = record_set(steward, id, recipe(level, nth)) }
   }
 
   id

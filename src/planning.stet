@@ -1,6 +1,7 @@
 // Sets whose codes the app draws at random, for a steward to pour.
 import calls { Seen }
 import server/backend { After, Tx, User }
+import ../share/ladder { Ladder }
 import ./access { Bench }
 import ./sets { Recipe, SetRecord }
 import ./state { State, VialSet }
@@ -63,19 +64,16 @@ fn missing_levels(db: State, bench: Bench, per_level: Int) -> List<Int> {
   levels
 }
 
-// `seen` has the level's planned sets as the steward saw them, so that a set that has been added or
-// corrected since isn't handed out unpoured.
-export mutation mark_poured(
-  user: User,
-  edit db: State,
-  id: Text,
-  level: Int,
-  seen: Seen<List<SetRecord>>,
-) {
+// A level's planned sets, and the ladder that gives their dilution.
+pub data Sheet { ladder: Ladder, sets: List<SetRecord> }
+
+// `seen` is what the steward poured from, so that nothing is handed out unpoured, or as a dilution
+// that it isn't.
+export mutation mark_poured(user: User, edit db: State, id: Text, level: Int, seen: Seen<Sheet>) {
   bench = access.working_bench(db, user, id)
   planned =
     sets.records(db, bench).filter(set => set.status is :planned and set.recipe.level == level)
-  seen.check_unchanged(planned)
+  seen.check_unchanged(Sheet { ladder: bench.contest.setup.ladder, sets: planned })
   for set in planned {
     invariant every key: (Text, Int) {
       identical(db.sets.row(key), (old db).sets.row(key))

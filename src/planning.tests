@@ -3,14 +3,14 @@ import server/scenarios
 import ../share/ladder { Ladder }
 import ./account { signed_in }
 import ./contests { Setup }
-import ./lab { new_contest, recipe, spring_cup }
+import ./lab { new_contest, recipe, record_set, spring_cup }
 import ./main { play }
 
 test "a steward plans the missing sets, and pours one level" with scenarios, test_tabs {
   play(() => {
     admin = signed_in("admin")
     id = new_contest(admin)
-    _ = admin.send(Server.sets.record(id, recipe(1, 1)))
+    _ = record_set(admin, id, recipe(1, 1))
     tab = admin.open_tab("/contests/{id}/bench")
     tab.click("Plan sets")
     tab.type("Sets at each level", "2")
@@ -27,6 +27,10 @@ test "a steward plans the missing sets, and pours one level" with scenarios, tes
   })
 }
 
+fn seen_sheet(planned: List<SetRecord>) -> Seen<Sheet> {
+  Seen.of(Sheet { ladder: spring_cup.ladder, sets: planned })
+}
+
 test "a set that was planned after the sheet was read isn't marked as poured" with scenarios {
   play(() => {
     admin = signed_in("admin")
@@ -35,7 +39,7 @@ test "a set that was planned after the sheet was read isn't marked as poured" wi
     sheet = admin.send(Server.sets.list(id)).filter(set => set.recipe.level == 1)
     expect admin.send(Server.planning.fill(id, 1)) fails e and e.field == "per_level"
     expect admin.send(Server.planning.fill(id, 2)) == 3
-    expect admin.send(Server.planning.mark_poured(id, 1, Seen.of(sheet))) fails e
+    expect admin.send(Server.planning.mark_poured(id, 1, seen_sheet(sheet))) fails e
       and e.code == "changed_elsewhere"
   })
 }
@@ -62,9 +66,9 @@ test "a planned set that's been retired stays so, whether it's poured or correct
     sheet = admin.send(Server.sets.list(id)).filter(set => set.recipe.level == 1)
     admin.send(Server.sets.retire(id, 1, Seen.of(sheet[0].recipe)))
 
-    expect admin.send(Server.planning.mark_poured(id, 1, Seen.of(sheet))) fails e
+    expect admin.send(Server.planning.mark_poured(id, 1, seen_sheet(sheet))) fails e
       and e.code == "changed_elsewhere"
-    admin.send(Server.planning.mark_poured(id, 1, Seen.of(sheet.filter(set => set.number == 2))))
+    admin.send(Server.planning.mark_poured(id, 1, seen_sheet(sheet.filter(set => set.number == 2))))
     _ = admin.send(Server.sets.correct(id, 1, calls.Edit.of(sheet[0].recipe, sheet[0].recipe)))
     expect admin.send(Server.sets.list(id))[..2].map(set => set.status) == [:retired, :ready]
   })
@@ -81,7 +85,7 @@ test "the largest plan uses every code, and the odd vial comes in any position" 
     expect 50 < recipes.count(it => it.odd > it.second_match) < 150
 
     one_more = Recipe { odd: "A", first_match: "B", second_match: "C" }
-    expect admin.send(Server.sets.record(id, one_more)) fails e
+    expect record_set(admin, id, one_more, Ladder { levels: 12 }) fails e
       and e.message == "A contest can't have more than 300 sets."
   })
 }

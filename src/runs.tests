@@ -4,7 +4,7 @@ import test_tabs { BrowserTab, css }
 import server/scenarios { anonymous, becomes_true, kill, start, wait }
 import ./account { joined, signed_in }
 import ./contests
-import ./lab { next_set, odd_code, open_contest, recipe, sniff }
+import ./lab { next_set, odd_code, open_contest, recipe, record_set, sniff }
 import ./main { play }
 import ./people { invited }
 import ./sets
@@ -123,7 +123,7 @@ test "nobody goes on once their run has ended, or the contest has closed" with s
     expect ann.send(Server.runs.take_set(id)) fails e and e.message == "Your run has ended."
 
     set = next_set(bo, id)
-    admin.send(Server.stages.close(id))
+    admin.send(Server.stages.close(id, 1))
     expect bo.send(Server.runs.answer(id, set.number, odd_code(set))) fails e
       and e.message == "This contest has closed."
   })
@@ -252,7 +252,7 @@ test "a missed set's odd vial is sealed until the contest closes" with scenarios
       "1 | 1 | 1 (1:100) | 112 | 112 | Right",
     ]
 
-    admin.send(Server.stages.close(id))
+    admin.send(Server.stages.close(id, 1))
     expect becomes_true(2s, () => tab.texts(css(".odd")) == ["132", "212", "122", "112"])
     expect tab.is_visible("The contest has closed. You didn't pass a level twice this time.")
   })
@@ -300,7 +300,7 @@ test "a chemist whose last set is retired waits until there's another" with scen
     expect becomes_true(2s, () => tab.is_visible("A steward has retired set 2"))
     expect tab.screen().contains("There's no new set for you at level 1.")
 
-    _ = admin.send(Server.sets.record(id, recipe(1, 3)))
+    _ = record_set(admin, id, recipe(1, 3))
     wait(2s)
     expect choose(tab, "132")[1] == "You've passed level 1, and go on to level 2."
   })

@@ -2,7 +2,7 @@
 import calls { Edit, Seen }
 import server/backend { User }
 import server/private_rows { Private }
-import ../share/ladder { Level }
+import ../share/ladder { Ladder, Level }
 import ./access { Bench }
 import ./state { Code, State, VialSet }
 
@@ -52,9 +52,18 @@ fn record_of(db: State, bench: Bench, number: Int) -> SetRecord {
   SetRecord { number, recipe, status: set.status, times_handed_out: set.times_handed_out }
 }
 
-// Records a set that's already been poured, and returns its number.
-export mutation record(user: User, edit db: State, id: Text, recipe: Recipe) -> Int {
-  add(edit db, access.working_bench(db, user, id), recipe, :ready)
+// Records a set that's already been poured, and returns its number. `seen` is the ladder that gave
+// the steward its dilution.
+export mutation record(
+  user: User,
+  edit db: State,
+  id: Text,
+  seen: Seen<Ladder>,
+  recipe: Recipe,
+) -> Int {
+  bench = access.working_bench(db, user, id)
+  seen.check_unchanged(bench.contest.setup.ladder)
+  add(edit db, bench, recipe, :ready)
 }
 
 pub fn add(edit db: State, bench: Bench, recipe: Recipe, status: SetStatus) -> Int {

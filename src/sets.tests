@@ -2,7 +2,7 @@ import test_tabs { BrowserTab, css }
 import server/scenarios
 import ./account { signed_in }
 import ./contests { Setup }
-import ./lab { new_contest, recipe, spring_cup }
+import ./lab { new_contest, recipe, record_set, spring_cup }
 import ./main { play }
 import ./people { invited }
 import ./planning
@@ -13,7 +13,7 @@ test "a set needs one of the contest's levels, and three codes of its own" with 
     admin = signed_in("admin")
     id = new_contest(admin)
     first = Recipe { odd: " k7 ", first_match: "z9", second_match: "204" }
-    expect admin.send(Server.sets.record(id, first)) == 1
+    expect record_set(admin, id, first) == 1
 
     mistakes = [
       (Recipe { ..recipe(1, 1), odd: "Z9" }, "Z9 is already on another vial."),
@@ -27,7 +27,7 @@ test "a set needs one of the contest's levels, and three codes of its own" with 
     ]
 
     for (mistake, message) in mistakes {
-      expect admin.send(Server.sets.record(id, mistake)) fails e and e.message == message
+      expect record_set(admin, id, mistake) fails e and e.message == message
     }
 
     expect admin.send(Server.sets.list(id)).map(set => set.recipe)
@@ -39,9 +39,9 @@ test "a steward who hasn't joined a contest can't see or touch its sets" with sc
   play(() => {
     ((sam, _), admin) = (invited("sam", :steward), signed_in("admin"))
     (id, first) = (new_contest(sam), recipe(1, 1))
-    _ = sam.send(Server.sets.record(id, first))
+    _ = record_set(sam, id, first)
     expect admin.send(Server.sets.list(id)) fails e and e.kind is :forbidden
-    expect admin.send(Server.sets.record(id, recipe(1, 2))) fails e and e.kind is :forbidden
+    expect record_set(admin, id, recipe(1, 2)) fails e and e.kind is :forbidden
     expect admin.send(Server.sets.correct(id, 1, Edit.of(first, first))) fails e
       and e.kind is :forbidden
     expect admin.send(Server.sets.retire(id, 1, Seen.of(first))) fails e and e.kind is :forbidden
@@ -52,7 +52,7 @@ test "a level can't be dropped while it has sets" with scenarios {
   play(() => {
     admin = signed_in("admin")
     id = new_contest(admin)
-    _ = admin.send(Server.sets.record(id, recipe(3, 1)))
+    _ = record_set(admin, id, recipe(3, 1))
     shortening = Edit.of(spring_cup, Setup { ..spring_cup, ladder: Ladder { levels: 2 } })
     expect admin.send(Server.contests.change(id, shortening)) fails e
       and e.message == "Retire the sets beyond level 2 first."
@@ -65,7 +65,7 @@ test "a set that was poured at 1:100 doesn't become 1:5,000" with scenarios {
   play(() => {
     admin = signed_in("admin")
     id = new_contest(admin)
-    _ = admin.send(Server.sets.record(id, recipe(1, 1)))
+    _ = record_set(admin, id, recipe(1, 1))
     _ = admin.send(Server.planning.fill(id, 1))
     fainter = Setup { ..spring_cup, ladder: Ladder { ..spring_cup.ladder, strongest: 5_000 } }
     expect admin.send(Server.contests.change(id, Edit.of(spring_cup, fainter))) fails e

@@ -17,8 +17,15 @@ export mutation open(user: User, edit db: State, id: Text, seen: Seen<Setup>) {
   db.contests.put(id, Contest { ..contest, stage: :open })
 }
 
-export mutation close(user: User, edit db: State, id: Text) {
+// `unfinished_runs` is how many the steward agreed to cut short. It isn't a Seen, since runs keep
+// ending while they decide, and that does no harm.
+export mutation close(user: User, edit db: State, id: Text, unfinished_runs: Int) {
   contest = access.bench(db, user, id).contest
   if contest.stage is :preparing { fail calls.invalid("This contest hasn't opened yet.") }
+  if contest.stage is :closed { return }
+  if access.entrants(db, user, id).count(entrant => not entrant.is_finished) > unfinished_runs {
+    fail calls.invalid("Someone has just started a run, so the contest is still open.")
+  }
+
   db.contests.put(id, Contest { ..contest, stage: :closed })
 }

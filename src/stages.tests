@@ -3,7 +3,7 @@ import test_tabs
 import server/scenarios
 import ../share/ladder { Ladder }
 import ./account { joined, signed_in }
-import ./lab { new_contest, open_contest, recipe, sniff, spring_cup }
+import ./lab { new_contest, open_contest, recipe, record_set, sniff, spring_cup }
 import ./main { play }
 import ./sets { Recipe }
 import ./planning
@@ -15,7 +15,7 @@ test "a contest opens once each level has two sets ready, and then closes"
     admin = signed_in("admin")
     id = new_contest(admin)
     for (level, nth) in [(1, 1), (1, 2), (2, 1), (3, 1), (3, 2)] {
-      _ = admin.send(Server.sets.record(id, recipe(level, nth)))
+      _ = record_set(admin, id, recipe(level, nth))
     }
 
     _ = admin.send(Server.planning.fill(id, 2))  // A planned set doesn't count.
@@ -24,12 +24,7 @@ test "a contest opens once each level has two sets ready, and then closes"
     tab.click("Open it")
     expect tab.screen().contains("Level 2 needs two sets ready before the contest can open.")
 
-    _ = admin.send(Server.sets.record(id, Recipe {
-      level: 2,
-      odd: "A",
-      first_match: "B",
-      second_match: "C",
-    }))
+    _ = record_set(admin, id, Recipe { level: 2, odd: "A", first_match: "B", second_match: "C" })
 
     tab.click("Open contest")
     tab.click("Open it")
@@ -44,21 +39,20 @@ test "a contest opens once each level has two sets ready, and then closes"
 test "an opened contest keeps its ladder, and a closed one stays as it is" with scenarios {
   play(() => {
     admin = signed_in("admin")
-    expect admin.send(Server.stages.close(new_contest(admin))) fails e and e.kind is :invalid
+    expect admin.send(Server.stages.close(new_contest(admin), 0)) fails e and e.kind is :invalid
 
     id = open_contest(admin)
     kinder = Setup { ..spring_cup, ladder: Ladder { ..spring_cup.ladder, miss_limit: 9 } }
     expect admin.send(Server.contests.change(id, Edit.of(spring_cup, kinder))) fails e
       and e.kind is :invalid
-    expect admin.send(Server.contests.discard(id, Seen.of(spring_cup))) fails e
-      and e.kind is :invalid
-    expect joined("ann").send(Server.stages.close(id)) fails e and e.kind is :forbidden
+    contents = contests.Contents { setup: spring_cup, set_count: 18 }
+    expect admin.send(Server.contests.discard(id, Seen.of(contents))) fails e and e.kind is :invalid
+    expect joined("ann").send(Server.stages.close(id, 0)) fails e and e.kind is :forbidden
 
-    admin.send(Server.stages.close(id))
+    admin.send(Server.stages.close(id, 0))
     expect admin.send(Server.stages.open(id, Seen.of(spring_cup))) fails e
       and e.message == "This contest has closed."
-    expect admin.send(Server.sets.record(id, recipe(1, 9))) fails e
-      and e.message == "This contest has closed."
+    expect record_set(admin, id, recipe(1, 9)) fails e and e.message == "This contest has closed."
   })
 }
 

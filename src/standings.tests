@@ -40,7 +40,7 @@ test "the standings start empty, and follow the contest as it goes" with scenari
     expect tab.screen().contains("Nobody has taken a set yet.") and tab.count(css(".podium")) == 0
     sniff(joined("bo"), id, "++-++")
     expect becomes_true(2s, () => tab.texts(css(".podium b")) == ["bo"])
-    admin.send(Server.stages.close(id))
+    admin.send(Server.stages.close(id, 1))
     expect becomes_true(
       2s,
       () => tab.is_visible("Final standings") and tab.is_visible("Unfinished"),

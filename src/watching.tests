@@ -1,7 +1,7 @@
 import test_tabs { css }
 import server/scenarios { becomes_true }
 import ./account { joined, signed_in }
-import ./lab { open_contest, recipe, sniff }
+import ./lab { open_contest, recipe, record_set, sniff }
 import ./main { play }
 import ./people { invited }
 import ./planning
@@ -34,7 +34,7 @@ test "the bench shows where the chemists are, and who is waiting" with scenarios
   play(() => {
     admin = signed_in("admin")
     id = open_contest(admin, 3)
-    _ = admin.send(Server.sets.record(id, recipe(3, 4)))
+    _ = record_set(admin, id, recipe(3, 4))
     _ = admin.send(Server.planning.fill(id, 4))
     for (name, answers) in [("ann", "-++-"), ("bo", "++"), ("cy", "---"), ("di", "+")] {
       sniff(joined(name), id, answers)

@@ -50,7 +50,7 @@ async function openContest(steward) {
   assert.equal(await steward("planning/fill", { id, per_level: 25 }), 300);
   const sets = await steward("sets/list", { id });
   for (let level = 1; level <= 12; level++) {
-    const seen = sets.filter((set) => set.recipe.level === level);
+    const seen = { ladder, sets: sets.filter((set) => set.recipe.level === level) };
     await steward("planning/mark_poured", { id, level, seen });
   }
   await steward("stages/open", { id, seen: setup });

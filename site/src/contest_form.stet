@@ -4,7 +4,8 @@ import editing { Draft }
 import router
 import widgets/dialog
 import ../../share/ladder { Ladder }
-import ../../src/contests { Setup }
+import ../../src/contests { Contents, Setup }
+import ../../src/sets
 import ./layout { Field, Shell }
 import ./vial { Vial, tint }
 
@@ -32,11 +33,13 @@ view NewContest() at "/new-contest" in Shell {
 
 view EditContest(id: Text) at "/contests/{id}/edit" in Shell {
   live contest = await Server.contests.to_edit(id)
-  live decision = calls.deciding_on(@contest.setup)
+  live records = await Server.sets.list(id)
+  live decision = calls.deciding_on(Contents { setup: @contest.setup, set_count: @records.size })
   var draft = Draft.of(@contest.setup)
 
   fn discard() {
-    question: Text = "Discard {@contest.setup.title} and all of its sets?"
+    question: Text =
+      "Discard {@contest.setup.title} and its {@records.size.with_noun("set", "sets")}?"
     if await dialog.confirm(question, accept: "Discard", is_destructive: true) {
       await Server.contests.discard(id, @decision.seen)
       router.push("/")

@@ -71,7 +71,8 @@ view StewardButtons(contest: Overview) {
   }
 
   fn close() {
-    unfinished = contest.unfinished_runs.with_noun("run is", "runs are")
+    unfinished_runs = contest.unfinished_runs
+    unfinished = unfinished_runs.with_noun("run is", "runs are")
     detail: Text = "{unfinished} unfinished. Closing ends every run where it is, and shows chemists the answers to their sets. It can't be undone."
     if await dialog.confirm(
       "Close this contest?",
@@ -79,7 +80,7 @@ view StewardButtons(contest: Overview) {
       accept: "Close it",
       is_destructive: true,
     ) {
-      await Server.stages.close(contest.id)
+      await Server.stages.close(contest.id, unfinished_runs)
     }
   }
 

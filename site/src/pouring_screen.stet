@@ -3,7 +3,7 @@ import browser { window }
 import calls
 import icons { Icon }
 import ../../src/contests { Overview }
-import ../../src/planning
+import ../../src/planning { Sheet }
 import ../../src/sets { SetRecord }
 import ./contest_layout { ContestLayout }
 
@@ -38,7 +38,7 @@ view PouringScreen(id: Text) at "/contests/{id}/pouring" in ContestLayout {
 }
 
 view Batch(contest: Overview, level: Int, batch: List<SetRecord>) {
-  live decision = calls.deciding_on(batch)
+  live decision = calls.deciding_on(Sheet { ladder: contest.setup.ladder, sets: batch })
 
   <section>
     <header>

@@ -1,4 +1,5 @@
 // The dialogs in which a steward plans sets, records one and corrects one.
+import calls
 import editing { Draft }
 import router
 import widgets/dialog
@@ -39,6 +40,7 @@ pub view PlanDialog(contest: Overview, on.close) {
 
 // This stays open and keeps its level, since sets are usually recorded several at a time.
 pub view RecordDialog(contest: Overview, on.close) {
+  live decision = calls.deciding_on(contest.setup.ladder)
   var level: Level = 1
   var draft = Draft<Recipe>.blank().preset((edit blank) => blank.level.set(@level))
 
@@ -48,7 +50,7 @@ pub view RecordDialog(contest: Overview, on.close) {
       key={contest.id}
       data-never-store=""
       on.submit={
-        number = await Server.sets.record(contest.id, form)
+        number = await Server.sets.record(contest.id, @decision.seen, form)
         toasts.show("Set {number} is ready.", kind: :success)
         @level = @draft.level.value() else 1
         form.reset()
