@@ -50,6 +50,21 @@ test "the bench shows where the chemists are, and who is waiting" with scenarios
   })
 }
 
+test "the bench shows a chemist who is waiting for their first set" with scenarios, test_tabs {
+  play(() => {
+    admin = signed_in("admin")
+    id = open_contest(admin, 2)
+    for nth in 1..=2 {
+      admin.send(Server.sets.retire(id, nth, calls.Seen.of(recipe(1, nth))))
+    }
+
+    tab = joined("ann").open_tab("/contests/{id}/run")
+    tab.click("Take my first set")
+    expect tab.screen().contains("Rest your nose while a steward pours one.")
+    expect admin.open_tab("/contests/{id}/bench").is_visible("Level 1 needs another set for ann.")
+  })
+}
+
 test "a chemist can't see another's run, or tell whether there is one" with scenarios, test_tabs {
   play(() => {
     (id, (ann, ann_id), bo) = (open_contest(signed_in("admin"), 2), invited("ann"), joined("bo"))
