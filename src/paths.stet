@@ -6,8 +6,34 @@ pub spec fn is_true_report(shown: RunReport, db: State, run_key: (Text, Text)) -
   run = db.runs.row(run_key) else Run {}
   shown.progress == run.progress
     and (shown.situation is :finished) != state.is_going_on(run.progress, ladder)
+    and is_true_situation(shown.situation, db, run_key)
     and are_the_saved_answers(shown.trials, db.answers, run_key)
     and if db.runs_match_answers() { is_the_path_to(shown.progress, shown.trials, ladder) }
+}
+
+// A chemist is shown the set that they hold, and only waits if there's none that they could have.
+// The stewards see only the saved runs, so nobody is told to wait for them without one.
+spec fn is_true_situation(shown: Situation, db: State, run_key: (Text, Text)) -> Bool {
+  (id, chemist_id) = run_key
+  run = db.runs.row(run_key) else Run {}
+  is_closed = db.contests.row(id)?.stage == :closed
+  has_a_set = run.set_number is some(number) and db.sets.row((id, number))?.status == :ready
+  needs_a_steward = db.runs.row(run_key) is not none and every number: Int {
+    not dealing.could_have(db, id, chemist_id, run.progress.level, number)
+  }
+
+  match shown {
+    :finished => true
+    :stopped => is_closed
+    :sniffing(held) => not is_closed
+      and has_a_set
+      and run.set_number == held.number
+      and db.sets.row((id, held.number)) is some(set)
+      and held.codes.size == 3
+      and every i in 0..3 { held.codes[i] == set.codes[i] }
+    :waiting => not is_closed and not has_a_set and needs_a_steward
+    :ready => not is_closed and not has_a_set and not needs_a_steward
+  }
 }
 
 // Each of the chemist's answers is there once, as it was saved.

@@ -44,6 +44,12 @@ export query everyone(user: User, db: State, id: Text) -> List<ChemistRun> {
     every it in result { runs.is_true_report(it.run, db, (id, it.chemist_id)) }
   }
 
+  claim if succeeds {
+    every key in db.runs.keys_in(:under(id)) {
+      any it in result { it.chemist_id == key.1 }
+    }
+  }
+
   all_runs(db, user, id)
 }
 
