@@ -60,7 +60,7 @@
 - A tie goes to whoever has passed the fainter level once. Chemists who are still tied share a place.
   Those who haven't passed any level twice are listed last, with no place.
 - Sets are shared. A chemist is given the one at their level that the fewest people are holding, and
-  then the least used. If they've answered them all, they wait, and the stewards are shown that.
+  then the least used. If there's none that's new to them, they wait, and the stewards are shown that.
 - A code is up to six letters or digits, in either case, and is used once in a contest. A contest has
   at most 300 sets, which is as many as three-digit codes allow.
 - Sets that the app plans aren't handed out until a steward says that they've been poured.

@@ -29,6 +29,7 @@ For any sequence of answers (share/staircase.stet):
 
 For what the server replies (src/runs.stet, src/paths.stet, src/standings.stet and src/privacy.stet):
 - A chemist who hasn't stewarded an open contest isn't refused a set until their run ends, and is given one if there's any that they could have. Any of its three vials is accepted as their answer.
+- A chemist is sent the number and codes of the set that they hold. They're told to wait just when there's no set that they could have and their run is saved, and the stewards are sent every saved run.
 - The path that's sent to a chemist or a steward is each of the saved answers once, in turn, and it replays to the level and score that are sent with it.
 - The standings have one line for each run, with its saved score, best first. A place is one more than the number of better scores, going by the level passed twice and then the one passed once. So just those who tie share a place. Those who have passed no level twice have none.
 - No reply or refusal from the nine queries about contests depends on another chemist's choices or path, unless the caller stewards that contest and still has the role. Nor does one depend on an odd vial, for the same people, until the contest closes. The same goes for the reply to taking or answering a set. What everyone is told of a run is the faintest levels that it has passed once and twice, and whether it's over.
@@ -45,7 +46,7 @@ For what the server replies (src/runs.stet, src/paths.stet, src/standings.stet a
 ## What's only tested
 - That the other routes keep the secrets too, and that no change copies one to where it can be seen. The tests compare outsiders' replies in two worlds that differ in a first choice, in later choices or in an odd vial. The outsiders include a steward of another contest, and people whose role has changed either way.
 - Everything on the page, including how the charts and the standings are drawn.
-- A contest's turnout and leaders, and the bench's counts.
+- A contest's turnout and leaders, and the bench's counts and its list of who is waiting.
 - Which of the possible sets is handed out, that a code is used once in a contest, what a contest needs before it opens, and that its sets can't be changed after it closes.
 - That a steward's decision is refused if what it depends on has changed since they saw it.
 - The random codes, accounts, and what happens in races, lost replies and crashes.

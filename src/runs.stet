@@ -10,7 +10,7 @@ import ./access
 import ./dealing
 import ./state { Answer, Contest, Run, State, VialSet }
 
-// What a chemist is doing. They're `waiting` if they've answered every set at their level, and
+// What a chemist is doing. They're `waiting` if there's no new set for them at their level, and
 // `stopped` if the contest closed before they had finished.
 pub type Situation = ready | sniffing(HeldSet) | waiting | finished | stopped
 
@@ -78,6 +78,9 @@ pub fn situation(db: State, id: Str, contest: Contest, chemist_id: Str, run: Run
   if dealing.held_set(db, id, run) is some(number) and db.sets.get((id, number)) is some(set) {
     return :sniffing(HeldSet { number, codes: set.codes.map(code => Text(code)) })
   }
+
+  // A newcomer has to ask even if there's no set, since that's how the stewards learn of them.
+  if not db.runs.has((id, chemist_id)) { return :ready }
 
   if dealing.sets_left(db, id, chemist_id, run.progress.level).is_empty() {
     :waiting
