@@ -90,6 +90,18 @@ test "the largest plan uses every code, and the odd vial comes in any position" 
   })
 }
 
+test "a spilled set can be replaced in the largest plan" with scenarios {
+  play(() => {
+    (admin, ladder) = (signed_in("admin"), Ladder { levels: 12 })
+    id = admin.send(Server.contests.create(Setup { ..spring_cup, ladder }))
+    _ = admin.send(Server.planning.fill(id, 25))
+    admin.send(Server.sets.retire(id, 1, Seen.of(admin.send(Server.sets.list(id))[0].recipe)))
+
+    replacement = Recipe { odd: "A", first_match: "B", second_match: "C" }
+    expect record_set(admin, id, replacement, ladder) == 301
+  })
+}
+
 test "sets sort by level as numbers do, with 12 after 9" with scenarios, test_tabs {
   play(() => {
     admin = signed_in("admin")
