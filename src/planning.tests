@@ -102,6 +102,30 @@ test "a spilled set can be replaced in the largest plan" with scenarios {
   })
 }
 
+type Restocking = retire_planned | retire_newest | record
+
+test "a set is refused for lack of room just while 300 aren't retired" (steps: [Restocking; 12])
+    with scenarios {
+  set_time_limit(5m)
+  play(() => {
+    (admin, ladder) = (signed_in("admin"), Ladder { levels: 12 })
+    id = admin.send(Server.contests.create(Setup { ..spring_cup, ladder }))
+    _ = admin.send(Server.planning.fill(id, 25))
+    var in_use = admin.send(Server.sets.list(id)).map(set => (set.number, copy set.recipe))
+    for i, step in steps {
+      fresh = Recipe { level: 1 + i % 12, odd: "A{i}", first_match: "B{i}", second_match: "C{i}" }
+      if step is not :record {
+        (number, seen) = in_use.remove(if step is :retire_planned { 0 } else { in_use.size - 1 })
+        admin.send(Server.sets.retire(id, number, Seen.of(seen)))
+      } else if in_use.size < 300 {
+        in_use.push((record_set(admin, id, fresh, ladder), fresh))
+      } else {
+        expect record_set(admin, id, fresh, ladder) fails e and e.message.contains("300 sets")
+      }
+    }
+  })
+}
+
 test "sets sort by level as numbers do, with 12 after 9" with scenarios, test_tabs {
   play(() => {
     admin = signed_in("admin")
