@@ -62,7 +62,8 @@
 - Sets are shared. A chemist is given the one at their level that the fewest people are holding, and
   then the least used. If there's none that's new to them, they wait, and the stewards are shown that.
 - A code is up to six letters or digits, in either case, and is used once in a contest. A contest has
-  at most 300 sets, which is as many as three-digit codes allow.
+  at most 300 sets that aren't retired. The app plans only three-digit codes, so once those have run
+  out, sets have to be recorded by hand.
 - Sets that the app plans aren't handed out until a steward says that they've been poured.
 - A retired set isn't handed out, and anyone holding it takes another. Its earlier answers stand.
 - A steward has to press again if, as they decided, someone changed the ladder that they poured by,

@@ -47,7 +47,7 @@ For what the server replies (src/runs.stet, src/paths.stet, src/standings.stet a
 - That the other routes keep the secrets too, and that no change copies one to where it can be seen. The tests compare outsiders' replies in two worlds that differ in a first choice, in later choices or in an odd vial. The outsiders include a steward of another contest, and people whose role has changed either way.
 - Everything on the page, including how the charts and the standings are drawn.
 - A contest's turnout and leaders, and the bench's counts and its list of who is waiting.
-- Which of the possible sets is handed out, that a code is used once in a contest, what a contest needs before it opens, and that its sets can't be changed after it closes.
+- Which of the possible sets is handed out, that a code is used once in a contest, the limit on its sets, what a contest needs before it opens, and that its sets can't be changed after it closes.
 - That a steward's decision is refused if what it depends on has changed since they saw it.
 - The random codes, accounts, and what happens in races, lost replies and crashes.
 

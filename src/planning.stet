@@ -31,7 +31,10 @@ Plan is backend.Change {
 
     taken = sets.codes_in_use(db, bench)
     free = @codes.filter(code => not taken.has(code))
-    if free.size < levels.size * 3 { fail sets.too_many() }
+    if free.size < levels.size * 3 {
+      fail calls.invalid("Too few three-digit codes are left. Record sets with codes of your own.")
+    }
+
     for i, level in levels {
       invariant sets.changes_only_unused(old db, db, @id)
       invariant if (old db).is_valid() { db.is_valid() }

@@ -97,6 +97,9 @@ test "a spilled set can be replaced in the largest plan" with scenarios {
     _ = admin.send(Server.planning.fill(id, 25))
     admin.send(Server.sets.retire(id, 1, Seen.of(admin.send(Server.sets.list(id))[0].recipe)))
 
+    expect admin.send(Server.planning.fill(id, 25)) fails e
+      and e.message == "Too few three-digit codes are left. Record sets with codes of your own."
+
     replacement = Recipe { odd: "A", first_match: "B", second_match: "C" }
     expect record_set(admin, id, replacement, ladder) == 301
   })

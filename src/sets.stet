@@ -8,12 +8,8 @@ import ./state { Code, State, VialSet }
 
 pub type SetStatus = state.SetStatus
 
-// There are 900 three-digit codes, and each set takes three.
+// This is as many as the largest plan has. Retired sets don't count, so that they can be replaced.
 const max_sets = 300
-
-pub fn too_many() -> calls.CallError {
-  calls.invalid("A contest can't have more than {max_sets} sets.")
-}
 
 // What a steward records about a set: its level, and the codes of the odd vial and the two others.
 pub data Recipe { level: Level = 1, odd: Text, first_match: Text, second_match: Text }
@@ -69,8 +65,11 @@ export mutation record(
 pub fn add(edit db: State, bench: Bench, recipe: Recipe, status: SetStatus) -> Int {
   claim if succeeds and (old db).is_valid() { db.is_valid() }
 
+  if db.sets.all().under(bench.id).values().count(set => set.status != :retired) >= max_sets {
+    fail calls.invalid("A contest can't have more than {max_sets} sets.")
+  }
+
   number = db.sets.count_under(bench.id) + 1
-  if number > max_sets { fail too_many() }
   if db.sets.has((bench.id, number)) { panic("a contest's sets are numbered without gaps") }
 
   save(edit db, bench, number, recipe, status)
