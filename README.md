@@ -27,7 +27,8 @@ For any sequence of answers (share/staircase.stet):
 - The score is the faintest level that was passed twice, where a pass is two right answers in a row at that level. A score never falls.
 - The run is over exactly when it has had its last miss, or has passed the faintest level twice.
 
-For what the server replies (src/runs.stet, src/paths.stet, src/standings.stet and src/privacy.stet):
+For what the server accepts and replies (src/sets.stet, src/runs.stet, src/paths.stet, src/watching.stet, src/standings.stet and src/privacy.stet):
+- A set that a steward records is saved with the level, the odd vial and the other two codes that they typed, trimmed and in capitals.
 - A chemist who hasn't stewarded an open contest isn't refused a set until their run ends, and is given one if there's any that they could have. Any of its three vials is accepted as their answer.
 - A chemist is sent the number and codes of the set that they hold. They're told to wait just when there's no set that they could have and their run is saved, and the stewards are sent every saved run.
 - The path that's sent to a chemist or a steward is each of the saved answers once, in turn, and it replays to the level and score that are sent with it.
@@ -46,6 +47,7 @@ For what the server replies (src/runs.stet, src/paths.stet, src/standings.stet a
 ## What's only tested
 - That the other routes keep the secrets too, and that no change copies one to where it can be seen. The tests compare outsiders' replies in two worlds that differ in a first choice, in later choices or in an odd vial. The outsiders include a steward of another contest, and people whose role has changed either way.
 - Everything on the page, including how the charts and the standings are drawn.
+- That a correction is saved as it was typed, and that the bench and the pouring sheet show each set as it's saved.
 - A contest's turnout and leaders, and the bench's counts and its list of who is waiting.
 - Which of the possible sets is handed out, that a code is used once in a contest, the limit on its sets, what a contest needs before it opens, and that its sets can't be changed after it closes.
 - That a steward's decision is refused if what it depends on has changed since they saw it.

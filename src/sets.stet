@@ -57,12 +57,15 @@ export mutation record(
   seen: Seen<Ladder>,
   recipe: Recipe,
 ) -> Int {
+  claim if succeeds { is_saved_as(db, id, result, recipe) }
+
   bench = access.working_bench(db, user, id)
   seen.check_unchanged(bench.contest.setup.ladder)
   add(edit db, bench, recipe, :ready)
 }
 
 pub fn add(edit db: State, bench: Bench, recipe: Recipe, status: SetStatus) -> Int {
+  claim if succeeds { is_saved_as(db, bench.id, result, recipe) }
   claim if succeeds and (old db).is_valid() { db.is_valid() }
 
   if db.sets.all().under(bench.id).values().count(set => set.status != :retired) >= max_sets {
@@ -100,6 +103,8 @@ pub fn set_status(edit db: State, bench: Bench, number: Int, status: SetStatus) 
 }
 
 fn save(edit db: State, bench: Bench, number: Int, recipe: Recipe, status: SetStatus) {
+  claim if succeeds { is_saved_as(db, bench.id, number, recipe) }
+
   if db.sets.get((bench.id, number)) is some(saved) and saved.times_handed_out > 0 {
     fail calls.invalid("Set {number} has been handed out, so it can only be retired.")
   }
@@ -116,6 +121,16 @@ fn save(edit db: State, bench: Bench, number: Int, recipe: Recipe, status: SetSt
   codes = [copy odd, first_match, second_match].sorted()
   db.sets.put((bench.id, number), VialSet { level: recipe.level, codes, status })
   db.odd_vials.put((bench.id, number), Private(bench.id, odd))
+}
+
+// The rules mark an answer by the saved odd vial, so that has to be the one that the steward typed.
+spec fn is_saved_as(db: State, id: Str, number: Int, recipe: Recipe) -> Bool {
+  set = db.sets.row((id, number)) else return false
+  odd = db.recorded_odd_vial(id, number) else return false
+  set.level == recipe.level
+    and odd == recipe.odd.trim().upper_ascii()
+    and (any code in set.codes { code == recipe.first_match.trim().upper_ascii() })
+    and (any code in set.codes { code == recipe.second_match.trim().upper_ascii() })
 }
 
 pub fn codes_in_use(db: State, bench: Bench, except_set: Int? = none) -> Set<Text> {
