@@ -34,7 +34,8 @@
 - A set has three different codes. Once it has been handed out, its codes, level and answer are fixed.
 - The odd vial and your choice are each one of the set's codes. A retired set stays retired.
 - A poured set keeps its dilution, so the dilutions can only change while no set is ready.
-- Once a contest has opened, its levels and its number of misses are fixed. Closing it is final.
+- Once a contest has opened, its levels and its number of misses are fixed. Closing it is final, and
+  fixes its sets too.
 
 ### Who may see and do what
 - **Visitors** can only sign in or reset a password.

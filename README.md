@@ -21,7 +21,7 @@ For every change that the server can make (src/rules.stet, src/invariants.stet a
 - An answer is right exactly when it names the recorded odd vial. Only a chemist's own answer moves them, and never by more than one level.
 - A chemist's answers have the turns 1, 2, 3 and so on. Replayed in that order, they give each answer's level and outcome, and the chemist's saved level, misses and score.
 - A steward can't take or answer a set, and nobody both stewards a contest and competes in it, however their role changes.
-- Only a contest's stewards change it or prepare its sets. Its dilutions don't change while any set is ready. The whole ladder is fixed once the contest opens, and a closed contest stays closed.
+- Only a contest's stewards change it or prepare its sets. Its dilutions don't change while any set is ready. The whole ladder is fixed once the contest opens, and a closed contest stays closed, with its sets as they were.
 
 For any sequence of answers (share/staircase.stet):
 - The score is the faintest level that was passed twice, where a pass is two right answers in a row at that level. A score never falls.
@@ -49,7 +49,7 @@ For what the server accepts and replies (src/sets.stet, src/runs.stet, src/paths
 - Everything on the page, including how the charts and the standings are drawn.
 - That a correction is saved as it was typed, and that the bench and the pouring sheet show each set as it's saved.
 - A contest's turnout and leaders, and the bench's counts and its list of who is waiting.
-- Which of the possible sets is handed out, that a code is used once in a contest, the limit on its sets, what a contest needs before it opens, and that its sets can't be changed after it closes.
+- Which of the possible sets is handed out, that a code is used once in a contest, the limit on its sets, and what a contest needs before it opens.
 - That a steward's decision is refused if what it depends on has changed since they saw it.
 - The random codes, accounts, and what happens in races, lost replies and crashes.
 

@@ -79,6 +79,13 @@ fn sets_only_advance(before: State, after: State) -> Bool {
   })
 }
 
+fn closed_contests_keep_their_sets(before: State, after: State) -> Bool {
+  after.sets.all_changes(before.sets, (key, _, _) => not before.has_closed(key.0))
+    and after.odd_vials.all_changes(before.odd_vials, (key, _, _) => not before.has_closed(key.0))
+}
+
+fn State.has_closed(self, id: Str) -> Bool { @contests.get(id)?.stage == :closed }
+
 // ## Handing out sets
 
 // The set that this change gave to a chemist, if it gave them one.

@@ -185,6 +185,12 @@ pub State is saved_state.Stored {
     )
     proved require kept_counts
 
+    kept_closed_sets = tx.keeps_rule(
+      "a closed contest's sets stay as they are",
+      closed_contests_keep_their_sets(before, after),
+    )
+    proved require kept_closed_sets
+
     keeps_sets = chemists_keep_their_sets(before, after)
     tx.guard_rule("a chemist keeps their set until they answer it or it's retired", keeps_sets)
 

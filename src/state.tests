@@ -209,6 +209,14 @@ test "a retired set stays retired, and a poured one isn't planned again" {
     .contains("stays retired")
 }
 
+test "a closed contest's sets stay as they are" {
+  rule = "a closed contest's sets"
+  var closed = sample_state()
+  set_stage(edit closed, :closed)
+  expect broken_rule("sam", :steward, closed, db => set_odd(edit db, 2, "C")).contains(rule)
+  expect broken_rule("sam", :steward, closed, db => set_status(edit db, 2, :retired)).contains(rule)
+}
+
 // Gives a chemist a set, with none of the mutation's checks.
 fn force_deal(edit db: State, chemist_id: Str, number: Int, counted: Size = 1) {
   run = db.runs.get(("cup", chemist_id)) else Run {}
