@@ -21,7 +21,7 @@ pub view PlanDialog(contest: Overview, on.close) {
     >
       <h2>"Plan sets"</h2>
       <p class="muted">
-        "The codes and the odd vials are drawn at random, and you get a sheet of labels to pour from. Chemists share the sets, and each uses up to two whenever they come to a level."
+        "The codes and the odd vials are drawn at random, and you get a sheet of labels to pour from. Chemists share the sets, and each uses up to two whenever they come to a level, or four at the faintest."
       </p>
       <Field
         label="Sets at each level"
