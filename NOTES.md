@@ -4,16 +4,29 @@
 
 - **What is "the faintest level they passed twice"?** The brief defines a pass as two right answers
   in a row, so we take it at its word: a level counts once it has been passed on two occasions. Luck
-  alone passes a level one time in nine, which makes that a fair thing to ask. The catch is that a
-  chemist who hasn't missed yet has no place until they miss, or pass the faintest level twice. If
-  "twice" only meant the two right answers, the standings should go by `passed_once`.
+  alone passes a level one time in nine, which makes that a fair thing to ask. The catch is that
+  it takes a miss to pass any level but the faintest again. So at the close, someone who has passed
+  three levels without a miss has no place, and loses to someone who has passed only level 1, twice.
+  If "twice" only meant the two right answers, the standings should go by `passed_once`.
 - **May chemists see each other's paths?** A path shows which sets someone got right, and so gives
   away their choices to anyone who has had the same sets. We show it only to its chemist and to the
   contest's stewards.
-- **Does it matter that the set you're given hints at how others are doing?** Sets go to chemists by
-  how few hold them and have used them. So in a small contest, being given set 3 and not set 2 can
-  suggest that someone has slipped back to your level, though never which vial they chose. We kept
-  that, since it stops queues at the bench. Dealing at random would remove the hint.
+- **Does it matter that a chemist can sometimes work out another's choice?** Sets go to chemists by
+  how few hold them and have used them. If Ann and Bo are alone on a level, Bo is given its third set
+  if she got the first right and took another, and its second if she missed. Once he knows the first
+  set's odd vial, he knows what she chose. We kept that, since it stops queues at the bench, and
+  dealing at random would remove it. The standings would still say as much of any pass that they show.
+- **Should only admins invite people?** Any steward can, so one can invite a second address of their
+  own, and win with it from their list of answers. Leaving invitations to admins would narrow that to
+  them. Likewise, any steward who hasn't competed in a contest can join it unasked and see everything,
+  where its stewards could have to approve.
+- **Should a set that was recorded wrongly be struck out?** If a steward typed the wrong odd vial,
+  chemists who smelled it right are marked as missing. Retiring the set leaves those misses, even one
+  that ended a run. Undoing them would break the rule that an answer is final.
+- **Should names and materials be fixed?** A chemist can take any name, even a rival's, and the
+  standings and paths show nothing else to tell them apart. Stewards can rewrite a contest's name and
+  material, even after it closes. That lets anyone mend a typo, but also relabel a result. Names could
+  be unique, or set by stewards, and the material could be fixed along with the dilutions.
 - **When does a run end?** The brief doesn't say. Ours ends at a number of misses that the steward
   chooses, or once the faintest level has been passed twice, so a right answer never costs anything.
 
@@ -71,3 +84,4 @@
   added a set to a contest that they're discarding, or started a run that closing would cut short.
 - A contest can't open until every level has two sets ready, which is the least that a pass takes.
 - A chemist who is made a steward keeps their score, but can't go on while they have that role.
+  Their run still counts as unfinished, and can show as waiting for a set. So can a disabled chemist's.

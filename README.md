@@ -36,8 +36,8 @@ For what the server accepts and replies (src/sets.stet, src/runs.stet, src/paths
 - No reply or refusal from the nine queries about contests depends on another chemist's choices or path, unless the caller stewards that contest and still has the role. Nor does one depend on an odd vial, for the same people, until the contest closes. The same goes for the reply to taking or answering a set. What everyone is told of a run is the faintest levels that it has passed once and twice, and whether it's over.
 
 ### Where the proofs stop
-- They take the store's word that it keeps its rows, and sign-in's word for who is calling. They say nothing of a call that panics, which saves nothing, or of how long a reply takes.
-- The proof of secrecy covers the calls that are listed in src/privacy.stet, and not what a change goes on to save. Your own mark depends on the odd vial, and which set you're given depends on the sets that others have taken (NOTES.md). It doesn't treat a set's count of times handed out as a secret, so keeping that from chemists is only tested.
+- They take the store's word that it keeps its rows, and sign-in's word for who is calling. That each account is given the right rank for its role is only tested. They say nothing of a call that panics, which saves nothing, or of how long a reply takes.
+- The proof of secrecy covers the calls that are listed in src/privacy.stet, and not what a change goes on to save. Your own mark depends on the odd vial, and which set you're given depends on the sets that others have taken, which in a small contest can give away a choice (NOTES.md). It doesn't treat a set's count of times handed out as a secret, so keeping that from chemists is only tested.
 - That the answers replay to the run is proved from an empty server on. It isn't tested of the rows that another release saved.
 
 ## What's checked as it runs
