@@ -30,7 +30,7 @@ For any sequence of answers (share/staircase.stet):
 For what the server accepts and replies (src/sets.stet, src/runs.stet, src/paths.stet, src/watching.stet, src/standings.stet and src/privacy.stet):
 - A set that a steward records is saved with the level, the odd vial and the other two codes that they typed, trimmed and in capitals.
 - A chemist who hasn't stewarded an open contest isn't refused a set until their run ends, and is given one if there's any that they could have. Any of its three vials is accepted as their answer.
-- A chemist is sent the number and codes of the set that they hold. They're told to wait just when there's no set that they could have and their run is saved, and the stewards are sent every saved run.
+- A chemist is sent the number and codes of the set that they hold. Between sets, they're told to wait just when their run is saved and there's no set that they could have. The stewards are sent every saved run.
 - The path that's sent to a chemist or a steward is each of the saved answers once, in turn, and it replays to the level and score that are sent with it.
 - The standings have one line for each run, with its saved score, best first. A place is one more than the number of better scores, going by the level passed twice and then the one passed once. So just those who tie share a place. Those who have passed no level twice have none.
 - No reply or refusal from the nine queries about contests depends on another chemist's choices or path, unless the caller stewards that contest and still has the role. Nor does one depend on an odd vial, for the same people, until the contest closes. The same goes for the reply to taking or answering a set. What everyone is told of a run is the faintest levels that it has passed once and twice, and whether it's over.
