@@ -178,3 +178,41 @@ pub fn answering(
   second = reply(() => runs.answer(user, edit other, id, number, choice))
   proof_only(identical(first, second))
 }
+
+// ## Dealing
+
+// The two States agree on who holds which set. They may differ in any way in other people's answers
+// and progress, and in how often each set has been handed out.
+spec fn differ_only_in_past_use(one: State, other: State, user: User) -> Bool {
+  own_answers = every key: (Text, Text, Int) {
+    if key.1 == user.id { identical(one.answers.row(key), other.answers.row(key)) }
+  }
+
+  same_holdings = every key: (Text, Text) {
+    (one.runs.row(key) is none) == (other.runs.row(key) is none)
+      and one.runs.row(key)?.set_number == other.runs.row(key)?.set_number
+      and if key.1 == user.id { identical(one.runs.row(key), other.runs.row(key)) }
+  }
+
+  same_stock = every key: (Text, Int) {
+    one.sets.row(key)?.level == other.sets.row(key)?.level
+      and one.sets.row(key)?.status == other.sets.row(key)?.status
+  }
+
+  identical(one.contests, other.contests)
+    and identical(one.stewards, other.stewards)
+    and own_answers
+    and same_holdings
+    and same_stock
+}
+
+// Which set a chemist is given never depends on which sets others have answered.
+pub fn given_set(edit one: State, edit other: State, user: User, id: Text) -> ProofOnly<Bool>
+    fails nothing {
+  proved require differ_only_in_past_use(one, other, user)
+  claim result
+
+  runs.take_set(user, edit one, id) catch _ {}
+  runs.take_set(user, edit other, id) catch _ {}
+  proof_only(identical(one.runs.row((id, user.id)), other.runs.row((id, user.id))))
+}
