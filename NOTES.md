@@ -11,11 +11,6 @@
 - **May chemists see each other's paths?** A path shows which sets someone got right, and so gives
   away their choices to anyone who has had the same sets. We show it only to its chemist and to the
   contest's stewards.
-- **Does it matter that a chemist can sometimes work out another's choice?** Sets go to chemists by
-  how few hold them and have used them. If Ann and Bo are alone on a level, Bo is given its third set
-  if she got the first right and took another, and its second if she missed. Once he knows the first
-  set's odd vial, he knows what she chose. We kept that, since it stops queues at the bench, and
-  dealing at random would remove it. The standings would still say as much of any pass that they show.
 - **Should only admins invite people?** Any steward can, so one can invite a second address of their
   own, and win with it from their list of answers. Leaving invitations to admins would narrow that to
   them. Likewise, any steward who hasn't competed in a contest can join it unasked and see everything,
@@ -41,6 +36,7 @@
 
 ### Answering
 - You're only given a ready set that's new to you, and you keep it until you answer it or it's retired.
+- Which set you're given never depends on which sets others have answered, only on which they're holding.
 - You answer only the set that you were given, at the level that you're on, while the contest is open.
 - You answer a set only once. An answer is never changed or removed.
 - You're marked right exactly when you chose the vial that the steward recorded as odd.
@@ -73,8 +69,8 @@
   them where they are. After a pass or a miss, the count of right answers starts again.
 - A tie goes to whoever has passed the fainter level once. Chemists who are still tied share a place.
   Those who haven't passed any level twice are listed last, with no place.
-- Sets are shared. A chemist is given the one at their level that the fewest people are holding, and
-  then the least used. If there's none that's new to them, they wait, and the stewards are shown that.
+- Sets are shared. Of those that a chemist could have, they're given one that the fewest people are
+  holding, drawn at random. If there's none that's new to them, they wait, and the stewards are shown that.
 - A code is up to six letters or digits, in either case, and is used once in a contest. A contest has
   at most 300 sets that aren't retired. The app plans only three-digit codes, so once those have run
   out, sets have to be recorded by hand.

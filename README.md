@@ -30,6 +30,7 @@ For any sequence of answers (share/staircase.stet):
 For what the server accepts and replies (src/sets.stet, src/runs.stet, src/paths.stet, src/watching.stet, src/standings.stet and src/privacy.stet):
 - A set that a steward records is saved with the level, the odd vial and the other two codes that they typed, trimmed and in capitals.
 - A chemist who hasn't stewarded an open contest isn't refused a set until their run ends, and is given one if there's any that they could have. Any of its three vials is accepted as their answer.
+- The set that they're given is one that the fewest people are holding, of those that they could have. With the same random draw, it's the same set whatever others have answered, and however often each set has been used.
 - A chemist is sent the number and codes of the set that they hold. Between sets, they're told to wait just when their run is saved and there's no set that they could have. The stewards are sent every saved run.
 - The path that's sent to a chemist or a steward is each of the saved answers once, in turn, and it replays to the level and score that are sent with it.
 - The standings have one line for each run, with its saved score, best first. A place is one more than the number of better scores, going by the level passed twice and then the one passed once. So just those who tie share a place. Those who have passed no level twice have none.
@@ -37,7 +38,7 @@ For what the server accepts and replies (src/sets.stet, src/runs.stet, src/paths
 
 ### Where the proofs stop
 - They take the store's word that it keeps its rows, and sign-in's word for who is calling. That each account is given the right rank for its role is only tested. They say nothing of a call that panics, which saves nothing, or of how long a reply takes.
-- The proof of secrecy covers the calls that are listed in src/privacy.stet, and not what a change goes on to save. Your own mark depends on the odd vial, and which set you're given depends on the sets that others have taken, which in a small contest can give away a choice (NOTES.md). It doesn't treat a set's count of times handed out as a secret, so keeping that from chemists is only tested.
+- The proof of secrecy covers the calls that are listed in src/privacy.stet, and not what a change goes on to save, apart from the set that's dealt. It doesn't treat a set's count of times handed out as a secret, so keeping that from chemists is only tested.
 - That the answers replay to the run is proved from an empty server on. It isn't tested of the rows that another release saved.
 
 ## What's checked as it runs
@@ -49,10 +50,16 @@ For what the server accepts and replies (src/sets.stet, src/runs.stet, src/paths
 - Everything on the page, including how the charts and the standings are drawn.
 - That a correction is saved as it was typed, and that the bench and the pouring sheet show each set as it's saved.
 - A contest's turnout and leaders, and the bench's counts and its list of who is waiting.
-- Which of the possible sets is handed out, that a code is used once in a contest, the limit on its sets, and what a contest needs before it opens.
+- That each of the least held sets is as likely to be drawn, that a code is used once in a contest, the limit on its sets, and what a contest needs before it opens.
 - That a steward's decision is refused if what it depends on has changed since they saw it.
 - The random codes, accounts, and what happens in races, lost replies and crashes.
 
+## What a chemist can still infer
+- **From the standings.** A new pass means that a rival's last two answers were right, and a run that finishes short of the top ended on a miss. If a level has so few sets that you can tell which they had, and you know the odd vials, a pass tells you what they chose.
+- **From your set.** You're steered away from the sets that others are holding, so yours is a hint of which those are, and so of whether a rival is on your level. It says nothing of the ones that they've answered.
+- **From your mark.** A right answer tells you the odd vial, and a miss rules out one of the three.
+
+## What it can't stop
 The rules are about accounts. The app can't stop chemists from talking at the bench, or a steward from inviting a second address of their own. Any steward who hasn't competed in a contest may join its stewards, and then sees all of it.
 
 ## Reading the code

@@ -4,7 +4,7 @@ import server/scenarios { Reply, TestClient, anonymous }
 import server/two_worlds
 import ./account { joined, signed_in }
 import ./contests
-import ./lab { new_contest, next_set, open_contest, recipe, sniff, spring_cup }
+import ./lab { new_contest, next_set, open_contest, recipe, record_set, sniff, spring_cup }
 import ./main { play }
 import ./people { invited }
 import ./planning
@@ -54,8 +54,8 @@ test "a chemist can't tell which vial another chose, even after the close" with 
     _ = worlds.secretly_either(
       owner: ann,
       outsiders: [bo, anonymous()],
-      () => ann.post_call(Server.runs.answer(id, set.number, "111")),
-      () => ann.post_call(Server.runs.answer(id, set.number, "112")),
+      () => ann.post_call(Server.runs.answer(id, set.number, set.codes[0])),
+      () => ann.post_call(Server.runs.answer(id, set.number, set.codes[1])),
     )
 
     sniff(bo, id, "++")
@@ -70,6 +70,7 @@ test "nobody but its stewards can tell a set's odd vial, even by missing it" wit
     (admin, (sam, _), (ann, ann_id), bo) =
       (signed_in("admin"), invited("sam", :steward), invited("ann"), joined("bo"))
     (id, first) = (open_contest(admin, 2), recipe(1, 1))
+    admin.send(Server.sets.retire(id, 2, Seen.of(recipe(1, 2))))  // so that Ann is given set 1
     swapped = Recipe { odd: "113", first_match: "111", second_match: "112" }
     outsiders = [copy ann, bo, sam, steward_made_chemist(admin, id)]
     _ = worlds.secretly_either(
@@ -85,20 +86,20 @@ test "nobody but its stewards can tell a set's odd vial, even by missing it" wit
 }
 
 // From level 2, Ann's paths differ in her choices, her level and their length, but not in her
-// score. Bo has one set left at his level, since which of several he's given does depend on her
-// (NOTES.md).
+// score. Bo then takes one of two sets on level 1, where she has answered more in one world.
 test "no outsider can tell later choices, whatever their role is or was" with scenarios {
   set_time_limit(10m)
   (one_path, other_path, is_closed) = each(("+", "--", false), ("-", "x+", true))
   two_worlds.run(play, worlds => {
     (admin, (ann, ann_id), bo) = (signed_in("admin"), invited("ann"), joined("bo"))
     id = open_contest(admin, 3)
+    _ = record_set(admin, id, recipe(1, 4))
     (promoted, demoted) = (chemist_made_steward(admin, id), steward_made_chemist(admin, id))
     rival = steward_of_another_contest(ann)
     sniff(bo, id, "++-")
     sniff(ann, id, "++")
 
-    outsiders = [bo, rival, promoted, demoted]
+    outsiders = [copy bo, rival, promoted, demoted]
     _ = worlds.secretly_either(
       owner: ann,
       outsiders: outsiders,
@@ -106,6 +107,7 @@ test "no outsider can tell later choices, whatever their role is or was" with sc
       () => sniffed(ann, id, other_path),
     )
 
+    _ = next_set(bo, id)
     if is_closed { admin.send(Server.stages.close(id, 3)) }
     for outsider in outsiders { pry(outsider, id, ann_id) }
   })

@@ -20,6 +20,8 @@ pub fn sets_left(db: State, id: Str, chemist_id: Str, level: Int) -> List<Int> {
     result.has(number) == could_have(db, id, chemist_id, level, number)
   }
 
+  claim result.strictly_sorted((a, b) => a < b)
+
   ready_sets(db.sets, id, level).filter(number => not db.answers.has((id, chemist_id, number)))
 }
 
@@ -34,19 +36,64 @@ fn ready_sets(sets: store.Table<(Text, Int), VialSet>, id: Str, level: Int) -> L
     }
   }
 
-  sets.all().under(id).to_list().filter_map(((key, set)) => {
+  claim result.strictly_sorted((a, b) => a < b)
+
+  rows = sets.all().under(id).to_list()
+  prove rows.strictly_sorted((a, b) => a.0.1 < b.0.1)
+  rows.filter_map(((key, set)) => {
     if set.status is :ready and set.level == level { some(key.1) } else { none }
   })
 }
 
-// Sets are shared, so this spreads the chemists out, and they seldom queue for the same vials.
-pub fn next_set(db: State, id: Str, chemist_id: Str, level: Int) -> Int? {
-  held = db.runs.all().under(id).values().filter_map(run => run.set_number)
-  sets_left(db, id, chemist_id, level).min_by(number => {
-    (
-      held.count(other => other == number),
-      db.sets.get((id, number))?.times_handed_out else 0,
-      number,
-    )
-  })
+// A random number that picks one set from several. Its range is so wide that no remainder is
+// likelier than another by one part in 10^16.
+const draw_limit = 1 << 62
+
+pub type Draw = Int where 0 <= it < draw_limit
+
+pub fn new_draw() -> Draw { Random.below(draw_limit) }
+
+// Sets are shared, so this spreads the chemists out, and they seldom queue for the same vials. Ties
+// are left to chance, since going by a set's number or past use would tell of others' answers.
+pub fn next_set(db: State, id: Text, chemist_id: Str, level: Int, draw: Draw) -> Int? {
+  choices = least_held_sets(db, id, chemist_id, level)
+  if choices.is_empty() { none } else { choices[draw % choices.size] }
+}
+
+fn least_held_sets(db: State, id: Text, chemist_id: Str, level: Int) -> List<Int> {
+  // Each is there just once, so none has a better chance than another.
+  claim every number: Int {
+    result.has(number) == is_least_held(db, id, chemist_id, level, number)
+  }
+
+  claim result.strictly_sorted((a, b) => a < b)
+
+  held = holdings(db, id)
+  prove every number: Int { times_in(held, number) == holders(db, id, number) }
+  rarest(sets_left(db, id, chemist_id, level), held)
+}
+
+// The set that each of a contest's chemists has, if any.
+pub fn holdings(db: State, id: Text) -> List<Int?> {
+  db.runs.keys_in(:under(id)).map(key => db.runs.get(key)?.set_number)
+}
+
+fn rarest(numbers: [Int], held: [Int?]) -> List<Int> {
+  fewest = numbers.map(number => times_in(held, number)).min()
+  numbers.filter(number => times_in(held, number) == fewest)
+}
+
+fn times_in(held: [Int?], number: Int) -> Int { held.count(it => it == number) }
+
+// Whether the chemist could have this set, and none that fewer people are holding.
+pub spec fn is_least_held(db: State, id: Text, chemist_id: Str, level: Int, number: Int) -> Bool {
+  could_have(db, id, chemist_id, level, number) and every other: Int {
+    if could_have(db, id, chemist_id, level, other) {
+      holders(db, id, number) <= holders(db, id, other)
+    }
+  }
+}
+
+spec fn holders(db: State, id: Text, number: Int) -> Int {
+  db.runs.keys_in(:under(id)).count(key => db.runs.row(key)?.set_number == number)
 }

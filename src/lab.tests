@@ -58,17 +58,20 @@ pub fn next_set(chemist: TestClient, id: Str) -> HeldSet {
 
 pub fn odd_code(set: HeldSet) -> Text { set.codes[1] }
 
-// Has a chemist answer some sets. In `answers`, + is a right one, - is a miss, and x is a miss by
-// the other wrong vial.
-pub fn sniff(chemist: TestClient, id: Str, answers: Str) {
-  for answer in answers.bytes {
-    set = next_set(chemist, id)
-    choice = if answer == '+' {
-      odd_code(set)
-    } else {
-      copy set.codes[if answer == 'x' { 2 } else { 0 }]
-    }
-
-    chemist.send(Server.runs.answer(id, set.number, choice))
-  }
+// As an answer, + is a right one, - is a miss, and x is a miss by the other wrong vial.
+pub table vial_for(answer: u8) -> Int {
+  '+'  => 1
+  'x'  => 2
+  else => 0
 }
+
+// Has a chemist answer some sets, and returns the sets that they were given.
+pub fn sniff_sets(chemist: TestClient, id: Str, answers: Str) -> List<HeldSet> {
+  answers.bytes.map(answer => {
+    set = next_set(chemist, id)
+    chemist.send(Server.runs.answer(id, set.number, set.codes[vial_for(answer)]))
+    set
+  })
+}
+
+pub fn sniff(chemist: TestClient, id: Str, answers: Str) { _ = sniff_sets(chemist, id, answers) }

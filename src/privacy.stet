@@ -5,6 +5,7 @@ part privacy_lemmas
 import server/backend { User }
 import ./access
 import ./contests
+import ./dealing { Draw }
 import ./roles { Role }
 import ./runs
 import ./sets
@@ -153,13 +154,18 @@ pub fn stock(one: State, other: State, user: User, id: Text) -> ProofOnly<Bool> 
 
 // These two compare just the reply, and not what's saved. Which set a chemist is given does depend
 // on the sets that others hold, and how they're marked depends on the odd vial.
-pub fn taking_a_set(edit one: State, edit other: State, user: User, id: Text) -> ProofOnly<Bool>
-    fails nothing {
+pub fn taking_a_set(
+  edit one: State,
+  edit other: State,
+  user: User,
+  id: Text,
+  draw: Draw,
+) -> ProofOnly<Bool> fails nothing {
   proved require differ_only_in_secrets(one, other, user)
   claim result
 
-  first = reply(() => runs.take_set(user, edit one, id))
-  second = reply(() => runs.take_set(user, edit other, id))
+  first = reply(() => runs.deal(user, edit one, id, draw))
+  second = reply(() => runs.deal(user, edit other, id, draw))
   proof_only(identical(first, second))
 }
 
@@ -206,13 +212,20 @@ spec fn differ_only_in_past_use(one: State, other: State, user: User) -> Bool {
     and same_stock
 }
 
-// Which set a chemist is given never depends on which sets others have answered.
-pub fn given_set(edit one: State, edit other: State, user: User, id: Text) -> ProofOnly<Bool>
-    fails nothing {
+// Which set a chemist is given never depends on which sets others have answered. Each draw gives
+// the same set in both States, so each set is as likely in one as in the other.
+pub fn given_set(
+  edit one: State,
+  edit other: State,
+  user: User,
+  id: Text,
+  draw: Draw,
+) -> ProofOnly<Bool> fails nothing {
   proved require differ_only_in_past_use(one, other, user)
   claim result
 
-  runs.take_set(user, edit one, id) catch _ {}
-  runs.take_set(user, edit other, id) catch _ {}
+  proof same_next_set(one, other, user, id, draw)
+  runs.deal(user, edit one, id, draw) catch _ {}
+  runs.deal(user, edit other, id, draw) catch _ {}
   proof_only(identical(one.runs.row((id, user.id)), other.runs.row((id, user.id))))
 }

@@ -156,3 +156,34 @@ proof fn same_sets(one: State, other: State, user: User, id: Text) {
     identical(a, b)
   }
 }
+
+// ## Dealing, in two States that differ only in past use
+
+proof fn same_holdings(one: State, other: State, user: User, id: Text) {
+  require differ_only_in_past_use(one, other, user)
+  claim if dealing.holdings(one, id) returns a and dealing.holdings(other, id) returns b {
+    identical(a, b)
+  }
+
+  first = one.runs.keys_in(:under(id))
+  second = other.runs.keys_in(:under(id))
+  prove every key in first { second.has(key) }
+  prove every key in second { first.has(key) }
+  same_members_sorted(first, second, (a, b) => a < b)
+}
+
+proof fn same_next_set(one: State, other: State, user: User, id: Text, draw: Draw) {
+  require differ_only_in_past_use(one, other, user)
+
+  spec level = one.runs.row((id, user.id))?.progress.level else 1
+  claim if dealing.next_set(one, id, user.id, level, draw) returns a
+      and dealing.next_set(other, id, user.id, level, draw) returns b {
+    a == b
+  }
+
+  same_holdings(one, other, user, id)
+  if dealing.sets_left(one, id, user.id, level) returns first
+      and dealing.sets_left(other, id, user.id, level) returns second {
+    same_members_sorted(first, second, (a, b) => a < b)
+  }
+}

@@ -2,12 +2,12 @@
 part paths
 
 import calls
-import server/backend { User }
+import server/backend { After, Tx, User }
 import server/private_rows { Private }
 import ../share/ladder { Ladder }
 import ../share/staircase { Outcome, Progress, replay }
 import ./access
-import ./dealing
+import ./dealing { Draw }
 import ./state { Answer, Contest, Run, State, VialSet }
 
 // What a chemist is doing. They're `waiting` if there's no new set for them at their level, and
@@ -89,8 +89,19 @@ pub fn situation(db: State, id: Str, contest: Contest, chemist_id: Str, run: Run
   }
 }
 
+// A transaction can't draw a random number, so that's done first.
+export mutation take_set(_user: User, id: Text) -> After<Deal, ()> {
+  After(Deal { id, draw: dealing.new_draw() })
+}
+
+data Deal { id: Text, draw: Draw }
+
+Deal is backend.Change {
+  fn save(self, user: User, edit db: State, edit _tx: Tx) { deal(user, edit db, @id, @draw) }
+}
+
 // A chemist who already has a set keeps it, so they can't shop around for an easier one.
-export mutation take_set(user: User, edit db: State, id: Text) {
+pub fn deal(user: User, edit db: State, id: Text, draw: Draw) {
   // Nobody who may go on is refused, or left waiting while there's a set that they could have.
   claim succeeds == (access.run_to_continue(old db, user, id) succeeds)
   claim if succeeds {
@@ -101,6 +112,12 @@ export mutation take_set(user: User, edit db: State, id: Text) {
         })
   }
 
+  claim if succeeds and db.runs.row((id, user.id)) is some(saved) {
+    if saved.set_number is some(given) and (old db).runs.row((id, user.id))?.set_number != given {
+      dealing.is_least_held(old db, id, user.id, saved.progress.level, given)
+    }
+  }
+
   claim if succeeds and (old db).runs_match_answers() { db.runs_match_answers() }
 
   (contest, run) = access.run_to_continue(db, user, id)
@@ -108,7 +125,7 @@ export mutation take_set(user: User, edit db: State, id: Text) {
   proof state.no_answers_lead_to_the_start(db.answers, (id, user.id), contest.setup.ladder)
 
   // If there's no set for them, the run is still saved, so that the stewards see them waiting.
-  set_number = dealing.next_set(db, id, user.id, run.progress.level)
+  set_number = dealing.next_set(db, id, user.id, run.progress.level, draw)
   db.runs.put((id, user.id), Run { ..run, set_number })
   if set_number is some(number) {
     _ = db.sets.update((id, number), set => { set.times_handed_out += 1 })

@@ -4,7 +4,7 @@ import test_tabs { BrowserTab, css }
 import server/scenarios { anonymous, becomes_true, kill, start, wait }
 import ./account { joined, signed_in }
 import ./contests
-import ./lab { next_set, odd_code, open_contest, recipe, record_set, sniff }
+import ./lab { next_set, odd_code, open_contest, recipe, record_set, sniff, sniff_sets, vial_for }
 import ./main { play }
 import ./people { invited }
 import ./sets
@@ -17,14 +17,16 @@ test "a chemist answers only the set that they were given, and only once" with s
   play(() => {
     (id, ann) = (open_contest(signed_in("admin")), joined("ann"))
     expect ann.send(Server.runs.answer(id, 1, "112")) fails e and e.message.contains("were given")
-    expect next_set(ann, id) == HeldSet { number: 1, codes: ["111", "112", "113"] }
-    expect next_set(ann, id).number == 1
+    set = next_set(ann, id)
+    (n, odd) = (set.number, odd_code(set))
+    expect set.codes == ["1{n}1", "1{n}2", "1{n}3"]
+    expect next_set(ann, id) == set
     expect ann.send(Server.runs.answer(id, 7, "212")) fails e and e.message.contains("were given")
-    expect ann.send(Server.runs.answer(id, 1, "122")) fails e and e.message.contains("three vials")
-    expect anonymous().send(Server.runs.answer(id, 1, "112")) fails e and e.kind is :signed_out
+    expect ann.send(Server.runs.answer(id, n, "212")) fails e and e.message.contains("three vials")
+    expect anonymous().send(Server.runs.answer(id, n, odd)) fails e and e.kind is :signed_out
 
-    ann.send(Server.runs.answer(id, 1, "111"))
-    expect ann.send(Server.runs.answer(id, 1, "112")) fails e
+    ann.send(Server.runs.answer(id, n, set.codes[0]))
+    expect ann.send(Server.runs.answer(id, n, odd)) fails e
       and e.message.contains("already answered")
     expect ann.send(Server.runs.mine(id)).progress == Progress { misses: 1 }
   })
@@ -58,6 +60,7 @@ test "a set that's corrected as it's taken is marked by the codes that were show
   play(() => {
     (admin, ann) = (signed_in("admin"), joined("ann"))
     id = open_contest(admin, 2)
+    admin.send(Server.sets.retire(id, 2, Seen.of(recipe(1, 2))))  // so that she's given set 1
     correcting = Server.sets.correct(id, 1, Edit.of(recipe(1, 1), recipe(1, 9)))
     (set, reply) = simulate(
       only: [],
@@ -74,19 +77,19 @@ test "an answer to a set that's being retired counts just if it's accepted" with
   play(() => {
     (admin, ann) = (signed_in("admin"), joined("ann"))
     id = open_contest(admin, 2)
-    _ = next_set(ann, id)
+    set = next_set(ann, id)
     (answered, retired) = simulate(
       only: [],
       () => tasks.all(
-        () => ann.post_call(Server.runs.answer(id, 1, "111")),
-        () => admin.post_call(Server.sets.retire(id, 1, Seen.of(recipe(1, 1)))),
+        () => ann.post_call(Server.runs.answer(id, set.number, set.codes[0])),
+        () => admin.post_call(Server.sets.retire(id, set.number, Seen.of(recipe(1, set.number)))),
       ),
     )
     expect retired.status() == 200
 
     (run, counted) = (ann.send(Server.runs.mine(id)), if answered.status() == 200 { 1 } else { 0 })
     expect run.trials.size == counted and run.progress.misses == counted
-    expect next_set(ann, id).number == 2
+    expect next_set(ann, id).number == 3 - set.number
   })
 }
 
@@ -94,9 +97,10 @@ test "a set that's free is handed out before a less used one that someone has" w
   play(() => {
     admin = signed_in("admin")
     id = open_contest(admin, 2)
-    expect next_set(joined("ann"), id).number == 1
+    held = next_set(joined("ann"), id).number
     for name in ["bo", "cy", "di"] { sniff(joined(name), id, "+") }
-    expect admin.send(Server.sets.list(id)).map(set => set.times_handed_out) == [1, 3, 0, 0, 0, 0]
+    expect admin.send(Server.sets.list(id)).map(set => set.times_handed_out)
+      == if held == 1 { [1, 3, 0, 0, 0, 0] } else { [3, 1, 0, 0, 0, 0] }
   })
 }
 
@@ -131,15 +135,16 @@ test "nobody goes on once their run has ended, or the contest has closed" with s
 
 test "a set that's been handed out can't be corrected, but can be retired" with scenarios {
   play(() => {
-    (admin, ann, first) = (signed_in("admin"), joined("ann"), recipe(1, 1))
-    id = open_contest(admin)
-    expect next_set(ann, id).number == 1
-    expect admin.send(Server.sets.correct(id, 1, Edit.of(first, recipe(1, 9)))) fails e
-      and e.message == "Set 1 has been handed out, so it can only be retired."
+    (admin, ann) = (signed_in("admin"), joined("ann"))
+    id = open_contest(admin, 2)
+    n = next_set(ann, id).number
+    held = recipe(1, n)
+    expect admin.send(Server.sets.correct(id, n, Edit.of(held, recipe(1, 9)))) fails e
+      and e.message == "Set {n} has been handed out, so it can only be retired."
 
-    admin.send(Server.sets.retire(id, 1, Seen.of(first)))
-    expect ann.send(Server.runs.answer(id, 1, "112")) fails e and e.message.contains("retired")
-    expect next_set(ann, id).number == 2
+    admin.send(Server.sets.retire(id, n, Seen.of(held)))
+    expect ann.send(Server.runs.answer(id, n, held.odd)) fails e and e.message.contains("retired")
+    expect next_set(ann, id).number == 3 - n
   })
 }
 
@@ -162,7 +167,7 @@ test "stewards can't compete, and a change of role doesn't get anyone round that
     admin.send(Server.people.set_role(sam_id, :chemist))
     expect sam.send(Server.runs.take_set(id)) fails e and e.message.contains("stewarded")
     expect sam.send(Server.sets.list(id)) fails e and e.kind is :forbidden
-    expect next_set(sam, open_contest(admin, 2)).number == 1
+    expect next_set(sam, open_contest(admin, 2)).number is 1 | 2
   })
 }
 
@@ -198,30 +203,35 @@ test "any run goes as the brief says" (answers: [Bool; 16], luck: [Bool; 16]) wi
 
 // ## Through the page
 
-// Takes a set and answers it, and returns what the chemist is then told.
-fn choose(tab: BrowserTab, code: Str) -> List<Text> {
-  tab.click(css(".sniffing > button"))
-  tab.click("Vial {code}")
-  tab.click("Lock in my answer")
-  tab.texts(css(".sniffing h2")) + tab.texts(css(".sniffing p"))
+// Takes a set and answers it for each of `answers`, and returns what the chemist is told to expect
+// after the last.
+fn choose(tab: BrowserTab, answers: Str) -> List<Text> {
+  for answer in answers.bytes {
+    tab.click(css(".sniffing > button"))
+    code = copy tab.texts(css(".choices text"))[vial_for(answer)]
+    tab.click("Vial {code}")
+    tab.click("Lock in my answer")
+    verdict = if answer == '+' { "was" } else { "wasn't" }
+    expect tab.texts(css(".sniffing h2")) == ["{code} {verdict} the odd one"]
+  }
+
+  tab.texts(css(".sniffing p"))
 }
 
 test "a chemist passes, slips back, passes again and runs out of misses" with scenarios, test_tabs {
   play(() => {
     (_, tab) = (open_contest(signed_in("admin")), joined("ann").open_tab("/"))
     tab.click("Spring Cup")
-    expect choose(tab, "111") == ["111 wasn't the odd one", "You stay on level 1."]
-    expect choose(tab, "122") == ["122 was the odd one", "Get the next one right to pass level 1."]
+    expect choose(tab, "-") == ["You stay on level 1."]
+    expect choose(tab, "+") == ["Get the next one right to pass level 1."]
     expect tab.texts(css("dt + dd")) == ["1 of 3", "1 of 2", "1 of 3", "None"]
-    expect choose(tab, "132")[1] == "You've passed level 1, and go on to level 2."
-    for code in ["212", "222"] { _ = choose(tab, code) }
-    expect choose(tab, "313")[1] == "You go back to level 2."
-    for code in ["232", "242", "322"] { _ = choose(tab, code) }
-    expect choose(tab, "332")[1].starts_with("You've passed the faintest level.")
+    expect choose(tab, "+") == ["You've passed level 1, and go on to level 2."]
+    expect choose(tab, "++x") == ["You go back to level 2."]
+    expect choose(tab, "++++")[0].starts_with("You've passed the faintest level.")
     expect tab.texts(css("dt + dd")) == ["3 of 3", "0 of 2", "2 of 3", "Level 2"]
     expect tab.texts(css("dd + dd:not(.pips)")) == ["1:10,000", "1:1,000"]
     expect tab.count(css(".misses .filled")) == 2
-    expect choose(tab, "341")[1] == "Your run has ended. You passed level 2 twice, at 1:1,000."
+    expect choose(tab, "-") == ["Your run has ended. You passed level 2 twice, at 1:1,000."]
   })
 }
 
@@ -233,8 +243,9 @@ test "a chemist is shown their set's number, dilution and codes, even after a re
     tab = ann.open_tab("/contests/{id}/run")
     tab.click("Take my next set")
     tab.reload()
-    expect tab.is_visible("Set 3 · Level 2 · 1:1,000")
-    expect tab.texts(css(".choices text")) == ["211", "212", "213"]
+    nth = next_set(ann, id).number - 2
+    expect tab.is_visible("Set {nth + 2} · Level 2 · 1:1,000")
+    expect tab.texts(css(".choices text")) == ["2{nth}1", "2{nth}2", "2{nth}3"]
   })
 }
 
@@ -242,18 +253,19 @@ test "a missed set's odd vial is sealed until the contest closes" with scenarios
   play(() => {
     (admin, ann) = (signed_in("admin"), joined("ann"))
     id = open_contest(admin)
-    sniff(ann, id, "++-+")
+    given = sniff_sets(ann, id, "++-+")
+    (numbers, odd) = (given.map(set => set.number), given.map(set => odd_code(set)))
     tab = ann.open_tab("/contests/{id}/run")
     rows = tab.texts(css("tbody td")).chunks(6).map(cells => cells.join(" | "))
     expect rows == [
-      "4 | 3 | 1 (1:100) | 132 | 132 | Right",
-      "3 | 7 | 2 (1:1,000) | 211 | Sealed until the close | Miss",
-      "2 | 2 | 1 (1:100) | 122 | 122 | Right, and passed",
-      "1 | 1 | 1 (1:100) | 112 | 112 | Right",
+      "4 | {numbers[3]} | 1 (1:100) | {odd[3]} | {odd[3]} | Right",
+      "3 | {numbers[2]} | 2 (1:1,000) | {given[2].codes[0]} | Sealed until the close | Miss",
+      "2 | {numbers[1]} | 1 (1:100) | {odd[1]} | {odd[1]} | Right, and passed",
+      "1 | {numbers[0]} | 1 (1:100) | {odd[0]} | {odd[0]} | Right",
     ]
 
     admin.send(Server.stages.close(id, 1))
-    expect becomes_true(2s, () => tab.texts(css(".odd")) == ["132", "212", "122", "112"])
+    expect becomes_true(2s, () => tab.texts(css(".odd")) == odd.reversed())
     expect tab.is_visible("The contest has closed. You didn't pass a level twice this time.")
   })
 }
@@ -265,11 +277,12 @@ test "an answer counts once, whatever the network does, and lasts" with scenario
     for button in ["Take my first set", "Lock in my answer"] { tab.click(button) }
     expect tab.count(css(".field-error")) == 1
 
-    tab.click("Vial 112")
+    odd = odd_code(next_set(ann, id))
+    tab.click("Vial {odd}")
     tab.set_network(each(:lost_request(1), :lost_reply(1), :repeat(5s)))
     tab.click("Lock in my answer")
     wait(45s)
-    expect tab.is_visible("112 was the odd one")
+    expect tab.is_visible("{odd} was the odd one")
     kill()
     start([])
     expect ann.send(Server.runs.mine(id)).progress == Progress { has_one_right: true }
@@ -280,11 +293,16 @@ test "a late answer from a second device is refused, and says why" with scenario
   play(() => {
     (id, ann) = (open_contest(signed_in("admin"), 2), joined("ann"))
     phone = ann.open_tab("/contests/{id}/run")
-    for button in ["Take my first set", "Vial 112"] { phone.click(button) }
+    phone.click("Take my first set")
+    set = next_set(ann, id)
+    phone.click("Vial {odd_code(set)}")
     phone.set_network(:late_request(2s))
     phone.click("Lock in my answer")
     sniff(ann, id, "-")
-    expect becomes_true(9s, () => phone.screen().contains("You've already answered set 1"))
+    expect becomes_true(
+      9s,
+      () => phone.screen().contains("You've already answered set {set.number}"),
+    )
     expect ann.send(Server.runs.mine(id)).progress == Progress { misses: 1 }
   })
 }
@@ -296,13 +314,15 @@ test "a chemist whose last set is retired waits until there's another" with scen
     sniff(ann, id, "+")
     tab = ann.open_tab("/contests/{id}/run")
     tab.click("Take my next set")
-    admin.send(Server.sets.retire(id, 2, Seen.of(recipe(1, 2))))
-    expect becomes_true(2s, () => tab.is_visible("A steward has retired set 2"))
+    n = next_set(ann, id).number
+    admin.send(Server.sets.retire(id, n, Seen.of(recipe(1, n))))
+    expect becomes_true(2s, () => tab.is_visible("A steward has retired set {n}"))
     expect tab.screen().contains("There's no new set for you at level 1.")
 
     _ = record_set(admin, id, recipe(1, 3))
     wait(2s)
-    expect choose(tab, "132")[1] == "You've passed level 1, and go on to level 2."
+    expect choose(tab, "+") == ["You've passed level 1, and go on to level 2."]
+    expect tab.is_visible("132 was the odd one")
   })
 }
 

@@ -1,7 +1,7 @@
 import test_tabs { css }
 import server/scenarios { becomes_true }
 import ./account { joined, signed_in }
-import ./lab { open_contest, recipe, record_set, sniff }
+import ./lab { odd_code, open_contest, recipe, record_set, sniff, sniff_sets }
 import ./main { play }
 import ./people { invited }
 import ./planning
@@ -14,7 +14,7 @@ test "a steward sees every path, and each chemist's choices" with scenarios, tes
     tab = admin.open_tab("/contests/{id}/paths")
     expect tab.screen().contains("once they've taken a set")
 
-    sniff(joined("bo"), id, "-+--")
+    given = sniff_sets(joined("bo"), id, "-+--")
     sniff(joined("ann"), id, "+++")
     scenarios.wait(2s)
     expect tab.texts(css(".path b")) == ["ann", "bo"]
@@ -25,8 +25,9 @@ test "a steward sees every path, and each chemist's choices" with scenarios, tes
       == "The levels in this run: 1, 1, 2, 2"
 
     tab.click("bo's run")
-    expect tab.texts(css(".code:not(.odd)")) == ["141", "131", "122", "111"]
-    expect tab.texts(css(".code.odd")) == ["142", "132", "122", "112"]
+    expect tab.texts(css(".code:not(.odd)"))
+      == [given[3].codes[0], given[2].codes[0], given[1].codes[1], given[0].codes[0]]
+    expect tab.texts(css(".code.odd")) == given.reversed().map(set => odd_code(set))
   })
 }
 
@@ -84,8 +85,8 @@ test "a steward who is made a chemist no longer sees any choice or odd vial" wit
     (admin, (sam, sam_id), (ann, ann_id)) =
       (signed_in("admin"), invited("sam", :steward), invited("ann"))
     id = open_contest(sam, 2)
-    sniff(ann, id, "-")
-    expect sam.send(Server.watching.one(id, ann_id)).run.trials[0].odd == "112"
+    given = sniff_sets(ann, id, "-")
+    expect sam.send(Server.watching.one(id, ann_id)).run.trials[0].odd == odd_code(given[0])
 
     admin.send(Server.people.set_role(sam_id, :chemist))
     expect sam.send(Server.watching.one(id, ann_id)) fails e and e.kind is :forbidden
