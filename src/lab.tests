@@ -1,7 +1,7 @@
 // Helpers that set the scene for the other tests.
 import calls { Seen }
 import server/scenarios { TestClient }
-import ../share/ladder { Ladder }
+import ../share/ladder { Ladder, MissLimit }
 import ./contests { Setup }
 import ./runs { HeldSet }
 import ./sets { Recipe }
@@ -13,7 +13,13 @@ pub const spring_cup = Setup {
   ladder: Ladder { levels: 3, strongest: 100, factor: 10, miss_limit: 3 },
 }
 
-pub fn new_contest(steward: TestClient) -> Text { steward.send(Server.contests.create(spring_cup)) }
+pub fn with_miss_limit(miss_limit: MissLimit) -> Setup {
+  Setup { ..spring_cup, ladder: Ladder { ..spring_cup.ladder, miss_limit } }
+}
+
+pub fn new_contest(steward: TestClient, setup: Setup = spring_cup) -> Text {
+  steward.send(Server.contests.create(setup))
+}
 
 // Level 2's third set has the codes 231, 232 and 233. The odd vial always ends in 2.
 pub fn recipe(level: Int, nth: Int) -> Recipe {
@@ -35,18 +41,18 @@ pub fn record_set(
 }
 
 // The sets are numbered from level 1's first to level 3's last.
-pub fn stocked_contest(steward: TestClient, sets_per_level: Int) -> Text {
-  id = new_contest(steward)
+pub fn stocked_contest(steward: TestClient, sets_per_level: Int, setup: Setup = spring_cup) -> Text {
+  id = new_contest(steward, setup)
   for level in 1..=3 {
-    for nth in 1..=sets_per_level { _ = record_set(steward, id, recipe(level, nth)) }
+    for nth in 1..=sets_per_level { _ = record_set(steward, id, recipe(level, nth), setup.ladder) }
   }
 
   id
 }
 
-pub fn open_contest(steward: TestClient, sets_per_level: Int = 6) -> Text {
-  id = stocked_contest(steward, sets_per_level)
-  steward.send(Server.stages.open(id, Seen.of(spring_cup)))
+pub fn open_contest(steward: TestClient, sets_per_level: Int = 6, setup: Setup = spring_cup) -> Text {
+  id = stocked_contest(steward, sets_per_level, setup)
+  steward.send(Server.stages.open(id, Seen.of(setup)))
   id
 }
 
