@@ -152,3 +152,11 @@ pub proof fn right_answer_costs_nothing(progress: Progress, ladder: Ladder) {
   spec next = progress.after(true, ladder)
   claim if next.is_finished(ladder) { next.passed_twice >= ladder.levels }
 }
+
+// Misses end a run only once it has a place, or on level 1.
+pub proof fn misses_leave_a_place(progress: Progress, ladder: Ladder) {
+  require not progress.is_finished(ladder)
+
+  spec next = progress.after(false, ladder)
+  claim if next.is_finished(ladder) { next.passed_twice != 0 or progress.level == 1 }
+}
