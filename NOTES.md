@@ -2,12 +2,6 @@
 
 ## Open questions
 
-- **What is "the faintest level they passed twice"?** The brief defines a pass as two right answers
-  in a row, so we take it at its word: a level counts once it has been passed on two occasions. Luck
-  alone passes a level one time in nine, which makes that a fair thing to ask. The catch is that
-  it takes a miss to pass any level but the faintest again. So at the close, someone who has passed
-  three levels without a miss has no place, and loses to someone who has passed only level 1, twice.
-  If "twice" only meant the two right answers, the standings should go by `passed_once`.
 - **May chemists see each other's paths?** A path shows which sets someone got right, and so gives
   away their choices to anyone who has had the same sets. We show it only to its chemist and to the
   contest's stewards.
@@ -22,8 +16,6 @@
   standings and paths show nothing else to tell them apart. Stewards can rewrite a contest's name and
   material, even after it closes. That lets anyone mend a typo, but also relabel a result. Names could
   be unique, or set by stewards, and the material could be fixed along with the dilutions.
-- **When does a run end?** The brief doesn't say. Ours ends at a number of misses that the steward
-  chooses, or once the faintest level has been passed twice, so a right answer never costs anything.
 
 ## Rules that always hold
 
@@ -31,7 +23,12 @@
 - Two right answers in a row at a level pass it, and nothing else does.
 - A pass moves you one level fainter, and a miss moves you one level back, as far as there are levels.
 - Nobody moves more than one level at a time, and only your own answer moves you.
-- Chemists are ranked by the faintest level that they've passed twice.
+- Chemists are ranked by the faintest level that they've passed twice, in two separate passes.
+- A run ends at the contest's limit of misses, or once the faintest level has been passed twice.
+- A miss that would end a run is spared if it's made above level 1 by a chemist who hasn't yet passed
+  any level twice. It moves them back and is on their path, but doesn't count toward the limit. So
+  misses end a run only once it has a place, or on level 1. A right answer never costs anything.
+- A contest that had opened before misses were spared keeps the strict ending, in which all count.
 - The path and the score that are shown are what the saved answers lead to, taken in turn.
 
 ### Answering
@@ -43,8 +40,8 @@
 - A set has three different codes. Once it has been handed out, its codes, level and answer are fixed.
 - The odd vial and your choice are each one of the set's codes. A retired set stays retired.
 - A poured set keeps its dilution, so the dilutions can only change while no set is ready.
-- Once a contest has opened, its levels and its number of misses are fixed. Closing it is final, and
-  fixes its sets too.
+- Once a contest has opened, its levels, its number of misses and its ending are fixed. Closing it is
+  final, cuts runs short, and fixes its sets too.
 
 ### Who may see and do what
 - **Visitors** can only sign in or reset a password.

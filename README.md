@@ -1,6 +1,6 @@
 # The Finest Nose
 
-A smelling contest for fragrance chemists. A steward sets up a ladder of dilutions and prepares sets of three coded vials, with their own codes or from a printed sheet of random ones. Each chemist takes a set and picks the odd vial. Two right answers in a row lead to a fainter level, and a miss leads back. The app charts each path, and ranks the chemists by the faintest level that they've passed twice. NOTES.md has the rules in full, and the open questions.
+A smelling contest for fragrance chemists. A steward sets up a ladder of dilutions and prepares sets of three coded vials, with their own codes or from a printed sheet of random ones. Each chemist takes a set and picks the odd vial. Two right answers in a row lead to a fainter level, and a miss leads back. A run ends after a set number of misses, but one above level 1 is spared if it would leave the chemist with no place. The app charts each path, and ranks the chemists by the faintest level that they've passed twice. NOTES.md has the rules in full, and the open questions.
 
 ## Starting it
 It's written in Stet, and `stet run --watch` and the tests need Node 22.15 or later.
@@ -19,13 +19,16 @@ For every change that the server can make (src/rules.stet, src/invariants.stet a
 - A chemist answers a set only once, and that answer is never changed or removed.
 - They answer only the set that they were given, at their own level, while the contest is open and their run isn't over.
 - An answer is right exactly when it names the recorded odd vial. Only a chemist's own answer moves them, and never by more than one level.
-- A chemist's answers have the turns 1, 2, 3 and so on. Replayed in that order, they give each answer's level and outcome, and the chemist's saved level, misses and score.
+- A chemist's answers have the turns 1, 2, 3 and so on. Replayed in that order, they give each answer's level and outcome, whether it was spared, and the chemist's saved level, misses and score.
 - A steward can't take or answer a set, and nobody both stewards a contest and competes in it, however their role changes.
+- Every contest that opens has the ending that spares misses, and one that has opened keeps its ending.
 - Only a contest's stewards change it or prepare its sets. Its dilutions don't change while any set is ready. The whole ladder is fixed once the contest opens, and a closed contest stays closed, with its sets as they were.
 
 For any sequence of answers (share/staircase.stet):
 - The score is the faintest level that was passed twice, where a pass is two right answers in a row at that level. A score never falls.
-- The run is over exactly when it has had its last miss, or has passed the faintest level twice.
+- A miss is spared exactly when the contest has that ending, and the miss would end the run, is made above level 1, and comes before any level has been passed twice. Every other miss counts.
+- The run is over exactly when it has had its last counted miss, or has passed the faintest level twice.
+- Where misses are spared, they end a run only once it has a place, or on level 1. Under either ending, a right answer never lowers a level or adds a miss, and ends a run only with the best score there is.
 
 For what the server accepts and replies (src/sets.stet, src/runs.stet, src/paths.stet, src/watching.stet, src/standings.stet and src/privacy.stet):
 - A set that a steward records is saved with the level, the odd vial and the other two codes that they typed, trimmed and in capitals.
@@ -47,6 +50,7 @@ For what the server accepts and replies (src/sets.stet, src/runs.stet, src/paths
 
 ## What's only tested
 - That the other routes keep the secrets too, and that no change copies one to where it can be seen. The tests compare outsiders' replies in two worlds that differ in a first choice, in later choices or in an odd vial. The outsiders include a steward of another contest, and people whose role has changed either way.
+- That a contest which had opened before misses were spared keeps the strict ending, and its results. The tests start on data that the earlier program saved (test/old_data).
 - Everything on the page, including how the charts and the standings are drawn.
 - That a correction is saved as it was typed, and that the bench and the pouring sheet show each set as it's saved.
 - A contest's turnout and leaders, and the bench's counts and its list of who is waiting.

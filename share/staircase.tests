@@ -1,9 +1,12 @@
 const three_levels = Ladder { levels: 3, miss_limit: 3 }
 
 // In `answers`, + is a right one and - is a miss.
-fn played(answers: Str) -> Progress {
+fn played(answers: Str, ending: Ending = :sparing) -> Progress {
   var progress = Progress {}
-  for answer in answers.bytes { progress = progress.after(answer == '+', three_levels) }
+  for answer in answers.bytes {
+    progress = progress.after(answer == '+', three_levels, ending)
+  }
+
   progress
 }
 
@@ -34,9 +37,15 @@ test "a run ends at the last miss, or when the faintest level has been passed tw
   expect played("++++++++").is_finished(three_levels)
 }
 
+test "a run may have several misses spared, but only under the sparing ending" {
+  expect played("--++++--") == Progress { level: 1, misses: 2, passed_once: 2 }
+  expect played("--++++---").is_finished(three_levels)
+  expect played("--++++-", :strict).is_finished(three_levels)
+}
+
 test "a chemist who never misses ends with the best score" {
-  ladder = Ladder { levels: each(2..=12) }
+  (ladder, ending) = (Ladder { levels: each(2..=12) }, each(Ending.strict, Ending.sparing))
   var progress = Progress {}
-  while not progress.is_finished(ladder) { progress = progress.after(true, ladder) }
+  while not progress.is_finished(ladder) { progress = progress.after(true, ladder, ending) }
   expect progress.passed_twice == ladder.levels
 }

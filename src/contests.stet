@@ -2,6 +2,7 @@
 import calls { Edit, Seen }
 import server/backend { Staff, Tx, User }
 import ../share/ladder { Ladder }
+import ../share/staircase { Ending }
 import ./access { Bench }
 import ./account
 import ./sets
@@ -17,6 +18,7 @@ pub data Overview {
   key id: Text,
   setup: Setup,
   stage: Stage,
+  ending: Ending,
   stewards: List<Text>,
   seat: Seat,
   chemists: Int,
@@ -31,6 +33,7 @@ pub fn overview(db: State, user: User, id: Str, contest: Contest) -> Overview {
     id,
     setup: contest.setup,
     stage: contest.stage,
+    ending: contest.ending_once_open(),
     stewards: stewards.sorted(),
     seat: access.seat(db, user, id),
     chemists: everyone.size,

@@ -1,10 +1,15 @@
 // When a run ends, and which misses are spared. Each contest here has 3 levels and allows 2 misses.
+import calls { Seen }
+import test_tabs { css }
 import server/scenarios { TestClient }
 import ../share/staircase { Progress }
 import ./account { joined, signed_in }
 import ./lab { open_contest, sniff, with_miss_limit }
+import ./contests
 import ./main { play }
-import ./runs
+import ./old_data { contest_named, play_on_old_data, returning }
+import ./runs { choose }
+import ./stages
 import ./standings
 
 const short_cup = with_miss_limit(2)
@@ -25,7 +30,7 @@ test "a chemist who has passed every level isn't put out before they have a plac
     sniff(ann, id, "++++++--")
     run = ann.send(Server.runs.mine(id))
     expect run.progress == Progress { level: 1, misses: 1, passed_once: 3 }
-    expect run.trials.count(trial => trial.outcome is :miss) == 2
+    expect run.trials.filter(it => it.outcome is :miss).map(it => it.is_spared) == [false, true]
 
     sniff(ann, id, "++")
     expect ann.send(Server.runs.mine(id)).progress
@@ -54,5 +59,70 @@ test "misses end a run on level 1, or once it has a place" with scenarios {
     }
 
     expect results(ann, id)[0].0 == place
+  })
+}
+
+test "a contest that had opened keeps the strict ending, and its results" with scenarios {
+  play_on_old_data(() => {
+    (admin, ann, di) = (returning("admin"), returning("ann"), joined("di"))
+    contest = contest_named(admin, "Open Cup")
+    expect has_finished(ann, contest.id)
+
+    // Opening it a second time, as from a screen that's out of date, changes nothing.
+    admin.send(Server.stages.open(contest.id, Seen.of(contest.setup)))
+    sniff(di, contest.id, "++++++--")
+    expect has_finished(di, contest.id)
+    expect results(ann, contest.id) == [(none, "ann", 0, 3), (none, "di", 0, 3)]
+  })
+}
+
+test "a contest that was still being prepared gets the sparing ending" with scenarios {
+  play_on_old_data(() => {
+    (admin, ann) = (returning("admin"), returning("ann"))
+    contest = contest_named(admin, "Next Cup")
+    expect contest.ending == :sparing
+    admin.send(Server.stages.open(contest.id, Seen.of(contest.setup)))
+    sniff(ann, contest.id, "++++++--")
+    expect not has_finished(ann, contest.id)
+  })
+}
+
+// ## On the page
+
+test "a chemist is told when a miss was spared, and why" with scenarios, test_tabs {
+  play(() => {
+    (admin, ann) = (signed_in("admin"), joined("ann"))
+    id = open_contest(admin, 6, short_cup)
+    sniff(ann, id, "++++++")
+    tab = ann.open_tab("/contests/{id}/run")
+    expect choose(tab, "-") == ["You go back to level 2."]
+    expect choose(tab, "-") == [
+      "You go back to level 1.",
+      "That miss would have ended your run. It was spared, since you were above level 1 and haven't yet passed a level twice.",
+    ]
+    expect tab.texts(css(".misses dd:not(.pips)")) == ["1 of 2", "and 1 spared"]
+    expect tab.count(css(".chart .miss")) == 2
+    expect tab.texts(css("td .danger")) == ["Miss, spared", "Miss"]
+    expect admin.open_tab("/contests/{id}/paths").texts(css(".path small"))
+      == ["Level 1 · 8 answers · 2 misses (1 spared)"]
+
+    expect choose(tab, "+") == ["Get the next one right to pass level 1."]
+    expect choose(tab, "+-") == ["Your run has ended. You passed level 1 twice, at 1:100."]
+  })
+}
+
+test "the page gives each contest's own ending" with scenarios, test_tabs {
+  (title, is_sparing) = each(("Open Cup", false), ("Next Cup", true))
+  play_on_old_data(() => {
+    admin = returning("admin")
+    contest = contest_named(admin, title)
+    form = admin.open_tab("/contests/{contest.id}/edit")
+    expect form.screen().contains("would end their run is spared") == is_sparing
+
+    admin.send(Server.stages.open(contest.id, Seen.of(contest.setup)))
+    rules = returning("ann").open_tab("/contests/{contest.id}/run").texts(css(".how li"))
+    limit = if is_sparing { "2 counted misses" } else { "2 misses" }
+    expect rules[3].contains("at {limit}, or when you've passed level 3 twice.")
+    expect rules.any(rule => rule.contains("spared")) == is_sparing
   })
 }

@@ -17,13 +17,17 @@ pub spec fn saved_answer(answers: Answers, run_key: (Text, Text), number: Int) -
 pub spec fn is_step_of(
   marks: [Bool],
   ladder: Ladder,
+  ending: Ending,
   turn: Int,
   level: Int,
   outcome: Outcome,
+  is_spared: Bool,
 ) -> Bool {
   if turn < 1 or turn > marks.size { return false }
-  so_far = replay(marks[..turn - 1], ladder)
-  level == so_far.level and outcome == so_far.outcome(marks[turn - 1])
+  so_far = replay(marks[..turn - 1], ladder, ending)
+  level == so_far.level
+    and outcome == so_far.outcome(marks[turn - 1])
+    and is_spared == so_far.spares(marks[turn - 1], ladder, ending)
 }
 
 // There's one answer for each mark.
@@ -32,10 +36,11 @@ pub spec fn is_history_of(
   answers: Answers,
   run_key: (Text, Text),
   ladder: Ladder,
+  ending: Ending,
 ) -> Bool {
   each_is_a_step = every number: Int {
     if saved_answer(answers, run_key, number) is some(it) {
-      is_step_of(history.marks, ladder, it.turn, it.level, it.outcome)
+      is_step_of(history.marks, ladder, ending, it.turn, it.level, it.outcome, it.is_spared)
     }
   }
 
@@ -56,11 +61,13 @@ pub spec fn answers_lead_to(
   answers: Answers,
   run_key: (Text, Text),
   ladder: Ladder,
+  ending: Ending,
 ) -> Bool {
   opaque
 
   any history: History {
-    is_history_of(history, answers, run_key, ladder) and replay(history.marks, ladder) == progress
+    is_history_of(history, answers, run_key, ladder, ending)
+      and replay(history.marks, ladder, ending) == progress
   }
 }
 
@@ -72,7 +79,8 @@ pub spec fn has_no_answers(answers: Answers, run_key: (Text, Text)) -> Bool {
 pub spec fn State.run_matches_answers(self, key: (Text, Text)) -> Bool {
   run = @runs.row(key) else return has_no_answers(@answers, key)
   contest = @contests.row(key.0) else return false
-  contest.stage != :preparing and answers_lead_to(run.progress, @answers, key, contest.setup.ladder)
+  contest.stage != :preparing
+    and answers_lead_to(run.progress, @answers, key, contest.setup.ladder, contest.ending)
 }
 
 // `State.rules` proves that every change keeps this true.
@@ -84,9 +92,14 @@ pub proof fn new_runs_match_answers() { claim State {}.runs_match_answers() }
 
 // ## Lemmas for the two mutations that change a run
 
-pub proof fn no_answers_lead_to_the_start(answers: Answers, run_key: (Text, Text), ladder: Ladder) {
+pub proof fn no_answers_lead_to_the_start(
+  answers: Answers,
+  run_key: (Text, Text),
+  ladder: Ladder,
+  ending: Ending,
+) {
   claim if has_no_answers(answers, run_key) {
-    answers_lead_to(Progress {}, answers, run_key, ladder)
+    answers_lead_to(Progress {}, answers, run_key, ladder, ending)
   }
 }
 
@@ -109,24 +122,26 @@ pub proof fn answer_extends_history(
   progress: Progress,
   is_right: Bool,
   ladder: Ladder,
+  ending: Ending,
 ) {
   require adds_answer(before, after, run_key, number)
   require saved_answer(after, run_key, number) is some(it)
     and it.turn == before.count_in(:under(run_key)) + 1
     and it.level == progress.level
     and it.outcome == progress.outcome(is_right)
-  claim if answers_lead_to(progress, before, run_key, ladder) {
-    answers_lead_to(progress.after(is_right, ladder), after, run_key, ladder)
+    and it.is_spared == progress.spares(is_right, ladder, ending)
+  claim if answers_lead_to(progress, before, run_key, ladder, ending) {
+    answers_lead_to(progress.after(is_right, ladder, ending), after, run_key, ladder, ending)
   }
 
   prove every history: History {
-    if is_history_of(history, before, run_key, ladder)
-        and replay(history.marks, ladder) == progress {
-      answers_lead_to(progress.after(is_right, ladder), after, run_key, ladder)
+    if is_history_of(history, before, run_key, ladder, ending)
+        and replay(history.marks, ladder, ending) == progress {
+      answers_lead_to(progress.after(is_right, ladder, ending), after, run_key, ladder, ending)
     }
   } by {
     longer = History { marks: history.marks + [is_right] }
-    prove is_history_of(longer, after, run_key, ladder)
+    prove is_history_of(longer, after, run_key, ladder, ending)
   }
 }
 
@@ -141,8 +156,10 @@ pub proof fn answer_leaves_other_histories(
   claim has_no_answers(before, other) == has_no_answers(after, other)
   claim every progress: Progress {
     every ladder: Ladder {
-      if answers_lead_to(progress, before, other, ladder) {
-        answers_lead_to(progress, after, other, ladder)
+      every ending: Ending {
+        if answers_lead_to(progress, before, other, ladder, ending) {
+          answers_lead_to(progress, after, other, ladder, ending)
+        }
       }
     }
   }

@@ -2,13 +2,14 @@
 part of runs
 
 pub spec fn is_true_report(shown: RunReport, db: State, run_key: (Text, Text)) -> Bool {
-  ladder = db.contests.row(run_key.0)?.setup.ladder else return false
+  contest = db.contests.row(run_key.0) else return false
+  (ladder, ending) = (contest.setup.ladder, contest.ending)
   run = db.runs.row(run_key) else Run {}
   shown.progress == run.progress
     and (shown.situation is :finished) != state.is_going_on(run.progress, ladder)
     and is_true_situation(shown.situation, db, run_key)
     and are_the_saved_answers(shown.trials, db.answers, run_key)
-    and if db.runs_match_answers() { is_the_path_to(shown.progress, shown.trials, ladder) }
+    and if db.runs_match_answers() { is_the_path_to(shown.progress, shown.trials, ladder, ending) }
 }
 
 // A chemist is shown the set that they hold, and only waits if there's none that they could have.
@@ -50,15 +51,24 @@ spec fn are_the_saved_answers(
         and saved.level == trial.level
         and saved.choice == trial.choice
         and saved.outcome == trial.outcome
+        and saved.is_spared == trial.is_spared
     }
 }
 
 // The turns count up from 1, and each level and outcome is what the staircase makes of the answers
 // before it. So what share/staircase.stet proves of a replay is true of the trials that are shown.
-spec fn is_the_path_to(progress: Progress, trials: [Trial], ladder: Ladder) -> Bool {
+spec fn is_the_path_to(
+  progress: Progress,
+  trials: [Trial],
+  ladder: Ladder,
+  ending: Ending,
+) -> Bool {
   marks = trials.map(trial => trial.outcome != :miss)
-  replay(marks, ladder) == progress and every i, trial in trials {
-    trial.turn == i + 1 and state.is_step_of(marks, ladder, trial.turn, trial.level, trial.outcome)
+  replay(marks, ladder, ending) == progress and every i, trial in trials {
+    trial.turn == i + 1
+      and state.is_step_of(
+        marks, ladder, ending, trial.turn, trial.level, trial.outcome, trial.is_spared,
+      )
   }
 }
 
@@ -68,17 +78,18 @@ proof fn answers_by_turn_are_the_path(
   run_key: (Text, Text),
   progress: Progress,
   ladder: Ladder,
+  ending: Ending,
 ) {
   require are_the_saved_answers(trials, answers, run_key)
   require every i in 1..trials.size { trials[i - 1].turn <= trials[i].turn }
-  claim if state.answers_lead_to(progress, answers, run_key, ladder) {
-    is_the_path_to(progress, trials, ladder)
+  claim if state.answers_lead_to(progress, answers, run_key, ladder, ending) {
+    is_the_path_to(progress, trials, ladder, ending)
   }
 
   prove every history: state.History {
-    if state.is_history_of(history, answers, run_key, ladder)
-        and replay(history.marks, ladder) == progress {
-      is_the_path_to(progress, trials, ladder)
+    if state.is_history_of(history, answers, run_key, ladder, ending)
+        and replay(history.marks, ladder, ending) == progress {
+      is_the_path_to(progress, trials, ladder, ending)
     }
   } by {
     turns_count_up(trials)

@@ -47,6 +47,14 @@ fn contests_only_advance(before: State, after: State) -> Bool {
   })
 }
 
+fn contests_keep_their_endings(before: State, after: State) -> Bool {
+  after.contests.all_changes(before.contests, (_, old_contest, new_contest) => {
+    (some(was), some(now)) = (old_contest, new_contest) else return true
+    now.stage is :preparing
+      or now.ending == if was.stage is :preparing { :sparing } else { was.ending }
+  })
+}
+
 // A set records only its level, so its dilution is whatever the ladder makes of that.
 fn ready_sets_keep_their_dilutions(before: State, after: State) -> Bool {
   after.contests.all_changes(before.contests, (id, old_contest, new_contest) => {
@@ -179,8 +187,9 @@ fn answers_are_marked_fairly(before: State, after: State) -> Bool {
     answer.level == run.progress.level
       and (answer.outcome != :miss) == is_right
       and answer.outcome == run.progress.outcome(is_right)
+      and answer.is_spared == run.progress.spares(is_right, contest.setup.ladder, contest.ending)
       and after.runs.get((id, chemist_id))?.progress
-        == run.progress.after(is_right, contest.setup.ladder)
+        == run.progress.after(is_right, contest.setup.ladder, contest.ending)
   })
 }
 

@@ -5,7 +5,7 @@ import calls
 import server/backend { After, Tx, User }
 import server/private_rows { Private }
 import ../share/ladder { Ladder }
-import ../share/staircase { Outcome, Progress, replay }
+import ../share/staircase { Ending, Outcome, Progress, replay }
 import ./access
 import ./dealing { Draw }
 import ./state { Answer, Contest, Run, State, VialSet }
@@ -23,6 +23,7 @@ pub data Trial {
   level: Int,
   choice: Text,
   outcome: Outcome,
+  is_spared: Bool,
   odd: Text?,
 }
 
@@ -51,6 +52,7 @@ pub fn report(db: State, user: User, id: Str, chemist_id: Str) -> RunReport {
     (id, chemist_id),
     run.progress,
     contest.setup.ladder,
+    contest.ending,
   )
   prove if db.runs_match_answers() { db.run_matches_answers((id, chemist_id)) }
   RunReport {
@@ -68,6 +70,7 @@ pub fn trials_of(db: State, user: User, id: Str, answers: [(Int, Answer)]) -> Li
     level: answer.level,
     choice: answer.choice,
     outcome: answer.outcome,
+    is_spared: answer.is_spared,
     odd: access.revealed_odd_vial(db, user, id, set_number),
   })
 }
@@ -122,7 +125,12 @@ pub fn deal(user: User, edit db: State, id: Text, draw: Draw) {
 
   (contest, run) = access.run_to_continue(db, user, id)
   if dealing.held_set(db, id, run) is not none { return }
-  proof state.no_answers_lead_to_the_start(db.answers, (id, user.id), contest.setup.ladder)
+  proof state.no_answers_lead_to_the_start(
+    db.answers,
+    (id, user.id),
+    contest.setup.ladder,
+    contest.ending,
+  )
 
   // If there's no set for them, the run is still saved, so that the stewards see them waiting.
   set_number = dealing.next_set(db, id, user.id, run.progress.level, draw)
@@ -160,9 +168,17 @@ export mutation answer(user: User, edit db: State, id: Text, set_number: Int, ch
 
   is_right = access.is_odd_vial(db, id, set_number, choice)
   turn = db.answers.count_under((id, user.id)) + 1
-  saved = Answer { turn, level: set.level, choice, outcome: run.progress.outcome(is_right) }
+  (ladder, ending) = (contest.setup.ladder, contest.ending)
+  saved = Answer {
+    turn,
+    level: set.level,
+    choice,
+    outcome: run.progress.outcome(is_right),
+    is_spared: run.progress.spares(is_right, ladder, ending),
+  }
+
   db.answers.insert((id, user.id, set_number), Private(user.id, saved))
-  db.runs.put((id, user.id), Run { progress: run.progress.after(is_right, contest.setup.ladder) })
+  db.runs.put((id, user.id), Run { progress: run.progress.after(is_right, ladder, ending) })
 
   // This chemist's history is one answer longer, and everyone else's is as it was.
   spec run_key = (id, user.id)
@@ -173,7 +189,8 @@ export mutation answer(user: User, edit db: State, id: Text, set_number: Int, ch
     set_number,
     run.progress,
     is_right,
-    contest.setup.ladder,
+    ladder,
+    ending,
   )
   prove every other: (Text, Text) {
     if other != run_key and (old db).run_matches_answers(other) { db.run_matches_answers(other) }

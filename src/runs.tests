@@ -176,6 +176,7 @@ test "any run goes as the brief says" (answers: [Bool; 16], luck: [Bool; 16]) wi
   play(() => {
     (id, ann) = (open_contest(signed_in("admin"), 8), joined("ann"))
     var level = 1, in_a_row = 0, misses = 0, passed = List<Int>(), path = List<Int>()
+    var spared = List<Bool>()
     for turn in 0..16 {
       if misses == 3 or passed.count(it => it == 3) == 2 { break }
 
@@ -184,14 +185,20 @@ test "any run goes as the brief says" (answers: [Bool; 16], luck: [Bool; 16]) wi
       sniff(ann, id, if is_right { "+" } else { "-" })
       path.push(level)
       in_a_row = if is_right { in_a_row + 1 } else { 0 }
-      if not is_right { (misses, level) = (misses + 1, max(level - 1, 1)) }
+      has_a_place = Set.of(passed).size < passed.size
+      is_spared = not is_right and misses == 2 and level > 1 and not has_a_place
+      spared.push(is_spared)
+      if not is_right and not is_spared { misses += 1 }
+      if not is_right { level = max(level - 1, 1) }
       if in_a_row == 2 {
         passed.push(level)
         (in_a_row, level) = (0, min(level + 1, 3))
       }
     }
 
-    trials = ann.send(Server.runs.mine(id)).trials
+    run = ann.send(Server.runs.mine(id))
+    trials = run.trials
+    expect run.progress.misses == misses and trials.map(trial => trial.is_spared) == spared
     expect trials.map(trial => trial.level) == path
     expect Set.of(trials.map(trial => trial.set_number)).size == path.size
 
@@ -203,9 +210,9 @@ test "any run goes as the brief says" (answers: [Bool; 16], luck: [Bool; 16]) wi
 
 // ## Through the page
 
-// Takes a set and answers it for each of `answers`, and returns what the chemist is told to expect
-// after the last.
-fn choose(tab: BrowserTab, answers: Str) -> List<Text> {
+// Takes a set and answers it for each of `answers`, and returns what the chemist is told after
+// the last.
+pub fn choose(tab: BrowserTab, answers: Str) -> List<Text> {
   for answer in answers.bytes {
     tab.click(css(".sniffing > button"))
     code = copy tab.texts(css(".choices text"))[vial_for(answer)]

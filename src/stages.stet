@@ -14,7 +14,7 @@ export mutation open(user: User, edit db: State, id: Text, seen: Seen<Setup>) {
     }
   }
 
-  db.contests.put(id, Contest { ..contest, stage: :open })
+  db.contests.put(id, Contest { ..contest, stage: :open, ending: contest.ending_once_open() })
 }
 
 // `unfinished_runs` is how many the steward agreed to cut short. It isn't a Seen, since runs keep

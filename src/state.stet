@@ -9,7 +9,7 @@ import server/private_rows { Private }
 import server/saved_state { Tx }
 import server/store
 import ../share/ladder { Ladder, Level }
-import ../share/staircase { Outcome, Progress, replay }
+import ../share/staircase { Ending, Outcome, Progress, replay }
 import ./roles { Role }
 
 // A form shows the message that follows each `where`.
@@ -29,7 +29,13 @@ pub data Setup { title: Title, material: Material, briefing: Briefing = "", ladd
 
 pub type Stage = preparing | open | closed
 
-pub data Contest { setup: Setup, stage: Stage = :preparing }
+// A contest is given its ending as it opens. The default is for those that had opened before any
+// miss was spared.
+pub data Contest { setup: Setup, stage: Stage = :preparing, ending: Ending = :strict }
+
+pub fn Contest.ending_once_open(self) -> Ending {
+  if @stage is :preparing { :sparing } else { @ending }
+}
 
 const code_characters = ascii_set("0123456789ABCDEFGHIJKLMNOPQRSTUVWXYZ")
 
@@ -47,7 +53,7 @@ pub data VialSet { level: Level, codes: List<Code>, status: SetStatus, times_han
 pub data Run { progress: Progress = Progress {}, set_number: Int? = none }
 
 // A chemist's first answer in a contest is turn 1.
-pub data Answer { turn: Int, level: Level, choice: Text, outcome: Outcome }
+pub data Answer { turn: Int, level: Level, choice: Text, outcome: Outcome, is_spared: Bool = false }
 
 pub type State {
   // By user id. Show these to others, and not email addresses.
@@ -122,6 +128,12 @@ pub State is saved_state.Stored {
       contests_only_advance(before, after),
     )
     proved require kept_stages
+
+    kept_endings = tx.keeps_rule(
+      "a contest opens with the sparing ending, and an opened one keeps its own",
+      contests_keep_their_endings(before, after),
+    )
+    proved require kept_endings
 
     kept_dilutions = tx.keeps_rule(
       "a ready set keeps its dilution",

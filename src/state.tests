@@ -6,7 +6,7 @@ const setup = Setup { title: "Spring Cup", material: "Linalool", ladder: Ladder 
 // Sam stewards the cup, which is open. Ann has its set 1, and its set 2 hasn't been handed out.
 fn sample_state() -> State {
   var db = State {}
-  db.contests.put("cup", Contest { setup, stage: :open })
+  db.contests.put("cup", Contest { setup, stage: :open, ending: :sparing })
   add_steward(edit db, "sam")
   db.sets.put(("cup", 1), VialSet { ..fresh_set, times_handed_out: 1 })
   db.sets.put(("cup", 2), fresh_set)
@@ -27,7 +27,9 @@ fn edit_set(edit db: State, number: Int, change: fn(edit VialSet)) {
 
 fn add_steward(edit db: State, user_id: Str) { db.stewards.put(("cup", user_id), Moment.epoch()) }
 
-fn set_stage(edit db: State, stage: Stage) { db.contests.put("cup", Contest { setup, stage }) }
+fn set_stage(edit db: State, stage: Stage) {
+  db.contests.put("cup", Contest { setup, stage, ending: :sparing })
+}
 
 // Returns the name of the rule that this edit breaks, or "" if it's allowed.
 fn broken_rule(
@@ -73,6 +75,17 @@ test "an opened contest keeps its ladder, and can only close" {
   expect broken_rule("sam", :steward, closed, db => set_stage(edit db, :open)).contains(rule)
 }
 
+test "a contest opens with the sparing ending, and an opened one keeps its own" {
+  (stage, was, now) =
+    (each(Stage.preparing, Stage.open), Ending.all[each(0..2)], Ending.all[each(0..2)])
+  var before = sample_state()
+  before.contests.put("cup", Contest { setup, stage, ending: was })
+  opened = Contest { setup, stage: :open, ending: now }
+  is_allowed = if stage is :preparing { now is :sparing } else { now == was }
+  broken = broken_rule("sam", :steward, before, db => db.contests.put("cup", opened))
+  expect if is_allowed { broken == "" } else { broken.contains("sparing ending") }
+}
+
 test "a ready set keeps its dilution" {
   status = SetStatus.all[each(0..3)]
   var before = State {}
@@ -113,7 +126,7 @@ test "a set is fixed once it's been handed out" {
 fn force_answer(edit db: State, number: Int, choice: Str, outcome: Outcome, turn: Int = 1) {
   db.answers.put(("cup", "ann", number), Private("ann", Answer { turn, level: 1, choice, outcome }))
 
-  move(edit db, "ann", Progress {}.after(outcome != :miss, setup.ladder))
+  move(edit db, "ann", Progress {}.after(outcome != :miss, setup.ladder, :sparing))
 }
 
 fn move(edit db: State, chemist_id: Str, progress: Progress) {
@@ -170,6 +183,14 @@ test "an answer is marked by the odd vial, and moves its chemist" {
   })
 
   expect uncounted_miss.contains(rule)
+
+  wrongly_spared = broken_rule("ann", :chemist, db => {
+    force_answer(edit db, 1, "A", :miss)
+    spared = Answer { turn: 1, level: 1, choice: "A", outcome: :miss, is_spared: true }
+    db.answers.put(("cup", "ann", 1), Private("ann", spared))
+  })
+
+  expect wrongly_spared.contains(rule)
 }
 
 test "an answer takes its chemist's next turn" {

@@ -57,9 +57,10 @@ async function openContest(steward) {
   return { id, sets };
 }
 
-// The chemist climbs to the top, falls from it nine times, and then passes it twice.
+// The chemist misses nine times on level 1, passes every level, is spared all the way back down, and
+// climbs again to pass the top a second time.
 async function makeLongestRun(chemist, { id, sets }) {
-  for (const answer of "++".repeat(11) + "+-++".repeat(9) + "++++") {
+  for (const answer of "+-".repeat(9) + "++".repeat(12) + "+-".repeat(11) + "++".repeat(12)) {
     await chemist("runs/take_set", { id });
     const { number } = (await chemist("runs/mine", { id })).situation.sniffing;
     const { odd, first_match } = sets[number - 1].recipe;
@@ -79,7 +80,7 @@ try {
   const standings = await steward("standings/list", { id: contest.id });
   assert.deepEqual(standings.map((it) => [it.place, it.score.passed_twice]), Array(5).fill([1, 12]));
   const runs = await steward("watching/everyone", { id: contest.id });
-  assert.deepEqual(runs.map(({ run }) => run.trials.length), Array(5).fill(62));
+  assert.deepEqual(runs.map(({ run }) => run.trials.length), Array(5).fill(88));
 } finally {
   server.kill();
 }

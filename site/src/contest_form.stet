@@ -4,6 +4,7 @@ import editing { Draft }
 import router
 import widgets/dialog
 import ../../share/ladder { Ladder }
+import ../../share/staircase { Ending }
 import ../../src/contests { Contents, Setup }
 import ../../src/sets
 import ./layout { Field, Shell }
@@ -57,7 +58,7 @@ view EditContest(id: Text) at "/contests/{id}/edit" in Shell {
       router.push("/contests/{id}/bench")
     }
   >
-    <SetupFields setup={edit @draft} has_opened={@contest.stage != :preparing}/>
+    <SetupFields setup={edit @draft} has_opened={@contest.stage != :preparing} ending={@contest.ending}/>
     <footer>
       if @contest.stage is :preparing {
         <button type="button" class="ghost danger" on.click={await discard()}>
@@ -72,7 +73,7 @@ view EditContest(id: Text) at "/contests/{id}/edit" in Shell {
   </form>
 }
 
-view SetupFields(edit setup: Draft<Setup>, has_opened: Bool = false) {
+view SetupFields(edit setup: Draft<Setup>, has_opened: Bool = false, ending: Ending = :sparing) {
   <div class="fields">
     <Field label="Name" value={edit @setup.title} placeholder="Spring Cup" required/>
     <Field label="Material" value={edit @setup.material} placeholder="Linalool in DPG" required/>
@@ -88,6 +89,11 @@ view SetupFields(edit setup: Draft<Setup>, has_opened: Bool = false) {
     <p class="muted">"The contest has opened, so its levels and misses are fixed."</p>
   }
   <LadderFields ladder={edit @setup.ladder} is_fixed={has_opened}/>
+  if ending is :sparing {
+    <p class="muted">
+      "Until a chemist has passed a level twice, a miss above level 1 that would end their run is spared."
+    </p>
+  }
   if @setup.ladder.value() is some(ladder) { <Dilutions ladder={ladder}/> }
 }
 

@@ -27,7 +27,8 @@ view PathsScreen(id: Text) at "/contests/{id}/paths" in ContestLayout {
 view PathCard(id: Str, chemist: ChemistRun, ladder: Ladder) {
   live run = chemist.run
   live answers = @run.trials.size.with_noun("answer", "answers")
-  live misses = @run.progress.misses.with_noun("miss", "misses")
+  live spared = @run.trials.count(trial => trial.is_spared)
+  live misses = (@run.progress.misses + @spared).with_noun("miss", "misses")
 
   <a
     class="path card stack"
@@ -38,7 +39,10 @@ view PathCard(id: Str, chemist: ChemistRun, ladder: Ladder) {
       <Avatar name={chemist.name}/>
       <div class="who">
         <b>{chemist.name}</b>
-        <small class="muted">"Level {@run.progress.level} · {@answers} · {@misses}"</small>
+        <small class="muted">
+          "Level {@run.progress.level} · {@answers} · {@misses}"
+          if @spared > 0 { " ({@spared} spared)" }
+        </small>
       </div>
       <SituationBadge situation={@run.situation}/>
     </div>
@@ -70,7 +74,7 @@ view ChemistScreen(
     </div>
     <a href="/contests/{id}/paths">"All paths"</a>
   </header>
-  <RunStats progress={@chemist.run.progress} ladder={@ladder}/>
+  <RunStats run={@chemist.run} ladder={@ladder}/>
   <section><PathChart run={@chemist.run} ladder={@ladder}/><Legend/></section>
   if not @chemist.run.trials.is_empty() {
     <TrialLog trials={@chemist.run.trials} ladder={@ladder}/>

@@ -2,10 +2,13 @@
 import fields
 import extra/data_table
 import ../../share/ladder { Ladder }
-import ../../share/staircase { Outcome, Progress }
-import ../../src/runs { Trial }
+import ../../share/staircase { Outcome }
+import ../../src/runs { RunReport, Trial }
 
-pub view RunStats(progress: Progress, ladder: Ladder) {
+pub view RunStats(run: RunReport, ladder: Ladder) {
+  progress = run.progress
+  spared = run.trials.count(trial => trial.is_spared)
+
   <dl class="figures">
     <div>
       <dt>"Level"</dt>
@@ -13,7 +16,7 @@ pub view RunStats(progress: Progress, ladder: Ladder) {
       <dd>{ladder.dilution(progress.level)}</dd>
     </div>
     <Tally label="Right in a row" count={if progress.has_one_right { 1 } else { 0 }} limit={2}/>
-    <Tally label="Misses" count={progress.misses} limit={ladder.miss_limit} class="misses"/>
+    <Tally label="Misses" count={progress.misses} limit={ladder.miss_limit} spared={spared} class="misses"/>
     <div>
       <dt>"Faintest passed twice"</dt>
       if progress.passed_twice == 0 {
@@ -26,13 +29,14 @@ pub view RunStats(progress: Progress, ladder: Ladder) {
   </dl>
 }
 
-view Tally(label: Str, count: Int, limit: Int, ...div) {
+view Tally(label: Str, count: Int, limit: Int, spared: Int = 0, ...div) {
   <div ...>
     <dt>{label}</dt>
     <dd>"{count} of {limit}"</dd>
     <dd class="pips" aria-hidden="true">
       for pip in 1..=limit { <span class.filled={pip <= count}></span> }
     </dd>
+    if spared > 0 { <dd>"and {spared} spared"</dd> }
   </div>
 }
 
@@ -66,6 +70,7 @@ pub view TrialLog(trials: List<Trial>, ladder: Ladder) {
           class.success={row.trial.outcome != :miss}
         >
           {outcome_name(row.trial.outcome)}
+          if row.trial.is_spared { ", spared" }
         </span>
         else => "{@table.cell_text(row, field)}"
       }

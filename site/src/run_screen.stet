@@ -18,7 +18,7 @@ view RunScreen(id: Text) at "/contests/{id}/run" in ContestLayout {
         "Stewards can't compete, and nor can anyone who has stewarded this contest."
       </p>
     }
-    <RunStats progress={@run.progress} ladder={@contest.setup.ladder}/>
+    <RunStats run={@run} ladder={@contest.setup.ladder}/>
   </div>
   if not @run.trials.is_empty() {
     <section>
@@ -36,6 +36,7 @@ view RunScreen(id: Text) at "/contests/{id}/run" in ContestLayout {
 
 view HowItWorks(contest: Overview) {
   live ladder = contest.setup.ladder
+  live misses = if contest.ending is :sparing { "counted misses" } else { "misses" }
 
   <section>
     <h2>"How it works"</h2>
@@ -48,8 +49,14 @@ view HowItWorks(contest: Overview) {
       </li>
       <li>
         <b>"Your run ends"</b>
-        "at {@ladder.miss_limit} misses, or when you've passed level {@ladder.levels} twice."
+        "at {@ladder.miss_limit} {@misses}, or when you've passed level {@ladder.levels} twice."
       </li>
+      if contest.ending is :sparing {
+        <li>
+          <b>"A miss is spared"</b>
+          "if it would end your run above level 1, before you've passed any level twice. It takes you back, but isn't counted."
+        </li>
+      }
     </ul>
   </section>
 }

@@ -10,6 +10,7 @@ form { justify-items: center }
 h2 { font-size: 1.7rem }
 .primary { justify-self: center; align-self: center; min-height: 2.75rem; padding-inline: 1.75rem }
 .briefing { max-width: 34rem; font-size: 0.875rem; white-space: pre-line; overflow-wrap: anywhere }
+.spared { max-width: 28rem }
 .trio { display: flex; gap: 1rem; margin-bottom: 0.5rem; --vial-width: 4rem }
 
 .choices { display: grid; grid-template-columns: repeat(3, minmax(0, 1fr)); gap: clamp(0.25rem, 2vw, 1.5rem); --vial-width: 5.75rem }

@@ -66,7 +66,14 @@ view Verdict(trial: Trial, run: RunReport) {
       "{trial.choice} was the odd one"
     }
   </h2>
-  if run.situation is :ready | :waiting { <p>{consequence(trial, run)}</p> }
+  if run.situation is :ready | :waiting {
+    <p>{consequence(trial, run)}</p>
+    if trial.is_spared {
+      <p class="spared">
+        "That miss would have ended your run. It was spared, since you were above level 1 and haven't yet passed a level twice."
+      </p>
+    }
+  }
 }
 
 fn consequence(trial: Trial, run: RunReport) -> Text {
