@@ -1,5 +1,5 @@
 import test_tabs { css, open_tab }
-import server/scenarios { TestClient, anonymous, checkpoint }
+import server/scenarios { TestClient, anonymous, checkpoint, consistently }
 import ./account { mailed_code, signed_in }
 import ./main { play }
 import ./people
@@ -59,5 +59,50 @@ test "an admin can disable another, even the first, but not themselves" with sce
     ann.send(Server.people.set_disabled(id_of(ann, "admin"), true))
     expect first.send(Server.people.list()) fails e and e.kind is :signed_out
     expect ann.send(Server.people.set_disabled(ann_id, true)) fails e and e.kind is :forbidden
+  })
+}
+
+test "only an admin invites, invites again or withdraws an invitation" with scenarios {
+  play(() => {
+    (admin, (sam, _), start) = (signed_in("admin"), invited("sam", :steward), checkpoint())
+    inviting_cy = Server.people.invite("cy", "cy@example.com", :chemist)
+    admin.send(inviting_cy)
+    first_code = mailed_code("cy", start)
+
+    (everyone, cy_id, since) = (admin.send(Server.people.list()), id_of(admin, "cy"), checkpoint())
+    expect sam.send(Server.people.invite("di", "sam2@example.com", :chemist)) fails e
+      and e.kind is :forbidden
+    expect sam.send(inviting_cy) fails e and e.kind is :forbidden
+    expect sam.send(Server.people.withdraw(cy_id)) fails e and e.kind is :forbidden
+    expect consistently(20s, () => since.outgoing_calls("MAIL").is_empty())
+    expect admin.send(Server.people.list()) == everyone
+
+    admin.send(inviting_cy)
+    expect mailed_code("cy", since) != first_code
+    admin.send(Server.people.withdraw(cy_id))
+    expect admin.send(Server.people.list()).size == 2
+  })
+}
+
+test "a steward is offered disabling and enabling, and nothing about invitations"
+    with scenarios, test_tabs {
+  play(() => {
+    (admin, (sam, _), _) = (signed_in("admin"), invited("sam", :steward), invited("bo"))
+    admin.send(Server.people.invite("cy", "cy@example.com", :chemist))
+    for (viewer, is_admin) in [(copy sam, false), (admin, true)] {
+      tab = viewer.open_tab("/")
+      expect tab.screen().contains("invite your chemists") == is_admin
+      tab.click("People")
+      expect tab.is_visible("Their email") == is_admin
+      tab.click("Change cy@example.com")
+      expect tab.is_visible("Withdraw invitation") == is_admin
+    }
+
+    office = sam.open_tab("/people")
+    for (button, status) in [("Disable", "Disabled"), ("Enable", "Active")] {
+      office.click("Change bo@example.com")
+      office.click(button)
+      expect office.texts(css(".status")) == ["Active", status, "Invited", "Active"]
+    }
   })
 }
