@@ -5,7 +5,6 @@ import server/scenarios { TestClient }
 import ../share/staircase { Progress }
 import ./account { joined, signed_in }
 import ./lab { open_contest, sniff, with_miss_limit }
-import ./contests
 import ./main { play }
 import ./old_data { contest_named, play_on_old_data, returning }
 import ./runs { choose }

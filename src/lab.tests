@@ -41,16 +41,26 @@ pub fn record_set(
 }
 
 // The sets are numbered from level 1's first to level 3's last.
-pub fn stocked_contest(steward: TestClient, sets_per_level: Int, setup: Setup = spring_cup) -> Text {
+pub fn stocked_contest(
+  steward: TestClient,
+  sets_per_level: Int,
+  setup: Setup = spring_cup,
+) -> Text {
   id = new_contest(steward, setup)
   for level in 1..=3 {
-    for nth in 1..=sets_per_level { _ = record_set(steward, id, recipe(level, nth), setup.ladder) }
+    for nth in 1..=sets_per_level {
+      _ = record_set(steward, id, recipe(level, nth), setup.ladder)
+    }
   }
 
   id
 }
 
-pub fn open_contest(steward: TestClient, sets_per_level: Int = 6, setup: Setup = spring_cup) -> Text {
+pub fn open_contest(
+  steward: TestClient,
+  sets_per_level: Int = 6,
+  setup: Setup = spring_cup,
+) -> Text {
   id = stocked_contest(steward, sets_per_level, setup)
   steward.send(Server.stages.open(id, Seen.of(setup)))
   id

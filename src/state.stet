@@ -102,10 +102,13 @@ pub State is saved_state.Stored {
   fn rules(before: State, after: State, edit tx: Tx) {
     // A new table won't compile until it's listed here, as a reminder to give it rules.
     State { names, contests: _, stewards: _, sets: _, odd_vials: _, runs: _, answers: _ } = after
-    is_steward = tx.role >= Role.steward.rank()
 
     only_own_name = names.all_changes(before.names, (member_id, _, _) => member_id == tx.user_id)
-    tx.guard_rule("only a steward can set someone else's name", only_own_name or is_steward)
+    kept_names = tx.keeps_rule(
+      "only an admin adds, names or removes someone else",
+      only_own_name or tx.role >= Role.admin.rank(),
+    )
+    proved require kept_names
 
     kept_contests = tx.keeps_rule(
       "only a contest's stewards change it",

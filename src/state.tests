@@ -44,10 +44,19 @@ fn broken_rule(
   if tx.broken_rule is some(rule) { "{rule.text()}" } else { "" }
 }
 
-test "only a steward can set someone else's name" {
-  expect broken_rule("ann", :chemist, db => db.names.put("ann", "Ann")) == ""
-  expect broken_rule("sam", :steward, db => db.names.put("ann", "Ann")) == ""
-  expect broken_rule("bo", :chemist, db => db.names.put("ann", "Ann")).contains("else's name")
+test "only an admin adds, names or removes someone else" {
+  var before = sample_state()
+  before.names.put("ann", "Ann")
+  expect broken_rule("ann", :chemist, before, db => db.names.put("ann", "Annie")) == ""
+
+  (role, change) = (Role.all[each(0..3)], each(1..=3))
+  broken = broken_rule("sam", role, before, db => match change {
+    1 => db.names.put("bo", "Bo")
+    2 => db.names.put("ann", "Annie")
+    else => db.names.remove("ann")
+  })
+
+  expect if role is :admin { broken == "" } else { broken.contains("only an admin") }
 }
 
 test "only a contest's stewards change it, and only while they have that role" {

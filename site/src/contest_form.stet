@@ -58,7 +58,11 @@ view EditContest(id: Text) at "/contests/{id}/edit" in Shell {
       router.push("/contests/{id}/bench")
     }
   >
-    <SetupFields setup={edit @draft} has_opened={@contest.stage != :preparing} ending={@contest.ending}/>
+    <SetupFields
+      setup={edit @draft}
+      has_opened={@contest.stage != :preparing}
+      ending={@contest.ending}
+    />
     <footer>
       if @contest.stage is :preparing {
         <button type="button" class="ghost danger" on.click={await discard()}>

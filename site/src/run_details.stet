@@ -16,7 +16,13 @@ pub view RunStats(run: RunReport, ladder: Ladder) {
       <dd>{ladder.dilution(progress.level)}</dd>
     </div>
     <Tally label="Right in a row" count={if progress.has_one_right { 1 } else { 0 }} limit={2}/>
-    <Tally label="Misses" count={progress.misses} limit={ladder.miss_limit} spared={spared} class="misses"/>
+    <Tally
+      label="Misses"
+      count={progress.misses}
+      limit={ladder.miss_limit}
+      spared={spared}
+      class="misses"
+    />
     <div>
       <dt>"Faintest passed twice"</dt>
       if progress.passed_twice == 0 {
