@@ -5,10 +5,8 @@
 - **May chemists see each other's paths?** A path shows which sets someone got right, and so gives
   away their choices to anyone who has had the same sets. We show it only to its chemist and to the
   contest's stewards.
-- **Should only admins invite people?** Any steward can, so one can invite a second address of their
-  own, and win with it from their list of answers. Leaving invitations to admins would narrow that to
-  them. Likewise, any steward who hasn't competed in a contest can join it unasked and see everything,
-  where its stewards could have to approve.
+- **Should a contest's stewards have to approve another?** Any steward who hasn't competed in a
+  contest can join it unasked and see everything.
 - **Should a set that was recorded wrongly be struck out?** If a steward typed the wrong odd vial,
   chemists who smelled it right are marked as missing. Retiring the set leaves those misses, even one
   that ended a run. Undoing them would break the rule that an answer is final.
@@ -48,12 +46,13 @@
 - **Chemists** see open and closed contests, their standings, and their own path and choices. They
   never see anyone else's path or choices. They're told at once whether they were right, but which
   vial they should have chosen only when the contest has closed.
-- **Stewards** create contests, and invite and disable chemists. They can't compete.
+- **Stewards** create contests, and disable and enable chemists. They can't compete.
 - **A contest's stewards** are the one who created it and any who have joined them. Only they prepare
   its sets, see its answers and everyone's paths and choices, and open and close it. One who is made
   a chemist loses all of that.
 - Nobody both stewards a contest and competes in it, however their role changes.
-- **Admins** are stewards who also give out roles.
+- **Admins** are stewards who also give out roles. Only they invite, invite again or withdraw an
+  invitation, so nobody else brings in a new account.
 
 ## Other rules
 

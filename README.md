@@ -22,6 +22,7 @@ For every change that the server can make (src/rules.stet, src/invariants.stet a
 - A chemist's answers have the turns 1, 2, 3 and so on. Replayed in that order, they give each answer's level and outcome, whether it was spared, and the chemist's saved level, misses and score.
 - A steward can't take or answer a set, and nobody both stewards a contest and competes in it, however their role changes.
 - Every contest that opens has the ending that spares misses, and one that has opened keeps its ending.
+- Only an admin invites or withdraws anyone, or sets someone else's name, and the route for joining uninvited adds nobody.
 - Only a contest's stewards change it or prepare its sets. Its dilutions don't change while any set is ready. The whole ladder is fixed once the contest opens, and a closed contest stays closed, with its sets as they were.
 
 For any sequence of answers (share/staircase.stet):
@@ -46,7 +47,7 @@ For what the server accepts and replies (src/sets.stet, src/runs.stet, src/paths
 
 ## What's checked as it runs
 - Each change is tested against the rules in `State.rules` and `State.invariants`, and isn't saved if it breaks one. A new release tests all of its rows against the invariants before it starts.
-- That only a steward can set someone else's name, and that a set's three codes differ, are checked there or by the set's type, and aren't proved.
+- That nobody but an admin signs up by any other route, and that a set's three codes differ, are checked there or by the set's type, and aren't proved.
 
 ## What's only tested
 - That the other routes keep the secrets too, and that no change copies one to where it can be seen. The tests compare outsiders' replies in two worlds that differ in a first choice, in later choices or in an odd vial. The outsiders include a steward of another contest, and people whose role has changed either way.
@@ -64,7 +65,7 @@ For what the server accepts and replies (src/sets.stet, src/runs.stet, src/paths
 - **From your mark.** A right answer tells you the odd vial, and a miss rules out one of the three.
 
 ## What it can't stop
-The rules are about accounts. The app can't stop chemists from talking at the bench, or a steward from inviting a second address of their own. Any steward who hasn't competed in a contest may join its stewards, and then sees all of it.
+The rules are about accounts. The app can't stop chemists from talking at the bench. Admins have to be trusted, since one can invite a second address of their own, and compete with it. Any steward who hasn't competed in a contest may join its stewards, and then sees all of it.
 
 ## Reading the code
 Start with share/staircase.stet, and then src/state.stet, src/rules.stet and src/access.stet. Most other files in src/ export what the screens in site/src/ call. histories.stet, paths.stet and the two on privacy have only proofs.

@@ -15,7 +15,6 @@ import server/password_reset
 import server/private_rows
 import server/saved_state
 import ./access
-import ./account
 import ./people
 import ./privacy
 import ./routes
@@ -35,15 +34,9 @@ claim never uses private_rows.read_as except [
 // A guess can only be tested by giving it as an answer.
 claim never uses access.is_odd_vial except [runs.answer]
 
-// An account comes only from these. An invitation names someone else, which `State.rules` leaves to
-// admins, and `join` is proved to refuse everyone.
+// An invitation names someone else, which `State.rules` leaves to admins.
 claim never uses password_reset.invite except [people.Invitation.save]
-
-claim never uses members.add_account except [
-  account.join,
-  people.add_first_admin,
-  people.Invitation.save,
-]
+claim never uses members.add_account except [people.Invitation.save]
 
 fn main() {
   system.private_file_modes()  // so that this machine's other users can't read what it saves

@@ -50,6 +50,7 @@ export query list(staff: Staff) -> List<Person> {
 }
 
 // Adds a member, and mails them a link. Until they've used it, inviting them again sends a new one.
+// It's only for admins, since a steward could invite a second address of their own, and compete.
 // Checking the mail settings needs a port, which a transaction can't use. So this returns `After`,
 // and Invitation's `save` is the transaction.
 export mutation invite(_: Staff, name: UserName, email: Text, role: Role) -> After<Invitation, ()> {
@@ -61,7 +62,7 @@ data Invitation { name: UserName, email: Text, role: Role }
 
 Invitation is backend.Change {
   fn save(self, staff: Staff, edit db: State, edit tx: Tx) {
-    if @role is not :chemist { roles.check_at_least(staff.role, :admin) }
+    roles.check_at_least(tx.role, :admin)
     member = password_reset.invite(edit tx, @email, members.as_staff(staff), database)
     members.set_role(edit tx, member.id, @role.rank(), members.as_staff(staff), database)
     db.names.put(member.id, @name)
@@ -70,6 +71,7 @@ Invitation is backend.Change {
 
 // Removes someone who hasn't accepted, which ends their link and frees their address.
 export mutation withdraw(staff: Staff, edit db: State, edit tx: Tx, id: Text) {
+  roles.check_at_least(tx.role, :admin)
   members.withdraw_invitation(edit tx, id, members.as_staff(staff), database)
   db.names.remove(id)
 }

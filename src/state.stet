@@ -102,13 +102,16 @@ pub State is saved_state.Stored {
   fn rules(before: State, after: State, edit tx: Tx) {
     // A new table won't compile until it's listed here, as a reminder to give it rules.
     State { names, contests: _, stewards: _, sets: _, odd_vials: _, runs: _, answers: _ } = after
+    is_admin = tx.role >= Role.admin.rank()
 
     only_own_name = names.all_changes(before.names, (member_id, _, _) => member_id == tx.user_id)
-    kept_names = tx.keeps_rule(
-      "only an admin adds, names or removes someone else",
-      only_own_name or tx.role >= Role.admin.rank(),
-    )
+    kept_names =
+      tx.keeps_rule("only an admin adds, names or removes someone else", only_own_name or is_admin)
     proved require kept_names
+
+    // A sign-up is its newcomer's own change, and so is adding an admin at a start.
+    adds_nobody = names.all_changes(before.names, (_, old_name, _) => old_name is not none)
+    tx.guard_rule("nobody but an admin adds themselves", adds_nobody or is_admin)
 
     kept_contests = tx.keeps_rule(
       "only a contest's stewards change it",

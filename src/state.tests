@@ -59,6 +59,12 @@ test "only an admin adds, names or removes someone else" {
   expect if role is :admin { broken == "" } else { broken.contains("only an admin") }
 }
 
+test "nobody but an admin adds themselves" {
+  role = Role.all[each(0..3)]
+  expect broken_rule("bo", role, db => db.names.put("bo", "Bo"))
+    == if role is :admin { "" } else { "nobody but an admin adds themselves" }
+}
+
 test "only a contest's stewards change it, and only while they have that role" {
   expect broken_rule("sam", :steward, db => set_stage(edit db, :closed)) == ""
   expect broken_rule("tess", :admin, db => set_stage(edit db, :closed)).contains("change it")

@@ -8,6 +8,7 @@ import ./vial { Vial, tint }
 view Home() at "/" in Shell {
   live overviews = await Server.contests.list()
   live is_steward = await Server.account.is_steward()
+  live is_admin = await Server.account.is_admin()
 
   <header>
     <hgroup>
@@ -20,8 +21,10 @@ view Home() at "/" in Shell {
   </header>
   if @overviews.is_empty() {
     <p class="empty">
-      if @is_steward {
+      if @is_admin {
         "Set up the first contest, and invite your chemists from People."
+      } else if @is_steward {
+        "Set up the first contest."
       } else {
         "No contest has opened yet."
       }

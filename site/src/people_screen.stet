@@ -18,14 +18,14 @@ view PeopleScreen() at "/people" in Shell {
   <hgroup>
     <h1>"People"</h1>
     <p>
-      "Chemists compete, and stewards prepare the vials. Admins are stewards who also give out roles, and can demote or disable each other."
+      "Chemists compete, and stewards prepare the vials. Admins are stewards who also invite people and give out roles, and can demote or disable each other."
     </p>
   </hgroup>
-  <InviteForm is_admin={@is_admin}/>
+  if @is_admin { <InviteForm/> }
   <PeopleTable everyone={@everyone} is_admin={@is_admin}/>
 }
 
-view InviteForm(is_admin: Bool) {
+view InviteForm() {
   <form
     class="card"
     style.max-width="none"
@@ -41,7 +41,7 @@ view InviteForm(is_admin: Bool) {
       <label>
         "Their role"
         <select name="role">
-          for role in Role.all.filter(it => is_admin or it is :chemist) key role {
+          for role in Role.all key role {
             <option value={role}>{role.name}</option>
           }
         </select>
@@ -95,7 +95,7 @@ view PersonMenu(person: Person, is_admin: Bool) {
     <menus.MenuItem on.click={Server.people.set_disabled(person.id, not person.is_disabled)}>
       if person.is_disabled { "Enable" } else { "Disable" }
     </menus.MenuItem>
-    if person.is_invited {
+    if is_admin and person.is_invited {
       <menus.MenuItem on.click={Server.people.withdraw(person.id)}>
         "Withdraw invitation"
       </menus.MenuItem>
