@@ -2,6 +2,19 @@
 // change, and tests the rows that differ. A row is none before it's added and after it's removed.
 part of state
 
+// ## Names
+
+// Only the admin who is added at a start makes their own row, and no name may keep them out.
+fn new_names_are_free(before: State, after: State, tx: Tx) -> Bool {
+  after.names.all_changes(before.names, (id, old_name, new_name) => {
+    name = new_name else return true
+    if old_name is none and id == tx.user_id { return true }
+    after.names.all().to_list().all(((other_id, other)) => {
+      other_id == id or unicode.trim(other).lower_ascii() != unicode.trim(name).lower_ascii()
+    })
+  })
+}
+
 // ## Stewarding
 
 fn is_by_steward_of(db: State, tx: Tx, contest_id: Str) -> Bool {

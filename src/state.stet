@@ -4,6 +4,7 @@ part histories
 part invariants
 part rules
 
+import unicode
 import server/members
 import server/private_rows { Private }
 import server/saved_state { Tx }
@@ -112,6 +113,10 @@ pub State is saved_state.Stored {
     // A sign-up is its newcomer's own change, and so is adding an admin at a start.
     adds_nobody = names.all_changes(before.names, (_, old_name, _) => old_name is not none)
     tx.guard_rule("nobody but an admin adds themselves", adds_nobody or is_admin)
+
+    kept_new_names =
+      tx.keeps_rule("a new name isn't another account's", new_names_are_free(before, after, tx))
+    proved require kept_new_names
 
     kept_contests = tx.keeps_rule(
       "only a contest's stewards change it",

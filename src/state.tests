@@ -65,6 +65,16 @@ test "nobody but an admin adds themselves" {
     == if role is :admin { "" } else { "nobody but an admin adds themselves" }
 }
 
+test "a new name isn't another account's" {
+  var before = sample_state()
+  for (id, name) in [("ann", "Ann"), ("bo", "Bo")] { before.names.put(id, name) }
+  (id, (name, is_anns)) =
+    (each("ann", "bo", "cy"), each(("Ann", true), (" aNN\t", true), ("Ann B", false)))
+  expect broken_rule("sam", :admin, before, db => db.names.put(id, name))
+    == if is_anns and id != "ann" { "a new name isn't another account's" } else { "" }
+  expect broken_rule("cy", :admin, before, db => db.names.put("cy", name)) == ""
+}
+
 test "only a contest's stewards change it, and only while they have that role" {
   expect broken_rule("sam", :steward, db => set_stage(edit db, :closed)) == ""
   expect broken_rule("tess", :admin, db => set_stage(edit db, :closed)).contains("change it")
