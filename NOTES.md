@@ -10,10 +10,8 @@
 - **Should a set that was recorded wrongly be struck out?** If a steward typed the wrong odd vial,
   chemists who smelled it right are marked as missing. Retiring the set leaves those misses, even one
   that ended a run. Undoing them would break the rule that an answer is final.
-- **Should names and materials be fixed?** A chemist can take any name, even a rival's, and the
-  standings and paths show nothing else to tell them apart. Stewards can rewrite a contest's name and
-  material, even after it closes. That lets anyone mend a typo, but also relabel a result. Names could
-  be unique, or set by stewards, and the material could be fixed along with the dilutions.
+- **Should materials be fixed?** Stewards can rewrite a contest's name and material, even after it
+  closes. That lets anyone mend a typo, but also relabel a result.
 
 ## Rules that always hold
 
@@ -50,6 +48,8 @@
 - **A contest's stewards** are the one who created it and any who have joined them. Only they prepare
   its sets, see its answers and everyone's paths and choices, and open and close it. One who is made
   a chemist loses all of that.
+- A new name is refused if another account has it, even an invited or disabled one. Spaces at either
+  end and the case of A to Z are ignored. An admin who is added at a start is always named "Admin".
 - Nobody both stewards a contest and competes in it, however their role changes.
 - **Admins** are stewards who also give out roles. Only they invite, invite again or withdraw an
   invitation, so nobody else brings in a new account.
@@ -60,7 +60,9 @@
 - A contest has 2 to 12 levels, each a whole number of times fainter than the last, and allows 2 to
   10 misses. Until it opens it can be discarded, and a change to its dilutions applies to the sets
   that are planned.
-- Anyone can change their own name. A chemist is in the standings once they've asked for a set.
+- Anyone can change their own name. Names that already clash can be kept exactly as they are, but any
+  change, even of case, has to end the clash.
+- A chemist is in the standings once they've asked for a set.
 - Everyone starts on level 1, the strongest. A miss there, or a pass on the faintest level, leaves
   them where they are. After a pass or a miss, the count of right answers starts again.
 - A tie goes to whoever has passed the fainter level once. Chemists who are still tied share a place.

@@ -23,6 +23,7 @@ For every change that the server can make (src/rules.stet, src/invariants.stet a
 - A steward can't take or answer a set, and nobody both stewards a contest and competes in it, however their role changes.
 - Every contest that opens has the ending that spares misses, and one that has opened keeps its ending.
 - Only an admin invites or withdraws anyone, or sets someone else's name, and the route for joining uninvited adds nobody.
+- No renaming or invitation gives an account a new name that counts as the same as another's. Which names count as the same, and that a free one is accepted, are only tested.
 - Only a contest's stewards change it or prepare its sets. Its dilutions don't change while any set is ready. The whole ladder is fixed once the contest opens, and a closed contest stays closed, with its sets as they were.
 
 For any sequence of answers (share/staircase.stet):
@@ -65,7 +66,7 @@ For what the server accepts and replies (src/sets.stet, src/runs.stet, src/paths
 - **From your mark.** A right answer tells you the odd vial, and a miss rules out one of the three.
 
 ## What it can't stop
-The rules are about accounts. The app can't stop chemists from talking at the bench. Admins have to be trusted, since one can invite a second address of their own, and compete with it. Any steward who hasn't competed in a contest may join its stewards, and then sees all of it.
+The rules are about accounts. The app can't stop chemists from talking at the bench. Admins have to be trusted, since one can invite a second address of their own, and compete with it. Look-alike names aren't caught, such as "Ann" with a Cyrillic А, "Émile" beside "émile", or a doubled space in the middle. Any steward who hasn't competed in a contest may join its stewards, and then sees all of it.
 
 ## Reading the code
 Start with share/staircase.stet, and then src/state.stet, src/rules.stet and src/access.stet. Most other files in src/ export what the screens in site/src/ call. histories.stet, paths.stet and the two on privacy have only proofs.

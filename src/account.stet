@@ -4,7 +4,7 @@ import server/backend { Password, Session, User }
 import ../share/joining { anyone_may_join }
 import ./account_mail
 import ./roles { Role }
-import ./state { database, State }
+import ./state { database, name_key, State }
 
 pub type UserName = state.UserName
 
@@ -16,8 +16,20 @@ export query my_name(user: User, db: State) -> UserName {
 
 export mutation rename(user: User, edit db: State, edited: Edit<UserName>) -> UserName {
   name = edited.over(my_name(user, db))
-  db.names.put(user.id, name)
+  set_name(edit db, user.id, name)
   name
+}
+
+// The standings tell chemists apart only by name. One that already clashes can stay as it is.
+// `field` is the form's field for the refusal.
+pub fn set_name(edit db: State, user_id: Str, name: UserName, field: Text? = none) {
+  if db.names.get(user_id) == name { return }
+  wanted = name_key(name)
+  if db.names.all().to_list().any(((id, other)) => id != user_id and name_key(other) == wanted) {
+    fail calls.invalid("That name is taken.", field: field)
+  }
+
+  db.names.put(user_id, name)
 }
 
 export query is_steward(user: User) -> Bool { user.role >= Role.steward.rank() }

@@ -9,9 +9,9 @@ fn new_names_are_free(before: State, after: State, tx: Tx) -> Bool {
   after.names.all_changes(before.names, (id, old_name, new_name) => {
     name = new_name else return true
     if old_name is none and id == tx.user_id { return true }
-    after.names.all().to_list().all(((other_id, other)) => {
-      other_id == id or unicode.trim(other).lower_ascii() != unicode.trim(name).lower_ascii()
-    })
+    after.names.all()
+      .to_list()
+      .all(((other_id, other)) => { other_id == id or name_key(other) != name_key(name) })
   })
 }
 

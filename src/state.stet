@@ -17,6 +17,9 @@ import ./roles { Role }
 pub type UserName = Text
   where not it.is_blank() and it.char_count() <= 100, "Enter a name of up to 100 characters."
 
+// Two names count as the same if their keys are.
+pub fn name_key(name: Str) -> Text { unicode.trim(name).lower_ascii() }
+
 pub type Title = Text
   where not it.is_blank() and it.char_count() <= 80, "Enter a name of up to 80 characters."
 
