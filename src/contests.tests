@@ -1,9 +1,10 @@
 import test_tabs { css }
 import server/scenarios
 import ./account { joined, signed_in }
-import ./lab { new_contest, recipe, record_set, spring_cup }
+import ./lab { new_contest, open_contest, recipe, record_set, spring_cup }
 import ./main { play }
 import ./people { invited }
+import ./stages
 
 test "a steward sets up a contest, which chemists don't see yet" with scenarios, test_tabs {
   play(() => {
@@ -82,5 +83,50 @@ test "a chemist can't create a contest, or find one that's being prepared" with 
     expect ann.send(Server.contests.create(spring_cup)) fails e and e.kind is :forbidden
     expect ann.send(Server.contests.one(id)) fails e and e.kind is :not_found
     expect ann.send(Server.contests.join_stewards(id)) fails e and e.kind is :forbidden
+  })
+}
+
+test "an open contest's material can be mended, but not once it has closed"
+    with scenarios, test_tabs {
+  play(() => {
+    (admin, (sam, _)) = (signed_in("admin"), invited("sam", :steward))
+    id = open_contest(admin, 2, Setup { ..spring_cup, material: "Linalol" })
+    sam.send(Server.contests.join_stewards(id))
+    tab = admin.open_tab("/contests/{id}/edit")
+    tab.type("Material", "Linalool")
+    tab.click("Save")
+    expect admin.send(Server.contests.one(id)).setup == spring_cup
+
+    // The save arrives just after the other steward has closed the contest.
+    tab.click("Edit")
+    tab.type("Material", "Geraniol")
+    tab.set_network(:late_request(1s))
+    tab.click("Save")
+    sam.send(Server.stages.close(id, 0))
+    scenarios.wait(5s)
+    expect admin.send(Server.contests.one(id)).setup == spring_cup
+    expect tab.screen().contains("This contest has closed.")
+  })
+}
+
+test "a closed contest's description is neither changed nor offered for editing"
+    with scenarios, test_tabs {
+  play(() => {
+    admin = signed_in("admin")
+    id = open_contest(admin, 2)
+    admin.send(Server.stages.close(id, 0))
+    for relabeled in [
+      Setup { ..spring_cup, title: "Summer Cup" },
+      Setup { ..spring_cup, material: "Geraniol" },
+      Setup { ..spring_cup, briefing: "Blindfolded" },
+    ] {
+      expect admin.send(Server.contests.change(id, Edit.of(spring_cup, relabeled))) fails e
+        and e.message == "This contest has closed."
+    }
+
+    tab = admin.open_tab("/contests/{id}/bench")
+    expect not tab.is_visible("Edit")
+    tab.visit("/contests/{id}/edit")
+    expect tab.is_visible("This contest has closed.") and not tab.is_visible("Save")
   })
 }
