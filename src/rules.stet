@@ -100,6 +100,10 @@ fn sets_only_advance(before: State, after: State) -> Bool {
   })
 }
 
+fn closed_contests_are_fixed(before: State, after: State) -> Bool {
+  after.contests.all_old_rows(before.contests, contest => contest.stage != :closed)
+}
+
 fn closed_contests_keep_their_sets(before: State, after: State) -> Bool {
   after.sets.all_changes(before.sets, (key, _, _) => not before.has_closed(key.0))
     and after.odd_vials.all_changes(before.odd_vials, (key, _, _) => not before.has_closed(key.0))

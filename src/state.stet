@@ -211,6 +211,10 @@ pub State is saved_state.Stored {
     )
     proved require kept_counts
 
+    kept_closed_contests =
+      tx.keeps_rule("a closed contest never changes", closed_contests_are_fixed(before, after))
+    proved require kept_closed_contests
+
     kept_closed_sets = tx.keeps_rule(
       "a closed contest's sets stay as they are",
       closed_contests_keep_their_sets(before, after),

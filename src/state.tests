@@ -255,6 +255,22 @@ test "a retired set stays retired, and a poured one isn't planned again" {
     .contains("stays retired")
 }
 
+test "a closed contest never changes" {
+  (stage, relabeled) = (
+    each(Stage.open, Stage.closed),
+    each(
+      Setup { ..setup, title: "X" },
+      Setup { ..setup, material: "X" },
+      Setup { ..setup, briefing: "X" },
+    ),
+  )
+  var before = sample_state()
+  set_stage(edit before, stage)
+  changed = Contest { setup: relabeled, stage, ending: :sparing }
+  expect broken_rule("sam", :steward, before, db => db.contests.put("cup", changed))
+    == if stage is :closed { "a closed contest never changes" } else { "" }
+}
+
 test "a closed contest's sets stay as they are" {
   rule = "a closed contest's sets"
   var closed = sample_state()
