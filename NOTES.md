@@ -10,8 +10,6 @@
 - **Should a set that was recorded wrongly be struck out?** If a steward typed the wrong odd vial,
   chemists who smelled it right are marked as missing. Retiring the set leaves those misses, even one
   that ended a run. Undoing them would break the rule that an answer is final.
-- **Should materials be fixed?** Stewards can rewrite a contest's name and material, even after it
-  closes. That lets anyone mend a typo, but also relabel a result.
 
 ## Rules that always hold
 
@@ -37,7 +35,7 @@
 - The odd vial and your choice are each one of the set's codes. A retired set stays retired.
 - A poured set keeps its dilution, so the dilutions can only change while no set is ready.
 - Once a contest has opened, its levels, its number of misses and its ending are fixed. Closing it is
-  final, cuts runs short, and fixes its sets too.
+  final, cuts runs short, and fixes its name, material, briefing and sets too.
 
 ### Who may see and do what
 - **Visitors** can only sign in or reset a password.

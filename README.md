@@ -24,7 +24,7 @@ For every change that the server can make (src/rules.stet, src/invariants.stet a
 - Every contest that opens has the ending that spares misses, and one that has opened keeps its ending.
 - Only an admin invites or withdraws anyone, or sets someone else's name, and the route for joining uninvited adds nobody.
 - No renaming or invitation gives an account a new name that counts as the same as another's. Which names count as the same, and that a free one is accepted, are only tested.
-- Only a contest's stewards change it or prepare its sets. Its dilutions don't change while any set is ready. The whole ladder is fixed once the contest opens, and a closed contest stays closed, with its sets as they were.
+- Only a contest's stewards change it or prepare its sets. Its dilutions don't change while any set is ready. The whole ladder is fixed once the contest opens, and a closed contest stays closed, with its name, material, briefing and sets as they were.
 
 For any sequence of answers (share/staircase.stet):
 - The score is the faintest level that was passed twice, where a pass is two right answers in a row at that level. A score never falls.

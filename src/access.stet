@@ -56,7 +56,7 @@ pub fn bench(db: State, user: User, id: Str) -> Bench {
   Bench { id, contest: found }
 }
 
-// The same, for a change to the sets.
+// The same, for a change to the contest or its sets.
 pub fn working_bench(db: State, user: User, id: Str) -> Bench {
   found = bench(db, user, id)
   if found.contest.stage is :closed { fail calls.invalid("This contest has closed.") }

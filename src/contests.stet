@@ -62,7 +62,7 @@ export query one(user: User, db: State, id: Text) -> Overview {
 
 // The same, but anyone who couldn't save an edit is told so before they begin it.
 export query to_edit(user: User, db: State, id: Text) -> Overview {
-  overview(db, user, id, access.bench(db, user, id).contest)
+  overview(db, user, id, access.working_bench(db, user, id).contest)
 }
 
 export mutation create(user: User, edit db: State, edit tx: Tx, setup: Setup) -> Text {
@@ -82,7 +82,7 @@ fn add_steward(edit db: State, user: User, id: Str, now: Moment) {
 }
 
 export mutation change(user: User, edit db: State, id: Text, edited: Edit<Setup>) -> Setup {
-  bench = access.bench(db, user, id)
+  bench = access.working_bench(db, user, id)
   setup = edited.over(bench.contest.setup)
   check_new_ladder(db, bench, setup.ladder)
   db.contests.put(id, Contest { ..bench.contest, setup })

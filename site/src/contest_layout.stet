@@ -84,7 +84,9 @@ view StewardButtons(contest: Overview) {
     }
   }
 
-  <a class="button ghost" href="/contests/{contest.id}/edit"><Icon name={icons.pencil}/>"Edit"</a>
+  if contest.stage != :closed {
+    <a class="button ghost" href="/contests/{contest.id}/edit"><Icon name={icons.pencil}/>"Edit"</a>
+  }
   match contest.stage {
     :preparing => <button class="primary" on.click={await open()}>"Open contest"</button>
     :open => <button on.click={await close()}>"Close contest"</button>
