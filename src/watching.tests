@@ -1,11 +1,13 @@
 import test_tabs { css }
 import server/scenarios { becomes_true }
+import ./contests
 import ./account { joined, signed_in }
-import ./lab { odd_code, open_contest, recipe, record_set, sniff, sniff_sets }
+import ./lab { odd_code, open_contest, recipe, record_set, sniff, sniff_sets, with_miss_limit }
 import ./main { play }
 import ./people { invited }
 import ./planning
 import ./sets
+import ./standings
 
 test "a steward sees every path, and each chemist's choices" with scenarios, test_tabs {
   play(() => {
@@ -63,6 +65,30 @@ test "the bench shows a chemist who is waiting for their first set" with scenari
     tab.click("Take my first set")
     expect tab.screen().contains("Rest your nose while a steward pours one.")
     expect admin.open_tab("/contests/{id}/bench").is_visible("Level 1 needs another set for ann.")
+  })
+}
+
+test "the bench leaves out a waiting chemist for as long as they can't compete"
+    with scenarios, test_tabs {
+  play(() => {
+    (admin, (ann, ann_id)) = (signed_in("admin"), invited("ann"))
+    id = open_contest(admin, 2, with_miss_limit(4))
+    sniff(ann, id, "--")
+    tab = admin.open_tab("/contests/{id}/bench")
+    for (leaving, coming_back) in [
+      (Server.people.set_disabled(ann_id, true), Server.people.set_disabled(ann_id, false)),
+      (Server.people.set_role(ann_id, :steward), Server.people.set_role(ann_id, :chemist)),
+    ] {
+      admin.send(leaving)
+      expect becomes_true(3s, () => tab.count(css(".alert")) == 0)
+      expect tab.texts(css(".stock .here"))[0] == "Nobody here" and tab.count(css(".run-out")) == 0
+      expect admin.send(Server.standings.list(id)).map(line => copy line.name) == ["ann"]
+      expect admin.send(Server.contests.one(id)).unfinished_runs == 1
+
+      admin.send(coming_back)
+      expect becomes_true(3s, () => tab.is_visible("Level 1 needs another set for ann."))
+      expect tab.texts(css(".stock .here"))[0] == "1 chemist"
+    }
   })
 }
 
