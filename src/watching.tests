@@ -1,11 +1,13 @@
 import test_tabs { css }
-import server/scenarios { becomes_true }
+import server/scenarios { anonymous, as_user, becomes_true }
 import ./contests
 import ./account { joined, signed_in }
 import ./lab { odd_code, open_contest, recipe, record_set, sniff, sniff_sets, with_miss_limit }
 import ./main { play }
 import ./people { invited }
 import ./planning
+import ./roles { Role }
+import ./runs
 import ./sets
 import ./standings
 
@@ -90,6 +92,44 @@ test "the bench leaves out a waiting chemist for as long as they can't compete"
       expect tab.texts(css(".stock .here"))[0] == "1 chemist"
     }
   })
+}
+
+type AccountChange = set_disabled(Bool) | set_role(Role)
+type Entrant = ann | bo | cy
+
+// This goes by whether the server lets each chemist go on, and not by what their account says.
+test "the bench has just the chemists who can go on" (changes: [(Entrant, AccountChange); 4])
+    with scenarios {
+  set_time_limit(5m)
+  play(() => {
+    (admin, accounts) = (signed_in("admin"), Entrant.all.map(entrant => invited(entrant.name)))
+    id = open_contest(admin, 2)
+
+    // Ann is waiting on level 1 and Bo on level 2, where Cy still has a set to answer.
+    sniff(accounts[0].0, id, "--")
+    sniff(accounts[1].0, id, "++++-")
+    sniff(accounts[2].0, id, "++")
+    for (entrant, change) in changes {
+      account_id = accounts[Int(entrant)].1
+      match change {
+        :set_disabled(is_disabled) =>
+          admin.send(Server.people.set_disabled(account_id, is_disabled))
+        :set_role(role) => admin.send(Server.people.set_role(account_id, role))
+      }
+
+      going = Entrant.all.map(it => Text(it.name)).filter(name => can_go_on(name, id))
+      (first, second) = (going.filter(name => name == "ann"), going.filter(name => name != "ann"))
+      expect admin.send(Server.watching.stock(id))
+          .map(level => (level.chemists, copy level.waiting))
+        == [(first.size, first), (second.size, second.filter(name => name == "bo")), (0, [])]
+    }
+  })
+}
+
+fn can_go_on(name: Str, id: Str) -> Bool {
+  reply = anonymous().post_call(Server.account.sign_in("{name}@example.com", "a-password"))
+  reply.status() == 200
+    and as_user(name).with_login(reply).post_call(Server.runs.take_set(id)).status() == 200
 }
 
 test "a chemist can't see another's run, or tell whether there is one" with scenarios, test_tabs {
