@@ -76,4 +76,7 @@
   added a set to a contest that they're discarding, or started a run that closing would cut short.
 - A contest can't open until every level has two sets ready, which is the least that a pass takes.
 - A chemist who is made a steward keeps their score, but can't go on while they have that role.
-  Their run still counts as unfinished, and can show as waiting for a set. So can a disabled chemist's.
+  The same goes for one who is disabled. Meanwhile the bench leaves them out of its waiting list, its
+  alert and its counts. Their run still counts as unfinished, Paths shows it as it stands, and a set
+  that they hold still counts as held.
+- The bench's counts and its alert follow other people's changes within about two seconds.

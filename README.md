@@ -43,7 +43,7 @@ For what the server accepts and replies (src/sets.stet, src/runs.stet, src/paths
 
 ### Where the proofs stop
 - They take the store's word that it keeps its rows, and sign-in's word for who is calling. That each account is given the right rank for its role is only tested. They say nothing of a call that panics, which saves nothing, or of how long a reply takes.
-- The proof of secrecy covers the calls that are listed in src/privacy.stet, and not what a change goes on to save, apart from the set that's dealt. It doesn't treat a set's count of times handed out as a secret, so keeping that from chemists is only tested.
+- The proof of secrecy covers the calls that are listed in src/privacy.stet, and not what a change goes on to save, apart from the set that's dealt. For the bench's counts and for taking a set, it covers the function that does the work, and not the two lines that give it the accounts or the random draw. It doesn't treat a set's count of times handed out as a secret, so keeping that from chemists is only tested.
 - That the answers replay to the run is proved from an empty server on. It isn't tested of the rows that another release saved.
 
 ## What's checked as it runs
@@ -55,7 +55,7 @@ For what the server accepts and replies (src/sets.stet, src/runs.stet, src/paths
 - That a contest which had opened before misses were spared keeps the strict ending, and its results. The tests start on data that the earlier program saved (test/old_data).
 - Everything on the page, including how the charts and the standings are drawn.
 - That a correction is saved as it was typed, and that the bench and the pouring sheet show each set as it's saved.
-- A contest's turnout and leaders, and the bench's counts and its list of who is waiting.
+- A contest's turnout and leaders, and the bench's counts and its list of who is waiting, which leave out anyone who can't compete.
 - That each of the least held sets is as likely to be drawn, that a code is used once in a contest, the limit on its sets, and what a contest needs before it opens.
 - That a steward's decision is refused if what it depends on has changed since they saw it.
 - The random codes, accounts, and what happens in races, lost replies and crashes.

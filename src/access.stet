@@ -2,6 +2,7 @@
 // test the user themselves.
 import calls
 import server/backend { User }
+import server/members { Members }
 import server/private_rows
 import ./ranking { Score }
 import ./roles { Role }
@@ -72,6 +73,11 @@ pub fn check_may_join_stewards(db: State, user: User, id: Str) {
 }
 
 // ## Competing
+
+// Whether someone's account lets them go on with a run that they've started.
+pub fn may_compete(accounts: Members, chemist_id: Str) -> Bool {
+  accounts.get(chemist_id) is some(it) and not it.disabled and it.role < Role.steward.rank()
+}
 
 // Returns the user's own run, if they may take or answer a set now.
 pub fn run_to_continue(db: State, user: User, id: Str) -> (Contest, Run) {

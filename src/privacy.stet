@@ -3,6 +3,7 @@
 part privacy_lemmas
 
 import server/backend { User }
+import server/members { Members }
 import ./access
 import ./contests
 import ./dealing { Draw }
@@ -144,12 +145,13 @@ pub fn all_paths(one: State, other: State, user: User, id: Text) -> ProofOnly<Bo
   replies_agree(one, other, db => watching.everyone(user, db, id))
 }
 
-pub fn stock(one: State, other: State, user: User, id: Text) -> ProofOnly<Bool> fails nothing {
+// `watching.stock` only reads the accounts and the State, and passes them to this.
+pub fn stock(one: State, other: State, accounts: Members, user: User, id: Text) -> ProofOnly<Bool> fails nothing {
   proved require differ_only_in_secrets(one, other, user)
   claim result
 
   proof same_runs(one, other, user, id)
-  replies_agree(one, other, db => watching.stock(user, db, id))
+  replies_agree(one, other, db => watching.stock_of(db, accounts, user, id))
 }
 
 // These two compare just the reply, and not what's saved. Which set a chemist is given does depend

@@ -1,14 +1,16 @@
 // What a contest's stewards see of the chemists' runs.
 import calls
-import server/backend { User }
+import server/backend { Request, User }
+import server/members { Members }
 import ./access
 import ./account
 import ./runs { RunReport }
-import ./state { State }
+import ./state { database, State }
 
 pub data ChemistRun { key chemist_id: Text, name: Text, run: RunReport }
 
 // `chemists` is how many are on the level now, and `waiting` names those who have no set to take.
+// Both leave out anyone who can't compete for now.
 pub data LevelStock { key level: Int, sets_ready: Int, chemists: Int, waiting: List<Text> }
 
 pub fn chemist_run(db: State, user: User, id: Str, chemist_id: Str) -> ChemistRun {
@@ -64,11 +66,19 @@ export query one(user: User, db: State, id: Text, chemist_id: Text) -> ChemistRu
   chemist_run(db, user, id, chemist_id)
 }
 
-export query stock(user: User, db: State, id: Text) -> List<LevelStock> {
+// A query that takes `db` can't read the accounts. A page follows this one by asking every 2
+// seconds.
+export query stock(user: User, request: Request, id: Text) -> List<LevelStock> {
+  accounts = database.members()
+  database.read(request, db => stock_of(db, accounts, user, id))
+}
+
+pub fn stock_of(db: State, accounts: Members, user: User, id: Text) -> List<LevelStock> {
   ladder = access.bench(db, user, id).contest.setup.ladder
   ready = db.sets.all().under(id).values().filter(set => set.status is :ready)
-  active =
-    all_runs(db, user, id).filter(chemist => not (chemist.run.situation is :finished | :stopped))
+  active = all_runs(db, user, id)
+    .filter(chemist => not (chemist.run.situation is :finished | :stopped))
+    .filter(chemist => access.may_compete(accounts, chemist.chemist_id))
   List.filled_by(ladder.levels, i => {
     level = i + 1
     here = active.filter(chemist => chemist.run.progress.level == level)
