@@ -2,14 +2,7 @@
 
 ## Open questions
 
-- **May chemists see each other's paths?** A path shows which sets someone got right, and so gives
-  away their choices to anyone who has had the same sets. We show it only to its chemist and to the
-  contest's stewards.
-- **Should a contest's stewards have to approve another?** Any steward who hasn't competed in a
-  contest can join it unasked and see everything.
-- **Should a set that was recorded wrongly be struck out?** If a steward typed the wrong odd vial,
-  chemists who smelled it right are marked as missing. Retiring the set leaves those misses, even one
-  that ended a run. Undoing them would break the rule that an answer is final.
+There are none.
 
 ## Rules that always hold
 
@@ -26,10 +19,13 @@
 - The path and the score that are shown are what the saved answers lead to, taken in turn.
 
 ### Answering
-- You're only given a ready set that's new to you, and you keep it until you answer it or it's retired.
-- Which set you're given never depends on which sets others have answered, only on which they're holding.
+- You're only given a ready set that's new to you, and you keep it until you answer it or it's
+  retired.
+- Which set you're given never depends on which sets others have answered, only on which they're
+  holding.
 - You answer only the set that you were given, at the level that you're on, while the contest is open.
-- You answer a set only once. An answer is never changed or removed.
+- You answer a set only once. An answer is never changed or removed, even if its set was recorded
+  wrongly.
 - You're marked right exactly when you chose the vial that the steward recorded as odd.
 - A set has three different codes. Once it has been handed out, its codes, level and answer are fixed.
 - The odd vial and your choice are each one of the set's codes. A retired set stays retired.
@@ -40,12 +36,13 @@
 ### Who may see and do what
 - **Visitors** can only sign in or reset a password.
 - **Chemists** see open and closed contests, their standings, and their own path and choices. They
-  never see anyone else's path or choices. They're told at once whether they were right, but which
-  vial they should have chosen only when the contest has closed.
+  never see anyone else's path or choices, which are private to that chemist and the contest's
+  stewards. They're told at once whether they were right, but which vial they should have chosen
+  only when the contest has closed.
 - **Stewards** create contests, and disable and enable chemists. They can't compete.
-- **A contest's stewards** are the one who created it and any who have joined them. Only they prepare
-  its sets, see its answers and everyone's paths and choices, and open and close it. One who is made
-  a chemist loses all of that.
+- **A contest's stewards** are the one who created it and any who have joined them, as any steward
+  who hasn't competed in it may do unasked. Only they prepare its sets, see its answers and
+  everyone's paths and choices, and open and close it. One who is made a chemist loses all of that.
 - A new name is refused if another account has it, even an invited or disabled one. Spaces at either
   end and the case of A to Z are ignored. An admin who is added at a start is always named "Admin".
 - Nobody both stewards a contest and competes in it, however their role changes.
@@ -66,7 +63,8 @@
 - A tie goes to whoever has passed the fainter level once. Chemists who are still tied share a place.
   Those who haven't passed any level twice are listed last, with no place.
 - Sets are shared. Of those that a chemist could have, they're given one that the fewest people are
-  holding, drawn at random. If there's none that's new to them, they wait, and the stewards are shown that.
+  holding, drawn at random. If there's none that's new to them, they wait, and the stewards are
+  shown that.
 - A code is up to six letters or digits, in either case, and is used once in a contest. A contest has
   at most 300 sets that aren't retired. The app plans only three-digit codes, so once those have run
   out, sets have to be recorded by hand.

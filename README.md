@@ -1,6 +1,6 @@
 # The Finest Nose
 
-A smelling contest for fragrance chemists. A steward sets up a ladder of dilutions and prepares sets of three coded vials, with their own codes or from a printed sheet of random ones. Each chemist takes a set and picks the odd vial. Two right answers in a row lead to a fainter level, and a miss leads back. A run ends after a set number of misses, but one above level 1 is spared if it would leave the chemist with no place. The app charts each path, and ranks the chemists by the faintest level that they've passed twice. NOTES.md has the rules in full, and the open questions.
+A smelling contest for fragrance chemists. A steward sets up a ladder of dilutions and prepares sets of three coded vials, with their own codes or from a printed sheet of random ones. Each chemist takes a set and picks the odd vial. Two right answers in a row lead to a fainter level, and a miss leads back. A run ends after a set number of misses, but one above level 1 is spared if it would leave the chemist with no place. The app charts each path, and ranks the chemists by the faintest level that they've passed twice. NOTES.md has the rules in full.
 
 ## Starting it
 It's written in Stet, and `stet run --watch` and the tests need Node 22.15 or later.
@@ -67,6 +67,8 @@ For what the server accepts and replies (src/sets.stet, src/runs.stet, src/paths
 
 ## What it can't stop
 The rules are about accounts. The app can't stop chemists from talking at the bench. Admins have to be trusted, since one can invite a second address of their own, and compete with it. Look-alike names aren't caught, such as "Ann" with a Cyrillic А, "Émile" beside "émile", or a doubled space in the middle. Any steward who hasn't competed in a contest may join its stewards, and then sees all of it.
+
+Answers in a set that was recorded wrongly stand. If a steward typed the wrong odd vial, those who smelled it right are marked as missing, and retiring the set leaves those misses, even one that ended a run.
 
 ## Reading the code
 Start with share/staircase.stet, and then src/state.stet, src/rules.stet and src/access.stet. Most other files in src/ export what the screens in site/src/ call. histories.stet, paths.stet and the two on privacy have only proofs.
