@@ -22,7 +22,7 @@ For every change that the server can make (src/rules.stet, src/invariants.stet a
 - A chemist's answers have the turns 1, 2, 3 and so on. Replayed in that order, they give each answer's level and outcome, whether it was spared, and the chemist's saved level, misses and score.
 - A steward can't take or answer a set, and nobody both stewards a contest and competes in it, however their role changes.
 - Every contest that opens has the ending that spares misses, and one that has opened keeps its ending.
-- Only an admin invites or withdraws anyone, or sets someone else's name, and the route for joining uninvited adds nobody.
+- Only an admin invites, invites again or withdraws anyone, or sets someone else's name, and the route for joining uninvited adds nobody.
 - No renaming or invitation gives an account a new name that counts as the same as another's. Which names count as the same, and that a free one is accepted, are only tested.
 - Only a contest's stewards change it or prepare its sets. Its dilutions don't change while any set is ready. The whole ladder is fixed once the contest opens, and a closed contest stays closed, with its name, material, briefing and sets as they were.
 
@@ -43,7 +43,8 @@ For what the server accepts and replies (src/sets.stet, src/runs.stet, src/paths
 
 ### Where the proofs stop
 - They take the store's word that it keeps its rows, and sign-in's word for who is calling. That each account is given the right rank for its role is only tested. They say nothing of a call that panics, which saves nothing, or of how long a reply takes.
-- The proof of secrecy covers the calls that are listed in src/privacy.stet, and not what a change goes on to save, apart from the set that's dealt. For the bench's counts and for taking a set, it covers the function that does the work, and not the two lines that give it the accounts or the random draw. It doesn't treat a set's count of times handed out as a secret, so keeping that from chemists is only tested.
+- The proof of secrecy covers the calls that are listed in src/privacy.stet, and not what a change goes on to save, apart from the set that's dealt. It doesn't treat a set's count of times handed out as a secret, so keeping that from chemists is only tested.
+- What's proved of taking a set and of the bench's counts is proved of `runs.deal` and `watching.stock_of`. The few lines that give them the random draw and the accounts are only tested.
 - That the answers replay to the run is proved from an empty server on. It isn't tested of the rows that another release saved.
 
 ## What's checked as it runs

@@ -62,6 +62,9 @@ data Invitation { name: UserName, email: Text, role: Role }
 
 Invitation is backend.Change {
   fn save(self, staff: Staff, edit db: State, edit tx: Tx) {
+    // Inviting someone again may change no row, so `State.rules` can't see that.
+    claim before password_reset.invite(_, _, _, _) { (old tx).role >= Role.admin.rank() }
+
     roles.check_at_least(tx.role, :admin)
     member = password_reset.invite(edit tx, @email, members.as_staff(staff), database)
     members.set_role(edit tx, member.id, @role.rank(), members.as_staff(staff), database)

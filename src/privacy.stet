@@ -146,7 +146,8 @@ pub fn all_paths(one: State, other: State, user: User, id: Text) -> ProofOnly<Bo
 }
 
 // `watching.stock` only reads the accounts and the State, and passes them to this.
-pub fn stock(one: State, other: State, accounts: Members, user: User, id: Text) -> ProofOnly<Bool> fails nothing {
+pub fn stock(one: State, other: State, accounts: Members, user: User, id: Text) -> ProofOnly<Bool>
+    fails nothing {
   proved require differ_only_in_secrets(one, other, user)
   claim result
 
