@@ -11,12 +11,24 @@ There are none.
 - A pass moves you one level fainter, and a miss moves you one level back, as far as there are levels.
 - Nobody moves more than one level at a time, and only your own answer moves you.
 - Chemists are ranked by the faintest level that they've passed twice, in two separate passes.
-- A run ends at the contest's limit of misses, or once the faintest level has been passed twice.
+- A run ends at the contest's limit of counted misses, or once the faintest level has been passed twice.
 - A miss that would end a run is spared if it's made above level 1 by a chemist who hasn't yet passed
   any level twice. It moves them back and is on their path, but doesn't count toward the limit. So
   misses end a run only once it has a place, or on level 1. A right answer never costs anything.
-- A contest that had opened before misses were spared keeps the strict ending, in which all count.
+- A contest that had opened before misses were spared keeps the strict ending, which spares none.
+- Your count of misses is exactly your misses that were neither spared nor made in a set that's now
+  struck.
 - The path and the score that are shown are what the saved answers lead to, taken in turn.
+
+### Striking
+- Only a contest's stewards strike its sets, while it's open, and only sets that have been handed out.
+- A struck set is retired, and stays struck, with its first reason and steward.
+- A strike gives back each counted miss in its set, under either ending, and even to a chemist who
+  can't compete just now. A spared miss stays spared. Later misses are counted or spared by the new
+  count.
+- A run that misses had ended then reopens where it stands. One that passed the faintest level twice
+  stays over.
+- Striking never moves anyone, changes a score or an answer, or ends a run.
 
 ### Answering
 - You're only given a ready set that's new to you, and you keep it until you answer it or it's
@@ -38,11 +50,13 @@ There are none.
 - **Chemists** see open and closed contests, their standings, and their own path and choices. They
   never see anyone else's path or choices, which are private to that chemist and the contest's
   stewards. They're told at once whether they were right, but which vial they should have chosen
-  only when the contest has closed.
+  only when the contest has closed. They see each struck set's number, level, reason and steward,
+  and nothing of who answered it.
 - **Stewards** create contests, and disable and enable chemists. They can't compete.
 - **A contest's stewards** are the one who created it and any who have joined them, as any steward
-  who hasn't competed in it may do unasked. Only they prepare its sets, see its answers and
-  everyone's paths and choices, and open and close it. One who is made a chemist loses all of that.
+  who hasn't competed in it may do unasked. Only they prepare and strike its sets, open and close it,
+  and see its answers, everyone's paths and choices, and how each set was answered, even after the
+  close. One who is made a chemist loses all of that.
 - A new name is refused if another account has it, even an invited or disabled one. Spaces at either
   end and the case of A to Z are ignored. An admin who is added at a start is always named "Admin".
 - Nobody both stewards a contest and competes in it, however their role changes.
@@ -69,9 +83,25 @@ There are none.
   at most 300 sets that aren't retired. The app plans only three-digit codes, so once those have run
   out, sets have to be recorded by hand.
 - Sets that the app plans aren't handed out until a steward says that they've been poured.
-- A retired set isn't handed out, and anyone holding it takes another. Its earlier answers stand.
+- A retired set isn't handed out, and anyone holding it takes another. Its earlier answers stand,
+  and so do its misses unless it's struck.
+- The plan suggests two sets at each level for each miss allowed, but 6 for 2 misses and 8 for 3.
+- The odd vial gets the contest's material at its level's dilution, and the others solvent alone. The
+  pouring sheet says so, and its labels have only the codes.
+- The bench shows how many chose each vial. A set that isn't struck is marked "Check this set" when
+  at least three chose the same matching vial, and they're more than half of its answers. The mark
+  changes nothing.
+- A set is struck as recorded wrongly, poured wrongly or spoiled. The steward is first shown how many
+  misses that gives back and how many runs it reopens. Striking it again changes nothing.
+- An answer in a struck set stays in its path and list, marked as struck, and the list says "Struck"
+  in place of its odd vial, even after the close.
+- A chemist who gets a miss back is told so, and whether they can go on, on the contest's screens and
+  on its card. That notice stays until their next answer or the close.
+- The headline after an answer names no vial, since a neighbor could read it.
+- The podium has only the steps that someone holds.
 - A steward has to press again if, as they decided, someone changed the ladder that they poured by,
-  added a set to a contest that they're discarding, or started a run that closing would cut short.
+  or added a set to a contest that they're discarding. The same goes if either of a strike's numbers
+  has changed, or if runs have started or reopened so that closing would cut more of them short.
 - A contest can't open until every level has two sets ready, which is the least that a pass takes.
 - A chemist who is made a steward keeps their score, but can't go on while they have that role.
   The same goes for one who is disabled. Meanwhile the bench leaves them out of its waiting list, its
