@@ -66,7 +66,7 @@ fn contest_for(decision: Decision, steward: TestClient) -> Text {
 fn begin(decision: Decision, steward: TestClient, id: Str) -> (BrowserTab, Text) {
   (screen, first_button, last_button) = match decision {
     :record => ("bench", some("Record a set"), "Record set")
-    :pour => ("pouring", none, "Level 1 is poured")
+    :pour => ("pouring", none, "Mark level 1 as poured")
     :retire => ("bench", some("Retire set 1"), "Retire")
     :discard => ("edit", some("Discard contest"), "Discard")
     :open => ("bench", some("Open contest"), "Open it")

@@ -21,9 +21,23 @@ test "a steward plans the missing sets, and pours one level" with scenarios, tes
     expect tab.texts(css("li.odd .tag")) == planned.map(set => copy set.recipe.odd)
     expect Set.of(tab.texts(css(".tag"))).size == 15
 
-    tab.click("Level 2 is poured")
+    tab.click("Mark level 2 as poured")
     expect admin.send(Server.sets.list(id)).map(set => set.status)
       == [:ready, :planned, :ready, :ready, :planned, :planned]
+  })
+}
+
+test "the sheet says what to pour at each level, and its labels don't" with scenarios, test_tabs {
+  play(() => {
+    admin = signed_in("admin")
+    id = new_contest(admin)
+    _ = admin.send(Server.planning.fill(id, 1))
+    tab = admin.open_tab("/contests/{id}/pouring")
+    expect tab.texts(css(".pour")) == ["1:100", "1:1,000", "1:10,000"].map(dilution => {
+      "The odd vial gets Linalool at {dilution}. The other two get solvent alone."
+    })
+
+    expect tab.texts(css(".tag")).map(label => label.size) == List.filled(9, 3)
   })
 }
 
@@ -53,7 +67,7 @@ test "a level that was poured at 1:100 isn't marked as poured at 1:5,000"
     tab = admin.open_tab("/contests/{id}/pouring")
     fainter = Setup { ..spring_cup, ladder: Ladder { ..spring_cup.ladder, strongest: 5_000 } }
     _ = admin.send(Server.contests.change(id, calls.Edit.of(spring_cup, fainter)))
-    tab.click("Level 1 is poured")
+    tab.click("Mark level 1 as poured")
     expect admin.send(Server.sets.list(id))[0].status == :planned
   })
 }

@@ -1,3 +1,4 @@
+.pour { max-width: none; margin-bottom: 0.5rem; overflow-wrap: anywhere; break-after: avoid }
 .trays { display: grid; gap: 1rem; grid-template-columns: repeat(auto-fill, minmax(16rem, 1fr)) }
 .tray { padding: 0.75rem; border-radius: var(--radius); background: var(--wash); break-inside: avoid }
 .tray ul { display: grid; grid-template-columns: repeat(3, 1fr); gap: 0.5rem; margin: 0.5rem 0 0; padding: 0 }

@@ -48,9 +48,12 @@ view Batch(contest: Overview, level: Int, batch: List<SetRecord>) {
         on.click={await Server.planning.mark_poured(contest.id, level, @decision.seen)}
       >
         <Icon name={icons.check}/>
-        "Level {level} is poured"
+        "Mark level {level} as poured"
       </button>
     </header>
+    <p class="pour">
+      "The odd vial gets {contest.setup.material} at {contest.setup.ladder.dilution(level)}. The other two get solvent alone."
+    </p>
     <div class="trays">
       for set in batch { <Tray set={set}/> }
     </div>
