@@ -219,7 +219,8 @@ pub fn choose(tab: BrowserTab, answers: Str) -> List<Text> {
     tab.click("Vial {code}")
     tab.click("Lock in my answer")
     verdict = if answer == '+' { "was" } else { "wasn't" }
-    expect tab.texts(css(".sniffing h2")) == ["{code} {verdict} the odd one"]
+    expect tab.texts(css(".sniffing h2")) == ["That {verdict} the odd one"]
+    expect not tab.texts(css(".sniffing"))[0].contains(code)
   }
 
   tab.texts(css(".sniffing p"))
@@ -289,7 +290,7 @@ test "an answer counts once, whatever the network does, and lasts" with scenario
     tab.set_network(each(:lost_request(1), :lost_reply(1), :repeat(5s)))
     tab.click("Lock in my answer")
     wait(45s)
-    expect tab.is_visible("{odd} was the odd one")
+    expect tab.is_visible("That was the odd one")
     kill()
     start([])
     expect ann.send(Server.runs.mine(id)).progress == Progress { has_one_right: true }
@@ -329,7 +330,7 @@ test "a chemist whose last set is retired waits until there's another" with scen
     _ = record_set(admin, id, recipe(1, 3))
     wait(2s)
     expect choose(tab, "+") == ["You've passed level 1, and go on to level 2."]
-    expect tab.is_visible("132 was the odd one")
+    expect ann.send(Server.runs.mine(id)).trials[1].choice == "132"
   })
 }
 

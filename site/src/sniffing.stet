@@ -59,12 +59,9 @@ view Verdict(trial: Trial, run: RunReport) {
   <span class="seal" class.missed={trial.outcome is :miss}>
     <Icon name={if trial.outcome is :miss { icons.x } else { icons.check }}/>
   </span>
+  // A neighbor can read this, so it names no vial.
   <h2>
-    if trial.outcome is :miss {
-      "{trial.choice} wasn't the odd one"
-    } else {
-      "{trial.choice} was the odd one"
-    }
+    if trial.outcome is :miss { "That wasn't the odd one" } else { "That was the odd one" }
   </h2>
   if run.situation is :ready | :waiting {
     <p>{consequence(trial, run)}</p>
