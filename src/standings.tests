@@ -29,6 +29,7 @@ test "chemists are ranked by the faintest level that they've passed twice"
     expect tab.count(css("td .twice")) == 6 and tab.count(css("td .once")) == 4
     expect tab.texts(css(".podium b")) == ["ed, flo", "di"]
     expect tab.texts(css(".podium small")) == ["Level 2 · 1:1,000", "Level 1 · 1:100"]
+    expect tab.texts(css(".plinth")) == ["1", "3"]  // After a tie for first, nobody is second.
   })
 }
 
@@ -40,6 +41,7 @@ test "the standings start empty, and follow the contest as it goes" with scenari
     expect tab.screen().contains("Nobody has taken a set yet.") and tab.count(css(".podium")) == 0
     sniff(joined("bo"), id, "++-++")
     expect becomes_true(2s, () => tab.texts(css(".podium b")) == ["bo"])
+    expect tab.texts(css(".plinth")) == ["1"]
     admin.send(Server.stages.close(id, 1))
     expect becomes_true(
       2s,

@@ -22,23 +22,19 @@ view StandingsScreen(id: Text) at "/contests/{id}" in ContestLayout {
   if @everyone.any(standing => standing.place is not none) {
     <div class="podium">
       for place in 1..=3 {
-        <Plinth
-          place={place}
-          holders={@everyone.filter(it => it.place == place)}
-          ladder={@contest.setup.ladder}
-        />
+        holders = @everyone.filter(it => it.place == place)
+        level = holders.first()?.score.passed_twice else continue
+        <Plinth place={place} holders={holders} level={level} ladder={@contest.setup.ladder}/>
       }
     </div>
   }
   <StandingsTable contest={@contest} everyone={@everyone}/>
 }
 
-view Plinth(place: Int, holders: List<Standing>, ladder: Ladder) {
+view Plinth(place: Int, holders: List<Standing>, level: Int, ladder: Ladder) {
   <div class="place-{place}">
-    if holders.first()?.score.passed_twice is some(level) {
-      <b>{holders.map(holder => copy holder.name).join(", ")}</b>
-      <small class="muted">"Level {level} · {ladder.dilution(level)}"</small>
-    }
+    <b>{holders.map(holder => copy holder.name).join(", ")}</b>
+    <small class="muted">"Level {level} · {ladder.dilution(level)}"</small>
     <div class="plinth">"{place}"</div>
   </div>
 }
