@@ -3,7 +3,7 @@ import server/scenarios
 import ../share/ladder { Ladder }
 import ./account { signed_in }
 import ./contests { Setup }
-import ./lab { new_contest, recipe, record_set, spring_cup }
+import ./lab { new_contest, recipe, record_set, spring_cup, with_miss_limit }
 import ./main { play }
 
 test "a steward plans the missing sets, and pours one level" with scenarios, test_tabs {
@@ -24,6 +24,16 @@ test "a steward plans the missing sets, and pours one level" with scenarios, tes
     tab.click("Mark level 2 as poured")
     expect admin.send(Server.sets.list(id)).map(set => set.status)
       == [:ready, :planned, :ready, :ready, :planned, :planned]
+  })
+}
+
+test "the plan suggests more sets where few misses are allowed" with scenarios, test_tabs {
+  (miss_limit, suggested) = each((2, "6"), (3, "8"), (4, "8"), (5, "10"), (10, "20"))
+  play(() => {
+    admin = signed_in("admin")
+    tab = admin.open_tab("/contests/{new_contest(admin, with_miss_limit(miss_limit))}/bench")
+    tab.click("Plan sets")
+    expect tab.value("Sets at each level") == suggested
   })
 }
 

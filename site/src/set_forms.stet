@@ -4,11 +4,18 @@ import editing { Draft }
 import router
 import widgets/dialog
 import widgets/toasts
-import ../../share/ladder { Ladder, Level }
+import ../../share/ladder { Ladder, Level, MissLimit }
 import ../../src/contests { Overview }
 import ../../src/planning
 import ../../src/sets { Recipe, SetRecord }
 import ./layout { Field }
+
+// Spared misses bring a chemist back to a level more often than a low limit alone would.
+table suggested_sets(miss_limit: MissLimit) -> Int {
+  2    => 6
+  3    => 8
+  else => 2 * miss_limit
+}
 
 pub view PlanDialog(contest: Overview, on.close) {
   <dialog.Dialog aria-label="Plan sets" on.close={on.close()}>
@@ -27,7 +34,7 @@ pub view PlanDialog(contest: Overview, on.close) {
         label="Sets at each level"
         name="per_level"
         type="number"
-        value="{2 * contest.setup.ladder.miss_limit}"
+        value="{suggested_sets(contest.setup.ladder.miss_limit)}"
         required
       />
       <footer>
