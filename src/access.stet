@@ -148,6 +148,16 @@ pub fn run_and_answers(
   (db.runs.get((id, chemist_id)) else Run {}, answers)
 }
 
+// The set's number and the chosen vial, for each of a contest's answers.
+pub fn choices(db: State, bench: Bench) -> List<(Int, Text)> {
+  db.answers.keys_in(:under(bench.id)).map(key => (key.2, copy read_answer(db, key).choice))
+}
+
+fn read_answer(db: State, key: (Text, Text, Int)) -> Answer {
+  stored = db.answers.get(key) else panic("a listed answer is there")
+  stored.read(private_rows.read_as(key.1)) else panic("an answer belongs to its chemist")
+}
+
 // The part of a run that anyone who can see its contest may know.
 pub data Entrant { chemist_id: Text, score: Score, is_finished: Bool }
 

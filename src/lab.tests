@@ -66,6 +66,13 @@ pub fn open_contest(
   id
 }
 
+// Retires all of a level's sets but the first, so that everyone there is given that one.
+pub fn keep_one_set(steward: TestClient, id: Str, level: Int) {
+  for set in steward.send(Server.sets.list(id)).filter(it => it.recipe.level == level)[1..] {
+    steward.send(Server.sets.retire(id, set.number, Seen.of(set.recipe)))
+  }
+}
+
 pub fn next_set(chemist: TestClient, id: Str) -> HeldSet {
   chemist.send(Server.runs.take_set(id))
   :sniffing(set) = chemist.send(Server.runs.mine(id)).situation else panic("no set was left")

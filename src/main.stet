@@ -27,6 +27,7 @@ claim never uses private_rows.read_as except [
   access.revealed_odd_vial,
   access.is_odd_vial,
   access.run_and_answers,
+  access.choices,
   state.State.invariants,
   state.State.rules,
 ]

@@ -12,6 +12,7 @@ import ./sets
 import ./stages
 import ./standings
 import ./state { database }
+import ./tallies
 import ./watching
 
 // To keep one user from filling the server, add `calls_per_tenant` (`stet doc OVERLOAD`).
@@ -32,6 +33,7 @@ pub fn add(edit router: backend.Router) {
   sets.add_routes(edit router)
   stages.add_routes(edit router)
   standings.add_routes(edit router)
+  tallies.add_routes(edit router)
   watching.add_routes(edit router)
   backend.add_sign_out(edit router, database)
   router.background(() => account_mail.send_codes(database))

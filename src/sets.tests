@@ -102,8 +102,8 @@ test "a steward records two sets, corrects one and retires the other" with scena
     type_codes(tab, "288", "518", "640")
     tab.click("Save")
     expect tab.texts(css("tbody td")) == [
-      "Set 1", "2 (1:1,000)", "517", "133 902", "Retired", "0", "",
-      "Set 2", "2 (1:1,000)", "288", "518 640", "Ready", "0", "",
+      "Set 1", "2 (1:1,000)", "517", "133 902", "133 0 517 0 902 0", "Retired", "0", "",
+      "Set 2", "2 (1:1,000)", "288", "518 640", "288 0 518 0 640 0", "Ready", "0", "",
     ]
   })
 }

@@ -7,13 +7,13 @@ import ./set_forms { PlanDialog, RecordDialog }
 import ./sets_table { SetsTable }
 import ./vial { Vial, tint }
 import ../../src/contests
-import ../../src/sets
+import ../../src/tallies
 
 view BenchScreen(id: Text) at "/contests/{id}/bench" in ContestLayout {
   live contest = await Server.contests.one(id)
-  live records = await Server.sets.list(id)
+  live tallied = await Server.tallies.list(id)
   live stock = await Server.watching.stock(id)
-  live unpoured = @records.count(set => set.status is :planned)
+  live unpoured = @tallied.count(tally => tally.set.status is :planned)
   var is_planning = false
   var is_recording = false
 
@@ -45,7 +45,7 @@ view BenchScreen(id: Text) at "/contests/{id}/bench" in ContestLayout {
       </span>
     </p>
   }
-  <SetsTable contest={@contest} records={@records}/>
+  <SetsTable contest={@contest} tallies={@tallied}/>
   if @is_planning {
     <PlanDialog contest={@contest} on.close={@is_planning = false}/>
   }

@@ -2,19 +2,27 @@
 import calls
 import fields
 import icons { Icon }
-import extra/data_table { DataTable }
+import extra/data_table { DataTable, Query }
 import widgets/dialog
 import ../../src/contests { Overview }
 import ../../src/sets { SetRecord, SetStatus }
+import ../../src/tallies { Tally, VialCount }
 import ./run_details { LevelText }
 import ./set_forms { CorrectDialog }
 
 // The level is text so that its column is aligned as words are.
-data Row { set: SetRecord, level: Text }
+data Row { set: SetRecord, level: Text, vials: List<VialCount>, needs_check: Bool }
 
 Row is fields.Fields
 
-pub view SetsTable(contest: Overview, records: List<SetRecord>) {
+fn Row.new(tally: Tally) -> Row {
+  Tally { set, vials, needs_check } = tally
+  Row { set, level: "{set.recipe.level}", vials, needs_check }
+}
+
+pub view SetsTable(contest: Overview, tallies: List<Tally>) {
+  var query = Query {}
+  live only_marked = @query.filter_value("marked") != ""
   live columns = [
     data_table.column("set.number", "Set"),
     data_table.column("level", "Level", filter: true),
@@ -22,18 +30,37 @@ pub view SetsTable(contest: Overview, records: List<SetRecord>) {
     data_table.column("set.recipe.first_match", "Matching vials", also_shows: [
       "set.recipe.second_match",
     ]),
+    data_table.column("chosen", "Times chosen", has_data: false),
     data_table.column("set.status", "Status", filter: true),
     data_table.column("set.times_handed_out", "Handed out"),
     data_table.actions_column("Actions", width: 96),
   ]
-  live rows = records.map(set => Row { set, level: "{set.recipe.level}" })
-  live table = data_table.table(@rows, row => "{row.set.number}", @columns)
+  live rows = tallies.filter(it => it.needs_check or not @only_marked).map(it => Row(it))
+  live table = data_table.table(
+    @rows,
+    row => "{row.set.number}",
+    @columns,
+    @query,
+    own_filters: ["marked"],
+    on.query: @query = value,
+  )
 
   <DataTable
     table={@table}
     label="Sets"
     empty="Plan some sets, or record ones that you've poured. Each level needs two before the contest can open."
   >
+    view filters() {
+      marked = tallies.count(tally => tally.needs_check)
+      if marked > 0 or @only_marked {
+        <button
+          aria-pressed={@only_marked}
+          on.click={@table.show(@query.with_filter_value("marked", if @only_marked { "" } else { "yes" }))}
+        >
+          <Icon name={icons.triangle_alert} class="warning"/>"{marked} to check"
+        </button>
+      }
+    }
     view cell(row, field) {
       (set, recipe) = (row.set, row.set.recipe)
       match field {
@@ -44,7 +71,11 @@ pub view SetsTable(contest: Overview, records: List<SetRecord>) {
           <span class="code">{recipe.first_match}</span> " "
           <span class="code">{recipe.second_match}</span>
         </span>
-        "set.status" => <Status status={set.status}/>
+        "chosen" => <Chosen vials={row.vials}/>
+        "set.status" => <span class="standing">
+          <Status status={set.status}/>
+          if row.needs_check { <span class="badge warning needs-check">"Check this set"</span> }
+        </span>
         "actions" => if contest.stage != :closed and set.status != :retired {
           <SetButtons contest={contest} set={set}/>
         }
@@ -52,6 +83,17 @@ pub view SetsTable(contest: Overview, records: List<SetRecord>) {
       }
     }
   </DataTable>
+}
+
+view Chosen(vials: List<VialCount>) {
+  <span class="chosen">
+    for vial in vials {
+      <span>
+        <small class="muted">{vial.code}</small> " "
+        <data value="{vial.times_chosen}" class.muted={vial.times_chosen == 0}>"{vial.times_chosen}"</data> " "
+      </span>
+    }
+  </span>
 }
 
 view Status(status: SetStatus) {

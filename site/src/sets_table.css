@@ -1,0 +1,6 @@
+.chosen { display: inline-grid; grid-template-columns: repeat(3, minmax(2.5rem, auto)); gap: 0.25rem; line-height: 1.2; text-align: center }
+.chosen > span { display: grid }
+.chosen small { font-family: var(--font-code) }
+.chosen data { font-weight: 600 }
+.chosen .muted { font-weight: 400 }
+.standing { display: inline-grid; gap: 0.15rem; justify-items: start }
