@@ -11,7 +11,7 @@ pub type Ending = strict | sparing
 
 // Where a chemist stands. `passed_once` is the faintest level that they've passed at all, and
 // `passed_twice`, the faintest that they've passed twice, is their score. Each is 0 until there is
-// one. `misses` leaves out those that were spared.
+// one. `misses` leaves out those that were spared or given back.
 pub data Progress {
   level: Level = 1,
   has_one_right: Bool = false,
@@ -60,6 +60,9 @@ pub fn Progress.after(self, is_right: Bool, ladder: Ladder, ending: Ending) -> P
     }
   }
 }
+
+// A miss is given back when its set is struck.
+pub fn Progress.with_a_miss_back(self) -> Progress { Progress { ..self, misses: @misses - 1 } }
 
 // The rules and claims about a run being over don't call this, so that a slip here can't change
 // them.

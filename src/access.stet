@@ -153,6 +153,17 @@ pub fn choices(db: State, bench: Bench) -> List<(Int, Text)> {
   db.answers.keys_in(:under(bench.id)).map(key => (key.2, copy read_answer(db, key).choice))
 }
 
+// The chemists who have a miss in this set that still counts.
+pub fn chemists_owed_a_miss(db: State, bench: Bench, number: Int) -> List<Text> {
+  if db.strikes.has((bench.id, number)) { return [] }
+  db.runs.keys_in(:under(bench.id)).map(key => copy key.1).filter(chemist_id => {
+    key = (bench.id, chemist_id, number)
+    if not db.answers.has(key) { return false }
+    answer = read_answer(db, key)
+    answer.outcome is :miss and not answer.is_spared
+  })
+}
+
 fn read_answer(db: State, key: (Text, Text, Int)) -> Answer {
   stored = db.answers.get(key) else panic("a listed answer is there")
   stored.read(private_rows.read_as(key.1)) else panic("an answer belongs to its chemist")

@@ -174,6 +174,7 @@ fn set_up_users(name: Str) -> Customer {
       "/_calls/planning/*",
       "/_calls/sets/*",
       "/_calls/stages/*",
+      "/_calls/striking/*",
       "/_calls/tallies/*",
       "/_calls/watching/*",
       "/_calls/contests/* except /_calls/contests/list /_calls/contests/one",

@@ -49,6 +49,10 @@ fn State.has_its_odd_vial(self, id: Str, number: Int) -> Bool {
   stored.read(private_rows.read_as(id)) is some(odd) and @has_vial(id, number, odd)
 }
 
+fn State.strike_is_valid(self, key: (Text, Int)) -> Bool {
+  not @strikes.has(key) or (@is_handed_out(key.0, key.1) and @sets.get(key)?.status == :retired)
+}
+
 // ## The tests, which read only the rows that have changed
 
 fn sets_in_use_are_handed_out(before: State, after: State) -> Bool {
@@ -83,5 +87,28 @@ fn choices_are_in_their_sets(before: State, after: State) -> Bool {
 
   chosen and after.sets.all_changes(before.sets, ((id, number), old_set, new_set) => {
     new_set?.codes == old_set?.codes or not before.is_handed_out(id, number)
+  })
+}
+
+fn struck_sets_are_retired(before: State, after: State) -> Bool {
+  after.strikes.all_changes(before.strikes, (key, _, _) => after.strike_is_valid(key))
+    and after.sets.all_changes(before.sets, (key, _, _) => after.strike_is_valid(key))
+}
+
+// An answer always changes its run, so it needs no test of its own.
+fn misses_add_up(before: State, after: State) -> Bool {
+  after.runs.all_changes(before.runs, (key, _, _) => after.has_its_misses(key))
+    and after.strikes.all_changes(before.strikes, ((id, number), _, _) => {
+      after.runs.keys_in(:under(id)).all(key => {
+        not after.answers.has((id, key.1, number)) or after.has_its_misses(key)
+      })
+    })
+}
+
+fn State.has_its_misses(self, run_key: (Text, Text)) -> Bool {
+  run = @runs.get(run_key) else return true
+  run.progress.misses == @answers.keys_in(:under(run_key)).count(key => {
+    answer = opened(@answers.get(key)) else return false
+    answer.outcome is :miss and not answer.is_spared and not @strikes.has((key.0, key.2))
   })
 }

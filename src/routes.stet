@@ -12,6 +12,7 @@ import ./sets
 import ./stages
 import ./standings
 import ./state { database }
+import ./striking
 import ./tallies
 import ./watching
 
@@ -33,6 +34,7 @@ pub fn add(edit router: backend.Router) {
   sets.add_routes(edit router)
   stages.add_routes(edit router)
   standings.add_routes(edit router)
+  striking.add_routes(edit router)
   tallies.add_routes(edit router)
   watching.add_routes(edit router)
   backend.add_sign_out(edit router, database)

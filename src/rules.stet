@@ -160,8 +160,9 @@ fn State.times_handed_out(self, id: Str, number: Int) -> Int {
 // ## Competing
 
 fn stewards_never_compete(before: State, after: State, tx: Tx) -> Bool {
-  only_own_run = after.runs.all_changes(before.runs, (key, _, _) => {
-    key.1 == tx.user_id and tx.role < Role.steward.rank() and not after.stewards.has(key)
+  only_own_run = after.runs.all_changes(before.runs, (key, old_run, new_run) => {
+    (key.1 == tx.user_id and tx.role < Role.steward.rank() and not after.stewards.has(key))
+      or (is_a_strike(before, after) and is_given_a_miss_back(old_run, new_run))
   })
 
   only_own_run and after.stewards.all_changes(before.stewards, (key, _, joined) => {
@@ -226,6 +227,7 @@ fn only_answers_move_anyone(before: State, after: State) -> Bool {
     was = old_run else Run {}
     now = new_run else return false
     if now.progress == was.progress { return true }
+    if is_a_strike(before, after) and is_given_a_miss_back(old_run, new_run) { return true }
     number = was.set_number else return false
     after.answers.has((id, chemist_id, number)) and not before.answers.has((id, chemist_id, number))
   })
@@ -236,4 +238,35 @@ fn moves_are_one_level(before: State, after: State) -> Bool {
     (from, to) = (Int(old_run?.progress.level else 1), Int(new_run?.progress.level else 1))
     from - 1 <= to <= from + 1
   })
+}
+
+// ## Striking
+
+fn only_stewards_strike_sets(before: State, after: State, tx: Tx) -> Bool {
+  after.strikes.all_changes(before.strikes, ((id, _), old_strike, new_strike) => {
+    old_strike is none
+      and new_strike?.steward_id == tx.user_id
+      and is_by_steward_of(before, tx, id)
+      and before.contests.get(id)?.stage == :open
+  })
+}
+
+fn is_a_strike(before: State, after: State) -> Bool {
+  not after.strikes.all_changes(before.strikes, (_, _, _) => false)
+}
+
+// Just who gets one back is settled by `misses_add_up`, in src/invariants.stet.
+fn strikes_only_give_back(before: State, after: State) -> Bool {
+  if not is_a_strike(before, after) { return true }
+  after.answers.all_changes(before.answers, (_, _, _) => false)
+    and after.runs.all_changes(
+      before.runs,
+      (_, old_run, new_run) => is_given_a_miss_back(old_run, new_run),
+    )
+}
+
+fn is_given_a_miss_back(old_run: Run?, new_run: Run?) -> Bool {
+  (some(was), some(now)) = (old_run, new_run) else return false
+  now.set_number == was.set_number
+    and now.progress == Progress { ..was.progress, misses: was.progress.misses - 1 }
 }

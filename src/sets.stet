@@ -37,7 +37,7 @@ pub fn records(db: State, bench: Bench) -> List<SetRecord> {
   db.sets.keys_in(:under(bench.id)).map(key => record_of(db, bench, key.1))
 }
 
-fn saved_set(db: State, bench: Bench, number: Int) -> VialSet {
+pub fn saved_set(db: State, bench: Bench, number: Int) -> VialSet {
   db.sets.get((bench.id, number)) else fail calls.not_found("There's no such set.")
 }
 

@@ -53,6 +53,10 @@ pub type SetStatus = planned | ready | retired
 pub data VialSet { level: Level, codes: List<Code>, status: SetStatus, times_handed_out: Size = 0 }
   where codes.size == 3 and codes[0] < codes[1] and codes[1] < codes[2]
 
+pub type StrikeReason = recorded_wrongly | poured_wrongly | spoiled
+
+pub data Strike { reason: StrikeReason, steward_id: Text }
+
 // `set_number` is the set that the chemist has been given, and hasn't answered yet.
 pub data Run { progress: Progress = Progress {}, set_number: Int? = none }
 
@@ -70,6 +74,7 @@ pub type State {
   // These are by contest and set number. An odd vial's owner is its contest.
   pub sets: store.Table<(Text, Int), VialSet> = store.Table(),
   pub odd_vials: store.Table<(Text, Int), Private<Code>> = store.Table(),
+  pub strikes: store.Table<(Text, Int), Strike> = store.Table(),
 
   // These are by contest and chemist, and then by set number. An answer's owner is its chemist.
   pub runs: store.Table<(Text, Text), Run> = store.Table(),
@@ -105,7 +110,17 @@ pub State is saved_state.Stored {
   // `stet prove` show that no mutation can break that rule.
   fn rules(before: State, after: State, edit tx: Tx) {
     // A new table won't compile until it's listed here, as a reminder to give it rules.
-    State { names, contests: _, stewards: _, sets: _, odd_vials: _, runs: _, answers: _ } = after
+    State {
+      names,
+      contests: _,
+      stewards: _,
+      sets: _,
+      odd_vials: _,
+      strikes: _,
+      runs: _,
+      answers: _,
+    } = after
+
     is_admin = tx.role >= Role.admin.rank()
 
     only_own_name = names.all_changes(before.names, (member_id, _, _) => member_id == tx.user_id)
@@ -211,6 +226,18 @@ pub State is saved_state.Stored {
     )
     proved require kept_counts
 
+    kept_strikes = tx.keeps_rule(
+      "only an open contest's stewards strike its sets, and for good",
+      only_stewards_strike_sets(before, after, tx),
+    )
+    proved require kept_strikes
+
+    kept_results = tx.keeps_rule(
+      "a strike does nothing to a chemist but give back a miss",
+      strikes_only_give_back(before, after),
+    )
+    proved require kept_results
+
     kept_closed_contests =
       tx.keeps_rule("a closed contest never changes", closed_contests_are_fixed(before, after))
     proved require kept_closed_contests
@@ -248,6 +275,16 @@ pub State is saved_state.Stored {
     checks.guard_rule(
       "a choice is one of its set's three vials",
       choices_are_in_their_sets(before, after),
+    )
+
+    checks.guard_rule(
+      "a struck set has been handed out, and is retired",
+      struck_sets_are_retired(before, after),
+    )
+
+    checks.guard_rule(
+      "a run's misses are those that were neither spared nor struck",
+      misses_add_up(before, after),
     )
 
     // For a start, the prover needs each part of `is_valid` spelled out before the whole.

@@ -361,3 +361,94 @@ test "a set that's held or answered counts as handed out" {
 
   expect not sets_in_use_are_handed_out(State {}, db)
 }
+
+// Ann has missed set 1, and that counts.
+fn state_with_a_miss() -> State {
+  var db = sample_state()
+  force_answer(edit db, 1, "A", :miss)
+  db
+}
+
+// Strikes set 1 and gives Ann this progress, with none of the mutation's checks.
+fn force_strike(edit db: State, steward_id: Str = "sam", progress: Progress = Progress {}) {
+  db.strikes.put(("cup", 1), Strike { reason: :spoiled, steward_id })
+  set_status(edit db, 1, :retired)
+  move(edit db, "ann", progress)
+}
+
+test "only an open contest's stewards strike its sets, and for good" {
+  rule = "strike its sets"
+  var before = state_with_a_miss()
+  set_status(edit before, 1, :retired)
+  expect broken_rule("sam", :steward, before, db => force_strike(edit db)) == ""
+  expect broken_rule("sam", :steward, before, db => force_strike(edit db, "tess")).contains(rule)
+  for (user_id, role) in [("tess", Role.admin), ("sam", Role.chemist), ("ann", Role.chemist)] {
+    expect broken_rule(user_id, role, before, db => force_strike(edit db, user_id)).contains(rule)
+  }
+
+  var closed = copy before
+  set_stage(edit closed, :closed)
+  expect broken_rule("sam", :steward, closed, db => force_strike(edit db)).contains(rule)
+
+  force_strike(edit before)
+  reworded = Strike { reason: :poured_wrongly, steward_id: "sam" }
+  expect broken_rule("sam", :steward, before, db => db.strikes.put(("cup", 1), reworded))
+    .contains(rule)
+  expect broken_rule("sam", :steward, before, db => db.strikes.remove(("cup", 1))).contains(rule)
+}
+
+// The rules above stop these first, so this one is asked directly too.
+test "a strike does nothing to a chemist but give back a miss" {
+  var after = state_with_a_miss()
+  force_strike(edit after)
+  expect strikes_only_give_back(state_with_a_miss(), after)
+
+  match each(1..=7) {
+    1 => move(edit after, "ann", Progress { level: 2 })
+    2 => move(edit after, "ann", Progress { has_one_right: true })
+    3 => move(edit after, "ann", Progress { passed_twice: 1 })
+    4 => move(edit after, "ann", Progress { misses: 4 })
+    5 => move(edit after, "bo", Progress {})
+    6 => force_deal(edit after, "ann", 2)
+    else => after.answers.remove(("cup", "ann", 1))
+  }
+
+  expect not strikes_only_give_back(state_with_a_miss(), after)
+  expect broken_rule("sam", :steward, state_with_a_miss(), db => db = copy after) != ""
+}
+
+test "no miss is given back without a strike" {
+  before = state_with_a_miss()
+  expect broken_rule("sam", :steward, before, db => move(edit db, "ann", Progress {}))
+    .contains("only a chemist has a run")
+  expect broken_rule("ann", :chemist, before, db => move(edit db, "ann", Progress {}))
+    .contains("only an answer moves")
+}
+
+test "a struck set has been handed out, and is retired" {
+  (number, status) = each((1, SetStatus.ready), (2, SetStatus.retired))
+  broken = broken_rule("sam", :steward, db => {
+    db.strikes.put(("cup", number), Strike { reason: :spoiled, steward_id: "sam" })
+    set_status(edit db, number, status)
+  })
+
+  expect broken.contains("a struck set")
+}
+
+test "a run's misses are those that were neither spared nor struck" {
+  rule = "neither spared nor struck"
+  kept = Progress { misses: 1 }
+  expect broken_rule(
+    "sam",
+    :steward,
+    state_with_a_miss(),
+    db => force_strike(edit db, progress: kept),
+  ).contains(rule)
+
+  // Here her miss is in set 2, so striking set 1 owes her nothing.
+  var before = sample_state()
+  force_deal(edit before, "ann", 2)
+  force_answer(edit before, 2, "A", :miss)
+  expect broken_rule("sam", :steward, before, db => force_strike(edit db, progress: kept)) == ""
+  expect broken_rule("sam", :steward, before, db => force_strike(edit db)).contains(rule)
+}

@@ -1,0 +1,200 @@
+// Each contest here has 3 levels and allows 2 misses.
+import tasks
+import server/scenarios { TestClient, kill, start }
+import ../share/staircase { Progress }
+import ./account { joined, signed_in }
+import ./lab {
+  keep_one_set, next_set, open_contest, recipe, record_set, sniff, sniff_sets, strike_set,
+  with_miss_limit,
+}
+import ./main { play }
+import ./old_data { contest_named, play_on_old_data, returning }
+import ./people { invited }
+import ./runs
+import ./stages
+import ./standings
+import ./contests
+
+const short_cup = with_miss_limit(2)
+
+fn progress_of(chemist: TestClient, id: Str) -> Progress {
+  chemist.send(Server.runs.mine(id)).progress
+}
+
+fn has_finished(chemist: TestClient, id: Str) -> Bool {
+  chemist.send(Server.runs.mine(id)).situation is :finished
+}
+
+test "a run that a bad set had ended reopens where it stands" with scenarios {
+  play(() => {
+    ((sam, _), ann) = (invited("sam", :steward), joined("ann"))
+    id = open_contest(sam, 8, short_cup)
+    bad = sniff_sets(ann, id, "++-++-")[2].number
+    expect has_finished(ann, id)
+
+    expect strike_set(sam, id, bad) == Effect { misses: 1, runs: 1 }
+    expect progress_of(ann, id) == Progress { level: 1, misses: 1, passed_once: 1, passed_twice: 1 }
+    expect ann.send(Server.runs.mine(id)).trials.size == 6
+    expect not ann.send(Server.standings.list(id))[0].is_finished
+
+    expect sniff_sets(ann, id, "++++-").all(set => set.number != bad)
+    expect has_finished(ann, id)
+    expect progress_of(ann, id) == Progress { level: 2, misses: 2, passed_once: 2, passed_twice: 1 }
+  })
+}
+
+test "right answers in a struck set stand, and its holder takes another" with scenarios {
+  play(() => {
+    (admin, bo, cy, di) = (signed_in("admin"), joined("bo"), joined("cy"), joined("di"))
+    id = open_contest(admin, 2, short_cup)
+    keep_one_set(admin, id, 1)
+    for chemist in [copy bo, copy cy, copy di] { sniff(chemist, id, "+") }
+    bad = record_set(admin, id, recipe(1, 3), short_cup.ladder)
+    sniff(bo, id, "+")
+    sniff(di, id, "-")
+    held = next_set(cy, id)
+    spare = record_set(admin, id, recipe(1, 4), short_cup.ladder)
+    sniff(di, id, "+")
+
+    expect strike_set(admin, id, bad) == Effect { misses: 1, runs: 0 }
+    expect progress_of(bo, id) == Progress { level: 2, passed_once: 1 }
+    expect progress_of(di, id) == Progress { has_one_right: true }
+    expect cy.send(Server.runs.answer(id, bad, held.codes[1])) fails e
+      and e.message == "A steward has retired that set. Take another."
+    expect next_set(cy, id).number == spare
+  })
+}
+
+test "a spared miss gives nothing back, and later misses go by the new count" with scenarios {
+  play(() => {
+    (admin, ann) = (signed_in("admin"), joined("ann"))
+    id = open_contest(admin, 6, short_cup)
+    given = sniff_sets(ann, id, "++++++--")
+    expect strike_set(admin, id, given[7].number) == Effect { misses: 0, runs: 0 }
+    expect progress_of(ann, id) == Progress { misses: 1, passed_once: 3 }
+    expect strike_set(admin, id, given[6].number) == Effect { misses: 1, runs: 0 }
+    expect progress_of(ann, id) == Progress { misses: 0, passed_once: 3 }
+    expect ann.send(Server.runs.mine(id)).trials[7].is_spared
+
+    sniff(ann, id, "-")
+    expect progress_of(ann, id).misses == 1 and not has_finished(ann, id)
+    sniff(ann, id, "-")
+    expect has_finished(ann, id)
+  })
+}
+
+test "a disabled chemist gets each miss back once, even in a retired set" with scenarios {
+  play(() => {
+    (admin, (bo, bo_id)) = (signed_in("admin"), invited("bo"))
+    id = open_contest(admin, 3, short_cup)
+    [first, second] = sniff_sets(bo, id, "--").map(set => set.number) else panic("two were given")
+    admin.send(Server.people.set_disabled(bo_id, true))
+    admin.send(Server.sets.retire(id, second, Seen.of(recipe(1, second))))
+    expect strike_set(admin, id, first) == Effect { misses: 1, runs: 1 }
+    expect strike_set(admin, id, second) == Effect { misses: 1, runs: 0 }
+    for number in [first, second] {
+      expect strike_set(admin, id, number, :spoiled) == Effect { misses: 0, runs: 0 }
+    }
+
+    kill()
+    start([])
+    admin.send(Server.people.set_disabled(bo_id, false))
+    returned = signed_in("bo")
+    expect next_set(returned, id).number == 6 - first - second
+    expect progress_of(returned, id) == Progress {}
+  })
+}
+
+test "a run that passed the faintest level twice stays over" with scenarios {
+  play(() => {
+    (admin, ann) = (signed_in("admin"), joined("ann"))
+    id = open_contest(admin, 6, short_cup)
+    missed = sniff_sets(ann, id, "++-++++++++")[2].number
+    expect strike_set(admin, id, missed) == Effect { misses: 1, runs: 0 }
+    expect has_finished(ann, id) and progress_of(ann, id).misses == 0
+    expect ann.send(Server.standings.list(id))[0].place == 1
+  })
+}
+
+test "a run that was saved with the strict ending reopens, and keeps that ending" with scenarios {
+  play_on_old_data(() => {
+    (admin, ann) = (returning("admin"), returning("ann"))
+    contest = contest_named(admin, "Open Cup")
+    id = contest.id
+    for (level, nth) in [(1, 4), (2, 4)] {
+      _ = record_set(admin, id, recipe(level, nth), contest.setup.ladder)
+    }
+
+    last = ann.send(Server.runs.mine(id)).trials[7].set_number
+    expect strike_set(admin, id, last) == Effect { misses: 1, runs: 1 }
+    expect progress_of(ann, id) == Progress { level: 1, misses: 1, passed_once: 3 }
+    sniff(ann, id, "++")
+    expect progress_of(ann, id).passed_twice == 1 and not has_finished(ann, id)
+    sniff(ann, id, "-")
+    expect has_finished(ann, id)
+  })
+}
+
+test "only its stewards strike a set, once it's been handed out, and before the close"
+    with scenarios {
+  play(() => {
+    (admin, (sam, sam_id), ann) = (signed_in("admin"), invited("sam", :steward), joined("ann"))
+    id = open_contest(sam, 2, short_cup)
+    missed = sniff_sets(ann, id, "-")[0].number
+    striking = Server.striking.strike(id, missed, Seen.of(Effect { misses: 1, runs: 0 }), :spoiled)
+    expect strike_set(sam, id, 3 - missed) fails e and e.message.contains("hasn't been handed out")
+    expect strike_set(sam, id, 99) fails e and e.kind is :not_found
+
+    admin.send(Server.people.set_role(sam_id, :chemist))
+    for outsider in [copy ann, copy admin, copy sam] {
+      expect outsider.send(striking) fails e and e.kind is :forbidden
+      expect outsider.send(Server.striking.preview(id, missed)) fails e and e.kind is :forbidden
+    }
+
+    admin.send(Server.contests.join_stewards(id))
+    admin.send(Server.stages.close(id, 1))
+    expect admin.send(striking) fails e and e.message == "This contest has closed."
+    expect progress_of(ann, id).misses == 1
+  })
+}
+
+test "of two strikes and a miss that are sent at once, each miss is given back once or counts"
+    with scenarios {
+  play(() => {
+    (admin, (sam, _), ann, bo) =
+      (signed_in("admin"), invited("sam", :steward), joined("ann"), joined("bo"))
+    id = open_contest(admin, 2, short_cup)
+    sam.send(Server.contests.join_stewards(id))
+    keep_one_set(admin, id, 1)
+    sniff(ann, id, "-")
+    _ = next_set(bo, id)
+    striking = Server.striking.strike(id, 1, Seen.of(Effect { misses: 1, runs: 0 }), :spoiled)
+    sent = [
+      (copy admin, copy striking),
+      (sam, striking),
+      (copy bo, Server.runs.answer(id, 1, "111")),
+    ]
+    accepted = simulate(only: [], () => {
+      tasks.map_index(3, i => sent[i].0.post_call(sent[i].1).status() == 200)
+    })
+
+    // Whichever comes first changes what the other two depend on.
+    expect accepted.count(it => it) == 1
+    misses = if accepted[2] { 1 } else { 0 }
+    expect progress_of(ann, id).misses == misses and progress_of(bo, id).misses == misses
+  })
+}
+
+test "a strike is saved whole and once, even if the server crashes or its disk fails"
+    with scenarios {
+  play(() => {
+    (admin, ann, bo) = (signed_in("admin"), joined("ann"), joined("bo"))
+    id = open_contest(admin, 2, short_cup)
+    for chemist in [copy ann, copy bo] { sniff(chemist, id, "--") }
+    striking = Server.striking.strike(id, 1, Seen.of(Effect { misses: 2, runs: 2 }), :spoiled)
+    same_call = admin.with_header("idempotency-key", "k1")
+    _ = simulate(() => same_call.post_call(striking))
+    same_call.send(striking)
+    expect progress_of(ann, id).misses == 1 and progress_of(bo, id).misses == 1
+  })
+}
