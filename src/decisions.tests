@@ -6,14 +6,16 @@ import server/scenarios { TestClient, wait }
 import ../share/ladder { Ladder }
 import ./account { joined, signed_in }
 import ./contests { Setup }
-import ./lab { new_contest, open_contest, spring_cup, stocked_contest }
+import ./lab { keep_one_set, new_contest, open_contest, sniff, spring_cup, stocked_contest }
 import ./main { play }
 import ./planning
 import ./runs
 import ./sets { Recipe }
+import ./tallies
+import ./watching
 
-type Decision = record | pour | retire | discard | open | close
-type Change = retitle | redilute | plan_more | correct_set | start_run
+type Decision = record | pour | retire | strike | discard | open | close
+type Change = retitle | redilute | plan_more | correct_set | start_run | miss
 
 test "a decision is saved just if what it depends on is as the steward saw it"
     with scenarios, test_tabs {
@@ -48,6 +50,7 @@ fn grounds(decision: Decision, steward: TestClient, id: Str) -> Text {
     :record => dilution
     :pour => "{dilution} {odd_vials.join(" ")}"
     :retire => copy odd_vials[0]
+    :strike => "{steward.send(Server.watching.everyone(id)).sum(it => it.run.progress.misses)}"
     :discard => "{title} {dilution} {odd_vials.size}"
     :open => "{title} {dilution}"
     :close => "{contest.unfinished_runs}"
@@ -56,6 +59,13 @@ fn grounds(decision: Decision, steward: TestClient, id: Str) -> Text {
 
 fn contest_for(decision: Decision, steward: TestClient) -> Text {
   if decision is :close { return open_contest(steward, 2) }
+  if decision is :strike {
+    opened = open_contest(steward, 2)
+    keep_one_set(steward, opened, 1)
+    sniff(joined("bo"), opened, "-")
+    return opened
+  }
+
   if decision is :open { return stocked_contest(steward, 2) }
   id = new_contest(steward)
   _ = steward.send(Server.planning.fill(id, 1))
@@ -68,6 +78,7 @@ fn begin(decision: Decision, steward: TestClient, id: Str) -> (BrowserTab, Text)
     :record => ("bench", some("Record a set"), "Record set")
     :pour => ("pouring", none, "Mark level 1 as poured")
     :retire => ("bench", some("Retire set 1"), "Retire")
+    :strike => ("bench", some("Strike set 1"), "Strike")
     :discard => ("edit", some("Discard contest"), "Discard")
     :open => ("bench", some("Open contest"), "Open it")
     :close => ("bench", some("Close contest"), "Close it")
@@ -76,6 +87,7 @@ fn begin(decision: Decision, steward: TestClient, id: Str) -> (BrowserTab, Text)
   tab = steward.open_tab("/contests/{id}/{screen}")
   if first_button is some(button) { tab.click(button) }
   if decision is :record { sets.type_codes(tab, "A", "B", "C") }
+  if decision is :strike { tab.click("spoiled") }
   (tab, last_button)
 }
 
@@ -91,6 +103,11 @@ fn try_change(change: Change, steward: TestClient, id: Str) {
     :correct_set =>
       steward.post_call(Server.sets.correct(id, 1, Edit.of(first, Recipe { ..first, odd: "X" })))
     :start_run => joined("ann").post_call(Server.runs.take_set(id))
+    :miss => {
+      ann = joined("ann")
+      _ = ann.post_call(Server.runs.take_set(id))
+      ann.post_call(Server.runs.answer(id, 1, "111"))
+    }
   }
 }
 
@@ -99,6 +116,7 @@ fn is_saved(decision: Decision, steward: TestClient, id: Str) -> Bool {
   match decision {
     :record | :pour => steward.send(Server.sets.list(id)).any(set => set.status is :ready)
     :retire => steward.send(Server.sets.list(id))[0].status is :retired
+    :strike => steward.send(Server.tallies.list(id))[0].is_struck
     :discard => stage is none
     :open => stage == :open
     :close => stage == :closed

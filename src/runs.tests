@@ -140,7 +140,7 @@ test "a set that's been handed out can't be corrected, but can be retired" with 
     n = next_set(ann, id).number
     held = recipe(1, n)
     expect admin.send(Server.sets.correct(id, n, Edit.of(held, recipe(1, 9)))) fails e
-      and e.message == "Set {n} has been handed out, so it can only be retired."
+      and e.message == "Set {n} has been handed out, so it can only be retired or struck."
 
     admin.send(Server.sets.retire(id, n, Seen.of(held)))
     expect ann.send(Server.runs.answer(id, n, held.odd)) fails e and e.message.contains("retired")

@@ -106,7 +106,7 @@ fn save(edit db: State, bench: Bench, number: Int, recipe: Recipe, status: SetSt
   claim if succeeds { is_saved_as(db, bench.id, number, recipe) }
 
   if db.sets.get((bench.id, number)) is some(saved) and saved.times_handed_out > 0 {
-    fail calls.invalid("Set {number} has been handed out, so it can only be retired.")
+    fail calls.invalid("Set {number} has been handed out, so it can only be retired or struck.")
   }
 
   levels = bench.contest.setup.ladder.levels

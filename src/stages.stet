@@ -24,7 +24,7 @@ export mutation close(user: User, edit db: State, id: Text, unfinished_runs: Int
   if contest.stage is :preparing { fail calls.invalid("This contest hasn't opened yet.") }
   if contest.stage is :closed { return }
   if access.entrants(db, user, id).count(entrant => not entrant.is_finished) > unfinished_runs {
-    fail calls.invalid("Someone has just started a run, so the contest is still open.")
+    fail calls.invalid("A run has just started or reopened, so the contest is still open.")
   }
 
   db.contests.put(id, Contest { ..contest, stage: :closed })

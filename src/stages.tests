@@ -66,7 +66,8 @@ test "closing doesn't end more runs than the steward was told it would" with sce
     sniff(ann, id, "+")
     tab.click("Close it")
     expect admin.send(Server.contests.one(id)).stage == :open
-    expect tab.screen().contains("Someone has just started a run, so the contest is still open.")
+    expect tab.screen()
+      .contains("A run has just started or reopened, so the contest is still open.")
 
     // A run that ends meanwhile is no reason to ask again.
     tab.click("Close contest")

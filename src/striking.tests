@@ -1,6 +1,7 @@
 // Each contest here has 3 levels and allows 2 misses.
 import tasks
-import server/scenarios { TestClient, kill, start }
+import test_tabs { css }
+import server/scenarios { TestClient, becomes_true, kill, start, wait }
 import ../share/staircase { Progress }
 import ./account { joined, signed_in }
 import ./lab {
@@ -196,5 +197,96 @@ test "a strike is saved whole and once, even if the server crashes or its disk f
     _ = simulate(() => same_call.post_call(striking))
     same_call.send(striking)
     expect progress_of(ann, id).misses == 1 and progress_of(bo, id).misses == 1
+  })
+}
+
+// ## On the bench
+
+test "a steward who was shown 1 miss presses again once there are 2" with scenarios, test_tabs {
+  is_drawn_first = each(true, false)
+  play(() => {
+    ((sam, _), ann, bo) = (invited("sam", :steward), joined("ann"), joined("bo"))
+    id = open_contest(sam, 2, short_cup)
+    sniff(ann, id, "--")
+    keep_one_set(sam, id, 1)
+    tab = sam.open_tab("/contests/{id}/bench")
+    for button in ["Strike set 1", "recorded wrongly"] { tab.click(button) }
+    expect tab.texts(css(".effect")) == ["This gives back 1 miss and reopens 1 run."]
+    if not is_drawn_first {
+      tab.set_network(:late_request(10s))
+      tab.click("Strike")
+    }
+
+    sniff(bo, id, "-")
+    wait(20s)
+    if is_drawn_first { tab.click("Strike") }
+    expect has_finished(ann, id) and not tab.is_visible("Struck")
+    expect tab.texts(css(".effect")) == ["This gives back 2 misses and reopens 1 run."]
+
+    tab.click("Strike")
+    expect tab.is_visible("Struck") and tab.count(css("dialog")) == 0
+    expect not has_finished(ann, id) and progress_of(bo, id).misses == 0
+  })
+}
+
+test "a strike needs a reason, and isn't offered once another steward has made it"
+    with scenarios, test_tabs {
+  play(() => {
+    admin = signed_in("admin")
+    id = open_contest(admin, 2, short_cup)
+    keep_one_set(admin, id, 1)
+    for name in ["al", "bo", "cy"] { sniff(joined(name), id, "-") }
+    tab = admin.open_tab("/contests/{id}/bench")
+    for button in ["1 to check", "Strike set 1", "Strike"] { tab.click(button) }
+    expect tab.count(css(".field-error")) == 1
+
+    expect strike_set(admin, id, 1).misses == 3
+    expect becomes_true(2s, () => tab.is_visible("Set 1 has been struck"))
+    for button in ["Done", "0 to check"] { tab.click(button) }
+    expect tab.is_visible("Struck") and not tab.is_visible("Check this set")
+  })
+}
+
+test "the bench offers each set just the actions that it can take" with scenarios, test_tabs {
+  play(() => {
+    admin = signed_in("admin")
+    id = open_contest(admin, 2, short_cup)
+    sniff(joined("ann"), id, "++")
+    keep_one_set(admin, id, 2)
+    sniff(joined("bo"), id, "+++")
+    keep_one_set(admin, id, 1)
+    _ = strike_set(admin, id, 1)
+
+    // Set 1 is struck, 2 is used and retired, 3 is used, 4 is unused and retired, and 5 is unused.
+    tab = admin.open_tab("/contests/{id}/bench")
+    offered = ["Retire", "Correct", "Strike"].map(action => {
+      [1, 2, 3, 4, 5].filter(number => tab.is_visible("{action} set {number}"))
+    })
+
+    expect offered == [[3, 5], [5], [2, 3]]
+    admin.send(Server.stages.close(id, 2))
+    expect becomes_true(2s, () => tab.count(css("td button")) == 0)
+  })
+}
+
+test "a steward who agreed to cut no run short presses again if one has reopened"
+    with scenarios, test_tabs {
+  play(() => {
+    (admin, (sam, _)) = (signed_in("admin"), invited("sam", :steward))
+    id = open_contest(sam, 2, short_cup)
+    admin.send(Server.contests.join_stewards(id))
+    sniff(joined("ann"), id, "--")
+    tab = admin.open_tab("/contests/{id}")
+    tab.click("Close contest")
+    expect tab.screen().contains("0 runs are unfinished.")
+    _ = strike_set(sam, id, 1)
+    tab.click("Close it")
+    expect tab.screen()
+      .contains("A run has just started or reopened, so the contest is still open.")
+
+    tab.click("Close contest")
+    expect tab.screen().contains("1 run is unfinished.")
+    tab.click("Close it")
+    expect admin.send(Server.contests.one(id)).stage == :closed
   })
 }

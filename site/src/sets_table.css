@@ -4,3 +4,9 @@
 .chosen data { font-weight: 600 }
 .chosen .muted { font-weight: 400 }
 .standing { display: inline-grid; gap: 0.15rem; justify-items: start }
+
+/* Each action has a column, whichever of the others a set has. */
+.actions { display: inline-grid; grid-template-columns: repeat(3, 2rem); justify-items: center; vertical-align: middle }
+.retire { grid-column: 1 }
+.correct { grid-column: 2 }
+.strike { grid-column: 3 }

@@ -9,19 +9,21 @@ import ../../src/sets { SetRecord, SetStatus }
 import ../../src/tallies { Tally, VialCount }
 import ./run_details { LevelText }
 import ./set_forms { CorrectDialog }
+import ./strikes { StrikeDialog }
 
 // The level is text so that its column is aligned as words are.
-data Row { set: SetRecord, level: Text, vials: List<VialCount>, needs_check: Bool }
+data Row { set: SetRecord, level: Text, vials: List<VialCount>, is_struck: Bool, needs_check: Bool }
 
 Row is fields.Fields
 
 fn Row.new(tally: Tally) -> Row {
-  Tally { set, vials, needs_check } = tally
-  Row { set, level: "{set.recipe.level}", vials, needs_check }
+  Tally { set, vials, is_struck, needs_check } = tally
+  Row { set, level: "{set.recipe.level}", vials, is_struck, needs_check }
 }
 
 pub view SetsTable(contest: Overview, tallies: List<Tally>) {
   var query = Query {}
+  var to_strike: Int? = none
   live only_marked = @query.filter_value("marked") != ""
   live columns = [
     data_table.column("set.number", "Set"),
@@ -33,7 +35,7 @@ pub view SetsTable(contest: Overview, tallies: List<Tally>) {
     data_table.column("chosen", "Times chosen", has_data: false),
     data_table.column("set.status", "Status", filter: true),
     data_table.column("set.times_handed_out", "Handed out"),
-    data_table.actions_column("Actions", width: 96),
+    data_table.actions_column("Actions", width: 128),
   ]
   live rows = tallies.filter(it => it.needs_check or not @only_marked).map(it => Row(it))
   live table = data_table.table(
@@ -73,16 +75,26 @@ pub view SetsTable(contest: Overview, tallies: List<Tally>) {
         </span>
         "chosen" => <Chosen vials={row.vials}/>
         "set.status" => <span class="standing">
-          <Status status={set.status}/>
+          <Status status={set.status} is_struck={row.is_struck}/>
           if row.needs_check { <span class="badge warning needs-check">"Check this set"</span> }
         </span>
-        "actions" => if contest.stage != :closed and set.status != :retired {
-          <SetButtons contest={contest} set={set}/>
+        "actions" => if contest.stage != :closed and not row.is_struck {
+          <SetButtons contest={contest} set={set} on.strike={@to_strike = set.number}/>
         }
         else => "{@table.cell_text(row, field)}"
       }
     }
   </DataTable>
+  // This isn't in the set's row, which a new answer can take out of the list of marked sets.
+  if @to_strike is some(number) {
+    <StrikeDialog
+      key={number}
+      id={contest.id}
+      number={number}
+      is_struck={tallies.any(tally => tally.set.number == number and tally.is_struck)}
+      on.close={@to_strike = none}
+    />
+  }
 }
 
 view Chosen(vials: List<VialCount>) {
@@ -96,15 +108,16 @@ view Chosen(vials: List<VialCount>) {
   </span>
 }
 
-view Status(status: SetStatus) {
+view Status(status: SetStatus, is_struck: Bool) {
   match status {
     :planned => <span class="status warning">"Planned"</span>
     :ready => <span class="status success">"Ready"</span>
+    :retired if is_struck => <span class="status danger">"Struck"</span>
     :retired => <span class="status muted">"Retired"</span>
   }
 }
 
-view SetButtons(contest: Overview, set: SetRecord) {
+view SetButtons(contest: Overview, set: SetRecord, on.strike) {
   live decision = calls.deciding_on(set.recipe)
   var is_correcting = false
 
@@ -120,25 +133,38 @@ view SetButtons(contest: Overview, set: SetRecord) {
     }
   }
 
-  <button
-    class="ghost icon small"
-    aria-label="Retire set {set.number}"
-    data-tip="Retire"
-    on.click={await retire()}
-  >
-    <Icon name={icons.archive}/>
-  </button>
-  if set.times_handed_out == 0 {
-    <button
-      class="ghost icon small"
-      aria-label="Correct set {set.number}"
-      data-tip="Correct"
-      on.click={@is_correcting = true}
-    >
-      <Icon name={icons.pencil}/>
-    </button>
-  }
-  if @is_correcting {
+  <span class="actions">
+    if set.status != :retired {
+      <button
+        class="ghost icon small retire"
+        aria-label="Retire set {set.number}"
+        data-tip="Retire"
+        on.click={await retire()}
+      >
+        <Icon name={icons.archive}/>
+      </button>
+    }
+    if set.times_handed_out > 0 {
+      <button
+        class="ghost icon small strike"
+        aria-label="Strike set {set.number}"
+        data-tip="Strike"
+        on.click={on.strike()}
+      >
+        <Icon name={icons.ban}/>
+      </button>
+    } else if set.status != :retired {
+      <button
+        class="ghost icon small correct"
+        aria-label="Correct set {set.number}"
+        data-tip="Correct"
+        on.click={@is_correcting = true}
+      >
+        <Icon name={icons.pencil}/>
+      </button>
+    }
+  </span>
+  if @is_correcting and set.status != :retired {
     <CorrectDialog key={set.number} contest={contest} set={set} on.close={@is_correcting = false}/>
   }
 }

@@ -1,0 +1,62 @@
+// What the page says of striking a set.
+import calls
+import widgets/dialog
+import ../../src/striking { Effect, Reason }
+
+table reason_in_words(reason: Reason) -> Str {
+  :recorded_wrongly => "recorded wrongly"
+  :poured_wrongly   => "poured wrongly"
+  :spoiled          => "spoiled"
+}
+
+pub view StrikeDialog(id: Text, number: Int, is_struck: Bool, on.close) {
+  live effect = Server.striking.preview(id, number)
+
+  <dialog.Dialog aria-label="Strike a set" on.close={on.close()}>
+    if is_struck {
+      // Another steward has got there first.
+      <div class="stack">
+        <h2>"Set {number} has been struck"</h2>
+        <button on.click={on.close()}>"Done"</button>
+      </div>
+    } else if @effect is some(effect) {
+      <StrikeForm id={id} number={number} effect={effect} on.close={on.close()}/>
+    } else {
+      <span class="spinner" role="status" aria-label="Counting its misses"></span>
+    }
+  </dialog.Dialog>
+}
+
+view StrikeForm(id: Text, number: Int, effect: Effect, on.close) {
+  live decision = calls.deciding_on(effect)
+
+  <form
+    data-never-store=""
+    on.submit={
+      await Server.striking.strike(id, number, @decision.seen, form)
+      await on.close()
+    }
+  >
+    <h2>"Strike set {number}?"</h2>
+    <p class="effect" role="status">
+      "This gives back " <b>{effect.misses.with_noun("miss", "misses")}</b>
+      " and reopens " <b>{effect.runs.with_noun("run", "runs")}</b> "."
+    </p>
+    <p class="muted">
+      "The set is retired, and nobody's level or score changes. Everyone will see your name and your reason. It can't be undone."
+    </p>
+    <fieldset name="reason">
+      <legend>"The set was"</legend>
+      for reason in Reason.all {
+        <label>
+          <input type="radio" name="reason" value={reason.name} required/>
+          {reason_in_words(reason)}
+        </label>
+      }
+    </fieldset>
+    <footer>
+      <button type="button" on.click={on.close()}>"Cancel"</button>
+      <button class="danger">"Strike"</button>
+    </footer>
+  </form>
+}
