@@ -120,8 +120,8 @@ test "the page gives each contest's own ending" with scenarios, test_tabs {
 
     admin.send(Server.stages.open(contest.id, Seen.of(contest.setup)))
     rules = returning("ann").open_tab("/contests/{contest.id}/run").texts(css(".how li"))
-    limit = if is_sparing { "2 counted misses" } else { "2 misses" }
-    expect rules[3].contains("at {limit}, or when you've passed level 3 twice.")
+    expect rules[3].contains("at 2 counted misses, or when you've passed level 3 twice.")
+    expect rules.any(rule => rule.contains("A miss in it no longer counts"))
     expect rules.any(rule => rule.contains("spared")) == is_sparing
   })
 }

@@ -24,6 +24,7 @@ pub data Trial {
   choice: Text,
   outcome: Outcome,
   is_spared: Bool,
+  is_struck: Bool,
   odd: Text?,
 }
 
@@ -71,6 +72,7 @@ pub fn trials_of(db: State, user: User, id: Str, answers: [(Int, Answer)]) -> Li
     choice: answer.choice,
     outcome: answer.outcome,
     is_spared: answer.is_spared,
+    is_struck: db.strikes.has((id, set_number)),
     odd: access.revealed_odd_vial(db, user, id, set_number),
   })
 }

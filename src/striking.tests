@@ -5,7 +5,7 @@ import server/scenarios { TestClient, becomes_true, kill, start, wait }
 import ../share/staircase { Progress }
 import ./account { joined, signed_in }
 import ./lab {
-  keep_one_set, next_set, open_contest, recipe, record_set, sniff, sniff_sets, strike_set,
+  keep_one_set, next_set, odd_code, open_contest, recipe, record_set, sniff, sniff_sets, strike_set,
   with_miss_limit,
 }
 import ./main { play }
@@ -288,5 +288,32 @@ test "a steward who agreed to cut no run short presses again if one has reopened
     expect tab.screen().contains("1 run is unfinished.")
     tab.click("Close it")
     expect admin.send(Server.contests.one(id)).stage == :closed
+  })
+}
+
+// ## What a chemist is shown
+
+test "answers in struck sets stay in the path and the list, with no odd vial"
+    with scenarios, test_tabs {
+  play(() => {
+    (admin, ann) = (signed_in("admin"), joined("ann"))
+    id = open_contest(admin, 6, short_cup)
+    given = sniff_sets(ann, id, "++++++---")
+    for turn in [1, 8, 9] { _ = strike_set(admin, id, given[turn - 1].number) }
+
+    tab = ann.open_tab("/contests/{id}/run")
+    expect tab.texts(css(".sniffing h2")) == ["Your last set has been struck"]
+    expect tab.texts(css(".misses dd:not(.pips)")) == ["1 of 2", "and 1 spared", "and 1 given back"]
+    expect tab.count(css(".chart .mark")) == 9 and tab.count(css(".chart .struck")) == 3
+    expect tab.count(css(`[data-tip="Answer 9, level 1: Miss, struck"] .struck`)) == 1
+    expect admin.open_tab("/contests/{id}/paths").texts(css(".path small"))
+      == ["Level 1 · 9 answers · 3 misses (1 spared, 1 given back)"]
+
+    admin.send(Server.stages.close(id, 1))
+    expect becomes_true(2s, () => tab.is_visible("Closed"))
+    rows = tab.texts(css("tbody td")).chunks(6).map(cells => "{cells[4]} | {cells[5]}")
+    expect rows[..3]
+      == ["Struck | Miss, struck", "Struck | Miss, spared, struck", "{odd_code(given[6])} | Miss"]
+    expect rows[7..] == ["{odd_code(given[1])} | Right, and passed", "Struck | Right, struck"]
   })
 }

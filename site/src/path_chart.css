@@ -13,7 +13,9 @@
 .mark circle { fill: var(--right) }
 .mark path { fill: none; stroke: var(--card); stroke-width: 2; stroke-linecap: round; stroke-linejoin: round }
 .miss path { stroke: var(--miss); stroke-width: 3.5 }
-.compact .mark { scale: 0.68 }
+.struck { fill: var(--card); stroke: var(--muted-foreground); stroke-width: 1.5; stroke-dasharray: 3 2 }
+.struck + .mark { opacity: 0.55 }
+.compact :is(.mark, .struck) { scale: 0.68 }
 
 .legend { display: flex; flex-wrap: wrap; gap: 0.25rem 1.25rem; padding: 0; color: var(--muted-foreground); font-size: 0.875rem }
 .legend li { display: flex; gap: 0.35rem; align-items: center; margin: 0 }

@@ -54,12 +54,14 @@ pub view PathChart(run: RunReport, ladder: Ladder, is_compact: Bool = false) {
           />
         }
         for trial in run.trials {
+          struck = if trial.is_struck { ", struck" } else { "" }
           <svg
             class="point"
             x="{x_of(trial.turn, @columns)}%"
             y="{y_of(trial.level, ladder.levels)}%"
-            data-tip="Answer {trial.turn}, level {trial.level}: {outcome_name(trial.outcome)}"
+            data-tip="Answer {trial.turn}, level {trial.level}: {outcome_name(trial.outcome)}{struck}"
           >
+            if trial.is_struck { <StruckMark/> }
             <Mark outcome={trial.outcome}/>
           </svg>
         }
@@ -104,6 +106,9 @@ view Mark(outcome: Outcome) {
   </g>
 }
 
+// This goes round an answer's own mark.
+view StruckMark() { <rect class="struck" x="-11" y="-11" width="22" height="22" rx="4"/> }
+
 pub view Legend() {
   <ul class="legend">
     for outcome in [Outcome.first_right, Outcome.pass, Outcome.miss] key outcome {
@@ -112,6 +117,7 @@ pub view Legend() {
         {outcome_name(outcome)}
       </li>
     }
+    <li><svg viewBox="-13 -13 26 26" aria-hidden="true"><StruckMark/></svg>"Struck set"</li>
     <li>
       <svg viewBox="-10 -10 20 20" aria-hidden="true"><circle class="next" r="5"/></svg>"Up next"
     </li>

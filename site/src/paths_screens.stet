@@ -5,7 +5,7 @@ import ../../src/runs { Situation }
 import ../../src/watching { ChemistRun }
 import ./contest_layout { ContestLayout }
 import ./path_chart { Legend, PathChart }
-import ./run_details { RunStats, TrialLog }
+import ./run_details { RunStats, TrialLog, uncounted_misses }
 import ../../src/contests
 
 view PathsScreen(id: Text) at "/contests/{id}/paths" in ContestLayout {
@@ -27,8 +27,8 @@ view PathsScreen(id: Text) at "/contests/{id}/paths" in ContestLayout {
 view PathCard(id: Str, chemist: ChemistRun, ladder: Ladder) {
   live run = chemist.run
   live answers = @run.trials.size.with_noun("answer", "answers")
-  live spared = @run.trials.count(trial => trial.is_spared)
-  live misses = (@run.progress.misses + @spared).with_noun("miss", "misses")
+  live misses = @run.trials.count(trial => trial.outcome is :miss).with_noun("miss", "misses")
+  live uncounted = uncounted_misses(@run)
 
   <a
     class="path card stack"
@@ -41,7 +41,7 @@ view PathCard(id: Str, chemist: ChemistRun, ladder: Ladder) {
         <b>{chemist.name}</b>
         <small class="muted">
           "Level {@run.progress.level} · {@answers} · {@misses}"
-          if @spared > 0 { " ({@spared} spared)" }
+          if not @uncounted.is_empty() { " ({@uncounted.join(", ")})" }
         </small>
       </div>
       <SituationBadge situation={@run.situation}/>

@@ -7,7 +7,6 @@ import ../../src/runs { RunReport, Trial }
 
 pub view RunStats(run: RunReport, ladder: Ladder) {
   progress = run.progress
-  spared = run.trials.count(trial => trial.is_spared)
 
   <dl class="figures">
     <div>
@@ -20,7 +19,7 @@ pub view RunStats(run: RunReport, ladder: Ladder) {
       label="Misses"
       count={progress.misses}
       limit={ladder.miss_limit}
-      spared={spared}
+      notes={uncounted_misses(run)}
       class="misses"
     />
     <div>
@@ -35,14 +34,24 @@ pub view RunStats(run: RunReport, ladder: Ladder) {
   </dl>
 }
 
-view Tally(label: Str, count: Int, limit: Int, spared: Int = 0, ...div) {
+// Such as "1 spared" and "2 given back".
+pub fn uncounted_misses(run: RunReport) -> List<Text> {
+  spared = run.trials.count(trial => trial.is_spared)
+  given_back = run.trials.count(trial => trial.outcome is :miss and trial.is_struck and not trial.is_spared)
+  var notes = List<Text>()
+  if spared > 0 { notes.push("{spared} spared") }
+  if given_back > 0 { notes.push("{given_back} given back") }
+  notes
+}
+
+view Tally(label: Str, count: Int, limit: Int, notes: List<Text> = [], ...div) {
   <div ...>
     <dt>{label}</dt>
     <dd>"{count} of {limit}"</dd>
     <dd class="pips" aria-hidden="true">
       for pip in 1..=limit { <span class.filled={pip <= count}></span> }
     </dd>
-    if spared > 0 { <dd>"and {spared} spared"</dd> }
+    for note in notes { <dd>"and {note}"</dd> }
   </div>
 }
 
@@ -77,6 +86,7 @@ pub view TrialLog(trials: List<Trial>, ladder: Ladder) {
         >
           {outcome_name(row.trial.outcome)}
           if row.trial.is_spared { ", spared" }
+          if row.trial.is_struck { ", struck" }
         </span>
         else => "{@table.cell_text(row, field)}"
       }
@@ -88,7 +98,9 @@ pub view TrialLog(trials: List<Trial>, ladder: Ladder) {
 view OddVial(trial: Trial) {
   odd = if trial.outcome is :miss { trial.odd } else { some(trial.choice) }
 
-  if odd is some(code) {
+  if trial.is_struck {
+    <span class="badge">"Struck"</span>
+  } else if odd is some(code) {
     <span class="code odd">{code}</span>
   } else {
     <small class="muted">"Sealed until the close"</small>

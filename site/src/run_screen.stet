@@ -36,7 +36,6 @@ view RunScreen(id: Text) at "/contests/{id}/run" in ContestLayout {
 
 view HowItWorks(contest: Overview) {
   live ladder = contest.setup.ladder
-  live misses = if contest.ending is :sparing { "counted misses" } else { "misses" }
 
   <section>
     <h2>"How it works"</h2>
@@ -49,7 +48,7 @@ view HowItWorks(contest: Overview) {
       </li>
       <li>
         <b>"Your run ends"</b>
-        "at {@ladder.miss_limit} {@misses}, or when you've passed level {@ladder.levels} twice."
+        "at {@ladder.miss_limit} counted misses, or when you've passed level {@ladder.levels} twice."
       </li>
       if contest.ending is :sparing {
         <li>
@@ -57,6 +56,10 @@ view HowItWorks(contest: Overview) {
           "if it would end your run above level 1, before you've passed any level twice. It takes you back, but isn't counted."
         </li>
       }
+      <li>
+        <b>"A struck set"</b>
+        "is one that a steward found to be bad. A miss in it no longer counts, so a run that misses had ended can go on. Your level and passes stay as they are."
+      </li>
     </ul>
   </section>
 }

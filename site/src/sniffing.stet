@@ -61,7 +61,13 @@ view Verdict(trial: Trial, run: RunReport) {
   </span>
   // A neighbor can read this, so it names no vial.
   <h2>
-    if trial.outcome is :miss { "That wasn't the odd one" } else { "That was the odd one" }
+    if trial.is_struck {
+      "Your last set has been struck"
+    } else if trial.outcome is :miss {
+      "That wasn't the odd one"
+    } else {
+      "That was the odd one"
+    }
   </h2>
   if run.situation is :ready | :waiting {
     <p>{consequence(trial, run)}</p>
