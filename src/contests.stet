@@ -13,6 +13,9 @@ pub type Setup = state.Setup
 pub type Stage = state.Stage
 pub type Seat = access.Seat
 
+// The misses that the user has been given back since their last answer.
+pub data GivenBack { misses: Int, is_finished: Bool }
+
 // `stewards` and `leaders` are names, and `seat` is what the user is to this contest.
 pub data Overview {
   key id: Text,
@@ -24,6 +27,7 @@ pub data Overview {
   chemists: Int,
   unfinished_runs: Int,
   leaders: List<Text>,
+  given_back: GivenBack?,
 }
 
 pub fn overview(db: State, user: User, id: Str, contest: Contest) -> Overview {
@@ -39,6 +43,16 @@ pub fn overview(db: State, user: User, id: Str, contest: Contest) -> Overview {
     chemists: everyone.size,
     unfinished_runs: everyone.count(standing => not standing.is_finished),
     leaders: everyone.filter(standing => standing.place == 1).map(standing => copy standing.name),
+    given_back: given_back(db, user, id, contest),
+  }
+}
+
+fn given_back(db: State, user: User, id: Str, contest: Contest) -> GivenBack? {
+  run = try db.runs.get((id, user.id))
+  if run.new_misses_back == 0 or contest.stage is :closed { return none }
+  GivenBack {
+    misses: run.new_misses_back,
+    is_finished: run.progress.is_finished(contest.setup.ladder),
   }
 }
 

@@ -58,7 +58,8 @@ pub type StrikeReason = recorded_wrongly | poured_wrongly | spoiled
 pub data Strike { reason: StrikeReason, steward_id: Text }
 
 // `set_number` is the set that the chemist has been given, and hasn't answered yet.
-pub data Run { progress: Progress = Progress {}, set_number: Int? = none }
+// `new_misses_back` is how many misses they've been given back since their last answer.
+pub data Run { progress: Progress = Progress {}, set_number: Int? = none, new_misses_back: Int = 0 }
 
 // A chemist's first answer in a contest is turn 1.
 pub data Answer { turn: Int, level: Level, choice: Text, outcome: Outcome, is_spared: Bool = false }

@@ -46,6 +46,7 @@ export mutation strike(
   sets.set_status(edit db, bench, number, :retired)
   for chemist_id in owed {
     run = db.runs.get((id, chemist_id)) else panic("a listed run is there")
-    db.runs.put((id, chemist_id), Run { ..run, progress: run.progress.with_a_miss_back() })
+    (progress, new_misses_back) = (run.progress.with_a_miss_back(), run.new_misses_back + 1)
+    db.runs.put((id, chemist_id), Run { ..run, progress, new_misses_back })
   }
 }

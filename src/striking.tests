@@ -11,7 +11,8 @@ import ./lab {
 import ./main { play }
 import ./old_data { contest_named, play_on_old_data, returning }
 import ./people { invited }
-import ./runs
+import ./roles { Role }
+import ./runs { choose }
 import ./stages
 import ./standings
 import ./contests
@@ -315,5 +316,67 @@ test "answers in struck sets stay in the path and the list, with no odd vial"
     expect rows[..3]
       == ["Struck | Miss, struck", "Struck | Miss, spared, struck", "{odd_code(given[6])} | Miss"]
     expect rows[7..] == ["{odd_code(given[1])} | Right, and passed", "Struck | Right, struck"]
+  })
+}
+
+const one_back = "A set that you missed was struck, so that miss was given back."
+
+test "a chemist is told of a miss back on any open page, until their next answer"
+    with scenarios, test_tabs {
+  play(() => {
+    ((sam, _), ann, bo) = (invited("sam", :steward), joined("ann"), joined("bo"))
+    id = open_contest(sam, 6, short_cup)
+    bad = sniff_sets(ann, id, "++-++-")[2].number
+    sniff(bo, id, "-")
+    tabs = ["/contests/{id}/run", "/contests/{id}", "/"].map(address => ann.open_tab(address))
+    (bench, bos_tab) = (sam.open_tab("/contests/{id}/bench"), bo.open_tab("/contests/{id}/run"))
+    for button in ["Strike set {bad}", "recorded wrongly"] { bench.click(button) }
+    expect bench.texts(css(".effect")) == ["This gives back 1 miss and reopens 1 run."]
+    bench.click("Strike")
+
+    wait(2s)
+    for tab in tabs {
+      expect tab.texts(css(".given-back")) == ["{one_back} You can go on."]
+    }
+
+    expect bos_tab.count(css(".given-back")) == 0
+    expect tabs[0].texts(css("dt + dd")) == ["1 of 3", "0 of 2", "1 of 2", "Level 1"]
+    expect tabs[1].texts(css(`[aria-label="Chemists by place"] td`))[5] == "Still going"
+
+    expect choose(tabs[0], "+") == ["Get the next one right to pass level 1."]
+    wait(2s)
+    for tab in tabs { expect tab.count(css(".given-back")) == 0 }
+  })
+}
+
+test "the notice counts just the misses that came back, and says who can't go on"
+    with scenarios, test_tabs {
+  (answers, turns, role, notice) = each(
+    ("++++++--", "28", Role.chemist, ""),
+    (
+      "--",
+      "12",
+      Role.chemist,
+      "2 sets that you missed were struck, so those misses were given back. You can go on.",
+    ),
+    ("--", "1", Role.steward, "{one_back} You can't go on while you're a steward."),
+    (
+      "-++++++++",
+      "1",
+      Role.chemist,
+      "{one_back} Your run stays over, since you passed the faintest level twice.",
+    ),
+  )
+  play(() => {
+    (admin, (ann, ann_id)) = (signed_in("admin"), invited("ann"))
+    id = open_contest(admin, 6, short_cup)
+    given = sniff_sets(ann, id, answers)
+    admin.send(Server.people.set_role(ann_id, role))
+    for turn in turns.bytes { _ = strike_set(admin, id, given[Int(turn - '1')].number) }
+    tab = ann.open_tab("/contests/{id}")
+    expect tab.texts(css(".given-back")).join("") == notice
+
+    admin.send(Server.stages.close(id, 1))
+    expect becomes_true(2s, () => tab.count(css(".given-back")) == 0)
   })
 }

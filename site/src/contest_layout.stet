@@ -8,6 +8,7 @@ import ../../src/contests { Overview, Seat }
 import ../../src/stages
 import ./home_screen { StageBadge }
 import ./layout { Shell }
+import ./strikes { GivenBackNotice }
 
 pub view ContestLayout(id: Text, children: view()) at "/contests/{id}" in Shell {
   live contest = await Server.contests.one(id)
@@ -24,6 +25,7 @@ pub view ContestLayout(id: Text, children: view()) at "/contests/{id}" in Shell 
       else => {}
     }
   </header>
+  <GivenBackNotice contest={@contest}/>
   <tabs.Tabs
     id="sections"
     class="screen-only"

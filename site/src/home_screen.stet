@@ -3,6 +3,7 @@ import icons { Icon }
 import ../../src/account
 import ../../src/contests { Overview, Stage }
 import ./layout { Shell }
+import ./strikes { GivenBackNotice }
 import ./vial { Vial, tint }
 
 view Home() at "/" in Shell {
@@ -61,6 +62,7 @@ view ContestCard(contest: Overview) {
       "{@ladder.levels} levels, from {@ladder.dilution(1)} to {@ladder.dilution(@ladder.levels)}"
     </small>
     if contest.stage != :preparing { <Turnout contest={contest}/> }
+    <GivenBackNotice contest={contest}/>
   </a>
 }
 

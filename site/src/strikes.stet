@@ -1,6 +1,7 @@
 // What the page says of striking a set.
 import calls
 import widgets/dialog
+import ../../src/contests { Overview, Seat }
 import ../../src/striking { Effect, Reason }
 
 table reason_in_words(reason: Reason) -> Str {
@@ -59,4 +60,23 @@ view StrikeForm(id: Text, number: Int, effect: Effect, on.close) {
       <button class="danger">"Strike"</button>
     </footer>
   </form>
+}
+
+pub view GivenBackNotice(contest: Overview) {
+  news = contest.given_back else return
+  cause: Text = if news.misses == 1 {
+    "A set that you missed was struck, so that miss was given back."
+  } else {
+    "{news.misses} sets that you missed were struck, so those misses were given back."
+  }
+
+  <p class="alert success given-back" role="status">
+    "{cause} {outlook(news.is_finished, contest.seat)}"
+  </p>
+}
+
+table outlook(is_finished: Bool, seat: Seat) -> Str {
+  true  | _        => "Your run stays over, since you passed the faintest level twice."
+  false | :chemist => "You can go on."
+  false | _        => "You can't go on while you're a steward."
 }
