@@ -4,13 +4,17 @@ import server/scenarios { Reply, TestClient, anonymous }
 import server/two_worlds
 import ./account { joined, signed_in }
 import ./contests
-import ./lab { new_contest, next_set, open_contest, recipe, record_set, sniff, spring_cup }
+import ./lab {
+  keep_one_set, strike_set, new_contest, next_set, open_contest, recipe, record_set, sniff,
+  spring_cup,
+}
 import ./main { play }
 import ./people { invited }
 import ./planning
 import ./runs
 import ./sets { Recipe }
 import ./stages
+import ./striking { Effect }
 import ./watching
 
 // This fails if a user can see or change what's another's, or use what's only for staff. It finds
@@ -21,6 +25,7 @@ test "each route keeps users apart" with scenarios {
     :shared("/_calls/account/join"),
     :shared("/_calls/reset/*"),
     :shared("/_calls/contests/list /_calls/contests/one /_calls/standings/list"),
+    :shared("/_calls/striking/list"),
     :shared_input("/_calls/runs/*", "id"),  // Chemists share contests and sets, but not runs.
     :shared_table("sets"),
   ])
@@ -113,6 +118,29 @@ test "no outsider can tell later choices, whatever their role is or was" with sc
   })
 }
 
+// In one world Ann misses set 1 and gets that back, and in the other she answers it right.
+test "no outsider can tell how a struck set was answered, even after the close" with scenarios {
+  set_time_limit(10m)
+  is_closed = each(false, true)
+  two_worlds.run(play, worlds => {
+    (admin, (ann, ann_id), bo) = (signed_in("admin"), invited("ann"), joined("bo"))
+    id = open_contest(admin, 2)
+    keep_one_set(admin, id, 1)
+    outsiders = [copy bo, invited("sam", :steward).0, steward_made_chemist(admin, id)]
+    sniff(bo, id, "-")
+    _ = worlds.secretly_either(
+      owner: ann,
+      outsiders: outsiders,
+      () => sniffed(ann, id, "-"),
+      () => sniffed(ann, id, "+"),
+    )
+
+    _ = strike_set(admin, id, 1)
+    if is_closed { admin.send(Server.stages.close(id, 2)) }
+    for outsider in outsiders { pry(outsider, id, ann_id) }
+  })
+}
+
 fn sniffed(chemist: TestClient, id: Str, answers: Str) -> Reply {
   sniff(chemist, id, answers)
   chemist.post_call(Server.runs.mine(id))
@@ -148,6 +176,10 @@ fn pry(outsider: TestClient, id: Str, chemist_id: Str) {
   _ = outsider.post_call(Server.sets.correct(id, 1, Edit.of(first, first)))
   _ = outsider.post_call(Server.sets.retire(id, 1, Seen.of(first)))
   _ = outsider.post_call(Server.sets.record(id, Seen.of(spring_cup.ladder), first))
+  _ = outsider.post_call(Server.striking.preview(id, 1))
+  _ = outsider.post_call(
+    Server.striking.strike(id, 1, Seen.of(Effect { misses: 1, runs: 0 }), :spoiled)
+  )
 }
 
 // List what a lower role may use after `except`, so that a route that's added later is refused too.
@@ -174,7 +206,7 @@ fn set_up_users(name: Str) -> Customer {
       "/_calls/planning/*",
       "/_calls/sets/*",
       "/_calls/stages/*",
-      "/_calls/striking/*",
+      "/_calls/striking/* except /_calls/striking/list",
       "/_calls/tallies/*",
       "/_calls/watching/*",
       "/_calls/contests/* except /_calls/contests/list /_calls/contests/one",

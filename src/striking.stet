@@ -2,6 +2,7 @@
 import calls { Seen }
 import server/backend { User }
 import ./access { Bench }
+import ./account
 import ./sets
 import ./state { Run, State, Strike }
 
@@ -49,4 +50,17 @@ export mutation strike(
     (progress, new_misses_back) = (run.progress.with_a_miss_back(), run.new_misses_back + 1)
     db.runs.put((id, chemist_id), Run { ..run, progress, new_misses_back })
   }
+}
+
+// All that anyone but its stewards learns of a strike. `steward` is a name.
+pub data StruckSet { key number: Int, level: Int, reason: Reason, steward: Text }
+
+export query list(user: User, db: State, id: Text) -> List<StruckSet> {
+  _ = access.contest(db, user, id)
+  db.strikes.all().under(id).to_list().map(((key, made)) => StruckSet {
+    number: key.1,
+    level: db.sets.get(key)?.level else panic("a struck set is never removed"),
+    reason: made.reason,
+    steward: account.name_of(db, made.steward_id),
+  })
 }

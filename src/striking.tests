@@ -98,6 +98,9 @@ test "a disabled chemist gets each miss back once, even in a retired set" with s
       expect strike_set(admin, id, number, :spoiled) == Effect { misses: 0, runs: 0 }
     }
 
+    expect admin.send(Server.striking.list(id)).map(set => set.reason)
+      == [:recorded_wrongly, :recorded_wrongly]
+
     kill()
     start([])
     admin.send(Server.people.set_disabled(bo_id, false))
@@ -378,5 +381,32 @@ test "the notice counts just the misses that came back, and says who can't go on
 
     admin.send(Server.stages.close(id, 1))
     expect becomes_true(2s, () => tab.count(css(".given-back")) == 0)
+  })
+}
+
+test "everyone sees each strike under the standings, and not who answered the set"
+    with scenarios, test_tabs {
+  play(() => {
+    ((sam, _), ann, bo) = (invited("Sam", :steward), joined("ann"), joined("bo"))
+    id = open_contest(sam, 8, short_cup)
+    given = sniff_sets(ann, id, "++-++-")
+    tab = bo.open_tab("/contests/{id}")
+    expect not tab.is_visible("Struck sets")
+
+    _ = strike_set(sam, id, given[2].number)
+    listed: List<Text> = ["Set {given[2].number}", "2 (1:1,000)", "recorded wrongly", "Sam"]
+    expect becomes_true(2s, () => tab.texts(css(".struck-sets td")) == listed)
+
+    last = copy sniff_sets(ann, id, "++++-")[4]
+    sam.send(Server.stages.close(id, 0))
+    expect becomes_true(2s, () => tab.is_visible("Final standings"))
+    expect tab.texts(css(".struck-sets td")) == listed
+    expect tab.texts(css(".podium b")) == ["ann"] and tab.texts(css(".plinth")) == ["1"]
+
+    rows = ann.open_tab("/contests/{id}/run")
+      .texts(css("tbody td"))
+      .chunks(6)
+      .map(cells => copy cells[4])
+    expect [0, 5, 8].map(row => copy rows[row]) == [odd_code(last), odd_code(given[5]), "Struck"]
   })
 }

@@ -6,10 +6,13 @@ import ../../src/contests { Overview }
 import ../../src/standings { Score, Standing }
 import ./contest_layout { ContestLayout }
 import ./run_details { LevelText }
+import ./strikes { StruckSets }
+import ../../src/striking
 
 view StandingsScreen(id: Text) at "/contests/{id}" in ContestLayout {
   live contest = await Server.contests.one(id)
   live everyone = await Server.standings.list(id)
+  live struck = await Server.striking.list(id)
 
   <hgroup>
     <h2>
@@ -29,6 +32,7 @@ view StandingsScreen(id: Text) at "/contests/{id}" in ContestLayout {
     </div>
   }
   <StandingsTable contest={@contest} everyone={@everyone}/>
+  if not @struck.is_empty() { <StruckSets struck={@struck} ladder={@contest.setup.ladder}/> }
 }
 
 view Plinth(place: Int, holders: List<Standing>, level: Int, ladder: Ladder) {

@@ -1,8 +1,12 @@
 // What the page says of striking a set.
 import calls
+import fields
+import extra/data_table
 import widgets/dialog
+import ../../share/ladder { Ladder }
 import ../../src/contests { Overview, Seat }
-import ../../src/striking { Effect, Reason }
+import ../../src/striking { Effect, Reason, StruckSet }
+import ./run_details { LevelText }
 
 table reason_in_words(reason: Reason) -> Str {
   :recorded_wrongly => "recorded wrongly"
@@ -79,4 +83,38 @@ table outlook(is_finished: Bool, seat: Seat) -> Str {
   true  | _        => "Your run stays over, since you passed the faintest level twice."
   false | :chemist => "You can go on."
   false | _        => "You can't go on while you're a steward."
+}
+
+// The level is text so that its column is aligned as words are.
+data Row { set: StruckSet, level: Text }
+
+Row is fields.Fields
+
+pub view StruckSets(struck: List<StruckSet>, ladder: Ladder) {
+  live columns = [
+    data_table.column("set.number", "Set"),
+    data_table.column("level", "Level"),
+    data_table.column("set.reason", "Reason"),
+    data_table.column("set.steward", "Struck by"),
+  ]
+  live rows = struck.map(set => Row { set, level: "{set.level}" })
+  live table = data_table.table(@rows, row => "{row.set.number}", @columns)
+
+  <section class="struck-sets">
+    <hgroup>
+      <h2>"Struck sets"</h2>
+      <p>"Misses in these sets don't count. Nobody's level or score was changed."</p>
+    </hgroup>
+    <data_table.Table table={@table} label="Struck sets">
+      view cell(row, field) {
+        match field {
+          "set.number" => <b>"Set {row.set.number}"</b>
+          "level" => <LevelText level={row.set.level} ladder={ladder}/>
+          "set.reason" => "{reason_in_words(row.set.reason)}"
+          else => "{@table.cell_text(row, field)}"
+        }
+      }
+    </data_table.Table>
+    if @table.page_count > 1 { <data_table.Footer table={@table}/> }
+  </section>
 }
