@@ -180,7 +180,8 @@ export mutation answer(user: User, edit db: State, id: Text, set_number: Int, ch
   }
 
   db.answers.insert((id, user.id, set_number), Private(user.id, saved))
-  db.runs.put((id, user.id), Run { progress: run.progress.after(is_right, ladder, ending) })
+  progress = run.progress.after(is_right, ladder, ending)
+  db.runs.put((id, user.id), Run { progress, set_number: none, new_misses_back: 0 })
 
   // This chemist's history is one answer longer, and everyone else's is as it was.
   spec run_key = (id, user.id)

@@ -204,6 +204,86 @@ test "a strike is saved whole and once, even if the server crashes or its disk f
   })
 }
 
+// ## Against a plain model
+// It keeps a chemist's answers, and works everything else out afresh from the rules' words.
+
+data Played { set_number: Int, is_right: Bool, is_spared: Bool }
+
+fn counted(played: [Played], struck: [Int]) -> Int {
+  played.count(it => not it.is_right and not it.is_spared and not struck.has(it.set_number))
+}
+
+fn modeled(played: [Played], struck: [Int]) -> Progress {
+  var level = 1, in_a_row = 0, passed = List<Int>()
+  for answer in played {
+    in_a_row = if answer.is_right { in_a_row + 1 } else { 0 }
+    if not answer.is_right { level = max(level - 1, 1) }
+    if in_a_row == 2 {
+      passed.push(level)
+      (in_a_row, level) = (0, min(level + 1, 3))
+    }
+  }
+
+  Progress {
+    level,
+    has_one_right: in_a_row == 1,
+    misses: counted(played, struck),
+    passed_once: passed.max() else 0,
+    passed_twice: passed.filter(one => passed.count(other => other == one) >= 2).max() else 0,
+  }
+}
+
+fn is_over(progress: Progress) -> Bool { progress.misses >= 2 or progress.passed_twice == 3 }
+
+// A strike is of the set that the chemist answered that many answers ago, wrapping round.
+type Move = two_right | right | miss | strike(u8)
+
+test "any answers and strikes go as the rules say" (moves: [(Bool, Move); 24]) with scenarios {
+  set_time_limit(5m)
+  play(() => {
+    (admin, chemists) = (signed_in("admin"), [joined("ann"), joined("bo")])
+    id = open_contest(admin, 5, short_cup)
+    var paths = List.filled(2, List<Played>()), struck = List<Int>()
+    for (is_bo, move) in moves {
+      who = if is_bo { 1 } else { 0 }
+      if move is :strike(ago) and not paths[who].is_empty() {
+        number = paths[who].reversed()[ago % paths[who].size].set_number
+        before = paths.map(path => modeled(path, struck))
+        struck.push(number)
+        after = paths.map(path => modeled(path, struck))
+        expect strike_set(admin, id, number) == Effect {
+          misses: before.sum(it => it.misses) - after.sum(it => it.misses),
+          runs: before.count(is_over) - after.count(is_over),
+        }
+      }
+
+      answers = match move {
+        :two_right => "++"
+        :right => "+"
+        :miss => "-"
+        :strike(_) => ""
+      }
+
+      for i in 0..answers.size {
+        (now, is_right) = (modeled(paths[who], struck), answers[i] == '+')
+        if chemists[who].send(Server.runs.mine(id)).situation is :finished | :waiting { break }
+        set_number = sniff_sets(chemists[who], id, answers[i..i + 1])[0].number
+        expect not struck.has(set_number)
+        is_spared = not is_right and now.misses == 1 and now.level > 1 and now.passed_twice == 0
+        paths[who].push(Played { set_number, is_right, is_spared })
+      }
+
+      for i, path in paths {
+        run = chemists[i].send(Server.runs.mine(id))
+        expect run.progress == modeled(path, struck)
+        expect (run.situation is :finished) == is_over(modeled(path, struck))
+        expect run.trials.map(it => (it.set_number, it.is_spared, it.is_struck))
+          == path.map(it => (it.set_number, it.is_spared, struck.has(it.set_number)))
+      }
+    }
+  })
+}
+
 // ## On the bench
 
 test "a steward who was shown 1 miss presses again once there are 2" with scenarios, test_tabs {

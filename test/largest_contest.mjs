@@ -1,6 +1,6 @@
 #!/usr/bin/env node
 // Plays the largest contest on the built server: 12 levels and 300 sets, with several chemists who
-// all make the longest run at once.
+// all make the longest run at once. Then every set that they were given is struck.
 import assert from "node:assert/strict";
 import { spawn } from "node:child_process";
 import { setTimeout as sleep } from "node:timers/promises";
@@ -69,6 +69,19 @@ async function makeLongestRun(chemist, { id, sets }) {
   }
 }
 
+// Returns how many misses that gave back.
+async function strikeEveryUsedSet(steward, id) {
+  let misses = 0;
+  for (const { set } of await steward("tallies/list", { id })) {
+    if (set.times_handed_out === 0) continue;
+    const seen = await steward("striking/preview", { id, number: set.number });
+    assert.equal(seen.runs, 0);
+    await steward("striking/strike", { id, number: set.number, seen, reason: "spoiled" });
+    misses += seen.misses;
+  }
+  return misses;
+}
+
 try {
   await logged(/listening on/);
   const steward = await signIn(settings.ADMIN_EMAIL);
@@ -81,6 +94,13 @@ try {
   assert.deepEqual(standings.map((it) => [it.place, it.score.passed_twice]), Array(5).fill([1, 12]));
   const runs = await steward("watching/everyone", { id: contest.id });
   assert.deepEqual(runs.map(({ run }) => run.trials.length), Array(5).fill(88));
+
+  const tallies = await steward("tallies/list", { id: contest.id });
+  assert.equal(tallies.flatMap((it) => it.vials).reduce((sum, it) => sum + it.times_chosen, 0), 5 * 88);
+  assert.equal(await strikeEveryUsedSet(steward, contest.id), 5 * 9);
+  assert.deepEqual(await steward("standings/list", { id: contest.id }), standings);
+  const struck = await chemists[0]("striking/list", { id: contest.id });
+  assert.equal(struck.length, tallies.filter((it) => it.set.times_handed_out > 0).length);
 } finally {
   server.kill();
 }
