@@ -4,6 +4,7 @@
 .chosen data { font-weight: 600 }
 .chosen .muted { font-weight: 400 }
 .standing { display: inline-grid; gap: 0.15rem; justify-items: start }
+button[aria-pressed=true] { box-shadow: inset 0 0 0 2px var(--primary) }
 
 /* Each action has a column, whichever of the others a set has. */
 .actions { display: inline-grid; grid-template-columns: repeat(3, 2rem); justify-items: center; vertical-align: middle }
