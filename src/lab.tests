@@ -101,7 +101,12 @@ pub fn sniff_sets(chemist: TestClient, id: Str, answers: Str) -> List<HeldSet> {
 pub fn sniff(chemist: TestClient, id: Str, answers: Str) { _ = sniff_sets(chemist, id, answers) }
 
 // Returns what the steward was shown before they confirmed.
-pub fn strike_set(steward: TestClient, id: Str, number: Int, reason: Reason = :recorded_wrongly) -> Effect {
+pub fn strike_set(
+  steward: TestClient,
+  id: Str,
+  number: Int,
+  reason: Reason = :recorded_wrongly,
+) -> Effect {
   effect = steward.send(Server.striking.preview(id, number))
   steward.send(Server.striking.strike(id, number, Seen.of(effect), reason))
   effect

@@ -107,7 +107,9 @@ view Mark(outcome: Outcome) {
 }
 
 // This goes round an answer's own mark.
-view StruckMark() { <rect class="struck" x="-11" y="-11" width="22" height="22" rx="4"/> }
+view StruckMark() {
+  <rect class="struck" x="-11" y="-11" width="22" height="22" rx="4"/>
+}
 
 pub view Legend() {
   <ul class="legend">

@@ -37,7 +37,8 @@ pub view RunStats(run: RunReport, ladder: Ladder) {
 // Such as "1 spared" and "2 given back".
 pub fn uncounted_misses(run: RunReport) -> List<Text> {
   spared = run.trials.count(trial => trial.is_spared)
-  given_back = run.trials.count(trial => trial.outcome is :miss and trial.is_struck and not trial.is_spared)
+  given_back =
+    run.trials.count(trial => trial.outcome is :miss and trial.is_struck and not trial.is_spared)
   var notes = List<Text>()
   if spared > 0 { notes.push("{spared} spared") }
   if given_back > 0 { notes.push("{given_back} given back") }

@@ -57,7 +57,9 @@ pub view SetsTable(contest: Overview, tallies: List<Tally>) {
       if marked > 0 or @only_marked {
         <button
           aria-pressed={@only_marked}
-          on.click={@table.show(@query.with_filter_value("marked", if @only_marked { "" } else { "yes" }))}
+          on.click={@table.show(
+            @query.with_filter_value("marked", if @only_marked { "" } else { "yes" })
+          )}
         >
           <Icon name={icons.triangle_alert} class="warning"/>"{marked} to check"
         </button>
@@ -76,7 +78,9 @@ pub view SetsTable(contest: Overview, tallies: List<Tally>) {
         "chosen" => <Chosen vials={row.vials}/>
         "set.status" => <span class="standing">
           <Status status={set.status} is_struck={row.is_struck}/>
-          if row.needs_check { <span class="badge warning needs-check">"Check this set"</span> }
+          if row.needs_check {
+            <span class="badge warning needs-check">"Check this set"</span>
+          }
         </span>
         "actions" => if contest.stage != :closed and not row.is_struck {
           <SetButtons contest={contest} set={set} on.strike={@to_strike = set.number}/>
@@ -85,6 +89,7 @@ pub view SetsTable(contest: Overview, tallies: List<Tally>) {
       }
     }
   </DataTable>
+
   // This isn't in the set's row, which a new answer can take out of the list of marked sets.
   if @to_strike is some(number) {
     <StrikeDialog
@@ -102,7 +107,9 @@ view Chosen(vials: List<VialCount>) {
     for vial in vials {
       <span>
         <small class="muted">{vial.code}</small> " "
-        <data value="{vial.times_chosen}" class.muted={vial.times_chosen == 0}>"{vial.times_chosen}"</data> " "
+        <data value="{vial.times_chosen}" class.muted={vial.times_chosen == 0}>
+          "{vial.times_chosen}"
+        </data> " "
       </span>
     }
   </span>

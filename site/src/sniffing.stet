@@ -59,6 +59,7 @@ view Verdict(trial: Trial, run: RunReport) {
   <span class="seal" class.missed={trial.outcome is :miss}>
     <Icon name={if trial.outcome is :miss { icons.x } else { icons.check }}/>
   </span>
+
   // A neighbor can read this, so it names no vial.
   <h2>
     if trial.is_struck {

@@ -32,7 +32,9 @@ view StandingsScreen(id: Text) at "/contests/{id}" in ContestLayout {
     </div>
   }
   <StandingsTable contest={@contest} everyone={@everyone}/>
-  if not @struck.is_empty() { <StruckSets struck={@struck} ladder={@contest.setup.ladder}/> }
+  if not @struck.is_empty() {
+    <StruckSets struck={@struck} ladder={@contest.setup.ladder}/>
+  }
 }
 
 view Plinth(place: Int, holders: List<Standing>, level: Int, ladder: Ladder) {
