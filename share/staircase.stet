@@ -72,23 +72,28 @@ pub fn Progress.is_finished(self, ladder: Ladder) -> Bool {
 
 // ## A whole run
 // A Progress keeps no history. What follows says what a pass is in terms of all of a chemist's
-// answers, where true is a right one, and proves that a Progress agrees with that.
+// answers, and proves that a Progress agrees with that.
 
-pub spec fn replay(answers: [Bool], ladder: Ladder, ending: Ending) -> Progress {
+// One answer, and how many misses strikes gave back between it and the next.
+pub spec data Mark { is_right: Bool, given_back: Int = 0 } where given_back >= 0
+
+pub spec fn replay(answers: [Mark], ladder: Ladder, ending: Ending) -> Progress {
   last = answers.last() else return Progress {}
-  replay(answers[..answers.size - 1], ladder, ending).after(last, ladder, ending)
+  answered =
+    replay(answers[..answers.size - 1], ladder, ending).after(last.is_right, ladder, ending)
+  Progress { ..answered, misses: max(answered.misses - last.given_back, 0) }
 }
 
 // How many right answers in a row the run ends with.
-spec fn streak(answers: [Bool]) -> Int {
+spec fn streak(answers: [Mark]) -> Int {
   claim 0 <= result <= answers.size
 
-  if answers.last() == true { streak(answers[..answers.size - 1]) + 1 } else { 0 }
+  if answers.last()?.is_right == true { streak(answers[..answers.size - 1]) + 1 } else { 0 }
 }
 
 // A pass is two right answers in a row, both at this level. An answer is never part of two passes,
 // so a streak is taken in pairs.
-spec fn passes(answers: [Bool], ladder: Ladder, ending: Ending, level: Int) -> Int {
+spec fn passes(answers: [Mark], ladder: Ladder, ending: Ending, level: Int) -> Int {
   claim result >= 0
 
   if answers.size < 2 { return 0 }
@@ -102,7 +107,7 @@ spec fn passes(answers: [Bool], ladder: Ladder, ending: Ending, level: Int) -> I
 }
 
 // Nobody leaves the ladder, or stands beyond a level that they haven't passed.
-pub proof fn stays_on_the_ladder(answers: [Bool], ladder: Ladder, ending: Ending) {
+pub proof fn stays_on_the_ladder(answers: [Mark], ladder: Ladder, ending: Ending) {
   spec progress = replay(answers, ladder, ending)
   claim progress.level <= ladder.levels and progress.level <= progress.passed_once + 1
   claim 0 <= progress.passed_twice <= progress.passed_once <= ladder.levels
@@ -115,12 +120,13 @@ pub proof fn stays_on_the_ladder(answers: [Bool], ladder: Ladder, ending: Ending
 
 // An answer is shown to its chemist as a pass exactly when it completes one. The prover can do
 // without this step, but it is why the proof below works.
-proof fn passes_match_outcomes(answers: [Bool], ladder: Ladder, ending: Ending, level: Level) {
+proof fn passes_match_outcomes(answers: [Mark], ladder: Ladder, ending: Ending, level: Level) {
   require answers.size > 0
 
   spec earlier = answers[..answers.size - 1]
   spec progress = replay(earlier, ladder, ending)
-  spec is_pass = progress.level == level and progress.outcome(answers[answers.size - 1]) == :pass
+  spec is_pass =
+    progress.level == level and progress.outcome(answers[answers.size - 1].is_right) == :pass
   claim passes(answers, ladder, ending, level)
     == passes(earlier, ladder, ending, level) + (if is_pass { 1 } else { 0 })
 
@@ -129,7 +135,7 @@ proof fn passes_match_outcomes(answers: [Bool], ladder: Ladder, ending: Ending, 
 
 // This holds for every level. So the score has been passed twice, and no fainter level has.
 pub proof fn score_is_faintest_level_passed_twice(
-  answers: [Bool],
+  answers: [Mark],
   ladder: Ladder,
   ending: Ending,
   level: Level,
@@ -150,28 +156,34 @@ pub proof fn score_is_faintest_level_passed_twice(
 }
 
 // Whether a miss would be spared after these answers, of which `counted` were misses that counted.
-spec fn would_spare(answers: [Bool], counted: Int, ladder: Ladder, ending: Ending) -> Bool {
+spec fn would_spare(answers: [Mark], counted: Int, ladder: Ladder, ending: Ending) -> Bool {
   ending is :sparing
     and counted + 1 == ladder.miss_limit
     and replay(answers, ladder, ending).level > 1
     and every level: Level { passes(answers, ladder, ending, level) < 2 }
 }
 
-spec fn counted_misses(answers: [Bool], ladder: Ladder, ending: Ending) -> Int {
-  claim 0 <= result <= answers.count_of(false)
-  claim if ending is :strict { result == answers.count_of(false) }
+spec fn counted_misses(answers: [Mark], ladder: Ladder, ending: Ending) -> Int {
+  spec all_misses = answers.count(mark => not mark.is_right)
+  claim 0 <= result <= all_misses
+  claim if ending is :strict and every mark in answers { mark.given_back == 0 } {
+    result == min(all_misses, ladder.miss_limit)
+  }
 
-  is_right = answers.last() else return 0
+  last = answers.last() else return 0
   earlier = answers[..answers.size - 1]
   counted = counted_misses(earlier, ladder, ending)
-  if is_right or would_spare(earlier, counted, ladder, ending) { counted } else { counted + 1 }
+  is_free = last.is_right or would_spare(earlier, counted, ladder, ending)
+  answered = if is_free { counted } else { min(counted + 1, ladder.miss_limit) }
+  max(answered - last.given_back, 0)
 }
 
-// Every miss that isn't spared is counted until the run has had its last, and nothing else is.
-pub proof fn misses_are_counted(answers: [Bool], ladder: Ladder, ending: Ending) {
+// Every miss that isn't spared is counted until the run has had its last, and nothing else is. Each
+// one that's given back comes off the count.
+pub proof fn misses_are_counted(answers: [Mark], ladder: Ladder, ending: Ending) {
   spec (progress, counted) =
     (replay(answers, ladder, ending), counted_misses(answers, ladder, ending))
-  claim progress.misses == min(counted, ladder.miss_limit)
+  claim progress.misses == counted <= ladder.miss_limit
   claim progress.spares(false, ladder, ending) == would_spare(answers, counted, ladder, ending)
 
   if answers.size > 0 {
@@ -181,7 +193,7 @@ pub proof fn misses_are_counted(answers: [Bool], ladder: Ladder, ending: Ending)
   has_a_place_once_passed_twice(answers, ladder, ending)
 }
 
-proof fn has_a_place_once_passed_twice(answers: [Bool], ladder: Ladder, ending: Ending) {
+proof fn has_a_place_once_passed_twice(answers: [Mark], ladder: Ladder, ending: Ending) {
   spec score = replay(answers, ladder, ending).passed_twice
   claim (score == 0) == every level: Level { passes(answers, ladder, ending, level) < 2 }
 
@@ -196,7 +208,7 @@ proof fn has_a_place_once_passed_twice(answers: [Bool], ladder: Ladder, ending: 
 }
 
 // A run is over exactly when it has had its last miss, or has passed the faintest level twice.
-pub proof fn run_ends_when_it_should(answers: [Bool], ladder: Ladder, ending: Ending) {
+pub proof fn run_ends_when_it_should(answers: [Mark], ladder: Ladder, ending: Ending) {
   claim replay(answers, ladder, ending).is_finished(ladder)
     == (counted_misses(answers, ladder, ending) >= ladder.miss_limit
       or passes(answers, ladder, ending, ladder.levels) >= 2)

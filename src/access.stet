@@ -153,15 +153,28 @@ pub fn choices(db: State, bench: Bench) -> List<(Int, Text)> {
   db.answers.keys_in(:under(bench.id)).map(key => (key.2, copy read_answer(db, key).choice))
 }
 
-// The chemists who have a miss in this set that still counts.
-pub fn chemists_owed_a_miss(db: State, bench: Bench, number: Int) -> List<Text> {
-  if db.strikes.has((bench.id, number)) { return [] }
-  db.runs.keys_in(:under(bench.id)).map(key => copy key.1).filter(chemist_id => {
-    key = (bench.id, chemist_id, number)
-    if not db.answers.has(key) { return false }
-    answer = read_answer(db, key)
-    answer.outcome is :miss and not answer.is_spared
-  })
+// The keys of the runs that have a miss in this set which still counts.
+pub fn runs_owed_a_miss(db: State, bench: Bench, number: Int) -> List<(Text, Text)> {
+  claim identical(
+    result,
+    db.runs.keys_in(:under(bench.id)).filter(key => db.is_owed_a_miss(key, number)),
+  )
+
+  claim every key: (Text, Text) {
+    result.has(key)
+      == (key.0 == bench.id and db.runs.row(key) is not none and db.is_owed_a_miss(key, number))
+  }
+
+  db.runs.keys_in(:under(bench.id)).filter(key => has_counted_miss(db, key, number))
+}
+
+fn has_counted_miss(db: State, run_key: (Text, Text), number: Int) -> Bool {
+  claim result == db.is_owed_a_miss(run_key, number)
+
+  key = (run_key.0, run_key.1, number)
+  if db.strikes.has((key.0, number)) or not db.answers.has(key) { return false }
+  answer = read_answer(db, key)
+  answer.outcome is :miss and not answer.is_spared
 }
 
 fn read_answer(db: State, key: (Text, Text, Int)) -> Answer {

@@ -1,12 +1,12 @@
 // A run keeps only where its chemist stands now, and each answer is a row of its own. This says how
 // they agree: taken by turn, a chemist's answers are one walk on the staircase, which ends at their
-// run.
+// run. Strikes give back misses along the way.
 part of state
 
 pub type Answers = store.Table<(Text, Text, Int), Private<Answer>>
 
-// Whether each of a chemist's answers was right, from their first turn on.
-pub spec data History { marks: [Bool] }
+// A mark for each of a chemist's answers, from their first turn on.
+pub spec data History { marks: [Mark] }
 
 pub spec fn saved_answer(answers: Answers, run_key: (Text, Text), number: Int) -> Answer? {
   stored = try answers.row((run_key.0, run_key.1, number))
@@ -15,7 +15,7 @@ pub spec fn saved_answer(answers: Answers, run_key: (Text, Text), number: Int) -
 
 // Whether this is what the staircase makes of one of the marks.
 pub spec fn is_step_of(
-  marks: [Bool],
+  marks: [Mark],
   ladder: Ladder,
   ending: Ending,
   turn: Int,
@@ -26,8 +26,8 @@ pub spec fn is_step_of(
   if turn < 1 or turn > marks.size { return false }
   so_far = replay(marks[..turn - 1], ladder, ending)
   level == so_far.level
-    and outcome == so_far.outcome(marks[turn - 1])
-    and is_spared == so_far.spares(marks[turn - 1], ladder, ending)
+    and outcome == so_far.outcome(marks[turn - 1].is_right)
+    and is_spared == so_far.spares(marks[turn - 1].is_right, ladder, ending)
 }
 
 // There's one answer for each mark.
@@ -56,8 +56,11 @@ pub spec fn is_history_of(
   history.marks.size == answers.count_in(:under(run_key)) and each_is_a_step and turns_differ
 }
 
+pub spec fn total_given_back(marks: [Mark]) -> Int { marks.sum(mark => mark.given_back) }
+
 pub spec fn answers_lead_to(
   progress: Progress,
+  given_back: Int,
   answers: Answers,
   run_key: (Text, Text),
   ladder: Ladder,
@@ -67,6 +70,7 @@ pub spec fn answers_lead_to(
 
   any history: History {
     is_history_of(history, answers, run_key, ladder, ending)
+      and total_given_back(history.marks) == given_back
       and replay(history.marks, ladder, ending) == progress
   }
 }
@@ -79,8 +83,12 @@ pub spec fn has_no_answers(answers: Answers, run_key: (Text, Text)) -> Bool {
 pub spec fn State.run_matches_answers(self, key: (Text, Text)) -> Bool {
   run = @runs.row(key) else return has_no_answers(@answers, key)
   contest = @contests.row(key.0) else return false
+  given_back = misses_in(@answers, @strikes, key, true)
   contest.stage != :preparing
-    and answers_lead_to(run.progress, @answers, key, contest.setup.ladder, contest.ending)
+    and run.progress.misses == misses_in(@answers, @strikes, key, false)
+    and answers_lead_to(
+      run.progress, given_back, @answers, key, contest.setup.ladder, contest.ending,
+    )
 }
 
 // `State.rules` proves that every change keeps this true.
@@ -90,16 +98,25 @@ pub spec fn State.runs_match_answers(self) -> Bool {
 
 pub proof fn new_runs_match_answers() { claim State {}.runs_match_answers() }
 
-// ## Lemmas for the two mutations that change a run
+// ## Lemmas for the three mutations that change a run
 
 pub proof fn no_answers_lead_to_the_start(
   answers: Answers,
+  strikes: Strikes,
   run_key: (Text, Text),
   ladder: Ladder,
   ending: Ending,
 ) {
   claim if has_no_answers(answers, run_key) {
-    answers_lead_to(Progress {}, answers, run_key, ladder, ending)
+    answers_lead_to(Progress {}, 0, answers, run_key, ladder, ending)
+      and misses_in(answers, strikes, run_key, true) == 0
+      and misses_in(answers, strikes, run_key, false) == 0
+  }
+
+  if has_no_answers(answers, run_key) {
+    empty = History { marks: [] }
+    prove is_history_of(empty, answers, run_key, ladder, ending)
+    prove total_given_back(empty.marks) == 0 and replay(empty.marks, ladder, ending) == Progress {}
   }
 }
 
@@ -120,6 +137,7 @@ pub proof fn answer_extends_history(
   run_key: (Text, Text),
   number: Int,
   progress: Progress,
+  given_back: Int,
   is_right: Bool,
   ladder: Ladder,
   ending: Ending,
@@ -130,17 +148,32 @@ pub proof fn answer_extends_history(
     and it.level == progress.level
     and it.outcome == progress.outcome(is_right)
     and it.is_spared == progress.spares(is_right, ladder, ending)
-  claim if answers_lead_to(progress, before, run_key, ladder, ending) {
-    answers_lead_to(progress.after(is_right, ladder, ending), after, run_key, ladder, ending)
+  claim if answers_lead_to(progress, given_back, before, run_key, ladder, ending) {
+    answers_lead_to(
+      progress.after(is_right, ladder, ending),
+      given_back,
+      after,
+      run_key,
+      ladder,
+      ending,
+    )
   }
 
   prove every history: History {
     if is_history_of(history, before, run_key, ladder, ending)
+        and total_given_back(history.marks) == given_back
         and replay(history.marks, ladder, ending) == progress {
-      answers_lead_to(progress.after(is_right, ladder, ending), after, run_key, ladder, ending)
+      answers_lead_to(
+        progress.after(is_right, ladder, ending),
+        given_back,
+        after,
+        run_key,
+        ladder,
+        ending,
+      )
     }
   } by {
-    longer = History { marks: history.marks + [is_right] }
+    longer = History { marks: history.marks + [Mark { is_right }] }
     prove is_history_of(longer, after, run_key, ladder, ending)
   }
 }
@@ -151,18 +184,49 @@ pub proof fn answer_leaves_other_histories(
   run_key: (Text, Text),
   number: Int,
   other: (Text, Text),
+  given_back: Int,
 ) {
   require adds_answer(before, after, run_key, number) and other != run_key
   claim has_no_answers(before, other) == has_no_answers(after, other)
   claim every progress: Progress {
     every ladder: Ladder {
       every ending: Ending {
-        if answers_lead_to(progress, before, other, ladder, ending) {
-          answers_lead_to(progress, after, other, ladder, ending)
+        if answers_lead_to(progress, given_back, before, other, ladder, ending) {
+          answers_lead_to(progress, given_back, after, other, ladder, ending)
         }
       }
     }
   }
 
   prove after.count_in(:under(other)) == before.count_in(:under(other))
+}
+
+pub proof fn miss_back_extends_history(
+  answers: Answers,
+  run_key: (Text, Text),
+  progress: Progress,
+  given_back: Int,
+  ladder: Ladder,
+  ending: Ending,
+) {
+  require progress.misses > 0
+
+  spec relieved = Progress { ..progress, misses: progress.misses - 1 }
+  claim if answers_lead_to(progress, given_back, answers, run_key, ladder, ending) {
+    answers_lead_to(relieved, given_back + 1, answers, run_key, ladder, ending)
+  }
+
+  prove every history: History {
+    if is_history_of(history, answers, run_key, ladder, ending)
+        and total_given_back(history.marks) == given_back
+        and replay(history.marks, ladder, ending) == progress {
+      answers_lead_to(relieved, given_back + 1, answers, run_key, ladder, ending)
+    }
+  } by {
+    // The miss comes back after the last answer, so each answer's own step is as it was.
+    (earlier, last) =
+      (history.marks[..history.marks.size - 1], history.marks[history.marks.size - 1])
+    amended = History { marks: earlier + [Mark { ..last, given_back: last.given_back + 1 }] }
+    prove is_history_of(amended, answers, run_key, ladder, ending)
+  }
 }

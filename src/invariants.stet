@@ -6,6 +6,7 @@ pub spec fn State.is_valid(self) -> Bool {
   (every key: (Text, Int) { @has_its_odd_vial(key.0, key.1) })
     and (every key: (Text, Text) { @run_is_valid(key) })
     and (every key: (Text, Text, Int) { @answer_is_valid(key) })
+    and (every key: (Text, Int) { @strike_is_valid(key) })
 }
 
 spec fn State.run_is_valid(self, key: (Text, Text)) -> Bool {

@@ -28,7 +28,7 @@ claim never uses private_rows.read_as except [
   access.is_odd_vial,
   access.run_and_answers,
   access.choices,
-  access.chemists_owed_a_miss,
+  access.runs_owed_a_miss,
   state.State.invariants,
   state.State.rules,
 ]

@@ -8,8 +8,11 @@ pub spec fn is_true_report(shown: RunReport, db: State, run_key: (Text, Text)) -
   shown.progress == run.progress
     and (shown.situation is :finished) != state.is_going_on(run.progress, ladder)
     and is_true_situation(shown.situation, db, run_key)
-    and are_the_saved_answers(shown.trials, db.answers, run_key)
-    and if db.runs_match_answers() { is_the_path_to(shown.progress, shown.trials, ladder, ending) }
+    and are_the_saved_answers(shown.trials, db.answers, db.strikes, run_key)
+    and if db.runs_match_answers() {
+      given_back = state.misses_in(db.answers, db.strikes, run_key, true)
+      is_the_path_to(shown.progress, given_back, shown.trials, ladder, ending)
+    }
 }
 
 // A chemist is shown the set that they hold, and only waits if there's none that they could have.
@@ -41,6 +44,7 @@ spec fn is_true_situation(shown: Situation, db: State, run_key: (Text, Text)) ->
 spec fn are_the_saved_answers(
   trials: [Trial],
   answers: state.Answers,
+  strikes: state.Strikes,
   run_key: (Text, Text),
 ) -> Bool {
   trials.size == answers.count_in(:under(run_key))
@@ -52,19 +56,31 @@ spec fn are_the_saved_answers(
         and saved.choice == trial.choice
         and saved.outcome == trial.outcome
         and saved.is_spared == trial.is_spared
+        and trial.is_struck == (strikes.row((run_key.0, trial.set_number)) is not none)
     }
 }
 
 // The turns count up from 1, and each level and outcome is what the staircase makes of the answers
-// before it. So what share/staircase.stet proves of a replay is true of the trials that are shown.
+// before it, with `given_back` misses given back along the way. So what share/staircase.stet proves
+// of a replay is true of the trials that are shown.
 spec fn is_the_path_to(
   progress: Progress,
+  given_back: Int,
   trials: [Trial],
   ladder: Ladder,
   ending: Ending,
 ) -> Bool {
-  marks = trials.map(trial => trial.outcome != :miss)
-  replay(marks, ladder, ending) == progress and every i, trial in trials {
+  opaque
+
+  any history: state.History {
+    are_the_steps_of(history.marks, trials, ladder, ending)
+      and state.total_given_back(history.marks) == given_back
+      and replay(history.marks, ladder, ending) == progress
+  }
+}
+
+spec fn are_the_steps_of(marks: [Mark], trials: [Trial], ladder: Ladder, ending: Ending) -> Bool {
+  marks.size == trials.size and every i, trial in trials {
     trial.turn == i + 1
       and state.is_step_of(
         marks, ladder, ending, trial.turn, trial.level, trial.outcome, trial.is_spared,
@@ -75,25 +91,29 @@ spec fn is_the_path_to(
 proof fn answers_by_turn_are_the_path(
   trials: [Trial],
   answers: state.Answers,
+  strikes: state.Strikes,
   run_key: (Text, Text),
   progress: Progress,
   ladder: Ladder,
   ending: Ending,
 ) {
-  require are_the_saved_answers(trials, answers, run_key)
+  require are_the_saved_answers(trials, answers, strikes, run_key)
   require every i in 1..trials.size { trials[i - 1].turn <= trials[i].turn }
-  claim if state.answers_lead_to(progress, answers, run_key, ladder, ending) {
-    is_the_path_to(progress, trials, ladder, ending)
+
+  spec given_back = state.misses_in(answers, strikes, run_key, true)
+  claim if state.answers_lead_to(progress, given_back, answers, run_key, ladder, ending) {
+    is_the_path_to(progress, given_back, trials, ladder, ending)
   }
 
   prove every history: state.History {
     if state.is_history_of(history, answers, run_key, ladder, ending)
+        and state.total_given_back(history.marks) == given_back
         and replay(history.marks, ladder, ending) == progress {
-      is_the_path_to(progress, trials, ladder, ending)
+      is_the_path_to(progress, given_back, trials, ladder, ending)
     }
   } by {
     turns_count_up(trials)
-    prove trials.map(trial => trial.outcome != :miss) == history.marks
+    prove are_the_steps_of(history.marks, trials, ladder, ending)
   }
 }
 

@@ -43,6 +43,7 @@ spec fn differ_only_in_secrets(one: State, other: State, user: User) -> Bool {
     and identical(one.contests, other.contests)
     and identical(one.stewards, other.stewards)
     and identical(one.sets, other.sets)
+    and identical(one.strikes, other.strikes)
     and known_answers
     and known_runs
     and known_odd_vials

@@ -5,7 +5,7 @@ import calls
 import server/backend { After, Tx, User }
 import server/private_rows { Private }
 import ../share/ladder { Ladder }
-import ../share/staircase { Ending, Outcome, Progress, replay }
+import ../share/staircase { Ending, Mark, Outcome, Progress, replay }
 import ./access
 import ./dealing { Draw }
 import ./state { Answer, Contest, Run, State, VialSet }
@@ -50,12 +50,33 @@ pub fn report(db: State, user: User, id: Str, chemist_id: Str) -> RunReport {
   proof answers_by_turn_are_the_path(
     by_turn,
     db.answers,
+    db.strikes,
     (id, chemist_id),
     run.progress,
     contest.setup.ladder,
     contest.ending,
   )
   prove if db.runs_match_answers() { db.run_matches_answers((id, chemist_id)) }
+  prove if db.runs_match_answers() {
+    given_back = state.misses_in(db.answers, db.strikes, (id, chemist_id), true)
+    state.answers_lead_to(
+      run.progress,
+      given_back,
+      db.answers,
+      (id, chemist_id),
+      contest.setup.ladder,
+      contest.ending,
+    )
+  } by {
+    state.no_answers_lead_to_the_start(
+      db.answers,
+      db.strikes,
+      (id, chemist_id),
+      contest.setup.ladder,
+      contest.ending,
+    )
+  }
+
   RunReport {
     progress: run.progress,
     situation: situation(db, id, contest, chemist_id, run),
@@ -129,6 +150,7 @@ pub fn deal(user: User, edit db: State, id: Text, draw: Draw) {
   if dealing.held_set(db, id, run) is not none { return }
   proof state.no_answers_lead_to_the_start(
     db.answers,
+    db.strikes,
     (id, user.id),
     contest.setup.ladder,
     contest.ending,
@@ -191,14 +213,32 @@ export mutation answer(user: User, edit db: State, id: Text, set_number: Int, ch
     run_key,
     set_number,
     run.progress,
+    state.misses_in((old db).answers, db.strikes, run_key, true),
     is_right,
     ladder,
     ending,
   )
+  proof state.answer_adds_its_miss(
+    (old db).answers,
+    db.answers,
+    db.strikes,
+    run_key,
+    set_number,
+    run_key,
+  )
   prove every other: (Text, Text) {
     if other != run_key and (old db).run_matches_answers(other) { db.run_matches_answers(other) }
   } by {
-    state.answer_leaves_other_histories((old db).answers, db.answers, run_key, set_number, other)
+    given_back = state.misses_in(db.answers, db.strikes, other, true)
+    state.answer_adds_its_miss((old db).answers, db.answers, db.strikes, run_key, set_number, other)
+    state.answer_leaves_other_histories(
+      (old db).answers,
+      db.answers,
+      run_key,
+      set_number,
+      other,
+      given_back,
+    )
   }
 }
 
@@ -213,5 +253,6 @@ fn set_to_answer(db: State, id: Str, run: Run, number: Int) -> VialSet {
     fail calls.invalid("A steward has retired that set. Take another.")
   }
 
+  if db.strikes.has((id, number)) { panic("a struck set is retired") }
   set
 }

@@ -2,6 +2,7 @@
 // synced to a log on disk before the reply is sent.
 part histories
 part invariants
+part miss_counts
 part rules
 
 import unicode
@@ -10,7 +11,7 @@ import server/private_rows { Private }
 import server/saved_state { Tx }
 import server/store
 import ../share/ladder { Ladder, Level }
-import ../share/staircase { Ending, Outcome, Progress, replay }
+import ../share/staircase { Ending, Mark, Outcome, Progress, replay }
 import ./roles { Role }
 
 // A form shows the message that follows each `where`.
@@ -299,6 +300,10 @@ pub State is saved_state.Stored {
 
     proved require if before.is_valid() and checks.have_passed() {
       every key: (Text, Text, Int) { after.answer_is_valid(key) }
+    }
+
+    proved require if before.is_valid() and checks.have_passed() {
+      every key: (Text, Int) { after.strike_is_valid(key) }
     }
 
     proved require if before.is_valid() and checks.have_passed() { after.is_valid() }
