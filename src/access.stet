@@ -150,11 +150,31 @@ pub fn run_and_answers(
 
 // The set's number and the chosen vial, for each of a contest's answers.
 pub fn choices(db: State, bench: Bench) -> List<(Int, Text)> {
+  // This is for src/privacy.stet, which compares two replies row by row.
+  claim db.answers.keys_in(:under(bench.id)) returns _
+  claim if db.answers.keys_in(:under(bench.id)) returns keys {
+    result.size == keys.size and every i, key in keys {
+      result[i].0 == key.2
+        and state.saved_answer(db.answers, (key.0, key.1), key.2)?.choice == result[i].1
+    }
+  }
+
+  claim every vial: (Int, Text) {
+    result.count(it => it == vial) == times_chosen(db, bench.id, vial.0, vial.1)
+  }
+
   db.answers.keys_in(:under(bench.id)).map(key => (key.2, copy read_answer(db, key).choice))
+}
+
+pub spec fn times_chosen(db: State, id: Text, number: Int, code: Text) -> Int {
+  db.answers.keys_in(:under(id)).count(key => {
+    key.2 == number and state.saved_answer(db.answers, (key.0, key.1), key.2)?.choice == code
+  })
 }
 
 // The keys of the runs that have a miss in this set which still counts.
 pub fn runs_owed_a_miss(db: State, bench: Bench, number: Int) -> List<(Text, Text)> {
+  claim db.runs.keys_in(:under(bench.id)) returns _
   claim identical(
     result,
     db.runs.keys_in(:under(bench.id)).filter(key => db.is_owed_a_miss(key, number)),

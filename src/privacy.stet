@@ -2,6 +2,7 @@
 // order or refusal can give it away. Nothing calls this code. Give each new query a function here.
 part privacy_lemmas
 
+import calls { Seen }
 import server/backend { User }
 import server/members { Members }
 import ./access
@@ -12,6 +13,8 @@ import ./runs
 import ./sets
 import ./standings
 import ./state { Answer, Contest, Run, State }
+import ./striking { Effect, Reason }
+import ./tallies
 import ./watching
 
 // ## What's secret
@@ -129,6 +132,37 @@ pub fn set_list(one: State, other: State, user: User, id: Text) -> ProofOnly<Boo
   replies_agree(one, other, db => sets.list(user, db, id))
 }
 
+pub fn set_tallies(one: State, other: State, user: User, id: Text) -> ProofOnly<Bool>
+    fails nothing {
+  proved require differ_only_in_secrets(one, other, user)
+  claim result
+
+  proof same_tallies(one, other, user, id)
+  replies_agree(one, other, db => tallies.list(user, db, id))
+}
+
+pub fn strike_preview(
+  one: State,
+  other: State,
+  user: User,
+  id: Text,
+  number: Int,
+) -> ProofOnly<Bool> fails nothing {
+  proved require differ_only_in_secrets(one, other, user)
+  claim result
+
+  proof same_preview(one, other, user, id, number)
+  replies_agree(one, other, db => striking.preview(user, db, id, number))
+}
+
+pub fn struck_sets(one: State, other: State, user: User, id: Text) -> ProofOnly<Bool>
+    fails nothing {
+  proved require differ_only_in_secrets(one, other, user)
+  claim result
+
+  replies_agree(one, other, db => striking.list(user, db, id))
+}
+
 pub fn one_path(one: State, other: State, user: User, id: Text, chemist_id: Text) -> ProofOnly<Bool>
     fails nothing {
   proved require differ_only_in_secrets(one, other, user)
@@ -156,8 +190,8 @@ pub fn stock(one: State, other: State, accounts: Members, user: User, id: Text) 
   replies_agree(one, other, db => watching.stock_of(db, accounts, user, id))
 }
 
-// These two compare just the reply, and not what's saved. Which set a chemist is given does depend
-// on the sets that others hold, and how they're marked depends on the odd vial.
+// These three compare just the reply, and not what's saved. Which set a chemist is given does
+// depend on the sets that others hold, and how they're marked depends on the odd vial.
 pub fn taking_a_set(
   edit one: State,
   edit other: State,
@@ -186,6 +220,24 @@ pub fn answering(
 
   first = reply(() => runs.answer(user, edit one, id, number, choice))
   second = reply(() => runs.answer(user, edit other, id, number, choice))
+  proof_only(identical(first, second))
+}
+
+pub fn striking_a_set(
+  edit one: State,
+  edit other: State,
+  user: User,
+  id: Text,
+  number: Int,
+  seen: Seen<Effect>,
+  reason: Reason,
+) -> ProofOnly<Bool> fails nothing {
+  proved require differ_only_in_secrets(one, other, user)
+  claim result
+
+  proof same_preview(one, other, user, id, number)
+  first = reply(() => striking.strike(user, edit one, id, number, seen, reason))
+  second = reply(() => striking.strike(user, edit other, id, number, seen, reason))
   proof_only(identical(first, second))
 }
 

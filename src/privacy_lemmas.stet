@@ -157,6 +157,60 @@ proof fn same_sets(one: State, other: State, user: User, id: Text) {
   }
 }
 
+proof fn same_choices(one: State, other: State, user: User, bench: access.Bench) {
+  require differ_only_in_secrets(one, other, user) and is_its_steward(one, user, bench.id)
+  claim if access.choices(one, bench) returns a and access.choices(other, bench) returns b {
+    identical(a, b)
+  }
+
+  if one.answers.keys_in(:under(bench.id)) returns first
+      and other.answers.keys_in(:under(bench.id)) returns second {
+    prove every key in first { key.0 == bench.id and other.answers.row(key) is not none }
+    prove every key in second { key.0 == bench.id and one.answers.row(key) is not none }
+    prove every key in first { second.has(key) }
+    prove every key in second { first.has(key) }
+    same_members_sorted(first, second, (a, b) => a < b)
+  }
+}
+
+proof fn same_tallies(one: State, other: State, user: User, id: Text) {
+  require differ_only_in_secrets(one, other, user)
+  claim if tallies.list(user, one, id) returns a and tallies.list(user, other, id) returns b {
+    identical(a, b)
+  }
+
+  same_sets(one, other, user, id)
+  if access.bench(one, user, id) returns bench { same_choices(one, other, user, bench) }
+}
+
+proof fn same_preview(one: State, other: State, user: User, id: Text, number: Int) {
+  require differ_only_in_secrets(one, other, user)
+  claim if striking.preview(user, one, id, number) returns a
+      and striking.preview(user, other, id, number) returns b {
+    identical(a, b)
+  }
+
+  same_run_keys(one, other, user, id)
+  if is_its_steward(one, user, id)
+      and one.contests.row(id)?.setup.ladder is some(ladder)
+      and one.runs.keys_in(:under(id)) returns keys
+      and other.runs.keys_in(:under(id)) returns _ {
+    filter_same(
+      keys,
+      key => one.is_owed_a_miss(key, number),
+      key => other.is_owed_a_miss(key, number),
+    )
+    owed = keys.filter(key => one.is_owed_a_miss(key, number))
+    prove every key in owed { key.0 == id }
+    prove every key in owed { identical(one.runs.row(key), other.runs.row(key)) }
+    count_same(
+      owed,
+      key => striking.is_out_by_misses(one, key, ladder),
+      key => striking.is_out_by_misses(other, key, ladder),
+    )
+  }
+}
+
 // ## Dealing, in two States that differ only in past use
 
 proof fn same_holdings(one: State, other: State, user: User, id: Text) {

@@ -42,7 +42,7 @@ spec fn is_foreseen(effect: Effect, db: State, id: Text, number: Int) -> Bool {
   effect.misses == owed.size and effect.runs == owed.count(key => is_out_by_misses(db, key, ladder))
 }
 
-spec fn is_out_by_misses(db: State, key: (Text, Text), ladder: Ladder) -> Bool {
+pub spec fn is_out_by_misses(db: State, key: (Text, Text), ladder: Ladder) -> Bool {
   progress = db.runs.row(key)?.progress else return false
   progress.misses == ladder.miss_limit and progress.passed_twice < ladder.levels
 }

@@ -18,6 +18,7 @@ pub data Effect { misses: Int, runs: Int }
 
 export query preview(user: User, db: State, id: Text, number: Int) -> Effect {
   claim succeeds == (access.bench(db, user, id) succeeds)
+  claim if succeeds { db.runs.keys_in(:under(id)) returns _ }
   claim if succeeds { is_foreseen(result, db, id, number) }
 
   bench = access.bench(db, user, id)
@@ -101,6 +102,8 @@ fn give_back(edit runs: store.Table<(Text, Text), Run>, owed: [(Text, Text)]) {
 pub data StruckSet { key number: Int, level: Int, reason: Reason, steward: Text }
 
 export query list(user: User, db: State, id: Text) -> List<StruckSet> {
+  claim succeeds == (access.contest(db, user, id) succeeds)
+
   _ = access.contest(db, user, id)
   db.strikes.all().under(id).to_list().map(((key, made)) => StruckSet {
     number: key.1,
