@@ -5,8 +5,8 @@ import server/two_worlds
 import ./account { joined, signed_in }
 import ./contests
 import ./lab {
-  keep_one_set, strike_set, new_contest, next_set, open_contest, recipe, record_set, sniff,
-  spring_cup,
+  keep_one_set, new_contest, next_set, open_contest, recipe, record_set, sniff, spring_cup,
+  strike_set,
 }
 import ./main { play }
 import ./people { invited }

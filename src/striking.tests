@@ -326,7 +326,9 @@ test "a strike needs a reason, and isn't offered once another steward has made i
 
     expect strike_set(admin, id, 1).misses == 3
     expect becomes_true(2s, () => tab.is_visible("Set 1 has been struck"))
-    for button in ["Done", "0 to check"] { tab.click(button) }
+    tab.click("Done")
+    expect not tab.screen().contains("Plan some sets")
+    tab.click("0 to check")
     expect tab.is_visible("Struck") and not tab.is_visible("Check this set")
   })
 }
