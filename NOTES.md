@@ -30,6 +30,16 @@ There are none.
   stays over.
 - Striking never moves anyone, changes a score or an answer, or ends a run.
 
+### Warming up
+- A warm-up never changes your level, your right answers in a row, your misses or your score. The
+  rules above on moving and on misses are about the answers that count.
+- You answer at most one warm-up in a contest, and only before your first answer that counts.
+- A set is a warm-up just if you were given it as one, and stays what it is while you hold it.
+- A warm-up is a level 1 set, and the rules below on answering hold for it too. So once you've
+  answered it, you're never given that set again.
+- It isn't in your path or your list of answers. The bench leaves it out of "Times chosen" and "Check
+  this set", and striking its set gives nothing back for it, not even the warm-up.
+
 ### Answering
 - You're only given a ready set that's new to you, and you keep it until you answer it or it's
   retired.
@@ -50,8 +60,8 @@ There are none.
 - **Chemists** see open and closed contests, their standings, and their own path and choices. They
   never see anyone else's path or choices, which are private to that chemist and the contest's
   stewards. They're told at once whether they were right, but which vial they should have chosen
-  only when the contest has closed. They see each struck set's number, level, reason and steward,
-  and nothing of who answered it.
+  only when the contest has closed, and never for a warm-up. They see each struck set's number,
+  level, reason and steward, and nothing of who answered it, or of anyone else's warm-up.
 - **Stewards** create contests, and disable and enable chemists. They can't compete.
 - **A contest's stewards** are the one who created it and any who have joined them, as any steward
   who hasn't competed in it may do unasked. Only they prepare and strike its sets, open and close it,
@@ -71,7 +81,17 @@ There are none.
   that are planned.
 - Anyone can change their own name. Names that already clash can be kept exactly as they are, but any
   change, even of case, has to end the clash.
-- A chemist is in the standings once they've asked for a set.
+- A chemist is in the standings once they've asked for a set, even as a warm-up.
+- "Warm up first" is offered to anyone who may take a set, holds none, and has answered none, either
+  as a warm-up or in their path. So it's offered again after a wait for a set, or if the set that
+  they held is retired or struck.
+- Asking for any set while holding a warm-up keeps that warm-up. Asking for a warm-up while holding
+  a set that counts is refused.
+- A warm-up's set counts as handed out, and as held until it's answered. A chemist who warms up has
+  one set fewer left at level 1, and neither the plan nor what a contest needs to open allows for
+  that.
+- How a warm-up went stays on the chemist's screen until they take a set, or the contest closes. If
+  its set is struck meanwhile, they're told that in its place, as after any answer.
 - Everyone starts on level 1, the strongest. A miss there, or a pass on the faintest level, leaves
   them where they are. After a pass or a miss, the count of right answers starts again.
 - A tie goes to whoever has passed the fainter level once. Chemists who are still tied share a place.
