@@ -11,7 +11,10 @@ pub fn held_set(db: State, id: Str, run: Run) -> Int? {
 // Whether a set is ready, at this level, and new to the chemist.
 pub spec fn could_have(db: State, id: Str, chemist_id: Str, level: Int, number: Int) -> Bool {
   set = db.sets.row((id, number)) else return false
-  set.status is :ready and set.level == level and db.answers.row((id, chemist_id, number)) is none
+  set.status is :ready
+    and set.level == level
+    and db.answers.row((id, chemist_id, number)) is none
+    and db.runs.row((id, chemist_id))?.warm_up.answered_set() != number
 }
 
 // The numbers of the sets that this chemist could be given at a level.
@@ -22,7 +25,9 @@ pub fn sets_left(db: State, id: Str, chemist_id: Str, level: Int) -> List<Int> {
 
   claim result.strictly_sorted((a, b) => a < b)
 
-  ready_sets(db.sets, id, level).filter(number => not db.answers.has((id, chemist_id, number)))
+  warm_up_set = db.runs.get((id, chemist_id))?.warm_up.answered_set()
+  ready_sets(db.sets, id, level)
+    .filter(number => warm_up_set != number and not db.answers.has((id, chemist_id, number)))
 }
 
 fn ready_sets(sets: store.Table<(Text, Int), VialSet>, id: Str, level: Int) -> List<Int> {

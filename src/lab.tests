@@ -76,6 +76,15 @@ pub fn keep_one_set(steward: TestClient, id: Str, level: Int) {
 
 pub fn next_set(chemist: TestClient, id: Str) -> HeldSet {
   chemist.send(Server.runs.take_set(id))
+  held_set(chemist, id)
+}
+
+pub fn warm_up_set(chemist: TestClient, id: Str) -> HeldSet {
+  chemist.send(Server.runs.take_warm_up(id))
+  held_set(chemist, id)
+}
+
+fn held_set(chemist: TestClient, id: Str) -> HeldSet {
   :sniffing(set) = chemist.send(Server.runs.mine(id)).situation else panic("no set was left")
   set
 }
@@ -99,6 +108,13 @@ pub fn sniff_sets(chemist: TestClient, id: Str, answers: Str) -> List<HeldSet> {
 }
 
 pub fn sniff(chemist: TestClient, id: Str, answers: Str) { _ = sniff_sets(chemist, id, answers) }
+
+// Has a chemist take a warm-up and answer it, and returns its set.
+pub fn warm_up(chemist: TestClient, id: Str, answer: u8) -> HeldSet {
+  set = warm_up_set(chemist, id)
+  chemist.send(Server.runs.answer(id, set.number, set.codes[vial_for(answer)]))
+  set
+}
 
 // Returns what the steward was shown before they confirmed.
 pub fn strike_set(

@@ -198,12 +198,13 @@ pub fn taking_a_set(
   user: User,
   id: Text,
   draw: Draw,
+  is_warm_up: Bool,
 ) -> ProofOnly<Bool> fails nothing {
   proved require differ_only_in_secrets(one, other, user)
   claim result
 
-  first = reply(() => runs.deal(user, edit one, id, draw))
-  second = reply(() => runs.deal(user, edit other, id, draw))
+  first = reply(() => runs.deal(user, edit one, id, draw, is_warm_up))
+  second = reply(() => runs.deal(user, edit other, id, draw, is_warm_up))
   proof_only(identical(first, second))
 }
 
@@ -276,12 +277,13 @@ pub fn given_set(
   user: User,
   id: Text,
   draw: Draw,
+  is_warm_up: Bool,
 ) -> ProofOnly<Bool> fails nothing {
   proved require differ_only_in_past_use(one, other, user)
   claim result
 
   proof same_next_set(one, other, user, id, draw)
-  runs.deal(user, edit one, id, draw) catch _ {}
-  runs.deal(user, edit other, id, draw) catch _ {}
+  runs.deal(user, edit one, id, draw, is_warm_up) catch _ {}
+  runs.deal(user, edit other, id, draw, is_warm_up) catch _ {}
   proof_only(identical(one.runs.row((id, user.id)), other.runs.row((id, user.id))))
 }

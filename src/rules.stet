@@ -129,6 +129,7 @@ fn sets_are_dealt_fairly(before: State, after: State) -> Bool {
       and set.status is :ready
       and set.level == run.progress.level
       and not after.answers.has((id, chemist_id, number))
+      and run.warm_up.answered_set() != number
   })
 }
 
@@ -149,6 +150,7 @@ fn chemists_keep_their_sets(before: State, after: State) -> Bool {
   after.runs.all_changes(before.runs, ((id, chemist_id), old_run, new_run) => {
     number = old_run?.set_number else return true
     if after.answers.has((id, chemist_id, number)) { return true }
+    if new_run?.warm_up.answered_set() == number { return true }
     new_run?.set_number == number or before.sets.get((id, number))?.status == :retired
   })
 }

@@ -1,4 +1,5 @@
-// A chemist's run, in which they take a set, answer it, and take another.
+// A chemist's run, in which they take a set, answer it, and take another. The first may be a
+// warm-up.
 part paths
 
 import calls
@@ -8,13 +9,13 @@ import ../share/ladder { Ladder }
 import ../share/staircase { Ending, Mark, Outcome, Progress, replay }
 import ./access
 import ./dealing { Draw }
-import ./state { Answer, Contest, Run, State, VialSet }
+import ./state { Answer, Contest, Run, State, VialSet, WarmUp }
 
 // What a chemist is doing. They're `waiting` if there's no new set for them at their level, and
 // `stopped` if the contest closed before they had finished.
 pub type Situation = ready | sniffing(HeldSet) | waiting | finished | stopped
 
-pub data HeldSet { number: Int, codes: List<Text> }
+pub data HeldSet { number: Int, codes: List<Text>, is_warm_up: Bool }
 
 // One answer in a run. `odd` is none until the user may know it.
 pub data Trial {
@@ -28,8 +29,17 @@ pub data Trial {
   odd: Text?,
 }
 
+pub data WarmUpResult { is_right: Bool, is_struck: Bool }
+
 // `lost_set` is a set that was retired while the chemist had it, until they take another.
-pub data RunReport { progress: Progress, situation: Situation, trials: List<Trial>, lost_set: Int? }
+// `warm_up` is none until they've answered one.
+pub data RunReport {
+  progress: Progress,
+  situation: Situation,
+  trials: List<Trial>,
+  lost_set: Int?,
+  warm_up: WarmUpResult?,
+}
 
 export query mine(user: User, db: State, id: Text) -> RunReport {
   claim if succeeds { is_true_report(result, db, (id, user.id)) }
@@ -82,7 +92,13 @@ pub fn report(db: State, user: User, id: Str, chemist_id: Str) -> RunReport {
     situation: situation(db, id, contest, chemist_id, run),
     trials: by_turn,
     lost_set: if dealing.held_set(db, id, run) is none { run.set_number } else { none },
+    warm_up: warm_up_result(db, id, run),
   }
+}
+
+fn warm_up_result(db: State, id: Str, run: Run) -> WarmUpResult? {
+  :answered(set_number, is_right) = run.warm_up else return none
+  WarmUpResult { is_right, is_struck: db.strikes.has((id, set_number)) }
 }
 
 pub fn trials_of(db: State, user: User, id: Str, answers: [(Int, Answer)]) -> List<Trial> {
@@ -102,7 +118,8 @@ pub fn situation(db: State, id: Str, contest: Contest, chemist_id: Str, run: Run
   if run.progress.is_finished(contest.setup.ladder) { return :finished }
   if contest.stage is :closed { return :stopped }
   if dealing.held_set(db, id, run) is some(number) and db.sets.get((id, number)) is some(set) {
-    return :sniffing(HeldSet { number, codes: set.codes.map(code => Text(code)) })
+    codes = set.codes.map(code => Text(code))
+    return :sniffing(HeldSet { number, codes, is_warm_up: run.warm_up is :held })
   }
 
   // A newcomer has to ask even if there's no set, since that's how the stewards learn of them.
@@ -117,17 +134,23 @@ pub fn situation(db: State, id: Str, contest: Contest, chemist_id: Str, run: Run
 
 // A transaction can't draw a random number, so that's done first.
 export mutation take_set(_user: User, id: Text) -> After<Deal, ()> {
-  After(Deal { id, draw: dealing.new_draw() })
+  After(Deal { id, draw: dealing.new_draw(), is_warm_up: false })
 }
 
-data Deal { id: Text, draw: Draw }
+export mutation take_warm_up(_user: User, id: Text) -> After<Deal, ()> {
+  After(Deal { id, draw: dealing.new_draw(), is_warm_up: true })
+}
+
+data Deal { id: Text, draw: Draw, is_warm_up: Bool }
 
 Deal is backend.Change {
-  fn save(self, user: User, edit db: State, edit _tx: Tx) { deal(user, edit db, @id, @draw) }
+  fn save(self, user: User, edit db: State, edit _tx: Tx) {
+    deal(user, edit db, @id, @draw, @is_warm_up)
+  }
 }
 
 // A chemist who already has a set keeps it, so they can't shop around for an easier one.
-pub fn deal(user: User, edit db: State, id: Text, draw: Draw) {
+pub fn deal(user: User, edit db: State, id: Text, draw: Draw, is_warm_up: Bool) {
   // Nobody who may go on is refused, or left waiting while there's a set that they could have.
   claim succeeds == (access.run_to_continue(old db, user, id) succeeds)
   claim if succeeds {
@@ -147,6 +170,7 @@ pub fn deal(user: User, edit db: State, id: Text, draw: Draw) {
   claim if succeeds and (old db).runs_match_answers() { db.runs_match_answers() }
 
   (contest, run) = access.run_to_continue(db, user, id)
+  if is_warm_up { check_may_warm_up(db, id, user.id, run) }
   if dealing.held_set(db, id, run) is not none { return }
   proof state.no_answers_lead_to_the_start(
     db.answers,
@@ -158,9 +182,25 @@ pub fn deal(user: User, edit db: State, id: Text, draw: Draw) {
 
   // If there's no set for them, the run is still saved, so that the stewards see them waiting.
   set_number = dealing.next_set(db, id, user.id, run.progress.level, draw)
-  db.runs.put((id, user.id), Run { ..run, set_number })
+  warm_up: WarmUp = match run.warm_up {
+    :answered(_, _) => run.warm_up
+    else => if is_warm_up and set_number is not none { :held } else { :unused }
+  }
+
+  db.runs.put((id, user.id), Run { ..run, set_number, warm_up })
   if set_number is some(number) {
     _ = db.sets.update((id, number), set => { set.times_handed_out += 1 })
+  }
+}
+
+fn check_may_warm_up(db: State, id: Str, chemist_id: Str, run: Run) {
+  if run.warm_up is :answered(_, _) {
+    fail calls.invalid("You've already had your warm-up in this contest.")
+  }
+
+  holds_one_that_counts = run.warm_up is not :held and dealing.held_set(db, id, run) is not none
+  if holds_one_that_counts or db.answers.count_under((id, chemist_id)) > 0 {
+    fail calls.invalid("Your run has started, so it's too late for a warm-up.")
   }
 }
 
@@ -180,7 +220,8 @@ export mutation answer(user: User, edit db: State, id: Text, set_number: Int, ch
 
   claim if succeeds and (old db).runs_match_answers() { db.runs_match_answers() }
 
-  if db.answers.has((id, user.id, set_number)) {
+  warm_up_set = db.runs.get((id, user.id))?.warm_up.answered_set()
+  if warm_up_set == set_number or db.answers.has((id, user.id, set_number)) {
     fail calls.invalid("You've already answered set {set_number}, and that answer stands.")
   }
 
@@ -191,6 +232,12 @@ export mutation answer(user: User, edit db: State, id: Text, set_number: Int, ch
   }
 
   is_right = access.is_odd_vial(db, id, set_number, choice)
+  if run.warm_up is :held {
+    warm_up = WarmUp.answered(set_number, is_right)
+    db.runs.put((id, user.id), Run { ..run, set_number: none, warm_up })
+    return
+  }
+
   turn = db.answers.count_under((id, user.id)) + 1
   (ladder, ending) = (contest.setup.ladder, contest.ending)
   saved = Answer {
@@ -203,7 +250,7 @@ export mutation answer(user: User, edit db: State, id: Text, set_number: Int, ch
 
   db.answers.insert((id, user.id, set_number), Private(user.id, saved))
   progress = run.progress.after(is_right, ladder, ending)
-  db.runs.put((id, user.id), Run { progress, set_number: none, new_misses_back: 0 })
+  db.runs.put((id, user.id), Run { ..run, progress, set_number: none, new_misses_back: 0 })
 
   // This chemist's history is one answer longer, and everyone else's is as it was.
   spec run_key = (id, user.id)

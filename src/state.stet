@@ -58,9 +58,22 @@ pub type StrikeReason = recorded_wrongly | poured_wrongly | spoiled
 
 pub data Strike { reason: StrikeReason, steward_id: Text }
 
+// It's `held` while the run's `set_number` is a warm-up. Its answer is kept here, and not among the
+// answers that count, so that no path, tally or strike can find it.
+pub type WarmUp = unused | held | answered(set_number: Int, is_right: Bool)
+
+pub fn WarmUp.answered_set(self) -> Int? {
+  if self is :answered(set_number, _) { set_number } else { none }
+}
+
 // `set_number` is the set that the chemist has been given, and hasn't answered yet.
 // `new_misses_back` is how many misses they've been given back since their last answer.
-pub data Run { progress: Progress = Progress {}, set_number: Int? = none, new_misses_back: Int = 0 }
+pub data Run {
+  progress: Progress = Progress {},
+  set_number: Int? = none,
+  new_misses_back: Int = 0,
+  warm_up: WarmUp = :unused,
+}
 
 // A chemist's first answer in a contest is turn 1.
 pub data Answer { turn: Int, level: Level, choice: Text, outcome: Outcome, is_spared: Bool = false }

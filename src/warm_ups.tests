@@ -1,0 +1,207 @@
+// A chemist's warm-up. Each contest here has 3 levels and allows 2 misses.
+import calls { Edit, Seen }
+import tasks
+import server/scenarios { TestClient, kill, start }
+import ../share/staircase { Progress }
+import ./account { joined, signed_in }
+import ./lab {
+  keep_one_set, next_set, odd_code, open_contest, recipe, record_set, sniff, sniff_sets,
+  stocked_contest, strike_set, warm_up, warm_up_set, with_miss_limit,
+}
+import ./main { play }
+import ./people { invited }
+import ./runs { RunReport, WarmUpResult }
+import ./striking { Effect }
+import ./standings
+import ./sets
+import ./watching
+import ./tallies
+import ./stages
+
+const short_cup = with_miss_limit(2)
+const had_one = "You've already had your warm-up in this contest."
+const too_late = "Your run has started, so it's too late for a warm-up."
+
+fn run_of(chemist: TestClient, id: Str) -> RunReport { chemist.send(Server.runs.mine(id)) }
+
+fn restart() {
+  kill()
+  start([])
+}
+
+// ## Calling the server directly, as anyone could
+
+test "a warm-up is a level 1 set that lasts, and missing it costs nothing" with scenarios {
+  play(() => {
+    (id, ann) = (open_contest(signed_in("admin"), 8, short_cup), joined("ann"))
+    set = warm_up_set(ann, id)
+    expect set.is_warm_up and set.number is 1..=8
+    expect ann.send(Server.standings.list(id)).map(it => (copy it.name, it.place))
+      == [("ann", none)]
+
+    restart()
+    expect warm_up_set(ann, id) == set and next_set(ann, id) == set
+    ann.send(Server.runs.answer(id, set.number, set.codes[0]))
+    expect run_of(ann, id) == RunReport {
+      progress: Progress {},
+      situation: :ready,
+      trials: [],
+      lost_set: none,
+      warm_up: WarmUpResult { is_right: false, is_struck: false },
+    }
+
+    sniff(ann, id, "-")
+    expect run_of(ann, id).situation == :ready
+    sniff(ann, id, "-")
+    expect run_of(ann, id).situation == :finished
+  })
+}
+
+test "a chemist has one warm-up in each contest" with scenarios {
+  play(() => {
+    (admin, ann) = (signed_in("admin"), joined("ann"))
+    id = open_contest(admin, 8, short_cup)
+    set = warm_up(ann, id, each('+', '-'))
+    expect ann.send(Server.runs.take_warm_up(id)) fails e and e.message == had_one
+    restart()
+    expect ann.send(Server.runs.take_warm_up(id)) fails e and e.message == had_one
+    expect ann.send(Server.runs.answer(id, set.number, odd_code(set))) fails e
+      and e.message.contains("already answered")
+
+    // Losing her first set that counts doesn't bring it back.
+    first = next_set(ann, id).number
+    admin.send(Server.sets.retire(id, first, Seen.of(recipe(1, first))))
+    expect ann.send(Server.runs.take_warm_up(id)) fails e and e.message == had_one
+    expect warm_up_set(ann, open_contest(admin, 2)).is_warm_up
+  })
+}
+
+test "a set that counts can't be made a warm-up, or be followed by one" with scenarios {
+  play(() => {
+    (admin, cy) = (signed_in("admin"), joined("cy"))
+    id = open_contest(admin, 8, short_cup)
+    set = next_set(cy, id)
+    expect cy.send(Server.runs.take_warm_up(id)) fails e and e.message == too_late
+    expect not set.is_warm_up and run_of(cy, id).situation == :sniffing(set)
+
+    sniff(cy, id, "-")
+    expect run_of(cy, id).progress == Progress { misses: 1 }
+    expect cy.send(Server.runs.take_warm_up(id)) fails e and e.message == too_late
+
+    // The miss comes back, but the answer is still in his path.
+    _ = strike_set(admin, id, set.number)
+    expect cy.send(Server.runs.take_warm_up(id)) fails e and e.message == too_late
+  })
+}
+
+test "a chemist who loses their first set, of either kind, can take either kind" with scenarios {
+  (was_warm_up, is_struck, is_warm_up) = (each(true, false), each(true, false), each(true, false))
+  play(() => {
+    ((sam, _), di) = (invited("sam", :steward), joined("di"))
+    id = open_contest(sam, 8, short_cup)
+    lost = if was_warm_up { warm_up_set(di, id) } else { next_set(di, id) }
+    if is_struck {
+      _ = strike_set(sam, id, lost.number)
+    } else {
+      sam.send(Server.sets.retire(id, lost.number, Seen.of(recipe(1, lost.number))))
+    }
+
+    expect di.send(Server.runs.answer(id, lost.number, odd_code(lost))) fails e
+      and e.message == "A steward has retired that set. Take another."
+
+    set = if is_warm_up { warm_up_set(di, id) } else { next_set(di, id) }
+    di.send(Server.runs.answer(id, set.number, set.codes[0]))
+    expect set.is_warm_up == is_warm_up
+    expect run_of(di, id).progress == Progress { misses: if is_warm_up { 0 } else { 1 } }
+  })
+}
+
+test "a warm-up's set is fixed, and isn't given to that chemist again" with scenarios {
+  play(() => {
+    (admin, ann) = (signed_in("admin"), joined("ann"))
+    id = open_contest(admin, 2, short_cup)
+    n = warm_up(ann, id, '+').number
+    expect admin.send(Server.sets.correct(id, n, Edit.of(recipe(1, n), recipe(1, 9)))) fails e
+      and e.message.contains("has been handed out")
+
+    expect sniff_sets(ann, id, "+")[0].number == 3 - n
+    ann.send(Server.runs.take_set(id))
+    expect run_of(ann, id).situation == :waiting
+    expect admin.send(Server.watching.stock(id))[0].waiting == ["ann"]
+  })
+}
+
+test "the bench doesn't count warm-ups, and a strike gives nothing back for them" with scenarios {
+  play(() => {
+    (admin, ann) = (signed_in("admin"), joined("ann"))
+    id = open_contest(admin, 2, short_cup)
+    keep_one_set(admin, id, 1)
+    for chemist in [copy ann, joined("bo"), joined("cy")] { _ = warm_up(chemist, id, '-') }
+    sniff(joined("di"), id, "x")
+    tally = copy admin.send(Server.tallies.list(id))[0]
+    expect tally.vials.map(vial => vial.times_chosen) == [0, 0, 1] and not tally.needs_check
+    expect tally.set.times_handed_out == 4
+
+    expect strike_set(admin, id, 1) == Effect { misses: 1, runs: 0 }
+    expect run_of(ann, id).progress == Progress {}
+  })
+}
+
+test "a warm-up is refused from a steward, before the opening and after the close" with scenarios {
+  play(() => {
+    ((sam, _), ann, bo) = (invited("sam", :steward), joined("ann"), joined("bo"))
+    id = stocked_contest(sam, 8, short_cup)
+    expect ann.send(Server.runs.take_warm_up(id)) fails e and e.kind is :not_found
+
+    sam.send(Server.stages.open(id, Seen.of(short_cup)))
+    for steward in [copy sam, signed_in("admin")] {
+      expect steward.send(Server.runs.take_warm_up(id)) fails e
+        and e.message == "Stewards can't compete."
+    }
+
+    set = warm_up_set(bo, id)
+    sam.send(Server.stages.close(id, 1))
+    expect ann.send(Server.runs.take_warm_up(id)) fails e
+      and e.message == "This contest has closed."
+    expect bo.send(Server.runs.answer(id, set.number, odd_code(set))) fails e
+      and e.message == "This contest has closed."
+  })
+}
+
+test "a chemist who asks for both kinds of set at once gets one, which stays what it is"
+    with scenarios {
+  play(() => {
+    (admin, ann) = (signed_in("admin"), joined("ann"))
+    id = open_contest(admin, 2, short_cup)
+    (warming, starting) = simulate(
+      only: [],
+      () => tasks.all(
+        () => ann.post_call(Server.runs.take_warm_up(id)),
+        () => ann.post_call(Server.runs.take_set(id)),
+      ),
+    )
+    expect starting.status() == 200
+    expect admin.send(Server.sets.list(id)).sum(set => set.times_handed_out) == 1
+
+    is_warm_up = warming.status() == 200
+    expect sniff_sets(ann, id, "-")[0].is_warm_up == is_warm_up
+    expect run_of(ann, id).progress == Progress { misses: if is_warm_up { 0 } else { 1 } }
+  })
+}
+
+test "of three answers to a warm-up that are sent at once, one is taken and none counts"
+    with scenarios {
+  play(() => {
+    (id, ann) = (open_contest(signed_in("admin"), 2, short_cup), joined("ann"))
+    set = warm_up_set(ann, id)
+    accepted = simulate(only: [], () => {
+      tasks.map_index(3, i => {
+        ann.post_call(Server.runs.answer(id, set.number, set.codes[i])).status() == 200
+      })
+    })
+
+    run = run_of(ann, id)
+    expect accepted.count(it => it) == 1 and run.warm_up?.is_right == accepted[1]
+    expect run.progress == Progress {} and run.trials.is_empty()
+  })
+}
