@@ -10,7 +10,10 @@ pub spec fn State.is_valid(self) -> Bool {
 }
 
 spec fn State.run_is_valid(self, key: (Text, Text)) -> Bool {
-  if @runs.row(key)?.set_number is some(number) { @is_handed_out(key.0, number) }
+  run = @runs.row(key) else return true
+  (if run.set_number is some(number) { @is_handed_out(key.0, number) })
+    and (if run.warm_up.answered_set() is some(number) { @is_handed_out(key.0, number) })
+    and (if run.warm_up is :held { @answers.count_in(:under(key)) == 0 })
 }
 
 spec fn State.answer_is_valid(self, key: (Text, Text, Int)) -> Bool {
@@ -26,7 +29,9 @@ pub proof fn new_state_is_valid() { claim State {}.is_valid() }
 // who has the set, and not by the set's count.
 spec fn no_set_changes_under_a_chemist(before: State, after: State) -> Bool {
   every key: (Text, Text, Int) {
-    if before.runs.row((key.0, key.1))?.set_number == key.2 or before.answers.row(key) is not none {
+    if before.runs.row((key.0, key.1))?.set_number == key.2
+        or before.runs.row((key.0, key.1))?.warm_up.answered_set() == key.2
+        or before.answers.row(key) is not none {
       before.sets.row((key.0, key.2)) is some(was)
         and after.sets.row((key.0, key.2)) is some(now)
         and now.level == was.level
@@ -62,11 +67,16 @@ fn sets_in_use_are_handed_out(before: State, after: State) -> Bool {
     after.is_handed_out(id, number)
   })
 
+  warmed_up = after.runs.all_changes(before.runs, ((id, _), _, run) => {
+    number = run?.warm_up.answered_set() else return true
+    after.is_handed_out(id, number)
+  })
+
   answered = after.answers.all_changes(before.answers, ((id, _, number), _, stored) => {
     stored is none or after.is_handed_out(id, number)
   })
 
-  held and answered and after.sets.all_changes(before.sets, ((id, number), _, _) => {
+  held and warmed_up and answered and after.sets.all_changes(before.sets, ((id, number), _, _) => {
     after.is_handed_out(id, number) or not before.is_handed_out(id, number)
   })
 }
@@ -94,6 +104,16 @@ fn choices_are_in_their_sets(before: State, after: State) -> Bool {
 fn struck_sets_are_retired(before: State, after: State) -> Bool {
   after.strikes.all_changes(before.strikes, (key, _, _) => after.strike_is_valid(key))
     and after.sets.all_changes(before.sets, (key, _, _) => after.strike_is_valid(key))
+}
+
+fn warm_ups_are_held_first(before: State, after: State) -> Bool {
+  held = after.runs.all_changes(before.runs, (key, _, run) => {
+    run?.warm_up != :held or after.answers.count_under(key) == 0
+  })
+
+  held and after.answers.all_changes(before.answers, ((id, chemist_id, _), _, _) => {
+    after.runs.get((id, chemist_id))?.warm_up != :held
+  })
 }
 
 // An answer always changes its run, so it needs no test of its own.

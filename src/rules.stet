@@ -187,6 +187,7 @@ fn answers_are_to_the_given_set(before: State, after: State, tx: Tx) -> Bool {
       and contest.stage is :open
       and is_going_on(run.progress, contest.setup.ladder)
       and run.set_number == number
+      and run.warm_up.answered_set() != number
       and set.status is :ready
       and set.level == run.progress.level
   })
@@ -239,6 +240,38 @@ fn moves_are_one_level(before: State, after: State) -> Bool {
   after.runs.all_changes(before.runs, (_, old_run, new_run) => {
     (from, to) = (Int(old_run?.progress.level else 1), Int(new_run?.progress.level else 1))
     from - 1 <= to <= from + 1
+  })
+}
+
+// ## Warming up
+
+// So a set that counts can't be made a warm-up, nor a warm-up be made to count.
+fn warm_ups_are_given_as_such(before: State, after: State) -> Bool {
+  after.runs.all_changes(before.runs, (_, old_run, new_run) => {
+    (was, now) = (old_run else Run {}, new_run else Run {})
+    if now.set_number == was.set_number { return now.warm_up == was.warm_up }
+    now.warm_up is not :held or now.set_number is not none
+  })
+}
+
+fn warm_ups_are_answered_once(before: State, after: State) -> Bool {
+  after.runs.all_changes(before.runs, ((id, _), old_run, new_run) => {
+    (was, now) = (old_run else Run {}, new_run else Run {})
+    if was.warm_up is :answered(_, _) { return now.warm_up == was.warm_up }
+    number = now.warm_up.answered_set() else return true
+    was.warm_up is :held
+      and was.set_number == number
+      and before.contests.get(id)?.stage == :open
+      and before.sets.get((id, number))?.status == :ready
+  })
+}
+
+// This covers taking a warm-up, answering it, and giving up one that was retired.
+fn warm_ups_count_for_nothing(before: State, after: State) -> Bool {
+  after.runs.all_changes(before.runs, (key, old_run, new_run) => {
+    (was, now) = (old_run else Run {}, new_run else Run {})
+    if now.warm_up == was.warm_up and now.warm_up is not :held { return true }
+    now.progress == was.progress and after.answers.count_under(key) == 0
   })
 }
 

@@ -241,6 +241,18 @@ pub State is saved_state.Stored {
     )
     proved require kept_counts
 
+    kept_kinds = tx.keeps_rule(
+      "a set is a warm-up just if it was given as one",
+      warm_ups_are_given_as_such(before, after),
+    )
+    proved require kept_kinds
+
+    kept_warm_ups = tx.keeps_rule(
+      "a chemist answers only the warm-up that they hold, and has no other",
+      warm_ups_are_answered_once(before, after),
+    )
+    proved require kept_warm_ups
+
     kept_strikes = tx.keeps_rule(
       "only an open contest's stewards strike its sets, and for good",
       only_stewards_strike_sets(before, after, tx),
@@ -266,10 +278,14 @@ pub State is saved_state.Stored {
     keeps_sets = chemists_keep_their_sets(before, after)
     tx.guard_rule("a chemist keeps their set until they answer it or it's retired", keeps_sets)
 
+    keeps_runs = warm_ups_count_for_nothing(before, after)
+    tx.guard_rule("a warm-up moves nobody, and comes before any answer that counts", keeps_runs)
+
     // These proofs start from what `invariants` says of the rows.
     if not tx.skips_proof {
       proved require if before.is_valid() { after.is_valid() }
       proved require if before.is_valid() { keeps_sets }
+      proved require if before.is_valid() { keeps_runs }
       proved require if before.runs_match_answers() { after.runs_match_answers() }
       proved require if before.is_valid() { no_set_changes_under_a_chemist(before, after) }
     }
@@ -295,6 +311,11 @@ pub State is saved_state.Stored {
     checks.guard_rule(
       "a struck set has been handed out, and is retired",
       struck_sets_are_retired(before, after),
+    )
+
+    checks.guard_rule(
+      "a chemist who holds a warm-up has no answers",
+      warm_ups_are_held_first(before, after),
     )
 
     checks.guard_rule(

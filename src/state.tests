@@ -350,7 +350,12 @@ test "a choice is one of its set's three vials" {
 // The rules stop a change from doing this, so it's asked as it is of the rows at a start.
 test "a set that's held or answered counts as handed out" {
   var db = sample_state()
-  if each(false, true) { force_answer(edit db, 1, "A", :miss) }
+  match each(1..=3) {
+    1 => force_answer(edit db, 1, "A", :miss)
+    2 => db.runs.put(("cup", "ann"), warmed_up)
+    else => {}
+  }
+
   expect sets_in_use_are_handed_out(State {}, db)
 
   match each(1..=3) {
@@ -360,6 +365,88 @@ test "a set that's held or answered counts as handed out" {
   }
 
   expect not sets_in_use_are_handed_out(State {}, db)
+}
+
+const warming_up = Run { set_number: 1, warm_up: :held }
+const warmed_up = Run { warm_up: :answered(1, false) }
+
+fn with_anns_run(run: Run, base: State = sample_state()) -> State {
+  var db = copy base
+  db.runs.put(("cup", "ann"), run)
+  db
+}
+
+// Returns the rule that's broken by changing Ann's run from one to the other.
+fn broken_by_run(was: Run, now: Run, db: State = sample_state()) -> Text {
+  broken_rule("ann", :chemist, with_anns_run(was, db), it => it.runs.put(("cup", "ann"), now))
+}
+
+test "a set is a warm-up just if it was given as one" {
+  rule = "just if it was given as one"
+  expect broken_by_run(Run { set_number: 1 }, warming_up).contains(rule)
+  expect broken_by_run(warming_up, Run { set_number: 1 }).contains(rule)
+  expect broken_by_run(Run {}, Run { warm_up: :held }).contains(rule)
+  expect broken_rule("ann", :chemist, with_anns_run(Run {}), db => force_warm_up(edit db, 2)) == ""
+}
+
+fn force_warm_up(edit db: State, number: Int) {
+  force_deal(edit db, "ann", number)
+  _ = db.runs.update(("cup", "ann"), run => { run.warm_up = :held })
+}
+
+test "a chemist answers only the warm-up that they hold, and has no other" {
+  rule = "only the warm-up that they hold"
+  expect broken_by_run(warming_up, warmed_up) == ""
+  expect broken_by_run(Run { set_number: 1 }, warmed_up).contains(rule)
+  expect broken_by_run(warming_up, Run { warm_up: :answered(2, false) }).contains(rule)
+  expect broken_rule("ann", :chemist, with_anns_run(warmed_up), db => force_warm_up(edit db, 2))
+    .contains(rule)
+  for now in [Run {}, Run { warm_up: :answered(1, true) }] {
+    expect broken_by_run(warmed_up, now) != ""
+  }
+
+  var before = sample_state()
+  if each(true, false) {
+    set_stage(edit before, :closed)
+  } else {
+    set_status(edit before, 1, :retired)
+  }
+
+  expect broken_by_run(warming_up, warmed_up, before).contains(rule)
+}
+
+test "a warm-up moves nobody, and comes before any answer that counts" {
+  rule = "a warm-up moves nobody"
+  expect broken_rule("ann", :chemist, state_with_a_miss(), db => force_warm_up(edit db, 2))
+    .contains(rule)
+
+  before = with_anns_run(warming_up)
+  expect broken_rule("ann", :chemist, before, db => force_answer(edit db, 1, "A", :miss))
+    .contains(rule)
+
+  // Another rule stops these first, so this one is asked directly.
+  progress = each(
+    Progress { level: 2 },
+    Progress { has_one_right: true },
+    Progress { misses: 1 },
+    Progress { passed_twice: 1 },
+  )
+  expect not warm_ups_count_for_nothing(before, with_anns_run(Run { ..warmed_up, progress }))
+}
+
+test "a chemist is never given their warm-up's set again, and can't answer it" {
+  expect broken_rule("ann", :chemist, with_anns_run(warmed_up), db => force_deal(edit db, "ann", 1))
+    .contains("new to them")
+
+  before = with_anns_run(Run { ..warmed_up, set_number: 1 })
+  expect broken_rule("ann", :chemist, before, db => force_answer(edit db, 1, "A", :miss))
+    .contains("the set that was given")
+}
+
+// The rules stop a change from doing this, so it's asked as it is of the rows at a start.
+test "a chemist who holds a warm-up has no answers" {
+  expect warm_ups_are_held_first(State {}, with_anns_run(warming_up))
+  expect not warm_ups_are_held_first(State {}, with_anns_run(warming_up, state_with_a_miss()))
 }
 
 // Ann has missed set 1, and that counts.
