@@ -214,7 +214,7 @@ test "any run goes as the brief says" (answers: [Bool; 16], luck: [Bool; 16]) wi
 // the last.
 pub fn choose(tab: BrowserTab, answers: Str) -> List<Text> {
   for answer in answers.bytes {
-    tab.click(css(".sniffing > button"))
+    tab.click(css(".offers .primary"))
     code = copy tab.texts(css(".choices text"))[vial_for(answer)]
     tab.click("Vial {code}")
     tab.click("Lock in my answer")

@@ -1,16 +1,17 @@
 // A chemist's warm-up. Each contest here has 3 levels and allows 2 misses.
 import calls { Edit, Seen }
 import tasks
-import server/scenarios { TestClient, kill, start }
+import test_tabs { BrowserTab, css }
+import server/scenarios { TestClient, becomes_true, kill, start, wait }
 import ../share/staircase { Progress }
 import ./account { joined, signed_in }
 import ./lab {
   keep_one_set, next_set, odd_code, open_contest, recipe, record_set, sniff, sniff_sets,
-  stocked_contest, strike_set, warm_up, warm_up_set, with_miss_limit,
+  stocked_contest, strike_set, vial_for, warm_up, warm_up_set, with_miss_limit,
 }
 import ./main { play }
 import ./people { invited }
-import ./runs { RunReport, WarmUpResult }
+import ./runs { RunReport, WarmUpResult, choose }
 import ./striking { Effect }
 import ./standings
 import ./sets
@@ -203,5 +204,154 @@ test "of three answers to a warm-up that are sent at once, one is taken and none
     run = run_of(ann, id)
     expect accepted.count(it => it) == 1 and run.warm_up?.is_right == accepted[1]
     expect run.progress == Progress {} and run.trials.is_empty()
+  })
+}
+
+// ## Through the page
+
+const label = "Warm-up: this one doesn't count"
+const both: List<Text> = ["Take my first set", "Warm up first"]
+const just_the_run: List<Text> = ["Take my first set"]
+
+fn offers(tab: BrowserTab) -> List<Text> { tab.texts(css(".sniffing button")) }
+
+fn headline(tab: BrowserTab) -> Text { tab.texts(css(".sniffing h2")).join("") }
+
+// The level, the right answers in a row, the misses and the score.
+fn figures(tab: BrowserTab) -> List<Text> { tab.texts(css("dt + dd")) }
+
+const at_the_start: List<Text> = ["1 of 3", "0 of 2", "0 of 2", "None"]
+
+fn lock_in(tab: BrowserTab, answer: u8) {
+  tab.click("Vial {tab.texts(css(".choices text"))[vial_for(answer)]}")
+  tab.click("Lock in my answer")
+}
+
+test "a chemist warms up, misses, and still has both of her misses" with scenarios, test_tabs {
+  play(() => {
+    (id, ann) = (open_contest(signed_in("admin"), 8, short_cup), joined("ann"))
+    tab = ann.open_tab("/contests/{id}/run")
+    expect offers(tab) == both
+    expect tab.texts(css(".how li")).any(rule => rule.starts_with("A warm-up"))
+    tab.click("Warm up first")
+    shown = tab.texts(css(".sniffing"))
+    expect tab.is_visible(label) and shown[0].contains("· Level 1 · 1:100")
+    line = ann.open_tab("/contests/{id}").texts(css("tbody td"))
+    expect line[..2] == ["–", "ann You"]
+
+    tab.reload()
+    expect tab.texts(css(".sniffing")) == shown
+    restart()
+    tab.reload()
+    expect tab.texts(css(".sniffing")) == shown
+
+    lock_in(tab, '-')
+    expect headline(tab) == "That wasn't the odd one" and offers(tab) == just_the_run
+    expect tab.screen().contains("That was your warm-up, so it doesn't count.")
+    expect figures(tab) == at_the_start and tab.count(css(".chart, table")) == 0
+    restart()
+    tab.reload()
+    expect offers(tab) == just_the_run
+
+    expect choose(tab, "-") == ["You stay on level 1."]
+    expect choose(tab, "-") == ["Your run has ended. You didn't pass a level twice this time."]
+    other_id = open_contest(signed_in("admin"), 2)
+    expect offers(ann.open_tab("/contests/{other_id}/run")) == both
+  })
+}
+
+test "a right warm-up is no part of a pass, or of a path on any screen" with scenarios, test_tabs {
+  play(() => {
+    (admin, (bo, bo_id)) = (signed_in("admin"), invited("bo"))
+    id = open_contest(admin, 8, short_cup)
+    tab = bo.open_tab("/contests/{id}/run")
+    tab.click("Warm up first")
+    lock_in(tab, '+')
+    expect headline(tab) == "That was the odd one" and figures(tab) == at_the_start
+
+    expect choose(tab, "+") == ["Get the next one right to pass level 1."]
+    expect figures(tab) == ["1 of 3", "1 of 2", "0 of 2", "None"]
+    expect choose(tab, "+") == ["You've passed level 1, and go on to level 2."]
+    for screen in [tab, admin.open_tab("/contests/{id}/paths/{bo_id}")] {
+      expect screen.texts(css("tbody td")).chunks(6).map(cells => "{cells[0]} {cells[5]}")
+        == ["2 Right, and passed", "1 Right"]
+      expect screen.count(css(".chart .mark")) == 2
+    }
+
+    expect admin.open_tab("/contests/{id}/paths").texts(css(".path small"))
+      == ["Level 2 · 2 answers · 0 misses"]
+  })
+}
+
+test "a chemist who starts their run isn't offered a warm-up again" with scenarios, test_tabs {
+  play(() => {
+    (id, cy) = (open_contest(signed_in("admin"), 8, short_cup), joined("cy"))
+    tab = cy.open_tab("/contests/{id}/run")
+    tab.click("Take my first set")
+    expect offers(tab) == ["Lock in my answer"] and not tab.is_visible(label)
+    lock_in(tab, '-')
+    expect offers(tab) == ["Take my next set"] and figures(tab)[2] == "1 of 2"
+  })
+}
+
+test "a chemist whose warm-up is retired is offered both buttons again" with scenarios, test_tabs {
+  play(() => {
+    ((sam, _), di) = (invited("sam", :steward), joined("di"))
+    id = open_contest(sam, 8, short_cup)
+    n = warm_up_set(di, id).number
+    tab = di.open_tab("/contests/{id}/run")
+    sam.send(Server.sets.retire(id, n, Seen.of(recipe(1, n))))
+    expect becomes_true(2s, () => headline(tab) == "A steward has retired set {n}")
+    expect offers(tab) == both
+
+    tab.click("Take my first set")
+    expect not tab.is_visible(label)
+    lock_in(tab, '-')
+    expect figures(tab)[2] == "1 of 2"
+  })
+}
+
+test "a chemist who has to wait for a set can still warm up" with scenarios, test_tabs {
+  play(() => {
+    (admin, ann) = (signed_in("admin"), joined("ann"))
+    id = open_contest(admin, 2, short_cup)
+    for n in [1, 2] { admin.send(Server.sets.retire(id, n, Seen.of(recipe(1, n)))) }
+    tab = ann.open_tab("/contests/{id}/run")
+    tab.click(both[each(0, 1)])
+    expect tab.screen().contains("There's no new set for you at level 1.")
+    expect offers(tab).is_empty()
+    expect admin.send(Server.watching.stock(id))[0].waiting == ["ann"]
+
+    _ = record_set(admin, id, recipe(1, 3), short_cup.ladder)
+    expect becomes_true(2s, () => offers(tab) == both)
+    is_warm_up = each(true, false)
+    tab.click(if is_warm_up { "Warm up first" } else { "Take my first set" })
+    expect tab.is_visible(label) == is_warm_up
+  })
+}
+
+test "striking a missed warm-up's set gives back no miss, and no warm-up"
+    with scenarios, test_tabs {
+  play(() => {
+    ((sam, _), ann) = (invited("sam", :steward), joined("ann"))
+    id = open_contest(sam, 8, short_cup)
+    n = warm_up(ann, id, '-').number
+    (tab, bench) = (ann.open_tab("/contests/{id}/run"), sam.open_tab("/contests/{id}/bench"))
+    expect bench.texts(css(".chosen"))[n - 1] == "1{n}1 0 1{n}2 0 1{n}3 0"
+    for button in ["Strike set {n}", "recorded wrongly"] { bench.click(button) }
+    expect bench.texts(css(".effect")) == ["This gives back 0 misses and reopens 0 runs."]
+    bench.click("Strike")
+
+    wait(2s)
+    expect headline(tab) == "Your last set has been struck" and offers(tab) == just_the_run
+    expect not tab.screen().contains("given back") and figures(tab) == at_the_start
+    expect ann.send(Server.runs.take_warm_up(id)) fails e and e.message == had_one
+
+    sam.send(Server.stages.close(id, 1))
+    expect becomes_true(
+      2s,
+      () => tab.is_visible("This contest has closed, and you didn't take part."),
+    )
+    expect headline(tab) == "" and offers(tab).is_empty()
   })
 }

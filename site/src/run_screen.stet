@@ -60,6 +60,10 @@ view HowItWorks(contest: Overview) {
         <b>"A struck set"</b>
         "is one that a steward found to be bad. A miss in it no longer counts, so a run that misses had ended can go on. Your level and passes stay as they are."
       </li>
+      <li>
+        <b>"A warm-up"</b>
+        "is a level 1 set that doesn't count, whether you're right or not. You may have one, before your first set."
+      </li>
     </ul>
   </section>
 }

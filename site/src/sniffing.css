@@ -8,7 +8,9 @@
 .sniffing > [role=status] { display: grid; justify-items: center; gap: 0.75rem }
 form { justify-items: center }
 h2 { font-size: 1.7rem }
-.primary { justify-self: center; align-self: center; min-height: 2.75rem; padding-inline: 1.75rem }
+.primary, .offers button { justify-self: center; align-self: center; min-height: 2.75rem; padding-inline: 1.75rem }
+.offers { justify-content: center }
+.warm-up { font-size: 1rem }
 .briefing { max-width: 34rem; font-size: 0.875rem; white-space: pre-line; overflow-wrap: anywhere }
 .spared { max-width: 28rem }
 .trio { display: flex; gap: 1rem; margin-bottom: 0.5rem; --vial-width: 4rem }

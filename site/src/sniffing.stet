@@ -2,7 +2,7 @@
 import icons { Icon }
 import ../../share/ladder { Ladder }
 import ../../src/contests { Overview }
-import ../../src/runs { HeldSet, RunReport, Trial }
+import ../../src/runs { HeldSet, RunReport, Trial, WarmUpResult }
 import ./vial { Vial, tint }
 
 pub view Sniffing(contest: Overview, run: RunReport) {
@@ -18,10 +18,7 @@ pub view Sniffing(contest: Overview, run: RunReport) {
         } else if run.trials.last() is some(trial) {
           <Verdict trial={trial} run={run}/>
         } else if run.situation is not :stopped {
-          <div class="trio">
-            for _ in 0..3 { <Vial code="?"/> }
-          </div>
-          <h2>"Ready when your nose is"</h2>
+          <BeforeTheRun warm_up={run.warm_up}/>
         }
       </div>
       <NextStep contest={contest} run={run}/>
@@ -37,6 +34,9 @@ view ChoiceForm(contest: Overview, set: HeldSet, level: Int) {
 
   // A choice is kept off the device, since the next chemist may use the same one.
   <form data-never-store="" on.submit={await Server.runs.answer(contest.id, set.number, form)}>
+    if set.is_warm_up {
+      <p class="badge warning warm-up">"Warm-up: this one doesn't count"</p>
+    }
     <hgroup>
       <h2>"Which vial is the odd one?"</h2>
       <p><b>"Set {set.number}"</b> " · Level {level} · {@ladder.dilution(level)}"</p>
@@ -55,21 +55,37 @@ view ChoiceForm(contest: Overview, set: HeldSet, level: Int) {
   </form>
 }
 
-view Verdict(trial: Trial, run: RunReport) {
-  <span class="seal" class.missed={trial.outcome is :miss}>
-    <Icon name={if trial.outcome is :miss { icons.x } else { icons.check }}/>
+view BeforeTheRun(warm_up: WarmUpResult?) {
+  if warm_up is some(went) {
+    <Headline is_right={went.is_right} is_struck={went.is_struck}/>
+    <p>"That was your warm-up, so it doesn't count. Your run starts with the next set."</p>
+  } else {
+    <div class="trio">
+      for _ in 0..3 { <Vial code="?"/> }
+    </div>
+    <h2>"Ready when your nose is"</h2>
+  }
+}
+
+view Headline(is_right: Bool, is_struck: Bool) {
+  <span class="seal" class.missed={not is_right}>
+    <Icon name={if is_right { icons.check } else { icons.x }}/>
   </span>
 
   // A neighbor can read this, so it names no vial.
   <h2>
-    if trial.is_struck {
+    if is_struck {
       "Your last set has been struck"
-    } else if trial.outcome is :miss {
-      "That wasn't the odd one"
-    } else {
+    } else if is_right {
       "That was the odd one"
+    } else {
+      "That wasn't the odd one"
     }
   </h2>
+}
+
+view Verdict(trial: Trial, run: RunReport) {
+  <Headline is_right={trial.outcome != :miss} is_struck={trial.is_struck}/>
   if run.situation is :ready | :waiting {
     <p>{consequence(trial, run)}</p>
     if trial.is_spared {
@@ -94,9 +110,14 @@ fn consequence(trial: Trial, run: RunReport) -> Text {
 
 view NextStep(contest: Overview, run: RunReport) {
   match run.situation {
-    :ready => <button class="primary" on.click={await Server.runs.take_set(contest.id)}>
-      if run.trials.is_empty() { "Take my first set" } else { "Take my next set" }
-    </button>
+    :ready => <div class="row offers">
+      <button class="primary" on.click={await Server.runs.take_set(contest.id)}>
+        if run.trials.is_empty() { "Take my first set" } else { "Take my next set" }
+      </button>
+      if run.trials.is_empty() and run.warm_up is none {
+        <button on.click={await Server.runs.take_warm_up(contest.id)}>"Warm up first"</button>
+      }
+    </div>
     :waiting => <p class="alert warning">
       "There's no new set for you at level {run.progress.level}. Rest your nose while a steward pours one."
     </p>
