@@ -10,6 +10,7 @@ import ./lab {
   stocked_contest, strike_set, vial_for, warm_up, warm_up_set, with_miss_limit,
 }
 import ./main { play }
+import ./old_data { contest_named, play_from_before_warm_ups, returning }
 import ./people { invited }
 import ./runs { RunReport, WarmUpResult, choose }
 import ./striking { Effect }
@@ -353,5 +354,31 @@ test "striking a missed warm-up's set gives back no miss, and no warm-up"
       () => tab.is_visible("This contest has closed, and you didn't take part."),
     )
     expect headline(tab) == "" and offers(tab).is_empty()
+  })
+}
+
+test "a contest that was saved before warm-ups offers one to just those who haven't started"
+    with scenarios, test_tabs {
+  play_from_before_warm_ups(() => {
+    (bo, cy, ed) = (returning("bo"), returning("cy"), returning("ed"))
+    id = contest_named(bo, "Spring Cup").id
+    expect bo.send(Server.standings.list(id)).map(it => (copy it.name, it.place, it.is_finished))
+      == [("ann", 1, true), ("bo", none, false), ("cy", none, false)]
+
+    bos_tab = bo.open_tab("/contests/{id}/run")
+    expect offers(bos_tab) == ["Take my next set"]
+    expect figures(bos_tab) == ["1 of 3", "1 of 2", "1 of 2", "None"]
+    for chemist in [copy bo, copy cy] {
+      expect chemist.send(Server.runs.take_warm_up(id)) fails e and e.message == too_late
+    }
+
+    sniff(cy, id, "-")
+    expect run_of(cy, id).progress == Progress { misses: 1 }
+
+    eds_tab = ed.open_tab("/contests/{id}/run")
+    expect offers(eds_tab) == both
+    eds_tab.click("Warm up first")
+    lock_in(eds_tab, '-')
+    expect figures(eds_tab) == at_the_start
   })
 }
