@@ -6,7 +6,7 @@ import ./account { joined, signed_in }
 import ./contests
 import ./lab {
   keep_one_set, new_contest, next_set, open_contest, recipe, record_set, sniff, spring_cup,
-  strike_set,
+  strike_set, warm_up, warm_up_set,
 }
 import ./main { play }
 import ./people { invited }
@@ -63,6 +63,8 @@ test "a chemist can't tell which vial another chose, even after the close" with 
       () => ann.post_call(Server.runs.answer(id, set.number, set.codes[1])),
     )
 
+    _ = warm_up(bo, id, '+')
+    _ = record_set(admin, id, recipe(1, 3))
     sniff(bo, id, "++")
     if is_closed { admin.send(Server.stages.close(id, 2)) }
     for outsider in [copy bo, anonymous()] { pry(outsider, id, ann_id) }
@@ -77,7 +79,7 @@ test "nobody but its stewards can tell a set's odd vial, even by missing it" wit
     (id, first) = (open_contest(admin, 2), recipe(1, 1))
     admin.send(Server.sets.retire(id, 2, Seen.of(recipe(1, 2))))  // so that Ann is given set 1
     swapped = Recipe { odd: "113", first_match: "111", second_match: "112" }
-    outsiders = [copy ann, bo, sam, steward_made_chemist(admin, id)]
+    outsiders = [copy ann, copy bo, sam, steward_made_chemist(admin, id)]
     _ = worlds.secretly_either(
       owner: admin,
       outsiders: outsiders,
@@ -86,6 +88,7 @@ test "nobody but its stewards can tell a set's odd vial, even by missing it" wit
     )
 
     sniff(ann, id, "-")
+    _ = warm_up(bo, id, '-')
     for outsider in outsiders { pry(outsider, id, ann_id) }
   })
 }
@@ -126,8 +129,10 @@ test "no outsider can tell how a struck set was answered, even after the close" 
     (admin, (ann, ann_id), bo) = (signed_in("admin"), invited("ann"), joined("bo"))
     id = open_contest(admin, 2)
     keep_one_set(admin, id, 1)
-    outsiders = [copy bo, invited("sam", :steward).0, steward_made_chemist(admin, id)]
+    cy = joined("cy")
+    outsiders = [copy bo, copy cy, invited("sam", :steward).0, steward_made_chemist(admin, id)]
     sniff(bo, id, "-")
+    _ = warm_up(cy, id, '-')
     _ = worlds.secretly_either(
       owner: ann,
       outsiders: outsiders,
@@ -136,7 +141,29 @@ test "no outsider can tell how a struck set was answered, even after the close" 
     )
 
     _ = strike_set(admin, id, 1)
-    if is_closed { admin.send(Server.stages.close(id, 2)) }
+    if is_closed { admin.send(Server.stages.close(id, 3)) }
+    for outsider in outsiders { pry(outsider, id, ann_id) }
+  })
+}
+
+// In one world Ann misses a warm-up, and in the other she answers her first set that counts.
+test "no outsider can tell whether a chemist warmed up, or how that went" with scenarios {
+  set_time_limit(10m)
+  two_worlds.run(play, worlds => {
+    (admin, (ann, ann_id), bo) = (signed_in("admin"), invited("ann"), joined("bo"))
+    id = open_contest(admin, 2)
+    outsiders = [copy bo, invited("sam", :steward).0]
+    _ = worlds.secretly_either(
+      owner: ann,
+      outsiders: outsiders,
+      () => {
+        _ = warm_up(ann, id, '-')
+        ann.post_call(Server.runs.mine(id))
+      },
+      () => sniffed(ann, id, "+"),
+    )
+
+    _ = warm_up(bo, id, '+')
     for outsider in outsiders { pry(outsider, id, ann_id) }
   })
 }
@@ -198,6 +225,7 @@ fn set_up_users(name: Str) -> Customer {
   _ = admin.send(Server.planning.fill(id, 3))
   sniff(user, id, "+")
   _ = next_set(user, id)
+  _ = warm_up_set(user, open_contest(admin, 2))
   Customer {
     people: [user],
     staff: [copy admin, copy clerk],  // They may see every user's data.
