@@ -6,7 +6,7 @@ import ../share/staircase { Progress }
 import ./account { joined, signed_in }
 import ./lab {
   keep_one_set, next_set, odd_code, open_contest, recipe, record_set, sniff, sniff_sets, strike_set,
-  with_miss_limit,
+  warm_up, with_miss_limit,
 }
 import ./main { play }
 import ./old_data { contest_named, play_on_old_data, returning }
@@ -238,12 +238,22 @@ fn is_over(progress: Progress) -> Bool { progress.misses >= 2 or progress.passed
 // A strike is of the set that the chemist answered that many answers ago, wrapping round.
 type Move = two_right | right | miss | strike(u8)
 
-test "any answers and strikes go as the rules say" (moves: [(Bool, Move); 24]) with scenarios {
+// The model knows nothing of warm-ups, so they have to make no difference.
+test "any answers and strikes go as the rules say, after any warm-ups" (
+  warm_ups: [Bool?; 2],
+  moves: [(Bool, Move); 24],
+) with scenarios {
   set_time_limit(5m)
   play(() => {
     (admin, chemists) = (signed_in("admin"), [joined("ann"), joined("bo")])
     id = open_contest(admin, 5, short_cup)
     var paths = List.filled(2, List<Played>()), struck = List<Int>()
+    warm_up_sets = [0, 1].map(who => {
+      warm_ups[who].map(
+        is_right => warm_up(chemists[who], id, if is_right { '+' } else { '-' }).number
+      )
+    })
+
     for (is_bo, move) in moves {
       who = if is_bo { 1 } else { 0 }
       if move is :strike(ago) and not paths[who].is_empty() {
@@ -268,7 +278,7 @@ test "any answers and strikes go as the rules say" (moves: [(Bool, Move); 24]) w
         (now, is_right) = (modeled(paths[who], struck), answers[i] == '+')
         if chemists[who].send(Server.runs.mine(id)).situation is :finished | :waiting { break }
         set_number = sniff_sets(chemists[who], id, answers[i..i + 1])[0].number
-        expect not struck.has(set_number)
+        expect not struck.has(set_number) and warm_up_sets[who] != set_number
         is_spared = not is_right and now.misses == 1 and now.level > 1 and now.passed_twice == 0
         paths[who].push(Played { set_number, is_right, is_spared })
       }

@@ -1,6 +1,6 @@
 #!/usr/bin/env node
 // Plays the largest contest on the built server: 12 levels and 300 sets, with several chemists who
-// all make the longest run at once. Then every set that they were given is struck.
+// all warm up and make the longest run at once. Then every set that they were given is struck.
 import assert from "node:assert/strict";
 import { spawn } from "node:child_process";
 import { setTimeout as sleep } from "node:timers/promises";
@@ -57,11 +57,12 @@ async function openContest(steward) {
   return { id, sets };
 }
 
-// The chemist misses nine times on level 1, passes every level, is spared all the way back down, and
-// climbs again to pass the top a second time.
+// The chemist misses a warm-up (w), misses nine times on level 1, passes every level, is spared all the
+// way back down, and climbs again to pass the top a second time.
 async function makeLongestRun(chemist, { id, sets }) {
-  for (const answer of "+-".repeat(9) + "++".repeat(12) + "+-".repeat(11) + "++".repeat(12)) {
-    await chemist("runs/take_set", { id });
+  const answers = "+-".repeat(9) + "++".repeat(12) + "+-".repeat(11) + "++".repeat(12);
+  for (const answer of "w" + answers) {
+    await chemist(answer === "w" ? "runs/take_warm_up" : "runs/take_set", { id });
     const { number } = (await chemist("runs/mine", { id })).situation.sniffing;
     const { odd, first_match } = sets[number - 1].recipe;
     const choice = answer === "+" ? odd : first_match;
