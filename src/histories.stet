@@ -120,6 +120,19 @@ pub proof fn no_answers_lead_to_the_start(
   }
 }
 
+pub proof fn only_answers_leave_level_1(
+  progress: Progress,
+  given_back: Int,
+  answers: Answers,
+  run_key: (Text, Text),
+  ladder: Ladder,
+  ending: Ending,
+) {
+  claim if answers_lead_to(progress, given_back, answers, run_key, ladder, ending) {
+    progress.level == 1 or answers.count_in(:under(run_key)) > 0
+  }
+}
+
 // `after` is `before` with one more answer.
 pub spec fn adds_answer(
   before: Answers,

@@ -20,16 +20,20 @@ pub fn play_on_old_data(scene: fn()) {
   )
 }
 
-// The build at commit c83d3f6 saved this, before there were warm-ups. Spring Cup is open, has 3 levels
-// of eight sets, and allows 2 misses. Ann's run was ++-++-, bo's is -+, cy holds his first set, and ed
-// hasn't started.
+// The build at commit c83d3f6 saved this, before there were warm-ups. Spring Cup is open, has 3
+// levels of eight sets, and allows 2 misses. Ann's run was ++-++-, bo's is -+, cy holds his first
+// set, and ed hasn't started.
 const later_first_log: [u8] = embed "../test/before_warm_ups/state.0"
 const later_second_log: [u8] = embed "../test/before_warm_ups/state.1"
 const later_log_end: [u8] = embed "../test/before_warm_ups/state.end"
 
 pub fn play_from_before_warm_ups(scene: fn()) {
   play_with(
-    [("data/state.0", later_first_log), ("data/state.1", later_second_log), ("data/state.end", later_log_end)],
+    [
+      ("data/state.0", later_first_log),
+      ("data/state.1", later_second_log),
+      ("data/state.end", later_log_end),
+    ],
     scene,
   )
 }

@@ -8,6 +8,7 @@ pub spec fn is_true_report(shown: RunReport, db: State, run_key: (Text, Text)) -
   shown.progress == run.progress
     and (shown.situation is :finished) != state.is_going_on(run.progress, ladder)
     and is_true_situation(shown.situation, db, run_key)
+    and is_true_warm_up(shown.warm_up, db, run_key)
     and are_the_saved_answers(shown.trials, db.answers, db.strikes, run_key)
     and if db.runs_match_answers() {
       given_back = state.misses_in(db.answers, db.strikes, run_key, true)
@@ -32,12 +33,18 @@ spec fn is_true_situation(shown: Situation, db: State, run_key: (Text, Text)) ->
     :sniffing(held) => not is_closed
       and has_a_set
       and run.set_number == held.number
+      and held.is_warm_up == (run.warm_up is :held)
       and db.sets.row((id, held.number)) is some(set)
       and held.codes.size == 3
       and every i in 0..3 { held.codes[i] == set.codes[i] }
     :waiting => not is_closed and not has_a_set and needs_a_steward
     :ready => not is_closed and not has_a_set and not needs_a_steward
   }
+}
+
+spec fn is_true_warm_up(shown: WarmUpResult?, db: State, run_key: (Text, Text)) -> Bool {
+  :answered(number, is_right) = (db.runs.row(run_key) else Run {}).warm_up else return shown is none
+  shown == WarmUpResult { is_right, is_struck: db.strikes.row((run_key.0, number)) is not none }
 }
 
 // Each of the chemist's answers is there once, as it was saved.

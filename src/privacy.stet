@@ -282,6 +282,7 @@ pub fn given_set(
   proved require differ_only_in_past_use(one, other, user)
   claim result
 
+  proof same_own_answer_keys(one, other, user, id)
   proof same_next_set(one, other, user, id, draw)
   runs.deal(user, edit one, id, draw, is_warm_up) catch _ {}
   runs.deal(user, edit other, id, draw, is_warm_up) catch _ {}

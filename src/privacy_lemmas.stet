@@ -226,6 +226,18 @@ proof fn same_holdings(one: State, other: State, user: User, id: Text) {
   same_members_sorted(first, second, (a, b) => a < b)
 }
 
+proof fn same_own_answer_keys(one: State, other: State, user: User, id: Text) {
+  require differ_only_in_past_use(one, other, user)
+
+  spec first = one.answers.keys_in(:under((id, user.id)))
+  spec second = other.answers.keys_in(:under((id, user.id)))
+  claim identical(first, second)
+
+  prove every key in first { second.has(key) }
+  prove every key in second { first.has(key) }
+  same_members_sorted(first, second, (a, b) => a < b)
+}
+
 proof fn same_next_set(one: State, other: State, user: User, id: Text, draw: Draw) {
   require differ_only_in_past_use(one, other, user)
 

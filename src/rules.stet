@@ -249,8 +249,8 @@ fn moves_are_one_level(before: State, after: State) -> Bool {
 fn warm_ups_are_given_as_such(before: State, after: State) -> Bool {
   after.runs.all_changes(before.runs, (_, old_run, new_run) => {
     (was, now) = (old_run else Run {}, new_run else Run {})
-    if now.set_number == was.set_number { return now.warm_up == was.warm_up }
-    now.warm_up is not :held or now.set_number is not none
+    if now.set_number == was.set_number and now.warm_up == was.warm_up { return true }
+    if now.set_number is none { now.warm_up is not :held } else { now.set_number != was.set_number }
   })
 }
 

@@ -152,7 +152,9 @@ Deal is backend.Change {
 // A chemist who already has a set keeps it, so they can't shop around for an easier one.
 pub fn deal(user: User, edit db: State, id: Text, draw: Draw, is_warm_up: Bool) {
   // Nobody who may go on is refused, or left waiting while there's a set that they could have.
-  claim succeeds == (access.run_to_continue(old db, user, id) succeeds)
+  claim succeeds
+    == (access.run_to_continue(old db, user, id) succeeds
+      and if is_warm_up { may_ask_for_warm_up(old db, (id, user.id)) })
   claim if succeeds {
     db.runs.row((id, user.id)) is some(saved)
       and ((saved.set_number is some(held) and db.sets.row((id, held))?.status == :ready)
@@ -167,6 +169,14 @@ pub fn deal(user: User, edit db: State, id: Text, draw: Draw, is_warm_up: Bool) 
     }
   }
 
+  // A new set is the kind that they asked for, and a warm-up is on level 1.
+  claim if succeeds and db.runs.row((id, user.id)) is some(saved) {
+    if saved.set_number is some(given) and (old db).runs.row((id, user.id))?.set_number != given {
+      (saved.warm_up is :held) == is_warm_up
+        and if is_warm_up and (old db).runs_match_answers() { db.sets.row((id, given))?.level == 1 }
+    }
+  }
+
   claim if succeeds and (old db).runs_match_answers() { db.runs_match_answers() }
 
   (contest, run) = access.run_to_continue(db, user, id)
@@ -175,6 +185,15 @@ pub fn deal(user: User, edit db: State, id: Text, draw: Draw, is_warm_up: Bool) 
   proof state.no_answers_lead_to_the_start(
     db.answers,
     db.strikes,
+    (id, user.id),
+    contest.setup.ladder,
+    contest.ending,
+  )
+
+  proof state.only_answers_leave_level_1(
+    run.progress,
+    state.misses_in(db.answers, db.strikes, (id, user.id), true),
+    db.answers,
     (id, user.id),
     contest.setup.ladder,
     contest.ending,
@@ -193,29 +212,49 @@ pub fn deal(user: User, edit db: State, id: Text, draw: Draw, is_warm_up: Bool) 
   }
 }
 
+// They've answered no set of either kind, and hold none that counts.
+spec fn may_ask_for_warm_up(db: State, run_key: (Text, Text)) -> Bool {
+  run = db.runs.row(run_key) else Run {}
+  has_a_set = run.set_number is some(number) and db.sets.row((run_key.0, number))?.status == :ready
+  db.answers.count_in(:under(run_key)) == 0
+    and (run.warm_up is :held or (run.warm_up is :unused and not has_a_set))
+}
+
 fn check_may_warm_up(db: State, id: Str, chemist_id: Str, run: Run) {
   if run.warm_up is :answered(_, _) {
     fail calls.invalid("You've already had your warm-up in this contest.")
   }
 
   holds_one_that_counts = run.warm_up is not :held and dealing.held_set(db, id, run) is not none
-  if holds_one_that_counts or db.answers.count_under((id, chemist_id)) > 0 {
+  if holds_one_that_counts or not db.answers.keys_in(:under((id, chemist_id))).is_empty() {
     fail calls.invalid("Your run has started, so it's too late for a warm-up.")
   }
 }
 
 // The page says which set it was showing, so that an old screen can't answer a newer set.
 export mutation answer(user: User, edit db: State, id: Text, set_number: Int, choice: Text) {
-  // Any of the held set's vials is accepted, and it's that choice which is saved.
+  // Any of the held set's vials is accepted, and unless it's a warm-up, that choice is saved.
+  spec was = (old db).runs.row((id, user.id)) else Run {}
   claim succeeds
     == (access.run_to_continue(old db, user, id) succeeds
       and (old db).runs.row((id, user.id))?.set_number == set_number
       and (old db).answers.row((id, user.id, set_number)) is none
+      and was.warm_up.answered_set() != set_number
       and (old db).sets.row((id, set_number)) is some(held)
       and held.status is :ready
       and any code in held.codes { code == choice })
-  claim if succeeds {
+  claim if succeeds and was.warm_up is not :held {
     state.saved_answer(db.answers, (id, user.id), set_number)?.choice == choice
+  }
+
+  // A warm-up is marked by the odd vial, and changes no answer and nobody's progress.
+  claim if succeeds and was.warm_up is :held {
+    db.recorded_odd_vial(id, set_number) is some(odd)
+      and db.runs.row((id, user.id))?.warm_up == WarmUp.answered(set_number, choice == odd)
+      and identical(db.answers, (old db).answers)
+      and every key: (Text, Text) {
+        db.runs.row(key)?.progress == (old db).runs.row(key)?.progress
+      }
   }
 
   claim if succeeds and (old db).runs_match_answers() { db.runs_match_answers() }

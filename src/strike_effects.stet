@@ -35,6 +35,15 @@ spec fn harms_nobody(before: State, after: State) -> Bool {
     }
 }
 
+// Someone with no answer that counts gets nothing back, however their warm-up went.
+spec fn leaves_newcomers_alone(before: State, after: State) -> Bool {
+  every key: (Text, Text) {
+    if before.answers.count_in(:under(key)) == 0 {
+      identical(after.runs.row(key), before.runs.row(key))
+    }
+  }
+}
+
 // The runs that are owed a miss, and those of them that only misses have ended.
 spec fn is_foreseen(effect: Effect, db: State, id: Text, number: Int) -> Bool {
   ladder = db.contests.row(id)?.setup.ladder else return false
@@ -52,6 +61,7 @@ spec fn has_miss_back_if(is_owed: Bool, before: Run?, after: Run?) -> Bool {
   before is some(was)
     and after is some(now)
     and now.set_number == was.set_number
+    and now.warm_up == was.warm_up
     and now.progress.misses == was.progress.misses - 1
     and now.progress == Progress { ..was.progress, misses: now.progress.misses }
     and now.new_misses_back == was.new_misses_back + 1
@@ -95,6 +105,19 @@ proof fn strike_has_its_effect(before: State, after: State, id: Text, number: In
       key => is_out_by_misses(before, key, ladder),
       key => is_reopened(before, after, key, ladder),
     )
+  }
+}
+
+proof fn only_answers_are_given_back(before: State, after: State, id: Text, number: Int) {
+  require gives_back_what_is_owed(before, after, id, number)
+  claim leaves_newcomers_alone(before, after)
+
+  prove every key: (Text, Text) {
+    if before.is_owed_a_miss(key, number) { before.answers.count_in(:under(key)) > 0 }
+  } by {
+    prove if before.is_owed_a_miss(key, number) {
+      before.answers.keys_in(:under(key)).has((key.0, key.1, number))
+    }
   }
 }
 

@@ -56,6 +56,10 @@ export mutation strike(
   }
 
   claim if succeeds { harms_nobody(old db, db) }
+  claim if succeeds { leaves_newcomers_alone(old db, db) } by {
+    only_answers_are_given_back(old db, db, id, number)
+  }
+
   claim if succeeds and (old db).runs_match_answers() { db.runs_match_answers() }
 
   bench = access.working_bench(db, user, id)
