@@ -67,6 +67,7 @@ export mutation record(
 pub fn add(edit db: State, bench: Bench, recipe: Recipe, status: SetStatus) -> Int {
   claim if succeeds { is_saved_as(db, bench.id, result, recipe) }
   claim if succeeds and (old db).is_valid() { db.is_valid() }
+  claim if succeeds { changes_only_unused(old db, db, bench.id) }
 
   if db.sets.all().under(bench.id).values().count(set => set.status != :retired) >= max_sets {
     fail calls.invalid("A contest can't have more than {max_sets} sets.")
