@@ -12,50 +12,62 @@ Open http://127.0.0.1:8081, sign in, and invite your chemists from People. Until
 To check a change, run `stet prove --thorough` and `stet test --thorough --scripts`.
 
 ## What's proved
-An answer here is one that counts, unless a warm-up is named.
+An answer here is one that counts, unless a warm-up is named. A run is one chemist's attempt at a contest. A contest's stewards are the one who created it and any who have joined them.
 
-For every change that the server can make (src/rules.stet, src/invariants.stet, src/histories.stet and src/miss_counts.stet):
+### Moving and scoring
+These hold for any answers, with any misses given back between them (share/staircase.stet).
+- A pass is two right answers in a row at one level. It moves a chemist one level fainter, and a miss moves them one back, as far as there are levels.
+- The score is the faintest level that was passed twice, and it never falls.
+- In a contest that spares misses, one is spared exactly when it would end the run, is made above level 1, and comes before any level has been passed twice. So misses end a run there only once it has a place, or on level 1. Every other miss counts, until it's given back.
+- A run is over exactly when its counted misses are at the limit, or it has passed the faintest level twice.
+- A right answer never lowers a level or adds a miss, and ends a run only with the best score there is.
+
+### What's saved
+These hold for every change that the server can make (src/rules.stet, src/invariants.stet, src/histories.stet and src/miss_counts.stet).
 - A chemist is only given a ready set at their level that they haven't answered, even as a warm-up. They keep it until they answer it or it's retired, and a retired set stays retired.
-- A set's count goes up just when a chemist is given it. From then on its codes, level and odd vial are fixed, so no set changes under someone who holds it or has answered it, even as a warm-up.
+- A set's "Handed out" count goes up just when a chemist is given it, even as a warm-up. From the first time, its codes, level and odd vial are fixed.
 - A set's odd vial, and every choice that's made in it, is one of its three codes.
-- A chemist answers a set only once, and that answer is never changed or removed.
-- They answer only the set that they were given, at their own level, while the contest is open and their run isn't over.
+- A chemist answers only the set that they were given, at their own level, while the contest is open and their run isn't over.
+- They answer a set only once, and that answer is never changed or removed.
 - An answer is right exactly when it names the recorded odd vial. Only a chemist's own answer moves them, and never by more than one level.
-- A chemist's answers have the turns 1, 2, 3 and so on. Replayed in that order, with one miss given back along the way for each unspared miss in a struck set, they give each answer's level and outcome, whether it was spared, and the chemist's saved level, misses and score.
-- A chemist's count of misses is exactly their misses that were neither spared nor made in a set that's now struck.
-- Taking or answering a warm-up never changes a chemist's level, right answers in a row, misses or score, and adds nothing to their answers, which are all that the paths, the bench's counts and a strike go by.
-- A chemist answers at most one warm-up in a contest, and only before their first answer that counts. It's the set that they were given as a warm-up, while that's ready and the contest is open, and they never answer that set again. A set that they hold never changes from one kind to the other.
+- A chemist's level, misses and score are what their answers lead to, taken in order by the rules above. Their count of misses leaves out just those that were spared, or made in a set that's now struck.
+- Taking or answering a warm-up never changes a chemist's level, right answers in a row, misses or score. It isn't saved among their answers, so it isn't in their path or in "Times chosen", and a strike gives nothing back for it.
+- A chemist answers at most one warm-up in a contest, and only before their first answer that counts. It has to be the set that they were given as a warm-up, while that's ready and the contest is open. A set that they hold never turns into a warm-up, or stops being one.
 - Only an open contest's stewards strike its sets, and only ones that have been handed out. A struck set is retired, and keeps its first reason and steward.
 - A strike changes no answer, and nobody's level, right answers in a row, passes or score. It only lowers counts of misses, so it ends no run.
 - A steward can't take or answer a set, and nobody both stewards a contest and competes in it, however their role changes.
-- Every contest that opens has the ending that spares misses, and one that has opened keeps its ending.
-- Only an admin invites, invites again or withdraws anyone, or sets someone else's name, and the route for joining uninvited adds nobody.
-- No renaming or invitation gives an account a new name that counts as the same as another's. Which names count as the same, and that a free one is accepted, are only tested.
-- Only a contest's stewards change it or prepare its sets. Its dilutions don't change while any set is ready. The whole ladder is fixed once the contest opens, and a closed contest stays closed, with its name, material, briefing and sets as they were.
+- Only a contest's stewards change it or prepare its sets. Its dilutions don't change while any set is ready, and its levels, dilutions and limit on misses are fixed once it opens.
+- A closed contest stays closed, with its name, material, briefing and sets as they were.
+- Every contest that opens now spares misses. Once a contest has opened, whether it spares them never changes.
+- Only an admin invites anyone, even again, or changes or removes someone else's name, as withdrawing an invitation does. The route for joining uninvited adds nobody.
+- No renaming or invitation gives an account a name that another has. Which names count as the same is only tested.
 
-For any sequence of answers, with any misses given back between them (share/staircase.stet):
-- The score is the faintest level that was passed twice, where a pass is two right answers in a row at that level. A score never falls.
-- A miss is spared exactly when the contest has that ending, and the miss would end the run, is made above level 1, and comes before any level has been passed twice. Every other miss counts, until it's given back.
-- The run is over exactly when its counted misses are at the limit, or it has passed the faintest level twice.
-- Where misses are spared, they end a run only once it has a place, or on level 1. Under either ending, a right answer never lowers a level or adds a miss, and ends a run only with the best score there is.
-
-For what the server accepts and replies (src/sets.stet, src/runs.stet, src/paths.stet, src/watching.stet, src/tallies.stet, src/striking.stet, src/standings.stet and src/privacy.stet):
+### What's accepted and sent
+These are in src/sets.stet, src/runs.stet, src/paths.stet, src/watching.stet, src/tallies.stet, src/striking.stet and src/standings.stet.
 - A set that a steward records is saved with the level, the odd vial and the other two codes that they typed, trimmed and in capitals.
-- A chemist who hasn't stewarded an open contest isn't refused a set until their run ends, and is given one if there's any that they could have. Any of its three vials is accepted as their answer.
-- A chemist who may take a set is refused a warm-up exactly when they've answered a set of either kind, or hold one that counts. A new set is the kind that they asked for. A warm-up is on level 1, and is marked right exactly when they chose the recorded odd vial.
-- The set that they're given is one that the fewest people are holding, of those that they could have. With the same random draw, it's the same set whatever others have answered, and however often each set has been used.
-- A chemist is sent the number and codes of the set that they hold, whether it's a warm-up, and how their warm-up was marked. Between sets, they're told to wait just when their run is saved and there's no set that they could have. The stewards are sent every saved run.
-- The path that's sent to a chemist or a steward is each of the saved answers once, in turn, marked as struck just if its set is. It replays to the level and score that are sent with it.
-- Each count that the bench is sent for a vial is how many saved answers chose it. A set is marked exactly when it isn't struck, and one matching vial's count is at least three and more than half of the set's. That every set and vial is listed is only tested.
-- A steward's strike of a set that has been handed out is accepted, before the close, exactly when its two numbers are still those that they were shown. It then gives back just the counted misses in that set, and those numbers are how many it gave back and how many runs it reopened.
-- The standings have one line for each run, with its saved score, best first. A place is one more than the number of better scores, going by the level passed twice and then the one passed once. So just those who tie share a place. Those who have passed no level twice have none.
-- No reply or refusal from the twelve queries about contests depends on another chemist's choices, path or warm-up, unless the caller stewards that contest and still has the role. Nor does one depend on an odd vial, for the same people, until the contest closes. The same goes for the reply to taking, answering or striking a set, of either kind. What everyone is told of a run is the faintest levels that it has passed once and twice, and whether it's over.
+- While a contest is open and their run isn't over, a chemist may ask for a set, unless they once stewarded that contest. They get one if any at their level is ready and new to them, and may answer with any of its three vials.
+- Such a chemist is refused a warm-up exactly when they've answered a set, even a warm-up, or hold one that counts. A new set is a warm-up just if they asked for one. A warm-up is on level 1, and is right exactly when they chose the recorded odd vial.
+- Of the sets that a chemist could have, they're given one that the fewest people are holding. Which one doesn't depend on what others have answered, or on how often each set has been used.
+- A chemist is sent the number and codes of the set that they hold, whether it's a warm-up, and how their warm-up went. Once they've asked for their first set, they're told to wait just when they need another and there's none that they could have.
+- A path has each of its chemist's answers once, in order, marked as struck just if its set is. It leads to the level and score that are sent with it. A contest's stewards are sent every chemist's path.
+- Each figure under "Times chosen" is how many answers chose that vial. "Check this set" is on exactly the sets that aren't struck, where at least three chose the same matching vial and are more than half of its answers. Which vials the bench takes for the matching ones is only tested.
+- Before a strike, its steward is told how many misses it will give back and how many runs it will reopen. It's refused if either number has changed. If it goes ahead, it gives back just the counted misses in that set, and both numbers come true.
+- The standings have one line for each run, with its score, best first. They go by the level passed twice, and then by the one passed once. A place is one more than the number who did better, so just those who tie share one. Those who have passed no level twice have none.
+
+### What's kept secret
+This covers the replies and refusals of the twelve queries about contests, and of taking, answering and striking a set (src/privacy.stet). Nothing is kept from a contest's own stewards, while they have that role.
+- Of another chemist's run, these tell only that they've asked for a set, the faintest levels that they've passed once and twice, and whether it's over. They don't otherwise depend on that chemist's choices, path or warm-up.
+- Until the contest closes, they don't depend on any odd vial.
+
+Each reply is judged by itself, against what's saved at that moment. A chemist still learns something from how their own answer is marked, and from how the standings change. See "What a chemist can still infer".
 
 ### Where the proofs stop
-- They take the store's word that it keeps its rows, and sign-in's word for who is calling. That each account is given the right rank for its role is only tested. They say nothing of a call that panics, which saves nothing, or of how long a reply takes.
-- The proof of secrecy covers the calls that are listed in src/privacy.stet, and not what a change goes on to save, apart from the set that's dealt. It doesn't treat a set's count of times handed out as a secret, so keeping that from chemists is only tested.
-- What's proved of taking a set and of the bench's counts is proved of `runs.deal` and `watching.stock_of`. The few lines that give them the random draw, the kind of set and the accounts are only tested.
-- That the answers replay to the run is proved from an empty server on, and so is that a warm-up is on level 1. Of the rows that another release saved, only the count of misses is checked.
+- They mostly say what can't happen, and would hold if a proper request were refused. That a chemist can take and answer a set, and that the standings can be read, are proved. That a steward can record, correct, retire or strike a set, or open or close a contest, is only tested, as is taking a name that's free.
+- They take the store's word that it keeps its rows, and sign-in's word for who is calling and in what role. Who may change a role or disable an account, and that each account gets the role that was chosen, are only tested.
+- They say nothing of a call that panics, which saves nothing, or of how long a reply takes.
+- The proof of secrecy doesn't cover what a change goes on to save, apart from which set is given. It doesn't treat "Handed out" as a secret, so keeping that from chemists is only tested.
+- A few lines around the proved code are only tested. They make the random draw and say whether a warm-up was asked for, before `runs.deal`, and read the accounts, before `watching.stock_of`.
+- That a run is what its answers lead to, and that a warm-up is on level 1, are proved for a server that started empty. In a run that an earlier release saved, only the count of misses is checked against the answers.
 
 ## What's checked as it runs
 - Each change is tested against the rules in `State.rules` and `State.invariants`, and isn't saved if it breaks one. A new release tests all of its rows against the invariants before it starts.
@@ -63,11 +75,12 @@ For what the server accepts and replies (src/sets.stet, src/runs.stet, src/paths
 
 ## What's only tested
 - That the other routes keep the secrets too, and that no change copies one to where it can be seen. The tests compare outsiders' replies in two worlds that differ in a first choice, in later choices, in an odd vial, in how a struck set was answered or in whether a chemist warmed up. The outsiders include a steward of another contest, and people whose role has changed either way.
-- That a contest which had opened before misses were spared keeps the strict ending, and its results. The tests start on data that the earlier program saved (test/old_data).
+- That a contest which had opened before misses were spared still spares none, and keeps its results. The tests start on data that the earlier program saved (test/old_data).
 - That a contest which was saved before there were warm-ups keeps its results, and offers one to those who haven't started (test/before_warm_ups).
 - Everything on the page, including when "Warm up first" is offered, and how the charts and the standings are drawn.
-- That a correction is saved as it was typed, and that the bench and the pouring sheet show each set as it's saved.
-- A contest's turnout and leaders, and the bench's counts and its list of who is waiting, which leave out anyone who can't compete.
+- That a correction is saved as it was typed, and that the bench and the pouring sheet list each set as it's saved, with the right vial as its odd one.
+- That a list of answers gives each missed set's own odd vial, to its stewards and, after the close, to its chemist.
+- A contest's turnout and leaders, and the bench's totals for each level and its list of who is waiting, which leave out anyone who can't compete.
 - That each of the least held sets is as likely to be drawn, that a code is used once in a contest, the limit on its sets, and what a contest needs before it opens.
 - That the list of struck sets shows each strike as it's saved, and the notice to a chemist who gets a miss back.
 - That a steward's other decisions are refused if what they depend on has changed since the steward saw it.
