@@ -1,4 +1,5 @@
 // "Record a set" on a slow network, where a steward goes on while a set is being saved.
+import test_server { NetworkMode }
 import test_tabs { BrowserTab }
 import server/scenarios { TestClient, wait }
 import ./account { signed_in }
@@ -16,11 +17,15 @@ pub fn pick_level(tab: BrowserTab, level: Int) {
   tab.type("Dilution level", "Level {level} ({spring_cup.ladder.dilution(level)})")
 }
 
-// Records A1, A2 and A3, if the letter is A. The request takes a second.
-fn record_slowly(tab: BrowserTab, letter: Str) {
+// Records A1, A2 and A3, if the letter is A.
+fn record(tab: BrowserTab, letter: Str) {
   type_codes(tab, "{letter}1", "{letter}2", "{letter}3")
-  tab.set_network(:late_request(1s))
   tab.click("Record set")
+}
+
+fn record_slowly(tab: BrowserTab, letter: Str) {
+  tab.set_network(:late_request(1s))
+  record(tab, letter)
 }
 
 fn in_words(recipe: Recipe) -> Text {
@@ -63,4 +68,56 @@ test "a level that's picked before the reply is for the next set" with scenarios
     wait(5s)
     expect saved_sets(admin, id) == ["3: A1 A2 A3", "2: B1 B2 B3"]
   })
+}
+
+const code_fields: [Str] = ["Odd vial's code", "First matching vial", "Second matching vial"]
+
+fn on_screen(tab: BrowserTab) -> List<Text> {
+  [tab.value("Dilution level")] + code_fields.map(field => tab.value(field))
+}
+
+type Step = next_level | type_a_code | finish_the_set | pause
+
+// A level 3 set is on its way. The steward takes any two steps, and then finishes another set.
+test "the dialog shows and saves just what its steward entered, whenever the replies come"
+    with scenarios, test_tabs {
+  set_time_limit(5m)
+  lag: NetworkMode = each(:late_request(1s), :late_reply(1s), :lost_request(1), :lost_reply(1))
+  (first, second) = (Step.all[each(0..Step.all.size)], Step.all[each(0..Step.all.size)])
+  steps: [Step] = [:next_level, :next_level, :finish_the_set, first, second, :finish_the_set]
+  play(() => {
+    admin = signed_in("admin")
+    id = new_contest(admin)
+    tab = open_dialog(admin, id)
+    var level = 1, codes = List<Text>(), pressed = List<Text>()
+    for step in steps {
+      match step {
+        :next_level => {
+          level = level % 3 + 1
+          pick_level(tab, level)
+        }
+        :type_a_code => type_next_code(tab, edit codes, pressed.size)
+        :finish_the_set => {
+          while codes.size < 3 { type_next_code(tab, edit codes, pressed.size) }
+          tab.set_network(lag, optional: true)
+          tab.click("Record set")
+          pressed.push("{level}: {codes.join(" ")}")
+          codes.clear()
+        }
+        :pause => wait(3s)
+      }
+
+      expect on_screen(tab)[..1 + codes.size] == ["{level}"] + codes
+    }
+
+    wait(10s)
+    expect saved_sets(admin, id) == pressed
+    expect on_screen(tab) == ["{level}", "", "", ""]
+  })
+}
+
+fn type_next_code(tab: BrowserTab, edit codes: List<Text>, sets_so_far: Int) {
+  code: Text = "{sets_so_far}{codes.size}"
+  tab.type(code_fields[codes.size], code)
+  codes.push(code)
 }
