@@ -40,6 +40,10 @@ There are none.
 - It isn't in your path or your list of answers. The bench leaves it out of "Times chosen" and "Check
   this set", and striking its set gives nothing back for it, not even the warm-up.
 
+### Preparing sets
+- A set is saved with the level and codes that were on its steward's screen when they pressed, however
+  slow the network is. In "Record a set", only they change the level.
+
 ### Answering
 - You're only given a ready set that's new to you, and you keep it until you answer it or it's
   retired.
@@ -102,6 +106,9 @@ There are none.
 - A code is up to six letters or digits, in either case, and is used once in a contest. A contest has
   at most 300 sets that aren't retired. The app plans only three-digit codes, so once those have run
   out, sets have to be recorded by hand.
+- "Record a set" is ready for the next set at once, and sets are saved in the order that they were
+  entered. A refused set is put back in the form. If its steward has gone on to another set or level,
+  or closed the dialog, a message names its codes and level instead, until they dismiss it.
 - Sets that the app plans aren't handed out until a steward says that they've been poured.
 - A retired set isn't handed out, and anyone holding it takes another. Its earlier answers stand,
   and so do its misses unless it's struck.

@@ -1,9 +1,12 @@
 // "Record a set" on a slow network, where a steward goes on while a set is being saved.
+import calls { Edit }
 import test_server { NetworkMode }
-import test_tabs { BrowserTab }
+import test_tabs { BrowserTab, css }
 import server/scenarios { TestClient, wait }
+import ../share/ladder { Ladder }
 import ./account { signed_in }
-import ./lab { new_contest, spring_cup }
+import ./contests { Setup }
+import ./lab { new_contest, record_set, spring_cup }
 import ./main { play }
 import ./sets { Recipe, type_codes }
 
@@ -120,4 +123,95 @@ fn type_next_code(tab: BrowserTab, edit codes: List<Text>, sets_so_far: Int) {
   code: Text = "{sets_so_far}{codes.size}"
   tab.type(code_fields[codes.size], code)
   codes.push(code)
+}
+
+test "a refused set is put back in the form, and can be mended" with scenarios, test_tabs {
+  play(() => {
+    admin = signed_in("admin")
+    id = new_contest(admin)
+    _ = record_set(admin, id, Recipe { odd: "A2", first_match: "X", second_match: "Y" })
+    tab = open_dialog(admin, id)
+    pick_level(tab, 3)
+    record_slowly(tab, "A")
+    wait(5s)
+    expect on_screen(tab) == ["3", "A1", "A2", "A3"] and tab.is_focused("First matching vial")
+    expect tab.texts(css(".field-error")) == ["A2 is already on another vial."]
+
+    tab.type("First matching vial", "A4")
+    tab.click("Record set")
+    expect saved_sets(admin, id) == ["1: A2 X Y", "3: A1 A3 A4"]
+    expect on_screen(tab) == ["3", "", "", ""] and tab.count(css(".field-error")) == 0
+  })
+}
+
+test "a refused set is named if its steward has gone on, and what they entered stays"
+    with scenarios, test_tabs {
+  (level, odd) = each((3, "B1"), (2, ""))
+  play(() => {
+    admin = signed_in("admin")
+    id = new_contest(admin)
+    _ = record_set(admin, id, Recipe { odd: "A2", first_match: "X", second_match: "Y" })
+    tab = open_dialog(admin, id)
+    pick_level(tab, 3)
+    record_slowly(tab, "A")
+    pick_level(tab, level)
+    tab.type("Odd vial's code", odd)
+    wait(5s)
+    expect on_screen(tab) == ["{level}", odd, "", ""]
+
+    record_slowly(tab, "B")
+    wait(20s)
+    expect saved_sets(admin, id) == ["1: A2 X Y", "{level}: B1 B2 B3"]
+    expect tab.is_visible(
+      "A1, A2 and A3, at level 3, weren't recorded. A2 is already on another vial."
+    )
+  })
+}
+
+test "sets that are on their way are saved after Done, or else named" with scenarios, test_tabs {
+  play(() => {
+    admin = signed_in("admin")
+    id = new_contest(admin)
+    tab = open_dialog(admin, id)
+    record_slowly(tab, "A")
+    for letter in ["B", "A"] { record(tab, letter) }
+    tab.click("Done")
+    wait(20s)
+    expect saved_sets(admin, id) == ["1: A1 A2 A3", "1: B1 B2 B3"]
+    expect tab.screen().contains("A1, A2 and A3, at level 1, weren't recorded. A1 is already")
+  })
+}
+
+test "sets that an outage stops are all accounted for" with scenarios, test_tabs {
+  play(() => {
+    admin = signed_in("admin")
+    id = new_contest(admin)
+    tab = open_dialog(admin, id)
+    tab.set_network(:offline)
+    for letter in ["A", "B"] { record(tab, letter) }
+    wait(2m)
+    tab.set_network(:ok)
+    wait(10s)
+    expect on_screen(tab) == ["1", "A1", "A2", "A3"]
+    expect tab.screen().contains("B1, B2 and B3, at level 1, weren't recorded.")
+    tab.click("Record set")
+    expect saved_sets(admin, id) == ["1: A1 A2 A3"]
+  })
+}
+
+test "a set that's stopped by a new dilution is saved at the next press" with scenarios, test_tabs {
+  pause = each(0s, 5s)
+  play(() => {
+    admin = signed_in("admin")
+    id = new_contest(admin)
+    tab = open_dialog(admin, id)
+    fainter = Setup { ..spring_cup, ladder: Ladder { ..spring_cup.ladder, strongest: 5_000 } }
+    _ = admin.send(Server.contests.change(id, Edit.of(spring_cup, fainter)))
+    wait(pause)
+    record(tab, "A")
+    expect saved_sets(admin, id).is_empty() and tab.has_text(css(".form-error"), "has changed")
+    wait(1s)
+    tab.click("Record set")
+    expect saved_sets(admin, id) == ["1: A1 A2 A3"]
+  })
 }

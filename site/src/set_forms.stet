@@ -1,10 +1,10 @@
 // The dialogs in which a steward plans sets, records one and corrects one.
-import calls
+import calls { CallError, Seen }
 import editing { Draft }
 import router
 import widgets/dialog
 import widgets/toasts
-import ../../share/ladder { Ladder, Level, MissLimit }
+import ../../share/ladder { Ladder, MissLimit }
 import ../../src/contests { Overview }
 import ../../src/planning
 import ../../src/sets { Recipe, SetRecord }
@@ -45,29 +45,67 @@ pub view PlanDialog(contest: Overview, on.close) {
   </dialog.Dialog>
 }
 
-// This stays open and keeps its level, since sets are usually recorded several at a time.
+// This stays open and keeps its level, since sets are usually recorded several at a time. The form
+// doesn't wait for a save, because a waiting form drops keys, and with them a change of level.
 pub view RecordDialog(contest: Overview, on.close) {
   live decision = calls.deciding_on(contest.setup.ladder)
-  var level: Level = 1
-  var draft = Draft<Recipe>.blank().preset((edit blank) => blank.level.set(@level))
+  var draft = Draft<Recipe>.blank()
+  var refusal: CallError? = none  // of the set that has been put back in the form
+  var is_closed = false
 
-  <dialog.Dialog aria-label="Record a set" on.close={on.close()}>
+  action save(seen: Seen<Ladder>, recipe: Recipe) {
+    queue if running
+
+    number = await Server.sets.record(contest.id, seen, recipe) catch error {
+      report(recipe, error)
+      return
+    }
+
+    toasts.show("Set {number} is ready.", kind: :success)
+  }
+
+  // A refused set goes back in the form, unless the steward has gone on to something else.
+  fn report(recipe: Recipe, error: CallError) {
+    cleared = Recipe { level: recipe.level, odd: "", first_match: "", second_match: "" }
+    if @draft.value() == cleared and not @is_closed {
+      @draft.set(recipe)
+      @refusal = error
+      Window.focus(error.field else "odd")
+      return
+    }
+
+    codes: Text = "{recipe.odd}, {recipe.first_match} and {recipe.second_match}"
+    fate = if error.kind is :uncertain { "may not have been" } else { "weren't" }
+    news: Text = "{codes}, at level {recipe.level}, {fate} recorded. {error.message}"
+    toasts.show(news, kind: :error, duration: 0s)
+  }
+
+  // The form would wait for an action that was given `form`, so this takes the recipe out of it.
+  fn read_recipe(recipe: Recipe) -> Recipe { recipe }
+
+  fn close() {
+    @is_closed = true
+    on.close()
+  }
+
+  <dialog.Dialog aria-label="Record a set" on.close={close()}>
     <form
       edits={edit @draft}
       key={contest.id}
       data-never-store=""
       on.submit={
-        number = await Server.sets.record(contest.id, @decision.seen, form)
-        toasts.show("Set {number} is ready.", kind: :success)
-        @level = @draft.level.value() else 1
+        recipe = read_recipe(form)
         form.reset()
-        Window.focus("odd-vial")
+        @draft.level.set(recipe.level)
+        @refusal = none
+        Window.focus("odd")
+        save(@decision.seen, recipe)
       }
     >
       <h2>"Record a set"</h2>
-      <RecipeFields recipe={edit @draft} ladder={contest.setup.ladder}/>
+      <RecipeFields recipe={edit @draft} ladder={contest.setup.ladder} refusal={@refusal}/>
       <footer>
-        <button type="button" on.click={on.close()}>"Done"</button>
+        <button type="button" on.click={close()}>"Done"</button>
         <button class="primary">"Record set"</button>
       </footer>
     </form>
@@ -97,35 +135,33 @@ pub view CorrectDialog(contest: Overview, set: SetRecord, on.close) {
   </dialog.Dialog>
 }
 
-// The codes are kept off the device and out of its suggestions, since chemists may share it.
-view RecipeFields(edit recipe: Draft<Recipe>, ladder: Ladder) {
+// The codes are kept off the device and out of its suggestions, since chemists may share it. Each
+// field's id is the name that a refusal gives it. `refusal` is for a form that doesn't await its
+// save, since Stet then can't show that.
+view RecipeFields(edit recipe: Draft<Recipe>, ladder: Ladder, refusal: CallError? = none) {
   <label>
     "Dilution level"
-    <select value={edit @recipe.level}>
+    <select id="level" value={edit @recipe.level}>
       for level in 1..=ladder.levels {
         <option value="{level}">"Level {level} ({ladder.dilution(level)})"</option>
       }
     </select>
   </label>
-  <Field
-    label="Odd vial's code"
-    id="odd-vial"
-    value={edit @recipe.odd}
-    required
-    autocomplete="off"
-  />
+  <CodeField label="Odd vial's code" id="odd" code={edit @recipe.odd} refusal={refusal}/>
   <div class="fields">
-    <Field
-      label="First matching vial"
-      value={edit @recipe.first_match}
-      required
-      autocomplete="off"
-    />
-    <Field
-      label="Second matching vial"
-      value={edit @recipe.second_match}
-      required
-      autocomplete="off"
-    />
+    <CodeField label="First matching vial" id="first_match" code={edit @recipe.first_match} refusal={refusal}/>
+    <CodeField label="Second matching vial" id="second_match" code={edit @recipe.second_match} refusal={refusal}/>
+  </div>
+  if refusal is some(error) and (error.field else "level") == "level" {
+    <p class="form-error" role="alert">{error.message}</p>
+  }
+}
+
+view CodeField(label: Str, id: HtmlName, edit code: Draft<Text>, refusal: CallError?) {
+  <div>
+    <label>{label} <input id={id} value={edit @code} required autocomplete="off"/></label>
+    if refusal is some(error) and error.field == id {
+      <small class="field-error" role="alert">{error.message}</small>
+    }
   </div>
 }
