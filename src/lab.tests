@@ -3,6 +3,7 @@ import calls { Seen }
 import server/scenarios { TestClient }
 import ../share/ladder { Ladder, MissLimit }
 import ./contests { Setup }
+import ./planning { Sheet }
 import ./runs { HeldSet }
 import ./sets { Recipe }
 import ./stages
@@ -65,6 +66,18 @@ pub fn open_contest(
   id = stocked_contest(steward, sets_per_level, setup)
   steward.send(Server.stages.open(id, Seen.of(setup)))
   id
+}
+
+pub fn mark_poured(steward: TestClient, id: Str, level: Int) {
+  steward.send(Server.planning.mark_poured(id, level, seen_sheet(steward, id, level)))
+}
+
+// What the pouring sheet shows of a level now.
+pub fn seen_sheet(steward: TestClient, id: Str, level: Int) -> Seen<Sheet> {
+  setup = steward.send(Server.contests.one(id)).setup
+  planned = steward.send(Server.sets.list(id))
+    .filter(set => set.status is :planned and set.recipe.level == level)
+  Seen.of(Sheet { ladder: setup.ladder, sets: planned })
 }
 
 // Retires all of a level's sets but the first, so that everyone there is given that one.

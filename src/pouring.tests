@@ -1,0 +1,85 @@
+// Two stewards at work on one plan.
+import test_tabs { BrowserTab, css }
+import server/scenarios { TestClient, wait }
+import ./lab { mark_poured, new_contest }
+import ./main { play }
+import ./people { invited }
+import ./planning
+import ./recording { pick_level }
+import ./sets { Recipe, SetStatus, type_codes }
+import ./contests
+
+// Returns Sam, Sue and their contest, whose sets 1, 2 and 3 are planned at levels 1, 2 and 3.
+fn planned_contest() -> (TestClient, TestClient, Text) {
+  ((sam, _), (sue, _)) = (invited("sam", :steward), invited("sue", :steward))
+  id = new_contest(sam)
+  sue.send(Server.contests.join_stewards(id))
+  _ = sam.send(Server.planning.fill(id, 1))
+  (sam, sue, id)
+}
+
+fn saved(steward: TestClient, id: Str, number: Int) -> (SetStatus, Recipe) {
+  set = copy steward.send(Server.sets.list(id))[number - 1]
+  (set.status, set.recipe)
+}
+
+// How far Sam has got when Sue marks the level as poured.
+type Timing = screen_catches_up | screen_is_behind | request_on_its_way
+
+fn press_as_sue_pours(tab: BrowserTab, button: Str, timing: Timing, sue: TestClient, id: Str) {
+  if timing is :request_on_its_way {
+    tab.set_network(:late_request(1s))
+    tab.click(button)
+  }
+
+  mark_poured(sue, id, 1)
+  if timing is :screen_is_behind {
+    expect tab.texts(css("td .status"))[0] == "Planned"
+  } else {
+    wait(3s)
+  }
+
+  if timing is not :request_on_its_way { tab.click(button) }
+}
+
+const was_poured = "Set 1 has been poured since you began, so nothing was saved."
+
+test "a change to a plan isn't saved once the set has been poured" with scenarios, test_tabs {
+  (timing, swaps_vials) = (Timing.all[each(0..Timing.all.size)], each(false, true))
+  play(() => {
+    (sam, sue, id) = planned_contest()
+    (tab, plan) = (sam.open_tab("/contests/{id}/bench"), saved(sam, id, 1).1)
+    tab.click("Correct set 1")
+    if swaps_vials {
+      type_codes(tab, plan.first_match, plan.odd, plan.second_match)
+    } else {
+      pick_level(tab, 3)
+    }
+
+    press_as_sue_pours(tab, "Save", timing, sue, id)
+    expect saved(sam, id, 1) == (:ready, plan)
+    expect tab.screen().contains(was_poured)
+
+    // He now knows that it's ready, and may correct it, whether or not he starts afresh.
+    wait(1s)
+    if swaps_vials {
+      for button in ["Cancel", "Correct set 1"] { tab.click(button) }
+      pick_level(tab, 3)
+    }
+
+    tab.click("Save")
+    expect saved(sam, id, 1) == (:ready, Recipe { ..plan, level: 3 })
+  })
+}
+
+test "a change to a plan is saved if just another level has been poured" with scenarios, test_tabs {
+  timing = Timing.all[each(0..Timing.all.size)]
+  play(() => {
+    (sam, sue, id) = planned_contest()
+    (tab, plan) = (sam.open_tab("/contests/{id}/bench"), saved(sam, id, 2).1)
+    tab.click("Correct set 2")
+    pick_level(tab, 3)
+    press_as_sue_pours(tab, "Save", timing, sue, id)
+    expect saved(sam, id, 2) == (:planned, Recipe { ..plan, level: 3 })
+  })
+}
