@@ -6,7 +6,9 @@ import server/scenarios { TestClient, wait }
 import ../share/ladder { Ladder }
 import ./account { joined, signed_in }
 import ./contests { Setup }
-import ./lab { keep_one_set, new_contest, open_contest, sniff, spring_cup, stocked_contest }
+import ./lab {
+  keep_one_set, new_contest, open_contest, seen_sheet, sniff, spring_cup, stocked_contest,
+}
 import ./main { play }
 import ./planning
 import ./runs
@@ -14,8 +16,8 @@ import ./sets { Recipe }
 import ./tallies
 import ./watching
 
-type Decision = record | pour | retire | strike | discard | open | close
-type Change = retitle | redilute | plan_more | correct_set | start_run | miss
+type Decision = record | correct | pour | retire | strike | discard | open | close
+type Change = retitle | redilute | plan_more | correct_set | pour | start_run | miss
 
 test "a decision is saved just if what it depends on is as the steward saw it"
     with scenarios, test_tabs {
@@ -23,6 +25,9 @@ test "a decision is saved just if what it depends on is as the steward saw it"
   (decision, change) =
     (Decision.all[each(0..Decision.all.size)], Change.all[each(0..Change.all.size)])
   is_drawn_first = each(true, false)
+
+  // The sets would be ready whoever had marked them.
+  if decision is :pour and change is :pour { return }
   play(() => {
     admin = signed_in("admin")
     id = contest_for(decision, admin)
@@ -44,12 +49,13 @@ test "a decision is saved just if what it depends on is as the steward saw it"
 // What a steward would want to know about before they decided.
 fn grounds(decision: Decision, steward: TestClient, id: Str) -> Text {
   contest = steward.send(Server.contests.one(id))
-  odd_vials = steward.send(Server.sets.list(id)).map(set => copy set.recipe.odd)
+  records = steward.send(Server.sets.list(id))
+  odd_vials = records.map(set => copy set.recipe.odd)
   (title, dilution) = (contest.setup.title, contest.setup.ladder.dilution(1))
   match decision {
     :record => dilution
     :pour => "{dilution} {odd_vials.join(" ")}"
-    :retire => copy odd_vials[0]
+    :correct | :retire => "{odd_vials[0]} {records[0].status.name}"
     :strike => "{steward.send(Server.watching.everyone(id)).sum(it => it.run.progress.misses)}"
     :discard => "{title} {dilution} {odd_vials.size}"
     :open => "{title} {dilution}"
@@ -76,6 +82,7 @@ fn contest_for(decision: Decision, steward: TestClient) -> Text {
 fn begin(decision: Decision, steward: TestClient, id: Str) -> (BrowserTab, Text) {
   (screen, first_button, last_button) = match decision {
     :record => ("bench", some("Record a set"), "Record set")
+    :correct => ("bench", some("Correct set 1"), "Save")
     :pour => ("pouring", none, "Mark level 1 as poured")
     :retire => ("bench", some("Retire set 1"), "Retire")
     :strike => ("bench", some("Strike set 1"), "Strike")
@@ -86,7 +93,7 @@ fn begin(decision: Decision, steward: TestClient, id: Str) -> (BrowserTab, Text)
 
   tab = steward.open_tab("/contests/{id}/{screen}")
   if first_button is some(button) { tab.click(button) }
-  if decision is :record { sets.type_codes(tab, "A", "B", "C") }
+  if decision is :record | :correct { sets.type_codes(tab, "A", "B", "C") }
   if decision is :strike { tab.click("spoiled") }
   (tab, last_button)
 }
@@ -102,6 +109,7 @@ fn try_change(change: Change, steward: TestClient, id: Str) {
     :plan_more => steward.post_call(Server.planning.fill(id, 3))
     :correct_set =>
       steward.post_call(Server.sets.correct(id, 1, Edit.of(first, Recipe { ..first, odd: "X" })))
+    :pour => steward.post_call(Server.planning.mark_poured(id, 1, seen_sheet(steward, id, 1)))
     :start_run => joined("ann").post_call(Server.runs.take_set(id))
     :miss => {
       ann = joined("ann")
@@ -114,7 +122,8 @@ fn try_change(change: Change, steward: TestClient, id: Str) {
 fn is_saved(decision: Decision, steward: TestClient, id: Str) -> Bool {
   stage = steward.send(Server.contests.list()).first()?.stage
   match decision {
-    :record | :pour => steward.send(Server.sets.list(id)).any(set => set.status is :ready)
+    :record | :correct => steward.send(Server.sets.list(id)).any(set => set.recipe.odd == "A")
+    :pour => steward.send(Server.sets.list(id)).any(set => set.status is :ready)
     :retire => steward.send(Server.sets.list(id))[0].status is :retired
     :strike => steward.send(Server.tallies.list(id))[0].is_struck
     :discard => stage is none
