@@ -43,6 +43,8 @@ There are none.
 ### Preparing sets
 - A set is saved with the level and codes that were on its steward's screen when they pressed, however
   slow the network is. In "Record a set", only they change the level.
+- A change that was begun on a planned set is never saved to a poured one without its steward being
+  told. That goes for retiring it too. Once told, they may press again, as for any ready set.
 
 ### Answering
 - You're only given a ready set that's new to you, and you keep it until you answer it or it's

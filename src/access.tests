@@ -77,14 +77,16 @@ test "nobody but its stewards can tell a set's odd vial, even by missing it" wit
     (admin, (sam, _), (ann, ann_id), bo) =
       (signed_in("admin"), invited("sam", :steward), invited("ann"), joined("bo"))
     (id, first) = (open_contest(admin, 2), recipe(1, 1))
-    admin.send(Server.sets.retire(id, 2, Seen.of(recipe(1, 2))))  // so that Ann is given set 1
+
+    // This leaves only set 1 for Ann to be given.
+    admin.send(Server.sets.retire(id, 2, :ready, Seen.of(recipe(1, 2))))
     swapped = Recipe { odd: "113", first_match: "111", second_match: "112" }
     outsiders = [copy ann, copy bo, sam, steward_made_chemist(admin, id)]
     _ = worlds.secretly_either(
       owner: admin,
       outsiders: outsiders,
-      () => admin.post_call(Server.sets.correct(id, 1, Edit.of(first, first))),
-      () => admin.post_call(Server.sets.correct(id, 1, Edit.of(first, swapped))),
+      () => admin.post_call(Server.sets.correct(id, 1, :ready, Edit.of(first, first))),
+      () => admin.post_call(Server.sets.correct(id, 1, :ready, Edit.of(first, swapped))),
     )
 
     sniff(ann, id, "-")
@@ -200,8 +202,8 @@ fn pry(outsider: TestClient, id: Str, chemist_id: Str) {
   _ = outsider.post_call(Server.watching.one(id, chemist_id))
   _ = outsider.post_call(Server.contests.change(id, Edit.of(spring_cup, spring_cup)))
   _ = outsider.post_call(Server.contests.discard(id, Seen.of(contents)))
-  _ = outsider.post_call(Server.sets.correct(id, 1, Edit.of(first, first)))
-  _ = outsider.post_call(Server.sets.retire(id, 1, Seen.of(first)))
+  _ = outsider.post_call(Server.sets.correct(id, 1, :ready, Edit.of(first, first)))
+  _ = outsider.post_call(Server.sets.retire(id, 1, :ready, Seen.of(first)))
   _ = outsider.post_call(Server.sets.record(id, Seen.of(spring_cup.ladder), first))
   _ = outsider.post_call(Server.striking.preview(id, 1))
   _ = outsider.post_call(
@@ -221,7 +223,7 @@ fn set_up_users(name: Str) -> Customer {
     (invited("clerk-{name}", :steward), invited("left-{name}", :steward))
   id = open_contest(admin, 2)
   leaver.send(Server.contests.join_stewards(id))
-  _ = admin.send(Server.sets.correct(id, 6, Edit.of(recipe(3, 2), recipe(3, 3))))
+  _ = admin.send(Server.sets.correct(id, 6, :ready, Edit.of(recipe(3, 2), recipe(3, 3))))
   _ = admin.send(Server.planning.fill(id, 3))
   sniff(user, id, "+")
   _ = next_set(user, id)

@@ -12,7 +12,7 @@ import ./lab {
 import ./main { play }
 import ./planning
 import ./runs
-import ./sets { Recipe }
+import ./sets { Recipe, SetRecord }
 import ./tallies
 import ./watching
 
@@ -102,13 +102,15 @@ fn begin(decision: Decision, steward: TestClient, id: Str) -> (BrowserTab, Text)
 fn try_change(change: Change, steward: TestClient, id: Str) {
   fainter = Setup { ..spring_cup, ladder: Ladder { ..spring_cup.ladder, strongest: 5_000 } }
   retitled = Setup { ..spring_cup, title: "Summer Cup" }
-  first = copy steward.send(Server.sets.list(id))[0].recipe
+  SetRecord { status, recipe: first, .. } = copy steward.send(Server.sets.list(id))[0]
   _ = match change {
     :retitle => steward.post_call(Server.contests.change(id, Edit.of(spring_cup, retitled)))
     :redilute => steward.post_call(Server.contests.change(id, Edit.of(spring_cup, fainter)))
     :plan_more => steward.post_call(Server.planning.fill(id, 3))
-    :correct_set =>
-      steward.post_call(Server.sets.correct(id, 1, Edit.of(first, Recipe { ..first, odd: "X" })))
+    :correct_set => steward.post_call(Server.sets.correct(id, 1, status, Edit.of(first, Recipe {
+      ..first,
+      odd: "X",
+    })))
     :pour => steward.post_call(Server.planning.mark_poured(id, 1, seen_sheet(steward, id, 1)))
     :start_run => joined("ann").post_call(Server.runs.take_set(id))
     :miss => {

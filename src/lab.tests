@@ -83,7 +83,7 @@ pub fn seen_sheet(steward: TestClient, id: Str, level: Int) -> Seen<Sheet> {
 // Retires all of a level's sets but the first, so that everyone there is given that one.
 pub fn keep_one_set(steward: TestClient, id: Str, level: Int) {
   for set in steward.send(Server.sets.list(id)).filter(it => it.recipe.level == level)[1..] {
-    steward.send(Server.sets.retire(id, set.number, Seen.of(set.recipe)))
+    steward.send(Server.sets.retire(id, set.number, set.status, Seen.of(set.recipe)))
   }
 }
 

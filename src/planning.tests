@@ -88,12 +88,14 @@ test "a planned set that's been retired stays so, whether it's poured or correct
     id = new_contest(admin)
     _ = admin.send(Server.planning.fill(id, 2))
     sheet = admin.send(Server.sets.list(id)).filter(set => set.recipe.level == 1)
-    admin.send(Server.sets.retire(id, 1, Seen.of(sheet[0].recipe)))
+    admin.send(Server.sets.retire(id, 1, :planned, Seen.of(sheet[0].recipe)))
 
     expect admin.send(Server.planning.mark_poured(id, 1, seen_sheet(sheet))) fails e
       and e.code == "changed_elsewhere"
     admin.send(Server.planning.mark_poured(id, 1, seen_sheet(sheet.filter(set => set.number == 2))))
-    _ = admin.send(Server.sets.correct(id, 1, calls.Edit.of(sheet[0].recipe, sheet[0].recipe)))
+    _ = admin.send(
+      Server.sets.correct(id, 1, :retired, calls.Edit.of(sheet[0].recipe, sheet[0].recipe))
+    )
     expect admin.send(Server.sets.list(id))[..2].map(set => set.status) == [:retired, :ready]
   })
 }
@@ -119,7 +121,9 @@ test "a spilled set can be replaced in the largest plan" with scenarios {
     (admin, ladder) = (signed_in("admin"), Ladder { levels: 12 })
     id = admin.send(Server.contests.create(Setup { ..spring_cup, ladder }))
     _ = admin.send(Server.planning.fill(id, 25))
-    admin.send(Server.sets.retire(id, 1, Seen.of(admin.send(Server.sets.list(id))[0].recipe)))
+    admin.send(
+      Server.sets.retire(id, 1, :planned, Seen.of(admin.send(Server.sets.list(id))[0].recipe))
+    )
 
     expect admin.send(Server.planning.fill(id, 25)) fails e
       and e.message == "Too few three-digit codes are left. Record sets with codes of your own."
@@ -138,14 +142,16 @@ test "a set is refused for lack of room just while 300 aren't retired" (steps: [
     (admin, ladder) = (signed_in("admin"), Ladder { levels: 12 })
     id = admin.send(Server.contests.create(Setup { ..spring_cup, ladder }))
     _ = admin.send(Server.planning.fill(id, 25))
-    var in_use = admin.send(Server.sets.list(id)).map(set => (set.number, copy set.recipe))
+    var in_use =
+      admin.send(Server.sets.list(id)).map(set => (set.number, set.status, copy set.recipe))
     for i, step in steps {
       fresh = Recipe { level: 1 + i % 12, odd: "A{i}", first_match: "B{i}", second_match: "C{i}" }
       if step is not :record {
-        (number, seen) = in_use.remove(if step is :retire_planned { 0 } else { in_use.size - 1 })
-        admin.send(Server.sets.retire(id, number, Seen.of(seen)))
+        (number, status, seen) =
+          in_use.remove(if step is :retire_planned { 0 } else { in_use.size - 1 })
+        admin.send(Server.sets.retire(id, number, status, Seen.of(seen)))
       } else if in_use.size < 300 {
-        in_use.push((record_set(admin, id, fresh, ladder), fresh))
+        in_use.push((record_set(admin, id, fresh, ladder), :ready, fresh))
       } else {
         expect record_set(admin, id, fresh, ladder) fails e and e.message.contains("300 sets")
       }

@@ -1,4 +1,5 @@
 // Two stewards at work on one plan.
+import calls { Edit, Seen }
 import test_tabs { BrowserTab, css }
 import server/scenarios { TestClient, wait }
 import ./lab { mark_poured, new_contest }
@@ -81,5 +82,51 @@ test "a change to a plan is saved if just another level has been poured" with sc
     pick_level(tab, 3)
     press_as_sue_pours(tab, "Save", timing, sue, id)
     expect saved(sam, id, 2) == (:planned, Recipe { ..plan, level: 3 })
+  })
+}
+
+test "a correction stays open when pouring takes its set out of the list"
+    with scenarios, test_tabs {
+  play(() => {
+    (sam, sue, id) = planned_contest()
+    tab = sam.open_tab("/contests/{id}/bench")
+    tab.type("Search", "planned")
+    wait(1s)
+    tab.click("Correct set 1")
+    pick_level(tab, 3)
+    press_as_sue_pours(tab, "Save", :screen_catches_up, sue, id)
+    expect tab.texts(css("td b")) == ["Set 2", "Set 3"]
+    expect tab.texts(css(".form-error")) == [was_poured]
+  })
+}
+
+test "a plan isn't retired once the set has been poured, until the next press"
+    with scenarios, test_tabs {
+  timing = Timing.all[each(0..Timing.all.size)]
+  play(() => {
+    (sam, sue, id) = planned_contest()
+    tab = sam.open_tab("/contests/{id}/bench")
+    tab.click("Retire set 1")
+    press_as_sue_pours(tab, "Retire", timing, sue, id)
+    expect saved(sam, id, 1).0 == :ready and tab.screen().contains(was_poured)
+
+    wait(1s)
+    for button in ["Retire set 1", "Retire"] { tab.click(button) }
+    expect saved(sam, id, 1).0 == :retired
+  })
+}
+
+test "a change to a plan isn't saved to a set that was poured and then retired" with scenarios {
+  play(() => {
+    (sam, sue, id) = planned_contest()
+    plan = saved(sam, id, 1).1
+    mark_poured(sue, id, 1)
+    sue.send(Server.sets.retire(id, 1, :ready, Seen.of(plan)))
+
+    edited = Edit.of(plan, Recipe { ..plan, level: 3 })
+    expect sam.send(Server.sets.correct(id, 1, :planned, edited)) fails e
+      and e.message == "Set 1 has been retired since you began, so nothing was saved."
+    sam.send(Server.sets.retire(id, 1, :planned, Seen.of(plan)))
+    expect saved(sam, id, 1) == (:retired, plan)
   })
 }

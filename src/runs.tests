@@ -60,8 +60,10 @@ test "a set that's corrected as it's taken is marked by the codes that were show
   play(() => {
     (admin, ann) = (signed_in("admin"), joined("ann"))
     id = open_contest(admin, 2)
-    admin.send(Server.sets.retire(id, 2, Seen.of(recipe(1, 2))))  // so that she's given set 1
-    correcting = Server.sets.correct(id, 1, Edit.of(recipe(1, 1), recipe(1, 9)))
+
+    // This leaves only set 1 for Ann to be given.
+    admin.send(Server.sets.retire(id, 2, :ready, Seen.of(recipe(1, 2))))
+    correcting = Server.sets.correct(id, 1, :ready, Edit.of(recipe(1, 1), recipe(1, 9)))
     (set, reply) = simulate(
       only: [],
       () => tasks.all(() => next_set(ann, id), () => admin.post_call(correcting)),
@@ -82,7 +84,9 @@ test "an answer to a set that's being retired counts just if it's accepted" with
       only: [],
       () => tasks.all(
         () => ann.post_call(Server.runs.answer(id, set.number, set.codes[0])),
-        () => admin.post_call(Server.sets.retire(id, set.number, Seen.of(recipe(1, set.number)))),
+        () => admin.post_call(
+          Server.sets.retire(id, set.number, :ready, Seen.of(recipe(1, set.number)))
+        ),
       ),
     )
     expect retired.status() == 200
@@ -139,10 +143,10 @@ test "a set that's been handed out can't be corrected, but can be retired" with 
     id = open_contest(admin, 2)
     n = next_set(ann, id).number
     held = recipe(1, n)
-    expect admin.send(Server.sets.correct(id, n, Edit.of(held, recipe(1, 9)))) fails e
+    expect admin.send(Server.sets.correct(id, n, :ready, Edit.of(held, recipe(1, 9)))) fails e
       and e.message == "Set {n} has been handed out, so it can only be retired or struck."
 
-    admin.send(Server.sets.retire(id, n, Seen.of(held)))
+    admin.send(Server.sets.retire(id, n, :ready, Seen.of(held)))
     expect ann.send(Server.runs.answer(id, n, held.odd)) fails e and e.message.contains("retired")
     expect next_set(ann, id).number == 3 - n
   })
@@ -323,7 +327,7 @@ test "a chemist whose last set is retired waits until there's another" with scen
     tab = ann.open_tab("/contests/{id}/run")
     tab.click("Take my next set")
     n = next_set(ann, id).number
-    admin.send(Server.sets.retire(id, n, Seen.of(recipe(1, n))))
+    admin.send(Server.sets.retire(id, n, :ready, Seen.of(recipe(1, n))))
     expect becomes_true(2s, () => tab.is_visible("A steward has retired set {n}"))
     expect tab.screen().contains("There's no new set for you at level 1.")
 

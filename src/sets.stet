@@ -80,23 +80,50 @@ pub fn add(edit db: State, bench: Bench, recipe: Recipe, status: SetStatus) -> I
   number
 }
 
+// `begun_as` is the set's status as the steward saw it when they began.
 export mutation correct(
   user: User,
   edit db: State,
   id: Text,
   number: Int,
+  begun_as: SetStatus,
   edited: Edit<Recipe>,
 ) -> Recipe {
+  claim if succeeds and begun_as is :planned { db.sets.row((id, number))?.status == :planned }
+  claim if succeeds {
+    db.sets.row((id, number))?.status == (old db).sets.row((id, number))?.status
+  }
+
   bench = access.working_bench(db, user, id)
   saved = record_of(db, bench, number)
+  check_still_planned(saved, begun_as)
   save(edit db, bench, number, edited.over(saved.recipe), saved.status)
   record_of(db, bench, number).recipe
 }
 
-export mutation retire(user: User, edit db: State, id: Text, number: Int, seen: Seen<Recipe>) {
+export mutation retire(
+  user: User,
+  edit db: State,
+  id: Text,
+  number: Int,
+  begun_as: SetStatus,
+  seen: Seen<Recipe>,
+) {
+  claim if succeeds and begun_as is :planned { (old db).sets.row((id, number))?.status != :ready }
+
   bench = access.working_bench(db, user, id)
-  seen.check_unchanged(record_of(db, bench, number).recipe)
+  saved = record_of(db, bench, number)
+  if saved.status is not :retired { check_still_planned(saved, begun_as) }
+  seen.check_unchanged(saved.recipe)
   set_status(edit db, bench, number, :retired)
+}
+
+// What was begun on a plan mustn't be done to real vials. A retired set may have been poured first.
+fn check_still_planned(set: SetRecord, begun_as: SetStatus) {
+  if begun_as is not :planned or set.status is :planned { return }
+  fate = if set.status is :ready { "poured" } else { "retired" }
+  fail calls.invalid("Set {set.number} has been {fate} since you began, so nothing was saved.")
+    .with_code("no_longer_planned")
 }
 
 pub fn set_status(edit db: State, bench: Bench, number: Int, status: SetStatus) {

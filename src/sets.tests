@@ -42,9 +42,10 @@ test "a steward who hasn't joined a contest can't see or touch its sets" with sc
     _ = record_set(sam, id, first)
     expect admin.send(Server.sets.list(id)) fails e and e.kind is :forbidden
     expect record_set(admin, id, recipe(1, 2)) fails e and e.kind is :forbidden
-    expect admin.send(Server.sets.correct(id, 1, Edit.of(first, first))) fails e
+    expect admin.send(Server.sets.correct(id, 1, :ready, Edit.of(first, first))) fails e
       and e.kind is :forbidden
-    expect admin.send(Server.sets.retire(id, 1, Seen.of(first))) fails e and e.kind is :forbidden
+    expect admin.send(Server.sets.retire(id, 1, :ready, Seen.of(first))) fails e
+      and e.kind is :forbidden
   })
 }
 
@@ -56,7 +57,7 @@ test "a level can't be dropped while it has sets" with scenarios {
     shortening = Edit.of(spring_cup, Setup { ..spring_cup, ladder: Ladder { levels: 2 } })
     expect admin.send(Server.contests.change(id, shortening)) fails e
       and e.message == "Retire the sets beyond level 2 first."
-    admin.send(Server.sets.retire(id, 1, Seen.of(recipe(3, 1))))
+    admin.send(Server.sets.retire(id, 1, :ready, Seen.of(recipe(3, 1))))
     expect admin.send(Server.contests.change(id, shortening)).ladder.levels == 2
   })
 }
@@ -72,7 +73,7 @@ test "a set that was poured at 1:100 doesn't become 1:5,000" with scenarios {
       and e.message == "Some sets have been poured at the old dilutions. Retire them first."
 
     // The sets that are only planned don't stand in the way.
-    admin.send(Server.sets.retire(id, 1, Seen.of(recipe(1, 1))))
+    admin.send(Server.sets.retire(id, 1, :ready, Seen.of(recipe(1, 1))))
     expect admin.send(Server.contests.change(id, Edit.of(spring_cup, fainter))) == fainter
   })
 }

@@ -91,7 +91,7 @@ test "a disabled chemist gets each miss back once, even in a retired set" with s
     id = open_contest(admin, 3, short_cup)
     [first, second] = sniff_sets(bo, id, "--").map(set => set.number) else panic("two were given")
     admin.send(Server.people.set_disabled(bo_id, true))
-    admin.send(Server.sets.retire(id, second, Seen.of(recipe(1, second))))
+    admin.send(Server.sets.retire(id, second, :ready, Seen.of(recipe(1, second))))
     expect strike_set(admin, id, first) == Effect { misses: 1, runs: 1 }
     expect strike_set(admin, id, second) == Effect { misses: 1, runs: 0 }
     for number in [first, second] {

@@ -72,7 +72,7 @@ test "a chemist has one warm-up in each contest" with scenarios {
 
     // Losing her first set that counts doesn't bring it back.
     first = next_set(ann, id).number
-    admin.send(Server.sets.retire(id, first, Seen.of(recipe(1, first))))
+    admin.send(Server.sets.retire(id, first, :ready, Seen.of(recipe(1, first))))
     expect ann.send(Server.runs.take_warm_up(id)) fails e and e.message == had_one
     expect warm_up_set(ann, open_contest(admin, 2)).is_warm_up
   })
@@ -105,7 +105,7 @@ test "a chemist who loses their first set, of either kind, can take either kind"
     if is_struck {
       _ = strike_set(sam, id, lost.number)
     } else {
-      sam.send(Server.sets.retire(id, lost.number, Seen.of(recipe(1, lost.number))))
+      sam.send(Server.sets.retire(id, lost.number, :ready, Seen.of(recipe(1, lost.number))))
     }
 
     expect di.send(Server.runs.answer(id, lost.number, odd_code(lost))) fails e
@@ -123,8 +123,9 @@ test "a warm-up's set is fixed, and isn't given to that chemist again" with scen
     (admin, ann) = (signed_in("admin"), joined("ann"))
     id = open_contest(admin, 2, short_cup)
     n = warm_up(ann, id, '+').number
-    expect admin.send(Server.sets.correct(id, n, Edit.of(recipe(1, n), recipe(1, 9)))) fails e
-      and e.message.contains("has been handed out")
+    expect admin.send(
+      Server.sets.correct(id, n, :ready, Edit.of(recipe(1, n), recipe(1, 9)))
+    ) fails e and e.message.contains("has been handed out")
 
     expect sniff_sets(ann, id, "+")[0].number == 3 - n
     ann.send(Server.runs.take_set(id))
@@ -301,7 +302,7 @@ test "a chemist whose warm-up is retired is offered both buttons again" with sce
     id = open_contest(sam, 8, short_cup)
     n = warm_up_set(di, id).number
     tab = di.open_tab("/contests/{id}/run")
-    sam.send(Server.sets.retire(id, n, Seen.of(recipe(1, n))))
+    sam.send(Server.sets.retire(id, n, :ready, Seen.of(recipe(1, n))))
     expect becomes_true(2s, () => headline(tab) == "A steward has retired set {n}")
     expect offers(tab) == both
 
@@ -316,7 +317,10 @@ test "a chemist who has to wait for a set can still warm up" with scenarios, tes
   play(() => {
     (admin, ann) = (signed_in("admin"), joined("ann"))
     id = open_contest(admin, 2, short_cup)
-    for n in [1, 2] { admin.send(Server.sets.retire(id, n, Seen.of(recipe(1, n)))) }
+    for n in [1, 2] {
+      admin.send(Server.sets.retire(id, n, :ready, Seen.of(recipe(1, n))))
+    }
+
     tab = ann.open_tab("/contests/{id}/run")
     tab.click(both[each(0, 1)])
     expect tab.screen().contains("There's no new set for you at level 1.")

@@ -60,7 +60,7 @@ test "the bench shows a chemist who is waiting for their first set" with scenari
     admin = signed_in("admin")
     id = open_contest(admin, 2)
     for nth in 1..=2 {
-      admin.send(Server.sets.retire(id, nth, calls.Seen.of(recipe(1, nth))))
+      admin.send(Server.sets.retire(id, nth, :ready, calls.Seen.of(recipe(1, nth))))
     }
 
     tab = joined("ann").open_tab("/contests/{id}/run")

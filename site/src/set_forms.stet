@@ -115,13 +115,20 @@ pub view RecordDialog(contest: Overview, on.close) {
 pub view CorrectDialog(contest: Overview, set: SetRecord, on.close) {
   var draft = Draft.of(set.recipe)
 
+  // This doesn't follow the set. It changes only once the steward has been told that it was poured.
+  var begun_as = set.status
+
   <dialog.Dialog aria-label="Correct a set" on.close={on.close()}>
     <form
       edits={edit @draft}
       key={set.number}
       data-never-store=""
       on.submit={
-        await Server.sets.correct(contest.id, set.number, form)
+        await Server.sets.correct(contest.id, set.number, @begun_as, form) catch error {
+          if error.code == "no_longer_planned" { @begun_as = :ready }
+          fail error
+        }
+
         on.close()
       }
     >
@@ -149,8 +156,18 @@ view RecipeFields(edit recipe: Draft<Recipe>, ladder: Ladder, refusal: CallError
   </label>
   <CodeField label="Odd vial's code" id="odd" code={edit @recipe.odd} refusal={refusal}/>
   <div class="fields">
-    <CodeField label="First matching vial" id="first_match" code={edit @recipe.first_match} refusal={refusal}/>
-    <CodeField label="Second matching vial" id="second_match" code={edit @recipe.second_match} refusal={refusal}/>
+    <CodeField
+      label="First matching vial"
+      id="first_match"
+      code={edit @recipe.first_match}
+      refusal={refusal}
+    />
+    <CodeField
+      label="Second matching vial"
+      id="second_match"
+      code={edit @recipe.second_match}
+      refusal={refusal}
+    />
   </div>
   if refusal is some(error) and (error.field else "level") == "level" {
     <p class="form-error" role="alert">{error.message}</p>

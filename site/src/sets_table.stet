@@ -23,6 +23,7 @@ fn Row.new(tally: Tally) -> Row {
 
 pub view SetsTable(contest: Overview, tallies: List<Tally>) {
   var query = Query {}
+  var to_correct: Int? = none
   var to_strike: Int? = none
   live only_marked = @query.filter_value("marked") != ""
   live columns = [
@@ -83,14 +84,24 @@ pub view SetsTable(contest: Overview, tallies: List<Tally>) {
           }
         </span>
         "actions" => if contest.stage != :closed and not row.is_struck {
-          <SetButtons contest={contest} set={set} on.strike={@to_strike = set.number}/>
+          <SetButtons
+            contest={contest}
+            set={set}
+            on.correct={@to_correct = set.number}
+            on.strike={@to_strike = set.number}
+          />
         }
         else => "{@table.cell_text(row, field)}"
       }
     }
   </DataTable>
 
-  // This isn't in the set's row, which a new answer can take out of the list of marked sets.
+  // These aren't in the set's row, which pouring or a new answer can take out of a filtered list.
+  if tallies.first_where(it => it.set.number == @to_correct)?.set is some(set)
+      and set.status != :retired
+      and contest.stage != :closed {
+    <CorrectDialog key={set.number} contest={contest} set={set} on.close={@to_correct = none}/>
+  }
   if @to_strike is some(number) {
     <StrikeDialog
       key={number}
@@ -124,9 +135,8 @@ view Status(status: SetStatus, is_struck: Bool) {
   }
 }
 
-view SetButtons(contest: Overview, set: SetRecord, on.strike) {
+view SetButtons(contest: Overview, set: SetRecord, on.correct, on.strike) {
   live decision = calls.deciding_on(set.recipe)
-  var is_correcting = false
 
   fn retire() {
     detail = "It won't be handed out again, and anyone who has it will take another. Its answers so far stand."
@@ -136,7 +146,7 @@ view SetButtons(contest: Overview, set: SetRecord, on.strike) {
       accept: "Retire",
       is_destructive: true,
     ) {
-      await Server.sets.retire(contest.id, set.number, @decision.seen)
+      await Server.sets.retire(contest.id, set.number, set.status, @decision.seen)
     }
   }
 
@@ -165,13 +175,10 @@ view SetButtons(contest: Overview, set: SetRecord, on.strike) {
         class="ghost icon small correct"
         aria-label="Correct set {set.number}"
         data-tip="Correct"
-        on.click={@is_correcting = true}
+        on.click={on.correct()}
       >
         <Icon name={icons.pencil}/>
       </button>
     }
   </span>
-  if @is_correcting and set.status != :retired {
-    <CorrectDialog key={set.number} contest={contest} set={set} on.close={@is_correcting = false}/>
-  }
 }
