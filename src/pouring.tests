@@ -2,13 +2,14 @@
 import calls { Edit, Seen }
 import test_tabs { BrowserTab, css }
 import server/scenarios { TestClient, wait }
-import ./lab { mark_poured, new_contest }
+import ../share/ladder { Ladder }
+import ./lab { mark_poured, new_contest, spring_cup }
 import ./main { play }
 import ./people { invited }
 import ./planning
 import ./recording { pick_level }
 import ./sets { Recipe, SetStatus, type_codes }
-import ./contests
+import ./contests { Setup }
 
 // Returns Sam, Sue and their contest, whose sets 1, 2 and 3 are planned at levels 1, 2 and 3.
 fn planned_contest() -> (TestClient, TestClient, Text) {
@@ -128,5 +129,72 @@ test "a change to a plan isn't saved to a set that was poured and then retired" 
       and e.message == "Set 1 has been retired since you began, so nothing was saved."
     sam.send(Server.sets.retire(id, 1, :planned, Seen.of(plan)))
     expect saved(sam, id, 1) == (:retired, plan)
+  })
+}
+
+const mark_level_1 = "Mark level 1 as poured"
+
+fn ready_sets(steward: TestClient, id: Str) -> List<Int> {
+  steward.send(Server.sets.list(id)).filter(set => set.status is :ready).map(set => set.number)
+}
+
+fn change_setup(steward: TestClient, id: Str, setup: Setup) {
+  _ = steward.send(Server.contests.change(id, Edit.of(spring_cup, setup)))
+}
+
+fn question(tab: BrowserTab) -> List<Text> { tab.texts(css("dialog h2, dialog p")) }
+
+test "marking a level as poured asks first, and names what it will mark" with scenarios, test_tabs {
+  play(() => {
+    (sam, sue, id) = planned_contest()
+    change_setup(sue, id, Setup {
+      ..spring_cup,
+      ladder: Ladder { ..spring_cup.ladder, strongest: 5_000 },
+    })
+
+    _ = sue.send(Server.planning.fill(id, 2))
+    tab = sam.open_tab("/contests/{id}/pouring")
+    tab.click(mark_level_1)
+    expect ready_sets(sam, id).is_empty()
+    expect question(tab) == [
+      "Mark level 1 as poured?",
+      "This makes sets 1 and 4 ready, as Linalool at 1:5,000. Check the level, material, dilution and set numbers against the sheet that you poured from. It can't be undone.",
+    ]
+
+    tab.click("Cancel")
+    expect sam.send(Server.sets.list(id)).map(set => set.status)
+      == List.filled(6, SetStatus.planned)
+    for button in [mark_level_1, "Mark as poured"] { tab.click(button) }
+    expect ready_sets(sam, id) == [1, 4]
+  })
+}
+
+test "a change of material stops a level being marked, and one of name doesn't"
+    with scenarios, test_tabs {
+  (is_material, pause) = (each(true, false), each(0s, 3s))
+  play(() => {
+    (sam, sue, id) = planned_contest()
+    tab = sam.open_tab("/contests/{id}/pouring")
+    tab.click(mark_level_1)
+    change_setup(
+      sue,
+      id,
+      if is_material {
+        Setup { ..spring_cup, material: "Geraniol" }
+      } else {
+        Setup { ..spring_cup, title: "Summer Cup" }
+      },
+    )
+    wait(pause)
+    tab.click("Mark as poured")
+    if is_material {
+      expect ready_sets(sam, id).is_empty() and tab.screen().contains("has changed")
+      wait(1s)
+      tab.click(mark_level_1)
+      expect question(tab)[1].starts_with("This makes set 1 ready, as Geraniol at 1:100.")
+      tab.click("Mark as poured")
+    }
+
+    expect ready_sets(sam, id) == [1]
   })
 }
