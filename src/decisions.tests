@@ -17,7 +17,7 @@ import ./tallies
 import ./watching
 
 type Decision = record | correct | pour | retire | strike | discard | open | close
-type Change = retitle | redilute | plan_more | correct_set | pour | start_run | miss
+type Change = retitle | new_material | redilute | plan_more | correct_set | pour | start_run | miss
 
 test "a decision is saved just if what it depends on is as the steward saw it"
     with scenarios, test_tabs {
@@ -51,14 +51,15 @@ fn grounds(decision: Decision, steward: TestClient, id: Str) -> Text {
   contest = steward.send(Server.contests.one(id))
   records = steward.send(Server.sets.list(id))
   odd_vials = records.map(set => copy set.recipe.odd)
-  (title, dilution) = (contest.setup.title, contest.setup.ladder.dilution(1))
+  (title, material) = (contest.setup.title, contest.setup.material)
+  dilution = contest.setup.ladder.dilution(1)
   match decision {
     :record => dilution
-    :pour => "{dilution} {odd_vials.join(" ")}"
+    :pour => "{material} {dilution} {odd_vials.join(" ")}"
     :correct | :retire => "{odd_vials[0]} {records[0].status.name}"
     :strike => "{steward.send(Server.watching.everyone(id)).sum(it => it.run.progress.misses)}"
-    :discard => "{title} {dilution} {odd_vials.size}"
-    :open => "{title} {dilution}"
+    :discard => "{title} {material} {dilution} {odd_vials.size}"
+    :open => "{title} {material} {dilution}"
     :close => "{contest.unfinished_runs}"
   }
 }
@@ -81,18 +82,18 @@ fn contest_for(decision: Decision, steward: TestClient) -> Text {
 // Takes every step but the last, and returns the button that's left to press.
 fn begin(decision: Decision, steward: TestClient, id: Str) -> (BrowserTab, Text) {
   (screen, first_button, last_button) = match decision {
-    :record => ("bench", some("Record a set"), "Record set")
-    :correct => ("bench", some("Correct set 1"), "Save")
-    :pour => ("pouring", none, "Mark level 1 as poured")
-    :retire => ("bench", some("Retire set 1"), "Retire")
-    :strike => ("bench", some("Strike set 1"), "Strike")
-    :discard => ("edit", some("Discard contest"), "Discard")
-    :open => ("bench", some("Open contest"), "Open it")
-    :close => ("bench", some("Close contest"), "Close it")
+    :record => ("bench", "Record a set", "Record set")
+    :correct => ("bench", "Correct set 1", "Save")
+    :pour => ("pouring", "Mark level 1 as poured", "Mark as poured")
+    :retire => ("bench", "Retire set 1", "Retire")
+    :strike => ("bench", "Strike set 1", "Strike")
+    :discard => ("edit", "Discard contest", "Discard")
+    :open => ("bench", "Open contest", "Open it")
+    :close => ("bench", "Close contest", "Close it")
   }
 
   tab = steward.open_tab("/contests/{id}/{screen}")
-  if first_button is some(button) { tab.click(button) }
+  tab.click(first_button)
   if decision is :record | :correct { sets.type_codes(tab, "A", "B", "C") }
   if decision is :strike { tab.click("spoiled") }
   (tab, last_button)
@@ -102,9 +103,11 @@ fn begin(decision: Decision, steward: TestClient, id: Str) -> (BrowserTab, Text)
 fn try_change(change: Change, steward: TestClient, id: Str) {
   fainter = Setup { ..spring_cup, ladder: Ladder { ..spring_cup.ladder, strongest: 5_000 } }
   retitled = Setup { ..spring_cup, title: "Summer Cup" }
+  geraniol = Setup { ..spring_cup, material: "Geraniol" }
   SetRecord { status, recipe: first, .. } = copy steward.send(Server.sets.list(id))[0]
   _ = match change {
     :retitle => steward.post_call(Server.contests.change(id, Edit.of(spring_cup, retitled)))
+    :new_material => steward.post_call(Server.contests.change(id, Edit.of(spring_cup, geraniol)))
     :redilute => steward.post_call(Server.contests.change(id, Edit.of(spring_cup, fainter)))
     :plan_more => steward.post_call(Server.planning.fill(id, 3))
     :correct_set => steward.post_call(Server.sets.correct(id, 1, status, Edit.of(first, Recipe {

@@ -198,3 +198,47 @@ test "a change of material stops a level being marked, and one of name doesn't"
     expect ready_sets(sam, id) == [1]
   })
 }
+
+type SetChange = new_match | new_odd | swap_vials | move_away | move_here | retire | elsewhere
+
+test "any change to a level's sets stops it being marked, and one to another's doesn't"
+    with scenarios, test_tabs {
+  (change, pause) = (SetChange.all[each(0..SetChange.all.size)], each(0s, 3s))
+  play(() => {
+    (sam, sue, id) = planned_contest()
+    _ = sue.send(Server.planning.fill(id, 2))
+    tab = sam.open_tab("/contests/{id}/pouring")
+    tab.click(mark_level_1)
+    change_a_set(sue, id, change)
+    wait(pause)
+    tab.click("Mark as poured")
+    expect ready_sets(sam, id).is_empty() == (change != :elsewhere)
+    expect tab.screen().contains("has changed") == (change != :elsewhere)
+  })
+}
+
+test "the question goes if its level has nothing left to pour" with scenarios, test_tabs {
+  play(() => {
+    (sam, sue, id) = planned_contest()
+    tab = sam.open_tab("/contests/{id}/pouring")
+    tab.click(mark_level_1)
+    change_a_set(sue, id, :move_away)
+    wait(3s)
+    expect question(tab).is_empty() and ready_sets(sam, id).is_empty()
+  })
+}
+
+fn change_a_set(steward: TestClient, id: Str, change: SetChange) {
+  number = if change is :move_here | :elsewhere { 2 } else { 1 }
+  plan = saved(steward, id, number).1
+  changed = match change {
+    :new_match => Recipe { ..plan, second_match: "X" }
+    :new_odd => Recipe { ..plan, odd: "X" }
+    :swap_vials => Recipe { ..plan, odd: plan.first_match, first_match: plan.odd }
+    :move_away | :elsewhere => Recipe { ..plan, level: 3 }
+    :move_here => Recipe { ..plan, level: 1 }
+    :retire => return steward.send(Server.sets.retire(id, number, :planned, Seen.of(plan)))
+  }
+
+  _ = steward.send(Server.sets.correct(id, number, :planned, Edit.of(plan, changed)))
+}

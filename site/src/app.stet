@@ -2,6 +2,8 @@
 // import that file here.
 import calls { CallError }
 import site
+import widgets/dialog
+import ../../src/planning
 import ./layout { Layout, LobbyFrame }
 import ./account_screen
 import ./bench_screen
@@ -15,6 +17,9 @@ import ./reset_screens
 import ./run_screen
 import ./sign_in { SignInForm }
 import ./standings_screen
+
+// Marking can't be undone, and only the steward knows what's on the sheet that they poured from.
+claim before Server.planning.mark_poured(_, _, _) { dialog.confirm returned true }
 
 // The page's settings, which an ordinary app leaves as they are.
 const config = site.Config {}
