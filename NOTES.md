@@ -45,6 +45,8 @@ There are none.
   slow the network is. In "Record a set", only they change the level.
 - A change that was begun on a planned set is never saved to a poured one without its steward being
   told. That goes for retiring it too. Once told, they may press again, as for any ready set.
+- A level is only marked as poured once its steward has confirmed its number, material, dilution and
+  set numbers. If any of those, or a set's codes or odd vial, changes as they decide, nothing is marked.
 
 ### Answering
 - You're only given a ready set that's new to you, and you keep it until you answer it or it's
@@ -131,6 +133,9 @@ There are none.
 - A steward has to press again if, as they decided, someone changed the ladder that they poured by,
   or added a set to a contest that they're discarding. The same goes if either of a strike's numbers
   has changed, or if runs have started or reopened so that closing would cut more of them short.
+- Marking a level as poured is also stopped once by a change that came before the press, if the sheet
+  was on the screen then. The contest's name and briefing never stop it.
+- The material can be changed while sets are ready.
 - A contest can't open until every level has two sets ready, which is the least that a pass takes.
 - A chemist who is made a steward keeps their score, but can't go on while they have that role.
   The same goes for one who is disabled. Meanwhile the bench leaves them out of its waiting list, its

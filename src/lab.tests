@@ -77,7 +77,7 @@ pub fn seen_sheet(steward: TestClient, id: Str, level: Int) -> Seen<Sheet> {
   setup = steward.send(Server.contests.one(id)).setup
   planned = steward.send(Server.sets.list(id))
     .filter(set => set.status is :planned and set.recipe.level == level)
-  Seen.of(Sheet { ladder: setup.ladder, sets: planned })
+  Seen.of(Sheet { material: setup.material, ladder: setup.ladder, sets: planned })
 }
 
 // Retires all of a level's sets but the first, so that everyone there is given that one.

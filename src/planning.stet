@@ -67,20 +67,35 @@ fn missing_levels(db: State, bench: Bench, per_level: Int) -> List<Int> {
   levels
 }
 
-// A level's planned sets, and the ladder that gives their dilution.
-pub data Sheet { ladder: Ladder, sets: List<SetRecord> }
+// A level's planned sets, what goes in them, and the ladder that gives their dilution.
+pub data Sheet { material: Text, ladder: Ladder, sets: List<SetRecord> }
 
-// `seen` is what the steward poured from, so that nothing is handed out unpoured, or as a dilution
-// that it isn't.
+// `seen` is what the steward was asked about, so that nothing is handed out unpoured, or as
+// something that it isn't.
 export mutation mark_poured(user: User, edit db: State, id: Text, level: Int, seen: Seen<Sheet>) {
+  claim if succeeds {
+    db.contests.row(id) is some(contest)
+      and contest.setup.material == seen.value.material
+      and contest.setup.ladder == seen.value.ladder
+  }
+
+  claim if succeeds {
+    every key: (Text, Int) {
+      identical(db.sets.row(key), (old db).sets.row(key))
+        or (key.0 == id and any set in seen.value.sets { set.number == key.1 })
+    }
+  }
+
   bench = access.working_bench(db, user, id)
+  setup = bench.contest.setup
   planned =
     sets.records(db, bench).filter(set => set.status is :planned and set.recipe.level == level)
-  seen.check_unchanged(Sheet { ladder: bench.contest.setup.ladder, sets: planned })
+  seen.check_unchanged(Sheet { material: setup.material, ladder: setup.ladder, sets: planned })
   for set in planned {
     invariant every key: (Text, Int) {
       identical(db.sets.row(key), (old db).sets.row(key))
         or (key.0 == id
+          and (any marked in planned { marked.number == key.1 })
           and (old db).sets.row(key) is some(was)
           and was.status is :planned
           and db.sets.row(key) == VialSet { ..was, status: :ready })

@@ -21,7 +21,7 @@ test "a steward plans the missing sets, and pours one level" with scenarios, tes
     expect tab.texts(css("li.odd .tag")) == planned.map(set => copy set.recipe.odd)
     expect Set.of(tab.texts(css(".tag"))).size == 15
 
-    tab.click("Mark level 2 as poured")
+    for button in ["Mark level 2 as poured", "Mark as poured"] { tab.click(button) }
     expect admin.send(Server.sets.list(id)).map(set => set.status)
       == [:ready, :planned, :ready, :ready, :planned, :planned]
   })
@@ -52,7 +52,7 @@ test "the sheet says what to pour at each level, and its labels don't" with scen
 }
 
 fn seen_sheet(planned: List<SetRecord>) -> Seen<Sheet> {
-  Seen.of(Sheet { ladder: spring_cup.ladder, sets: planned })
+  Seen.of(Sheet { material: spring_cup.material, ladder: spring_cup.ladder, sets: planned })
 }
 
 test "a set that was planned after the sheet was read isn't marked as poured" with scenarios {
@@ -77,7 +77,7 @@ test "a level that was poured at 1:100 isn't marked as poured at 1:5,000"
     tab = admin.open_tab("/contests/{id}/pouring")
     fainter = Setup { ..spring_cup, ladder: Ladder { ..spring_cup.ladder, strongest: 5_000 } }
     _ = admin.send(Server.contests.change(id, calls.Edit.of(spring_cup, fainter)))
-    tab.click("Mark level 1 as poured")
+    for button in ["Mark level 1 as poured", "Mark as poured"] { tab.click(button) }
     expect admin.send(Server.sets.list(id))[0].status == :planned
   })
 }

@@ -50,7 +50,8 @@ async function openContest(steward) {
   assert.equal(await steward("planning/fill", { id, per_level: 25 }), 300);
   const sets = await steward("sets/list", { id });
   for (let level = 1; level <= 12; level++) {
-    const seen = { ladder, sets: sets.filter((set) => set.recipe.level === level) };
+    const planned = sets.filter((set) => set.recipe.level === level);
+    const seen = { material: setup.material, ladder, sets: planned };
     await steward("planning/mark_poured", { id, level, seen });
   }
   await steward("stages/open", { id, seen: setup });

@@ -2,6 +2,7 @@
 import browser { window }
 import calls
 import icons { Icon }
+import widgets/dialog
 import ../../src/contests { Overview }
 import ../../src/planning { Sheet }
 import ../../src/sets { SetRecord }
@@ -38,15 +39,26 @@ view PouringScreen(id: Text) at "/contests/{id}/pouring" in ContestLayout {
 }
 
 view Batch(contest: Overview, level: Int, batch: List<SetRecord>) {
-  live decision = calls.deciding_on(Sheet { ladder: contest.setup.ladder, sets: batch })
+  live sheet = Sheet { material: contest.setup.material, ladder: contest.setup.ladder, sets: batch }
+  live decision = calls.deciding_on(@sheet)
+
+  // The screen follows other stewards' changes, so it may not be what was printed.
+  fn mark_poured() {
+    contents: Text = "{@sheet.material} at {@sheet.ladder.dilution(level)}"
+    detail: Text = "This makes {sets_in_words(batch)} ready, as {contents}. Check the level, material, dilution and set numbers against the sheet that you poured from. It can't be undone."
+    if await dialog.confirm(
+      "Mark level {level} as poured?",
+      detail: detail,
+      accept: "Mark as poured",
+    ) {
+      await Server.planning.mark_poured(contest.id, level, @decision.seen)
+    }
+  }
 
   <section>
     <header>
       <h3>"Level {level} · {contest.setup.ladder.dilution(level)}"</h3>
-      <button
-        class="screen-only"
-        on.click={await Server.planning.mark_poured(contest.id, level, @decision.seen)}
-      >
+      <button class="screen-only" on.click={await mark_poured()}>
         <Icon name={icons.check}/>
         "Mark level {level} as poured"
       </button>
@@ -58,6 +70,14 @@ view Batch(contest: Overview, level: Int, batch: List<SetRecord>) {
       for set in batch { <Tray set={set}/> }
     </div>
   </section>
+}
+
+// Such as "set 1" or "sets 1, 4 and 7".
+fn sets_in_words(batch: [SetRecord]) -> Text {
+  numbers = batch.map(set => "{set.number}")
+  last = numbers.last() else panic("a level is only on the sheet if it has a planned set")
+  if numbers.size == 1 { return "set {last}" }
+  "sets {numbers[..numbers.size - 1].join(", ")} and {last}"
 }
 
 // The labels are in the order of their codes, so the odd vial isn't always poured in one place.
