@@ -106,3 +106,33 @@ test "a steward is offered disabling and enabling, and nothing about invitations
     }
   })
 }
+
+// Returns Cy's id, and the code in the link that he was mailed.
+fn invite_cy(admin: TestClient) -> (Text, Text) {
+  since = checkpoint()
+  admin.send(Server.people.invite("cy", "cy@example.com", :chemist))
+  (id_of(admin, "cy"), mailed_code("cy", since))
+}
+
+test "nobody can disable someone who is only invited" with scenarios, test_tabs {
+  play(() => {
+    (admin, (sam, _)) = (signed_in("admin"), invited("sam", :steward))
+    (cy_id, code) = invite_cy(admin)
+    for staff in [copy sam, copy admin] {
+      expect staff.send(Server.people.set_disabled(cy_id, true)) fails e and e.kind is :forbidden
+    }
+
+    (office, admins_tab) = (sam.open_tab("/people"), admin.open_tab("/people"))
+    expect not office.is_visible("Change cy@example.com")
+    admins_tab.click("Change cy@example.com")
+    expect admins_tab.is_visible("Withdraw invitation") and not admins_tab.is_visible("Disable")
+
+    anonymous().send(Server.reset.set_password(code, "a-password"))
+    office.reload()
+    for (button, status) in [("Disable", "Disabled"), ("Enable", "Active")] {
+      office.click("Change cy@example.com")
+      office.click(button)
+      expect office.texts(css(".status")) == ["Active", status, "Active"]
+    }
+  })
+}
