@@ -40,6 +40,11 @@ claim never uses access.is_odd_vial except [runs.answer]
 claim never uses password_reset.invite except [people.Invitation.save]
 claim never uses members.add_account except [people.Invitation.save]
 
+// Disabling or removing an account would end its invitation, so these two say when they may.
+claim never uses members.disable except [people.set_disabled]
+claim never uses members.withdraw_invitation except [people.withdraw]
+claim never uses members.remove_account except [people.withdraw]
+
 fn main() {
   system.private_file_modes()  // so that this machine's other users can't read what it saves
   host = settings.host("HOST") else "127.0.0.1"

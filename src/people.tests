@@ -1,5 +1,5 @@
 import test_tabs { css, open_tab }
-import server/scenarios { TestClient, anonymous, checkpoint, consistently }
+import server/scenarios { TestClient, anonymous, checkpoint, consistently, wait }
 import ./account { mailed_code, signed_in }
 import ./main { play }
 import ./people
@@ -134,5 +134,32 @@ test "nobody can disable someone who is only invited" with scenarios, test_tabs 
       office.click(button)
       expect office.texts(css(".status")) == ["Active", status, "Active"]
     }
+  })
+}
+
+type Meddling = disable | enable | withdraw | invite_again | promote | ask_for_a_link
+
+test "whatever a steward does about an invitation, its newest link works" with scenarios {
+  steps = [Meddling.all[each(0..Meddling.all.size)], Meddling.all[each(0..Meddling.all.size)]]
+  play(() => {
+    (admin, (sam, _), start) = (signed_in("admin"), invited("sam", :steward), checkpoint())
+    (cy_id, _) = invite_cy(admin)
+    everyone = admin.send(Server.people.list())
+    wait(11m)  // Another link isn't mailed any sooner.
+    for step in steps {
+      _ = match step {
+        :disable => sam.post_call(Server.people.set_disabled(cy_id, true))
+        :enable => sam.post_call(Server.people.set_disabled(cy_id, false))
+        :withdraw => sam.post_call(Server.people.withdraw(cy_id))
+        :invite_again => sam.post_call(Server.people.invite("cy", "cy@example.com", :chemist))
+        :promote => sam.post_call(Server.people.set_role(cy_id, :steward))
+        :ask_for_a_link => sam.post_call(Server.reset.send_link("cy@example.com"))
+      }
+    }
+
+    wait(20s)
+    expect admin.send(Server.people.list()) == everyone
+    anonymous().send(Server.reset.set_password(mailed_code("cy", start), "a-password"))
+    expect signed_in("cy").send(Server.account.my_name()) == "cy"
   })
 }
