@@ -79,11 +79,16 @@ There are none.
   end and the case of A to Z are ignored. An admin who is added at a start is always named "Admin".
 - Nobody both stewards a contest and competes in it, however their role changes.
 - **Admins** are stewards who also give out roles. Only they invite, invite again or withdraw an
-  invitation, so nobody else brings in a new account.
+  invitation, so nobody else brings in a new account, or ends an invitation. Nobody can disable
+  someone who is only invited.
 
 ## Other rules
 
 - Accounts are by invitation, since someone with a second account could answer a set twice.
+- An invited account that's already disabled can be enabled or withdrawn. Its link stays dead, so once
+  it's enabled an admin has to invite it again.
+- "Forgot your password?" mails an invitee a new link, which replaces their last and expires when that
+  would have.
 - A contest has 2 to 12 levels, each a whole number of times fainter than the last, and allows 2 to
   10 misses. Until it opens it can be discarded, and a change to its dilutions applies to the sets
   that are planned.

@@ -38,6 +38,23 @@ pub fn play_from_before_warm_ups(scene: fn()) {
   )
 }
 
+// The build at commit 86333c8 saved this. It has the admin, and cy, who was invited and then
+// disabled before he had accepted.
+const invitee_first_log: [u8] = embed "../test/disabled_invitee/state.0"
+const invitee_second_log: [u8] = embed "../test/disabled_invitee/state.1"
+const invitee_log_end: [u8] = embed "../test/disabled_invitee/state.end"
+
+pub fn play_with_a_disabled_invitee(scene: fn()) {
+  play_with(
+    [
+      ("data/state.0", invitee_first_log),
+      ("data/state.1", invitee_second_log),
+      ("data/state.end", invitee_log_end),
+    ],
+    scene,
+  )
+}
+
 // A scene can't check a real password's hash, so they choose a new one.
 pub fn returning(name: Str) -> TestClient {
   since = checkpoint()

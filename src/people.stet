@@ -4,6 +4,7 @@
 //
 // Nothing here sets a password or an address, since whoever can do that can sign in as anyone, and
 // read what's private to them. People choose their own passwords, by a link that's mailed to them.
+import calls
 import server/backend { After, Staff, Tx }
 import server/members
 import server/password_reset
@@ -86,7 +87,8 @@ export mutation set_role(staff: Staff, edit _db: State, edit tx: Tx, id: Text, r
   members.set_role(edit tx, id, role.rank(), members.as_staff(staff), database)
 }
 
-// For someone who has left. They're signed out and can't sign in, and their rows stay.
+// For someone who has left. They're signed out and can't sign in, and their rows stay. It isn't
+// for someone who is only invited, since it would end their link.
 export mutation set_disabled(
   staff: Staff,
   edit _db: State,
@@ -99,6 +101,10 @@ export mutation set_disabled(
   }
 
   if is_disabled {
+    if tx.members.get(id)?.invited == true {
+      fail calls.forbidden("They're only invited, so an admin can withdraw that instead.")
+    }
+
     members.disable(edit tx, id, members.as_staff(staff), database)
   } else {
     members.enable(edit tx, id, members.as_staff(staff), database)

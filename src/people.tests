@@ -2,6 +2,7 @@ import test_tabs { css, open_tab }
 import server/scenarios { TestClient, anonymous, checkpoint, consistently, wait }
 import ./account { mailed_code, signed_in }
 import ./main { play }
+import ./old_data { play_with_a_disabled_invitee, returning }
 import ./people
 import ./reset
 import ./roles { Role }
@@ -94,7 +95,8 @@ test "a steward is offered disabling and enabling, and nothing about invitations
       expect tab.screen().contains("invite your chemists") == is_admin
       tab.click("People")
       expect tab.is_visible("Their email") == is_admin
-      tab.click("Change cy@example.com")
+      expect tab.is_visible("Change cy@example.com") == is_admin
+      if is_admin { tab.click("Change cy@example.com") }
       expect tab.is_visible("Withdraw invitation") == is_admin
     }
 
@@ -161,5 +163,21 @@ test "whatever a steward does about an invitation, its newest link works" with s
     expect admin.send(Server.people.list()) == everyone
     anonymous().send(Server.reset.set_password(mailed_code("cy", start), "a-password"))
     expect signed_in("cy").send(Server.account.my_name()) == "cy"
+  })
+}
+
+test "an invitee who was disabled before can be enabled or withdrawn" with scenarios, test_tabs {
+  is_withdrawn = each(false, true)
+  play_with_a_disabled_invitee(() => {
+    admin = returning("admin")
+    (sam, _) = invited("sam", :steward)
+    tab = (if is_withdrawn { copy admin } else { sam }).open_tab("/people")
+    expect tab.texts(css(".status")) == ["Active", "Disabled", "Active"]
+    tab.click("Change cy@example.com")
+    tab.click(if is_withdrawn { "Withdraw invitation" } else { "Enable" })
+    statuses = tab.texts(css(".status")).join(" ")
+    expect statuses == if is_withdrawn { "Active Active" } else { "Active Invited Active" }
+
+    anonymous().send(Server.reset.set_password(invite_cy(admin).1, "a-password"))
   })
 }

@@ -75,7 +75,7 @@ view PeopleTable(everyone: List<Person>, is_admin: Bool) {
         "status" if row.person.is_disabled => <span class="status danger">"Disabled"</span>
         "status" if row.person.is_invited => <span class="status warning">"Invited"</span>
         "status" => <span class="status success">"Active"</span>
-        "actions" => if row.person.may_change {
+        "actions" => if row.person.may_change and (is_admin or may_disable_or_enable(row.person)) {
           <PersonMenu person={row.person} is_admin={is_admin}/>
         }
         else => "{@table.cell_text(row, field)}"
@@ -83,6 +83,8 @@ view PeopleTable(everyone: List<Person>, is_admin: Bool) {
     }
   </DataTable>
 }
+
+fn may_disable_or_enable(person: Person) -> Bool { person.is_disabled or not person.is_invited }
 
 view PersonMenu(person: Person, is_admin: Bool) {
   <menus.Menu class="ghost icon small" aria-label="Change {person.email}">
@@ -92,9 +94,11 @@ view PersonMenu(person: Person, is_admin: Bool) {
         "Make {role.name}"
       </menus.MenuItem>
     }
-    <menus.MenuItem on.click={Server.people.set_disabled(person.id, not person.is_disabled)}>
-      if person.is_disabled { "Enable" } else { "Disable" }
-    </menus.MenuItem>
+    if may_disable_or_enable(person) {
+      <menus.MenuItem on.click={Server.people.set_disabled(person.id, not person.is_disabled)}>
+        if person.is_disabled { "Enable" } else { "Disable" }
+      </menus.MenuItem>
+    }
     if is_admin and person.is_invited {
       <menus.MenuItem on.click={Server.people.withdraw(person.id)}>
         "Withdraw invitation"

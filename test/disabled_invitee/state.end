@@ -1,0 +1,2 @@
+
+2642829741 8155 11 2 5745
