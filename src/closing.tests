@@ -1,11 +1,14 @@
 // What a chemist is told once the contest has closed.
+import calls { Seen }
 import test_tabs { css }
 import server/scenarios { TestClient }
 import ./account { joined, signed_in }
-import ./lab { next_set, open_contest, warm_up }
+import ./lab { next_set, open_contest, recipe, warm_up }
 import ./main { play }
 import ./stages
 import ./standings
+import ./runs
+import ./sets
 
 const cut_short: List<Text> = [
   "The contest has closed. You didn't pass a level twice this time.",
@@ -31,4 +34,36 @@ test "a chemist who only warmed up, or only took a set, has taken part" with sce
       == [("Ann", none), ("Bo", none)]
     expect di.open_tab("/contests/{id}").count(css("td", text: "Unfinished")) == 2
   })
+}
+
+type Step = look | take_set | take_warm_up | answer | retire_level_1
+
+test "just those who aren't in the standings are told that they didn't take part"
+    with scenarios, test_tabs {
+  set_time_limit(5m)
+  steps = [Step.all[each(0..Step.all.size)], Step.all[each(0..Step.all.size)]]
+  play(() => {
+    (admin, ann) = (signed_in("admin"), joined("Ann"))
+    id = open_contest(admin, 2)
+    for step in steps { try_step(step, ann, admin, id) }
+    admin.send(Server.stages.close(id, 1))
+
+    has_asked = steps.any(step => step is :take_set | :take_warm_up)
+    expect ann.send(Server.standings.list(id)).any(it => it.is_you) == has_asked
+    expect told(ann, id) == if has_asked { cut_short } else { absent }
+    expect not ann.open_tab("/contests/{id}/run").is_visible("Ready when your nose is")
+  })
+}
+
+// The server refuses some of these, as it does an answer with no set.
+fn try_step(step: Step, chemist: TestClient, steward: TestClient, id: Str) {
+  match step {
+    :look => _ = chemist.post_call(Server.runs.mine(id))
+    :take_set => _ = chemist.post_call(Server.runs.take_set(id))
+    :take_warm_up => _ = chemist.post_call(Server.runs.take_warm_up(id))
+    :answer => for n in [1, 2] { _ = chemist.post_call(Server.runs.answer(id, n, "1{n}1")) }
+    :retire_level_1 => for n in [1, 2] {
+      steward.send(Server.sets.retire(id, n, :ready, Seen.of(recipe(1, n))))
+    }
+  }
 }
