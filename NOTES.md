@@ -94,7 +94,8 @@ There are none.
   that are planned.
 - Anyone can change their own name. Names that already clash can be kept exactly as they are, but any
   change, even of case, has to end the clash.
-- A chemist is in the standings once they've asked for a set, even as a warm-up.
+- A chemist is in the standings once they've asked for a set, even as a warm-up. After the close,
+  just those who never asked are told that they didn't take part.
 - "Warm up first" is offered to anyone who may take a set, holds none, and has answered none, either
   as a warm-up or in their path. So it's offered again after a wait for a set, or if the set that
   they held is retired or struck.

@@ -17,7 +17,8 @@ pub spec fn is_true_report(shown: RunReport, db: State, run_key: (Text, Text)) -
 }
 
 // A chemist is shown the set that they hold, and only waits if there's none that they could have.
-// The stewards see only the saved runs, so nobody is told to wait for them without one.
+// The stewards see only the saved runs, so nobody is told to wait for them without one. The
+// standings list just those runs too, so nobody who has one is absent.
 spec fn is_true_situation(shown: Situation, db: State, run_key: (Text, Text)) -> Bool {
   (id, chemist_id) = run_key
   run = db.runs.row(run_key) else Run {}
@@ -29,7 +30,8 @@ spec fn is_true_situation(shown: Situation, db: State, run_key: (Text, Text)) ->
 
   match shown {
     :finished => true
-    :stopped => is_closed
+    :stopped => is_closed and db.runs.row(run_key) is not none
+    :absent => is_closed and db.runs.row(run_key) is none
     :sniffing(held) => not is_closed
       and has_a_set
       and run.set_number == held.number

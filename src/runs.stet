@@ -11,9 +11,10 @@ import ./access
 import ./dealing { Draw }
 import ./state { Answer, Contest, Run, State, VialSet, WarmUp }
 
-// What a chemist is doing. They're `waiting` if there's no new set for them at their level, and
-// `stopped` if the contest closed before they had finished.
-pub type Situation = ready | sniffing(HeldSet) | waiting | finished | stopped
+// What a chemist is doing. They're `waiting` if there's no new set for them at their level,
+// `stopped` if the contest closed before they had finished, and `absent` if it closed before they
+// had asked for a set.
+pub type Situation = ready | sniffing(HeldSet) | waiting | finished | stopped | absent
 
 pub data HeldSet { number: Int, codes: List<Text>, is_warm_up: Bool }
 
@@ -116,7 +117,10 @@ pub fn trials_of(db: State, user: User, id: Str, answers: [(Int, Answer)]) -> Li
 
 pub fn situation(db: State, id: Str, contest: Contest, chemist_id: Str, run: Run) -> Situation {
   if run.progress.is_finished(contest.setup.ladder) { return :finished }
-  if contest.stage is :closed { return :stopped }
+  if contest.stage is :closed {
+    return if db.runs.has((id, chemist_id)) { :stopped } else { :absent }
+  }
+
   if dealing.held_set(db, id, run) is some(number) and db.sets.get((id, number)) is some(set) {
     codes = set.codes.map(code => Text(code))
     return :sniffing(HeldSet { number, codes, is_warm_up: run.warm_up is :held })

@@ -355,7 +355,7 @@ test "striking a missed warm-up's set gives back no miss, and no warm-up"
     sam.send(Server.stages.close(id, 1))
     expect becomes_true(
       2s,
-      () => tab.is_visible("This contest has closed, and you didn't take part."),
+      () => tab.is_visible("The contest has closed. You didn't pass a level twice this time."),
     )
     expect headline(tab) == "" and offers(tab).is_empty()
   })

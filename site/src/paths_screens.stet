@@ -56,7 +56,7 @@ view SituationBadge(situation: Situation) {
     :sniffing(set) => <span class="badge primary">"Has set {set.number}"</span>
     :waiting => <span class="badge danger">"Needs a set"</span>
     :finished => <span class="badge success">"Finished"</span>
-    :stopped => <span class="badge">"Unfinished"</span>
+    :stopped | :absent => <span class="badge">"Unfinished"</span>
   }
 }
 

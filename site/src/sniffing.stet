@@ -17,7 +17,7 @@ pub view Sniffing(contest: Overview, run: RunReport) {
           <p>"Put its vials aside. It doesn't count for you or against you."</p>
         } else if run.trials.last() is some(trial) {
           <Verdict trial={trial} run={run}/>
-        } else if run.situation is not :stopped {
+        } else if run.situation is :ready | :waiting {
           <BeforeTheRun warm_up={run.warm_up}/>
         }
       </div>
@@ -126,7 +126,7 @@ view NextStep(contest: Overview, run: RunReport) {
       score={run.progress.passed_twice}
       contest={contest}
     />
-    :stopped if run.trials.is_empty() => <p>"This contest has closed, and you didn't take part."</p>
+    :absent => <p>"This contest has closed, and you didn't take part."</p>
     :stopped => <Ending
       reason="The contest has closed."
       score={run.progress.passed_twice}
