@@ -40,15 +40,18 @@ These hold for every change that the server can make (src/rules.stet, src/invari
 - A closed contest stays closed, with its name, material, briefing and sets as they were.
 - Every contest that opens now spares misses. Once a contest has opened, whether it spares them never changes.
 - Only an admin invites anyone, even again, or changes or removes someone else's name, as withdrawing an invitation does. The route for joining uninvited adds nobody.
+- Nobody disables an account that's only invited, and only an admin removes one.
 - No renaming or invitation gives an account a name that another has. Which names count as the same is only tested.
 
 ### What's accepted and sent
-These are in src/sets.stet, src/runs.stet, src/paths.stet, src/watching.stet, src/tallies.stet, src/striking.stet and src/standings.stet.
+These are in src/sets.stet, src/planning.stet, src/runs.stet, src/paths.stet, src/watching.stet, src/tallies.stet, src/striking.stet and src/standings.stet.
 - A set that a steward records is saved with the level, the odd vial and the other two codes that they typed, trimmed and in capitals.
+- A correction that says it was begun on a planned set is only saved while that set is still planned, and a retiring that says so is never done to a ready one.
+- The page only marks a level as poured after its steward has said yes to a question (site/src/app.stet). The server then changes only sets on the sheet that the page sent, and only if the material and the ladder are as that has them.
 - While a contest is open and their run isn't over, a chemist may ask for a set, unless they once stewarded that contest. They get one if any at their level is ready and new to them, and may answer with any of its three vials.
 - Such a chemist is refused a warm-up exactly when they've answered a set, even a warm-up, or hold one that counts. A new set is a warm-up just if they asked for one. A warm-up is on level 1, and is right exactly when they chose the recorded odd vial.
 - Of the sets that a chemist could have, they're given one that the fewest people are holding. Which one doesn't depend on what others have answered, or on how often each set has been used.
-- A chemist is sent the number and codes of the set that they hold, whether it's a warm-up, and how their warm-up went. Once they've asked for their first set, they're told to wait just when they need another and there's none that they could have.
+- A chemist is sent the number and codes of the set that they hold, whether it's a warm-up, and how their warm-up went. Once they've asked for their first set, they're told to wait just when they need another and there's none that they could have. After the close, they're sent that they didn't take part just if they have no run, and so no line in the standings.
 - A path has each of its chemist's answers once, in order, marked as struck just if its set is. It leads to the level and score that are sent with it. A contest's stewards are sent every chemist's path.
 - Each figure under "Times chosen" is how many answers chose that vial. "Check this set" is on exactly the sets that aren't struck, where at least three chose the same matching vial and are more than half of its answers. Which vials the bench takes for the matching ones is only tested.
 - Before a strike, its steward is told how many misses it will give back and how many runs it will reopen. It's refused if either number has changed. If it goes ahead, it gives back just the counted misses in that set, and both numbers come true.
@@ -62,8 +65,8 @@ This covers the replies and refusals of the twelve queries about contests, and o
 Each reply is judged by itself, against what's saved at that moment. A chemist still learns something from how their own answer is marked, and from how the standings change. See "What a chemist can still infer".
 
 ### Where the proofs stop
-- They mostly say what can't happen, and would hold if a proper request were refused. That a chemist can take and answer a set, and that the standings can be read, are proved. That a steward can record, correct, retire or strike a set, or open or close a contest, is only tested, as is taking a name that's free.
-- They take the store's word that it keeps its rows, and sign-in's word for who is calling and in what role. Who may change a role or disable an account, and that each account gets the role that was chosen, are only tested.
+- They mostly say what can't happen, and would hold if a proper request were refused. That a chemist can take and answer a set, and that the standings can be read, are proved. That a steward can record, correct, retire or strike a set, mark a level as poured, or open or close a contest, is only tested, as is taking a name that's free.
+- They take the store's word that it keeps its rows, and sign-in's word for who is calling and in what role. Who may change a role or disable an account that's been accepted, and that each account gets the role that was chosen, are only tested.
 - They say nothing of a call that panics, which saves nothing, or of how long a reply takes.
 - The proof of secrecy doesn't cover what a change goes on to save, apart from which set is given. It doesn't treat "Handed out" as a secret, so keeping that from chemists is only tested.
 - A few lines around the proved code are only tested. They make the random draw and say whether a warm-up was asked for, before `runs.deal`, and read the accounts, before `watching.stock_of`.
@@ -78,6 +81,10 @@ Each reply is judged by itself, against what's saved at that moment. A chemist s
 - That a contest which had opened before misses were spared still spares none, and keeps its results. The tests start on data that the earlier program saved (test/old_data).
 - That a contest which was saved before there were warm-ups keeps its results, and offers one to those who haven't started (test/before_warm_ups).
 - Everything on the page, including when "Warm up first" is offered, and how the charts and the standings are drawn.
+- That "Record a set" sends the level and codes that were on the screen, on a slow network too.
+- That the page knows which changes were begun on a plan, and tells their steward when the set has been poured.
+- That the question before marking a level names what the page goes on to send, and that a change to a set's codes or odd vial stops the marking.
+- That nothing else a steward can do ends an invitation, and that an invitee who was disabled by an earlier release can be enabled or withdrawn (test/disabled_invitee).
 - That a correction is saved as it was typed, and that the bench and the pouring sheet list each set as it's saved, with the right vial as its odd one.
 - That a list of answers gives each missed set's own odd vial, to its stewards and, after the close, to its chemist.
 - A contest's turnout and leaders, and the bench's totals for each level and its list of who is waiting, which leave out anyone who can't compete.
@@ -95,11 +102,17 @@ Each reply is judged by itself, against what's saved at that moment. A chemist s
 ## What it can't stop
 The rules are about accounts. The app can't stop chemists from talking at the bench. Admins have to be trusted, since one can invite a second address of their own, and compete with it. Look-alike names aren't caught, such as "Ann" with a Cyrillic А, "Émile" beside "émile", or a doubled space in the middle. Any steward who hasn't competed in a contest may join its stewards, and then sees all of it.
 
+The app can't know what's on paper. A printed sheet goes out of date if someone then changes the material, the dilutions or the planned sets. Before a level is marked as poured, its steward is shown the level, material, dilution and set numbers as they are now, and has to check those against the sheet. That question doesn't list the codes or the odd vials, so a correction that was made after the printing only shows on the screen's own sheet. Marking can't be undone.
+
 "Check this set" can be wrong either way. Three chemists may pick the same wrong vial of a good set by chance, and a bad set goes unmarked if few have had it or their guesses are spread out, as when its odd vial has faded.
 
 A warm-up uses up one of level 1's sets for its chemist, so where there are few, they may have to wait for another sooner.
 
-A strike gives back misses and nothing else. A level that was lost to a bad set isn't restored, and nor is a right answer in a row that its miss broke off. A pass that was earned in it stands. Nothing can be struck once the contest has closed.
+A strike gives back misses and nothing else. A level that was lost to a bad set isn't restored, and nor is a right answer in a row that its miss broke off. A pass that was earned in it stands. Nothing can be struck once the contest has closed. Passing a level again after a miss in a struck set gives a place, and so ends sparing.
+
+Closing early can leave a chemist who never missed with no place, since that takes two passes of one level. The final standings follow later changes of name.
+
+An invitation that couldn't be mailed shows only in the server's log.
 
 ## Reading the code
 Start with share/staircase.stet, and then src/state.stet, src/rules.stet and src/access.stet. Most other files in src/ export what the screens in site/src/ call. histories.stet, miss_counts.stet, paths.stet, strike_effects.stet and the two on privacy have only proofs.
