@@ -15,6 +15,7 @@
 h1 { font-size: 2.1rem; overflow-wrap: anywhere }
 h2 { font-family: var(--font-heading); font-size: 1.5rem }
 .alert { max-width: none }
+dialog p { overflow-wrap: anywhere }
 .brand { font-family: var(--font-heading); font-size: 1.25rem; color: var(--primary-text) }
 .short { max-width: 28rem }
 
