@@ -223,7 +223,13 @@ fn set_up_users(name: Str) -> Customer {
     (invited("clerk-{name}", :steward), invited("left-{name}", :steward))
   id = open_contest(admin, 2)
   leaver.send(Server.contests.join_stewards(id))
-  _ = admin.send(Server.sets.correct(id, 6, :ready, Edit.of(recipe(3, 2), recipe(3, 3))))
+
+  // The user gets both of level 1's sets, so these codes tell their run from anyone else's.
+  tag = name.first_bytes(5)
+  own = Recipe { odd: "{tag}2", first_match: "{tag}1", second_match: "{tag}3" }
+  _ = admin.send(Server.sets.correct(id, 1, :ready, Edit.of(recipe(1, 1), own)))
+  admin.send(Server.sets.retire(id, 5, :ready, Seen.of(recipe(3, 1))))
+  _ = admin.send(Server.sets.correct(id, 5, :retired, Edit.of(recipe(3, 1), recipe(3, 4))))
   _ = admin.send(Server.planning.fill(id, 3))
   sniff(user, id, "+")
   _ = next_set(user, id)
