@@ -78,7 +78,7 @@ Each reply is judged by itself, against what's saved at that moment. A chemist s
 
 ## What's only tested
 - That the other routes keep the secrets too, and that no change copies one to where it can be seen. The tests compare outsiders' replies in two worlds that differ in a first choice, in later choices, in an odd vial, in how a struck set was answered or in whether a chemist warmed up. The outsiders include a steward of another contest, and people whose role has changed either way.
-- That a contest which had opened before misses were spared still spares none, and keeps its results. The tests start on data that the earlier program saved (test/old_data).
+- That a contest which had opened before misses were spared still spares none, and keeps its results. The tests start on data that the earlier program saved (test/before_sparing).
 - That a contest which was saved before there were warm-ups keeps its results, and offers one to those who haven't started (test/before_warm_ups).
 - Everything on the page, including when "Warm up first" is offered, and how the charts and the standings are drawn.
 - That "Record a set" sends the level and codes that were on the screen, on a slow network too.

@@ -2,20 +2,20 @@ import calls { Edit, Seen }
 import server/access_test { Customer }
 import server/scenarios { Reply, TestClient, anonymous }
 import server/two_worlds
-import ./account { joined, signed_in }
 import ./contests
-import ./lab {
+import ./helpers/lab {
   keep_one_set, new_contest, next_set, open_contest, recipe, record_set, sniff, spring_cup,
   strike_set, warm_up, warm_up_set,
 }
+import ./helpers/users { invited, invited_chemist, signed_in }
 import ./main { play }
-import ./people { invited }
 import ./planning
 import ./runs
 import ./sets { Recipe }
 import ./stages
 import ./striking { Effect }
 import ./watching
+import ./people
 
 // This fails if a user can see or change what's another's, or use what's only for staff. It finds
 // each export by itself, and what the app is meant to share is listed here.
@@ -53,7 +53,7 @@ test "a chemist can't tell which vial another chose, even after the close" with 
   set_time_limit(5m)
   is_closed = each(false, true)
   two_worlds.run(play, worlds => {
-    (admin, (ann, ann_id), bo) = (signed_in("admin"), invited("ann"), joined("bo"))
+    (admin, (ann, ann_id), bo) = (signed_in("admin"), invited("ann"), invited_chemist("bo"))
     id = open_contest(admin, 2)
     set = next_set(ann, id)
     _ = worlds.secretly_either(
@@ -75,7 +75,7 @@ test "nobody but its stewards can tell a set's odd vial, even by missing it" wit
   set_time_limit(5m)
   two_worlds.run(play, worlds => {
     (admin, (sam, _), (ann, ann_id), bo) =
-      (signed_in("admin"), invited("sam", :steward), invited("ann"), joined("bo"))
+      (signed_in("admin"), invited("sam", :steward), invited("ann"), invited_chemist("bo"))
     (id, first) = (open_contest(admin, 2), recipe(1, 1))
 
     // This leaves only set 1 for Ann to be given.
@@ -101,7 +101,7 @@ test "no outsider can tell later choices, whatever their role is or was" with sc
   set_time_limit(10m)
   (one_path, other_path, is_closed) = each(("+", "--", false), ("-", "x+", true))
   two_worlds.run(play, worlds => {
-    (admin, (ann, ann_id), bo) = (signed_in("admin"), invited("ann"), joined("bo"))
+    (admin, (ann, ann_id), bo) = (signed_in("admin"), invited("ann"), invited_chemist("bo"))
     id = open_contest(admin, 3)
     _ = record_set(admin, id, recipe(1, 4))
     (promoted, demoted) = (chemist_made_steward(admin, id), steward_made_chemist(admin, id))
@@ -128,10 +128,10 @@ test "no outsider can tell how a struck set was answered, even after the close" 
   set_time_limit(10m)
   is_closed = each(false, true)
   two_worlds.run(play, worlds => {
-    (admin, (ann, ann_id), bo) = (signed_in("admin"), invited("ann"), joined("bo"))
+    (admin, (ann, ann_id), bo) = (signed_in("admin"), invited("ann"), invited_chemist("bo"))
     id = open_contest(admin, 2)
     keep_one_set(admin, id, 1)
-    cy = joined("cy")
+    cy = invited_chemist("cy")
     outsiders = [copy bo, copy cy, invited("sam", :steward).0, steward_made_chemist(admin, id)]
     sniff(bo, id, "-")
     _ = warm_up(cy, id, '-')
@@ -152,7 +152,7 @@ test "no outsider can tell how a struck set was answered, even after the close" 
 test "no outsider can tell whether a chemist warmed up, or how that went" with scenarios {
   set_time_limit(10m)
   two_worlds.run(play, worlds => {
-    (admin, (ann, ann_id), bo) = (signed_in("admin"), invited("ann"), joined("bo"))
+    (admin, (ann, ann_id), bo) = (signed_in("admin"), invited("ann"), invited_chemist("bo"))
     id = open_contest(admin, 2)
     outsiders = [copy bo, invited("sam", :steward).0]
     _ = worlds.secretly_either(
@@ -217,7 +217,8 @@ const only_for_admins = "/_calls/people/* except /_calls/people/list /_calls/peo
 // This is called for each of two users, on one server. If the test can't make an export work, it
 // prints a line to add here, and a release waits for that.
 fn set_up_users(name: Str) -> Customer {
-  (user, signed_out, admin) = (joined(name), joined("old-{name}"), signed_in("admin"))
+  (user, signed_out, admin) =
+    (invited_chemist(name), invited_chemist("old-{name}"), signed_in("admin"))
   expect signed_out.post("/_calls/sign_out", "").status() == 204
   ((clerk, _), (leaver, leaver_id)) =
     (invited("clerk-{name}", :steward), invited("left-{name}", :steward))

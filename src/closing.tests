@@ -2,8 +2,8 @@
 import calls { Seen }
 import test_tabs { css }
 import server/scenarios { TestClient }
-import ./account { joined, signed_in }
-import ./lab { next_set, open_contest, recipe, warm_up }
+import ./helpers/lab { next_set, open_contest, recipe, warm_up }
+import ./helpers/users { invited_chemist, signed_in }
 import ./main { play }
 import ./stages
 import ./standings
@@ -23,7 +23,8 @@ fn told(chemist: TestClient, id: Str) -> List<Text> {
 
 test "a chemist who only warmed up, or only took a set, has taken part" with scenarios, test_tabs {
   play(() => {
-    (admin, ann, bo, di) = (signed_in("admin"), joined("Ann"), joined("Bo"), joined("Di"))
+    (admin, ann, bo, di) =
+      (signed_in("admin"), invited_chemist("Ann"), invited_chemist("Bo"), invited_chemist("Di"))
     id = open_contest(admin, 2)
     _ = warm_up(ann, id, '+')
     _ = next_set(bo, id)
@@ -43,7 +44,7 @@ test "just those who aren't in the standings are told that they didn't take part
   set_time_limit(5m)
   steps = [Step.all[each(0..Step.all.size)], Step.all[each(0..Step.all.size)]]
   play(() => {
-    (admin, ann) = (signed_in("admin"), joined("Ann"))
+    (admin, ann) = (signed_in("admin"), invited_chemist("Ann"))
     id = open_contest(admin, 2)
     for step in steps { try_step(step, ann, admin, id) }
     admin.send(Server.stages.close(id, 1))

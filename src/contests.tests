@@ -1,9 +1,8 @@
 import test_tabs { css }
 import server/scenarios
-import ./account { joined, signed_in }
-import ./lab { new_contest, open_contest, recipe, record_set, spring_cup }
+import ./helpers/lab { new_contest, open_contest, recipe, record_set, spring_cup }
+import ./helpers/users { invited, invited_chemist, signed_in }
 import ./main { play }
-import ./people { invited }
 import ./stages
 
 test "a steward sets up a contest, which chemists don't see yet" with scenarios, test_tabs {
@@ -23,7 +22,7 @@ test "a steward sets up a contest, which chemists don't see yet" with scenarios,
     tab.visit("/")
     expect tab.texts(css(".contest h2")) == ["Spring Cup"]
     expect tab.is_visible("3 levels, from 1:100 to 1:10,000")
-    expect joined("ann").open_tab("/").is_visible("No contest has opened yet.")
+    expect invited_chemist("ann").open_tab("/").is_visible("No contest has opened yet.")
   })
 }
 
@@ -79,7 +78,7 @@ test "discarding a contest doesn't lose a set that has just been recorded"
 
 test "a chemist can't create a contest, or find one that's being prepared" with scenarios {
   play(() => {
-    (id, ann) = (new_contest(signed_in("admin")), joined("ann"))
+    (id, ann) = (new_contest(signed_in("admin")), invited_chemist("ann"))
     expect ann.send(Server.contests.create(spring_cup)) fails e and e.kind is :forbidden
     expect ann.send(Server.contests.one(id)) fails e and e.kind is :not_found
     expect ann.send(Server.contests.join_stewards(id)) fails e and e.kind is :forbidden

@@ -1,6 +1,6 @@
 import server/scenarios
-import ./account { joined, signed_in }
-import ./lab { odd_code, open_contest }
+import ./helpers/lab { odd_code, open_contest }
+import ./helpers/users { invited_chemist, signed_in }
 import ./main { play }
 import ./runs
 
@@ -17,7 +17,7 @@ fn steps(from: Int, to: Int) -> Int { (to - from).floor_mod(3) }
 test "after a rival's miss, each set is as likely, even the one that they answered" with scenarios {
   set_time_limit(5m)
   play(() => {
-    (admin, ann, bo) = (signed_in("admin"), joined("ann"), joined("bo"))
+    (admin, ann, bo) = (signed_in("admin"), invited_chemist("ann"), invited_chemist("bo"))
     var numbers = List<Int>(), from_anns = List<Int>()
     for _ in 0..150 {
       id = open_contest(admin, 3)
@@ -36,7 +36,7 @@ test "after a rival's miss, each set is as likely, even the one that they answer
 test "a set that a rival holds is passed over, and the other two are as likely" with scenarios {
   set_time_limit(5m)
   play(() => {
-    (admin, ann, bo) = (signed_in("admin"), joined("ann"), joined("bo"))
+    (admin, ann, bo) = (signed_in("admin"), invited_chemist("ann"), invited_chemist("bo"))
     var from_held = List<Int>(), got_answered = List<Int>()
     for _ in 0..150 {
       id = open_contest(admin, 3)

@@ -4,11 +4,11 @@ import calls { Edit }
 import test_tabs { BrowserTab }
 import server/scenarios { TestClient, wait }
 import ../share/ladder { Ladder }
-import ./account { joined, signed_in }
 import ./contests { Setup }
-import ./lab {
+import ./helpers/lab {
   keep_one_set, new_contest, open_contest, seen_sheet, sniff, spring_cup, stocked_contest,
 }
+import ./helpers/users { invited_chemist, signed_in }
 import ./main { play }
 import ./planning
 import ./runs
@@ -69,7 +69,7 @@ fn contest_for(decision: Decision, steward: TestClient) -> Text {
   if decision is :strike {
     opened = open_contest(steward, 2)
     keep_one_set(steward, opened, 1)
-    sniff(joined("bo"), opened, "-")
+    sniff(invited_chemist("bo"), opened, "-")
     return opened
   }
 
@@ -115,9 +115,9 @@ fn try_change(change: Change, steward: TestClient, id: Str) {
       odd: "X",
     })))
     :pour => steward.post_call(Server.planning.mark_poured(id, 1, seen_sheet(steward, id, 1)))
-    :start_run => joined("ann").post_call(Server.runs.take_set(id))
+    :start_run => invited_chemist("ann").post_call(Server.runs.take_set(id))
     :miss => {
-      ann = joined("ann")
+      ann = invited_chemist("ann")
       _ = ann.post_call(Server.runs.take_set(id))
       ann.post_call(Server.runs.answer(id, 1, "111"))
     }

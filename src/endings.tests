@@ -3,10 +3,10 @@ import calls { Seen }
 import test_tabs { css }
 import server/scenarios { TestClient }
 import ../share/staircase { Progress }
-import ./account { joined, signed_in }
-import ./lab { open_contest, sniff, with_miss_limit }
+import ./helpers/lab { open_contest, sniff, with_miss_limit }
+import ./helpers/old_data { before_sparing, contest_named, play_from }
+import ./helpers/users { invited_chemist, returning, signed_in }
 import ./main { play }
-import ./old_data { contest_named, play_on_old_data, returning }
 import ./runs { choose }
 import ./stages
 import ./standings
@@ -25,7 +25,11 @@ fn results(viewer: TestClient, id: Str) -> List<(Int?, Text, Int, Int)> {
 
 test "a chemist who has passed every level isn't put out before they have a place" with scenarios {
   play(() => {
-    (id, ann, bo) = (open_contest(signed_in("admin"), 6, short_cup), joined("ann"), joined("bo"))
+    (id, ann, bo) = (
+      open_contest(signed_in("admin"), 6, short_cup),
+      invited_chemist("ann"),
+      invited_chemist("bo"),
+    )
     sniff(ann, id, "++++++--")
     run = ann.send(Server.runs.mine(id))
     expect run.progress == Progress { level: 1, misses: 1, passed_once: 3 }
@@ -50,7 +54,7 @@ test "misses end a run on level 1, or once it has a place" with scenarios {
     ("-++++---", "11111112", none),
   )
   play(() => {
-    (id, ann) = (open_contest(signed_in("admin"), 6, short_cup), joined("ann"))
+    (id, ann) = (open_contest(signed_in("admin"), 6, short_cup), invited_chemist("ann"))
     for turn in 0..answers.size {
       sniff(ann, id, answers[turn..turn + 1])
       expect "{ann.send(Server.runs.mine(id)).progress.misses}" == counted[turn..turn + 1]
@@ -62,8 +66,8 @@ test "misses end a run on level 1, or once it has a place" with scenarios {
 }
 
 test "a contest that had opened keeps the strict ending, and its results" with scenarios {
-  play_on_old_data(() => {
-    (admin, ann, di) = (returning("admin"), returning("ann"), joined("di"))
+  play_from(before_sparing, () => {
+    (admin, ann, di) = (returning("admin"), returning("ann"), invited_chemist("di"))
     contest = contest_named(admin, "Open Cup")
     expect has_finished(ann, contest.id)
 
@@ -76,7 +80,7 @@ test "a contest that had opened keeps the strict ending, and its results" with s
 }
 
 test "a contest that was still being prepared gets the sparing ending" with scenarios {
-  play_on_old_data(() => {
+  play_from(before_sparing, () => {
     (admin, ann) = (returning("admin"), returning("ann"))
     contest = contest_named(admin, "Next Cup")
     expect contest.ending == :sparing
@@ -90,7 +94,7 @@ test "a contest that was still being prepared gets the sparing ending" with scen
 
 test "a chemist is told when a miss was spared, and why" with scenarios, test_tabs {
   play(() => {
-    (admin, ann) = (signed_in("admin"), joined("ann"))
+    (admin, ann) = (signed_in("admin"), invited_chemist("ann"))
     id = open_contest(admin, 6, short_cup)
     sniff(ann, id, "++++++")
     tab = ann.open_tab("/contests/{id}/run")
@@ -112,7 +116,7 @@ test "a chemist is told when a miss was spared, and why" with scenarios, test_ta
 
 test "the page gives each contest's own ending" with scenarios, test_tabs {
   (title, is_sparing) = each(("Open Cup", false), ("Next Cup", true))
-  play_on_old_data(() => {
+  play_from(before_sparing, () => {
     admin = returning("admin")
     contest = contest_named(admin, title)
     form = admin.open_tab("/contests/{contest.id}/edit")

@@ -3,16 +3,13 @@ import calls { Edit }
 import tasks
 import test_tabs { css }
 import server/scenarios { TestClient, checkpoint, consistently, start }
-import ./account { joined, signed_in }
+import ./helpers/old_data { before_sparing, play_from }
+import ./helpers/users { id_of, invited, invited_chemist, rename, returning, signed_in }
 import ./main { play }
-import ./old_data { play_on_old_data, returning }
-import ./people { id_of, invited }
+import ./people
+import ./account
 
 const taken = "That name is taken."
-
-fn rename(client: TestClient, name: Str) -> Text {
-  client.send(Server.account.rename(Edit.of(client.send(Server.account.my_name()), name)))
-}
 
 fn invite(admin: TestClient, name: Str, mailbox: Str) {
   admin.send(Server.people.invite(name, "{mailbox}@example.com", :chemist))
@@ -20,7 +17,7 @@ fn invite(admin: TestClient, name: Str, mailbox: Str) {
 
 test "a chemist can't take a rival's name, and is told so" with scenarios, test_tabs {
   play(() => {
-    (ann, bo) = (joined("Ann"), joined("Bo"))
+    (ann, bo) = (invited_chemist("Ann"), invited_chemist("Bo"))
     tab = bo.open_tab("/account")
     tab.type("Your name", " ann ")
     tab.click("Save name")
@@ -31,7 +28,7 @@ test "a chemist can't take a rival's name, and is told so" with scenarios, test_
 
 test "an invitation under a name that's taken makes no account" with scenarios, test_tabs {
   play(() => {
-    (admin, _) = (signed_in("admin"), joined("Ann"))
+    (admin, _) = (signed_in("admin"), invited_chemist("Ann"))
     (tab, since) = (admin.open_tab("/people"), checkpoint())
     tab.type("Their name", "ANN")
     tab.type("Their email", "new@example.com")
@@ -44,7 +41,7 @@ test "an invitation under a name that's taken makes no account" with scenarios, 
 
 test "an invited or disabled account keeps its name, and a withdrawn one frees it" with scenarios {
   play(() => {
-    (admin, bo, (_, di_id)) = (signed_in("admin"), joined("Bo"), invited("Di"))
+    (admin, bo, (_, di_id)) = (signed_in("admin"), invited_chemist("Bo"), invited("Di"))
     admin.send(Server.people.set_disabled(di_id, true))
     for _ in 0..2 { invite(admin, "Cy", "cy") }
     expect invite(admin, "Bo", "cy") fails e and e.message == taken
@@ -57,7 +54,7 @@ test "an invited or disabled account keeps its name, and a withdrawn one frees i
 
 test "of three who ask for a name at once, one gets it" with scenarios {
   play(() => {
-    (admin, ann, bo) = (signed_in("admin"), joined("ann"), joined("bo"))
+    (admin, ann, bo) = (signed_in("admin"), invited_chemist("ann"), invited_chemist("bo"))
     (first, second, third) = simulate(
       only: [],
       () => tasks.all(
@@ -71,7 +68,7 @@ test "of three who ask for a name at once, one gets it" with scenarios {
 }
 
 test "names that already clash stay, but can't be made more alike" with scenarios {
-  play_on_old_data(() => {
+  play_from(before_sparing, () => {
     (admin, bo) = (returning("admin"), returning("bo"))
     expect rename(bo, "Ann") == "Ann"
     invite(admin, "ANN", "cy")

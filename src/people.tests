@@ -1,24 +1,10 @@
 import test_tabs { css, open_tab }
 import server/scenarios { TestClient, anonymous, checkpoint, consistently, wait }
-import ./account { mailed_code, signed_in }
+import ./helpers/old_data { disabled_invitee, play_from }
+import ./helpers/users { id_of, invited, mailed_code, returning, signed_in }
 import ./main { play }
-import ./old_data { play_with_a_disabled_invitee, returning }
 import ./people
 import ./reset
-import ./roles { Role }
-
-// Returns someone whom the admin has invited, and their account's id.
-pub fn invited(name: Str, role: Role = :chemist) -> (TestClient, Text) {
-  (admin, since) = (signed_in("admin"), checkpoint())
-  admin.send(Server.people.invite(name, "{name.lower_ascii()}@example.com", role))
-  anonymous().send(Server.reset.set_password(mailed_code(name, since), "a-password"))
-  (signed_in(name), id_of(admin, name.lower_ascii()))
-}
-
-pub fn id_of(staff: TestClient, name: Str) -> Text {
-  everyone = staff.send(Server.people.list())
-  copy (everyone.first_where(it => it.email == "{name}@example.com") else panic("not listed")).id
-}
 
 test "an admin invites someone as a steward, demotes them, and disables them"
     with scenarios, test_tabs {
@@ -168,7 +154,7 @@ test "whatever a steward does about an invitation, its newest link works" with s
 
 test "an invitee who was disabled before can be enabled or withdrawn" with scenarios, test_tabs {
   is_withdrawn = each(false, true)
-  play_with_a_disabled_invitee(() => {
+  play_from(disabled_invitee, () => {
     admin = returning("admin")
     (sam, _) = invited("sam", :steward)
     tab = (if is_withdrawn { copy admin } else { sam }).open_tab("/people")

@@ -1,9 +1,9 @@
 import test_tabs { css }
 import server/scenarios
 import ../share/ladder { Ladder }
-import ./account { signed_in }
 import ./contests { Setup }
-import ./lab { new_contest, recipe, record_set, spring_cup, with_miss_limit }
+import ./helpers/lab { new_contest, recipe, record_set, spring_cup, with_miss_limit }
+import ./helpers/users { signed_in }
 import ./main { play }
 
 test "a steward plans the missing sets, and pours one level" with scenarios, test_tabs {

@@ -3,9 +3,9 @@ import calls { Edit, Seen }
 import test_tabs { BrowserTab, css }
 import server/scenarios { TestClient, wait }
 import ../share/ladder { Ladder }
-import ./lab { mark_poured, new_contest, spring_cup }
+import ./helpers/lab { mark_poured, new_contest, spring_cup }
+import ./helpers/users { invited }
 import ./main { play }
-import ./people { invited }
 import ./planning
 import ./recording { pick_level }
 import ./sets { Recipe, SetStatus, type_codes }

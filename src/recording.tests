@@ -4,9 +4,9 @@ import test_server { NetworkMode }
 import test_tabs { BrowserTab, css }
 import server/scenarios { TestClient, wait }
 import ../share/ladder { Ladder }
-import ./account { signed_in }
 import ./contests { Setup }
-import ./lab { new_contest, record_set, spring_cup }
+import ./helpers/lab { new_contest, record_set, spring_cup }
+import ./helpers/users { signed_in }
 import ./main { play }
 import ./sets { Recipe, type_codes }
 

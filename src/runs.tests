@@ -2,20 +2,22 @@ import calls { Edit, Seen }
 import tasks
 import test_tabs { BrowserTab, css }
 import server/scenarios { anonymous, becomes_true, kill, start, wait }
-import ./account { joined, signed_in }
 import ./contests
-import ./lab { next_set, odd_code, open_contest, recipe, record_set, sniff, sniff_sets, vial_for }
+import ./helpers/lab {
+  next_set, odd_code, open_contest, recipe, record_set, sniff, sniff_sets, vial_for,
+}
+import ./helpers/users { invited, invited_chemist, signed_in }
 import ./main { play }
-import ./people { invited }
 import ./sets
 import ./stages
 import ./standings
+import ./people
 
 // ## Calling the server directly, as anyone could
 
 test "a chemist answers only the set that they were given, and only once" with scenarios {
   play(() => {
-    (id, ann) = (open_contest(signed_in("admin")), joined("ann"))
+    (id, ann) = (open_contest(signed_in("admin")), invited_chemist("ann"))
     expect ann.send(Server.runs.answer(id, 1, "112")) fails e and e.message.contains("were given")
     set = next_set(ann, id)
     (n, odd) = (set.number, odd_code(set))
@@ -34,7 +36,7 @@ test "a chemist answers only the set that they were given, and only once" with s
 
 test "of three answers that are sent at once, only one counts" with scenarios {
   play(() => {
-    (id, ann) = (open_contest(signed_in("admin"), 2), joined("ann"))
+    (id, ann) = (open_contest(signed_in("admin"), 2), invited_chemist("ann"))
     set = next_set(ann, id)
     simulate(only: [], () => {
       replies =
@@ -49,7 +51,7 @@ test "of three answers that are sent at once, only one counts" with scenarios {
 test "chemists who start at once are given different sets" with scenarios {
   play(() => {
     (id, chemists) =
-      (open_contest(signed_in("admin"), 3), ["ann", "bo", "cy"].map(name => joined(name)))
+      (open_contest(signed_in("admin"), 3), ["ann", "bo", "cy"].map(name => invited_chemist(name)))
     simulate(only: [], () => {
       expect tasks.map_index(3, i => next_set(chemists[i], id).number).sorted() == [1, 2, 3]
     })
@@ -58,7 +60,7 @@ test "chemists who start at once are given different sets" with scenarios {
 
 test "a set that's corrected as it's taken is marked by the codes that were shown" with scenarios {
   play(() => {
-    (admin, ann) = (signed_in("admin"), joined("ann"))
+    (admin, ann) = (signed_in("admin"), invited_chemist("ann"))
     id = open_contest(admin, 2)
 
     // This leaves only set 1 for Ann to be given.
@@ -77,7 +79,7 @@ test "a set that's corrected as it's taken is marked by the codes that were show
 
 test "an answer to a set that's being retired counts just if it's accepted" with scenarios {
   play(() => {
-    (admin, ann) = (signed_in("admin"), joined("ann"))
+    (admin, ann) = (signed_in("admin"), invited_chemist("ann"))
     id = open_contest(admin, 2)
     set = next_set(ann, id)
     (answered, retired) = simulate(
@@ -101,8 +103,8 @@ test "a set that's free is handed out before a less used one that someone has" w
   play(() => {
     admin = signed_in("admin")
     id = open_contest(admin, 2)
-    held = next_set(joined("ann"), id).number
-    for name in ["bo", "cy", "di"] { sniff(joined(name), id, "+") }
+    held = next_set(invited_chemist("ann"), id).number
+    for name in ["bo", "cy", "di"] { sniff(invited_chemist(name), id, "+") }
     expect admin.send(Server.sets.list(id)).map(set => set.times_handed_out)
       == if held == 1 { [1, 3, 0, 0, 0, 0] } else { [3, 1, 0, 0, 0, 0] }
   })
@@ -110,7 +112,7 @@ test "a set that's free is handed out before a less used one that someone has" w
 
 test "an answer is saved once, even if the server crashes or its disk fails" with scenarios {
   play(() => {
-    (id, ann) = (open_contest(signed_in("admin"), 2), joined("ann"))
+    (id, ann) = (open_contest(signed_in("admin"), 2), invited_chemist("ann"))
     set = next_set(ann, id)
     (same_call, answering) =
       (ann.with_header("idempotency-key", "k1"), Server.runs.answer(id, set.number, odd_code(set)))
@@ -124,7 +126,7 @@ test "an answer is saved once, even if the server crashes or its disk fails" wit
 test "nobody goes on once their run has ended, or the contest has closed" with scenarios {
   whole_run = each("---", "++++++++")
   play(() => {
-    (admin, ann, bo) = (signed_in("admin"), joined("ann"), joined("bo"))
+    (admin, ann, bo) = (signed_in("admin"), invited_chemist("ann"), invited_chemist("bo"))
     id = open_contest(admin)
     sniff(ann, id, whole_run)
     expect ann.send(Server.runs.mine(id)).situation == :finished
@@ -139,7 +141,7 @@ test "nobody goes on once their run has ended, or the contest has closed" with s
 
 test "a set that's been handed out can't be corrected, but can be retired" with scenarios {
   play(() => {
-    (admin, ann) = (signed_in("admin"), joined("ann"))
+    (admin, ann) = (signed_in("admin"), invited_chemist("ann"))
     id = open_contest(admin, 2)
     n = next_set(ann, id).number
     held = recipe(1, n)
@@ -178,7 +180,7 @@ test "stewards can't compete, and a change of role doesn't get anyone round that
 test "any run goes as the brief says" (answers: [Bool; 16], luck: [Bool; 16]) with scenarios {
   set_time_limit(5m)
   play(() => {
-    (id, ann) = (open_contest(signed_in("admin"), 8), joined("ann"))
+    (id, ann) = (open_contest(signed_in("admin"), 8), invited_chemist("ann"))
     var level = 1, in_a_row = 0, misses = 0, passed = List<Int>(), path = List<Int>()
     var spared = List<Bool>()
     for turn in 0..16 {
@@ -232,7 +234,7 @@ pub fn choose(tab: BrowserTab, answers: Str) -> List<Text> {
 
 test "a chemist passes, slips back, passes again and runs out of misses" with scenarios, test_tabs {
   play(() => {
-    (_, tab) = (open_contest(signed_in("admin")), joined("ann").open_tab("/"))
+    (_, tab) = (open_contest(signed_in("admin")), invited_chemist("ann").open_tab("/"))
     tab.click("Spring Cup")
     expect choose(tab, "-") == ["You stay on level 1."]
     expect choose(tab, "+") == ["Get the next one right to pass level 1."]
@@ -250,7 +252,7 @@ test "a chemist passes, slips back, passes again and runs out of misses" with sc
 test "a chemist is shown their set's number, dilution and codes, even after a reload"
     with scenarios, test_tabs {
   play(() => {
-    (id, ann) = (open_contest(signed_in("admin"), 2), joined("ann"))
+    (id, ann) = (open_contest(signed_in("admin"), 2), invited_chemist("ann"))
     sniff(ann, id, "++")
     tab = ann.open_tab("/contests/{id}/run")
     tab.click("Take my next set")
@@ -263,7 +265,7 @@ test "a chemist is shown their set's number, dilution and codes, even after a re
 
 test "a missed set's odd vial is sealed until the contest closes" with scenarios, test_tabs {
   play(() => {
-    (admin, ann) = (signed_in("admin"), joined("ann"))
+    (admin, ann) = (signed_in("admin"), invited_chemist("ann"))
     id = open_contest(admin)
     given = sniff_sets(ann, id, "++-+")
     (numbers, odd) = (given.map(set => set.number), given.map(set => odd_code(set)))
@@ -284,7 +286,7 @@ test "a missed set's odd vial is sealed until the contest closes" with scenarios
 
 test "an answer counts once, whatever the network does, and lasts" with scenarios, test_tabs {
   play(() => {
-    (id, ann) = (open_contest(signed_in("admin"), 2), joined("ann"))
+    (id, ann) = (open_contest(signed_in("admin"), 2), invited_chemist("ann"))
     tab = ann.open_tab("/contests/{id}/run")
     for button in ["Take my first set", "Lock in my answer"] { tab.click(button) }
     expect tab.count(css(".field-error")) == 1
@@ -303,7 +305,7 @@ test "an answer counts once, whatever the network does, and lasts" with scenario
 
 test "a late answer from a second device is refused, and says why" with scenarios, test_tabs {
   play(() => {
-    (id, ann) = (open_contest(signed_in("admin"), 2), joined("ann"))
+    (id, ann) = (open_contest(signed_in("admin"), 2), invited_chemist("ann"))
     phone = ann.open_tab("/contests/{id}/run")
     phone.click("Take my first set")
     set = next_set(ann, id)
@@ -321,7 +323,7 @@ test "a late answer from a second device is refused, and says why" with scenario
 
 test "a chemist whose last set is retired waits until there's another" with scenarios, test_tabs {
   play(() => {
-    (admin, ann) = (signed_in("admin"), joined("ann"))
+    (admin, ann) = (signed_in("admin"), invited_chemist("ann"))
     id = open_contest(admin, 2)
     sniff(ann, id, "+")
     tab = ann.open_tab("/contests/{id}/run")
@@ -348,7 +350,7 @@ fn percents(tab: BrowserTab, selector: Str, attributes: [Str]) -> List<Text> {
 
 test "the chart has each answer at its turn and its level" with scenarios, test_tabs {
   play(() => {
-    (id, ann) = (open_contest(signed_in("admin")), joined("ann"))
+    (id, ann) = (open_contest(signed_in("admin")), invited_chemist("ann"))
     sniff(ann, id, "++-++++")
     tab = ann.open_tab("/contests/{id}/run")
     expect tab.texts(css(".axis b")) == ["Level 3", "Level 2", "Level 1"]

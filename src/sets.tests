@@ -1,10 +1,9 @@
 import test_tabs { BrowserTab, css }
 import server/scenarios
-import ./account { signed_in }
 import ./contests { Setup }
-import ./lab { new_contest, recipe, record_set, spring_cup }
+import ./helpers/lab { new_contest, recipe, record_set, spring_cup }
+import ./helpers/users { invited, signed_in }
 import ./main { play }
-import ./people { invited }
 import ./planning
 import ../share/ladder { Ladder }
 

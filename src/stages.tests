@@ -2,8 +2,8 @@ import calls { Edit }
 import test_tabs
 import server/scenarios
 import ../share/ladder { Ladder }
-import ./account { joined, signed_in }
-import ./lab { new_contest, open_contest, recipe, record_set, sniff, spring_cup }
+import ./helpers/lab { new_contest, open_contest, recipe, record_set, sniff, spring_cup }
+import ./helpers/users { invited_chemist, signed_in }
 import ./main { play }
 import ./sets { Recipe }
 import ./planning
@@ -19,7 +19,7 @@ test "a contest opens once each level has two sets ready, and then closes"
     }
 
     _ = admin.send(Server.planning.fill(id, 2))  // A planned set doesn't count.
-    (tab, anns_tab) = (admin.open_tab("/contests/{id}/bench"), joined("ann").open_tab("/"))
+    (tab, anns_tab) = (admin.open_tab("/contests/{id}/bench"), invited_chemist("ann").open_tab("/"))
     tab.click("Open contest")
     tab.click("Open it")
     expect tab.screen().contains("Level 2 needs two sets ready before the contest can open.")
@@ -47,7 +47,7 @@ test "an opened contest keeps its ladder, and a closed one stays as it is" with 
       and e.kind is :invalid
     contents = contests.Contents { setup: spring_cup, set_count: 18 }
     expect admin.send(Server.contests.discard(id, Seen.of(contents))) fails e and e.kind is :invalid
-    expect joined("ann").send(Server.stages.close(id, 0)) fails e and e.kind is :forbidden
+    expect invited_chemist("ann").send(Server.stages.close(id, 0)) fails e and e.kind is :forbidden
 
     admin.send(Server.stages.close(id, 0))
     expect admin.send(Server.stages.open(id, Seen.of(spring_cup))) fails e
@@ -58,7 +58,7 @@ test "an opened contest keeps its ladder, and a closed one stays as it is" with 
 
 test "closing doesn't end more runs than the steward was told it would" with scenarios, test_tabs {
   play(() => {
-    (admin, ann) = (signed_in("admin"), joined("ann"))
+    (admin, ann) = (signed_in("admin"), invited_chemist("ann"))
     id = open_contest(admin)
     tab = admin.open_tab("/contests/{id}")
     tab.click("Close contest")

@@ -1,20 +1,24 @@
 import test_tabs { css }
 import server/scenarios { becomes_true }
-import ./account { joined, signed_in }
-import ./lab { open_contest, sniff }
+import ./helpers/lab { open_contest, sniff }
+import ./helpers/users { invited_chemist, signed_in }
 import ./main { play }
 import ./stages
 
 test "chemists are ranked by the faintest level that they've passed twice"
     with scenarios, test_tabs {
   play(() => {
-    (id, ed) = (open_contest(signed_in("admin")), joined("ed"))
-    sniff(joined("al"), id, "---")
-    sniff(joined("bo"), id, "++++++")  // Bo has gone furthest, but has passed nothing twice.
-    sniff(joined("cy"), id, "++-++")
-    sniff(joined("di"), id, "++-++++")  // Di has Cy's score, and has also passed level 2 once.
+    (id, ed) = (open_contest(signed_in("admin")), invited_chemist("ed"))
+    sniff(invited_chemist("al"), id, "---")
+
+    // Bo has gone furthest, but has passed nothing twice.
+    sniff(invited_chemist("bo"), id, "++++++")
+    sniff(invited_chemist("cy"), id, "++-++")
+
+    // Di has Cy's score, and has also passed level 2 once.
+    sniff(invited_chemist("di"), id, "++-++++")
     sniff(ed, id, "++++-++")
-    sniff(joined("flo"), id, "-++++-++-")  // Flo ties with Ed, since misses don't count.
+    sniff(invited_chemist("flo"), id, "-++++-++-")  // Flo ties with Ed, since misses don't count.
 
     tab = ed.open_tab("/contests/{id}/run")
     tab.click("Standings")
@@ -37,9 +41,9 @@ test "the standings start empty, and follow the contest as it goes" with scenari
   play(() => {
     admin = signed_in("admin")
     id = open_contest(admin)
-    tab = joined("ann").open_tab("/contests/{id}")
+    tab = invited_chemist("ann").open_tab("/contests/{id}")
     expect tab.screen().contains("Nobody has taken a set yet.") and tab.count(css(".podium")) == 0
-    sniff(joined("bo"), id, "++-++")
+    sniff(invited_chemist("bo"), id, "++-++")
     expect becomes_true(2s, () => tab.texts(css(".podium b")) == ["bo"])
     expect tab.texts(css(".plinth")) == ["1"]
     admin.send(Server.stages.close(id, 1))
@@ -55,7 +59,7 @@ test "a contest's card has its turnout and its winners" with scenarios, test_tab
     admin = signed_in("admin")
     (id, _) = (open_contest(admin), open_contest(admin, 2))
     for (name, answers) in [("al", "++-++--"), ("bo", "++"), ("cy", "++-++")] {
-      sniff(joined(name), id, answers)
+      sniff(invited_chemist(name), id, answers)
     }
 
     tab = admin.open_tab("/")

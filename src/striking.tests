@@ -3,19 +3,19 @@ import tasks
 import test_tabs { css }
 import server/scenarios { TestClient, becomes_true, kill, start, wait }
 import ../share/staircase { Progress }
-import ./account { joined, signed_in }
-import ./lab {
+import ./helpers/lab {
   keep_one_set, next_set, odd_code, open_contest, recipe, record_set, sniff, sniff_sets, strike_set,
   warm_up, with_miss_limit,
 }
+import ./helpers/old_data { before_sparing, contest_named, play_from }
+import ./helpers/users { invited, invited_chemist, returning, signed_in }
 import ./main { play }
-import ./old_data { contest_named, play_on_old_data, returning }
-import ./people { invited }
 import ./roles { Role }
 import ./runs { choose }
 import ./stages
 import ./standings
 import ./contests
+import ./people
 
 const short_cup = with_miss_limit(2)
 
@@ -29,7 +29,7 @@ fn has_finished(chemist: TestClient, id: Str) -> Bool {
 
 test "a run that a bad set had ended reopens where it stands" with scenarios {
   play(() => {
-    ((sam, _), ann) = (invited("sam", :steward), joined("ann"))
+    ((sam, _), ann) = (invited("sam", :steward), invited_chemist("ann"))
     id = open_contest(sam, 8, short_cup)
     bad = sniff_sets(ann, id, "++-++-")[2].number
     expect has_finished(ann, id)
@@ -47,7 +47,8 @@ test "a run that a bad set had ended reopens where it stands" with scenarios {
 
 test "right answers in a struck set stand, and its holder takes another" with scenarios {
   play(() => {
-    (admin, bo, cy, di) = (signed_in("admin"), joined("bo"), joined("cy"), joined("di"))
+    (admin, bo, cy, di) =
+      (signed_in("admin"), invited_chemist("bo"), invited_chemist("cy"), invited_chemist("di"))
     id = open_contest(admin, 2, short_cup)
     keep_one_set(admin, id, 1)
     for chemist in [copy bo, copy cy, copy di] { sniff(chemist, id, "+") }
@@ -69,7 +70,7 @@ test "right answers in a struck set stand, and its holder takes another" with sc
 
 test "a spared miss gives nothing back, and later misses go by the new count" with scenarios {
   play(() => {
-    (admin, ann) = (signed_in("admin"), joined("ann"))
+    (admin, ann) = (signed_in("admin"), invited_chemist("ann"))
     id = open_contest(admin, 6, short_cup)
     given = sniff_sets(ann, id, "++++++--")
     expect strike_set(admin, id, given[7].number) == Effect { misses: 0, runs: 0 }
@@ -112,7 +113,7 @@ test "a disabled chemist gets each miss back once, even in a retired set" with s
 
 test "a run that passed the faintest level twice stays over" with scenarios {
   play(() => {
-    (admin, ann) = (signed_in("admin"), joined("ann"))
+    (admin, ann) = (signed_in("admin"), invited_chemist("ann"))
     id = open_contest(admin, 6, short_cup)
     missed = sniff_sets(ann, id, "++-++++++++")[2].number
     expect strike_set(admin, id, missed) == Effect { misses: 1, runs: 0 }
@@ -122,7 +123,7 @@ test "a run that passed the faintest level twice stays over" with scenarios {
 }
 
 test "a run that was saved with the strict ending reopens, and keeps that ending" with scenarios {
-  play_on_old_data(() => {
+  play_from(before_sparing, () => {
     (admin, ann) = (returning("admin"), returning("ann"))
     contest = contest_named(admin, "Open Cup")
     id = contest.id
@@ -143,7 +144,8 @@ test "a run that was saved with the strict ending reopens, and keeps that ending
 test "only its stewards strike a set, once it's been handed out, and before the close"
     with scenarios {
   play(() => {
-    (admin, (sam, sam_id), ann) = (signed_in("admin"), invited("sam", :steward), joined("ann"))
+    (admin, (sam, sam_id), ann) =
+      (signed_in("admin"), invited("sam", :steward), invited_chemist("ann"))
     id = open_contest(sam, 2, short_cup)
     missed = sniff_sets(ann, id, "-")[0].number
     striking = Server.striking.strike(id, missed, Seen.of(Effect { misses: 1, runs: 0 }), :spoiled)
@@ -167,7 +169,7 @@ test "of two strikes and a miss that are sent at once, each miss is given back o
     with scenarios {
   play(() => {
     (admin, (sam, _), ann, bo) =
-      (signed_in("admin"), invited("sam", :steward), joined("ann"), joined("bo"))
+      (signed_in("admin"), invited("sam", :steward), invited_chemist("ann"), invited_chemist("bo"))
     id = open_contest(admin, 2, short_cup)
     sam.send(Server.contests.join_stewards(id))
     keep_one_set(admin, id, 1)
@@ -193,7 +195,7 @@ test "of two strikes and a miss that are sent at once, each miss is given back o
 test "a strike is saved whole and once, even if the server crashes or its disk fails"
     with scenarios {
   play(() => {
-    (admin, ann, bo) = (signed_in("admin"), joined("ann"), joined("bo"))
+    (admin, ann, bo) = (signed_in("admin"), invited_chemist("ann"), invited_chemist("bo"))
     id = open_contest(admin, 2, short_cup)
     for chemist in [copy ann, copy bo] { sniff(chemist, id, "--") }
     striking = Server.striking.strike(id, 1, Seen.of(Effect { misses: 2, runs: 2 }), :spoiled)
@@ -245,7 +247,7 @@ test "any answers and strikes go as the rules say, after any warm-ups" (
 ) with scenarios {
   set_time_limit(5m)
   play(() => {
-    (admin, chemists) = (signed_in("admin"), [joined("ann"), joined("bo")])
+    (admin, chemists) = (signed_in("admin"), [invited_chemist("ann"), invited_chemist("bo")])
     id = open_contest(admin, 5, short_cup)
     var paths = List.filled(2, List<Played>()), struck = List<Int>()
     warm_up_sets = [0, 1].map(who => {
@@ -299,7 +301,7 @@ test "any answers and strikes go as the rules say, after any warm-ups" (
 test "a steward who was shown 1 miss presses again once there are 2" with scenarios, test_tabs {
   is_drawn_first = each(true, false)
   play(() => {
-    ((sam, _), ann, bo) = (invited("sam", :steward), joined("ann"), joined("bo"))
+    ((sam, _), ann, bo) = (invited("sam", :steward), invited_chemist("ann"), invited_chemist("bo"))
     id = open_contest(sam, 2, short_cup)
     sniff(ann, id, "--")
     keep_one_set(sam, id, 1)
@@ -329,7 +331,7 @@ test "a strike needs a reason, and isn't offered once another steward has made i
     admin = signed_in("admin")
     id = open_contest(admin, 2, short_cup)
     keep_one_set(admin, id, 1)
-    for name in ["al", "bo", "cy"] { sniff(joined(name), id, "-") }
+    for name in ["al", "bo", "cy"] { sniff(invited_chemist(name), id, "-") }
     tab = admin.open_tab("/contests/{id}/bench")
     for button in ["1 to check", "Strike set 1", "Strike"] { tab.click(button) }
     expect tab.count(css(".field-error")) == 1
@@ -347,9 +349,9 @@ test "the bench offers each set just the actions that it can take" with scenario
   play(() => {
     admin = signed_in("admin")
     id = open_contest(admin, 2, short_cup)
-    sniff(joined("ann"), id, "++")
+    sniff(invited_chemist("ann"), id, "++")
     keep_one_set(admin, id, 2)
-    sniff(joined("bo"), id, "+++")
+    sniff(invited_chemist("bo"), id, "+++")
     keep_one_set(admin, id, 1)
     _ = strike_set(admin, id, 1)
 
@@ -371,7 +373,7 @@ test "a steward who agreed to cut no run short presses again if one has reopened
     (admin, (sam, _)) = (signed_in("admin"), invited("sam", :steward))
     id = open_contest(sam, 2, short_cup)
     admin.send(Server.contests.join_stewards(id))
-    sniff(joined("ann"), id, "--")
+    sniff(invited_chemist("ann"), id, "--")
     tab = admin.open_tab("/contests/{id}")
     tab.click("Close contest")
     expect tab.screen().contains("0 runs are unfinished.")
@@ -392,7 +394,7 @@ test "a steward who agreed to cut no run short presses again if one has reopened
 test "answers in struck sets stay in the path and the list, with no odd vial"
     with scenarios, test_tabs {
   play(() => {
-    (admin, ann) = (signed_in("admin"), joined("ann"))
+    (admin, ann) = (signed_in("admin"), invited_chemist("ann"))
     id = open_contest(admin, 6, short_cup)
     given = sniff_sets(ann, id, "++++++---")
     for turn in [1, 8, 9] { _ = strike_set(admin, id, given[turn - 1].number) }
@@ -419,7 +421,7 @@ const one_back = "A set that you missed was struck, so that miss was given back.
 test "a chemist is told of a miss back on any open page, until their next answer"
     with scenarios, test_tabs {
   play(() => {
-    ((sam, _), ann, bo) = (invited("sam", :steward), joined("ann"), joined("bo"))
+    ((sam, _), ann, bo) = (invited("sam", :steward), invited_chemist("ann"), invited_chemist("bo"))
     id = open_contest(sam, 6, short_cup)
     bad = sniff_sets(ann, id, "++-++-")[2].number
     sniff(bo, id, "-")
@@ -479,7 +481,7 @@ test "the notice counts just the misses that came back, and says who can't go on
 test "everyone sees each strike under the standings, and not who answered the set"
     with scenarios, test_tabs {
   play(() => {
-    ((sam, _), ann, bo) = (invited("Sam", :steward), joined("ann"), joined("bo"))
+    ((sam, _), ann, bo) = (invited("Sam", :steward), invited_chemist("ann"), invited_chemist("bo"))
     id = open_contest(sam, 8, short_cup)
     given = sniff_sets(ann, id, "++-++-")
     tab = bo.open_tab("/contests/{id}")

@@ -1,10 +1,9 @@
 import calls { Seen }
 import test_tabs { css }
 import server/scenarios { becomes_true }
-import ./account { joined, signed_in }
-import ./lab { keep_one_set, open_contest, sniff }
+import ./helpers/lab { keep_one_set, open_contest, sniff }
+import ./helpers/users { invited, invited_chemist, signed_in }
 import ./main { play }
-import ./people { invited }
 import ./stages
 
 // The counts are those of the vials A, B and C, and B is the odd one.
@@ -25,7 +24,7 @@ test "the bench counts each vial's choices, and marks a set to check" with scena
     admin = signed_in("admin")
     (id, other_id) = (open_contest(admin, 2), open_contest(admin, 2))
     for contest_id in [id, other_id] { keep_one_set(admin, contest_id, 2) }
-    sniff(joined("zed"), other_id, "++-")
+    sniff(invited_chemist("zed"), other_id, "++-")
     tab = admin.open_tab("/contests/{id}/bench")
     for (name, answer, counts, marks) in [
       ("al", "-", "1 0 0", 0),
@@ -35,7 +34,7 @@ test "the bench counts each vial's choices, and marks a set to check" with scena
       ("ed", "+", "3 2 0", 1),
       ("flo", "x", "3 2 1", 0),
     ] {
-      sniff(joined(name), id, "++{answer}")
+      sniff(invited_chemist(name), id, "++{answer}")
       expect becomes_true(
         2s,
         () => tab.texts(css("tr:nth-child(3) .chosen data")).join(" ") == counts,
@@ -52,7 +51,7 @@ test "a steward lists just the marked sets, which are still handed out" with sce
     admin = signed_in("admin")
     id = open_contest(admin, 2)
     keep_one_set(admin, id, 1)
-    for name in ["al", "bo", "cy", "di"] { sniff(joined(name), id, "x") }
+    for name in ["al", "bo", "cy", "di"] { sniff(invited_chemist(name), id, "x") }
     tab = admin.open_tab("/contests/{id}/bench")
     tab.click("1 to check")
     expect tab.texts(css("td b")) == ["Set 1"]
@@ -63,7 +62,7 @@ test "a steward lists just the marked sets, which are still handed out" with sce
 
 test "only its stewards get a contest's counts, even after the close" with scenarios {
   play(() => {
-    (admin, (sam, _), ann) = (signed_in("admin"), invited("sam", :steward), joined("ann"))
+    (admin, (sam, _), ann) = (signed_in("admin"), invited("sam", :steward), invited_chemist("ann"))
     id = open_contest(sam, 2)
     sniff(ann, id, "-")
     if each(false, true) { sam.send(Server.stages.close(id, 1)) }

@@ -4,14 +4,13 @@ import tasks
 import test_tabs { BrowserTab, css }
 import server/scenarios { TestClient, becomes_true, kill, start, wait }
 import ../share/staircase { Progress }
-import ./account { joined, signed_in }
-import ./lab {
+import ./helpers/lab {
   keep_one_set, next_set, odd_code, open_contest, recipe, record_set, sniff, sniff_sets,
   stocked_contest, strike_set, vial_for, warm_up, warm_up_set, with_miss_limit,
 }
+import ./helpers/old_data { before_warm_ups, contest_named, play_from }
+import ./helpers/users { invited, invited_chemist, returning, signed_in }
 import ./main { play }
-import ./old_data { contest_named, play_from_before_warm_ups, returning }
-import ./people { invited }
 import ./runs { RunReport, WarmUpResult, choose }
 import ./striking { Effect }
 import ./standings
@@ -35,7 +34,7 @@ fn restart() {
 
 test "a warm-up is a level 1 set that lasts, and missing it costs nothing" with scenarios {
   play(() => {
-    (id, ann) = (open_contest(signed_in("admin"), 8, short_cup), joined("ann"))
+    (id, ann) = (open_contest(signed_in("admin"), 8, short_cup), invited_chemist("ann"))
     set = warm_up_set(ann, id)
     expect set.is_warm_up and set.number is 1..=8
     expect ann.send(Server.standings.list(id)).map(it => (copy it.name, it.place))
@@ -61,7 +60,7 @@ test "a warm-up is a level 1 set that lasts, and missing it costs nothing" with 
 
 test "a chemist has one warm-up in each contest" with scenarios {
   play(() => {
-    (admin, ann) = (signed_in("admin"), joined("ann"))
+    (admin, ann) = (signed_in("admin"), invited_chemist("ann"))
     id = open_contest(admin, 8, short_cup)
     set = warm_up(ann, id, each('+', '-'))
     expect ann.send(Server.runs.take_warm_up(id)) fails e and e.message == had_one
@@ -80,7 +79,7 @@ test "a chemist has one warm-up in each contest" with scenarios {
 
 test "a set that counts can't be made a warm-up, or be followed by one" with scenarios {
   play(() => {
-    (admin, cy) = (signed_in("admin"), joined("cy"))
+    (admin, cy) = (signed_in("admin"), invited_chemist("cy"))
     id = open_contest(admin, 8, short_cup)
     set = next_set(cy, id)
     expect cy.send(Server.runs.take_warm_up(id)) fails e and e.message == too_late
@@ -99,7 +98,7 @@ test "a set that counts can't be made a warm-up, or be followed by one" with sce
 test "a chemist who loses their first set, of either kind, can take either kind" with scenarios {
   (was_warm_up, is_struck, is_warm_up) = (each(true, false), each(true, false), each(true, false))
   play(() => {
-    ((sam, _), di) = (invited("sam", :steward), joined("di"))
+    ((sam, _), di) = (invited("sam", :steward), invited_chemist("di"))
     id = open_contest(sam, 8, short_cup)
     lost = if was_warm_up { warm_up_set(di, id) } else { next_set(di, id) }
     if is_struck {
@@ -120,7 +119,7 @@ test "a chemist who loses their first set, of either kind, can take either kind"
 
 test "a warm-up's set is fixed, and isn't given to that chemist again" with scenarios {
   play(() => {
-    (admin, ann) = (signed_in("admin"), joined("ann"))
+    (admin, ann) = (signed_in("admin"), invited_chemist("ann"))
     id = open_contest(admin, 2, short_cup)
     n = warm_up(ann, id, '+').number
     expect admin.send(
@@ -136,11 +135,14 @@ test "a warm-up's set is fixed, and isn't given to that chemist again" with scen
 
 test "the bench doesn't count warm-ups, and a strike gives nothing back for them" with scenarios {
   play(() => {
-    (admin, ann) = (signed_in("admin"), joined("ann"))
+    (admin, ann) = (signed_in("admin"), invited_chemist("ann"))
     id = open_contest(admin, 2, short_cup)
     keep_one_set(admin, id, 1)
-    for chemist in [copy ann, joined("bo"), joined("cy")] { _ = warm_up(chemist, id, '-') }
-    sniff(joined("di"), id, "x")
+    for chemist in [copy ann, invited_chemist("bo"), invited_chemist("cy")] {
+      _ = warm_up(chemist, id, '-')
+    }
+
+    sniff(invited_chemist("di"), id, "x")
     tally = copy admin.send(Server.tallies.list(id))[0]
     expect tally.vials.map(vial => vial.times_chosen) == [0, 0, 1] and not tally.needs_check
     expect tally.set.times_handed_out == 4
@@ -152,7 +154,7 @@ test "the bench doesn't count warm-ups, and a strike gives nothing back for them
 
 test "a warm-up is refused from a steward, before the opening and after the close" with scenarios {
   play(() => {
-    ((sam, _), ann, bo) = (invited("sam", :steward), joined("ann"), joined("bo"))
+    ((sam, _), ann, bo) = (invited("sam", :steward), invited_chemist("ann"), invited_chemist("bo"))
     id = stocked_contest(sam, 8, short_cup)
     expect ann.send(Server.runs.take_warm_up(id)) fails e and e.kind is :not_found
 
@@ -174,7 +176,7 @@ test "a warm-up is refused from a steward, before the opening and after the clos
 test "a chemist who asks for both kinds of set at once gets one, which stays what it is"
     with scenarios {
   play(() => {
-    (admin, ann) = (signed_in("admin"), joined("ann"))
+    (admin, ann) = (signed_in("admin"), invited_chemist("ann"))
     id = open_contest(admin, 2, short_cup)
     (warming, starting) = simulate(
       only: [],
@@ -195,7 +197,7 @@ test "a chemist who asks for both kinds of set at once gets one, which stays wha
 test "of three answers to a warm-up that are sent at once, one is taken and none counts"
     with scenarios {
   play(() => {
-    (id, ann) = (open_contest(signed_in("admin"), 2, short_cup), joined("ann"))
+    (id, ann) = (open_contest(signed_in("admin"), 2, short_cup), invited_chemist("ann"))
     set = warm_up_set(ann, id)
     accepted = simulate(only: [], () => {
       tasks.map_index(3, i => {
@@ -231,7 +233,7 @@ fn lock_in(tab: BrowserTab, answer: u8) {
 
 test "a chemist warms up, misses, and still has both of her misses" with scenarios, test_tabs {
   play(() => {
-    (id, ann) = (open_contest(signed_in("admin"), 8, short_cup), joined("ann"))
+    (id, ann) = (open_contest(signed_in("admin"), 8, short_cup), invited_chemist("ann"))
     tab = ann.open_tab("/contests/{id}/run")
     expect offers(tab) == both
     expect tab.texts(css(".how li")).any(rule => rule.starts_with("A warm-up"))
@@ -287,7 +289,7 @@ test "a right warm-up is no part of a pass, or of a path on any screen" with sce
 
 test "a chemist who starts their run isn't offered a warm-up again" with scenarios, test_tabs {
   play(() => {
-    (id, cy) = (open_contest(signed_in("admin"), 8, short_cup), joined("cy"))
+    (id, cy) = (open_contest(signed_in("admin"), 8, short_cup), invited_chemist("cy"))
     tab = cy.open_tab("/contests/{id}/run")
     tab.click("Take my first set")
     expect offers(tab) == ["Lock in my answer"] and not tab.is_visible(label)
@@ -298,7 +300,7 @@ test "a chemist who starts their run isn't offered a warm-up again" with scenari
 
 test "a chemist whose warm-up is retired is offered both buttons again" with scenarios, test_tabs {
   play(() => {
-    ((sam, _), di) = (invited("sam", :steward), joined("di"))
+    ((sam, _), di) = (invited("sam", :steward), invited_chemist("di"))
     id = open_contest(sam, 8, short_cup)
     n = warm_up_set(di, id).number
     tab = di.open_tab("/contests/{id}/run")
@@ -315,7 +317,7 @@ test "a chemist whose warm-up is retired is offered both buttons again" with sce
 
 test "a chemist who has to wait for a set can still warm up" with scenarios, test_tabs {
   play(() => {
-    (admin, ann) = (signed_in("admin"), joined("ann"))
+    (admin, ann) = (signed_in("admin"), invited_chemist("ann"))
     id = open_contest(admin, 2, short_cup)
     for n in [1, 2] {
       admin.send(Server.sets.retire(id, n, :ready, Seen.of(recipe(1, n))))
@@ -338,7 +340,7 @@ test "a chemist who has to wait for a set can still warm up" with scenarios, tes
 test "striking a missed warm-up's set gives back no miss, and no warm-up"
     with scenarios, test_tabs {
   play(() => {
-    ((sam, _), ann) = (invited("sam", :steward), joined("ann"))
+    ((sam, _), ann) = (invited("sam", :steward), invited_chemist("ann"))
     id = open_contest(sam, 8, short_cup)
     n = warm_up(ann, id, '-').number
     (tab, bench) = (ann.open_tab("/contests/{id}/run"), sam.open_tab("/contests/{id}/bench"))
@@ -363,7 +365,7 @@ test "striking a missed warm-up's set gives back no miss, and no warm-up"
 
 test "a contest that was saved before warm-ups offers one to just those who haven't started"
     with scenarios, test_tabs {
-  play_from_before_warm_ups(() => {
+  play_from(before_warm_ups, () => {
     (bo, cy, ed) = (returning("bo"), returning("cy"), returning("ed"))
     id = contest_named(bo, "Spring Cup").id
     expect bo.send(Server.standings.list(id)).map(it => (copy it.name, it.place, it.is_finished))

@@ -1,15 +1,17 @@
 import test_tabs { css }
 import server/scenarios { anonymous, as_user, becomes_true }
 import ./contests
-import ./account { joined, signed_in }
-import ./lab { odd_code, open_contest, recipe, record_set, sniff, sniff_sets, with_miss_limit }
+import ./helpers/lab {
+  odd_code, open_contest, recipe, record_set, sniff, sniff_sets, with_miss_limit,
+}
+import ./helpers/users { invited, invited_chemist, signed_in }
 import ./main { play }
-import ./people { invited }
 import ./planning
 import ./roles { Role }
 import ./runs
 import ./sets
 import ./standings
+import ./people
 
 test "a steward sees every path, and each chemist's choices" with scenarios, test_tabs {
   play(() => {
@@ -18,8 +20,8 @@ test "a steward sees every path, and each chemist's choices" with scenarios, tes
     tab = admin.open_tab("/contests/{id}/paths")
     expect tab.screen().contains("once they've taken a set")
 
-    given = sniff_sets(joined("bo"), id, "-+--")
-    sniff(joined("ann"), id, "+++")
+    given = sniff_sets(invited_chemist("bo"), id, "-+--")
+    sniff(invited_chemist("ann"), id, "+++")
     scenarios.wait(2s)
     expect tab.texts(css(".path b")) == ["ann", "bo"]
     expect tab.texts(css(".path small"))
@@ -42,7 +44,7 @@ test "the bench shows where the chemists are, and who is waiting" with scenarios
     _ = record_set(admin, id, recipe(3, 4))
     _ = admin.send(Server.planning.fill(id, 4))
     for (name, answers) in [("ann", "-++-"), ("bo", "++"), ("cy", "---"), ("di", "+")] {
-      sniff(joined(name), id, answers)
+      sniff(invited_chemist(name), id, answers)
     }
 
     tab = admin.open_tab("/contests/{id}/bench")
@@ -63,7 +65,7 @@ test "the bench shows a chemist who is waiting for their first set" with scenari
       admin.send(Server.sets.retire(id, nth, :ready, calls.Seen.of(recipe(1, nth))))
     }
 
-    tab = joined("ann").open_tab("/contests/{id}/run")
+    tab = invited_chemist("ann").open_tab("/contests/{id}/run")
     tab.click("Take my first set")
     expect tab.screen().contains("Rest your nose while a steward pours one.")
     expect admin.open_tab("/contests/{id}/bench").is_visible("Level 1 needs another set for ann.")
@@ -134,7 +136,8 @@ fn can_go_on(name: Str, id: Str) -> Bool {
 
 test "a chemist can't see another's run, or tell whether there is one" with scenarios, test_tabs {
   play(() => {
-    (id, (ann, ann_id), bo) = (open_contest(signed_in("admin"), 2), invited("ann"), joined("bo"))
+    (id, (ann, ann_id), bo) =
+      (open_contest(signed_in("admin"), 2), invited("ann"), invited_chemist("bo"))
     sniff(ann, id, "+")
     for screen in ["bench", "edit", "pouring", "paths", "paths/nobody"] {
       expect bo.open_tab("/contests/{id}/{screen}")

@@ -1,13 +1,13 @@
 // Helpers that set the scene for the other tests.
 import calls { Seen }
 import server/scenarios { TestClient }
-import ../share/ladder { Ladder, MissLimit }
-import ./contests { Setup }
-import ./planning { Sheet }
-import ./runs { HeldSet }
-import ./sets { Recipe }
-import ./stages
-import ./striking { Effect, Reason }
+import ../../share/ladder { Ladder, MissLimit }
+import ../contests { Setup }
+import ../planning { Sheet }
+import ../runs { HeldSet }
+import ../sets { Recipe }
+import ../stages
+import ../striking { Effect, Reason }
 
 pub const spring_cup = Setup {
   title: "Spring Cup",
