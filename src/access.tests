@@ -4,8 +4,8 @@ import server/scenarios { Reply, TestClient, anonymous }
 import server/two_worlds
 import ./contests
 import ./helpers/lab {
-  keep_one_set, new_contest, next_set, open_contest, recipe, record_set, sniff, spring_cup,
-  strike_set, warm_up, warm_up_set,
+  keep_one_set, new_contest, next_set, open_contest, recipe, record_set, retiring, sniff,
+  spring_cup, strike_set, warm_up, warm_up_set,
 }
 import ./helpers/users { invited, invited_chemist, signed_in }
 import ./main { play }
@@ -79,7 +79,7 @@ test "nobody but its stewards can tell a set's odd vial, even by missing it" wit
     (id, first) = (open_contest(admin, 2), recipe(1, 1))
 
     // This leaves only set 1 for Ann to be given.
-    admin.send(Server.sets.retire(id, 2, :ready, Seen.of(recipe(1, 2))))
+    admin.send(retiring(id, 2))
     swapped = Recipe { odd: "113", first_match: "111", second_match: "112" }
     outsiders = [copy ann, copy bo, sam, steward_made_chemist(admin, id)]
     _ = worlds.secretly_either(
@@ -203,7 +203,7 @@ fn pry(outsider: TestClient, id: Str, chemist_id: Str) {
   _ = outsider.post_call(Server.contests.change(id, Edit.of(spring_cup, spring_cup)))
   _ = outsider.post_call(Server.contests.discard(id, Seen.of(contents)))
   _ = outsider.post_call(Server.sets.correct(id, 1, :ready, Edit.of(first, first)))
-  _ = outsider.post_call(Server.sets.retire(id, 1, :ready, Seen.of(first)))
+  _ = outsider.post_call(retiring(id, 1, shown: first))
   _ = outsider.post_call(Server.sets.record(id, Seen.of(spring_cup.ladder), first))
   _ = outsider.post_call(Server.striking.preview(id, 1))
   _ = outsider.post_call(
@@ -229,7 +229,7 @@ fn set_up_users(name: Str) -> Customer {
   tag = name.first_bytes(5)
   own = Recipe { odd: "{tag}2", first_match: "{tag}1", second_match: "{tag}3" }
   _ = admin.send(Server.sets.correct(id, 1, :ready, Edit.of(recipe(1, 1), own)))
-  admin.send(Server.sets.retire(id, 5, :ready, Seen.of(recipe(3, 1))))
+  admin.send(retiring(id, 5, shown: recipe(3, 1)))
   _ = admin.send(Server.sets.correct(id, 5, :retired, Edit.of(recipe(3, 1), recipe(3, 4))))
   _ = admin.send(Server.planning.fill(id, 3))
   sniff(user, id, "+")

@@ -2,13 +2,12 @@
 import calls { Seen }
 import test_tabs { css }
 import server/scenarios { TestClient }
-import ./helpers/lab { next_set, open_contest, recipe, warm_up }
+import ./helpers/lab { next_set, open_contest, retiring, warm_up }
 import ./helpers/users { invited_chemist, signed_in }
 import ./main { play }
 import ./stages
 import ./standings
 import ./runs
-import ./sets
 
 const cut_short: List<Text> = [
   "The contest has closed. You didn't pass a level twice this time.",
@@ -63,8 +62,6 @@ fn try_step(step: Step, chemist: TestClient, steward: TestClient, id: Str) {
     :take_set => _ = chemist.post_call(Server.runs.take_set(id))
     :take_warm_up => _ = chemist.post_call(Server.runs.take_warm_up(id))
     :answer => for n in [1, 2] { _ = chemist.post_call(Server.runs.answer(id, n, "1{n}1")) }
-    :retire_level_1 => for n in [1, 2] {
-      steward.send(Server.sets.retire(id, n, :ready, Seen.of(recipe(1, n))))
-    }
+    :retire_level_1 => for n in [1, 2] { steward.send(retiring(id, n)) }
   }
 }

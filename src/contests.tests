@@ -1,6 +1,6 @@
 import test_tabs { css }
 import server/scenarios
-import ./helpers/lab { new_contest, open_contest, recipe, record_set, spring_cup }
+import ./helpers/lab { change_setup, new_contest, open_contest, recipe, record_set, spring_cup }
 import ./helpers/users { invited, invited_chemist, signed_in }
 import ./main { play }
 import ./stages
@@ -39,7 +39,7 @@ test "the page can show the faintest ladder that a steward can choose" with scen
 test "another steward can edit a contest once they've joined it" with scenarios, test_tabs {
   play(() => {
     (id, (sam, _)) = (new_contest(signed_in("admin")), invited("Sam", :steward))
-    expect sam.send(Server.contests.change(id, Edit.of(spring_cup, spring_cup))) fails e
+    expect change_setup(sam, id, spring_cup) fails e
       and e.message == "That's only for this contest's stewards."
 
     tab = sam.open_tab("/")
@@ -119,8 +119,7 @@ test "a closed contest's description is neither changed nor offered for editing"
       Setup { ..spring_cup, material: "Geraniol" },
       Setup { ..spring_cup, briefing: "Blindfolded" },
     ] {
-      expect admin.send(Server.contests.change(id, Edit.of(spring_cup, relabeled))) fails e
-        and e.message == "This contest has closed."
+      expect change_setup(admin, id, relabeled) fails e and e.message == "This contest has closed."
     }
 
     tab = admin.open_tab("/contests/{id}/bench")

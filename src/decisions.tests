@@ -3,11 +3,12 @@
 import calls { Edit }
 import test_tabs { BrowserTab }
 import server/scenarios { TestClient, wait }
-import ../share/ladder { Ladder }
 import ./contests { Setup }
 import ./helpers/lab {
-  keep_one_set, new_contest, open_contest, seen_sheet, sniff, spring_cup, stocked_contest,
+  fainter_cup, keep_one_set, new_contest, open_contest, seen_sheet, sniff, spring_cup,
+  stocked_contest,
 }
+import ./helpers/pages { type_codes }
 import ./helpers/users { invited_chemist, signed_in }
 import ./main { play }
 import ./planning
@@ -94,21 +95,20 @@ fn begin(decision: Decision, steward: TestClient, id: Str) -> (BrowserTab, Text)
 
   tab = steward.open_tab("/contests/{id}/{screen}")
   tab.click(first_button)
-  if decision is :record | :correct { sets.type_codes(tab, "A", "B", "C") }
+  if decision is :record | :correct { type_codes(tab, "A", "B", "C") }
   if decision is :strike { tab.click("spoiled") }
   (tab, last_button)
 }
 
 // The server refuses some of these at some stages, which then leaves the grounds as they were.
 fn try_change(change: Change, steward: TestClient, id: Str) {
-  fainter = Setup { ..spring_cup, ladder: Ladder { ..spring_cup.ladder, strongest: 5_000 } }
   retitled = Setup { ..spring_cup, title: "Summer Cup" }
   geraniol = Setup { ..spring_cup, material: "Geraniol" }
   SetRecord { status, recipe: first, .. } = copy steward.send(Server.sets.list(id))[0]
   _ = match change {
     :retitle => steward.post_call(Server.contests.change(id, Edit.of(spring_cup, retitled)))
     :new_material => steward.post_call(Server.contests.change(id, Edit.of(spring_cup, geraniol)))
-    :redilute => steward.post_call(Server.contests.change(id, Edit.of(spring_cup, fainter)))
+    :redilute => steward.post_call(Server.contests.change(id, Edit.of(spring_cup, fainter_cup)))
     :plan_more => steward.post_call(Server.planning.fill(id, 3))
     :correct_set => steward.post_call(Server.sets.correct(id, 1, status, Edit.of(first, Recipe {
       ..first,

@@ -3,19 +3,13 @@ import calls { Seen }
 import test_tabs { css }
 import server/scenarios { TestClient }
 import ../share/staircase { Progress }
-import ./helpers/lab { open_contest, sniff, with_miss_limit }
+import ./helpers/lab { has_finished, open_contest, progress_of, run_of, short_cup, sniff }
 import ./helpers/old_data { before_sparing, contest_named, play_from }
+import ./helpers/pages { choose }
 import ./helpers/users { invited_chemist, returning, signed_in }
 import ./main { play }
-import ./runs { choose }
 import ./stages
 import ./standings
-
-const short_cup = with_miss_limit(2)
-
-fn has_finished(chemist: TestClient, id: Str) -> Bool {
-  chemist.send(Server.runs.mine(id)).situation is :finished
-}
 
 // Each line is a place, a name, and the levels passed twice and once.
 fn results(viewer: TestClient, id: Str) -> List<(Int?, Text, Int, Int)> {
@@ -31,13 +25,12 @@ test "a chemist who has passed every level isn't put out before they have a plac
       invited_chemist("bo"),
     )
     sniff(ann, id, "++++++--")
-    run = ann.send(Server.runs.mine(id))
+    run = run_of(ann, id)
     expect run.progress == Progress { level: 1, misses: 1, passed_once: 3 }
     expect run.trials.filter(it => it.outcome is :miss).map(it => it.is_spared) == [false, true]
 
     sniff(ann, id, "++")
-    expect ann.send(Server.runs.mine(id)).progress
-      == Progress { level: 2, misses: 1, passed_once: 3, passed_twice: 1 }
+    expect progress_of(ann, id) == Progress { level: 2, misses: 1, passed_once: 3, passed_twice: 1 }
 
     sniff(ann, id, "-")
     sniff(bo, id, "++-++-")
@@ -57,7 +50,7 @@ test "misses end a run on level 1, or once it has a place" with scenarios {
     (id, ann) = (open_contest(signed_in("admin"), 6, short_cup), invited_chemist("ann"))
     for turn in 0..answers.size {
       sniff(ann, id, answers[turn..turn + 1])
-      expect "{ann.send(Server.runs.mine(id)).progress.misses}" == counted[turn..turn + 1]
+      expect "{progress_of(ann, id).misses}" == counted[turn..turn + 1]
       expect has_finished(ann, id) == (turn == answers.size - 1)
     }
 

@@ -1,5 +1,5 @@
 // Scenes run the real main on a simulated network, disk and clock.
-import server/scenarios
+import server/scenarios { kill, start }
 import ./helpers/users { invited_chemist }  // so that stet eval has it
 
 // Starts the server and runs a scene. Put any settings that the server needs here, as in "LIMIT=5".
@@ -16,4 +16,9 @@ pub fn play_with(files: [(Str, [u8])], scene: fn()) {
   ]
 
   scenarios.run(main, settings: settings, files: files, scene)
+}
+
+pub fn restart() {
+  kill()
+  start([])
 }

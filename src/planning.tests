@@ -2,7 +2,10 @@ import test_tabs { css }
 import server/scenarios
 import ../share/ladder { Ladder }
 import ./contests { Setup }
-import ./helpers/lab { new_contest, recipe, record_set, spring_cup, with_miss_limit }
+import ./helpers/lab {
+  change_setup, fainter_cup, new_contest, recipe, record_set, retiring, seen_sheet, spring_cup,
+  with_miss_limit,
+}
 import ./helpers/users { signed_in }
 import ./main { play }
 
@@ -51,19 +54,15 @@ test "the sheet says what to pour at each level, and its labels don't" with scen
   })
 }
 
-fn seen_sheet(planned: List<SetRecord>) -> Seen<Sheet> {
-  Seen.of(Sheet { material: spring_cup.material, ladder: spring_cup.ladder, sets: planned })
-}
-
 test "a set that was planned after the sheet was read isn't marked as poured" with scenarios {
   play(() => {
     admin = signed_in("admin")
     id = new_contest(admin)
     expect admin.send(Server.planning.fill(id, 1)) == 3
-    sheet = admin.send(Server.sets.list(id)).filter(set => set.recipe.level == 1)
+    sheet = seen_sheet(admin, id, 1)
     expect admin.send(Server.planning.fill(id, 1)) fails e and e.field == "per_level"
     expect admin.send(Server.planning.fill(id, 2)) == 3
-    expect admin.send(Server.planning.mark_poured(id, 1, seen_sheet(sheet))) fails e
+    expect admin.send(Server.planning.mark_poured(id, 1, sheet)) fails e
       and e.code == "changed_elsewhere"
   })
 }
@@ -75,8 +74,7 @@ test "a level that was poured at 1:100 isn't marked as poured at 1:5,000"
     id = new_contest(admin)
     _ = admin.send(Server.planning.fill(id, 1))
     tab = admin.open_tab("/contests/{id}/pouring")
-    fainter = Setup { ..spring_cup, ladder: Ladder { ..spring_cup.ladder, strongest: 5_000 } }
-    _ = admin.send(Server.contests.change(id, calls.Edit.of(spring_cup, fainter)))
+    _ = change_setup(admin, id, fainter_cup)
     for button in ["Mark level 1 as poured", "Mark as poured"] { tab.click(button) }
     expect admin.send(Server.sets.list(id))[0].status == :planned
   })
@@ -87,15 +85,15 @@ test "a planned set that's been retired stays so, whether it's poured or correct
     admin = signed_in("admin")
     id = new_contest(admin)
     _ = admin.send(Server.planning.fill(id, 2))
-    sheet = admin.send(Server.sets.list(id)).filter(set => set.recipe.level == 1)
-    admin.send(Server.sets.retire(id, 1, :planned, Seen.of(sheet[0].recipe)))
+    sheet = seen_sheet(admin, id, 1)
+    first = copy sheet.value.sets[0].recipe
+    admin.send(retiring(id, 1, shown: first, begun_as: :planned))
 
-    expect admin.send(Server.planning.mark_poured(id, 1, seen_sheet(sheet))) fails e
+    expect admin.send(Server.planning.mark_poured(id, 1, sheet)) fails e
       and e.code == "changed_elsewhere"
-    admin.send(Server.planning.mark_poured(id, 1, seen_sheet(sheet.filter(set => set.number == 2))))
-    _ = admin.send(
-      Server.sets.correct(id, 1, :retired, calls.Edit.of(sheet[0].recipe, sheet[0].recipe))
-    )
+    what_is_left = Sheet { ..sheet.value, sets: sheet.value.sets.filter(set => set.number == 2) }
+    admin.send(Server.planning.mark_poured(id, 1, Seen.of(what_is_left)))
+    _ = admin.send(Server.sets.correct(id, 1, :retired, calls.Edit.of(first, first)))
     expect admin.send(Server.sets.list(id))[..2].map(set => set.status) == [:retired, :ready]
   })
 }
@@ -122,7 +120,7 @@ test "a spilled set can be replaced in the largest plan" with scenarios {
     id = admin.send(Server.contests.create(Setup { ..spring_cup, ladder }))
     _ = admin.send(Server.planning.fill(id, 25))
     admin.send(
-      Server.sets.retire(id, 1, :planned, Seen.of(admin.send(Server.sets.list(id))[0].recipe))
+      retiring(id, 1, shown: admin.send(Server.sets.list(id))[0].recipe, begun_as: :planned)
     )
 
     expect admin.send(Server.planning.fill(id, 25)) fails e
@@ -149,7 +147,7 @@ test "a set is refused for lack of room just while 300 aren't retired" (steps: [
       if step is not :record {
         (number, status, seen) =
           in_use.remove(if step is :retire_planned { 0 } else { in_use.size - 1 })
-        admin.send(Server.sets.retire(id, number, status, Seen.of(seen)))
+        admin.send(retiring(id, number, shown: seen, begun_as: status))
       } else if in_use.size < 300 {
         in_use.push((record_set(admin, id, fresh, ladder), :ready, fresh))
       } else {

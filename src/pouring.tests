@@ -2,13 +2,12 @@
 import calls { Edit, Seen }
 import test_tabs { BrowserTab, css }
 import server/scenarios { TestClient, wait }
-import ../share/ladder { Ladder }
-import ./helpers/lab { mark_poured, new_contest, spring_cup }
+import ./helpers/lab { change_setup, fainter_cup, mark_poured, new_contest, retiring, spring_cup }
+import ./helpers/pages { pick_level, type_codes }
 import ./helpers/users { invited }
 import ./main { play }
 import ./planning
-import ./recording { pick_level }
-import ./sets { Recipe, SetStatus, type_codes }
+import ./sets { Recipe, SetStatus }
 import ./contests { Setup }
 
 // Returns Sam, Sue and their contest, whose sets 1, 2 and 3 are planned at levels 1, 2 and 3.
@@ -122,12 +121,12 @@ test "a change to a plan isn't saved to a set that was poured and then retired" 
     (sam, sue, id) = planned_contest()
     plan = saved(sam, id, 1).1
     mark_poured(sue, id, 1)
-    sue.send(Server.sets.retire(id, 1, :ready, Seen.of(plan)))
+    sue.send(retiring(id, 1, shown: plan))
 
     edited = Edit.of(plan, Recipe { ..plan, level: 3 })
     expect sam.send(Server.sets.correct(id, 1, :planned, edited)) fails e
       and e.message == "Set 1 has been retired since you began, so nothing was saved."
-    sam.send(Server.sets.retire(id, 1, :planned, Seen.of(plan)))
+    sam.send(retiring(id, 1, shown: plan, begun_as: :planned))
     expect saved(sam, id, 1) == (:retired, plan)
   })
 }
@@ -138,20 +137,12 @@ fn ready_sets(steward: TestClient, id: Str) -> List<Int> {
   steward.send(Server.sets.list(id)).filter(set => set.status is :ready).map(set => set.number)
 }
 
-fn change_setup(steward: TestClient, id: Str, setup: Setup) {
-  _ = steward.send(Server.contests.change(id, Edit.of(spring_cup, setup)))
-}
-
 fn question(tab: BrowserTab) -> List<Text> { tab.texts(css("dialog h2, dialog p")) }
 
 test "marking a level as poured asks first, and names what it will mark" with scenarios, test_tabs {
   play(() => {
     (sam, sue, id) = planned_contest()
-    change_setup(sue, id, Setup {
-      ..spring_cup,
-      ladder: Ladder { ..spring_cup.ladder, strongest: 5_000 },
-    })
-
+    _ = change_setup(sue, id, fainter_cup)
     _ = sue.send(Server.planning.fill(id, 2))
     tab = sam.open_tab("/contests/{id}/pouring")
     tab.click(mark_level_1)
@@ -176,7 +167,7 @@ test "a change of material stops a level being marked, and one of name doesn't"
     (sam, sue, id) = planned_contest()
     tab = sam.open_tab("/contests/{id}/pouring")
     tab.click(mark_level_1)
-    change_setup(
+    _ = change_setup(
       sue,
       id,
       if is_material {
@@ -237,7 +228,7 @@ fn change_a_set(steward: TestClient, id: Str, change: SetChange) {
     :swap_vials => Recipe { ..plan, odd: plan.first_match, first_match: plan.odd }
     :move_away | :elsewhere => Recipe { ..plan, level: 3 }
     :move_here => Recipe { ..plan, level: 1 }
-    :retire => return steward.send(Server.sets.retire(id, number, :planned, Seen.of(plan)))
+    :retire => return steward.send(retiring(id, number, shown: plan, begun_as: :planned))
   }
 
   _ = steward.send(Server.sets.correct(id, number, :planned, Edit.of(plan, changed)))

@@ -3,21 +3,16 @@ import calls { Edit }
 import test_server { NetworkMode }
 import test_tabs { BrowserTab, css }
 import server/scenarios { TestClient, wait }
-import ../share/ladder { Ladder }
-import ./contests { Setup }
-import ./helpers/lab { new_contest, record_set, spring_cup }
+import ./helpers/lab { change_setup, fainter_cup, new_contest, record_set }
+import ./helpers/pages { pick_level, type_codes }
 import ./helpers/users { signed_in }
 import ./main { play }
-import ./sets { Recipe, type_codes }
+import ./sets { Recipe }
 
 fn open_dialog(steward: TestClient, id: Str) -> BrowserTab {
   tab = steward.open_tab("/contests/{id}/bench")
   tab.click("Record a set")
   tab
-}
-
-pub fn pick_level(tab: BrowserTab, level: Int) {
-  tab.type("Dilution level", "Level {level} ({spring_cup.ladder.dilution(level)})")
 }
 
 // Records A1, A2 and A3, if the letter is A.
@@ -205,8 +200,7 @@ test "a set that's stopped by a new dilution is saved at the next press" with sc
     admin = signed_in("admin")
     id = new_contest(admin)
     tab = open_dialog(admin, id)
-    fainter = Setup { ..spring_cup, ladder: Ladder { ..spring_cup.ladder, strongest: 5_000 } }
-    _ = admin.send(Server.contests.change(id, Edit.of(spring_cup, fainter)))
+    _ = change_setup(admin, id, fainter_cup)
     wait(pause)
     record(tab, "A")
     expect saved_sets(admin, id).is_empty() and tab.has_text(css(".form-error"), "has changed")

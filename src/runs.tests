@@ -4,10 +4,12 @@ import test_tabs { BrowserTab, css }
 import server/scenarios { anonymous, becomes_true, kill, start, wait }
 import ./contests
 import ./helpers/lab {
-  next_set, odd_code, open_contest, recipe, record_set, sniff, sniff_sets, vial_for,
+  next_set, odd_code, open_contest, progress_of, recipe, record_set, retiring, run_of, sniff,
+  sniff_sets,
 }
+import ./helpers/pages { choose }
 import ./helpers/users { invited, invited_chemist, signed_in }
-import ./main { play }
+import ./main { play, restart }
 import ./sets
 import ./stages
 import ./standings
@@ -30,7 +32,7 @@ test "a chemist answers only the set that they were given, and only once" with s
     ann.send(Server.runs.answer(id, n, set.codes[0]))
     expect ann.send(Server.runs.answer(id, n, odd)) fails e
       and e.message.contains("already answered")
-    expect ann.send(Server.runs.mine(id)).progress == Progress { misses: 1 }
+    expect progress_of(ann, id) == Progress { misses: 1 }
   })
 }
 
@@ -44,7 +46,7 @@ test "of three answers that are sent at once, only one counts" with scenarios {
       expect replies.count(reply => reply.status() == 200) == 1
     })
 
-    expect ann.send(Server.runs.mine(id)).trials.size == 1
+    expect run_of(ann, id).trials.size == 1
   })
 }
 
@@ -64,7 +66,7 @@ test "a set that's corrected as it's taken is marked by the codes that were show
     id = open_contest(admin, 2)
 
     // This leaves only set 1 for Ann to be given.
-    admin.send(Server.sets.retire(id, 2, :ready, Seen.of(recipe(1, 2))))
+    admin.send(retiring(id, 2))
     correcting = Server.sets.correct(id, 1, :ready, Edit.of(recipe(1, 1), recipe(1, 9)))
     (set, reply) = simulate(
       only: [],
@@ -73,7 +75,7 @@ test "a set that's corrected as it's taken is marked by the codes that were show
     expect odd_code(set) == if reply.status() == 200 { "192" } else { "112" }
 
     ann.send(Server.runs.answer(id, 1, odd_code(set)))
-    expect ann.send(Server.runs.mine(id)).progress == Progress { has_one_right: true }
+    expect progress_of(ann, id) == Progress { has_one_right: true }
   })
 }
 
@@ -86,14 +88,12 @@ test "an answer to a set that's being retired counts just if it's accepted" with
       only: [],
       () => tasks.all(
         () => ann.post_call(Server.runs.answer(id, set.number, set.codes[0])),
-        () => admin.post_call(
-          Server.sets.retire(id, set.number, :ready, Seen.of(recipe(1, set.number)))
-        ),
+        () => admin.post_call(retiring(id, set.number)),
       ),
     )
     expect retired.status() == 200
 
-    (run, counted) = (ann.send(Server.runs.mine(id)), if answered.status() == 200 { 1 } else { 0 })
+    (run, counted) = (run_of(ann, id), if answered.status() == 200 { 1 } else { 0 })
     expect run.trials.size == counted and run.progress.misses == counted
     expect next_set(ann, id).number == 3 - set.number
   })
@@ -118,7 +118,7 @@ test "an answer is saved once, even if the server crashes or its disk fails" wit
       (ann.with_header("idempotency-key", "k1"), Server.runs.answer(id, set.number, odd_code(set)))
     _ = simulate(() => same_call.post_call(answering))
     same_call.send(answering)
-    run = ann.send(Server.runs.mine(id))
+    run = run_of(ann, id)
     expect run.trials.size == 1 and run.progress == Progress { has_one_right: true }
   })
 }
@@ -129,7 +129,7 @@ test "nobody goes on once their run has ended, or the contest has closed" with s
     (admin, ann, bo) = (signed_in("admin"), invited_chemist("ann"), invited_chemist("bo"))
     id = open_contest(admin)
     sniff(ann, id, whole_run)
-    expect ann.send(Server.runs.mine(id)).situation == :finished
+    expect run_of(ann, id).situation == :finished
     expect ann.send(Server.runs.take_set(id)) fails e and e.message == "Your run has ended."
 
     set = next_set(bo, id)
@@ -148,7 +148,7 @@ test "a set that's been handed out can't be corrected, but can be retired" with 
     expect admin.send(Server.sets.correct(id, n, :ready, Edit.of(held, recipe(1, 9)))) fails e
       and e.message == "Set {n} has been handed out, so it can only be retired or struck."
 
-    admin.send(Server.sets.retire(id, n, :ready, Seen.of(held)))
+    admin.send(retiring(id, n, shown: held))
     expect ann.send(Server.runs.answer(id, n, held.odd)) fails e and e.message.contains("retired")
     expect next_set(ann, id).number == 3 - n
   })
@@ -202,7 +202,7 @@ test "any run goes as the brief says" (answers: [Bool; 16], luck: [Bool; 16]) wi
       }
     }
 
-    run = ann.send(Server.runs.mine(id))
+    run = run_of(ann, id)
     trials = run.trials
     expect run.progress.misses == misses and trials.map(trial => trial.is_spared) == spared
     expect trials.map(trial => trial.level) == path
@@ -215,22 +215,6 @@ test "any run goes as the brief says" (answers: [Bool; 16], luck: [Bool; 16]) wi
 }
 
 // ## Through the page
-
-// Takes a set and answers it for each of `answers`, and returns what the chemist is told after
-// the last.
-pub fn choose(tab: BrowserTab, answers: Str) -> List<Text> {
-  for answer in answers.bytes {
-    tab.click(css(".offers .primary"))
-    code = copy tab.texts(css(".choices text"))[vial_for(answer)]
-    tab.click("Vial {code}")
-    tab.click("Lock in my answer")
-    verdict = if answer == '+' { "was" } else { "wasn't" }
-    expect tab.texts(css(".sniffing h2")) == ["That {verdict} the odd one"]
-    expect not tab.texts(css(".sniffing"))[0].contains(code)
-  }
-
-  tab.texts(css(".sniffing p"))
-}
 
 test "a chemist passes, slips back, passes again and runs out of misses" with scenarios, test_tabs {
   play(() => {
@@ -297,9 +281,8 @@ test "an answer counts once, whatever the network does, and lasts" with scenario
     tab.click("Lock in my answer")
     wait(45s)
     expect tab.is_visible("That was the odd one")
-    kill()
-    start([])
-    expect ann.send(Server.runs.mine(id)).progress == Progress { has_one_right: true }
+    restart()
+    expect progress_of(ann, id) == Progress { has_one_right: true }
   })
 }
 
@@ -317,7 +300,7 @@ test "a late answer from a second device is refused, and says why" with scenario
       9s,
       () => phone.screen().contains("You've already answered set {set.number}"),
     )
-    expect ann.send(Server.runs.mine(id)).progress == Progress { misses: 1 }
+    expect progress_of(ann, id) == Progress { misses: 1 }
   })
 }
 
@@ -329,14 +312,14 @@ test "a chemist whose last set is retired waits until there's another" with scen
     tab = ann.open_tab("/contests/{id}/run")
     tab.click("Take my next set")
     n = next_set(ann, id).number
-    admin.send(Server.sets.retire(id, n, :ready, Seen.of(recipe(1, n))))
+    admin.send(retiring(id, n))
     expect becomes_true(2s, () => tab.is_visible("A steward has retired set {n}"))
     expect tab.screen().contains("There's no new set for you at level 1.")
 
     _ = record_set(admin, id, recipe(1, 3))
     wait(2s)
     expect choose(tab, "+") == ["You've passed level 1, and go on to level 2."]
-    expect ann.send(Server.runs.mine(id)).trials[1].choice == "132"
+    expect run_of(ann, id).trials[1].choice == "132"
   })
 }
 

@@ -1,7 +1,10 @@
 import test_tabs { BrowserTab, css }
 import server/scenarios
 import ./contests { Setup }
-import ./helpers/lab { new_contest, recipe, record_set, spring_cup }
+import ./helpers/lab {
+  change_setup, fainter_cup, new_contest, recipe, record_set, retiring, spring_cup,
+}
+import ./helpers/pages { type_codes }
 import ./helpers/users { invited, signed_in }
 import ./main { play }
 import ./planning
@@ -43,8 +46,7 @@ test "a steward who hasn't joined a contest can't see or touch its sets" with sc
     expect record_set(admin, id, recipe(1, 2)) fails e and e.kind is :forbidden
     expect admin.send(Server.sets.correct(id, 1, :ready, Edit.of(first, first))) fails e
       and e.kind is :forbidden
-    expect admin.send(Server.sets.retire(id, 1, :ready, Seen.of(first))) fails e
-      and e.kind is :forbidden
+    expect admin.send(retiring(id, 1, shown: first)) fails e and e.kind is :forbidden
   })
 }
 
@@ -56,7 +58,7 @@ test "a level can't be dropped while it has sets" with scenarios {
     shortening = Edit.of(spring_cup, Setup { ..spring_cup, ladder: Ladder { levels: 2 } })
     expect admin.send(Server.contests.change(id, shortening)) fails e
       and e.message == "Retire the sets beyond level 2 first."
-    admin.send(Server.sets.retire(id, 1, :ready, Seen.of(recipe(3, 1))))
+    admin.send(retiring(id, 1, shown: recipe(3, 1)))
     expect admin.send(Server.contests.change(id, shortening)).ladder.levels == 2
   })
 }
@@ -67,20 +69,13 @@ test "a set that was poured at 1:100 doesn't become 1:5,000" with scenarios {
     id = new_contest(admin)
     _ = record_set(admin, id, recipe(1, 1))
     _ = admin.send(Server.planning.fill(id, 1))
-    fainter = Setup { ..spring_cup, ladder: Ladder { ..spring_cup.ladder, strongest: 5_000 } }
-    expect admin.send(Server.contests.change(id, Edit.of(spring_cup, fainter))) fails e
+    expect change_setup(admin, id, fainter_cup) fails e
       and e.message == "Some sets have been poured at the old dilutions. Retire them first."
 
     // The sets that are only planned don't stand in the way.
-    admin.send(Server.sets.retire(id, 1, :ready, Seen.of(recipe(1, 1))))
-    expect admin.send(Server.contests.change(id, Edit.of(spring_cup, fainter))) == fainter
+    admin.send(retiring(id, 1))
+    expect change_setup(admin, id, fainter_cup) == fainter_cup
   })
-}
-
-pub fn type_codes(tab: BrowserTab, odd: Str, first_match: Str, second_match: Str) {
-  tab.type("Odd vial's code", odd)
-  tab.type("First matching vial", first_match)
-  tab.type("Second matching vial", second_match)
 }
 
 test "a steward records two sets, corrects one and retires the other" with scenarios, test_tabs {

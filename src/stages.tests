@@ -2,7 +2,9 @@ import calls { Edit }
 import test_tabs
 import server/scenarios
 import ../share/ladder { Ladder }
-import ./helpers/lab { new_contest, open_contest, recipe, record_set, sniff, spring_cup }
+import ./helpers/lab {
+  change_setup, new_contest, open_contest, recipe, record_set, sniff, spring_cup,
+}
 import ./helpers/users { invited_chemist, signed_in }
 import ./main { play }
 import ./sets { Recipe }
@@ -43,8 +45,7 @@ test "an opened contest keeps its ladder, and a closed one stays as it is" with 
 
     id = open_contest(admin)
     kinder = Setup { ..spring_cup, ladder: Ladder { ..spring_cup.ladder, miss_limit: 9 } }
-    expect admin.send(Server.contests.change(id, Edit.of(spring_cup, kinder))) fails e
-      and e.kind is :invalid
+    expect change_setup(admin, id, kinder) fails e and e.kind is :invalid
     contents = contests.Contents { setup: spring_cup, set_count: 18 }
     expect admin.send(Server.contests.discard(id, Seen.of(contents))) fails e and e.kind is :invalid
     expect invited_chemist("ann").send(Server.stages.close(id, 0)) fails e and e.kind is :forbidden

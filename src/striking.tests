@@ -4,28 +4,19 @@ import test_tabs { css }
 import server/scenarios { TestClient, becomes_true, kill, start, wait }
 import ../share/staircase { Progress }
 import ./helpers/lab {
-  keep_one_set, next_set, odd_code, open_contest, recipe, record_set, sniff, sniff_sets, strike_set,
-  warm_up, with_miss_limit,
+  has_finished, keep_one_set, next_set, odd_code, open_contest, progress_of, recipe, record_set,
+  retiring, run_of, short_cup, sniff, sniff_sets, strike_set, warm_up,
 }
 import ./helpers/old_data { before_sparing, contest_named, play_from }
+import ./helpers/pages { choose }
 import ./helpers/users { invited, invited_chemist, returning, signed_in }
-import ./main { play }
+import ./main { play, restart }
 import ./roles { Role }
-import ./runs { choose }
 import ./stages
 import ./standings
 import ./contests
 import ./people
-
-const short_cup = with_miss_limit(2)
-
-fn progress_of(chemist: TestClient, id: Str) -> Progress {
-  chemist.send(Server.runs.mine(id)).progress
-}
-
-fn has_finished(chemist: TestClient, id: Str) -> Bool {
-  chemist.send(Server.runs.mine(id)).situation is :finished
-}
+import ./runs
 
 test "a run that a bad set had ended reopens where it stands" with scenarios {
   play(() => {
@@ -36,7 +27,7 @@ test "a run that a bad set had ended reopens where it stands" with scenarios {
 
     expect strike_set(sam, id, bad) == Effect { misses: 1, runs: 1 }
     expect progress_of(ann, id) == Progress { level: 1, misses: 1, passed_once: 1, passed_twice: 1 }
-    expect ann.send(Server.runs.mine(id)).trials.size == 6
+    expect run_of(ann, id).trials.size == 6
     expect not ann.send(Server.standings.list(id))[0].is_finished
 
     expect sniff_sets(ann, id, "++++-").all(set => set.number != bad)
@@ -77,7 +68,7 @@ test "a spared miss gives nothing back, and later misses go by the new count" wi
     expect progress_of(ann, id) == Progress { misses: 1, passed_once: 3 }
     expect strike_set(admin, id, given[6].number) == Effect { misses: 1, runs: 0 }
     expect progress_of(ann, id) == Progress { misses: 0, passed_once: 3 }
-    expect ann.send(Server.runs.mine(id)).trials[7].is_spared
+    expect run_of(ann, id).trials[7].is_spared
 
     sniff(ann, id, "-")
     expect progress_of(ann, id).misses == 1 and not has_finished(ann, id)
@@ -92,7 +83,7 @@ test "a disabled chemist gets each miss back once, even in a retired set" with s
     id = open_contest(admin, 3, short_cup)
     [first, second] = sniff_sets(bo, id, "--").map(set => set.number) else panic("two were given")
     admin.send(Server.people.set_disabled(bo_id, true))
-    admin.send(Server.sets.retire(id, second, :ready, Seen.of(recipe(1, second))))
+    admin.send(retiring(id, second))
     expect strike_set(admin, id, first) == Effect { misses: 1, runs: 1 }
     expect strike_set(admin, id, second) == Effect { misses: 1, runs: 0 }
     for number in [first, second] {
@@ -102,8 +93,7 @@ test "a disabled chemist gets each miss back once, even in a retired set" with s
     expect admin.send(Server.striking.list(id)).map(set => set.reason)
       == [:recorded_wrongly, :recorded_wrongly]
 
-    kill()
-    start([])
+    restart()
     admin.send(Server.people.set_disabled(bo_id, false))
     returned = signed_in("bo")
     expect next_set(returned, id).number == 6 - first - second
@@ -131,7 +121,7 @@ test "a run that was saved with the strict ending reopens, and keeps that ending
       _ = record_set(admin, id, recipe(level, nth), contest.setup.ladder)
     }
 
-    last = ann.send(Server.runs.mine(id)).trials[7].set_number
+    last = run_of(ann, id).trials[7].set_number
     expect strike_set(admin, id, last) == Effect { misses: 1, runs: 1 }
     expect progress_of(ann, id) == Progress { level: 1, misses: 1, passed_once: 3 }
     sniff(ann, id, "++")
@@ -278,7 +268,7 @@ test "any answers and strikes go as the rules say, after any warm-ups" (
 
       for i in 0..answers.size {
         (now, is_right) = (modeled(paths[who], struck), answers[i] == '+')
-        if chemists[who].send(Server.runs.mine(id)).situation is :finished | :waiting { break }
+        if run_of(chemists[who], id).situation is :finished | :waiting { break }
         set_number = sniff_sets(chemists[who], id, answers[i..i + 1])[0].number
         expect not struck.has(set_number) and warm_up_sets[who] != set_number
         is_spared = not is_right and now.misses == 1 and now.level > 1 and now.passed_twice == 0
@@ -286,7 +276,7 @@ test "any answers and strikes go as the rules say, after any warm-ups" (
       }
 
       for i, path in paths {
-        run = chemists[i].send(Server.runs.mine(id))
+        run = run_of(chemists[i], id)
         expect run.progress == modeled(path, struck)
         expect (run.situation is :finished) == is_over(modeled(path, struck))
         expect run.trials.map(it => (it.set_number, it.is_spared, it.is_struck))

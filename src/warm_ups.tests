@@ -5,13 +5,14 @@ import test_tabs { BrowserTab, css }
 import server/scenarios { TestClient, becomes_true, kill, start, wait }
 import ../share/staircase { Progress }
 import ./helpers/lab {
-  keep_one_set, next_set, odd_code, open_contest, recipe, record_set, sniff, sniff_sets,
-  stocked_contest, strike_set, vial_for, warm_up, warm_up_set, with_miss_limit,
+  keep_one_set, next_set, odd_code, open_contest, progress_of, recipe, record_set, retiring, run_of,
+  short_cup, sniff, sniff_sets, stocked_contest, strike_set, warm_up, warm_up_set,
 }
 import ./helpers/old_data { before_warm_ups, contest_named, play_from }
+import ./helpers/pages { choose, lock_in }
 import ./helpers/users { invited, invited_chemist, returning, signed_in }
-import ./main { play }
-import ./runs { RunReport, WarmUpResult, choose }
+import ./main { play, restart }
+import ./runs { RunReport, WarmUpResult }
 import ./striking { Effect }
 import ./standings
 import ./sets
@@ -19,16 +20,8 @@ import ./watching
 import ./tallies
 import ./stages
 
-const short_cup = with_miss_limit(2)
 const had_one = "You've already had your warm-up in this contest."
 const too_late = "Your run has started, so it's too late for a warm-up."
-
-fn run_of(chemist: TestClient, id: Str) -> RunReport { chemist.send(Server.runs.mine(id)) }
-
-fn restart() {
-  kill()
-  start([])
-}
 
 // ## Calling the server directly, as anyone could
 
@@ -71,7 +64,7 @@ test "a chemist has one warm-up in each contest" with scenarios {
 
     // Losing her first set that counts doesn't bring it back.
     first = next_set(ann, id).number
-    admin.send(Server.sets.retire(id, first, :ready, Seen.of(recipe(1, first))))
+    admin.send(retiring(id, first))
     expect ann.send(Server.runs.take_warm_up(id)) fails e and e.message == had_one
     expect warm_up_set(ann, open_contest(admin, 2)).is_warm_up
   })
@@ -86,7 +79,7 @@ test "a set that counts can't be made a warm-up, or be followed by one" with sce
     expect not set.is_warm_up and run_of(cy, id).situation == :sniffing(set)
 
     sniff(cy, id, "-")
-    expect run_of(cy, id).progress == Progress { misses: 1 }
+    expect progress_of(cy, id) == Progress { misses: 1 }
     expect cy.send(Server.runs.take_warm_up(id)) fails e and e.message == too_late
 
     // The miss comes back, but the answer is still in his path.
@@ -104,7 +97,7 @@ test "a chemist who loses their first set, of either kind, can take either kind"
     if is_struck {
       _ = strike_set(sam, id, lost.number)
     } else {
-      sam.send(Server.sets.retire(id, lost.number, :ready, Seen.of(recipe(1, lost.number))))
+      sam.send(retiring(id, lost.number))
     }
 
     expect di.send(Server.runs.answer(id, lost.number, odd_code(lost))) fails e
@@ -113,7 +106,7 @@ test "a chemist who loses their first set, of either kind, can take either kind"
     set = if is_warm_up { warm_up_set(di, id) } else { next_set(di, id) }
     di.send(Server.runs.answer(id, set.number, set.codes[0]))
     expect set.is_warm_up == is_warm_up
-    expect run_of(di, id).progress == Progress { misses: if is_warm_up { 0 } else { 1 } }
+    expect progress_of(di, id) == Progress { misses: if is_warm_up { 0 } else { 1 } }
   })
 }
 
@@ -148,7 +141,7 @@ test "the bench doesn't count warm-ups, and a strike gives nothing back for them
     expect tally.set.times_handed_out == 4
 
     expect strike_set(admin, id, 1) == Effect { misses: 1, runs: 0 }
-    expect run_of(ann, id).progress == Progress {}
+    expect progress_of(ann, id) == Progress {}
   })
 }
 
@@ -190,7 +183,7 @@ test "a chemist who asks for both kinds of set at once gets one, which stays wha
 
     is_warm_up = warming.status() == 200
     expect sniff_sets(ann, id, "-")[0].is_warm_up == is_warm_up
-    expect run_of(ann, id).progress == Progress { misses: if is_warm_up { 0 } else { 1 } }
+    expect progress_of(ann, id) == Progress { misses: if is_warm_up { 0 } else { 1 } }
   })
 }
 
@@ -226,11 +219,6 @@ fn figures(tab: BrowserTab) -> List<Text> { tab.texts(css("dt + dd")) }
 
 const at_the_start: List<Text> = ["1 of 3", "0 of 2", "0 of 2", "None"]
 
-fn lock_in(tab: BrowserTab, answer: u8) {
-  tab.click("Vial {tab.texts(css(".choices text"))[vial_for(answer)]}")
-  tab.click("Lock in my answer")
-}
-
 test "a chemist warms up, misses, and still has both of her misses" with scenarios, test_tabs {
   play(() => {
     (id, ann) = (open_contest(signed_in("admin"), 8, short_cup), invited_chemist("ann"))
@@ -249,7 +237,7 @@ test "a chemist warms up, misses, and still has both of her misses" with scenari
     tab.reload()
     expect tab.texts(css(".sniffing")) == shown
 
-    lock_in(tab, '-')
+    _ = lock_in(tab, '-')
     expect headline(tab) == "That wasn't the odd one" and offers(tab) == just_the_run
     expect tab.screen().contains("That was your warm-up, so it doesn't count.")
     expect figures(tab) == at_the_start and tab.count(css(".chart, table")) == 0
@@ -270,7 +258,7 @@ test "a right warm-up is no part of a pass, or of a path on any screen" with sce
     id = open_contest(admin, 8, short_cup)
     tab = bo.open_tab("/contests/{id}/run")
     tab.click("Warm up first")
-    lock_in(tab, '+')
+    _ = lock_in(tab, '+')
     expect headline(tab) == "That was the odd one" and figures(tab) == at_the_start
 
     expect choose(tab, "+") == ["Get the next one right to pass level 1."]
@@ -293,7 +281,7 @@ test "a chemist who starts their run isn't offered a warm-up again" with scenari
     tab = cy.open_tab("/contests/{id}/run")
     tab.click("Take my first set")
     expect offers(tab) == ["Lock in my answer"] and not tab.is_visible(label)
-    lock_in(tab, '-')
+    _ = lock_in(tab, '-')
     expect offers(tab) == ["Take my next set"] and figures(tab)[2] == "1 of 2"
   })
 }
@@ -304,13 +292,13 @@ test "a chemist whose warm-up is retired is offered both buttons again" with sce
     id = open_contest(sam, 8, short_cup)
     n = warm_up_set(di, id).number
     tab = di.open_tab("/contests/{id}/run")
-    sam.send(Server.sets.retire(id, n, :ready, Seen.of(recipe(1, n))))
+    sam.send(retiring(id, n))
     expect becomes_true(2s, () => headline(tab) == "A steward has retired set {n}")
     expect offers(tab) == both
 
     tab.click("Take my first set")
     expect not tab.is_visible(label)
-    lock_in(tab, '-')
+    _ = lock_in(tab, '-')
     expect figures(tab)[2] == "1 of 2"
   })
 }
@@ -319,9 +307,7 @@ test "a chemist who has to wait for a set can still warm up" with scenarios, tes
   play(() => {
     (admin, ann) = (signed_in("admin"), invited_chemist("ann"))
     id = open_contest(admin, 2, short_cup)
-    for n in [1, 2] {
-      admin.send(Server.sets.retire(id, n, :ready, Seen.of(recipe(1, n))))
-    }
+    for n in [1, 2] { admin.send(retiring(id, n)) }
 
     tab = ann.open_tab("/contests/{id}/run")
     tab.click(both[each(0, 1)])
@@ -379,12 +365,12 @@ test "a contest that was saved before warm-ups offers one to just those who have
     }
 
     sniff(cy, id, "-")
-    expect run_of(cy, id).progress == Progress { misses: 1 }
+    expect progress_of(cy, id) == Progress { misses: 1 }
 
     eds_tab = ed.open_tab("/contests/{id}/run")
     expect offers(eds_tab) == both
     eds_tab.click("Warm up first")
-    lock_in(eds_tab, '-')
+    _ = lock_in(eds_tab, '-')
     expect figures(eds_tab) == at_the_start
   })
 }

@@ -2,7 +2,7 @@ import test_tabs { css }
 import server/scenarios { anonymous, as_user, becomes_true }
 import ./contests
 import ./helpers/lab {
-  odd_code, open_contest, recipe, record_set, sniff, sniff_sets, with_miss_limit,
+  odd_code, open_contest, recipe, record_set, retiring, run_of, sniff, sniff_sets, with_miss_limit,
 }
 import ./helpers/users { invited, invited_chemist, signed_in }
 import ./main { play }
@@ -61,9 +61,7 @@ test "the bench shows a chemist who is waiting for their first set" with scenari
   play(() => {
     admin = signed_in("admin")
     id = open_contest(admin, 2)
-    for nth in 1..=2 {
-      admin.send(Server.sets.retire(id, nth, :ready, calls.Seen.of(recipe(1, nth))))
-    }
+    for nth in 1..=2 { admin.send(retiring(id, nth)) }
 
     tab = invited_chemist("ann").open_tab("/contests/{id}/run")
     tab.click("Take my first set")
@@ -161,6 +159,6 @@ test "a steward who is made a chemist no longer sees any choice or odd vial" wit
     expect sam.send(Server.watching.one(id, ann_id)) fails e and e.kind is :forbidden
     expect sam.send(Server.watching.everyone(id)) fails e and e.kind is :forbidden
     expect sam.send(Server.sets.list(id)) fails e and e.kind is :forbidden
-    expect sam.send(Server.runs.mine(id)).trials.is_empty()
+    expect run_of(sam, id).trials.is_empty()
   })
 }

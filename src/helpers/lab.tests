@@ -1,11 +1,12 @@
-// Helpers that set the scene for the other tests.
-import calls { Seen }
+// Contests, sets and runs, by direct calls to the server.
+import calls { Edit, ExportCall, Seen }
 import server/scenarios { TestClient }
 import ../../share/ladder { Ladder, MissLimit }
+import ../../share/staircase { Progress }
 import ../contests { Setup }
 import ../planning { Sheet }
-import ../runs { HeldSet }
-import ../sets { Recipe }
+import ../runs { HeldSet, RunReport }
+import ../sets { Recipe, SetStatus }
 import ../stages
 import ../striking { Effect, Reason }
 
@@ -19,8 +20,23 @@ pub fn with_miss_limit(miss_limit: MissLimit) -> Setup {
   Setup { ..spring_cup, ladder: Ladder { ..spring_cup.ladder, miss_limit } }
 }
 
+pub const short_cup = with_miss_limit(2)
+
+// Level 1 is 1:5,000 here, and not 1:100.
+pub const fainter_cup = Setup {
+  ..spring_cup,
+  ladder: Ladder { ..spring_cup.ladder, strongest: 5_000 },
+}
+
+// ## What a steward does
+
 pub fn new_contest(steward: TestClient, setup: Setup = spring_cup) -> Text {
   steward.send(Server.contests.create(setup))
+}
+
+// The contest's setup has to be `spring_cup` until now.
+pub fn change_setup(steward: TestClient, id: Str, setup: Setup) -> Setup {
+  steward.send(Server.contests.change(id, Edit.of(spring_cup, setup)))
 }
 
 // Level 2's third set has the codes 231, 232 and 233. The odd vial always ends in 2.
@@ -80,11 +96,44 @@ pub fn seen_sheet(steward: TestClient, id: Str, level: Int) -> Seen<Sheet> {
   Seen.of(Sheet { material: setup.material, ladder: setup.ladder, sets: planned })
 }
 
+// The call that retires a set, from a screen that showed it with this recipe and status. The
+// default is the recipe that a set on level 1 has in `stocked_contest`.
+pub fn retiring(
+  id: Str,
+  number: Int,
+  shown: Recipe? = none,
+  begun_as: SetStatus = :ready,
+) -> ExportCall<()> {
+  Server.sets.retire(id, number, begun_as, Seen.of(shown else recipe(1, number)))
+}
+
 // Retires all of a level's sets but the first, so that everyone there is given that one.
 pub fn keep_one_set(steward: TestClient, id: Str, level: Int) {
   for set in steward.send(Server.sets.list(id)).filter(it => it.recipe.level == level)[1..] {
-    steward.send(Server.sets.retire(id, set.number, set.status, Seen.of(set.recipe)))
+    steward.send(retiring(id, set.number, shown: set.recipe, begun_as: set.status))
   }
+}
+
+// Returns what the steward was shown before they confirmed.
+pub fn strike_set(
+  steward: TestClient,
+  id: Str,
+  number: Int,
+  reason: Reason = :recorded_wrongly,
+) -> Effect {
+  effect = steward.send(Server.striking.preview(id, number))
+  steward.send(Server.striking.strike(id, number, Seen.of(effect), reason))
+  effect
+}
+
+// ## What a chemist does
+
+pub fn run_of(chemist: TestClient, id: Str) -> RunReport { chemist.send(Server.runs.mine(id)) }
+
+pub fn progress_of(chemist: TestClient, id: Str) -> Progress { run_of(chemist, id).progress }
+
+pub fn has_finished(chemist: TestClient, id: Str) -> Bool {
+  run_of(chemist, id).situation is :finished
 }
 
 pub fn next_set(chemist: TestClient, id: Str) -> HeldSet {
@@ -98,7 +147,7 @@ pub fn warm_up_set(chemist: TestClient, id: Str) -> HeldSet {
 }
 
 fn held_set(chemist: TestClient, id: Str) -> HeldSet {
-  :sniffing(set) = chemist.send(Server.runs.mine(id)).situation else panic("no set was left")
+  :sniffing(set) = run_of(chemist, id).situation else panic("no set was left")
   set
 }
 
@@ -127,16 +176,4 @@ pub fn warm_up(chemist: TestClient, id: Str, answer: u8) -> HeldSet {
   set = warm_up_set(chemist, id)
   chemist.send(Server.runs.answer(id, set.number, set.codes[vial_for(answer)]))
   set
-}
-
-// Returns what the steward was shown before they confirmed.
-pub fn strike_set(
-  steward: TestClient,
-  id: Str,
-  number: Int,
-  reason: Reason = :recorded_wrongly,
-) -> Effect {
-  effect = steward.send(Server.striking.preview(id, number))
-  steward.send(Server.striking.strike(id, number, Seen.of(effect), reason))
-  effect
 }
