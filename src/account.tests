@@ -1,4 +1,4 @@
-import test_tabs { BrowserTab, open_tab }
+import test_tabs { css, open_tab }
 import server/scenarios { Reply, anonymous, checkpoint }
 import ./helpers/pages { sign_in_by_form }
 import ./helpers/users { invited_chemist, mailed_code, signed_in }
@@ -6,6 +6,15 @@ import ./main { play }
 
 fn post_join(name: Str, code: Text?) -> Reply {
   anonymous().post_call(Server.account.join(name, "{name}@example.com", "a-password", code))
+}
+
+test "a visitor can sign in, and has no way to create an account" with scenarios, test_tabs {
+  play(() => {
+    tab = open_tab("/")
+    expect tab.texts(css("main button")) == ["Sign in"]
+    expect tab.texts(css("main a")) == ["The Finest Nose", "Forgot your password?"]
+    expect tab.is_visible("New here? Ask your lab's steward for an invitation.")
+  })
 }
 
 test "signing in takes the right password, which its owner can change" with scenarios, test_tabs {

@@ -3,11 +3,12 @@ import calls { Edit }
 import test_server { NetworkMode }
 import test_tabs { BrowserTab, css }
 import server/scenarios { TestClient, wait }
-import ./helpers/lab { change_setup, fainter_cup, new_contest, record_set }
+import ./helpers/lab { change_setup, fainter_cup, new_contest, open_contest, record_set, short_cup }
 import ./helpers/pages { pick_level, type_codes }
 import ./helpers/users { signed_in }
 import ./main { play }
 import ./sets { Recipe }
+import ./stages
 
 fn open_dialog(steward: TestClient, id: Str) -> BrowserTab {
   tab = steward.open_tab("/contests/{id}/bench")
@@ -136,6 +137,22 @@ test "a refused set is put back in the form, and can be mended" with scenarios, 
     tab.click("Record set")
     expect saved_sets(admin, id) == ["1: A2 X Y", "3: A1 A3 A4"]
     expect on_screen(tab) == ["3", "", "", ""] and tab.count(css(".field-error")) == 0
+  })
+}
+
+test "a set is put back in the form if the contest closes while it's on its way"
+    with scenarios, test_tabs {
+  play(() => {
+    admin = signed_in("admin")
+    id = open_contest(admin, 6, short_cup)
+    (tab, before) = (open_dialog(admin, id), saved_sets(admin, id))
+    pick_level(tab, 2)
+    record_slowly(tab, "A")
+    admin.send(Server.stages.close(id, 0))
+    wait(5s)
+    expect saved_sets(admin, id) == before
+    expect on_screen(tab) == ["2", "A1", "A2", "A3"]
+    expect tab.texts(css("dialog .form-error")) == ["This contest has closed."]
   })
 }
 

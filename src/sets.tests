@@ -1,11 +1,12 @@
 import test_tabs { BrowserTab, css }
-import server/scenarios
+import server/scenarios { becomes_true, wait }
 import ./contests { Setup }
 import ./helpers/lab {
-  change_setup, fainter_cup, new_contest, recipe, record_set, retiring, spring_cup,
+  change_setup, fainter_cup, keep_one_set, new_contest, next_set, open_contest, recipe, record_set,
+  retiring, short_cup, spring_cup,
 }
-import ./helpers/pages { type_codes }
-import ./helpers/users { invited, signed_in }
+import ./helpers/pages { pick_level, type_codes }
+import ./helpers/users { invited, invited_chemist, signed_in }
 import ./main { play }
 import ./planning
 import ../share/ladder { Ladder }
@@ -34,6 +35,25 @@ test "a set needs one of the contest's levels, and three codes of its own" with 
 
     expect admin.send(Server.sets.list(id)).map(set => set.recipe)
       == [Recipe { odd: "K7", first_match: "204", second_match: "Z9" }]
+  })
+}
+
+test "a code has up to six characters, and stays taken once its set is retired" with scenarios {
+  play(() => {
+    admin = signed_in("admin")
+    id = open_contest(admin, 6, short_cup)
+    typed = Recipe { odd: "abc123", first_match: "X1", second_match: "X2" }
+    number = record_set(admin, id, typed, short_cup.ladder)
+    saved = copy admin.send(Server.sets.list(id))[number - 1].recipe
+    expect saved == Recipe { ..typed, odd: "ABC123" }
+
+    too_long = Recipe { odd: "ABC1234", first_match: "Y1", second_match: "Y2" }
+    expect record_set(admin, id, too_long, short_cup.ladder) fails e
+      and e.message == "Use up to six letters or digits."
+
+    admin.send(retiring(id, number, shown: saved))
+    expect record_set(admin, id, Recipe { ..too_long, odd: "abc123" }, short_cup.ladder) fails e
+      and e.message == "ABC123 is already on another vial."
   })
 }
 
@@ -100,5 +120,36 @@ test "a steward records two sets, corrects one and retires the other" with scena
       "Set 1", "2 (1:1,000)", "517", "133 902", "133 0 517 0 902 0", "Retired", "0", "",
       "Set 2", "2 (1:1,000)", "288", "518 640", "288 0 518 0 640 0", "Ready", "0", "",
     ]
+  })
+}
+
+test "a correction is refused if its set is handed out meanwhile" with scenarios, test_tabs {
+  play(() => {
+    admin = signed_in("admin")
+    id = open_contest(admin, 6, short_cup)
+    keep_one_set(admin, id, 1)
+    tab = admin.open_tab("/contests/{id}/bench")
+    tab.click("Correct set 1")
+    pick_level(tab, 3)
+    expect next_set(invited_chemist("ann"), id).number == 1
+    wait(each(0s, 3s))
+    tab.click("Save")
+    expect tab.texts(css("dialog .form-error"))
+      == ["Set 1 has been handed out, so it can only be retired or struck."]
+    expect admin.send(Server.sets.list(id))[0].recipe == recipe(1, 1)
+  })
+}
+
+test "a correction's dialog closes if someone else retires its set" with scenarios, test_tabs {
+  play(() => {
+    (admin, (sam, _)) = (signed_in("admin"), invited("sam", :steward))
+    id = open_contest(sam, 6, short_cup)
+    admin.send(Server.contests.join_stewards(id))
+    tab = sam.open_tab("/contests/{id}/bench")
+    tab.click("Correct set 1")
+    pick_level(tab, 3)
+    expect tab.count(css("dialog")) == 1
+    admin.send(retiring(id, 1))
+    expect becomes_true(2s, () => tab.count(css("dialog")) == 0)
   })
 }

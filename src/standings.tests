@@ -1,7 +1,8 @@
 import test_tabs { css }
 import server/scenarios { becomes_true }
-import ./helpers/lab { open_contest, sniff }
-import ./helpers/users { invited_chemist, signed_in }
+import ./helpers/lab { open_contest, short_cup, sniff }
+import ./helpers/pages { standings_on }
+import ./helpers/users { invited_chemist, rename, signed_in }
 import ./main { play }
 import ./stages
 
@@ -22,7 +23,7 @@ test "chemists are ranked by the faintest level that they've passed twice"
 
     tab = ed.open_tab("/contests/{id}/run")
     tab.click("Standings")
-    expect tab.texts(css("tbody td")).chunks(6).map(cells => cells.join("|")) == [
+    expect standings_on(tab) == [
       "1|ed You|2 (1:1,000)|2 (1:1,000)||Still going",
       "1|flo|2 (1:1,000)|2 (1:1,000)||Finished",
       "3|di|1 (1:100)|2 (1:1,000)||Still going",
@@ -69,5 +70,25 @@ test "a contest's card has its turnout and its winners" with scenarios, test_tab
     expect tab.screen().contains("2 runs are unfinished.")
     for button in ["Close it", "Contests"] { tab.click(button) }
     expect tab.is_visible("Won by al, cy")
+  })
+}
+
+test "a chemist who never missed can lose at the close, to a winner who is then renamed"
+    with scenarios, test_tabs {
+  play(() => {
+    (admin, ann, bo) = (signed_in("admin"), invited_chemist("Ann"), invited_chemist("Bo"))
+    id = open_contest(admin, 6, short_cup)
+    sniff(ann, id, "+++++++")
+    sniff(bo, id, "++-++")
+    admin.send(Server.stages.close(id, 2))
+    (tab, home) = (admin.open_tab("/contests/{id}"), admin.open_tab("/"))
+    anns_line = "–|Ann|–|3 (1:10,000)||Unfinished"
+    expect standings_on(tab) == ["1|Bo|1 (1:100)|1 (1:100)||Unfinished", anns_line]
+    expect home.is_visible("Won by Bo")
+
+    _ = rename(bo, "Bo Lee")
+    expect becomes_true(2s, () => home.is_visible("Won by Bo Lee"))
+    expect tab.is_visible("Final standings")
+    expect standings_on(tab) == ["1|Bo Lee|1 (1:100)|1 (1:100)||Unfinished", anns_line]
   })
 }

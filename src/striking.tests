@@ -8,7 +8,7 @@ import ./helpers/lab {
   retiring, run_of, short_cup, sniff, sniff_sets, strike_set, warm_up,
 }
 import ./helpers/old_data { before_sparing, contest_named, play_from }
-import ./helpers/pages { choose }
+import ./helpers/pages { choose, standings_on }
 import ./helpers/users { invited, invited_chemist, returning, signed_in }
 import ./main { play, restart }
 import ./roles { Role }
@@ -403,6 +403,25 @@ test "answers in struck sets stay in the path and the list, with no odd vial"
     expect rows[..3]
       == ["Struck | Miss, struck", "Struck | Miss, spared, struck", "{odd_code(given[6])} | Miss"]
     expect rows[7..] == ["{odd_code(given[1])} | Right, and passed", "Struck | Right, struck"]
+  })
+}
+
+test "passing a level again after a struck miss gives a place, and so ends sparing"
+    with scenarios, test_tabs {
+  play(() => {
+    (admin, ann, bo) = (signed_in("admin"), invited_chemist("Ann"), invited_chemist("Bo"))
+    id = open_contest(admin, 6, short_cup)
+    _ = strike_set(admin, id, sniff_sets(ann, id, "++-")[2].number)
+    for chemist in [copy ann, copy bo] { sniff(chemist, id, "++++--") }
+    expect not run_of(ann, id).trials.any(trial => trial.is_spared)
+    expect run_of(bo, id).trials.filter(trial => trial.is_spared).map(trial => trial.turn) == [6]
+
+    expect standings_on(admin.open_tab("/contests/{id}"))
+      == ["1|Ann|1 (1:100)|2 (1:1,000)||Finished", "–|Bo|–|2 (1:1,000)||Still going"]
+    expect admin.open_tab("/contests/{id}/paths").texts(css(".path small")) == [
+      "Level 1 · 9 answers · 3 misses (1 given back)",
+      "Level 1 · 6 answers · 2 misses (1 spared)",
+    ]
   })
 }
 

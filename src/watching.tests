@@ -1,8 +1,9 @@
 import test_tabs { css }
 import server/scenarios { anonymous, as_user, becomes_true }
-import ./contests
+import ./contests { Setup }
 import ./helpers/lab {
-  odd_code, open_contest, recipe, record_set, retiring, run_of, sniff, sniff_sets, with_miss_limit,
+  next_set, odd_code, open_contest, recipe, record_set, retiring, run_of, short_cup, sniff,
+  sniff_sets, with_miss_limit,
 }
 import ./helpers/users { invited, invited_chemist, signed_in }
 import ./main { play }
@@ -12,6 +13,7 @@ import ./runs
 import ./sets
 import ./standings
 import ./people
+import ./stages
 
 test "a steward sees every path, and each chemist's choices" with scenarios, test_tabs {
   play(() => {
@@ -34,6 +36,26 @@ test "a steward sees every path, and each chemist's choices" with scenarios, tes
     expect tab.texts(css(".code:not(.odd)"))
       == [given[3].codes[0], given[2].codes[0], given[1].codes[1], given[0].codes[0]]
     expect tab.texts(css(".code.odd")) == given.reversed().map(set => odd_code(set))
+  })
+}
+
+test "a chemist's situation decides their badge on Paths, and whether they see the briefing"
+    with scenarios, test_tabs {
+  play(() => {
+    (admin, briefing) = (signed_in("admin"), "Vials are on bench 4")
+    id = open_contest(admin, 2, Setup { ..short_cup, briefing })
+    chemists = ["Ann", "Bo", "Cy", "Di"].map(name => invited_chemist(name))
+    held = next_set(chemists[0], id)
+    sniff(chemists[1], id, "+-")
+    sniff(chemists[2], id, "--")
+    expect chemists.map(chemist => chemist.open_tab("/contests/{id}/run").is_visible(briefing))
+      == [true, false, false, true]
+
+    tab = admin.open_tab("/contests/{id}/paths")
+    expect tab.texts(css(".path .badge")) == ["Has set {held.number}", "Needs a set", "Finished"]
+    admin.send(Server.stages.close(id, 2))
+    expect becomes_true(2s, () => tab.is_visible("Closed"))
+    expect tab.texts(css(".path .badge")) == ["Unfinished", "Unfinished", "Finished"]
   })
 }
 

@@ -1,4 +1,4 @@
-// Steps that someone takes on the page.
+// What someone does on the page, and what they read there.
 import test_tabs { BrowserTab, css }
 import ./lab { spring_cup, vial_for }
 
@@ -38,4 +38,9 @@ pub fn choose(tab: BrowserTab, answers: Str) -> List<Text> {
   }
 
   tab.texts(css(".sniffing p"))
+}
+
+// Each line of the standings, with a bar between its cells.
+pub fn standings_on(tab: BrowserTab) -> List<Text> {
+  tab.texts(css(`[aria-label="Chemists by place"] td`)).chunks(6).map(cells => cells.join("|"))
 }
