@@ -46,6 +46,5 @@ tr:has(.you) { --row-background: var(--wash) }
 .sign-in-again[open] { display: grid; gap: 1rem }
 .sign-in-again > .row { order: -1 }
 .sign-in-again::backdrop { background: var(--background) }
-fieldset[name=code] { display: contents }
 
 @media print { .screen-only { display: none } }

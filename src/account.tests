@@ -1,12 +1,8 @@
 import test_tabs { css, open_tab }
-import server/scenarios { Reply, anonymous, checkpoint }
+import server/scenarios { anonymous, checkpoint, consistently }
 import ./helpers/pages { sign_in_by_form }
 import ./helpers/users { invited_chemist, mailed_code, signed_in }
 import ./main { play }
-
-fn post_join(name: Str, code: Text?) -> Reply {
-  anonymous().post_call(Server.account.join(name, "{name}@example.com", "a-password", code))
-}
 
 test "a visitor can sign in, and has no way to create an account" with scenarios, test_tabs {
   play(() => {
@@ -31,14 +27,16 @@ test "signing in takes the right password, which its owner can change" with scen
   })
 }
 
-test "nobody joins without the code that was mailed to their address" with scenarios {
+test "a request to join is refused, and makes no account and no mail" with scenarios {
+  // This is spelled out, since `Server.account.join` would follow a change to the fields' names.
+  fields = `"name": "bo", "email": "bo@example.com", "password": "a-password"`
+  code = each("null", `""`, `"123456"`)
   play(() => {
     since = checkpoint()
-    _ = post_join("ann", none)
-    code = if anyone_may_join { mailed_code("ann", since) } else { "" }
-    refusal = if anyone_may_join { "That code is wrong" } else { "You need an invitation" }
-    expect post_join("bo", code).contains(refusal)
+    reply = anonymous().post("/_calls/account/join", "\{{fields}, \"code\": {code}}")
+    expect reply.status() == 403 and reply.contains("You need an invitation to join.")
     expect anonymous().send(Server.account.sign_in("bo@example.com", "a-password")) fails _
+    expect consistently(20s, () => since.outgoing_calls("MAIL").is_empty())
   })
 }
 
