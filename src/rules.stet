@@ -1,8 +1,45 @@
-// The rules that `State.rules` holds every change to. Each is given the State before and after the
-// change, and tests the rows that differ. A row is none before it's added and after it's removed.
+// The rules that `State.rules` holds every change to. Each section starts with the list of its
+// rules, and goes on to their tests. A test is given the State before and after the change, and
+// reads the rows that differ. A row is none before it's added and after it's removed.
+//
+// Every rule is checked as it runs. How it's listed says what's also proved of it:
+// - Proved outright: `keeps_rule`, and then `proved require kept`. No mutation can break it,
+//   whatever rows it starts from. That's so of all the rules but three, which each say so.
+// - Proved from the invariants: `guard_rule`, and then `proved require if before.is_valid()`. No
+//   mutation can break it, if the rows agree as src/invariants.stet says. One rule on warming up
+//   and one on handing out sets are like this.
+// - Only checked as it runs: `guard_rule` alone. One rule on names is like this.
 part of state
 
 // ## Names
+
+fn name_rules(before: State, after: State, edit tx: Tx) {
+  var kept = tx.keeps_rule(
+    "only an admin adds, names or removes someone else",
+    only_admins_name_others(before, after, tx),
+  )
+  proved require kept
+
+  // This one is only checked as it runs.
+  tx.guard_rule(
+    "nobody but an admin adds themselves",
+    only_admins_add_themselves(before, after, tx),
+  )
+
+  kept = tx.keeps_rule("a new name isn't another account's", new_names_are_free(before, after, tx))
+  proved require kept
+}
+
+fn only_admins_name_others(before: State, after: State, tx: Tx) -> Bool {
+  after.names.all_changes(before.names, (member_id, _, _) => member_id == tx.user_id)
+    or tx.role >= Role.admin.rank()
+}
+
+// Adding an admin at a start is that admin's own change, as a sign-up would be its newcomer's.
+fn only_admins_add_themselves(before: State, after: State, tx: Tx) -> Bool {
+  after.names.all_changes(before.names, (_, old_name, _) => old_name is not none)
+    or tx.role >= Role.admin.rank()
+}
 
 // Only the admin who is added at a start makes their own row, and no name may keep them out.
 fn new_names_are_free(before: State, after: State, tx: Tx) -> Bool {
@@ -16,6 +53,46 @@ fn new_names_are_free(before: State, after: State, tx: Tx) -> Bool {
 }
 
 // ## Stewarding
+
+fn stewarding_rules(before: State, after: State, edit tx: Tx) {
+  var kept = tx.keeps_rule(
+    "only a contest's stewards change it",
+    only_stewards_change_contests(before, after, tx),
+  )
+  proved require kept
+
+  kept = tx.keeps_rule(
+    "only a contest's stewards prepare its sets",
+    only_stewards_prepare_sets(before, after, tx),
+  )
+  proved require kept
+
+  kept = tx.keeps_rule("a steward joins a contest for good", stewards_only_join(before, after, tx))
+  proved require kept
+
+  kept = tx.keeps_rule(
+    "an opened contest keeps its ladder, and can only close",
+    contests_only_advance(before, after),
+  )
+  proved require kept
+
+  kept = tx.keeps_rule(
+    "a contest opens with the sparing ending, and an opened one keeps its own",
+    contests_keep_their_endings(before, after),
+  )
+  proved require kept
+
+  kept =
+    tx.keeps_rule("a ready set keeps its dilution", ready_sets_keep_their_dilutions(before, after))
+  proved require kept
+
+  kept =
+    tx.keeps_rule("a set is fixed once it's been handed out", used_sets_are_fixed(before, after))
+  proved require kept
+
+  kept = tx.keeps_rule("a retired set stays retired", sets_only_advance(before, after))
+  proved require kept
+}
 
 fn is_by_steward_of(db: State, tx: Tx, contest_id: Str) -> Bool {
   tx.role >= Role.steward.rank() and db.stewards.has((contest_id, tx.user_id))
@@ -100,66 +177,43 @@ fn sets_only_advance(before: State, after: State) -> Bool {
   })
 }
 
-fn closed_contests_are_fixed(before: State, after: State) -> Bool {
-  after.contests.all_old_rows(before.contests, contest => contest.stage != :closed)
-}
-
-fn closed_contests_keep_their_sets(before: State, after: State) -> Bool {
-  after.sets.all_changes(before.sets, (key, _, _) => not before.has_closed(key.0))
-    and after.odd_vials.all_changes(before.odd_vials, (key, _, _) => not before.has_closed(key.0))
-}
-
-fn State.has_closed(self, id: Str) -> Bool { @contests.get(id)?.stage == :closed }
-
-// ## Handing out sets
-
-// The set that this change gave to a chemist, if it gave them one.
-fn newly_held(old_run: Run?, new_run: Run?) -> Int? {
-  number = try new_run?.set_number
-  if old_run?.set_number == number { none } else { number }
-}
-
-fn sets_are_dealt_fairly(before: State, after: State) -> Bool {
-  after.runs.all_changes(before.runs, ((id, chemist_id), old_run, new_run) => {
-    (some(run), some(number)) = (new_run, newly_held(old_run, new_run)) else return true
-    contest = before.contests.get(id) else return false
-    set = before.sets.get((id, number)) else return false
-    contest.stage is :open
-      and is_going_on(run.progress, contest.setup.ladder)
-      and set.status is :ready
-      and set.level == run.progress.level
-      and not after.answers.has((id, chemist_id, number))
-      and run.warm_up.answered_set() != number
-  })
-}
-
-fn handing_out_is_counted(before: State, after: State, tx: Tx) -> Bool {
-  each_is_counted = after.runs.all_changes(before.runs, ((id, _), old_run, new_run) => {
-    number = newly_held(old_run, new_run) else return true
-    after.times_handed_out(id, number) == before.times_handed_out(id, number) + 1
-  })
-
-  each_is_counted and after.sets.all_changes(before.sets, ((id, number), _, _) => {
-    after.times_handed_out(id, number) == before.times_handed_out(id, number)
-      or newly_held(before.runs.get((id, tx.user_id)), after.runs.get((id, tx.user_id))) == number
-  })
-}
-
-// Otherwise they could shop around for an easier one.
-fn chemists_keep_their_sets(before: State, after: State) -> Bool {
-  after.runs.all_changes(before.runs, ((id, chemist_id), old_run, new_run) => {
-    number = old_run?.set_number else return true
-    if after.answers.has((id, chemist_id, number)) { return true }
-    if new_run?.warm_up.answered_set() == number { return true }
-    new_run?.set_number == number or before.sets.get((id, number))?.status == :retired
-  })
-}
-
-fn State.times_handed_out(self, id: Str, number: Int) -> Int {
-  @sets.get((id, number))?.times_handed_out else 0
-}
-
 // ## Competing
+
+fn competing_rules(before: State, after: State, edit tx: Tx) {
+  var kept = tx.keeps_rule(
+    "only a chemist has a run, and never in a contest that they've stewarded",
+    stewards_never_compete(before, after, tx),
+  )
+  proved require kept
+
+  kept = tx.keeps_rule("a set is answered only once", answers_are_final(before, after))
+  proved require kept
+
+  kept = tx.keeps_rule(
+    "an answer is to the set that was given",
+    answers_are_to_the_given_set(before, after, tx),
+  )
+  proved require kept
+
+  kept = tx.keeps_rule(
+    "an answer is marked by the odd vial, and moves its chemist",
+    answers_are_marked_fairly(before, after),
+  )
+  proved require kept
+
+  kept = tx.keeps_rule(
+    "an answer takes its chemist's next turn",
+    answers_take_the_next_turn(before, after),
+  )
+  proved require kept
+
+  kept = tx.keeps_rule("only an answer moves anyone", only_answers_move_anyone(before, after))
+  proved require kept
+
+  kept =
+    tx.keeps_rule("nobody moves more than one level at a time", moves_are_one_level(before, after))
+  proved require kept
+}
 
 fn stewards_never_compete(before: State, after: State, tx: Tx) -> Bool {
   only_own_run = after.runs.all_changes(before.runs, (key, old_run, new_run) => {
@@ -245,6 +299,27 @@ fn moves_are_one_level(before: State, after: State) -> Bool {
 
 // ## Warming up
 
+fn warm_up_rules(before: State, after: State, edit tx: Tx) {
+  var kept = tx.keeps_rule(
+    "a set is a warm-up just if it was given as one",
+    warm_ups_are_given_as_such(before, after),
+  )
+  proved require kept
+
+  kept = tx.keeps_rule(
+    "a chemist answers only the warm-up that they hold, and has no other",
+    warm_ups_are_answered_once(before, after),
+  )
+  proved require kept
+
+  // This one is proved from the invariants.
+  holds = warm_ups_count_for_nothing(before, after)
+  tx.guard_rule("a warm-up moves nobody, and comes before any answer that counts", holds)
+  if not tx.skips_proof {
+    proved require if before.is_valid() { holds }
+  }
+}
+
 // So a set that counts can't be made a warm-up, nor a warm-up be made to count.
 fn warm_ups_are_given_as_such(before: State, after: State) -> Bool {
   after.runs.all_changes(before.runs, (_, old_run, new_run) => {
@@ -275,7 +350,90 @@ fn warm_ups_count_for_nothing(before: State, after: State) -> Bool {
   })
 }
 
+// ## Handing out sets
+
+fn handing_out_rules(before: State, after: State, edit tx: Tx) {
+  var kept = tx.keeps_rule(
+    "a chemist is only given a ready set at their level, which is new to them",
+    sets_are_dealt_fairly(before, after),
+  )
+  proved require kept
+
+  kept = tx.keeps_rule(
+    "a set's count goes up just when a chemist is given it",
+    handing_out_is_counted(before, after, tx),
+  )
+  proved require kept
+
+  // This one is proved from the invariants.
+  holds = chemists_keep_their_sets(before, after)
+  tx.guard_rule("a chemist keeps their set until they answer it or it's retired", holds)
+  if not tx.skips_proof {
+    proved require if before.is_valid() { holds }
+  }
+}
+
+// The set that this change gave to a chemist, if it gave them one.
+fn newly_held(old_run: Run?, new_run: Run?) -> Int? {
+  number = try new_run?.set_number
+  if old_run?.set_number == number { none } else { number }
+}
+
+fn sets_are_dealt_fairly(before: State, after: State) -> Bool {
+  after.runs.all_changes(before.runs, ((id, chemist_id), old_run, new_run) => {
+    (some(run), some(number)) = (new_run, newly_held(old_run, new_run)) else return true
+    contest = before.contests.get(id) else return false
+    set = before.sets.get((id, number)) else return false
+    contest.stage is :open
+      and is_going_on(run.progress, contest.setup.ladder)
+      and set.status is :ready
+      and set.level == run.progress.level
+      and not after.answers.has((id, chemist_id, number))
+      and run.warm_up.answered_set() != number
+  })
+}
+
+fn handing_out_is_counted(before: State, after: State, tx: Tx) -> Bool {
+  each_is_counted = after.runs.all_changes(before.runs, ((id, _), old_run, new_run) => {
+    number = newly_held(old_run, new_run) else return true
+    after.times_handed_out(id, number) == before.times_handed_out(id, number) + 1
+  })
+
+  each_is_counted and after.sets.all_changes(before.sets, ((id, number), _, _) => {
+    after.times_handed_out(id, number) == before.times_handed_out(id, number)
+      or newly_held(before.runs.get((id, tx.user_id)), after.runs.get((id, tx.user_id))) == number
+  })
+}
+
+// Otherwise they could shop around for an easier one.
+fn chemists_keep_their_sets(before: State, after: State) -> Bool {
+  after.runs.all_changes(before.runs, ((id, chemist_id), old_run, new_run) => {
+    number = old_run?.set_number else return true
+    if after.answers.has((id, chemist_id, number)) { return true }
+    if new_run?.warm_up.answered_set() == number { return true }
+    new_run?.set_number == number or before.sets.get((id, number))?.status == :retired
+  })
+}
+
+fn State.times_handed_out(self, id: Str, number: Int) -> Int {
+  @sets.get((id, number))?.times_handed_out else 0
+}
+
 // ## Striking
+
+fn striking_rules(before: State, after: State, edit tx: Tx) {
+  var kept = tx.keeps_rule(
+    "only an open contest's stewards strike its sets, and for good",
+    only_stewards_strike_sets(before, after, tx),
+  )
+  proved require kept
+
+  kept = tx.keeps_rule(
+    "a strike does nothing to a chemist but give back a miss",
+    strikes_only_give_back(before, after),
+  )
+  proved require kept
+}
 
 fn only_stewards_strike_sets(before: State, after: State, tx: Tx) -> Bool {
   after.strikes.all_changes(before.strikes, ((id, _), old_strike, new_strike) => {
@@ -305,3 +463,28 @@ fn is_given_a_miss_back(old_run: Run?, new_run: Run?) -> Bool {
   now.set_number == was.set_number
     and now.progress == Progress { ..was.progress, misses: was.progress.misses - 1 }
 }
+
+// ## Closing
+
+fn closing_rules(before: State, after: State, edit tx: Tx) {
+  var kept =
+    tx.keeps_rule("a closed contest never changes", closed_contests_are_fixed(before, after))
+  proved require kept
+
+  kept = tx.keeps_rule(
+    "a closed contest's sets stay as they are",
+    closed_contests_keep_their_sets(before, after),
+  )
+  proved require kept
+}
+
+fn closed_contests_are_fixed(before: State, after: State) -> Bool {
+  after.contests.all_old_rows(before.contests, contest => contest.stage != :closed)
+}
+
+fn closed_contests_keep_their_sets(before: State, after: State) -> Bool {
+  after.sets.all_changes(before.sets, (key, _, _) => not before.has_closed(key.0))
+    and after.odd_vials.all_changes(before.odd_vials, (key, _, _) => not before.has_closed(key.0))
+}
+
+fn State.has_closed(self, id: Str) -> Bool { @contests.get(id)?.stage == :closed }

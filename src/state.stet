@@ -121,12 +121,11 @@ pub State is saved_state.Stored {
   keeps_jobs = true
   staff_role = Role.steward.rank()  // The lowest rank for an export that takes `Staff`.
 
-  // This runs after every change, and nothing is saved if a rule is broken. `proved require` has
-  // `stet prove` show that no mutation can break that rule.
+  // This runs after every change, and nothing is saved if a rule is broken.
   fn rules(before: State, after: State, edit tx: Tx) {
     // A new table won't compile until it's listed here, as a reminder to give it rules.
     State {
-      names,
+      names: _,
       contests: _,
       stewards: _,
       sets: _,
@@ -136,156 +135,19 @@ pub State is saved_state.Stored {
       answers: _,
     } = after
 
-    is_admin = tx.role >= Role.admin.rank()
+    // Each of these lists the rules in one section of src/rules.stet. A change that breaks several
+    // is reported under the first, so src/state.tests relies on their order, here and in each list.
+    name_rules(before, after, edit tx)
+    stewarding_rules(before, after, edit tx)
+    competing_rules(before, after, edit tx)
+    warm_up_rules(before, after, edit tx)
+    handing_out_rules(before, after, edit tx)
+    striking_rules(before, after, edit tx)
+    closing_rules(before, after, edit tx)
 
-    only_own_name = names.all_changes(before.names, (member_id, _, _) => member_id == tx.user_id)
-    kept_names =
-      tx.keeps_rule("only an admin adds, names or removes someone else", only_own_name or is_admin)
-    proved require kept_names
-
-    // A sign-up is its newcomer's own change, and so is adding an admin at a start.
-    adds_nobody = names.all_changes(before.names, (_, old_name, _) => old_name is not none)
-    tx.guard_rule("nobody but an admin adds themselves", adds_nobody or is_admin)
-
-    kept_new_names =
-      tx.keeps_rule("a new name isn't another account's", new_names_are_free(before, after, tx))
-    proved require kept_new_names
-
-    kept_contests = tx.keeps_rule(
-      "only a contest's stewards change it",
-      only_stewards_change_contests(before, after, tx),
-    )
-    proved require kept_contests
-
-    kept_preparing = tx.keeps_rule(
-      "only a contest's stewards prepare its sets",
-      only_stewards_prepare_sets(before, after, tx),
-    )
-    proved require kept_preparing
-
-    kept_stewards =
-      tx.keeps_rule("a steward joins a contest for good", stewards_only_join(before, after, tx))
-    proved require kept_stewards
-
-    kept_stages = tx.keeps_rule(
-      "an opened contest keeps its ladder, and can only close",
-      contests_only_advance(before, after),
-    )
-    proved require kept_stages
-
-    kept_endings = tx.keeps_rule(
-      "a contest opens with the sparing ending, and an opened one keeps its own",
-      contests_keep_their_endings(before, after),
-    )
-    proved require kept_endings
-
-    kept_dilutions = tx.keeps_rule(
-      "a ready set keeps its dilution",
-      ready_sets_keep_their_dilutions(before, after),
-    )
-    proved require kept_dilutions
-
-    kept_sets =
-      tx.keeps_rule("a set is fixed once it's been handed out", used_sets_are_fixed(before, after))
-    proved require kept_sets
-
-    kept_statuses = tx.keeps_rule("a retired set stays retired", sets_only_advance(before, after))
-    proved require kept_statuses
-
-    kept_apart = tx.keeps_rule(
-      "only a chemist has a run, and never in a contest that they've stewarded",
-      stewards_never_compete(before, after, tx),
-    )
-    proved require kept_apart
-
-    kept_answers = tx.keeps_rule("a set is answered only once", answers_are_final(before, after))
-    proved require kept_answers
-
-    kept_turns = tx.keeps_rule(
-      "an answer is to the set that was given",
-      answers_are_to_the_given_set(before, after, tx),
-    )
-    proved require kept_turns
-
-    kept_marking = tx.keeps_rule(
-      "an answer is marked by the odd vial, and moves its chemist",
-      answers_are_marked_fairly(before, after),
-    )
-    proved require kept_marking
-
-    kept_order = tx.keeps_rule(
-      "an answer takes its chemist's next turn",
-      answers_take_the_next_turn(before, after),
-    )
-    proved require kept_order
-
-    kept_progress =
-      tx.keeps_rule("only an answer moves anyone", only_answers_move_anyone(before, after))
-    proved require kept_progress
-
-    kept_steps = tx.keeps_rule(
-      "nobody moves more than one level at a time",
-      moves_are_one_level(before, after),
-    )
-    proved require kept_steps
-
-    kept_dealing = tx.keeps_rule(
-      "a chemist is only given a ready set at their level, which is new to them",
-      sets_are_dealt_fairly(before, after),
-    )
-    proved require kept_dealing
-
-    kept_counts = tx.keeps_rule(
-      "a set's count goes up just when a chemist is given it",
-      handing_out_is_counted(before, after, tx),
-    )
-    proved require kept_counts
-
-    kept_kinds = tx.keeps_rule(
-      "a set is a warm-up just if it was given as one",
-      warm_ups_are_given_as_such(before, after),
-    )
-    proved require kept_kinds
-
-    kept_warm_ups = tx.keeps_rule(
-      "a chemist answers only the warm-up that they hold, and has no other",
-      warm_ups_are_answered_once(before, after),
-    )
-    proved require kept_warm_ups
-
-    kept_strikes = tx.keeps_rule(
-      "only an open contest's stewards strike its sets, and for good",
-      only_stewards_strike_sets(before, after, tx),
-    )
-    proved require kept_strikes
-
-    kept_results = tx.keeps_rule(
-      "a strike does nothing to a chemist but give back a miss",
-      strikes_only_give_back(before, after),
-    )
-    proved require kept_results
-
-    kept_closed_contests =
-      tx.keeps_rule("a closed contest never changes", closed_contests_are_fixed(before, after))
-    proved require kept_closed_contests
-
-    kept_closed_sets = tx.keeps_rule(
-      "a closed contest's sets stay as they are",
-      closed_contests_keep_their_sets(before, after),
-    )
-    proved require kept_closed_sets
-
-    keeps_sets = chemists_keep_their_sets(before, after)
-    tx.guard_rule("a chemist keeps their set until they answer it or it's retired", keeps_sets)
-
-    keeps_runs = warm_ups_count_for_nothing(before, after)
-    tx.guard_rule("a warm-up moves nobody, and comes before any answer that counts", keeps_runs)
-
-    // These proofs start from what `invariants` says of the rows.
+    // These never run. They prove that valid rows stay valid, and what follows from that.
     if not tx.skips_proof {
       proved require if before.is_valid() { after.is_valid() }
-      proved require if before.is_valid() { keeps_sets }
-      proved require if before.is_valid() { keeps_runs }
       proved require if before.runs_match_answers() { after.runs_match_answers() }
       proved require if before.is_valid() { no_set_changes_under_a_chemist(before, after) }
     }

@@ -1,5 +1,8 @@
 // These tests break each rule in `State.rules` and `State.invariants` on purpose. The mutations
 // never do, so nothing else would notice if a rule were weakened or removed.
+//
+// An edit often breaks several rules, and only the first is reported. So these rely on the order in
+// which `State.rules` lists them, and a rule that an earlier one hides is asked directly.
 
 const setup = Setup { title: "Spring Cup", material: "Linalool", ladder: Ladder {} }
 
@@ -232,7 +235,7 @@ test "only an answer moves anyone" {
   expect broken_rule("ann", :chemist, db => db.runs.remove(("cup", "ann"))).contains(rule)
 }
 
-// The rules above stop a jump first, so this one is asked directly.
+// Earlier rules stop a jump first, so this one is asked directly.
 test "nobody moves more than one level at a time" {
   var before = sample_state(), after = sample_state()
   level = each(1..=5)
@@ -484,7 +487,7 @@ test "only an open contest's stewards strike its sets, and for good" {
   expect broken_rule("sam", :steward, before, db => db.strikes.remove(("cup", 1))).contains(rule)
 }
 
-// The rules above stop these first, so this one is asked directly too.
+// Earlier rules stop these first, so this one is asked directly too.
 test "a strike does nothing to a chemist but give back a miss" {
   var after = state_with_a_miss()
   force_strike(edit after)
