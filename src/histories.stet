@@ -83,9 +83,9 @@ pub spec fn has_no_answers(answers: Answers, run_key: (Text, Text)) -> Bool {
 pub spec fn State.run_matches_answers(self, key: (Text, Text)) -> Bool {
   run = @runs.row(key) else return has_no_answers(@answers, key)
   contest = @contests.row(key.0) else return false
-  given_back = misses_in(@answers, @strikes, key, true)
+  given_back = misses_in(@answers, @strikes, key, :struck)
   contest.stage != :preparing
-    and run.progress.misses == misses_in(@answers, @strikes, key, false)
+    and run.progress.misses == misses_in(@answers, @strikes, key, :counted)
     and answers_lead_to(
       run.progress, given_back, @answers, key, contest.setup.ladder, contest.ending,
     )
@@ -109,8 +109,8 @@ pub proof fn no_answers_lead_to_the_start(
 ) {
   claim if has_no_answers(answers, run_key) {
     answers_lead_to(Progress {}, 0, answers, run_key, ladder, ending)
-      and misses_in(answers, strikes, run_key, true) == 0
-      and misses_in(answers, strikes, run_key, false) == 0
+      and misses_in(answers, strikes, run_key, :struck) == 0
+      and misses_in(answers, strikes, run_key, :counted) == 0
   }
 
   if has_no_answers(answers, run_key) {

@@ -5,31 +5,28 @@ pub type Strikes = store.Table<(Text, Int), Strike>
 
 type AnswerKey = (Text, Text, Int)
 
-// Whether this answer is a miss that wasn't spared, in a set that's struck or in one that isn't.
-pub spec fn is_miss_in(
-  answers: Answers,
-  strikes: Strikes,
-  key: AnswerKey,
-  is_struck: Bool,
-) -> Bool {
+// A miss that wasn't spared is counted, until its set is struck.
+pub type MissKind = counted | struck
+
+pub spec fn is_miss_in(answers: Answers, strikes: Strikes, key: AnswerKey, kind: MissKind) -> Bool {
   saved_answer(answers, (key.0, key.1), key.2) is some(it)
     and it.outcome is :miss
     and not it.is_spared
-    and (strikes.row((key.0, key.2)) is not none) == is_struck
+    and (strikes.row((key.0, key.2)) is not none) == (kind is :struck)
 }
 
 pub spec fn misses_in(
   answers: Answers,
   strikes: Strikes,
   run_key: (Text, Text),
-  is_struck: Bool,
+  kind: MissKind,
 ) -> Int {
   opaque
 
   claim result >= 0
 
   keys_of(answers)
-    .count(key => (key.0, key.1) == run_key and is_miss_in(answers, strikes, key, is_struck))
+    .count(key => (key.0, key.1) == run_key and is_miss_in(answers, strikes, key, kind))
 }
 
 spec fn keys_of(answers: Answers) -> [AnswerKey] {
@@ -42,7 +39,7 @@ spec fn keys_of(answers: Answers) -> [AnswerKey] {
 }
 
 pub spec fn State.is_owed_a_miss(self, run_key: (Text, Text), number: Int) -> Bool {
-  is_miss_in(@answers, @strikes, (run_key.0, run_key.1, number), false)
+  is_miss_in(@answers, @strikes, (run_key.0, run_key.1, number), :counted)
 }
 
 // ## Lemmas
@@ -90,26 +87,25 @@ proof fn misses_differ_in_one_set(
   new_strikes: Strikes,
   run_key: (Text, Text),
   number: Int,
-  is_struck: Bool,
+  kind: MissKind,
 ) {
   require every other: Int {
     other == number
-      or is_miss_in(answers, strikes, (run_key.0, run_key.1, other), is_struck)
-        == is_miss_in(new_answers, new_strikes, (run_key.0, run_key.1, other), is_struck)
+      or is_miss_in(answers, strikes, (run_key.0, run_key.1, other), kind)
+        == is_miss_in(new_answers, new_strikes, (run_key.0, run_key.1, other), kind)
   }
 
   spec key = (run_key.0, run_key.1, number)
-  claim misses_in(answers, strikes, run_key, is_struck)
-      - Int(is_miss_in(answers, strikes, key, is_struck))
-    == misses_in(new_answers, new_strikes, run_key, is_struck)
-      - Int(is_miss_in(new_answers, new_strikes, key, is_struck))
+  claim misses_in(answers, strikes, run_key, kind) - Int(is_miss_in(answers, strikes, key, kind))
+    == misses_in(new_answers, new_strikes, run_key, kind)
+      - Int(is_miss_in(new_answers, new_strikes, key, kind))
 
   counts_differ_at_one_key(
     keys_of(answers),
     keys_of(new_answers),
     key,
-    it => (it.0, it.1) == run_key and is_miss_in(answers, strikes, it, is_struck),
-    it => (it.0, it.1) == run_key and is_miss_in(new_answers, new_strikes, it, is_struck),
+    it => (it.0, it.1) == run_key and is_miss_in(answers, strikes, it, kind),
+    it => (it.0, it.1) == run_key and is_miss_in(new_answers, new_strikes, it, kind),
   )
 }
 
@@ -124,15 +120,15 @@ pub proof fn answer_adds_its_miss(
   require adds_answer(before, after, run_key, number) and strikes.row((run_key.0, number)) is none
 
   spec added = Int(
-    counted_key == run_key and is_miss_in(after, strikes, (run_key.0, run_key.1, number), false)
+    counted_key == run_key and is_miss_in(after, strikes, (run_key.0, run_key.1, number), :counted)
   )
-  claim misses_in(after, strikes, counted_key, true)
-    == misses_in(before, strikes, counted_key, true)
-  claim misses_in(after, strikes, counted_key, false)
-    == misses_in(before, strikes, counted_key, false) + added
+  claim misses_in(after, strikes, counted_key, :struck)
+    == misses_in(before, strikes, counted_key, :struck)
+  claim misses_in(after, strikes, counted_key, :counted)
+    == misses_in(before, strikes, counted_key, :counted) + added
 
-  misses_differ_in_one_set(before, strikes, after, strikes, counted_key, number, true)
-  misses_differ_in_one_set(before, strikes, after, strikes, counted_key, number, false)
+  misses_differ_in_one_set(before, strikes, after, strikes, counted_key, number, :struck)
+  misses_differ_in_one_set(before, strikes, after, strikes, counted_key, number, :counted)
 }
 
 // A strike moves the miss in its set, if the chemist has one, from one count to the other.
@@ -147,12 +143,12 @@ pub proof fn strike_moves_its_miss(
   require before.row(set_key) is none and after.row(set_key) is not none
 
   spec key = (run_key.0, run_key.1, set_key.1)
-  spec moved = Int(run_key.0 == set_key.0 and is_miss_in(answers, before, key, false))
-  claim misses_in(answers, after, run_key, true)
-    == misses_in(answers, before, run_key, true) + moved
-  claim misses_in(answers, after, run_key, false)
-    == misses_in(answers, before, run_key, false) - moved
+  spec moved = Int(run_key.0 == set_key.0 and is_miss_in(answers, before, key, :counted))
+  claim misses_in(answers, after, run_key, :struck)
+    == misses_in(answers, before, run_key, :struck) + moved
+  claim misses_in(answers, after, run_key, :counted)
+    == misses_in(answers, before, run_key, :counted) - moved
 
-  misses_differ_in_one_set(answers, before, answers, after, run_key, set_key.1, true)
-  misses_differ_in_one_set(answers, before, answers, after, run_key, set_key.1, false)
+  misses_differ_in_one_set(answers, before, answers, after, run_key, set_key.1, :struck)
+  misses_differ_in_one_set(answers, before, answers, after, run_key, set_key.1, :counted)
 }

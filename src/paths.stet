@@ -11,7 +11,7 @@ pub spec fn is_true_report(shown: RunReport, db: State, run_key: (Text, Text)) -
     and is_true_warm_up(shown.warm_up, db, run_key)
     and are_the_saved_answers(shown.trials, db.answers, db.strikes, run_key)
     and if db.runs_match_answers() {
-      given_back = state.misses_in(db.answers, db.strikes, run_key, true)
+      given_back = state.misses_in(db.answers, db.strikes, run_key, :struck)
       is_the_path_to(shown.progress, given_back, shown.trials, ladder, ending)
     }
 }
@@ -109,7 +109,7 @@ proof fn answers_by_turn_are_the_path(
   require are_the_saved_answers(trials, answers, strikes, run_key)
   require every i in 1..trials.size { trials[i - 1].turn <= trials[i].turn }
 
-  spec given_back = state.misses_in(answers, strikes, run_key, true)
+  spec given_back = state.misses_in(answers, strikes, run_key, :struck)
   claim if state.answers_lead_to(progress, given_back, answers, run_key, ladder, ending) {
     is_the_path_to(progress, given_back, trials, ladder, ending)
   }

@@ -69,7 +69,7 @@ pub fn report(db: State, user: User, id: Str, chemist_id: Str) -> RunReport {
   )
   prove if db.runs_match_answers() { db.run_matches_answers((id, chemist_id)) }
   prove if db.runs_match_answers() {
-    given_back = state.misses_in(db.answers, db.strikes, (id, chemist_id), true)
+    given_back = state.misses_in(db.answers, db.strikes, (id, chemist_id), :struck)
     state.answers_lead_to(
       run.progress,
       given_back,
@@ -196,7 +196,7 @@ pub fn deal(user: User, edit db: State, id: Text, draw: Draw, is_warm_up: Bool) 
 
   proof state.only_answers_leave_level_1(
     run.progress,
-    state.misses_in(db.answers, db.strikes, (id, user.id), true),
+    state.misses_in(db.answers, db.strikes, (id, user.id), :struck),
     db.answers,
     (id, user.id),
     contest.setup.ladder,
@@ -303,7 +303,7 @@ export mutation answer(user: User, edit db: State, id: Text, set_number: Int, ch
     run_key,
     set_number,
     run.progress,
-    state.misses_in((old db).answers, db.strikes, run_key, true),
+    state.misses_in((old db).answers, db.strikes, run_key, :struck),
     is_right,
     ladder,
     ending,
@@ -319,7 +319,7 @@ export mutation answer(user: User, edit db: State, id: Text, set_number: Int, ch
   prove every other: (Text, Text) {
     if other != run_key and (old db).run_matches_answers(other) { db.run_matches_answers(other) }
   } by {
-    given_back = state.misses_in(db.answers, db.strikes, other, true)
+    given_back = state.misses_in(db.answers, db.strikes, other, :struck)
     state.answer_adds_its_miss((old db).answers, db.answers, db.strikes, run_key, set_number, other)
     state.answer_leaves_other_histories(
       (old db).answers,

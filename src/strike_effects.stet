@@ -145,7 +145,7 @@ proof fn strike_keeps_history(
   if before.runs.row(key) is some(run)
       and run.progress.misses > 0
       and before.contests.row(key.0) is some(contest) {
-    given_back = state.misses_in(before.answers, before.strikes, key, true)
+    given_back = state.misses_in(before.answers, before.strikes, key, :struck)
     (ladder, ending) = (contest.setup.ladder, contest.ending)
     state.miss_back_extends_history(before.answers, key, run.progress, given_back, ladder, ending)
   }
