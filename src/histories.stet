@@ -100,7 +100,25 @@ pub proof fn new_runs_match_answers() { claim State {}.runs_match_answers() }
 
 // ## Lemmas for the three mutations that change a run
 
-pub proof fn no_answers_lead_to_the_start(
+// This covers a newcomer too, who has no row yet, and stands at the start.
+pub proof fn run_follows_its_answers(db: State, key: (Text, Text)) {
+  spec progress = (db.runs.row(key) else Run {}).progress
+  spec given_back = misses_in(db.answers, db.strikes, key, :struck)
+  claim if db.runs_match_answers() and db.contests.row(key.0) is some(contest) {
+    answers_lead_to(progress, given_back, db.answers, key, contest.setup.ladder, contest.ending)
+      and progress.misses == misses_in(db.answers, db.strikes, key, :counted)
+      and (progress.level == 1 or db.answers.count_in(:under(key)) > 0)
+  }
+
+  if db.runs_match_answers() and db.contests.row(key.0) is some(contest) {
+    (ladder, ending) = (contest.setup.ladder, contest.ending)
+    prove db.run_matches_answers(key)
+    no_answers_lead_to_the_start(db.answers, db.strikes, key, ladder, ending)
+    only_answers_leave_level_1(progress, given_back, db.answers, key, ladder, ending)
+  }
+}
+
+proof fn no_answers_lead_to_the_start(
   answers: Answers,
   strikes: Strikes,
   run_key: (Text, Text),
@@ -120,7 +138,7 @@ pub proof fn no_answers_lead_to_the_start(
   }
 }
 
-pub proof fn only_answers_leave_level_1(
+proof fn only_answers_leave_level_1(
   progress: Progress,
   given_back: Int,
   answers: Answers,

@@ -97,32 +97,29 @@ spec fn are_the_steps_of(marks: [Mark], trials: [Trial], ladder: Ladder, ending:
   }
 }
 
-proof fn answers_by_turn_are_the_path(
-  trials: [Trial],
-  answers: state.Answers,
-  strikes: state.Strikes,
-  run_key: (Text, Text),
-  progress: Progress,
-  ladder: Ladder,
-  ending: Ending,
-) {
-  require are_the_saved_answers(trials, answers, strikes, run_key)
+proof fn answers_by_turn_are_the_path(trials: [Trial], db: State, run_key: (Text, Text)) {
+  require are_the_saved_answers(trials, db.answers, db.strikes, run_key)
   require every i in 1..trials.size { trials[i - 1].turn <= trials[i].turn }
 
-  spec given_back = state.misses_in(answers, strikes, run_key, :struck)
-  claim if state.answers_lead_to(progress, given_back, answers, run_key, ladder, ending) {
-    is_the_path_to(progress, given_back, trials, ladder, ending)
+  spec progress = (db.runs.row(run_key) else Run {}).progress
+  spec given_back = state.misses_in(db.answers, db.strikes, run_key, :struck)
+  claim if db.runs_match_answers() and db.contests.row(run_key.0) is some(contest) {
+    is_the_path_to(progress, given_back, trials, contest.setup.ladder, contest.ending)
   }
 
-  prove every history: state.History {
-    if state.is_history_of(history, answers, run_key, ladder, ending)
-        and state.total_given_back(history.marks) == given_back
-        and replay(history.marks, ladder, ending) == progress {
-      is_the_path_to(progress, given_back, trials, ladder, ending)
+  state.run_follows_its_answers(db, run_key)
+  if db.contests.row(run_key.0) is some(contest) {
+    (ladder, ending) = (contest.setup.ladder, contest.ending)
+    prove every history: state.History {
+      if state.is_history_of(history, db.answers, run_key, ladder, ending)
+          and state.total_given_back(history.marks) == given_back
+          and replay(history.marks, ladder, ending) == progress {
+        is_the_path_to(progress, given_back, trials, ladder, ending)
+      }
+    } by {
+      turns_count_up(trials)
+      prove are_the_steps_of(history.marks, trials, ladder, ending)
     }
-  } by {
-    turns_count_up(trials)
-    prove are_the_steps_of(history.marks, trials, ladder, ending)
   }
 }
 
