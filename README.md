@@ -44,7 +44,7 @@ These hold for every change that the server can make (src/rules.stet, src/invari
 - No renaming or invitation gives an account a name that another has. Which names count as the same is only tested.
 
 ### What's accepted and sent
-These are in src/sets.stet, src/planning.stet, src/runs.stet, src/paths.stet, src/watching.stet, src/tallies.stet, src/striking.stet and src/standings.stet.
+These are in src/sets.stet, src/planning.stet, src/runs.stet, src/report_proofs.stet, src/watching.stet, src/tallies.stet, src/striking.stet and src/standings.stet.
 - A set that a steward records is saved with the level, the odd vial and the other two codes that they typed, trimmed and in capitals.
 - A correction that says it was begun on a planned set is only saved while that set is still planned, and a retiring that says so is never done to a ready one.
 - The page only marks a level as poured after its steward has said yes to a question (site/src/app.stet). The server then changes only sets on the sheet that the page sent, and only if the material and the ladder are as that has them.
@@ -115,7 +115,7 @@ Closing early can leave a chemist who never missed with no place, since that tak
 An invitation that couldn't be mailed shows only in the server's log.
 
 ## Reading the code
-Start with share/staircase.stet, and then src/state.stet, src/rules.stet and src/access.stet. Most other files in src/ export what the screens in site/src/ call. histories.stet, miss_counts.stet, paths.stet, strike_effects.stet and the two on privacy have only proofs.
+Start with share/staircase.stet, and then src/state.stet, src/rules.stet and src/access.stet. Most other files in src/ export what the screens in site/src/ call. histories.stet, miss_counts.stet, report_proofs.stet, strike_effects.stet and the two on privacy have only proofs.
 
 The page uses Stet's look, data_table, dialog, toasts, tabs, menus, tooltips, avatar and icons. The path chart and the vials are drawn here, since Stet has no part for charts. We left out combobox, since no list of choices is longer than twelve, and shortcuts, since the vials are radio buttons that already take the arrow keys and Enter.
 

@@ -4,8 +4,8 @@ import server/scenarios { Reply, TestClient, anonymous }
 import server/two_worlds
 import ./contests
 import ./helpers/lab {
-  keep_one_set, new_contest, next_set, open_contest, recipe, record_set, retiring, sniff,
-  spring_cup, strike_set, warm_up, warm_up_set,
+  keep_one_set, new_contest, open_contest, recipe, record_set, retiring, sniff, spring_cup,
+  strike_set, take_set, take_warm_up, warm_up,
 }
 import ./helpers/users { invited, invited_chemist, signed_in }
 import ./main { play }
@@ -55,7 +55,7 @@ test "a chemist can't tell which vial another chose, even after the close" with 
   two_worlds.run(play, worlds => {
     (admin, (ann, ann_id), bo) = (signed_in("admin"), invited("ann"), invited_chemist("bo"))
     id = open_contest(admin, 2)
-    set = next_set(ann, id)
+    set = take_set(ann, id)
     _ = worlds.secretly_either(
       owner: ann,
       outsiders: [bo, anonymous()],
@@ -117,7 +117,7 @@ test "no outsider can tell later choices, whatever their role is or was" with sc
       () => sniffed(ann, id, other_path),
     )
 
-    _ = next_set(bo, id)
+    _ = take_set(bo, id)
     if is_closed { admin.send(Server.stages.close(id, 3)) }
     for outsider in outsiders { pry(outsider, id, ann_id) }
   })
@@ -233,8 +233,8 @@ fn set_up_users(name: Str) -> Customer {
   _ = admin.send(Server.sets.correct(id, 5, :retired, Edit.of(recipe(3, 1), recipe(3, 4))))
   _ = admin.send(Server.planning.fill(id, 3))
   sniff(user, id, "+")
-  _ = next_set(user, id)
-  _ = warm_up_set(user, open_contest(admin, 2))
+  _ = take_set(user, id)
+  _ = take_warm_up(user, open_contest(admin, 2))
   Customer {
     people: [user],
     staff: [copy admin, copy clerk],  // They may see every user's data.

@@ -2,7 +2,7 @@
 import calls { Seen }
 import test_tabs { css }
 import server/scenarios { TestClient }
-import ./helpers/lab { next_set, open_contest, retiring, warm_up }
+import ./helpers/lab { open_contest, retiring, take_set, warm_up }
 import ./helpers/users { invited_chemist, signed_in }
 import ./main { play }
 import ./stages
@@ -26,7 +26,7 @@ test "a chemist who only warmed up, or only took a set, has taken part" with sce
       (signed_in("admin"), invited_chemist("Ann"), invited_chemist("Bo"), invited_chemist("Di"))
     id = open_contest(admin, 2)
     _ = warm_up(ann, id, '+')
-    _ = next_set(bo, id)
+    _ = take_set(bo, id)
     admin.send(Server.stages.close(id, 2))
     expect told(ann, id) == cut_short and told(bo, id) == cut_short and told(di, id) == absent
 

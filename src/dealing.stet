@@ -60,7 +60,7 @@ pub fn new_draw() -> Draw { Random.below(draw_limit) }
 
 // Sets are shared, so this spreads the chemists out, and they seldom queue for the same vials. Ties
 // are left to chance, since going by a set's number or past use would tell of others' answers.
-pub fn next_set(db: State, id: Text, chemist_id: Str, level: Int, draw: Draw) -> Int? {
+pub fn pick_set(db: State, id: Text, chemist_id: Str, level: Int, draw: Draw) -> Int? {
   choices = least_held_sets(db, id, chemist_id, level)
   if choices.is_empty() { none } else { choices[draw % choices.size] }
 }

@@ -1,5 +1,5 @@
 import server/scenarios
-import ./helpers/lab { odd_code, open_contest }
+import ./helpers/lab { odd_code, open_contest, take_set }
 import ./helpers/users { invited_chemist, signed_in }
 import ./main { play }
 import ./runs
@@ -21,9 +21,9 @@ test "after a rival's miss, each set is as likely, even the one that they answer
     var numbers = List<Int>(), from_anns = List<Int>()
     for _ in 0..150 {
       id = open_contest(admin, 3)
-      answered = lab.next_set(ann, id)
+      answered = take_set(ann, id)
       ann.send(Server.runs.answer(id, answered.number, answered.codes[0]))
-      given = lab.next_set(bo, id).number
+      given = take_set(bo, id).number
       numbers.push(given)
       from_anns.push(steps(answered.number, given))
     }
@@ -40,9 +40,9 @@ test "a set that a rival holds is passed over, and the other two are as likely" 
     var from_held = List<Int>(), got_answered = List<Int>()
     for _ in 0..150 {
       id = open_contest(admin, 3)
-      answered = lab.next_set(ann, id)
+      answered = take_set(ann, id)
       ann.send(Server.runs.answer(id, answered.number, odd_code(answered)))
-      (held, given) = (lab.next_set(ann, id).number, lab.next_set(bo, id).number)
+      (held, given) = (take_set(ann, id).number, take_set(bo, id).number)
       from_held.push(steps(held, given))
       got_answered.push(if given == answered.number { 1 } else { 0 })
     }

@@ -5,7 +5,7 @@ import test_tabs { BrowserTab }
 import server/scenarios { TestClient, wait }
 import ./contests { Setup }
 import ./helpers/lab {
-  fainter_cup, keep_one_set, new_contest, open_contest, seen_sheet, sniff, spring_cup,
+  fainter_cup, keep_one_set, new_contest, open_contest, seen_batch, sniff, spring_cup,
   stocked_contest,
 }
 import ./helpers/pages { type_codes }
@@ -114,7 +114,7 @@ fn try_change(change: Change, steward: TestClient, id: Str) {
       ..first,
       odd: "X",
     })))
-    :pour => steward.post_call(Server.planning.mark_poured(id, 1, seen_sheet(steward, id, 1)))
+    :pour => steward.post_call(Server.planning.mark_poured(id, 1, seen_batch(steward, id, 1)))
     :start_run => invited_chemist("ann").post_call(Server.runs.take_set(id))
     :miss => {
       ann = invited_chemist("ann")

@@ -67,12 +67,13 @@ fn missing_levels(db: State, bench: Bench, per_level: Int) -> List<Int> {
   levels
 }
 
-// A level's planned sets, what goes in them, and the ladder that gives their dilution.
-pub data Sheet { material: Text, ladder: Ladder, sets: List<SetRecord> }
+// One level of the pouring sheet: its planned sets, what goes in them, and the ladder that gives
+// their dilution.
+pub data Batch { material: Text, ladder: Ladder, sets: List<SetRecord> }
 
 // `seen` is what the steward was asked about, so that nothing is handed out unpoured, or as
 // something that it isn't.
-export mutation mark_poured(user: User, edit db: State, id: Text, level: Int, seen: Seen<Sheet>) {
+export mutation mark_poured(user: User, edit db: State, id: Text, level: Int, seen: Seen<Batch>) {
   claim if succeeds {
     db.contests.row(id) is some(contest)
       and contest.setup.material == seen.value.material
@@ -90,7 +91,7 @@ export mutation mark_poured(user: User, edit db: State, id: Text, level: Int, se
   setup = bench.contest.setup
   planned =
     sets.records(db, bench).filter(set => set.status is :planned and set.recipe.level == level)
-  seen.check_unchanged(Sheet { material: setup.material, ladder: setup.ladder, sets: planned })
+  seen.check_unchanged(Batch { material: setup.material, ladder: setup.ladder, sets: planned })
   for set in planned {
     invariant every key: (Text, Int) {
       identical(db.sets.row(key), (old db).sets.row(key))

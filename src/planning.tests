@@ -3,7 +3,7 @@ import server/scenarios
 import ../share/ladder { Ladder }
 import ./contests { Setup }
 import ./helpers/lab {
-  change_setup, fainter_cup, new_contest, recipe, record_set, retiring, seen_sheet, spring_cup,
+  change_setup, fainter_cup, new_contest, recipe, record_set, retiring, seen_batch, spring_cup,
   with_miss_limit,
 }
 import ./helpers/users { signed_in }
@@ -59,10 +59,10 @@ test "a set that was planned after the sheet was read isn't marked as poured" wi
     admin = signed_in("admin")
     id = new_contest(admin)
     expect admin.send(Server.planning.fill(id, 1)) == 3
-    sheet = seen_sheet(admin, id, 1)
+    batch = seen_batch(admin, id, 1)
     expect admin.send(Server.planning.fill(id, 1)) fails e and e.field == "per_level"
     expect admin.send(Server.planning.fill(id, 2)) == 3
-    expect admin.send(Server.planning.mark_poured(id, 1, sheet)) fails e
+    expect admin.send(Server.planning.mark_poured(id, 1, batch)) fails e
       and e.code == "changed_elsewhere"
   })
 }
@@ -85,13 +85,13 @@ test "a planned set that's been retired stays so, whether it's poured or correct
     admin = signed_in("admin")
     id = new_contest(admin)
     _ = admin.send(Server.planning.fill(id, 2))
-    sheet = seen_sheet(admin, id, 1)
-    first = copy sheet.value.sets[0].recipe
+    batch = seen_batch(admin, id, 1)
+    first = copy batch.value.sets[0].recipe
     admin.send(retiring(id, 1, shown: first, begun_as: :planned))
 
-    expect admin.send(Server.planning.mark_poured(id, 1, sheet)) fails e
+    expect admin.send(Server.planning.mark_poured(id, 1, batch)) fails e
       and e.code == "changed_elsewhere"
-    what_is_left = Sheet { ..sheet.value, sets: sheet.value.sets.filter(set => set.number == 2) }
+    what_is_left = Batch { ..batch.value, sets: batch.value.sets.filter(set => set.number == 2) }
     admin.send(Server.planning.mark_poured(id, 1, Seen.of(what_is_left)))
     _ = admin.send(Server.sets.correct(id, 1, :retired, calls.Edit.of(first, first)))
     expect admin.send(Server.sets.list(id))[..2].map(set => set.status) == [:retired, :ready]

@@ -283,7 +283,7 @@ pub fn given_set(
   claim result
 
   proof same_own_answer_keys(one, other, user, id)
-  proof same_next_set(one, other, user, id, draw)
+  proof same_picked_set(one, other, user, id, draw)
   runs.deal(user, edit one, id, draw, is_warm_up) catch _ {}
   runs.deal(user, edit other, id, draw, is_warm_up) catch _ {}
   proof_only(identical(one.runs.row((id, user.id)), other.runs.row((id, user.id))))

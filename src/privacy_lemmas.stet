@@ -238,12 +238,12 @@ proof fn same_own_answer_keys(one: State, other: State, user: User, id: Text) {
   same_members_sorted(first, second, (a, b) => a < b)
 }
 
-proof fn same_next_set(one: State, other: State, user: User, id: Text, draw: Draw) {
+proof fn same_picked_set(one: State, other: State, user: User, id: Text, draw: Draw) {
   require differ_only_in_past_use(one, other, user)
 
   spec level = one.runs.row((id, user.id))?.progress.level else 1
-  claim if dealing.next_set(one, id, user.id, level, draw) returns a
-      and dealing.next_set(other, id, user.id, level, draw) returns b {
+  claim if dealing.pick_set(one, id, user.id, level, draw) returns a
+      and dealing.pick_set(other, id, user.id, level, draw) returns b {
     a == b
   }
 

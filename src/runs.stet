@@ -1,6 +1,6 @@
 // A chemist's run, in which they take a set, answer it, and take another. The first may be a
 // warm-up. The claims here are spelled out and proved in the two parts.
-part paths
+part report_proofs
 part run_effects
 
 import calls
@@ -49,7 +49,7 @@ pub fn deal(user: User, edit db: State, id: Text, draw: Draw, is_warm_up: Bool) 
   if dealing.held_set(db, id, run) is not none { return }
 
   // If there's no set for them, the run is still saved, so that the stewards see them waiting.
-  set_number = dealing.next_set(db, id, user.id, run.progress.level, draw)
+  set_number = dealing.pick_set(db, id, user.id, run.progress.level, draw)
   warm_up: WarmUp = match run.warm_up {
     :answered(_, _) => run.warm_up
     else => if is_warm_up and set_number is not none { :held } else { :unused }

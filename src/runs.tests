@@ -4,8 +4,8 @@ import test_tabs { BrowserTab, css }
 import server/scenarios { anonymous, becomes_true, kill, start, wait }
 import ./contests
 import ./helpers/lab {
-  next_set, odd_code, open_contest, progress_of, recipe, record_set, retiring, run_of, sniff,
-  sniff_sets,
+  odd_code, open_contest, progress_of, recipe, record_set, retiring, run_of, sniff, sniff_sets,
+  take_set,
 }
 import ./helpers/pages { choose }
 import ./helpers/users { invited, invited_chemist, signed_in }
@@ -21,10 +21,10 @@ test "a chemist answers only the set that they were given, and only once" with s
   play(() => {
     (id, ann) = (open_contest(signed_in("admin")), invited_chemist("ann"))
     expect ann.send(Server.runs.answer(id, 1, "112")) fails e and e.message.contains("were given")
-    set = next_set(ann, id)
+    set = take_set(ann, id)
     (n, odd) = (set.number, odd_code(set))
     expect set.codes == ["1{n}1", "1{n}2", "1{n}3"]
-    expect next_set(ann, id) == set
+    expect take_set(ann, id) == set
     expect ann.send(Server.runs.answer(id, 7, "212")) fails e and e.message.contains("were given")
     expect ann.send(Server.runs.answer(id, n, "212")) fails e and e.message.contains("three vials")
     expect anonymous().send(Server.runs.answer(id, n, odd)) fails e and e.kind is :signed_out
@@ -39,7 +39,7 @@ test "a chemist answers only the set that they were given, and only once" with s
 test "of three answers that are sent at once, only one counts" with scenarios {
   play(() => {
     (id, ann) = (open_contest(signed_in("admin"), 2), invited_chemist("ann"))
-    set = next_set(ann, id)
+    set = take_set(ann, id)
     simulate(only: [], () => {
       replies =
         tasks.map_index(3, i => ann.post_call(Server.runs.answer(id, set.number, set.codes[i])))
@@ -55,7 +55,7 @@ test "chemists who start at once are given different sets" with scenarios {
     (id, chemists) =
       (open_contest(signed_in("admin"), 3), ["ann", "bo", "cy"].map(name => invited_chemist(name)))
     simulate(only: [], () => {
-      expect tasks.map_index(3, i => next_set(chemists[i], id).number).sorted() == [1, 2, 3]
+      expect tasks.map_index(3, i => take_set(chemists[i], id).number).sorted() == [1, 2, 3]
     })
   })
 }
@@ -70,7 +70,7 @@ test "a set that's corrected as it's taken is marked by the codes that were show
     correcting = Server.sets.correct(id, 1, :ready, Edit.of(recipe(1, 1), recipe(1, 9)))
     (set, reply) = simulate(
       only: [],
-      () => tasks.all(() => next_set(ann, id), () => admin.post_call(correcting)),
+      () => tasks.all(() => take_set(ann, id), () => admin.post_call(correcting)),
     )
     expect odd_code(set) == if reply.status() == 200 { "192" } else { "112" }
 
@@ -83,7 +83,7 @@ test "an answer to a set that's being retired counts just if it's accepted" with
   play(() => {
     (admin, ann) = (signed_in("admin"), invited_chemist("ann"))
     id = open_contest(admin, 2)
-    set = next_set(ann, id)
+    set = take_set(ann, id)
     (answered, retired) = simulate(
       only: [],
       () => tasks.all(
@@ -95,7 +95,7 @@ test "an answer to a set that's being retired counts just if it's accepted" with
 
     (run, counted) = (run_of(ann, id), if answered.status() == 200 { 1 } else { 0 })
     expect run.trials.size == counted and run.progress.misses == counted
-    expect next_set(ann, id).number == 3 - set.number
+    expect take_set(ann, id).number == 3 - set.number
   })
 }
 
@@ -103,7 +103,7 @@ test "a set that's free is handed out before a less used one that someone has" w
   play(() => {
     admin = signed_in("admin")
     id = open_contest(admin, 2)
-    held = next_set(invited_chemist("ann"), id).number
+    held = take_set(invited_chemist("ann"), id).number
     for name in ["bo", "cy", "di"] { sniff(invited_chemist(name), id, "+") }
     expect admin.send(Server.sets.list(id)).map(set => set.times_handed_out)
       == if held == 1 { [1, 3, 0, 0, 0, 0] } else { [3, 1, 0, 0, 0, 0] }
@@ -113,7 +113,7 @@ test "a set that's free is handed out before a less used one that someone has" w
 test "an answer is saved once, even if the server crashes or its disk fails" with scenarios {
   play(() => {
     (id, ann) = (open_contest(signed_in("admin"), 2), invited_chemist("ann"))
-    set = next_set(ann, id)
+    set = take_set(ann, id)
     (same_call, answering) =
       (ann.with_header("idempotency-key", "k1"), Server.runs.answer(id, set.number, odd_code(set)))
     _ = simulate(() => same_call.post_call(answering))
@@ -132,7 +132,7 @@ test "nobody goes on once their run has ended, or the contest has closed" with s
     expect run_of(ann, id).situation == :finished
     expect ann.send(Server.runs.take_set(id)) fails e and e.message == "Your run has ended."
 
-    set = next_set(bo, id)
+    set = take_set(bo, id)
     admin.send(Server.stages.close(id, 1))
     expect bo.send(Server.runs.answer(id, set.number, odd_code(set))) fails e
       and e.message == "This contest has closed."
@@ -143,14 +143,14 @@ test "a set that's been handed out can't be corrected, but can be retired" with 
   play(() => {
     (admin, ann) = (signed_in("admin"), invited_chemist("ann"))
     id = open_contest(admin, 2)
-    n = next_set(ann, id).number
+    n = take_set(ann, id).number
     held = recipe(1, n)
     expect admin.send(Server.sets.correct(id, n, :ready, Edit.of(held, recipe(1, 9)))) fails e
       and e.message == "Set {n} has been handed out, so it can only be retired or struck."
 
     admin.send(retiring(id, n, shown: held))
     expect ann.send(Server.runs.answer(id, n, held.odd)) fails e and e.message.contains("retired")
-    expect next_set(ann, id).number == 3 - n
+    expect take_set(ann, id).number == 3 - n
   })
 }
 
@@ -164,7 +164,7 @@ test "stewards can't compete, and a change of role doesn't get anyone round that
         and e.message == "Stewards can't compete."
     }
 
-    set = next_set(ann, id)
+    set = take_set(ann, id)
     admin.send(Server.people.set_role(ann_id, :steward))
     expect ann.send(Server.runs.answer(id, set.number, odd_code(set))) fails e
       and e.kind is :forbidden
@@ -173,7 +173,7 @@ test "stewards can't compete, and a change of role doesn't get anyone round that
     admin.send(Server.people.set_role(sam_id, :chemist))
     expect sam.send(Server.runs.take_set(id)) fails e and e.message.contains("stewarded")
     expect sam.send(Server.sets.list(id)) fails e and e.kind is :forbidden
-    expect next_set(sam, open_contest(admin, 2)).number is 1 | 2
+    expect take_set(sam, open_contest(admin, 2)).number is 1 | 2
   })
 }
 
@@ -241,7 +241,7 @@ test "a chemist is shown their set's number, dilution and codes, even after a re
     tab = ann.open_tab("/contests/{id}/run")
     tab.click("Take my next set")
     tab.reload()
-    nth = next_set(ann, id).number - 2
+    nth = take_set(ann, id).number - 2
     expect tab.is_visible("Set {nth + 2} · Level 2 · 1:1,000")
     expect tab.texts(css(".choices text")) == ["2{nth}1", "2{nth}2", "2{nth}3"]
   })
@@ -275,7 +275,7 @@ test "an answer counts once, whatever the network does, and lasts" with scenario
     for button in ["Take my first set", "Lock in my answer"] { tab.click(button) }
     expect tab.count(css(".field-error")) == 1
 
-    odd = odd_code(next_set(ann, id))
+    odd = odd_code(take_set(ann, id))
     tab.click("Vial {odd}")
     tab.set_network(each(:lost_request(1), :lost_reply(1), :repeat(5s)))
     tab.click("Lock in my answer")
@@ -291,7 +291,7 @@ test "a late answer from a second device is refused, and says why" with scenario
     (id, ann) = (open_contest(signed_in("admin"), 2), invited_chemist("ann"))
     phone = ann.open_tab("/contests/{id}/run")
     phone.click("Take my first set")
-    set = next_set(ann, id)
+    set = take_set(ann, id)
     phone.click("Vial {odd_code(set)}")
     phone.set_network(:late_request(2s))
     phone.click("Lock in my answer")
@@ -311,7 +311,7 @@ test "a chemist whose last set is retired waits until there's another" with scen
     sniff(ann, id, "+")
     tab = ann.open_tab("/contests/{id}/run")
     tab.click("Take my next set")
-    n = next_set(ann, id).number
+    n = take_set(ann, id).number
     admin.send(retiring(id, n))
     expect becomes_true(2s, () => tab.is_visible("A steward has retired set {n}"))
     expect tab.screen().contains("There's no new set for you at level 1.")

@@ -2,8 +2,8 @@ import test_tabs { BrowserTab, css }
 import server/scenarios { becomes_true, wait }
 import ./contests { Setup }
 import ./helpers/lab {
-  change_setup, fainter_cup, keep_one_set, new_contest, next_set, open_contest, recipe, record_set,
-  retiring, short_cup, spring_cup,
+  change_setup, fainter_cup, keep_one_set, new_contest, open_contest, recipe, record_set, retiring,
+  short_cup, spring_cup, take_set,
 }
 import ./helpers/pages { pick_level, type_codes }
 import ./helpers/users { invited, invited_chemist, signed_in }
@@ -131,7 +131,7 @@ test "a correction is refused if its set is handed out meanwhile" with scenarios
     tab = admin.open_tab("/contests/{id}/bench")
     tab.click("Correct set 1")
     pick_level(tab, 3)
-    expect next_set(invited_chemist("ann"), id).number == 1
+    expect take_set(invited_chemist("ann"), id).number == 1
     wait(each(0s, 3s))
     tab.click("Save")
     expect tab.texts(css("dialog .form-error"))

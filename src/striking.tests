@@ -4,8 +4,8 @@ import test_tabs { css }
 import server/scenarios { TestClient, becomes_true, kill, start, wait }
 import ../share/staircase { Progress }
 import ./helpers/lab {
-  has_finished, keep_one_set, next_set, odd_code, open_contest, progress_of, recipe, record_set,
-  retiring, run_of, short_cup, sniff, sniff_sets, strike_set, warm_up,
+  has_finished, keep_one_set, odd_code, open_contest, progress_of, recipe, record_set, retiring,
+  run_of, short_cup, sniff, sniff_sets, strike_set, take_set, warm_up,
 }
 import ./helpers/old_data { before_sparing, contest_named, play_from }
 import ./helpers/pages { choose, standings_on }
@@ -46,7 +46,7 @@ test "right answers in a struck set stand, and its holder takes another" with sc
     bad = record_set(admin, id, recipe(1, 3), short_cup.ladder)
     sniff(bo, id, "+")
     sniff(di, id, "-")
-    held = next_set(cy, id)
+    held = take_set(cy, id)
     spare = record_set(admin, id, recipe(1, 4), short_cup.ladder)
     sniff(di, id, "+")
 
@@ -55,7 +55,7 @@ test "right answers in a struck set stand, and its holder takes another" with sc
     expect progress_of(di, id) == Progress { has_one_right: true }
     expect cy.send(Server.runs.answer(id, bad, held.codes[1])) fails e
       and e.message == "A steward has retired that set. Take another."
-    expect next_set(cy, id).number == spare
+    expect take_set(cy, id).number == spare
   })
 }
 
@@ -96,7 +96,7 @@ test "a disabled chemist gets each miss back once, even in a retired set" with s
     restart()
     admin.send(Server.people.set_disabled(bo_id, false))
     returned = signed_in("bo")
-    expect next_set(returned, id).number == 6 - first - second
+    expect take_set(returned, id).number == 6 - first - second
     expect progress_of(returned, id) == Progress {}
   })
 }
@@ -164,7 +164,7 @@ test "of two strikes and a miss that are sent at once, each miss is given back o
     sam.send(Server.contests.join_stewards(id))
     keep_one_set(admin, id, 1)
     sniff(ann, id, "-")
-    _ = next_set(bo, id)
+    _ = take_set(bo, id)
     striking = Server.striking.strike(id, 1, Seen.of(Effect { misses: 1, runs: 0 }), :spoiled)
     sent = [
       (copy admin, copy striking),

@@ -5,8 +5,8 @@ import test_tabs { BrowserTab, css }
 import server/scenarios { TestClient, becomes_true, kill, start, wait }
 import ../share/staircase { Progress }
 import ./helpers/lab {
-  keep_one_set, next_set, odd_code, open_contest, progress_of, recipe, record_set, retiring, run_of,
-  short_cup, sniff, sniff_sets, stocked_contest, strike_set, warm_up, warm_up_set,
+  keep_one_set, odd_code, open_contest, progress_of, recipe, record_set, retiring, run_of,
+  short_cup, sniff, sniff_sets, stocked_contest, strike_set, take_set, take_warm_up, warm_up,
 }
 import ./helpers/old_data { before_warm_ups, contest_named, play_from }
 import ./helpers/pages { choose, lock_in }
@@ -28,13 +28,13 @@ const too_late = "Your run has started, so it's too late for a warm-up."
 test "a warm-up is a level 1 set that lasts, and missing it costs nothing" with scenarios {
   play(() => {
     (id, ann) = (open_contest(signed_in("admin"), 8, short_cup), invited_chemist("ann"))
-    set = warm_up_set(ann, id)
+    set = take_warm_up(ann, id)
     expect set.is_warm_up and set.number is 1..=8
     expect ann.send(Server.standings.list(id)).map(it => (copy it.name, it.place))
       == [("ann", none)]
 
     restart()
-    expect warm_up_set(ann, id) == set and next_set(ann, id) == set
+    expect take_warm_up(ann, id) == set and take_set(ann, id) == set
     ann.send(Server.runs.answer(id, set.number, set.codes[0]))
     expect run_of(ann, id) == RunReport {
       progress: Progress {},
@@ -63,10 +63,10 @@ test "a chemist has one warm-up in each contest" with scenarios {
       and e.message.contains("already answered")
 
     // Losing her first set that counts doesn't bring it back.
-    first = next_set(ann, id).number
+    first = take_set(ann, id).number
     admin.send(retiring(id, first))
     expect ann.send(Server.runs.take_warm_up(id)) fails e and e.message == had_one
-    expect warm_up_set(ann, open_contest(admin, 2)).is_warm_up
+    expect take_warm_up(ann, open_contest(admin, 2)).is_warm_up
   })
 }
 
@@ -74,7 +74,7 @@ test "a set that counts can't be made a warm-up, or be followed by one" with sce
   play(() => {
     (admin, cy) = (signed_in("admin"), invited_chemist("cy"))
     id = open_contest(admin, 8, short_cup)
-    set = next_set(cy, id)
+    set = take_set(cy, id)
     expect cy.send(Server.runs.take_warm_up(id)) fails e and e.message == too_late
     expect not set.is_warm_up and run_of(cy, id).situation == :sniffing(set)
 
@@ -93,7 +93,7 @@ test "a chemist who loses their first set, of either kind, can take either kind"
   play(() => {
     ((sam, _), di) = (invited("sam", :steward), invited_chemist("di"))
     id = open_contest(sam, 8, short_cup)
-    lost = if was_warm_up { warm_up_set(di, id) } else { next_set(di, id) }
+    lost = if was_warm_up { take_warm_up(di, id) } else { take_set(di, id) }
     if is_struck {
       _ = strike_set(sam, id, lost.number)
     } else {
@@ -103,7 +103,7 @@ test "a chemist who loses their first set, of either kind, can take either kind"
     expect di.send(Server.runs.answer(id, lost.number, odd_code(lost))) fails e
       and e.message == "A steward has retired that set. Take another."
 
-    set = if is_warm_up { warm_up_set(di, id) } else { next_set(di, id) }
+    set = if is_warm_up { take_warm_up(di, id) } else { take_set(di, id) }
     di.send(Server.runs.answer(id, set.number, set.codes[0]))
     expect set.is_warm_up == is_warm_up
     expect progress_of(di, id) == Progress { misses: if is_warm_up { 0 } else { 1 } }
@@ -157,7 +157,7 @@ test "a warm-up is refused from a steward, before the opening and after the clos
         and e.message == "Stewards can't compete."
     }
 
-    set = warm_up_set(bo, id)
+    set = take_warm_up(bo, id)
     sam.send(Server.stages.close(id, 1))
     expect ann.send(Server.runs.take_warm_up(id)) fails e
       and e.message == "This contest has closed."
@@ -191,7 +191,7 @@ test "of three answers to a warm-up that are sent at once, one is taken and none
     with scenarios {
   play(() => {
     (id, ann) = (open_contest(signed_in("admin"), 2, short_cup), invited_chemist("ann"))
-    set = warm_up_set(ann, id)
+    set = take_warm_up(ann, id)
     accepted = simulate(only: [], () => {
       tasks.map_index(3, i => {
         ann.post_call(Server.runs.answer(id, set.number, set.codes[i])).status() == 200
@@ -290,7 +290,7 @@ test "a chemist whose warm-up is retired is offered both buttons again" with sce
   play(() => {
     ((sam, _), di) = (invited("sam", :steward), invited_chemist("di"))
     id = open_contest(sam, 8, short_cup)
-    n = warm_up_set(di, id).number
+    n = take_warm_up(di, id).number
     tab = di.open_tab("/contests/{id}/run")
     sam.send(retiring(id, n))
     expect becomes_true(2s, () => headline(tab) == "A steward has retired set {n}")

@@ -2,8 +2,8 @@ import test_tabs { css }
 import server/scenarios { anonymous, as_user, becomes_true }
 import ./contests { Setup }
 import ./helpers/lab {
-  next_set, odd_code, open_contest, recipe, record_set, retiring, run_of, short_cup, sniff,
-  sniff_sets, with_miss_limit,
+  odd_code, open_contest, recipe, record_set, retiring, run_of, short_cup, sniff, sniff_sets,
+  take_set, with_miss_limit,
 }
 import ./helpers/users { invited, invited_chemist, signed_in }
 import ./main { play }
@@ -45,7 +45,7 @@ test "a chemist's situation decides their badge on Paths, and whether they see t
     (admin, briefing) = (signed_in("admin"), "Vials are on bench 4")
     id = open_contest(admin, 2, Setup { ..short_cup, briefing })
     chemists = ["Ann", "Bo", "Cy", "Di"].map(name => invited_chemist(name))
-    held = next_set(chemists[0], id)
+    held = take_set(chemists[0], id)
     sniff(chemists[1], id, "+-")
     sniff(chemists[2], id, "--")
     expect chemists.map(chemist => chemist.open_tab("/contests/{id}/run").is_visible(briefing))

@@ -4,7 +4,7 @@ import calls
 import icons { Icon }
 import widgets/dialog
 import ../../src/contests { Overview }
-import ../../src/planning { Sheet }
+import ../../src/planning { Batch }
 import ../../src/sets { SetRecord }
 import ./contest_layout { ContestLayout }
 
@@ -31,21 +31,26 @@ view PouringScreen(id: Text) at "/contests/{id}/pouring" in ContestLayout {
     </p>
   }
   for level in 1..=@contest.setup.ladder.levels {
-    batch = @planned.filter(set => set.recipe.level == level)
-    if not batch.is_empty() {
-      <Batch contest={@contest} level={level} batch={batch}/>
+    to_pour = @planned.filter(set => set.recipe.level == level)
+    if not to_pour.is_empty() {
+      <BatchSection contest={@contest} level={level} to_pour={to_pour}/>
     }
   }
 }
 
-view Batch(contest: Overview, level: Int, batch: List<SetRecord>) {
-  live sheet = Sheet { material: contest.setup.material, ladder: contest.setup.ladder, sets: batch }
-  live decision = calls.deciding_on(@sheet)
+view BatchSection(contest: Overview, level: Int, to_pour: List<SetRecord>) {
+  live batch = Batch {
+    material: contest.setup.material,
+    ladder: contest.setup.ladder,
+    sets: to_pour,
+  }
+
+  live decision = calls.deciding_on(@batch)
 
   // The screen follows other stewards' changes, so it may not be what was printed.
   fn mark_poured() {
-    contents: Text = "{@sheet.material} at {@sheet.ladder.dilution(level)}"
-    detail: Text = "This makes {sets_in_words(batch)} ready, as {contents}. Check the level, material, dilution and set numbers against the sheet that you poured from. It can't be undone."
+    contents: Text = "{@batch.material} at {@batch.ladder.dilution(level)}"
+    detail: Text = "This makes {sets_in_words(to_pour)} ready, as {contents}. Check the level, material, dilution and set numbers against the sheet that you poured from. It can't be undone."
     if await dialog.confirm(
       "Mark level {level} as poured?",
       detail: detail,
@@ -67,14 +72,14 @@ view Batch(contest: Overview, level: Int, batch: List<SetRecord>) {
       "The odd vial gets {contest.setup.material} at {contest.setup.ladder.dilution(level)}. The other two get solvent alone."
     </p>
     <div class="trays">
-      for set in batch { <Tray set={set}/> }
+      for set in to_pour { <Tray set={set}/> }
     </div>
   </section>
 }
 
 // Such as "set 1" or "sets 1, 4 and 7".
-fn sets_in_words(batch: [SetRecord]) -> Text {
-  numbers = batch.map(set => "{set.number}")
+fn sets_in_words(to_pour: [SetRecord]) -> Text {
+  numbers = to_pour.map(set => "{set.number}")
   last = numbers.last() else panic("a level is only on the sheet if it has a planned set")
   if numbers.size == 1 { return "set {last}" }
   "sets {numbers[..numbers.size - 1].join(", ")} and {last}"

@@ -14,8 +14,8 @@ pub view RunStats(run: RunReport, ladder: Ladder) {
       <dd>"{progress.level} of {ladder.levels}"</dd>
       <dd>{ladder.dilution(progress.level)}</dd>
     </div>
-    <Tally label="Right in a row" count={if progress.has_one_right { 1 } else { 0 }} limit={2}/>
-    <Tally
+    <PipCount label="Right in a row" count={if progress.has_one_right { 1 } else { 0 }} limit={2}/>
+    <PipCount
       label="Misses"
       count={progress.misses}
       limit={ladder.miss_limit}
@@ -45,7 +45,7 @@ pub fn uncounted_misses(run: RunReport) -> List<Text> {
   notes
 }
 
-view Tally(label: Str, count: Int, limit: Int, notes: List<Text> = [], ...div) {
+view PipCount(label: Str, count: Int, limit: Int, notes: List<Text> = [], ...div) {
   <div ...>
     <dt>{label}</dt>
     <dd>"{count} of {limit}"</dd>

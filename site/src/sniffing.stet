@@ -121,13 +121,13 @@ view NextStep(contest: Overview, run: RunReport) {
     :waiting => <p class="alert warning">
       "There's no new set for you at level {run.progress.level}. Rest your nose while a steward pours one."
     </p>
-    :finished => <Ending
+    :finished => <ClosingMessage
       reason="Your run has ended."
       score={run.progress.passed_twice}
       contest={contest}
     />
     :absent => <p>"This contest has closed, and you didn't take part."</p>
-    :stopped => <Ending
+    :stopped => <ClosingMessage
       reason="The contest has closed."
       score={run.progress.passed_twice}
       contest={contest}
@@ -136,7 +136,7 @@ view NextStep(contest: Overview, run: RunReport) {
   }
 }
 
-view Ending(reason: Str, score: Int, contest: Overview) {
+view ClosingMessage(reason: Str, score: Int, contest: Overview) {
   <p class="ending">"{reason} {score_in_words(score, contest.setup.ladder)}"</p>
   <a class="button primary" href="/contests/{contest.id}">"See the standings"</a>
 }

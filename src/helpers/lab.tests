@@ -4,7 +4,7 @@ import server/scenarios { TestClient }
 import ../../share/ladder { Ladder, MissLimit }
 import ../../share/staircase { Progress }
 import ../contests { Setup }
-import ../planning { Sheet }
+import ../planning { Batch }
 import ../runs { HeldSet, RunReport }
 import ../sets { Recipe, SetStatus }
 import ../stages
@@ -85,15 +85,15 @@ pub fn open_contest(
 }
 
 pub fn mark_poured(steward: TestClient, id: Str, level: Int) {
-  steward.send(Server.planning.mark_poured(id, level, seen_sheet(steward, id, level)))
+  steward.send(Server.planning.mark_poured(id, level, seen_batch(steward, id, level)))
 }
 
 // What the pouring sheet shows of a level now.
-pub fn seen_sheet(steward: TestClient, id: Str, level: Int) -> Seen<Sheet> {
+pub fn seen_batch(steward: TestClient, id: Str, level: Int) -> Seen<Batch> {
   setup = steward.send(Server.contests.one(id)).setup
   planned = steward.send(Server.sets.list(id))
     .filter(set => set.status is :planned and set.recipe.level == level)
-  Seen.of(Sheet { material: setup.material, ladder: setup.ladder, sets: planned })
+  Seen.of(Batch { material: setup.material, ladder: setup.ladder, sets: planned })
 }
 
 // The call that retires a set, from a screen that showed it with this recipe and status. The
@@ -136,12 +136,12 @@ pub fn has_finished(chemist: TestClient, id: Str) -> Bool {
   run_of(chemist, id).situation is :finished
 }
 
-pub fn next_set(chemist: TestClient, id: Str) -> HeldSet {
+pub fn take_set(chemist: TestClient, id: Str) -> HeldSet {
   chemist.send(Server.runs.take_set(id))
   held_set(chemist, id)
 }
 
-pub fn warm_up_set(chemist: TestClient, id: Str) -> HeldSet {
+pub fn take_warm_up(chemist: TestClient, id: Str) -> HeldSet {
   chemist.send(Server.runs.take_warm_up(id))
   held_set(chemist, id)
 }
@@ -163,7 +163,7 @@ pub table vial_for(answer: u8) -> Int {
 // Has a chemist answer some sets, and returns the sets that they were given.
 pub fn sniff_sets(chemist: TestClient, id: Str, answers: Str) -> List<HeldSet> {
   answers.bytes.map(answer => {
-    set = next_set(chemist, id)
+    set = take_set(chemist, id)
     chemist.send(Server.runs.answer(id, set.number, set.codes[vial_for(answer)]))
     set
   })
@@ -173,7 +173,7 @@ pub fn sniff(chemist: TestClient, id: Str, answers: Str) { _ = sniff_sets(chemis
 
 // Has a chemist take a warm-up and answer it, and returns its set.
 pub fn warm_up(chemist: TestClient, id: Str, answer: u8) -> HeldSet {
-  set = warm_up_set(chemist, id)
+  set = take_warm_up(chemist, id)
   chemist.send(Server.runs.answer(id, set.number, set.codes[vial_for(answer)]))
   set
 }
