@@ -8,7 +8,8 @@ import ./ranking { Score }
 import ./roles { Role }
 import ./state { Answer, Code, Contest, Run, State }
 
-fn is_steward(user: User) -> Bool { user.role >= Role.steward.rank() }
+pub fn is_steward(user: User) -> Bool { user.role >= Role.steward.rank() }
+pub fn is_admin(user: User) -> Bool { user.role >= Role.admin.rank() }
 
 // Chemists don't see a contest until it opens.
 fn may_see(user: User, contest: Contest) -> Bool { is_steward(user) or contest.stage != :preparing }
@@ -139,12 +140,7 @@ pub fn run_and_answers(
   }
 
   if chemist_id != user.id { _ = bench(db, user, id) }
-  reader = private_rows.read_as(chemist_id)
-  answers = db.answers.keys_in(:under((id, chemist_id))).map(key => {
-    stored = db.answers.get(key) else panic("a listed answer is there")
-    (key.2, copy (stored.read(reader) else panic("an answer belongs to its chemist")))
-  })
-
+  answers = db.answers.keys_in(:under((id, chemist_id))).map(key => (key.2, read_answer(db, key)))
   (db.runs.get((id, chemist_id)) else Run {}, answers)
 }
 

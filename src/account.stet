@@ -1,7 +1,7 @@
 // Signing in, and a user's own account.
 import calls { Edit }
 import server/backend { Password, Session, User }
-import ./roles { Role }
+import ./access
 import ./state { database, name_key, State }
 
 pub type UserName = state.UserName
@@ -30,8 +30,8 @@ pub fn set_name(edit db: State, user_id: Str, name: UserName, field: Text? = non
   db.names.put(user_id, name)
 }
 
-export query is_steward(user: User) -> Bool { user.role >= Role.steward.rank() }
-export query is_admin(user: User) -> Bool { user.role >= Role.admin.rank() }
+export query is_steward(user: User) -> Bool { access.is_steward(user) }
+export query is_admin(user: User) -> Bool { access.is_admin(user) }
 
 // Accounts are by invitation, since a chemist with a second one could answer a set twice. The page
 // never calls this, but anyone who does is told why they can't join.

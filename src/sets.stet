@@ -3,6 +3,7 @@ import calls { Edit, Seen }
 import server/backend { User }
 import server/private_rows { Private }
 import ../share/ladder { Ladder, Level }
+import ../share/refusal_codes { no_longer_planned }
 import ./access { Bench }
 import ./state { Code, State, VialSet }
 
@@ -123,7 +124,7 @@ fn check_still_planned(set: SetRecord, begun_as: SetStatus) {
   if begun_as is not :planned or set.status is :planned { return }
   fate = if set.status is :ready { "poured" } else { "retired" }
   fail calls.invalid("Set {set.number} has been {fate} since you began, so nothing was saved.")
-    .with_code("no_longer_planned")
+    .with_code(no_longer_planned)
 }
 
 pub fn set_status(edit db: State, bench: Bench, number: Int, status: SetStatus) {

@@ -5,6 +5,7 @@ import router
 import widgets/dialog
 import widgets/toasts
 import ../../share/ladder { Ladder, MissLimit }
+import ../../share/refusal_codes { no_longer_planned }
 import ../../src/contests { Overview }
 import ../../src/planning
 import ../../src/sets { Recipe, SetRecord }
@@ -125,7 +126,7 @@ pub view CorrectDialog(contest: Overview, set: SetRecord, on.close) {
       data-never-store=""
       on.submit={
         await Server.sets.correct(contest.id, set.number, @begun_as, form) catch error {
-          if error.code == "no_longer_planned" { @begun_as = :ready }
+          if error.code == no_longer_planned { @begun_as = :ready }
           fail error
         }
 
