@@ -5,6 +5,7 @@ part privacy_lemmas
 import calls { Seen }
 import server/backend { User }
 import server/members { Members }
+import server/store
 import ./access
 import ./contests
 import ./dealing { Draw }
@@ -282,7 +283,7 @@ pub fn given_set(
   proved require differ_only_in_past_use(one, other, user)
   claim result
 
-  proof same_own_answer_keys(one, other, user, id)
+  proof same_keys(one.answers, other.answers, :under((id, user.id)))
   proof same_picked_set(one, other, user, id, draw)
   runs.deal(user, edit one, id, draw, is_warm_up) catch _ {}
   runs.deal(user, edit other, id, draw, is_warm_up) catch _ {}

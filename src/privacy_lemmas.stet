@@ -1,31 +1,32 @@
-// The steps of the proofs in src/privacy.stet. Each says that one function gives the same result in
-// two States that differ only in secrets.
+// The steps of the proofs in src/privacy.stet. After the first, each says that one function gives
+// the same result in two States that differ only in secrets.
 part of privacy
 
-proof fn same_answer_keys(one: State, other: State, user: User, id: Text, chemist_id: Text) {
-  require differ_only_in_secrets(one, other, user) and may_know_run(one, user, id, chemist_id)
+// Two tables list the same keys in a range, if each has a row for all that the other lists.
+proof fn same_keys<K: store.SavedKey, V: Copy + Owned>(
+  one: store.Table<K, V>,
+  other: store.Table<K, V>,
+  range: store.Range<K>,
+) {
+  require range.suits_keys()
 
-  spec first = one.answers.keys_in(:under((id, chemist_id)))
-  spec second = other.answers.keys_in(:under((id, chemist_id)))
-  claim identical(first, second)
+  require if one.keys_in(range) returns keys {
+    every key in keys { other.row(key) is not none }
+  }
 
-  prove every key in first { second.has(key) }
-  prove every key in second { first.has(key) }
-  same_members_sorted(first, second, (a, b) => a < b)
-}
+  require if other.keys_in(range) returns keys {
+    every key in keys { one.row(key) is not none }
+  }
 
-proof fn same_run_keys(one: State, other: State, user: User, id: Text) {
-  require differ_only_in_secrets(one, other, user)
+  claim if one.keys_in(range) returns first and other.keys_in(range) returns second {
+    identical(first, second)
+  }
 
-  spec first = one.runs.keys_in(:under(id))
-  spec second = other.runs.keys_in(:under(id))
-  claim identical(first, second)
-
-  prove every key: (Text, Text) { (one.runs.row(key) is none) == (other.runs.row(key) is none) }
-
-  prove every key in first { second.has(key) }
-  prove every key in second { first.has(key) }
-  same_members_sorted(first, second, (a, b) => a < b)
+  if one.keys_in(range) returns first and other.keys_in(range) returns second {
+    prove every key in first { second.has(key) }
+    prove every key in second { first.has(key) }
+    same_members_sorted(first, second, (a, b) => a < b)
+  }
 }
 
 proof fn same_answers(one: State, other: State, user: User, id: Text, chemist_id: Text) {
@@ -35,7 +36,7 @@ proof fn same_answers(one: State, other: State, user: User, id: Text, chemist_id
     identical(a, b)
   }
 
-  same_answer_keys(one, other, user, id, chemist_id)
+  same_keys(one.answers, other.answers, :under((id, chemist_id)))
 }
 
 proof fn same_trials(one: State, other: State, user: User, id: Text, answers: [(Int, Answer)]) {
@@ -94,7 +95,7 @@ proof fn same_runs(one: State, other: State, user: User, id: Text) {
     identical(a, b)
   }
 
-  same_run_keys(one, other, user, id)
+  same_keys(one.runs, other.runs, :under(id))
   if watching.unsorted_runs(one, user, id) returns a
       and watching.unsorted_runs(other, user, id) returns b
       and one.runs.keys_in(:under(id)) returns keys
@@ -111,7 +112,7 @@ proof fn same_entrants(one: State, other: State, user: User, id: Text) {
     identical(a, b)
   }
 
-  same_run_keys(one, other, user, id)
+  same_keys(one.runs, other.runs, :under(id))
 }
 
 proof fn same_standings(one: State, other: State, user: User, id: Text) {
@@ -163,14 +164,7 @@ proof fn same_choices(one: State, other: State, user: User, bench: access.Bench)
     identical(a, b)
   }
 
-  if one.answers.keys_in(:under(bench.id)) returns first
-      and other.answers.keys_in(:under(bench.id)) returns second {
-    prove every key in first { key.0 == bench.id and other.answers.row(key) is not none }
-    prove every key in second { key.0 == bench.id and one.answers.row(key) is not none }
-    prove every key in first { second.has(key) }
-    prove every key in second { first.has(key) }
-    same_members_sorted(first, second, (a, b) => a < b)
-  }
+  same_keys(one.answers, other.answers, :under(bench.id))
 }
 
 proof fn same_tallies(one: State, other: State, user: User, id: Text) {
@@ -190,7 +184,7 @@ proof fn same_preview(one: State, other: State, user: User, id: Text, number: In
     identical(a, b)
   }
 
-  same_run_keys(one, other, user, id)
+  same_keys(one.runs, other.runs, :under(id))
   if is_its_steward(one, user, id)
       and one.contests.row(id)?.setup.ladder is some(ladder)
       and one.runs.keys_in(:under(id)) returns keys
@@ -219,23 +213,7 @@ proof fn same_holdings(one: State, other: State, user: User, id: Text) {
     identical(a, b)
   }
 
-  first = one.runs.keys_in(:under(id))
-  second = other.runs.keys_in(:under(id))
-  prove every key in first { second.has(key) }
-  prove every key in second { first.has(key) }
-  same_members_sorted(first, second, (a, b) => a < b)
-}
-
-proof fn same_own_answer_keys(one: State, other: State, user: User, id: Text) {
-  require differ_only_in_past_use(one, other, user)
-
-  spec first = one.answers.keys_in(:under((id, user.id)))
-  spec second = other.answers.keys_in(:under((id, user.id)))
-  claim identical(first, second)
-
-  prove every key in first { second.has(key) }
-  prove every key in second { first.has(key) }
-  same_members_sorted(first, second, (a, b) => a < b)
+  same_keys(one.runs, other.runs, :under(id))
 }
 
 proof fn same_picked_set(one: State, other: State, user: User, id: Text, draw: Draw) {
