@@ -112,9 +112,7 @@ README.md explains the words that are used here.
   its set is retired. A contest has at most 300 sets that aren't retired. The app plans only
   three-digit codes, so once those have run out, sets have to be recorded by hand.
 - The plan suggests two sets at each level for each miss allowed, but 6 for 2 misses and 8 for 3.
-  Planned sets aren't handed out until a steward says that they've been poured.
-- The odd vial gets the contest's material at its level's dilution, and the others solvent alone. The
-  pouring sheet says so, and its labels have only the codes.
+- The pouring sheet says what goes in each vial, and its labels have only the codes.
 - "Record a set" is ready for the next set at once, and sets are saved in the order that they were
   entered. A refused set is put back in the form. If its steward has gone on to another set or level,
   or closed the dialog, a message names its codes and level instead, until they dismiss it.
@@ -131,7 +129,7 @@ README.md explains the words that are used here.
   its set is struck meanwhile, they're told that in its place, as after any answer.
 - The headline after an answer names no vial, since a neighbor could read it.
 - A tie goes to whoever has passed the fainter level once. Chemists who are still tied share a place.
-  Those who haven't passed any level twice are listed last, with no place.
+  Those who haven't passed any level twice are listed last.
 - The podium has only the steps that someone holds.
 
 ### Watching for bad sets
