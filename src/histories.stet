@@ -118,7 +118,7 @@ pub proof fn run_follows_its_answers(db: State, key: (Text, Text)) {
   }
 }
 
-proof fn no_answers_lead_to_the_start(
+pub proof fn no_answers_lead_to_the_start(
   answers: Answers,
   strikes: Strikes,
   run_key: (Text, Text),
@@ -138,7 +138,7 @@ proof fn no_answers_lead_to_the_start(
   }
 }
 
-proof fn only_answers_leave_level_1(
+pub proof fn only_answers_leave_level_1(
   progress: Progress,
   given_back: Int,
   answers: Answers,
