@@ -3,7 +3,7 @@
 import calls
 import server/backend { User }
 import server/members { Members }
-import server/private_rows
+import server/private_rows { Reader }
 import ./ranking { Score }
 import ./roles { Role }
 import ./state { Answer, Code, Contest, Run, State }
@@ -140,7 +140,9 @@ pub fn run_and_answers(
   }
 
   if chemist_id != user.id { _ = bench(db, user, id) }
-  answers = db.answers.keys_in(:under((id, chemist_id))).map(key => (key.2, read_answer(db, key)))
+  reader = private_rows.read_as(chemist_id)
+  answers =
+    db.answers.keys_in(:under((id, chemist_id))).map(key => (key.2, read_answer(db, key, reader)))
   (db.runs.get((id, chemist_id)) else Run {}, answers)
 }
 
@@ -159,7 +161,9 @@ pub fn choices(db: State, bench: Bench) -> List<(Int, Text)> {
     result.count(it => it == vial) == times_chosen(db, bench.id, vial.0, vial.1)
   }
 
-  db.answers.keys_in(:under(bench.id)).map(key => (key.2, copy read_answer(db, key).choice))
+  db.answers.keys_in(:under(bench.id)).map(key => {
+    (key.2, copy read_answer(db, key, private_rows.read_as(key.1)).choice)
+  })
 }
 
 pub spec fn times_chosen(db: State, id: Text, number: Int, code: Text) -> Int {
@@ -189,13 +193,13 @@ fn has_counted_miss(db: State, run_key: (Text, Text), number: Int) -> Bool {
 
   key = (run_key.0, run_key.1, number)
   if db.strikes.has((key.0, number)) or not db.answers.has(key) { return false }
-  answer = read_answer(db, key)
+  answer = read_answer(db, key, private_rows.read_as(key.1))
   answer.outcome is :miss and not answer.is_spared
 }
 
-fn read_answer(db: State, key: (Text, Text, Int)) -> Answer {
+fn read_answer(db: State, key: (Text, Text, Int), reader: Reader) -> Answer {
   stored = db.answers.get(key) else panic("a listed answer is there")
-  stored.read(private_rows.read_as(key.1)) else panic("an answer belongs to its chemist")
+  stored.read(reader) else panic("an answer belongs to its chemist")
 }
 
 // The part of a run that anyone who can see its contest may know.
